@@ -1,0 +1,49 @@
+// How the computer partner finds footing for the lion's back legs.
+import ./pole { Distance, Pole, Stance, widest_stance }
+
+// How far behind the head the partner likes to land.
+const easy_spacing = 80.0
+
+// What the partner can feel from under the cloth as the head sets off.
+pub data Lead { stance: Stance, target: Pole, reach: Distance, is_in_rhythm: Bool }
+
+// Chooses the partner's next pole, which may be the one that they're on, or the one that the head
+// is leaving. None is the signal that there's no footing.
+pub fn choose_pole(poles: [Pole], lead: Lead) -> Pole? {
+  claim if result is some(chosen) { poles.has(chosen) and is_footing(chosen, lead) }
+  claim (result is none) == (every other in poles { not is_footing(other, lead) })
+
+  (x, depth) = wished_spot(lead)
+  poles
+    .filter(
+      it => not it.is_same_as(lead.target)
+        and lead.stance.tail.is_within(lead.reach, it)
+        and lead.target.is_within(widest_stance, it)
+    )
+    .min_by(it => (it.x - x) * (it.x - x) + (it.depth - depth) * (it.depth - depth))
+}
+
+// Footing is a pole that's free once the head lands, that the partner can reach, and that the
+// costume can stretch to.
+pub spec fn is_footing(candidate: Pole, lead: Lead) -> Bool {
+  (candidate.x != lead.target.x or candidate.depth != lead.target.depth)
+    and is_near(candidate, lead.stance.tail, lead.reach)
+    and is_near(candidate, lead.target, widest_stance)
+}
+
+spec fn is_near(a: Pole, b: Pole, distance: Int) -> Bool {
+  (b.x - a.x) * (b.x - a.x) + (b.depth - a.depth) * (b.depth - a.depth) <= distance * distance
+    and (a.height - b.height).abs() <= pole.steepest_climb
+}
+
+// With a rhythm to go by, the partner foresees the lion's new line and lands behind the head on it.
+// Without one, they can only feel for the head's last footprints.
+fn wished_spot(lead: Lead) -> (Int, Int) {
+  Lead { stance, target, .. } = lead
+  if not lead.is_in_rhythm { return (stance.head.x, stance.head.depth) }
+
+  direction = F64(target.depth - stance.tail.depth).atan2(F64(target.x - stance.tail.x))
+  (target.x - spacing(direction.cos()), target.depth - spacing(direction.sin()))
+}
+
+fn spacing(share: F64) -> Int { (easy_spacing * share).round().to_int_clamped() }

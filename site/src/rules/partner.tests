@@ -1,0 +1,38 @@
+const start = Stance(Pole { x: 80 }, Pole { x: 0 })
+
+fn row(xs: [pole.Coordinate]) -> List<Pole> { xs.map(x => Pole { x }) }
+
+fn lead_to(target: Pole, reach: Distance = 200, is_in_rhythm: Bool = true) -> Lead {
+  Lead { stance: start, target, reach, is_in_rhythm }
+}
+
+test "in single file the partner takes the pole that the head leaves" {
+  lead = lead_to(Pole { x: 160 }, is_in_rhythm: each(true, false))
+  expect choose_pole(row([0, 80, 160]), lead) == Pole { x: 80 }
+}
+
+test "in rhythm the partner keeps up with a stride, and out of it they trail" {
+  (poles, target) = (row([0, 80, 160, 240]), Pole { x: 240 })
+  expect choose_pole(poles, lead_to(target)) == Pole { x: 160 }
+  expect choose_pole(poles, lead_to(target, is_in_rhythm: false)) == Pole { x: 80 }
+}
+
+test "in rhythm the partner swerves to the same side as the head" {
+  depth: pole.Coordinate = each(-70, 70)
+  target = Pole { x: 160, depth }
+  poles = row([0, 80]) + [Pole { x: 80, depth: -70 }, Pole { x: 80, depth: 70 }, target]
+  expect choose_pole(poles, lead_to(target)) == Pole { x: 80, depth }
+}
+
+test "across a gap the partner signals unless the head leaves them a pole that they can reach" {
+  poles = row([0, 80, 320, 400])
+  expect choose_pole(poles, lead_to(Pole { x: 320 }, reach: 330)) is none
+  expect choose_pole(poles, lead_to(Pole { x: 400 }, reach: 319)) is none
+  expect choose_pole(poles, lead_to(Pole { x: 400 }, reach: 320)) == Pole { x: 320 }
+}
+
+test "the partner stays put if no other pole will do" {
+  expect choose_pole(row([0, 80, 160]), lead_to(Pole { x: 160 }, reach: 50)) == Pole { x: 0 }
+}
+
+expect choose_pole([], lead_to(Pole { x: 160 })) is none
