@@ -40,8 +40,19 @@ pub fn Stance.new(head: Pole, tail: Pole) -> Stance {
 
 // Whether a leap to the target would take the head through the partner, give or take 30 degrees.
 pub fn Stance.is_blocked(self, target: Pole) -> Bool {
-  toward_tail = (target.x - @head.x) * (@tail.x - @head.x)
-    + (target.depth - @head.depth) * (@tail.depth - @head.depth)
-  lengths = @head.distance_squared(target) * @head.distance_squared(@tail)
-  toward_tail > 0 and 4 * toward_tail * toward_tail > 3 * lengths
+  (ahead, lengths) = @turn_to(target)
+  ahead < 0 and 4 * ahead * ahead > 3 * lengths
+}
+
+// Whether a leap to the target would turn the lion by more than 60 degrees.
+pub fn Stance.is_sharp_turn(self, target: Pole) -> Bool {
+  (ahead, lengths) = @turn_to(target)
+  ahead < 0 or 4 * ahead * ahead < lengths
+}
+
+// The cosine of the turn is the first number over the square root of the second.
+fn Stance.turn_to(self, target: Pole) -> (Int, Int) {
+  ahead = (target.x - @head.x) * (@head.x - @tail.x)
+    + (target.depth - @head.depth) * (@head.depth - @tail.depth)
+  (ahead, @head.distance_squared(target) * @head.distance_squared(@tail))
 }
