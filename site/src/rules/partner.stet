@@ -40,7 +40,8 @@ spec fn is_near(a: Pole, b: Pole, distance: Int) -> Bool {
 // Without one, they can only feel for the head's last footprints.
 fn wished_spot(lead: Lead) -> (Int, Int) {
   Lead { stance, target, .. } = lead
-  if not lead.is_in_rhythm { return (stance.head.x, stance.head.depth) }
+  leaves_footprints = not target.is_same_as(stance.head)
+  if leaves_footprints and not lead.is_in_rhythm { return (stance.head.x, stance.head.depth) }
 
   direction = F64(target.depth - stance.tail.depth).atan2(F64(target.x - stance.tail.x))
   (target.x - spacing(direction.cos()), target.depth - spacing(direction.sin()))

@@ -36,3 +36,9 @@ test "the partner stays put if no other pole will do" {
 }
 
 expect choose_pole([], lead_to(Pole { x: 160 })) is none
+
+test "a trailing partner catches up when the head stamps on the spot" {
+  stretched = Stance(Pole { x: 160 }, Pole { x: 0 })
+  lead = Lead { stance: stretched, target: stretched.head, reach: 330, is_in_rhythm: false }
+  expect choose_pole(row([240, 160, 80, 0]), lead) == Pole { x: 80 }
+}
