@@ -1,0 +1,40 @@
+// Helpers for tests that dance the first course.
+import ./pole { Pole }
+import ./show { Show }
+
+// Lane 1 is the far one, and lane -1 the near one.
+pub fn pole_at(show: Show, column: Int, lane: Int = 0) -> Pole {
+  show.layout.poles.first_where(it => it.x == 80 * column and it.depth == 70 * lane)
+    else panic("there's no such pole")
+}
+
+// Waits for the first beat after the lion has finished its move.
+pub fn await_beat(edit show: Show) {
+  free = max(show.now, show.last_act().end())
+  show.advance((free / show.course.beat + 1) * show.course.beat - show.now)
+}
+
+// Leaps to each of these columns of a lane in turn, on the beat.
+pub fn dance(edit show: Show, columns: [Int], lane: Int = 0) {
+  for column in columns {
+    await_beat(edit show)
+    show.leap_to(pole_at(show, column, lane))
+  }
+
+  await_beat(edit show)
+}
+
+// The lion at the edge of the wide gap, with full trust.
+pub fn at_the_gap() -> Show {
+  var show = Show(:temple)
+  dance(edit show, [2, 3, 4, 5, 7, 8, 9, 10, 11, 12, 13])
+  show
+}
+
+pub fn under_the_lettuce() -> Show {
+  var show = at_the_gap()
+  dance(edit show, [17, 18, 19])
+  dance(edit show, [20], lane: -1)
+  dance(edit show, [22, 23, 24, 26, 27, 28, 29])
+  show
+}

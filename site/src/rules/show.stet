@@ -1,0 +1,163 @@
+// One performance. It keeps every move, so any instant of it can be drawn again in the replay.
+import ./course { Course, Layout, music_length }
+import ./crowd { Crowd }
+import ./gesture { Gesture }
+import ./leap { Plan }
+import ./move { Kind, Move, Share, whole }
+import ./pole { Pole, Stance }
+import ./rapport { Rapport, Verdict }
+
+// Every time here is in milliseconds from the first drumbeat.
+
+// A move that's asked for this soon before the last one ends waits for it. Any sooner, it's
+// dropped.
+const longest_wait = 180
+
+const celebration_length = 3200
+
+// `rapport` is what the move left the dancers with.
+pub data Act { start: Int, move: Move, verdict: Verdict? = none, rapport: Rapport = Rapport {} }
+
+pub fn Act.end(self) -> Int { @start + @move.kind.milliseconds }
+pub fn Act.middle(self) -> Int { @start + @move.kind.milliseconds / 2 }
+
+pub fn Act.progress(self, time: Int) -> Share {
+  ((time - @start) * whole / @move.kind.milliseconds).clamp(0, whole)
+}
+
+pub type Show {
+  pub readonly course: Course,
+  pub readonly layout: Layout,
+  pub readonly now: Int = 0,
+  pub readonly acts: List<Act>,
+  pub readonly crowd: Crowd = Crowd(),
+}
+  claim @acts.size > 0
+  // Each move begins where the last one ended, and after it, so no dancer changes pole between
+  // moves.
+  claim every i in 1..@acts.size {
+    @acts[i].move.from == @acts[i - 1].move.to and @acts[i].start >= @acts[i - 1].end()
+  }
+
+pub fn Show.new(course: Course) -> Show {
+  layout = course.layout()
+
+  // The lion took its place before the music began.
+  entrance = Act { start: -10_000, move: Move.in_place(:stamp, layout.start) }
+  Show { course, layout, acts: [entrance] }
+}
+
+pub fn Show.last_act(self) -> Act { @acts[@acts.size - 1] }
+
+pub fn Show.act_at(self, time: Int) -> Act {
+  @acts.last_where(it => it.start <= time) else @acts[0]
+}
+
+// Where the dancers are, or will be once they've landed.
+pub fn Show.stance(self) -> Stance { @last_act().move.to }
+
+// The partner loses the rhythm, though not their trust, if the head stands still for two beats.
+pub fn Show.rapport(self) -> Rapport {
+  last = @last_act()
+  if @now - last.end() > 2 * @course.beat {
+    Rapport { ..last.rapport, streak: 0 }
+  } else {
+    last.rapport
+  }
+}
+
+pub fn Show.has_visited(self, target: Pole, time: Int) -> Bool {
+  @acts.any(it => it.move.to.head == target and it.end() <= time)
+}
+
+pub fn Show.has_lettuce(self) -> Bool { @crowd.has_seen_lettuce }
+
+pub fn Show.length(self) -> Int {
+  last_end = @last_act().end()
+  if @has_lettuce() { last_end + celebration_length } else { max(music_length, last_end) }
+}
+
+pub fn Show.is_over(self) -> Bool { @now >= @length() }
+
+pub fn Show.advance(edit self, milliseconds: Size) { @now = min(@now + milliseconds, @length()) }
+
+pub fn Show.is_ready(self) -> Bool {
+  not @has_lettuce() and @now < music_length and @last_act().end() - @now <= longest_wait
+}
+
+pub fn Show.plan(self, target: Pole) -> Plan {
+  leap.plan(@layout.poles, @stance(), @rapport(), target)
+}
+
+// If the partner has no footing, they hold the head back and the lion balks.
+pub fn Show.leap_to(edit self, target: Pole) {
+  spec planned = if old @is_ready() { old @plan(target) } else { Plan.out_of_reach }
+  claim if planned is :ready(leap) { @last_act().move == leap }
+  claim if planned is :no_footing { @last_act().move == Move.in_place(:balk, old @stance()) }
+  claim if planned is :out_of_reach { identical(self, old self) }
+  claim @has_lettuce() == old @has_lettuce()
+
+  if not @is_ready() { return }
+  match @plan(target) {
+    :ready(leap) => @take_off(leap)
+    :no_footing => {
+      _ = @begin_in_place(:balk)
+      @crowd.see_stumble()
+    }
+    :out_of_reach => {}
+  }
+}
+
+pub fn Show.lift(edit self) {
+  spec is_earned = old @is_ready() and old @rapport().allows(:lift)
+  claim if is_earned { @last_act().move.kind == :lift } else { identical(self, old self) }
+  claim @has_lettuce()
+    == (old @has_lettuce() or (is_earned and old @stance().head == @layout.lettuce))
+
+  if not @is_ready() or not @rapport().allows(:lift) { return }
+  head = @stance().head
+  act = @begin_in_place(:lift)
+  @crowd.see_lift(head.x, act.middle())
+  if head == @layout.lettuce { @crowd.see_lettuce(act.middle()) }
+}
+
+pub fn Show.make_gesture(edit self, made: Gesture) {
+  claim @stance() == old @stance() and @has_lettuce() == old @has_lettuce()
+
+  if not @is_ready() { return }
+  is_apt = gesture.is_apt(self, made)
+  act = @begin_in_place(made.kind)
+  @crowd.see_gesture(made.feat, act.move.to.head.x, is_apt, act.middle())
+}
+
+fn Show.take_off(edit self, leap: Move) {
+  proved require leap.from == @stance()
+
+  target = leap.to.head
+  is_new_ground = @acts.all(it => it.move.to.head.x < target.x)
+  has_envelope = @layout.envelopes.has(target) and not @has_visited(target, @last_act().end())
+  verdict = rapport.judge(leap.from, target, @now, @course.beat)
+  act = @begin(leap, verdict)
+
+  if verdict is :early | :late { @crowd.see_stumble() }
+  if has_envelope { @crowd.see_envelope(act.end()) }
+
+  // Only new ground is cheered, or the best dance would be to go round in circles.
+  if not is_new_ground { return }
+  if verdict == :steady { @crowd.see_footwork(act.rapport.streak, act.end()) }
+  if leap.kind == :stride { @crowd.see_daring(:stride, act.end()) }
+  if leap.kind == :great_leap { @crowd.see_daring(:great_leap, act.end()) }
+}
+
+fn Show.begin_in_place(edit self, kind: Kind) -> Act {
+  @begin(Move.in_place(kind, @stance()), none)
+}
+
+fn Show.begin(edit self, next: Move, verdict: Verdict?) -> Act {
+  proved require next.from == @stance()
+
+  start = max(@now, @last_act().end())
+  act = Act { start, move: next, verdict, rapport: @rapport().after(next.kind, verdict) }
+  @acts.push(act)
+  act
+}

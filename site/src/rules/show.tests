@@ -1,0 +1,101 @@
+import ./crowd { Feat }
+import ./routines { at_the_gap, await_beat, dance, pole_at, under_the_lettuce }
+
+fn Show.points_for(self, feat: Feat) -> List<Int> {
+  @crowd.cheers.filter(it => it.feat == feat).map(it => it.points)
+}
+
+test "neither a stride nor a lift happens before it's earned" {
+  var show = Show(:temple)
+  show.leap_to(pole_at(show, 3))
+  show.lift()
+  expect show == Show(:temple)
+}
+
+test "the lion balks at a leap that leaves the partner no pole, and crosses by the next one" {
+  var show = at_the_gap()
+  show.make_gesture(:hesitate)
+  dance(edit show, [16])
+  expect show.last_act().move.kind == :balk and show.crowd.suspense == 0
+  expect show.stance() == Stance(pole_at(show, 13), pole_at(show, 12))
+
+  dance(edit show, [17])
+  expect show.stance() == Stance(pole_at(show, 17), pole_at(show, 16))
+  expect show.points_for(:great_leap) == [60] and show.points_for(:stride) == [20]
+}
+
+test "a leap that's asked for just before landing waits, and one in mid-air is dropped" {
+  var show = Show(:temple)
+  show.leap_to(pole_at(show, 2))
+  show.advance(239)
+  show.leap_to(pole_at(show, 3))
+  expect show.stance().head.x == 160
+  show.advance(1)
+  show.leap_to(pole_at(show, 3))
+  expect show.stance().head.x == 240 and show.last_act().start == 420
+}
+
+test "standing still loses the rhythm, but a gesture of the same length keeps it" {
+  var still = at_the_gap(), peering = at_the_gap()
+  peering.make_gesture(:peer)
+  still.advance(1500)
+  peering.advance(1500)
+  expect still.rapport() == Rapport { trust: 8, streak: 0 }
+  expect peering.rapport() == Rapport { trust: 8, streak: 11 }
+}
+
+test "stamping earns trust but no applause" {
+  var show = Show(:temple)
+  dance(edit show, [1, 1, 1])
+  expect show.rapport().trust == 3 and show.crowd.cheers == []
+}
+
+test "an envelope is only taken once" {
+  var show = Show(:temple)
+  dance(edit show, [2, 3])
+  dance(edit show, [4, 4], lane: 1)
+  expect show.points_for(:envelope) == [80]
+}
+
+fn Show.wanted(self) -> List<Gesture> { Gesture.all.filter(it => gesture.is_wanted(self, it)) }
+
+test "each gesture has its moment" {
+  var show = Show(:temple)
+  expect show.wanted() == [:blink]
+  dance(edit show, [2])
+  expect show.wanted() == []
+  dance(edit show, [3])
+  expect show.wanted() == [:peer]
+
+  show = at_the_gap()
+  expect show.wanted() == [:hesitate]
+  dance(edit show, [17])
+  expect show.wanted() == [:blink]
+  expect under_the_lettuce().wanted() == [:peer]
+}
+
+test "a lift takes the lettuce only from under it, and only once" {
+  var show = at_the_gap()
+  show.lift()
+  expect not show.has_lettuce()
+
+  show = under_the_lettuce()
+  for _ in 0..2 {
+    show.lift()
+    await_beat(edit show)
+  }
+
+  // The lift and the celebration take 4.9 seconds, of which four beats have passed.
+  show.advance(1899)
+  expect show.points_for(:lettuce) == [500] and not show.is_over()
+  show.advance(1)
+  expect show.is_over()
+}
+
+test "a lift that begins before the music stops counts, and a later one doesn't" {
+  var show = under_the_lettuce()
+  time = each(89_999, 90_000)
+  show.advance(time - show.now)
+  show.lift()
+  expect show.has_lettuce() == (time == 89_999) and show.is_over() == (time == 90_000)
+}
