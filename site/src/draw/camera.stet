@@ -1,0 +1,39 @@
+// Which part of the world is on the canvas.
+import ../rules/show { Show }
+import ./space { Place, Point, at, place_of }
+
+// `corner` is the top left of the view. It and the size are in centimeters, and `scale` is the
+// number of CSS pixels in one.
+pub data Camera { corner: Point, width: F64, height: F64, scale: F64 }
+
+// Frames the lion on a canvas of that many CSS pixels, with room ahead of it for a great leap.
+pub fn Camera.following(show: Show, time: Int, size: Point) -> Camera {
+  scale = max(min(size.x / 620.0, size.y / 600.0), 0.01)
+  (width, height) = (size.x / scale, size.y / scale)
+  head = recent_place(show, time)
+  corner = at(head.x - 0.38 * width, -175.0 - 0.65 * (head.height - 100.0) - height / 2.0)
+  Camera { corner, width, height, scale }
+}
+
+// Averaging the last moments makes the camera glide, and needs no state that a replay would lack.
+fn recent_place(show: Show, time: Int) -> Place {
+  var sum = Place {}
+  for i in 0..20 {
+    moment = time - 37 * i
+    act = show.act_at(moment)
+    sum += place_of(act.move.feet_at(act.progress(moment)).head)
+  }
+
+  sum / 20.0
+}
+
+pub fn Camera.right(self) -> F64 { @corner.x + @width }
+pub fn Camera.bottom(self) -> F64 { @corner.y + @height }
+
+// The number and the x of each thing in view, in an endless row of them. A row whose `pace` is
+// under 1 slides by more slowly than the poles, and so looks further off.
+pub fn Camera.row(self, spacing: F64, pace: F64) -> List<(Int, F64)> {
+  first = (@corner.x * pace / spacing).floor().to_int_clamped() - 1
+  count = (@width / spacing).to_int_clamped(0, 1000) + 4
+  List.filled_by(count, i => (first + i, F64(first + i) * spacing + @corner.x * (1.0 - pace)))
+}

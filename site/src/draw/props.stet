@@ -1,0 +1,68 @@
+// The poles, and the prizes on and above them.
+import browser
+import ../rules/pole { Pole }
+import ./ink { Pen }
+import ./space { Place, Point, at, curve, top_of, up }
+
+pub fn draw_pole(pen: Pen, pole: Pole) {
+  top = top_of(pole).point()
+  height = F64(pole.height)
+  foot = top + at(0.0, height)
+
+  // Nearer lanes are brighter, which helps to tell them apart.
+  paint = if pole.depth > 0 { "#7d1c2b" } else if pole.depth == 0 { "#b3242b" } else { "#de3d33" }
+  ink.oval(pen, foot + at(0.0, 2.0), 22.0, 7.0, "#00000050")
+  ink.oval(pen, foot, 14.0, 5.0, "#8a5a26")
+  ink.box(pen, top - at(5.0, 0.0), 10.0, height, paint)
+  ink.box(pen, top - at(3.5, 0.0), 2.5, height, "#ffffff30")
+  for drop in [14.0, 21.0, height - 14.0] {
+    ink.box(pen, top + at(-5.0, drop), 10.0, 3.0, "#d99a3a")
+  }
+
+  ink.oval(pen, top + at(0.0, 3.5), 20.0, 7.5, "#8a5a26")
+  ink.oval(pen, top, 20.0, 7.5, "#f2c46b")
+  ink.ring(pen, top, 14.0, 5.0, 1.0, "#c98f3a")
+}
+
+pub fn draw_envelope(pen: Pen, pole: Pole, seconds: F64) {
+  center = top_of(pole).point() - at(0.0, 26.0 + 3.0 * (seconds * 3.0).sin())
+  ink.glow(pen, center, 38.0, ink.gold)
+  ink.placed(pen, center, 0.15 * (seconds * 2.0).sin(), () => {
+    ink.box(pen, at(-10.5, -14.5), 21.0, 29.0, ink.gold)
+    ink.box(pen, at(-9.5, -13.5), 19.0, 27.0, ink.red)
+    ink.line(pen, [at(-9.0, -12.0), at(0.0, -5.0), at(9.0, -12.0)], 1.0, ink.gold)
+    ink.disc(pen, at(0.0, -5.0), 3.2, ink.gold)
+  })
+}
+
+// The lettuce hangs where the lion's mouth comes to in a lift.
+pub fn lettuce_place(pole: Pole) -> Place { top_of(pole) + up * 228.0 }
+
+pub fn draw_hanging_lettuce(pen: Pen, pole: Pole, is_taken: Bool, seconds: F64) {
+  hook = lettuce_place(pole).point() - at(0.0, 62.0)
+  bamboo = curve(at(hook.x + 150.0, 0.0), at(hook.x + 170.0, hook.y - 30.0), hook, 14)
+  ink.line(pen, bamboo, 5.0, "#b9a653")
+  for joint in bamboo { ink.disc(pen, joint, 3.3, "#7f7433") }
+  ink.placed(pen, hook, 0.07 * (seconds * 1.7).sin(), () => {
+    ink.line(pen, [at(0.0, 0.0), at(0.0, 48.0)], 1.5, ink.red)
+    if not is_taken {
+      ink.glow(pen, at(0.0, 62.0), 70.0, "#c8ff8a")
+      draw_lettuce(pen, at(0.0, 62.0))
+    }
+  })
+}
+
+pub fn draw_lettuce(pen: Pen, center: Point) {
+  leaves = [
+    (-0.75, "#3f9b3a"), (0.75, "#3f9b3a"), (-0.38, "#63c244"), (0.38, "#63c244"), (0.0, "#97e05a"),
+  ]
+  for (turn, green) in leaves {
+    ink.placed(pen, center - at(0.0, 17.0), turn, () => {
+      ink.oval(pen, at(0.0, 17.0), 9.5, 17.0, green)
+      for x in [-6.0, 0.0, 6.0] { ink.disc(pen, at(x, 32.0 - x.abs()), 5.5, green) }
+      ink.line(pen, [at(0.0, 1.0), at(0.0, 24.0)], 1.6, "#e2ffc0")
+    })
+  }
+
+  ink.oval(pen, center - at(0.0, 16.0), 6.0, 3.0, ink.red)
+}

@@ -1,0 +1,44 @@
+// Puts the picture together. It depends only on the show and the time, so a replay is exact.
+import browser
+import ../rules/show { Show }
+import ./backdrop
+import ./camera { Camera }
+import ./ink { Pen }
+import ./props
+import ./space { at }
+import ./theme
+
+pub fn paint(canvas: HTMLCanvasElement, show: Show, time: Int) {
+  pen = canvas.get_context("2d") else return
+  camera = Camera.following(show, time, at(F64(canvas.client_width), F64(canvas.client_height)))
+  prepare(pen, camera)
+
+  seconds = F64(time) / 1000.0
+  backdrop.draw(pen, camera, theme.sky_of(show.course), seconds)
+  props.draw_hanging_lettuce(pen, show.layout.lettuce, false, seconds)
+  draw_poles(pen, camera, show, time)
+}
+
+// Gives the canvas as many pixels as it covers, and makes the pen draw in the world's centimeters.
+fn prepare(pen: Pen, camera: Camera) {
+  zoom = camera.scale * min(window.device_pixel_ratio, 2.0)
+  width = (camera.width * zoom).round().to_int_clamped()
+  height = (camera.height * zoom).round().to_int_clamped()
+  canvas = pen.canvas
+  if canvas.width != width { canvas.width = width }
+  if canvas.height != height { canvas.height = height }
+  pen.set_transform(zoom, 0, 0, zoom, -camera.corner.x * zoom, -camera.corner.y * zoom)
+  pen.line_cap = :round
+  pen.line_join = :round
+}
+
+// The layout lists the far lane first, which is the order to paint them in.
+fn draw_poles(pen: Pen, camera: Camera, show: Show, time: Int) {
+  for pole in show.layout.poles {
+    if not (camera.corner.x - 80.0 < F64(pole.x) < camera.right() + 80.0) { continue }
+    props.draw_pole(pen, pole)
+    if show.layout.envelopes.has(pole) and not show.has_visited(pole, time) {
+      props.draw_envelope(pen, pole, F64(time) / 1000.0)
+    }
+  }
+}

@@ -1,0 +1,17 @@
+// Each course has its own hour of the night, and its own lion.
+import ../rules/course { Course }
+
+pub data Sky {
+  top: Literal,
+  middle: Literal,
+  horizon: Literal,
+  hills: Literal,
+  town: Literal,
+  moon_size: F64,
+}
+
+pub table sky_of(course: Course) -> Sky {
+  :temple => Sky { top: "#1b1140", middle: "#56245e", horizon: "#e8734a", hills: "#6b2f5c", town: "#33173f", moon_size: 24.0 }
+  :harbor => Sky { top: "#061b33", middle: "#0f4660", horizon: "#4fa8a0", hills: "#19586b", town: "#0b2a40", moon_size: 34.0 }
+  :moon   => Sky { top: "#07081f", middle: "#1b1d52", horizon: "#57509e", hills: "#2b2b6b", town: "#14143a", moon_size: 72.0 }
+}
