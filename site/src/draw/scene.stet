@@ -3,7 +3,10 @@ import browser
 import ../rules/show { Show }
 import ./backdrop
 import ./camera { Camera }
+import ./costume
+import ./dancers
 import ./ink { Pen }
+import ./pose { Pose }
 import ./props
 import ./space { at }
 import ./theme
@@ -17,6 +20,10 @@ pub fn paint(canvas: HTMLCanvasElement, show: Show, time: Int) {
   backdrop.draw(pen, camera, theme.sky_of(show.course), seconds)
   props.draw_hanging_lettuce(pen, show.layout.lettuce, false, seconds)
   draw_poles(pen, camera, show, time)
+
+  pose = Pose.at_time(show, time)
+  costume.draw_legs(pen, pose, theme.coat_of(show.course))
+  dancers.draw(pen, pose)
 }
 
 // Gives the canvas as many pixels as it covers, and makes the pen draw in the world's centimeters.

@@ -15,3 +15,12 @@ pub table sky_of(course: Course) -> Sky {
   :harbor => Sky { top: "#061b33", middle: "#0f4660", horizon: "#4fa8a0", hills: "#19586b", town: "#0b2a40", moon_size: 34.0 }
   :moon   => Sky { top: "#07081f", middle: "#1b1d52", horizon: "#57509e", hills: "#2b2b6b", town: "#14143a", moon_size: 72.0 }
 }
+
+// `shade` is the cloth's darker tone, and `fur_shade` the fur's.
+pub data Coat { cloth: Literal, shade: Literal, trim: Literal, fur: Literal, fur_shade: Literal }
+
+pub table coat_of(course: Course) -> Coat {
+  :temple => Coat { cloth: "#ffc21f", shade: "#ee8a12", trim: "#d92b2b", fur: "#fff8e8", fur_shade: "#e5c9a0" }
+  :harbor => Coat { cloth: "#e8352b", shade: "#a81824", trim: "#ffc94d", fur: "#fff8e8", fur_shade: "#e3bfae" }
+  :moon   => Coat { cloth: "#8fd3f4", shade: "#4a8fd6", trim: "#e0457b", fur: "#ffffff", fur_shade: "#c3cbea" }
+}
