@@ -2,9 +2,80 @@
 import browser
 import ./fur
 import ./ink { Pen }
+import ./mask
 import ./pose { Leg, Pose }
-import ./space { Point, at }
+import ./space { Point, at, curve, up }
 import ./theme { Coat }
+
+// Draws all that hides the dancers. Their trousers are the lion's legs, and are drawn apart.
+pub fn draw_cover(pen: Pen, pose: Pose, coat: Coat, seconds: F64) {
+  draw_tail(pen, pose, coat, seconds)
+  draw_cloth(pen, pose, coat, seconds)
+  mask.draw(pen, pose, coat, seconds)
+}
+
+fn draw_tail(pen: Pen, pose: Pose, coat: Coat, seconds: F64) {
+  root = pose.back.hip + up * 20.0 - pose.facing * 16.0
+  wag = pose.facing * (8.0 * (seconds * 6.0).sin())
+  plume = curve(
+    root.point(),
+    (root - pose.facing * 26.0 + up * 6.0).point(),
+    (root - pose.facing * 16.0 + up * 32.0 + wag).point(),
+    7,
+  )
+  fur.draw(pen, plume, 7.0, coat)
+  fur.draw(pen, plume[4..], 10.0, coat)
+  ink.line(pen, plume[..6], 5.0, coat.trim)
+}
+
+// The cloth hangs in three scalloped tiers from a line over both dancers' backs.
+fn draw_cloth(pen: Pen, pose: Pose, coat: Coat, seconds: F64) {
+  rump = (pose.back.hip + up * 20.0 - pose.facing * 8.0).point()
+  neck = (pose.mask - up * 8.0 - pose.facing * 10.0).point()
+  spine = curve(rump, (pose.back.shoulders + up * 12.0 + pose.facing * 14.0).point(), neck, 9)
+
+  bib = [pose.front.hip.point(), pose.front.shoulders.point()]
+  ink.line(pen, bib, 40.0, coat.shade)
+  fur.draw(
+    pen,
+    curve(bib[0] + at(-20.0, 5.0), bib[0] + at(0.0, 28.0), bib[0] + at(21.0, 3.0), 8),
+    5.2,
+    coat,
+  )
+
+  for tier in reverse 0..3 {
+    drape = List.filled_by(
+      spine.size,
+      i => spine[i] + at(0.0, F64(tier) * (15.0 + 0.9 * (seconds * 6.0 + F64(i)).sin())),
+    )
+    draw_tier(pen, drape, if tier == 1 { coat.trim } else { coat.cloth }, coat)
+  }
+
+  for point in spine {
+    ink.ring(pen, point - at(0.0, 2.0), 4.2, 4.2, 1.8, coat.shade)
+    ink.disc(pen, point - at(0.0, 2.0), 1.7, coat.trim)
+  }
+
+  fur.draw(pen, hem(spine, -15.0), 5.0, coat)
+}
+
+fn draw_tier(pen: Pen, drape: [Point], color: Str, coat: Coat) {
+  ink.line(pen, drape, 29.0, color)
+  fur.draw(pen, hem(drape, 13.0), 4.3, coat)
+}
+
+// A wavy line that runs that far below these points.
+fn hem(points: [Point], below: F64) -> List<Point> {
+  var found = List<Point>()
+  for i in 1..points.size {
+    along = points[i] - points[i - 1]
+    for (share, wave) in [(-0.5, -1.2), (-0.17, 1.0), (0.17, 1.0)] {
+      found.push(points[i - 1] + along * share + at(0.0, below + wave))
+    }
+  }
+
+  found
+}
 
 pub fn draw_legs(pen: Pen, pose: Pose, coat: Coat) {
   for body in [pose.back, pose.front].sorted_by(it => -it.hip.depth) {

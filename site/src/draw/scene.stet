@@ -4,7 +4,6 @@ import ../rules/show { Show }
 import ./backdrop
 import ./camera { Camera }
 import ./costume
-import ./dancers
 import ./ink { Pen }
 import ./pose { Pose }
 import ./props
@@ -23,7 +22,7 @@ pub fn paint(canvas: HTMLCanvasElement, show: Show, time: Int) {
 
   pose = Pose.at_time(show, time)
   costume.draw_legs(pen, pose, theme.coat_of(show.course))
-  dancers.draw(pen, pose)
+  costume.draw_cover(pen, pose, theme.coat_of(show.course), seconds)
 }
 
 // Gives the canvas as many pixels as it covers, and makes the pen draw in the world's centimeters.
