@@ -1,33 +1,6 @@
 import ./leap
-import ./rapport { Rapport, Trust }
-
-// The stances that one leap can lead to, with any of these amounts of trust.
-fn next_stances(layout: Layout, stance: Stance, trusts: [Trust], streaks: [Int]) -> List<Stance> {
-  var found = List<Stance>()
-  for target in layout.poles.filter(it => (it.x - stance.head.x).abs() < 400) {
-    for trust in trusts {
-      for streak in streaks {
-        plan = leap.plan(layout.poles, stance, Rapport { trust, streak }, target)
-        if plan is :ready(move) and not found.has(move.to) { found.push(move.to) }
-      }
-    }
-  }
-
-  found
-}
-
-fn reachable_stances(layout: Layout, trusts: [Trust]) -> List<Stance> {
-  var found: List<Stance> = [layout.start], done = 0
-  while done < found.size {
-    for next in next_stances(layout, found[done], trusts, [0, 1]) {
-      if not found.has(next) { found.push(next) }
-    }
-
-    done += 1
-  }
-
-  found
-}
+import ./rapport { Rapport }
+import ./routines { next_stances, reachable_stances }
 
 test "the first course is read from its map" {
   layout = Course.temple.layout()

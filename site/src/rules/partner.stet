@@ -19,21 +19,33 @@ pub fn choose_pole(poles: [Pole], lead: Lead) -> Pole? {
       it => not it.is_same_as(lead.target)
         and lead.stance.tail.is_within(lead.reach, it)
         and lead.target.is_within(widest_stance, it)
+        and not overtakes(it, lead)
     )
     .min_by(it => (it.x - x) * (it.x - x) + (it.depth - depth) * (it.depth - depth))
 }
 
 // Footing is a pole that's free once the head lands, that the partner can reach, and that the
-// costume can stretch to.
+// costume can stretch to. A pole beyond the head's landing isn't, since the head is in the way.
 pub spec fn is_footing(candidate: Pole, lead: Lead) -> Bool {
+  (from, to) = (lead.stance.head, lead.target)
+  beyond =
+    (candidate.x - to.x) * (to.x - from.x) + (candidate.depth - to.depth) * (to.depth - from.depth)
   (candidate.x != lead.target.x or candidate.depth != lead.target.depth)
     and is_near(candidate, lead.stance.tail, lead.reach)
     and is_near(candidate, lead.target, widest_stance)
+    and beyond <= 0
 }
 
 spec fn is_near(a: Pole, b: Pole, distance: Int) -> Bool {
   (b.x - a.x) * (b.x - a.x) + (b.depth - a.depth) * (b.depth - a.depth) <= distance * distance
     and (a.height - b.height).abs() <= pole.steepest_climb
+}
+
+// By Pythagoras, the candidate is beyond the target if the corner that they make there is obtuse.
+fn overtakes(candidate: Pole, lead: Lead) -> Bool {
+  (head, target) = (lead.stance.head, lead.target)
+  head.distance_squared(candidate)
+    > head.distance_squared(target) + target.distance_squared(candidate)
 }
 
 // With a rhythm to go by, the partner foresees the lion's new line and lands behind the head on it.

@@ -42,3 +42,9 @@ test "a trailing partner catches up when the head stamps on the spot" {
   lead = Lead { stance: stretched, target: stretched.head, reach: 330, is_in_rhythm: false }
   expect choose_pole(row([240, 160, 80, 0]), lead) == Pole { x: 80 }
 }
+
+test "the partner signals rather than vault past the head, which would turn the lion round" {
+  sideways = Stance(Pole { x: 0 }, Pole { x: 0, depth: 70 })
+  lead = Lead { stance: sideways, target: Pole { x: 240 }, reach: 330, is_in_rhythm: true }
+  expect choose_pole(row([0, 240, 320]), lead) is none
+}

@@ -1,5 +1,8 @@
-// Helpers for tests that dance the first course.
-import ./pole { Pole }
+// Helpers for tests that dance a course, or search one.
+import ./course { Layout }
+import ./leap
+import ./pole { Pole, Stance }
+import ./rapport { Rapport, Trust }
 import ./show { Show }
 
 // Lane 1 is the far one, and lane -1 the near one.
@@ -37,4 +40,37 @@ pub fn under_the_lettuce() -> Show {
   dance(edit show, [20], lane: -1)
   dance(edit show, [22, 23, 24, 26, 27, 28, 29])
   show
+}
+
+// The stances that one leap can lead to, with any of these amounts of trust.
+pub fn next_stances(
+  layout: Layout,
+  stance: Stance,
+  trusts: [Trust],
+  streaks: [Int],
+) -> List<Stance> {
+  var found = List<Stance>()
+  for target in layout.poles.filter(it => (it.x - stance.head.x).abs() < 400) {
+    for trust in trusts {
+      for streak in streaks {
+        plan = leap.plan(layout.poles, stance, Rapport { trust, streak }, target)
+        if plan is :ready(move) and not found.has(move.to) { found.push(move.to) }
+      }
+    }
+  }
+
+  found
+}
+
+pub fn reachable_stances(layout: Layout, trusts: [Trust]) -> List<Stance> {
+  var found: List<Stance> = [layout.start], done = 0
+  while done < found.size {
+    for next in next_stances(layout, found[done], trusts, [0, 1]) {
+      if not found.has(next) { found.push(next) }
+    }
+
+    done += 1
+  }
+
+  found
 }

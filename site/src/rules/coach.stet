@@ -1,0 +1,52 @@
+// One line of advice for wherever the lion has got to.
+import ./gesture
+import ./leap
+import ./pole { Pole }
+import ./rapport { Rapport, full_trust }
+import ./show { Show }
+
+pub table Advice | text: Str {
+  leap           | "Leap on the drumbeat, just as the ring closes."
+  leave_room     | "Your partner has no footing! Steer to another pole, and leave one free for them."
+  close_up       | "Your partner is too far back. Leap on your own pole, and they'll catch up."
+  turn_round     | "There's no way ahead from here. Steer to another pole, and come round again."
+  earn_leap      | "It's too far for now. Stamp on the beat to earn a longer leap."
+  earn_lift      | "The lettuce is out of reach. Stamp on the beat to earn a lift."
+  lift           | "Ask for a lift, and take the lettuce!"
+  blink          | "All eyes are on the lion. Blink for the crowd, and then leap on the beat."
+  peer           | "There's a prize nearby. Peer at it before you go on."
+  hesitate       | "A gap! Hesitate to build suspense, and then leap."
+  feast          | "The lion has the lettuce!"
+}
+
+pub fn advise(show: Show, aim: Pole) -> Advice {
+  if show.has_lettuce() { return :feast }
+  stance = show.stance()
+  if stance.head == show.layout.lettuce {
+    return if show.rapport().allows(:lift) { :lift } else { :earn_lift }
+  }
+
+  if not can_go_on(show, Rapport { trust: full_trust }) {
+    if is_trailing(show) { return :close_up }
+    if can_leave_pole(show) { return :turn_round }
+  }
+
+  if not can_go_on(show, show.rapport()) { return :earn_leap }
+  if show.plan(aim) is :no_footing { return :leave_room }
+  if gesture.is_wanted(show, :hesitate) { return :hesitate }
+  if gesture.is_wanted(show, :blink) { return :blink }
+  if gesture.is_wanted(show, :peer) { :peer } else { :leap }
+}
+
+fn can_go_on(show: Show, supposed: Rapport) -> Bool {
+  (poles, stance) = (show.layout.poles, show.stance())
+  poles.any(it => it.x > stance.head.x and leap.plan(poles, stance, supposed, it) is :ready(_))
+}
+
+fn is_trailing(show: Show) -> Bool {
+  show.plan(show.stance().head) is :ready(stamp) and stamp.to.tail.x > stamp.from.tail.x
+}
+
+fn can_leave_pole(show: Show) -> Bool {
+  show.layout.poles.any(it => it != show.stance().head and show.plan(it) is :ready(_))
+}

@@ -1,0 +1,58 @@
+import ./course { Course }
+import ./routines { at_the_gap, await_beat, dance, pole_at, under_the_lettuce }
+import ./steering
+
+test "at the gap the advice follows the aim and the trust" {
+  var show = at_the_gap()
+  expect advise(show, pole_at(show, 16)) == :leave_room
+  expect advise(show, pole_at(show, 17)) == :hesitate
+  show.lift()
+  expect advise(show, pole_at(show, 13)) == :earn_leap
+}
+
+test "a partner who was left trailing at the gap is noticed" {
+  var show = Show(:temple)
+  dance(edit show, [2, 3, 4, 5, 7, 8, 9, 10, 11])
+  show.advance(3000)
+  dance(edit show, [13])
+  expect advise(show, pole_at(show, 17)) == :close_up
+  dance(edit show, [13])
+  expect advise(show, pole_at(show, 17)) == :hesitate
+}
+
+fn follow_advice(edit show: Show) {
+  aim = steering.aim(show, none)
+  head = show.stance().head
+  match advise(show, aim) {
+    :leap | :feast => show.leap_to(aim)
+    :close_up | :earn_leap | :earn_lift => show.leap_to(head)
+    :leave_room | :turn_round => {
+      open = steering.choices(show).filter(it => it != head and show.plan(it) is :ready(_))
+      show.leap_to(open.max_by(it => it.x) else panic("there's no other pole to steer to"))
+    }
+    :lift => show.lift()
+    :blink => show.make_gesture(:blink)
+    :peer => show.make_gesture(:peer)
+    :hesitate => show.make_gesture(:hesitate)
+  }
+}
+
+test "after any fumbling start, doing as the coach says wins the lettuce" (
+  course: Course,
+  fumbles: [(u8, u8); 12],
+) {
+  var show = Show(course)
+  for (pick, delay) in fumbles {
+    choices = steering.choices(show)
+    show.leap_to(choices[Int(pick) % choices.size])
+    await_beat(edit show)
+    show.advance(delay)
+  }
+
+  while not show.is_over() {
+    await_beat(edit show)
+    follow_advice(edit show)
+  }
+
+  expect show.has_lettuce()
+}

@@ -1,0 +1,37 @@
+// Which pole the head is aiming at.
+import ./leap
+import ./pole { Pole }
+import ./show { Show }
+
+pub table Direction | x: Int | depth: Int {
+  back              | -1     | 0
+  onward            | 1      | 0
+  far               | 0      | 1
+  near              | 0      | -1
+}
+
+// The poles that the head can reach, including its own. The partner may still object to some.
+pub fn choices(show: Show) -> List<Pole> {
+  show.layout.poles.filter(it => leap.can_reach(show.stance(), show.rapport(), it))
+}
+
+// Until the player steers, the head aims at the nearest pole ahead, or at its own if there's none.
+pub fn aim(show: Show, steered: Pole?) -> Pole {
+  claim result == show.stance().head or choices(show).has(result)
+
+  head = show.stance().head
+  reachable = choices(show)
+  if steered is some(chosen) and reachable.has(chosen) { return chosen }
+  reachable.filter(it => it.x > head.x).min_by(it => head.distance_squared(it)) else head
+}
+
+// The next pole in that direction, of which one in line is best.
+pub fn nudge(poles: [Pole], from: Pole, direction: Direction) -> Pole {
+  beyond = poles.filter(it => along(from, it, direction) > 0)
+  beyond.min_by(it => 5 * from.distance_squared(it) - 4 * along(from, it, direction).pow(2))
+    else from
+}
+
+fn along(from: Pole, to: Pole, direction: Direction) -> Int {
+  (to.x - from.x) * direction.x + (to.depth - from.depth) * direction.depth
+}
