@@ -2,5 +2,111 @@
 
 @palette { color: #e0a526 }
 
-main { height: 100dvh; }
-canvas { display: block; width: 100%; height: 100%; }
+:root {
+  --gold: #ffc94d;
+  --cream: #fff6e0;
+  --jade: #5fe0b7;
+  --night: #150b24;
+  --glass: #150b24d9;
+  --edge: #ffc94d40;
+  --radius: 10px;
+  --font-heading: "Iowan Old Style", Palatino, Georgia, "Liberation Serif", serif;
+  background: var(--night);
+}
+
+main { position: relative; height: 100dvh; background: var(--night); color: var(--cream); }
+button.primary { background: var(--gold); color: #2b1405; font-weight: 700; }
+
+/* The stage */
+
+.stage { position: relative; height: 100%; overflow: hidden; user-select: none; }
+canvas { position: absolute; inset: 0; width: 100%; height: 100%; }
+.is-dancing canvas { cursor: pointer; touch-action: none; }
+
+.gauges, .controls { position: absolute; inset-inline: 0; padding: 0.75rem; pointer-events: none; }
+.gauges { top: 0; display: flex; gap: 0.5rem; }
+.controls { bottom: 0; display: grid; gap: 0.6rem; justify-items: center; }
+.gauges button, .controls button { pointer-events: auto; }
+
+.gauge {
+  position: relative;
+  display: grid;
+  align-content: start;
+  padding: 0.4rem 0.9rem;
+  border: 1px solid var(--edge);
+  border-radius: var(--radius);
+  background: var(--glass);
+  text-align: center;
+}
+.gauge small { color: #e6d3c0; font-size: 0.7rem; letter-spacing: 0.08em; text-transform: uppercase; }
+.gauge strong { color: var(--gold); font-size: 1.6rem; font-variant-numeric: tabular-nums; line-height: 1.3; }
+.suspense {
+  position: absolute;
+  top: calc(100% + 0.4rem);
+  padding: 0.15rem 0.6rem;
+  border-radius: 1rem;
+  background: var(--gold);
+  color: #2b1405;
+  font-size: 0.8rem;
+  font-weight: 700;
+  white-space: nowrap;
+}
+
+.trust { flex: 0 1 21rem; margin-inline: auto; }
+.beads { display: flex; gap: 3px; margin: 0.2rem 0 1.1rem; }
+.beads span { position: relative; flex: 1; height: 0.65rem; border-radius: 1rem; background: #ffffff26; }
+.beads .lit { background: var(--jade); box-shadow: 0 0 8px #5fe0b780; }
+.beads b { position: absolute; top: 120%; left: 50%; translate: -50%; color: #b5a5b5; font-size: 0.7rem; white-space: nowrap; }
+.beads .lit b { color: var(--jade); }
+
+.advice { margin: 0; padding: 0.4rem 1.1rem; border-radius: 1.1rem; background: var(--glass); font-size: 1rem; text-align: center; }
+.urgent { background: #a8142b; }
+
+.moves { display: flex; gap: 0.5rem; }
+.moves button { min-height: 2.9rem; padding-inline: 1rem; font-size: 1rem; touch-action: none; }
+.moves button:not(.primary) { border-color: var(--edge); background: var(--glass); color: var(--cream); }
+.moves button.wanted { border-color: var(--gold); background: #7a3410; box-shadow: 0 0 16px 2px #ffc94db0; }
+
+@media (pointer: coarse), (max-width: 700px) {
+  .moves kbd { display: none; }
+}
+
+@media (max-width: 700px) {
+  .gauges { flex-wrap: wrap; }
+  .gauge { padding-inline: 0.6rem; }
+  .gauge strong { font-size: 1.25rem; }
+  .trust { flex: 1 1 9rem; }
+}
+
+@media (max-width: 700px) and (orientation: portrait) {
+  .moves { display: grid; grid-template-columns: repeat(4, 1fr); width: 100%; }
+  .moves button { padding-inline: 0; }
+  .moves .primary { grid-column: 1 / -1; min-height: 3.6rem; }
+}
+
+/* The panel beside the stage */
+
+.panel {
+  position: absolute;
+  top: 50%;
+  right: 1.5rem;
+  translate: 0 -50%;
+  display: grid;
+  gap: 1rem;
+  width: min(26rem, 45%);
+  max-height: calc(100% - 1.5rem);
+  overflow: auto;
+  padding: 1.6rem;
+  border: 1px solid var(--edge);
+  border-radius: 1rem;
+  background: #150b24eb;
+}
+.panel h1 { margin: 0; color: var(--gold); font-size: 2.2rem; line-height: 1.1; }
+.panel p { margin: 0; }
+.panel > .primary { min-height: 3rem; font-size: 1.05rem; }
+
+@media (orientation: portrait) {
+  main:has(.panel) { height: auto; }
+  main:has(.panel) .stage { height: 50dvh; }
+  .panel { position: static; translate: none; width: auto; max-height: none; padding: 1.2rem; border: 0; }
+}

@@ -1,18 +1,16 @@
-import browser
-import ./draw/scene
-import ./rules/show { Show }
-
-var show = Show(:temple)
-
-fn animate(canvas: HTMLCanvasElement) {
-  loop {
-    now = await Window.next_frame()
-    scene.paint(canvas, @show, now.to_int_clamped())
-  }
-}
+// A lion dance on high poles. The player is the head, and the computer is the back legs.
+import ./game
+import ./keys
+import ./views/controls { Controls }
+import ./views/stage { Stage }
+import ./views/title { Title }
 
 view Page() {
-  <main class="dark">
-    <canvas role="img" aria-label="The poles" on.mount={await animate(element)}></canvas>
+  <main class="dark is-{game.phase.name}" on.keydown={keys.press(event)}>
+    <div class="stage">
+      <Stage/>
+      if game.phase == :dancing { <Controls/> }
+    </div>
+    if game.phase == :title { <Title/> }
   </main>
 }

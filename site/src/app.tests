@@ -1,13 +1,113 @@
-import test_tabs { TestColor, css, open_tab, wait }
+import test_tabs { css, wait }
+import ./draw/ink
+import ./playing {
+  advice, applause, beat, begin_dance, color_at, open_game, play, time_left, to_the_gap, trust,
+  whereabouts,
+}
 
 with test_tabs
 
-test "the poles are drawn where the course has them" {
-  tab = open_tab("/")
-  wait(100ms)
-  plate = TestColor { r: 0xf2, g: 0xc4, b: 0x6b, a: 255 }
+const plate = "#f2c46b"
+const start = (80.0, 100.0)
 
-  // A centimeter is 4/3 of a pixel, and the head's pole is 38% of the way across.
-  expect tab.color_at(css("canvas"), 593.0, 500.0) == plate
-  expect tab.color_at(css("canvas"), 646.0, 500.0) != plate
+test "the poles are drawn where the course has them" {
+  tab = open_game()
+  wait(500ms)
+  expect color_at(tab, (160.0, 100.0), start) == plate
+    and color_at(tab, (560.0, 113.0), start) == plate
+  expect color_at(tab, (200.0, 100.0), start) != plate
+    and color_at(tab, (480.0, 113.0), start) != plate
+}
+
+test "leaps on the beat earn trust, applause and then a lift" {
+  tab = begin_dance()
+  play(tab, "space space space")
+  expect whereabouts(tab) == "Head on middle 4, partner on middle 3, aiming at middle 5"
+  expect applause(tab) == "60" and trust(tab) == "3" and tab.is_disabled("Lift")
+  play(tab, "space")
+  tab.click("Lift")
+  play(tab, ". .")
+  expect applause(tab) == "140" and trust(tab) == "1" and time_left(tab) == "1:26"
+}
+
+test "a leap between beats loses trust, and earns nothing" {
+  tab = begin_dance()
+  play(tab, "space space")
+  wait(beat / 2)
+  play(tab, "space")
+  expect applause(tab) == "30" and trust(tab) == "1"
+}
+
+test "a held key leaps once, and so does a double click" {
+  tab = begin_dance()
+  tab.key_down("space")
+  wait(beat)
+  tab.key_repeat("space")
+  tab.key_up("space")
+  wait(beat)
+  tab.double_click("Leap")
+  expect whereabouts(tab).starts_with("Head on middle 3,")
+}
+
+test "the arrow keys steer to an envelope, which is then gone" {
+  tab = begin_dance()
+  wait(beat)
+  expect color_at(tab, (341.0, 155.0), start) == ink.red
+  play(tab, "space space up,space")
+  expect whereabouts(tab).starts_with("Head on far 4, partner on middle 3")
+  expect applause(tab) == "140"
+  play(tab, "space space space . .")
+  expect color_at(tab, (341.0, 155.0), (640.0, 126.0)) != ink.red
+}
+
+test "the pointer aims at a pole, and a press leaps to it" {
+  tab = begin_dance()
+  tab.point_at(css("canvas"), 460.0, 545.0)
+  expect whereabouts(tab) == "Head on middle 1, partner on middle 0, aiming at near 1"
+  tab.pointer_down()
+  tab.pointer_up()
+  expect whereabouts(tab).starts_with("Head on near 1, partner on middle 1")
+}
+
+test "a finger leaps to the pole that it touches, even if the touch is interrupted" {
+  tab = begin_dance()
+  tab.finger_down(css("canvas"), 515.0, 455.0)
+  tab.cancel_touch()
+  expect whereabouts(tab) == "Head on far 1, partner on middle 1, aiming at middle 2"
+}
+
+test "a glowing gesture is worth three, a repeat nothing, and Space still leaps after a click" {
+  tab = begin_dance()
+  expect tab.name_of(css(".wanted")) == "Blink"
+  for _ in 0..2 {
+    tab.click("Blink")
+    wait(beat)
+    expect applause(tab) == "60"
+      and tab.is_visible("Suspense ×2")
+      and tab.count(css(".wanted")) == 0
+  }
+
+  play(tab, "s . d . space")
+  expect applause(tab) == "110" and tab.is_visible("Suspense ×4")
+}
+
+test "at the gap the partner signals and holds on, until the head leaves them a pole" {
+  tab = begin_dance()
+  head = (1040.0, 139.0)
+  bubble = (876.0, 299.0)
+  play(tab, "{to_the_gap} space .")
+  expect whereabouts(tab) == "Head on middle 13, partner on middle 12, aiming at middle 16"
+  expect advice(tab).starts_with("Your partner has no footing!")
+
+  // The aimed pole flashes on the beat, so its colors are read between beats.
+  wait(600ms)
+  expect color_at(tab, (1280.0, 139.0), head) == ink.red
+    and color_at(tab, bubble, head) == "#ff4d5e"
+
+  play(tab, "right")
+  expect color_at(tab, (1360.0, 139.0), head) == "#ffffff"
+    and color_at(tab, (1258.0, 139.0), head) == ink.jade
+  expect color_at(tab, bubble, head) != "#ff4d5e"
+  play(tab, "space")
+  expect whereabouts(tab).starts_with("Head on middle 17, partner on middle 16")
 }

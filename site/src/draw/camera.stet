@@ -37,3 +37,6 @@ pub fn Camera.row(self, spacing: F64, pace: F64) -> List<(Int, F64)> {
   count = (@width / spacing).to_int_clamped(0, 1000) + 4
   List.filled_by(count, i => (first + i, F64(first + i) * spacing + @corner.x * (1.0 - pace)))
 }
+
+// How tall words should be, in centimeters, so that they can still be read on a phone.
+pub fn Camera.text_size(self) -> F64 { max(13.0, 13.0 / @scale) }

@@ -89,3 +89,15 @@ pub fn faded(pen: Pen, opacity: F64, draw: fn()) {
   draw()
   pen.restore()
 }
+
+// Centered words, with a dark edge that keeps them readable on anything.
+pub fn words(pen: Pen, text: Str, center: Point, size: F64, color: Str) {
+  pen.font = "bold {size}px system-ui, sans-serif"
+  pen.text_align = :center
+  pen.text_baseline = :middle
+  pen.stroke_style = "{black}d0"
+  pen.line_width = size / 4.0
+  pen.stroke_text(text, center.x, center.y)
+  pen.fill_style = color
+  pen.fill_text(text, center.x, center.y)
+}

@@ -25,7 +25,7 @@ pub fn draw_pole(pen: Pen, pole: Pole) {
 }
 
 pub fn draw_envelope(pen: Pen, pole: Pole, seconds: F64) {
-  center = top_of(pole).point() - at(0.0, 26.0 + 3.0 * (seconds * 3.0).sin())
+  center = top_of(pole).point() - at(0.0, 17.0 + 2.0 * (seconds * 3.0).sin())
   ink.glow(pen, center, 38.0, ink.gold)
   ink.placed(pen, center, 0.15 * (seconds * 2.0).sin(), () => {
     ink.box(pen, at(-10.5, -14.5), 21.0, 29.0, ink.gold)

@@ -1,16 +1,18 @@
 // Puts the picture together. It depends only on the show and the time, so a replay is exact.
 import browser
+import ../rules/pole { Pole }
 import ../rules/show { Show }
 import ./backdrop
 import ./camera { Camera }
 import ./costume
 import ./ink { Pen }
+import ./marks
 import ./pose { Pose }
 import ./props
 import ./space { at }
 import ./theme
 
-pub fn paint(canvas: HTMLCanvasElement, show: Show, time: Int) {
+pub fn paint(canvas: HTMLCanvasElement, show: Show, time: Int, aim: Pole? = none) {
   pen = canvas.get_context("2d") else return
   camera = Camera.following(show, time, at(F64(canvas.client_width), F64(canvas.client_height)))
   prepare(pen, camera)
@@ -19,10 +21,20 @@ pub fn paint(canvas: HTMLCanvasElement, show: Show, time: Int) {
   backdrop.draw(pen, camera, theme.sky_of(show.course), seconds)
   props.draw_hanging_lettuce(pen, show.layout.lettuce, false, seconds)
   draw_poles(pen, camera, show, time)
+  if aim is some(target) { marks.draw_on_poles(pen, show, target) }
 
   pose = Pose.at_time(show, time)
   costume.draw_legs(pen, pose, theme.coat_of(show.course))
   costume.draw_cover(pen, pose, theme.coat_of(show.course), seconds)
+  if aim is some(target) { marks.draw_beat(pen, show, target) }
+  if is_signaling(show, time, aim) { marks.draw_signal(pen, camera, pose, seconds) }
+}
+
+// The partner speaks up as soon as the head aims badly, and again if the head goes anyway.
+fn is_signaling(show: Show, time: Int, aim: Pole?) -> Bool {
+  act = show.act_at(time)
+  (act.move.kind == :balk and time < act.end())
+    or (aim is some(target) and show.plan(target) is :no_footing)
 }
 
 // Gives the canvas as many pixels as it covers, and makes the pen draw in the world's centimeters.

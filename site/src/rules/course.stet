@@ -1,7 +1,7 @@
 // The three courses of poles.
 import ./pole { Pole, Stance }
 
-const column_spacing = 80
+pub const column_spacing = 80
 const lane_spacing = 70
 
 // The drummer plays for this many milliseconds, and the lettuce has to be taken before they stop.

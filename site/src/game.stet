@@ -1,0 +1,82 @@
+// The state of the page, and all that the player can do to it.
+import ./draw/camera { Camera }
+import ./draw/space { Point, at, top_of }
+import ./rules/coach
+import ./rules/course { Course }
+import ./rules/gesture { Gesture }
+import ./rules/pole { Pole }
+import ./rules/show { Show }
+import ./rules/steering { Direction }
+
+// If the page stalls for more milliseconds than this, the show waits for it.
+const longest_tick = 300
+
+// The pointer picks a pole whose top is within this many centimeters of it.
+const pointer_range = 75.0
+
+pub type Phase = title | dancing
+
+pub var phase = Phase.title
+pub var show = Show(:temple)
+
+var last_tick = Clock.monotonic()
+var steered: Pole? = none
+
+// Where the pointer is on the canvas, and the canvas's size, while it's the pointer that steers.
+var pointer: (Point, Point)? = none
+
+pub live aim = steering.aim(@show, pointed_pole() else @steered)
+pub live advice = coach.advise(@show, @aim)
+
+fn pointed_pole() -> Pole? {
+  (position, size) = try @pointer
+  camera = Camera.following(@show, @show.now, size)
+  spot = camera.corner + position / camera.scale
+  nearest = try steering.choices(@show).min_by(it => (top_of(it).point() - spot).length())
+  if (top_of(nearest).point() - spot).length() <= pointer_range { nearest } else { none }
+}
+
+pub fn begin(course: Course) {
+  @show = Show(course)
+  @phase = :dancing
+  @last_tick = Clock.monotonic()
+  (@steered, @pointer) = (none, none)
+}
+
+// Each frame calls this. So does each move, so that it's judged by its own time and not a frame's.
+pub fn tick() {
+  now = Clock.monotonic()
+  passed = (now - @last_tick).ms().clamp(0, longest_tick)
+  @last_tick = now
+  if @phase == :dancing { @show.advance(passed) }
+}
+
+pub fn steer(direction: Direction) {
+  @steered = steering.nudge(steering.choices(@show), @aim, direction)
+  @pointer = none
+}
+
+pub fn point(event: PointerEvent) {
+  @steered = none
+  @pointer = (at(event.x, event.y), at(event.width, event.height))
+}
+
+pub fn stop_pointing() { @pointer = none }
+
+pub fn leap() {
+  target = @aim
+  tick()
+  if @phase != :dancing or not @show.is_ready() { return }
+  @show.leap_to(target)
+  (@steered, @pointer) = (none, none)
+}
+
+pub fn lift() {
+  tick()
+  @show.lift()
+}
+
+pub fn make_gesture(gesture: Gesture) {
+  tick()
+  @show.make_gesture(gesture)
+}

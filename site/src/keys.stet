@@ -1,0 +1,38 @@
+// The keyboard.
+import widgets/shortcuts { Command }
+import ./game
+import ./rules/gesture { Gesture }
+import ./rules/steering { Direction }
+
+pub type Order = leap | steer(Direction) | gesture(Gesture) | lift
+
+pub const dance_commands: List<Command<Order>> = [
+  Command { id: :leap, label: "Leap", keys: "space" },
+  Command { id: :steer(:onward), label: "Aim further on", keys: "right" },
+  Command { id: :steer(:back), label: "Aim further back", keys: "left" },
+  Command { id: :steer(:far), label: "Aim at the far lane", keys: "up" },
+  Command { id: :steer(:near), label: "Aim at the near lane", keys: "down" },
+  Command { id: :gesture(:blink), label: "Blink", keys: "a" },
+  Command { id: :gesture(:peer), label: "Peer", keys: "s" },
+  Command { id: :gesture(:hesitate), label: "Hesitate", keys: "d" },
+  Command { id: :lift, label: "Lift", keys: "f" },
+]
+
+var listener = shortcuts.Listener()
+
+pub fn press(event: KeyEvent) {
+  if game.phase != :dancing { return }
+  order = @listener.press(event, dance_commands) else return
+
+  // A key that's held down has no rhythm of its own, so it only counts once.
+  if not event.repeat { obey(order) }
+}
+
+pub fn obey(order: Order) {
+  match order {
+    :leap => game.leap()
+    :steer(direction) => game.steer(direction)
+    :gesture(gesture) => game.make_gesture(gesture)
+    :lift => game.lift()
+  }
+}

@@ -1,0 +1,49 @@
+// Helpers for page tests, which play the first course with the keyboard.
+import test_tabs { BrowserTab, css, open_tab, role, wait }
+
+pub const beat = 750ms
+
+// Moves are timed by the clock, so a few frames a second are enough.
+pub fn open_game() -> BrowserTab {
+  tab = open_tab("/")
+  tab.set_frame_rate(4)
+  tab
+}
+
+pub fn begin_dance() -> BrowserTab {
+  tab = open_game()
+  tab.click("Begin the dance")
+  tab
+}
+
+// Each word takes one beat, and has the keys to press on it, with commas between. A dot is a rest.
+pub fn play(tab: BrowserTab, routine: Str) {
+  for word in routine.split(' ') {
+    for key in word.split(',') {
+      if key != "." { tab.press(key) }
+    }
+
+    wait(beat)
+  }
+}
+
+pub const to_the_gap = "space space space space space space space space space space space"
+
+pub const on_to_the_lettuce =
+  "right,space space space space space space space space space space space space"
+
+pub fn whereabouts(tab: BrowserTab) -> Text { tab.name_of(css("canvas")) }
+pub fn applause(tab: BrowserTab) -> Text { tab.texts(css("#applause")).join("") }
+pub fn advice(tab: BrowserTab) -> Text { tab.texts(css(".advice")).join("") }
+pub fn time_left(tab: BrowserTab) -> Text { tab.texts(role(:timer)).join("") }
+pub fn trust(tab: BrowserTab) -> Text? { tab.attribute(css(".trust"), "aria-valuenow") }
+
+// The color that's painted at a spot, given in centimeters along the course and above the ground,
+// once the camera has settled on a head at that x and height. This is worked out apart from the
+// camera's own code, for a window of 1280 by 800, in which a centimeter is 4/3 of a pixel.
+pub fn color_at(tab: BrowserTab, spot: (F64, F64), head: (F64, F64)) -> Text {
+  x = 486.4 + (spot.0 - head.0) * 4.0 / 3.0
+  y = 400.0 + (175.0 + 0.65 * (head.1 - 100.0) - spot.1) * 4.0 / 3.0
+  color = tab.color_at(css("canvas"), x, y)
+  "#{color.r.hex(2)}{color.g.hex(2)}{color.b.hex(2)}"
+}

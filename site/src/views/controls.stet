@@ -1,0 +1,89 @@
+// What's laid over the stage during the dance.
+import widgets/shortcuts { KeyCaps }
+import ../game
+import ../keys { Order }
+import ../rules/course { music_length }
+import ../rules/gesture { Gesture }
+import ../rules/move { Kind }
+import ../rules/rapport { Trust, full_trust, trust_needed }
+
+const rewards: List<(Kind, Text)> = [
+  (:stride, "Stride"), (:lift, "Lift"), (:great_leap, "Great leap"),
+]
+
+pub view Controls() {
+  live seconds_left = max(music_length - game.show.now, 0).ceil_div(1000)
+
+  <header class="gauges">
+    <Applause time={game.show.now}>
+      if game.show.crowd.suspense > 0 {
+        <span class="suspense">"Suspense ×{game.show.crowd.suspense + 1}"</span>
+      }
+    </Applause>
+    <TrustMeter trust={game.show.rapport().trust}/>
+    <div class="gauge" class.urgent={@seconds_left <= 15}>
+      <small>"Music"</small>
+      <strong role="timer">"{@seconds_left / 60}:{(@seconds_left % 60).zero_pad(2)}"</strong>
+    </div>
+  </header>
+  <footer class="controls">
+    <p role="status" class="advice" class.urgent={game.advice == :leave_room}>{game.advice.text}</p>
+    <div class="moves">
+      for pause in Gesture.all {
+        <MoveButton order={:gesture(pause)} is_wanted={gesture.is_wanted(game.show, pause)}/>
+      }
+      <MoveButton
+        order={:lift}
+        is_wanted={game.advice == :lift}
+        is_locked={not game.show.rapport().allows(:lift)}
+      />
+      <MoveButton order={:leap}/>
+    </div>
+  </footer>
+}
+
+pub view Applause(time: Int, children: view()) {
+  <div class="gauge">
+    <small>"Applause"</small>
+    <strong id="applause">{game.show.crowd.applause(time).with_commas()}</strong>
+    children()
+  </div>
+}
+
+pub view TrustMeter(trust: Trust) {
+  <div
+    class="gauge trust"
+    role="meter"
+    aria-label="Partner's trust"
+    aria-valuenow={trust}
+    aria-valuemax={full_trust}
+  >
+    <small>"Partner's trust"</small>
+    <div class="beads">
+      for level in 1..=full_trust {
+        <span class.lit={level <= trust}>
+          if rewards.first_where(it => trust_needed(it.0) == level) is some(reward) {
+            <b>{reward.1}</b>
+          }
+        </span>
+      }
+    </div>
+  </div>
+}
+
+// Timing matters, so a pointer acts as it goes down. A click with no count comes from a key.
+view MoveButton(order: Order, is_wanted: Bool = false, is_locked: Bool = false) {
+  command = keys.dance_commands.first_where(it => it.id == order) else return
+
+  <button
+    aria-label={command.label}
+    class.primary={order == :leap}
+    class.wanted={is_wanted}
+    disabled={is_locked}
+    on.pointerdown={if event.button == 0 { keys.obey(order) }}
+    on.click={if event.click_count == 0 { keys.obey(order) }}
+  >
+    {command.label}
+    <KeyCaps keys={command.keys}/>
+  </button>
+}

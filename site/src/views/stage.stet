@@ -1,0 +1,44 @@
+// The canvas, and the loop that keeps it painted.
+import browser
+import ../draw/scene
+import ../game
+import ../rules/course { column_spacing }
+import ../rules/pole { Pole }
+
+fn animate(canvas: HTMLCanvasElement) {
+  loop {
+    _ = await Window.next_frame()
+    game.tick()
+    scene.paint(
+      canvas,
+      game.show,
+      game.show.now,
+      aim: if game.phase == :dancing { game.aim } else { none },
+    )
+  }
+}
+
+fn describe(pole: Pole) -> Text {
+  lane = if pole.depth > 0 { "far" } else if pole.depth < 0 { "near" } else { "middle" }
+  "{lane} {pole.x / column_spacing}"
+}
+
+pub view Stage() {
+  live stance = game.show.stance()
+  live description = match game.phase {
+    :title => "A dancing lion waits on tall poles."
+    :dancing => "Head on {describe(@stance.head)}, partner on {describe(@stance.tail)}, aiming at {describe(game.aim)}"
+  }
+
+  <canvas
+    role="img"
+    aria-label={@description}
+    on.mount={await animate(element)}
+    on.pointermove={game.point(event)}
+    on.pointerleave={game.stop_pointing()}
+    on.pointerdown={
+      game.point(event)
+      if event.button == 0 { game.leap() }
+    }
+  ></canvas>
+}
