@@ -34,6 +34,10 @@ fn draw_cloth(pen: Pen, pose: Pose, coat: Coat, seconds: F64) {
   neck = (pose.mask - up * 8.0 - pose.facing * 10.0).point()
   spine = curve(rump, (pose.back.shoulders + up * 12.0 + pose.facing * 14.0).point(), neck, 9)
 
+  // The tiers lie toward the belly, which faces forward when the lion rears.
+  slope = (neck - rump) / max((neck - rump).length(), 1.0)
+  down = at(-0.8 * slope.y * pose.facing.x * slope.y.abs(), 0.4 + 0.6 * slope.x.abs())
+
   bib = [pose.front.hip.point(), pose.front.shoulders.point()]
   ink.line(pen, bib, 40.0, coat.shade)
   fur.draw(
@@ -46,9 +50,10 @@ fn draw_cloth(pen: Pen, pose: Pose, coat: Coat, seconds: F64) {
   for tier in reverse 0..3 {
     drape = List.filled_by(
       spine.size,
-      i => spine[i] + at(0.0, F64(tier) * (15.0 + 0.9 * (seconds * 6.0 + F64(i)).sin())),
+      i => spine[i] + down * (F64(tier) * (15.5 + 0.9 * (seconds * 6.0 + F64(i)).sin())),
     )
-    draw_tier(pen, drape, if tier == 1 { coat.trim } else { coat.cloth }, coat)
+    ink.line(pen, drape, 29.0, if tier == 1 { coat.trim } else { coat.cloth })
+    fur.draw(pen, hem(drape, down * 13.5), 4.3, coat)
   }
 
   for point in spine {
@@ -56,21 +61,16 @@ fn draw_cloth(pen: Pen, pose: Pose, coat: Coat, seconds: F64) {
     ink.disc(pen, point - at(0.0, 2.0), 1.7, coat.trim)
   }
 
-  fur.draw(pen, hem(spine, -15.0), 5.0, coat)
+  fur.draw(pen, hem(spine, down * -15.5), 5.0, coat)
 }
 
-fn draw_tier(pen: Pen, drape: [Point], color: Str, coat: Coat) {
-  ink.line(pen, drape, 29.0, color)
-  fur.draw(pen, hem(drape, 13.0), 4.3, coat)
-}
-
-// A wavy line that runs that far below these points.
-fn hem(points: [Point], below: F64) -> List<Point> {
+// A wavy line that runs beside these points.
+fn hem(points: [Point], shift: Point) -> List<Point> {
   var found = List<Point>()
   for i in 1..points.size {
     along = points[i] - points[i - 1]
     for (share, wave) in [(-0.5, -1.2), (-0.17, 1.0), (0.17, 1.0)] {
-      found.push(points[i - 1] + along * share + at(0.0, below + wave))
+      found.push(points[i - 1] + along * share + shift + at(0.0, wave))
     }
   }
 

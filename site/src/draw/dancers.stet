@@ -2,12 +2,12 @@
 import browser
 import ./ink { Pen }
 import ./pose { Body, Pose }
-import ./space { Place, at, up }
+import ./space { Place, Point, at, up }
 
 pub const head_shirt = "#fff1d0"
 pub const partner_shirt = ink.jade
 
-const skin = "#f0b98d"
+pub const skin = "#f0b98d"
 const far_skin = "#c98f68"
 const forearm_length = 27.0
 
@@ -28,7 +28,7 @@ fn draw_dancer(pen: Pen, body: Body, grip: Place, facing: Place, shirt: Str) {
   ink.line(pen, [waist - across, waist + across], 8.0, ink.red)
   ink.line(pen, [waist, waist + at(-5.0, 12.0), waist + at(-4.0, 22.0)], 4.5, ink.red)
 
-  draw_face(pen, body.shoulders + spine * 17.0 + up * 7.0, facing.x)
+  draw_face(pen, (body.shoulders + spine * 17.0 + up * 7.0).point(), facing.x)
   draw_arm(pen, body.shoulders, grip, skin, shirt)
 }
 
@@ -46,8 +46,8 @@ fn draw_arm(pen: Pen, shoulder: Place, grip: Place, color: Str, shirt: Str) {
 }
 
 // `gaze` is 1 for a dancer who faces right, and -1 for left.
-fn draw_face(pen: Pen, place: Place, gaze: F64) {
-  ink.placed(pen, place.point(), 0.0, () => {
+pub fn draw_face(pen: Pen, center: Point, gaze: F64) {
+  ink.placed(pen, center, 0.0, () => {
     ink.disc(pen, at(-1.5 * gaze, -2.0), 13.5, ink.black)
     ink.disc(pen, at(2.5 * gaze, 2.0), 11.0, skin)
     ink.line(pen, [at(-13.0, -5.0), at(12.0, -5.0)], 3.6, ink.red)

@@ -48,7 +48,7 @@ fn acting(kind: Kind, progress: F64) -> Expression {
     :lift => Expression {
       crouch: -10.0,
       lean: 12.0,
-      nod: -0.4,
+      nod: -0.6,
       tilt: 0.08 * shiver,
       mouth_open: 0.8,
       paw_out: 0.8,

@@ -2,7 +2,7 @@
 import browser
 import ../rules/pole { Pole }
 import ./ink { Pen }
-import ./space { Place, Point, at, curve, top_of, up }
+import ./space { Place, Point, at, curve, top_of }
 
 pub fn draw_pole(pen: Pen, pole: Pole) {
   top = top_of(pole).point()
@@ -36,7 +36,7 @@ pub fn draw_envelope(pen: Pen, pole: Pole, seconds: F64) {
 }
 
 // The lettuce hangs where the lion's mouth comes to in a lift.
-pub fn lettuce_place(pole: Pole) -> Place { top_of(pole) + up * 228.0 }
+pub fn lettuce_place(pole: Pole) -> Place { top_of(pole) + Place { x: 14.0, height: 228.0 } }
 
 pub fn draw_hanging_lettuce(pen: Pen, pole: Pole, is_taken: Bool, seconds: F64) {
   hook = lettuce_place(pole).point() - at(0.0, 62.0)

@@ -2,9 +2,11 @@
 import browser
 import ../rules/pole { Pole }
 import ../rules/show { Show }
+import ./audience
 import ./backdrop
 import ./camera { Camera }
 import ./costume
+import ./effects
 import ./ink { Pen }
 import ./marks
 import ./pose { Pose }
@@ -18,8 +20,10 @@ pub fn paint(canvas: HTMLCanvasElement, show: Show, time: Int, aim: Pole? = none
   prepare(pen, camera)
 
   seconds = F64(time) / 1000.0
+  beats = F64(time) / F64(show.course.beat)
+  excited = audience.excitement(show, time)
   backdrop.draw(pen, camera, theme.sky_of(show.course), seconds)
-  props.draw_hanging_lettuce(pen, show.layout.lettuce, false, seconds)
+  audience.draw_far_side(pen, camera, excited, beats)
   draw_poles(pen, camera, show, time)
   if aim is some(target) { marks.draw_on_poles(pen, show, target) }
 
@@ -28,6 +32,12 @@ pub fn paint(canvas: HTMLCanvasElement, show: Show, time: Int, aim: Pole? = none
   costume.draw_cover(pen, pose, theme.coat_of(show.course), seconds)
   if aim is some(target) { marks.draw_beat(pen, show, target) }
   if is_signaling(show, time, aim) { marks.draw_signal(pen, camera, pose, seconds) }
+
+  is_taken = show.has_lettuce() and time >= show.last_act().middle()
+  props.draw_hanging_lettuce(pen, show.layout.lettuce, is_taken, seconds)
+  audience.draw_near_side(pen, camera, excited, beats)
+  audience.draw_drummer(pen, camera, beats)
+  effects.draw(pen, camera, show, time, pose)
 }
 
 // The partner speaks up as soon as the head aims badly, and again if the head goes anyway.
