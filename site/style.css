@@ -84,6 +84,20 @@ canvas { position: absolute; inset: 0; width: 100%; height: 100%; }
   .moves .primary { grid-column: 1 / -1; min-height: 3.6rem; }
 }
 
+.player {
+  position: absolute;
+  inset: auto 0.75rem 0.75rem;
+  display: flex;
+  flex-wrap: wrap;
+  gap: 0.4rem 1.1rem;
+  align-items: center;
+  padding: 0.5rem 1rem 0.5rem 0.5rem;
+  border: 1px solid var(--edge);
+  border-radius: var(--radius);
+  background: var(--glass);
+}
+.player input[type="range"] { flex: 1 1 16rem; width: auto; }
+
 /* The panel beside the stage */
 
 .panel {

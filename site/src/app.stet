@@ -2,6 +2,7 @@
 import ./game
 import ./keys
 import ./views/controls { Controls }
+import ./views/player { Player }
 import ./views/stage { Stage }
 import ./views/title { Title }
 
@@ -11,6 +12,7 @@ view Page() {
       <Stage/>
       if game.phase == :dancing { <Controls/> }
     </div>
+    if game.phase == :replay { <Player/> }
     if game.phase == :title { <Title/> }
   </main>
 }

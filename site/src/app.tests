@@ -1,7 +1,7 @@
 import test_tabs { css, wait }
 import ./draw/ink
 import ./playing {
-  advice, applause, beat, begin_dance, color_at, open_game, play, time_left, to_the_gap, trust,
+  advice, applause, beat, begin_dance, color_at, open_game, play, clock, to_the_gap, trust,
   whereabouts,
 }
 
@@ -27,7 +27,7 @@ test "leaps on the beat earn trust, applause and then a lift" {
   play(tab, "space")
   tab.click("Lift")
   play(tab, ". .")
-  expect applause(tab) == "140" and trust(tab) == "1" and time_left(tab) == "1:26"
+  expect applause(tab) == "140" and trust(tab) == "1" and clock(tab) == "1:26"
 }
 
 test "a leap between beats loses trust, and earns nothing" {

@@ -1,6 +1,7 @@
 // The state of the page, and all that the player can do to it.
 import ./draw/camera { Camera }
 import ./draw/space { Point, at, top_of }
+import ./replay
 import ./rules/coach
 import ./rules/course { Course }
 import ./rules/gesture { Gesture }
@@ -14,7 +15,7 @@ const longest_tick = 300
 // The pointer picks a pole whose top is within this many centimeters of it.
 const pointer_range = 75.0
 
-pub type Phase = title | dancing
+pub type Phase = title | dancing | replay
 
 pub var phase = Phase.title
 pub var show = Show(:temple)
@@ -48,7 +49,18 @@ pub fn tick() {
   now = Clock.monotonic()
   passed = (now - @last_tick).ms().clamp(0, longest_tick)
   @last_tick = now
-  if @phase == :dancing { @show.advance(passed) }
+  match @phase {
+    :title => {}
+    :dancing => dance_on(passed)
+    :replay => replay.advance(passed)
+  }
+}
+
+fn dance_on(milliseconds: Size) {
+  @show.advance(milliseconds)
+  if not @show.is_over() { return }
+  @phase = :replay
+  replay.open(@show.acts.get(1)?.start else 0, @show.length())
 }
 
 pub fn steer(direction: Direction) {

@@ -35,7 +35,7 @@ pub const on_to_the_lettuce =
 pub fn whereabouts(tab: BrowserTab) -> Text { tab.name_of(css("canvas")) }
 pub fn applause(tab: BrowserTab) -> Text { tab.texts(css("#applause")).join("") }
 pub fn advice(tab: BrowserTab) -> Text { tab.texts(css(".advice")).join("") }
-pub fn time_left(tab: BrowserTab) -> Text { tab.texts(role(:timer)).join("") }
+pub fn clock(tab: BrowserTab) -> Text { tab.texts(role(:timer)).join("") }
 pub fn trust(tab: BrowserTab) -> Text? { tab.attribute(css(".trust"), "aria-valuenow") }
 
 // The color that's painted at a spot, given in centimeters along the course and above the ground,

@@ -4,6 +4,7 @@ import ../rules/pole { Pole }
 import ../rules/show { Show }
 import ../rules/steering
 import ./camera { Camera }
+import ./dancers { head_shirt, partner_shirt }
 import ./ink { Pen }
 import ./pose { Pose }
 import ./space { Point, at, curve, top_of }
@@ -24,14 +25,33 @@ pub fn draw_on_poles(pen: Pen, show: Show, aim: Pole) {
   }
 
   if show.plan(aim) is :ready(leap) {
-    draw_partner_mark(pen, leap.to.tail)
-    draw_path(pen, leap.from.tail, leap.to.tail, ink.jade)
+    draw_rim(pen, leap.to.tail, partner_shirt)
+    draw_path(pen, leap.from.tail, leap.to.tail, partner_shirt)
     draw_path(pen, leap.from.head, aim, "white")
   }
 }
 
-pub fn draw_partner_mark(pen: Pen, pole: Pole) {
-  ink.ring(pen, top_of(pole).point(), 22.0, 8.8, 5.0, ink.jade)
+// Rings each pole that holds a dancer, in the color of that dancer's shirt.
+pub fn draw_footing(pen: Pen, pose: Pose) {
+  if pose.front.footing is some(held) { draw_rim(pen, held, head_shirt) }
+  if pose.back.footing is some(held) { draw_rim(pen, held, partner_shirt) }
+}
+
+pub fn draw_names(pen: Pen, camera: Camera, pose: Pose) {
+  size = camera.text_size()
+  ahead = at(if pose.facing.x < 0.0 { -1.0 } else { 1.0 }, 0.0)
+  ink.words(pen, "You", pose.mask.point() + ahead * (58.0 + size), size, head_shirt)
+  ink.words(
+    pen,
+    "Partner",
+    pose.back.hip.point() - ahead * (22.0 + 2.4 * size),
+    size,
+    partner_shirt,
+  )
+}
+
+fn draw_rim(pen: Pen, pole: Pole, color: Str) {
+  ink.ring(pen, top_of(pole).point(), 22.0, 8.8, 5.0, color)
 }
 
 fn draw_path(pen: Pen, from: Pole, to: Pole, color: Str) {

@@ -6,15 +6,19 @@ import ./audience
 import ./backdrop
 import ./camera { Camera }
 import ./costume
+import ./dancers
 import ./effects
 import ./ink { Pen }
 import ./marks
 import ./pose { Pose }
 import ./props
 import ./space { at }
-import ./theme
+import ./theme { Coat }
 
-pub fn paint(canvas: HTMLCanvasElement, show: Show, time: Int, aim: Pole? = none) {
+// `aiming` adds the player's marks, and `inside` sees through the costume.
+pub type Lens = plain | aiming(Pole) | inside
+
+pub fn paint(canvas: HTMLCanvasElement, show: Show, time: Int, lens: Lens) {
   pen = canvas.get_context("2d") else return
   camera = Camera.following(show, time, at(F64(canvas.client_width), F64(canvas.client_height)))
   prepare(pen, camera)
@@ -25,26 +29,38 @@ pub fn paint(canvas: HTMLCanvasElement, show: Show, time: Int, aim: Pole? = none
   backdrop.draw(pen, camera, theme.sky_of(show.course), seconds)
   audience.draw_far_side(pen, camera, excited, beats)
   draw_poles(pen, camera, show, time)
-  if aim is some(target) { marks.draw_on_poles(pen, show, target) }
+  if lens is :aiming(aim) { marks.draw_on_poles(pen, show, aim) }
 
   pose = Pose.at_time(show, time)
-  costume.draw_legs(pen, pose, theme.coat_of(show.course))
-  costume.draw_cover(pen, pose, theme.coat_of(show.course), seconds)
-  if aim is some(target) { marks.draw_beat(pen, show, target) }
-  if is_signaling(show, time, aim) { marks.draw_signal(pen, camera, pose, seconds) }
-
+  draw_lion(pen, pose, theme.coat_of(show.course), lens, seconds)
   is_taken = show.has_lettuce() and time >= show.last_act().middle()
   props.draw_hanging_lettuce(pen, show.layout.lettuce, is_taken, seconds)
   audience.draw_near_side(pen, camera, excited, beats)
   audience.draw_drummer(pen, camera, beats)
+
+  if lens is :aiming(aim) { marks.draw_beat(pen, show, aim) }
+  if lens is :inside { marks.draw_names(pen, camera, pose) }
   effects.draw(pen, camera, show, time, pose)
+  if is_signaling(show, time, lens) { marks.draw_signal(pen, camera, pose, seconds) }
+}
+
+fn draw_lion(pen: Pen, pose: Pose, coat: Coat, lens: Lens, seconds: F64) {
+  if lens is :inside {
+    marks.draw_footing(pen, pose)
+    ink.faded(pen, 0.11, () => costume.draw_cover(pen, pose, coat, seconds))
+    costume.draw_legs(pen, pose, coat)
+    dancers.draw(pen, pose)
+  } else {
+    costume.draw_legs(pen, pose, coat)
+    costume.draw_cover(pen, pose, coat, seconds)
+  }
 }
 
 // The partner speaks up as soon as the head aims badly, and again if the head goes anyway.
-fn is_signaling(show: Show, time: Int, aim: Pole?) -> Bool {
+fn is_signaling(show: Show, time: Int, lens: Lens) -> Bool {
   act = show.act_at(time)
   (act.move.kind == :balk and time < act.end())
-    or (aim is some(target) and show.plan(target) is :no_footing)
+    or (lens is :aiming(aim) and show.plan(aim) is :no_footing)
 }
 
 // Gives the canvas as many pixels as it covers, and makes the pen draw in the world's centimeters.

@@ -11,6 +11,8 @@ const rewards: List<(Kind, Text)> = [
   (:stride, "Stride"), (:lift, "Lift"), (:great_leap, "Great leap"),
 ]
 
+pub fn clock_text(seconds: Int) -> Text { "{seconds / 60}:{(seconds % 60).zero_pad(2)}" }
+
 pub view Controls() {
   live seconds_left = max(music_length - game.show.now, 0).ceil_div(1000)
 
@@ -23,7 +25,7 @@ pub view Controls() {
     <TrustMeter trust={game.show.rapport().trust}/>
     <div class="gauge" class.urgent={@seconds_left <= 15}>
       <small>"Music"</small>
-      <strong role="timer">"{@seconds_left / 60}:{(@seconds_left % 60).zero_pad(2)}"</strong>
+      <strong role="timer">{clock_text(@seconds_left)}</strong>
     </div>
   </header>
   <footer class="controls">

@@ -4,17 +4,23 @@ import ../draw/scene
 import ../game
 import ../rules/course { column_spacing }
 import ../rules/pole { Pole }
+import ../replay
 
 fn animate(canvas: HTMLCanvasElement) {
   loop {
     _ = await Window.next_frame()
     game.tick()
-    scene.paint(
-      canvas,
-      game.show,
-      game.show.now,
-      aim: if game.phase == :dancing { game.aim } else { none },
-    )
+    paint(canvas)
+  }
+}
+
+fn paint(canvas: HTMLCanvasElement) {
+  show = game.show
+  match game.phase {
+    :dancing if not show.has_lettuce() => scene.paint(canvas, show, show.now, :aiming(game.aim))
+    :replay =>
+      scene.paint(canvas, show, replay.time, if replay.shows_dancers { :inside } else { :plain })
+    else => scene.paint(canvas, show, show.now, :plain)
   }
 }
 
@@ -27,6 +33,7 @@ pub view Stage() {
   live stance = game.show.stance()
   live description = match game.phase {
     :title => "A dancing lion waits on tall poles."
+    :replay => "A replay of the dance"
     :dancing => "Head on {describe(@stance.head)}, partner on {describe(@stance.tail)}, aiming at {describe(game.aim)}"
   }
 

@@ -1,0 +1,35 @@
+// Where the replay has got to, and how it's being shown.
+const slow_motion = 3
+
+// The times are in milliseconds of the show.
+pub var time = 0
+pub var length = 0
+pub var is_playing = false
+pub var is_slow = false
+pub var shows_dancers = true
+
+// The replay opens a moment before the lion's first move, however long that was in coming.
+var opening = 0
+
+pub fn open(first_move: Int, show_length: Int) {
+  @opening = max(first_move - 1000, 0)
+  (@time, @length) = (@opening, show_length)
+  (@is_playing, @is_slow, @shows_dancers) = (true, false, true)
+}
+
+pub fn advance(milliseconds: Int) {
+  if not @is_playing { return }
+  @time =
+    min(@time + if @is_slow { milliseconds.ceil_div(slow_motion) } else { milliseconds }, @length)
+  @is_playing = @time < @length
+}
+
+pub fn play_or_pause() {
+  if @time == @length { @time = @opening }
+  @is_playing = not @is_playing
+}
+
+pub fn seek(to: Int) { (@time, @is_playing) = (to.clamp(0, @length), false) }
+
+pub fn set_slow(is_on: Bool) { @is_slow = is_on }
+pub fn set_shows_dancers(is_on: Bool) { @shows_dancers = is_on }

@@ -1,0 +1,44 @@
+import test_tabs { BrowserTab, wait }
+import ./draw/dancers { head_shirt, partner_shirt }
+import ./playing {
+  advice, applause, begin_dance, color_at, on_to_the_lettuce, play, clock, to_the_gap, trust,
+}
+
+with test_tabs
+
+// The colors at the middle of each dancer's back, while they stand on the first two poles.
+fn shirts(tab: BrowserTab) -> List<Text> {
+  wait(300ms)
+  [(73.0, 194.0), (10.0, 180.0)].map(it => color_at(tab, it, (80.0, 100.0)))
+}
+
+test "the lettuce is won once, and the replay then shows the same dance from inside" {
+  set_time_limit(4m)
+  tab = begin_dance()
+  play(tab, "{to_the_gap} {on_to_the_lettuce}")
+  expect advice(tab) == "Ask for a lift, and take the lettuce!"
+
+  // That's 660 for 23 steady leaps, 40 for two strides, 60 for the great leap, 80 for the envelope
+  // that's on the way, 50 for the lift and 500 for the lettuce.
+  play(tab, "f f f f f")
+  expect applause(tab) == "1,390" and not tab.is_visible("Replay")
+  play(tab, "f .")
+  expect tab.is_visible("Replay") and tab.is_visible("Pause the replay") and applause(tab) == "0"
+
+  tab.type("Replay position", "0")
+  expect shirts(tab) == [head_shirt, partner_shirt]
+  tab.click("See inside")
+  expect shirts(tab).all(it => it != head_shirt and it != partner_shirt)
+
+  tab.type("Replay position", "20")
+  expect applause(tab) == "60" and trust(tab) == "3" and clock(tab) == "0:02"
+  tab.click("Slow motion")
+  tab.click("Play the replay")
+  wait(3500ms)
+  expect clock(tab) == "0:03"
+
+  tab.press_in("Replay position", "end")
+  expect applause(tab) == "1,390"
+  tab.click("Play the replay")
+  expect clock(tab) == "0:00"
+}
