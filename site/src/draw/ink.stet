@@ -101,3 +101,21 @@ pub fn words(pen: Pen, text: Str, center: Point, size: F64, color: Str) {
   pen.fill_style = color
   pen.fill_text(text, center.x, center.y)
 }
+
+// Fades a drawing as a whole, by way of a spare canvas, so that its parts still hide each other.
+pub fn ghosted(pen: Pen, spare: HTMLCanvasElement, opacity: F64, draw: fn(Pen)) {
+  layer = spare.get_context("2d") else return
+
+  // Setting a canvas's size also wipes it.
+  spare.width = pen.canvas.width
+  spare.height = pen.canvas.height
+  view = pen.get_transform()
+  layer.set_transform(view.a, view.b, view.c, view.d, view.e, view.f)
+  layer.line_cap = pen.line_cap
+  layer.line_join = pen.line_join
+  draw(layer)
+  faded(pen, opacity, () => {
+    pen.reset_transform()
+    pen.draw_image(spare, 0, 0)
+  })
+}

@@ -40,7 +40,7 @@ pub fn draw_footing(pen: Pen, pose: Pose) {
 pub fn draw_names(pen: Pen, camera: Camera, pose: Pose) {
   size = camera.text_size()
   ahead = at(if pose.facing.x < 0.0 { -1.0 } else { 1.0 }, 0.0)
-  ink.words(pen, "You", pose.mask.point() + ahead * (58.0 + size), size, head_shirt)
+  ink.words(pen, "You", pose.front.hip.point() + ahead * (58.0 + size), size, head_shirt)
   ink.words(
     pen,
     "Partner",

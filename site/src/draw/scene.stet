@@ -18,7 +18,13 @@ import ./theme { Coat }
 // `aiming` adds the player's marks, and `inside` sees through the costume.
 pub type Lens = plain | aiming(Pole) | inside
 
-pub fn paint(canvas: HTMLCanvasElement, show: Show, time: Int, lens: Lens) {
+pub fn paint(
+  canvas: HTMLCanvasElement,
+  spare: HTMLCanvasElement,
+  show: Show,
+  time: Int,
+  lens: Lens,
+) {
   pen = canvas.get_context("2d") else return
   camera = Camera.following(show, time, at(F64(canvas.client_width), F64(canvas.client_height)))
   prepare(pen, camera)
@@ -32,7 +38,7 @@ pub fn paint(canvas: HTMLCanvasElement, show: Show, time: Int, lens: Lens) {
   if lens is :aiming(aim) { marks.draw_on_poles(pen, show, aim) }
 
   pose = Pose.at_time(show, time)
-  draw_lion(pen, pose, theme.coat_of(show.course), lens, seconds)
+  draw_lion(pen, spare, pose, theme.coat_of(show.course), lens, seconds)
   is_taken = show.has_lettuce() and time >= show.last_act().middle()
   props.draw_hanging_lettuce(pen, show.layout.lettuce, is_taken, seconds)
   audience.draw_near_side(pen, camera, excited, beats)
@@ -44,10 +50,10 @@ pub fn paint(canvas: HTMLCanvasElement, show: Show, time: Int, lens: Lens) {
   if is_signaling(show, time, lens) { marks.draw_signal(pen, camera, pose, seconds) }
 }
 
-fn draw_lion(pen: Pen, pose: Pose, coat: Coat, lens: Lens, seconds: F64) {
+fn draw_lion(pen: Pen, spare: HTMLCanvasElement, pose: Pose, coat: Coat, lens: Lens, seconds: F64) {
   if lens is :inside {
     marks.draw_footing(pen, pose)
-    ink.faded(pen, 0.11, () => costume.draw_cover(pen, pose, coat, seconds))
+    ink.ghosted(pen, spare, 0.33, layer => costume.draw_cover(layer, pose, coat, seconds))
     costume.draw_legs(pen, pose, coat)
     dancers.draw(pen, pose)
   } else {
@@ -66,8 +72,8 @@ fn is_signaling(show: Show, time: Int, lens: Lens) -> Bool {
 // Gives the canvas as many pixels as it covers, and makes the pen draw in the world's centimeters.
 fn prepare(pen: Pen, camera: Camera) {
   zoom = camera.scale * min(window.device_pixel_ratio, 2.0)
-  width = (camera.width * zoom).round().to_int_clamped()
-  height = (camera.height * zoom).round().to_int_clamped()
+  width = (camera.width * zoom).round().to_int_clamped(low: 1)
+  height = (camera.height * zoom).round().to_int_clamped(low: 1)
   canvas = pen.canvas
   if canvas.width != width { canvas.width = width }
   if canvas.height != height { canvas.height = height }

@@ -7,20 +7,27 @@ import ../rules/pole { Pole }
 import ../replay
 
 fn animate(canvas: HTMLCanvasElement) {
+  spare = document.create_element("canvas")
   loop {
     _ = await Window.next_frame()
     game.tick()
-    paint(canvas)
+    paint(canvas, spare)
   }
 }
 
-fn paint(canvas: HTMLCanvasElement) {
+fn paint(canvas: HTMLCanvasElement, spare: HTMLCanvasElement) {
   show = game.show
   match game.phase {
-    :dancing if not show.has_lettuce() => scene.paint(canvas, show, show.now, :aiming(game.aim))
-    :replay =>
-      scene.paint(canvas, show, replay.time, if replay.shows_dancers { :inside } else { :plain })
-    else => scene.paint(canvas, show, show.now, :plain)
+    :dancing if not show.has_lettuce() =>
+      scene.paint(canvas, spare, show, show.now, :aiming(game.aim))
+    :replay => scene.paint(
+      canvas,
+      spare,
+      show,
+      replay.time,
+      if replay.shows_dancers { :inside } else { :plain },
+    )
+    else => scene.paint(canvas, spare, show, show.now, :plain)
   }
 }
 
