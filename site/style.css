@@ -106,6 +106,7 @@ canvas { position: absolute; inset: 0; width: 100%; height: 100%; }
   right: 1.5rem;
   translate: 0 -50%;
   display: grid;
+  grid-auto-rows: max-content;
   gap: 1rem;
   width: min(26rem, 45%);
   max-height: calc(100% - 1.5rem);
@@ -119,7 +120,19 @@ canvas { position: absolute; inset: 0; width: 100%; height: 100%; }
 .panel p { margin: 0; }
 .panel > .primary { min-height: 3rem; font-size: 1.05rem; }
 
+.stars { display: inline-flex; gap: 0.1em; color: #ffffff50; }
+.stars span { display: flex; }
+.stars svg { width: 1.1em; height: 1.1em; }
+.stars .lit svg { color: var(--gold); fill: currentColor; }
+
+.scorecard { top: calc(50% + 0.5rem); gap: 0.7rem; max-height: calc(100% - 10rem); padding-block: 1.2rem; }
+.scorecard h1 { font-size: 1.8rem; outline: none; }
+.scorecard :is(td, th) { height: auto; padding-block: 0.25rem; }
+.total { display: flex; gap: 0.6rem; align-items: center; font-size: 1.25rem; }
+.total .stars { margin-left: auto; }
+
 @media (orientation: portrait) {
+  .player { position: static; border: 0; padding: 0.75rem 1.2rem 0; }
   main:has(.panel) { height: auto; }
   main:has(.panel) .stage { height: 50dvh; }
   .panel { position: static; translate: none; width: auto; max-height: none; padding: 1.2rem; border: 0; }

@@ -3,6 +3,7 @@ import ./game
 import ./keys
 import ./views/controls { Controls }
 import ./views/player { Player }
+import ./views/scorecard { Scorecard }
 import ./views/stage { Stage }
 import ./views/title { Title }
 
@@ -12,7 +13,10 @@ view Page() {
       <Stage/>
       if game.phase == :dancing { <Controls/> }
     </div>
-    if game.phase == :replay { <Player/> }
+    if game.phase == :replay {
+      <Player/>
+      <Scorecard/>
+    }
     if game.phase == :title { <Title/> }
   </main>
 }

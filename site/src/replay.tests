@@ -1,4 +1,4 @@
-import test_tabs { BrowserTab, wait }
+import test_tabs { BrowserTab, css, wait }
 import ./draw/dancers { head_shirt, partner_shirt }
 import ./playing {
   advice, applause, begin_dance, color_at, on_to_the_lettuce, play, clock, to_the_gap, trust,
@@ -24,6 +24,14 @@ test "the lettuce is won once, and the replay then shows the same dance from ins
   expect applause(tab) == "1,390" and not tab.is_visible("Replay")
   play(tab, "f .")
   expect tab.is_visible("Replay") and tab.is_visible("Pause the replay") and applause(tab) == "0"
+  tab.press("space")
+  expect tab.texts(css("tbody tr")) == [
+    "Footwork 23 660", "Stride 2 40", "Great leap 1 60", "Lift 1 50", "Red envelope 1 80",
+    "Lettuce 1 500",
+  ]
+  expect tab.texts(css(".total")) == ["1,390 applause"]
+    and tab.name_of(css(".stars")) == "1 of 3 stars"
+  expect tab.has_text(css(".goal"), "The next star takes 1,800.")
 
   tab.type("Replay position", "0")
   expect shirts(tab) == [head_shirt, partner_shirt]
@@ -41,4 +49,7 @@ test "the lettuce is won once, and the replay then shows the same dance from ins
   expect applause(tab) == "1,390"
   tab.click("Play the replay")
   expect clock(tab) == "0:00"
+
+  tab.click("Next course")
+  expect applause(tab) == "0" and trust(tab) == "0" and clock(tab) == "1:30"
 }

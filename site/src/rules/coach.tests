@@ -1,5 +1,5 @@
 import ./course { Course }
-import ./routines { at_the_gap, await_beat, dance, pole_at, under_the_lettuce }
+import ./routines { at_the_gap, await_beat, dance, follow_advice, pole_at, under_the_lettuce }
 import ./steering
 
 test "at the gap the advice follows the aim and the trust" {
@@ -18,23 +18,6 @@ test "a partner who was left trailing at the gap is noticed" {
   expect advise(show, pole_at(show, 17)) == :close_up
   dance(edit show, [13])
   expect advise(show, pole_at(show, 17)) == :hesitate
-}
-
-fn follow_advice(edit show: Show) {
-  aim = steering.aim(show, none)
-  head = show.stance().head
-  match advise(show, aim) {
-    :leap | :feast => show.leap_to(aim)
-    :close_up | :earn_leap | :earn_lift => show.leap_to(head)
-    :leave_room | :turn_round => {
-      open = steering.choices(show).filter(it => it != head and show.plan(it) is :ready(_))
-      show.leap_to(open.max_by(it => it.x) else panic("there's no other pole to steer to"))
-    }
-    :lift => show.lift()
-    :blink => show.make_gesture(:blink)
-    :peer => show.make_gesture(:peer)
-    :hesitate => show.make_gesture(:hesitate)
-  }
 }
 
 test "after any fumbling start, doing as the coach says wins the lettuce" (

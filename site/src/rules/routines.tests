@@ -1,9 +1,11 @@
 // Helpers for tests that dance a course, or search one.
+import ./coach
 import ./course { Layout }
 import ./leap
 import ./pole { Pole, Stance }
 import ./rapport { Rapport, Trust }
 import ./show { Show }
+import ./steering
 
 // Lane 1 is the far one, and lane -1 the near one.
 pub fn pole_at(show: Show, column: Int, lane: Int = 0) -> Pole {
@@ -73,4 +75,21 @@ pub fn reachable_stances(layout: Layout, trusts: [Trust]) -> List<Stance> {
   }
 
   found
+}
+
+pub fn follow_advice(edit show: Show) {
+  aim = steering.aim(show, none)
+  head = show.stance().head
+  match coach.advise(show, aim) {
+    :leap | :feast => show.leap_to(aim)
+    :close_up | :earn_leap | :earn_lift => show.leap_to(head)
+    :leave_room | :turn_round => {
+      open = steering.choices(show).filter(it => it != head and show.plan(it) is :ready(_))
+      show.leap_to(open.max_by(it => it.x) else panic("there's no other pole to steer to"))
+    }
+    :lift => show.lift()
+    :blink => show.make_gesture(:blink)
+    :peer => show.make_gesture(:peer)
+    :hesitate => show.make_gesture(:hesitate)
+  }
 }

@@ -1,0 +1,35 @@
+// The judges' review of a finished show.
+import fields
+import ./course { Course }
+import ./crowd { Crowd, Feat }
+import ./show { Show }
+
+pub type Stars = Int where 0 <= it <= 3
+
+pub data Line { feat: Text, times: Int, applause: Int }
+pub Line is fields.Fields
+
+// A line for each kind of feat that earned any applause.
+pub fn lines(crowd: Crowd) -> List<Line> {
+  var found = List<Line>()
+  for feat in Feat.all {
+    cheers = crowd.cheers.filter(it => it.feat == feat and it.points > 0)
+    if cheers.is_empty() { continue }
+    found.push(Line { feat: feat.label, times: cheers.size, applause: cheers.sum(it => it.points) })
+  }
+
+  found
+}
+
+// The applause that the second and third stars take. The first only takes the lettuce.
+pub table star_marks(course: Course) -> [Int; 2] {
+  :temple => [1800, 2700]
+  :harbor => [2300, 3300]
+  :moon   => [2800, 4100]
+}
+
+pub fn stars(show: Show) -> Stars {
+  if not show.has_lettuce() { return 0 }
+  applause = show.crowd.applause(show.length())
+  1 + star_marks(show.course).count(mark => applause >= mark)
+}

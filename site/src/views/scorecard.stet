@@ -1,0 +1,69 @@
+// The judges' card, beside the replay.
+import icons { Icon }
+import extra/data_table
+import ../game
+import ../rules/course { Course }
+import ../rules/review { Line, Stars }
+
+table headline(stars: Stars) -> Str {
+  0    => "The music ran out"
+  1    => "The lettuce is won"
+  2    => "A spirited lion"
+  else => "King of the lions"
+}
+
+fn next_goal(course: Course, stars: Stars) -> Text {
+  if stars == 0 {
+    return "To take the lettuce, stand on the last pole and ask for a lift."
+  }
+
+  mark = review.star_marks(course).get(stars - 1) else return "The two of you danced as one."
+  "The next star takes {mark.with_commas()}. Blink, peer and hesitate before a long leap or a lift."
+}
+
+pub view StarRow(stars: Stars) {
+  <span class="stars" role="img" aria-label="{stars} of 3 stars">
+    for star in 1..=3 {
+      <span class.lit={star <= stars}><Icon name={icons.star}/></span>
+    }
+  </span>
+}
+
+pub view Scorecard() {
+  live course = game.show.course
+  live stars = review.stars(game.show)
+  live lines = review.lines(game.show.crowd)
+
+  <section class="panel scorecard">
+    // The heading takes the focus, since a last press of Space would set off a button.
+    <h1 tabindex="-1" autofocus>{headline(@stars)}</h1>
+    <p class="total">
+      <strong>"{@lines.sum(it => it.applause).with_commas()} applause"</strong>
+      <StarRow stars={@stars}/>
+    </p>
+    <Feats lines={@lines}/>
+    <p class="goal">{next_goal(@course, @stars)}</p>
+    <div class="row">
+      <button class="primary" on.click={game.begin(@course)}>"Dance again"</button>
+      if @stars > 0 and Course.all.get(Int(@course) + 1) is some(next) {
+        <button on.click={game.begin(next)}>"Next course"</button>
+      }
+    </div>
+  </section>
+}
+
+view Feats(lines: List<Line>) {
+  live columns = [
+    data_table.column("feat", "Feat", sortable: false),
+    data_table.column("times", "Times", sortable: false, numeric: true),
+    data_table.column("applause", "Applause", sortable: false, numeric: true),
+  ]
+  live table = data_table.table(lines, line => line.feat, @columns)
+
+  <data_table.Table
+    table={@table}
+    label="Applause for each feat"
+    empty="The crowd had nothing to cheer."
+    cards={false}
+  />
+}
