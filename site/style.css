@@ -120,6 +120,23 @@ canvas { position: absolute; inset: 0; width: 100%; height: 100%; }
 .panel p { margin: 0; }
 .panel > .primary { min-height: 3rem; font-size: 1.05rem; }
 
+.tips { display: grid; gap: 0.3rem; margin: 0; padding-left: 1.1rem; }
+.tips b, .tips ::marker { color: var(--gold); }
+
+.courses { display: grid; gap: 0.4rem; }
+.courses button {
+  display: grid;
+  grid-template-columns: 1fr auto;
+  gap: 0 0.5rem;
+  padding: 0.5rem 0.8rem;
+  border: 1px solid #ffffff26;
+  border-radius: var(--radius);
+  text-align: left;
+}
+.courses button[aria-pressed="true"] { border-color: var(--gold); background: #ffc94d1f; }
+.courses small { color: #d3c2c9; }
+.courses .stars { justify-self: end; }
+
 .stars { display: inline-flex; gap: 0.1em; color: #ffffff50; }
 .stars span { display: flex; }
 .stars svg { width: 1.1em; height: 1.1em; }

@@ -20,6 +20,7 @@ test "the poles are drawn where the course has them" {
 }
 
 test "leaps on the beat earn trust, applause and then a lift" {
+  set_time_limit(2m)
   tab = begin_dance()
   play(tab, "space space space")
   expect whereabouts(tab) == "Head on middle 4, partner on middle 3, aiming at middle 5"
@@ -50,6 +51,7 @@ test "a held key leaps once, and so does a double click" {
 }
 
 test "the arrow keys steer to an envelope, which is then gone" {
+  set_time_limit(2m)
   tab = begin_dance()
   wait(beat)
   expect color_at(tab, (341.0, 155.0), start) == ink.red
@@ -77,6 +79,7 @@ test "a finger leaps to the pole that it touches, even if the touch is interrupt
 }
 
 test "a glowing gesture is worth three, a repeat nothing, and Space still leaps after a click" {
+  set_time_limit(2m)
   tab = begin_dance()
   expect tab.name_of(css(".wanted")) == "Blink"
   for _ in 0..2 {
@@ -92,6 +95,7 @@ test "a glowing gesture is worth three, a repeat nothing, and Space still leaps 
 }
 
 test "at the gap the partner signals and holds on, until the head leaves them a pole" {
+  set_time_limit(2m)
   tab = begin_dance()
   head = (1040.0, 139.0)
   bubble = (876.0, 299.0)

@@ -1,9 +1,10 @@
 // The state of the page, and all that the player can do to it.
 import ./draw/camera { Camera }
 import ./draw/space { Point, at, top_of }
+import ./records
 import ./replay
 import ./rules/coach
-import ./rules/course { Course }
+import ./rules/course { Course, music_length }
 import ./rules/gesture { Gesture }
 import ./rules/pole { Pole }
 import ./rules/show { Show }
@@ -18,7 +19,10 @@ const pointer_range = 75.0
 pub type Phase = title | dancing | replay
 
 pub var phase = Phase.title
-pub var show = Show(:temple)
+pub var show = warm_up(:temple)
+
+// How far through its warm-up the lion on the first screen is.
+pub var waiting_time = 0
 
 var last_tick = Clock.monotonic()
 var steered: Pole? = none
@@ -37,6 +41,21 @@ fn pointed_pole() -> Pole? {
   if (top_of(nearest).point() - spot).length() <= pointer_range { nearest } else { none }
 }
 
+// A show in which the lion only looks about.
+fn warm_up(course: Course) -> Show {
+  var rehearsal = Show(course)
+  while not rehearsal.is_over() {
+    for gesture in Gesture.all {
+      rehearsal.advance(2600)
+      rehearsal.make_gesture(gesture)
+    }
+  }
+
+  rehearsal
+}
+
+pub fn wait_at(course: Course) { (@show, @phase) = (warm_up(course), :title) }
+
 pub fn begin(course: Course) {
   @show = Show(course)
   @phase = :dancing
@@ -50,7 +69,7 @@ pub fn tick() {
   passed = (now - @last_tick).ms().clamp(0, longest_tick)
   @last_tick = now
   match @phase {
-    :title => {}
+    :title => @waiting_time = (@waiting_time + passed) % music_length
     :dancing => dance_on(passed)
     :replay => replay.advance(passed)
   }
@@ -60,6 +79,7 @@ fn dance_on(milliseconds: Size) {
   @show.advance(milliseconds)
   if not @show.is_over() { return }
   @phase = :replay
+  records.enter(@show)
   replay.open(@show.acts.get(1)?.start else 0, @show.length())
 }
 

@@ -52,4 +52,32 @@ test "the lettuce is won once, and the replay then shows the same dance from ins
 
   tab.click("Next course")
   expect applause(tab) == "0" and trust(tab) == "0" and clock(tab) == "1:30"
+  tab.reload()
+  expect tab.texts(css(".courses > :first-child .best")) == ["Best 1,390"]
+}
+
+test "a poorer show leaves the record as it was" {
+  set_time_limit(4m)
+  tab = begin_dance()
+  tab.resize(390, 800)
+  tab.store(:local, "records", `{"best":{"temple":{"applause":2000,"stars":2}}}`)
+  play(tab, "{to_the_gap} {on_to_the_lettuce} f . . . . . .")
+  expect tab.is_visible("The lettuce is won") and not tab.overflows_horizontally(css("html"))
+  tab.click("Courses")
+  expect tab.texts(css(".best")) == ["Best 2,000"]
+}
+
+test "if the music runs out there's still a replay, but no star and no record" {
+  set_time_limit(4m)
+  tab = begin_dance()
+  tab.resize(390, 500)
+  play(tab, "space")
+  wait(88500ms)
+  expect clock(tab) == "0:01"
+  wait(1100ms)
+  expect tab.is_visible("The music ran out") and tab.is_visible("Pause the replay")
+  expect tab.name_of(css(".stars")) == "0 of 3 stars" and not tab.is_visible("Next course")
+  expect tab.stored(:local, "records") is none
+  tab.click("Dance again")
+  expect applause(tab) == "0" and clock(tab) == "1:30"
 }

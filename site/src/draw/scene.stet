@@ -15,8 +15,9 @@ import ./props
 import ./space { at }
 import ./theme { Coat }
 
-// `aiming` adds the player's marks, and `inside` sees through the costume.
-pub type Lens = plain | aiming(Pole) | inside
+// `quiet` leaves out the cheers, `aiming` adds the player's marks, and `inside` sees through the
+// costume.
+pub type Lens = quiet | plain | aiming(Pole) | inside
 
 pub fn paint(
   canvas: HTMLCanvasElement,
@@ -46,7 +47,7 @@ pub fn paint(
 
   if lens is :aiming(aim) { marks.draw_beat(pen, show, aim) }
   if lens is :inside { marks.draw_names(pen, camera, pose) }
-  effects.draw(pen, camera, show, time, pose)
+  if lens is not :quiet { effects.draw(pen, camera, show, time, pose) }
   if is_signaling(show, time, lens) { marks.draw_signal(pen, camera, pose, seconds) }
 }
 

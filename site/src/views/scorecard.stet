@@ -48,6 +48,7 @@ pub view Scorecard() {
       if @stars > 0 and Course.all.get(Int(@course) + 1) is some(next) {
         <button on.click={game.begin(next)}>"Next course"</button>
       }
+      <button class="ghost" on.click={game.wait_at(@course)}>"Courses"</button>
     </div>
   </section>
 }

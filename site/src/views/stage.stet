@@ -11,23 +11,17 @@ fn animate(canvas: HTMLCanvasElement) {
   loop {
     _ = await Window.next_frame()
     game.tick()
-    paint(canvas, spare)
+    (time, lens) = shot()
+    scene.paint(canvas, spare, game.show, time, lens)
   }
 }
 
-fn paint(canvas: HTMLCanvasElement, spare: HTMLCanvasElement) {
-  show = game.show
+// Which moment of the show to paint, and how.
+fn shot() -> (Int, scene.Lens) {
   match game.phase {
-    :dancing if not show.has_lettuce() =>
-      scene.paint(canvas, spare, show, show.now, :aiming(game.aim))
-    :replay => scene.paint(
-      canvas,
-      spare,
-      show,
-      replay.time,
-      if replay.shows_dancers { :inside } else { :plain },
-    )
-    else => scene.paint(canvas, spare, show, show.now, :plain)
+    :title => (game.waiting_time, :quiet)
+    :dancing => (game.show.now, if game.show.has_lettuce() { :plain } else { :aiming(game.aim) })
+    :replay => (replay.time, if replay.shows_dancers { :inside } else { :plain })
   }
 }
 

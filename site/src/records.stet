@@ -1,0 +1,26 @@
+// The best winning show on each course, which is kept in the browser.
+import json { Json }
+import storage
+import ./rules/course { Course }
+import ./rules/review { Stars }
+import ./rules/show { Show }
+
+pub data Best { applause: Int, stars: Stars }
+pub Best is Json
+
+// The keys are the courses' names.
+data Records { best: Map<Text, Best> = Map() }
+Records is Json
+
+live saved = storage.slot("records", Records {})
+
+pub fn best_on(course: Course) -> Best? { @saved.value.best.get(course.name) }
+
+pub fn enter(show: Show) {
+  if not show.has_lettuce() { return }
+  name = show.course.name
+  entry = Best { applause: show.crowd.applause(show.length()), stars: review.stars(show) }
+  @saved.change(it => {
+    if entry.applause > (it.best.get(name)?.applause else 0) { it.best[name] = entry }
+  })
+}
