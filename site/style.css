@@ -26,7 +26,9 @@ canvas { position: absolute; inset: 0; width: 100%; height: 100%; }
 .gauges, .controls { position: absolute; inset-inline: 0; padding: 0.75rem; pointer-events: none; }
 .gauges { top: 0; display: flex; gap: 0.5rem; }
 .controls { bottom: 0; display: grid; gap: 0.6rem; justify-items: center; }
-.gauges button, .controls button { pointer-events: auto; }
+.controls button { pointer-events: auto; }
+.corner { position: absolute; top: 5.4rem; right: 0.75rem; display: flex; gap: 0.4rem; }
+.corner button { width: 2.4rem; height: 2.4rem; border-color: var(--edge); background: var(--glass); }
 
 .gauge {
   position: relative;
@@ -118,7 +120,10 @@ canvas { position: absolute; inset: 0; width: 100%; height: 100%; }
 }
 .panel h1 { margin: 0; color: var(--gold); font-size: 2.2rem; line-height: 1.1; }
 .panel p { margin: 0; }
-.panel > .primary { min-height: 3rem; font-size: 1.05rem; }
+.opening button { min-height: 2.8rem; }
+.opening .primary { flex: 1; font-size: 1rem; }
+.guide { width: min(50rem, 94vw); max-width: none; --column-width: 14rem; border-color: var(--edge); background: var(--night); }
+.guide .tips { gap: 0.8rem; align-content: start; }
 
 .tips { display: grid; gap: 0.3rem; margin: 0; padding-left: 1.1rem; }
 .tips b, .tips ::marker { color: var(--gold); }

@@ -1,7 +1,9 @@
 // A lion dance on high poles. The player is the head, and the computer is the back legs.
+import widgets/tooltips { Tooltips }
 import ./game
 import ./keys
 import ./views/controls { Controls }
+import ./views/guide { Guide }
 import ./views/player { Player }
 import ./views/scorecard { Scorecard }
 import ./views/stage { Stage }
@@ -18,5 +20,7 @@ view Page() {
       <Scorecard/>
     }
     if game.phase == :title { <Title/> }
+    if game.is_paused { <Guide/> }
+    <Tooltips/>
   </main>
 }

@@ -19,6 +19,7 @@ const pointer_range = 75.0
 pub type Phase = title | dancing | replay
 
 pub var phase = Phase.title
+pub var is_paused = false
 pub var show = warm_up(:temple)
 
 // How far through its warm-up the lion on the first screen is.
@@ -54,17 +55,36 @@ fn warm_up(course: Course) -> Show {
   rehearsal
 }
 
-pub fn wait_at(course: Course) { (@show, @phase) = (warm_up(course), :title) }
+pub fn wait_at(course: Course) {
+  (@show, @phase, @is_paused) = (warm_up(course), :title, false)
+}
 
 pub fn begin(course: Course) {
   @show = Show(course)
   @phase = :dancing
-  @last_tick = Clock.monotonic()
   (@steered, @pointer) = (none, none)
+  resume()
+}
+
+pub fn pause() {
+  tick()
+  @is_paused = true
+}
+
+pub fn resume() { (@is_paused, @last_tick) = (false, Clock.monotonic()) }
+
+task pause_when_left {
+  run while @phase == :dancing
+
+  loop {
+    await Window.wait_for(["blur", "visibilitychange"])
+    pause()
+  }
 }
 
 // Each frame calls this. So does each move, so that it's judged by its own time and not a frame's.
 pub fn tick() {
+  if @is_paused { return }
   now = Clock.monotonic()
   passed = (now - @last_tick).ms().clamp(0, longest_tick)
   @last_tick = now

@@ -4,7 +4,7 @@ import ./game
 import ./rules/gesture { Gesture }
 import ./rules/steering { Direction }
 
-pub type Order = leap | steer(Direction) | gesture(Gesture) | lift
+pub type Order = leap | steer(Direction) | gesture(Gesture) | lift | pause
 
 pub const dance_commands: List<Command<Order>> = [
   Command { id: :leap, label: "Leap", keys: "space" },
@@ -16,12 +16,13 @@ pub const dance_commands: List<Command<Order>> = [
   Command { id: :gesture(:peer), label: "Peer", keys: "s" },
   Command { id: :gesture(:hesitate), label: "Hesitate", keys: "d" },
   Command { id: :lift, label: "Lift", keys: "f" },
+  Command { id: :pause, label: "Pause", keys: "escape" },
 ]
 
 var listener = shortcuts.Listener()
 
 pub fn press(event: KeyEvent) {
-  if game.phase != :dancing { return }
+  if game.phase != :dancing or game.is_paused { return }
   order = @listener.press(event, dance_commands) else return
 
   // A key that's held down has no rhythm of its own, so it only counts once.
@@ -34,5 +35,6 @@ pub fn obey(order: Order) {
     :steer(direction) => game.steer(direction)
     :gesture(gesture) => game.make_gesture(gesture)
     :lift => game.lift()
+    :pause => game.pause()
   }
 }

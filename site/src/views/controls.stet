@@ -1,4 +1,5 @@
 // What's laid over the stage during the dance.
+import icons { Icon }
 import widgets/shortcuts { KeyCaps }
 import ../game
 import ../keys { Order }
@@ -28,6 +29,17 @@ pub view Controls() {
       <strong role="timer">{clock_text(@seconds_left)}</strong>
     </div>
   </header>
+  <div class="corner">
+    <button
+      class="icon"
+      aria-label="Pause"
+      data-tip="Pause, and see how to dance"
+      data-tip-keys="Esc"
+      on.click={game.pause()}
+    >
+      <Icon name={icons.pause}/>
+    </button>
+  </div>
   <footer class="controls">
     <p role="status" class="advice" class.urgent={game.advice == :leave_room}>{game.advice.text}</p>
     <div class="moves">

@@ -19,9 +19,12 @@ pub view Title() {
     <div class="courses" role="group" aria-label="Course">
       for course in Course.all { <CourseButton course={course}/> }
     </div>
-    <button class="primary" autofocus on.click={game.begin(game.show.course)}>
-      "Begin the dance"
-    </button>
+    <div class="row opening">
+      <button class="primary" autofocus on.click={game.begin(game.show.course)}>
+        "Begin the dance"
+      </button>
+      <button on.click={game.pause()}>"How to dance"</button>
+    </div>
   </section>
 }
 
