@@ -115,3 +115,14 @@ test "at the gap the partner signals and holds on, until the head leaves them a 
   play(tab, "space")
   expect whereabouts(tab).starts_with("Head on middle 17, partner on middle 16")
 }
+
+test "muting is remembered, and Space doesn't undo it" {
+  tab = begin_dance()
+  tab.click("Mute")
+  play(tab, "space")
+  expect applause(tab) == "10"
+  tab.reload()
+  tab.click("Begin the dance")
+  tab.click("Turn the sound on")
+  expect tab.is_visible("Mute")
+}

@@ -9,6 +9,7 @@ import ./rules/gesture { Gesture }
 import ./rules/pole { Pole }
 import ./rules/show { Show }
 import ./rules/steering { Direction }
+import ./sound/band
 
 // If the page stalls for more milliseconds than this, the show waits for it.
 const longest_tick = 300
@@ -60,6 +61,7 @@ pub fn wait_at(course: Course) {
 }
 
 pub fn begin(course: Course) {
+  band.tune_up()
   @show = Show(course)
   @phase = :dancing
   (@steered, @pointer) = (none, none)
@@ -91,12 +93,16 @@ pub fn tick() {
   match @phase {
     :title => @waiting_time = (@waiting_time + passed) % music_length
     :dancing => dance_on(passed)
-    :replay => replay.advance(passed)
+    :replay => {
+      replay.advance(passed)
+      if replay.is_playing and not replay.is_slow { band.follow(@show, replay.time) }
+    }
   }
 }
 
 fn dance_on(milliseconds: Size) {
   @show.advance(milliseconds)
+  band.follow(@show, @show.now)
   if not @show.is_over() { return }
   @phase = :replay
   records.enter(@show)

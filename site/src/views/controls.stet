@@ -7,6 +7,7 @@ import ../rules/course { music_length }
 import ../rules/gesture { Gesture }
 import ../rules/move { Kind }
 import ../rules/rapport { Trust, full_trust, trust_needed }
+import ../sound/band
 
 const rewards: List<(Kind, Text)> = [
   (:stride, "Stride"), (:lift, "Lift"), (:great_leap, "Great leap"),
@@ -30,6 +31,7 @@ pub view Controls() {
     </div>
   </header>
   <div class="corner">
+    <SoundButton/>
     <button
       class="icon"
       aria-label="Pause"
@@ -54,6 +56,14 @@ pub view Controls() {
       <MoveButton order={:leap}/>
     </div>
   </footer>
+}
+
+pub view SoundButton() {
+  live label = if band.is_on { "Mute" } else { "Turn the sound on" }
+
+  <button class="icon" aria-label={@label} on.click={band.toggle()}>
+    <Icon name={if band.is_on { icons.volume_2 } else { icons.volume_x }}/>
+  </button>
 }
 
 pub view Applause(time: Int, children: view()) {

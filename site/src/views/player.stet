@@ -2,7 +2,7 @@
 import icons { Icon }
 import ../game
 import ../replay
-import ./controls { Applause, TrustMeter, clock_text }
+import ./controls { Applause, SoundButton, TrustMeter, clock_text }
 
 pub view Player() {
   <header class="gauges">
@@ -47,5 +47,6 @@ pub view Player() {
       />
       "Slow motion"
     </label>
+    <SoundButton/>
   </footer>
 }
