@@ -15,6 +15,8 @@
 }
 
 main { position: relative; height: 100dvh; background: var(--night); color: var(--cream); }
+button:where(:not(.plain, .ghost)) { background: #3a2552; }
+button:hover { filter: brightness(1.15); }
 button.primary { background: var(--gold); color: #2b1405; font-weight: 700; }
 
 /* The stage */
@@ -116,14 +118,16 @@ canvas { position: absolute; inset: 0; width: 100%; height: 100%; }
   padding: 1.6rem;
   border: 1px solid var(--edge);
   border-radius: 1rem;
-  background: #150b24eb;
+  background: var(--night);
 }
 .panel h1 { margin: 0; color: var(--gold); font-size: 2.2rem; line-height: 1.1; }
 .panel p { margin: 0; }
+.opening { position: sticky; bottom: 0; padding-block: 0.4rem; background: var(--night); }
 .opening button { min-height: 2.8rem; }
 .opening .primary { flex: 1; font-size: 1rem; }
 .guide { width: min(50rem, 94vw); max-width: none; --column-width: 14rem; border-color: var(--edge); background: var(--night); }
-.guide .tips { gap: 0.8rem; align-content: start; }
+.guide h2 { color: var(--gold); font-family: var(--font-heading); font-size: 1.8rem; }
+.guide .tips { gap: 0.9rem; font-size: 1rem; align-content: start; }
 
 .tips { display: grid; gap: 0.3rem; margin: 0; padding-left: 1.1rem; }
 .tips b, .tips ::marker { color: var(--gold); }
@@ -149,6 +153,7 @@ canvas { position: absolute; inset: 0; width: 100%; height: 100%; }
 
 .scorecard { top: calc(50% + 0.5rem); gap: 0.7rem; max-height: calc(100% - 10rem); padding-block: 1.2rem; }
 .scorecard h1 { font-size: 1.8rem; outline: none; }
+.scorecard :is(div, table, thead, tr, td, th) { background: none; }
 .scorecard :is(td, th) { height: auto; padding-block: 0.25rem; }
 .total { display: flex; gap: 0.6rem; align-items: center; font-size: 1.25rem; }
 .total .stars { margin-left: auto; }

@@ -44,7 +44,11 @@ pub fn draw_near_side(pen: Pen, camera: Camera, excited: F64, beats: F64) {
   for (i, x) in camera.row(52.0, 1.35) {
     eager = eagerness(i, excited)
     hop = (2.0 + 10.0 * eager) * (pi * beats + 6.0 * scatter(i, 10)).sin().abs()
-    neck = at(x + 20.0 * scatter(i, 11), camera.bottom() - 14.0 - 20.0 * scatter(i, 12) - hop)
+
+    // People duck out of the way of the drum.
+    duck = 60.0 * (1.0 - ease((x + 10.0 - drum_spot(camera).x).abs(), 45.0, 95.0))
+    neck =
+      at(x + 20.0 * scatter(i, 11), camera.bottom() - 14.0 - 20.0 * scatter(i, 12) - hop + duck)
     draw_body(pen, neck, at(neck.x, camera.bottom() + 30.0), 19.0, eager, silhouette)
     ink.disc(pen, neck - at(0.0, 12.0), 14.5, silhouette)
   }
@@ -60,40 +64,32 @@ fn draw_body(pen: Pen, neck: Point, feet: Point, half: F64, arms_up: F64, color:
   ink.line(pen, arms.map(it => chest + it * half), 0.5 * half, color)
 }
 
-// The drum rides on a cart that keeps pace with the lion. The sticks take turns, a beat each.
+// The drum rides on a cart that keeps pace with the lion.
+fn drum_spot(camera: Camera) -> Point {
+  at(camera.corner.x + 0.1 * camera.width + 16.0, min(camera.bottom() - 22.0, 135.0))
+}
+
 pub fn draw_drummer(pen: Pen, camera: Camera, beats: F64) {
-  ink.placed(
-    pen,
-    at(camera.corner.x + 0.1 * camera.width + 16.0, min(camera.bottom() - 22.0, 135.0)),
-    0.0,
-    () => {
-      ink.faded(
-        pen,
-        1.0 - 2.0 * beats.floor_mod(1.0),
-        () => ink.glow(pen, at(0.0, -52.0), 85.0, ink.gold),
-      )
-      neck = at(0.0, -84.0 - 3.0 * (pi * beats).sin().abs())
-      ink.line(pen, [neck + at(0.0, 16.0), at(0.0, -40.0)], 32.0, dancers.head_shirt)
-      dancers.draw_face(pen, neck - at(0.0, 11.0), 0.4)
-      draw_drum(pen)
-      for side in [-1.0, 1.0] {
-        raised = (pi * (beats + (side + 1.0) / 2.0) / 2.0).sin().abs()
-        hand = at(side * 25.0, -62.0 - 30.0 * raised)
-        ink.line(
-          pen,
-          [hand, hand + at(side * (-18.0 + 22.0 * raised), 9.0 - 30.0 * raised)],
-          3.0,
-          ink.gold,
-        )
-        ink.line(
-          pen,
-          [neck + at(side * 14.0, 11.0), at(side * 29.0, -68.0 - 6.0 * raised), hand],
-          7.0,
-          dancers.skin,
-        )
-      }
-    },
-  )
+  flash = 1.0 - 2.0 * beats.floor_mod(1.0)
+  neck = at(0.0, -84.0 - 3.0 * (pi * beats).sin().abs())
+  ink.placed(pen, drum_spot(camera), 0.0, () => {
+    ink.faded(pen, flash, () => ink.glow(pen, at(0.0, -52.0), 85.0, ink.gold))
+    ink.line(pen, [neck + at(0.0, 16.0), at(0.0, -40.0)], 32.0, dancers.head_shirt)
+    dancers.draw_face(pen, neck - at(0.0, 11.0), 0.8)
+    draw_drum(pen)
+
+    // The sticks take turns, a beat each.
+    draw_arm(pen, neck, -1.0, (pi * beats / 2.0).sin().abs())
+    draw_arm(pen, neck, 1.0, (pi * beats / 2.0).cos().abs())
+  })
+}
+
+fn draw_arm(pen: Pen, neck: Point, side: F64, raised: F64) {
+  elbow = at(side * 29.0, -68.0 - 6.0 * raised)
+  hand = at(side * 25.0, -62.0 - 30.0 * raised)
+  stick = at(side * (-18.0 + 22.0 * raised), 9.0 - 30.0 * raised)
+  ink.line(pen, [hand, hand + stick], 3.0, ink.gold)
+  ink.line(pen, [neck + at(side * 14.0, 11.0), elbow, hand], 7.0, dancers.skin)
 }
 
 fn draw_drum(pen: Pen) {
@@ -112,4 +108,5 @@ fn draw_drum(pen: Pen) {
 
   ink.ring(pen, at(0.0, -23.0), 6.0, 6.0, 2.0, ink.gold)
   ink.line(pen, [at(-38.0, -4.0), at(38.0, -4.0)], 6.0, "#5c3a1e")
+  for x in [-25.0, 25.0] { ink.ring(pen, at(x, 4.0), 6.5, 6.5, 3.5, "#8a5a26") }
 }

@@ -34,17 +34,15 @@ pub fn draw(pen: Pen, camera: Camera, show: Show, time: Int, pose: Pose) {
 
     // Cheers for the same landing are stacked.
     row = F64(show.crowd.cheers[..i].count(it => it.at == cheer.at))
-    spot = origin
-      + at(-35.0 - 6.0 * camera.text_size(), -row * 1.6 * camera.text_size() - 50.0 * (1.0 + age))
-    ink.faded(pen, 1.0 - ease(age, 0.6, 1.1), () => {
-      ink.words(
-        pen,
-        caption(cheer),
-        spot,
-        1.2 * camera.text_size(),
-        if cheer.points > 0 { ink.gold } else { dull },
-      )
-    })
+    size = 1.2 * camera.text_size()
+    x = max(origin.x - 35.0 - 5.0 * size, camera.corner.x + 6.5 * size)
+    spot = at(x, origin.y - 1.35 * size * row - 50.0 * (1.0 + age))
+    color = if cheer.points > 0 { ink.gold } else { dull }
+    ink.faded(
+      pen,
+      1.0 - ease(age, 0.6, 1.1),
+      () => ink.words(pen, caption(cheer), spot, size, color),
+    )
   }
 }
 

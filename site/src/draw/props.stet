@@ -1,6 +1,7 @@
 // The poles, and the prizes on and above them.
 import browser
 import ../rules/pole { Pole }
+import ./camera { Camera }
 import ./ink { Pen }
 import ./space { Place, Point, at, curve, top_of }
 
@@ -66,3 +67,20 @@ pub fn draw_lettuce(pen: Pen, center: Point) {
 
   ink.oval(pen, center - at(0.0, 16.0), 6.0, 3.0, ink.red)
 }
+
+// Until the lettuce comes into view, a small one at the edge says how far off it is.
+pub fn draw_signpost(pen: Pen, camera: Camera, lettuce: Pole, head: Pole) {
+  if F64(lettuce.x) < camera.right() { return }
+
+  size = camera.text_size()
+  below_buttons = camera.corner.y + max(0.3 * camera.height, 150.0 / camera.scale)
+  ink.placed(pen, at(camera.right() - 3.6 * size, below_buttons), 0.0, () => {
+    ink.words(pen, signpost_text(lettuce, head), at(0.0, 2.0 * size), size, "#c8ff8a")
+    pen.scale(size / 19.0, size / 19.0)
+    draw_lettuce(pen, at(0.0, 0.0))
+  })
+}
+
+fn signpost_text(lettuce: Pole, head: Pole) -> Text { "{(lettuce.x - head.x + 50) / 100} m →" }
+
+expect signpost_text(Pole { x: 2320 }, Pole { x: 160 }) == "22 m →"

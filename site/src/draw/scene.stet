@@ -45,7 +45,11 @@ pub fn paint(
   audience.draw_near_side(pen, camera, excited, beats)
   audience.draw_drummer(pen, camera, beats)
 
-  if lens is :aiming(aim) { marks.draw_beat(pen, show, aim) }
+  if lens is :aiming(aim) {
+    marks.draw_beat(pen, show, aim)
+    props.draw_signpost(pen, camera, show.layout.lettuce, show.stance().head)
+  }
+
   if lens is :inside { marks.draw_names(pen, camera, pose) }
   if lens is not :quiet { effects.draw(pen, camera, show, time, pose) }
   if is_signaling(show, time, lens) { marks.draw_signal(pen, camera, pose, seconds) }
@@ -54,7 +58,7 @@ pub fn paint(
 fn draw_lion(pen: Pen, spare: HTMLCanvasElement, pose: Pose, coat: Coat, lens: Lens, seconds: F64) {
   if lens is :inside {
     marks.draw_footing(pen, pose)
-    ink.ghosted(pen, spare, 0.33, layer => costume.draw_cover(layer, pose, coat, seconds))
+    ink.ghosted(pen, spare, 0.42, layer => costume.draw_cover(layer, pose, coat, seconds))
     costume.draw_legs(pen, pose, coat)
     dancers.draw(pen, pose)
   } else {

@@ -10,8 +10,8 @@ pub table Advice | text: Str {
   leave_room     | "Your partner has no footing! Steer to another pole, and leave one free for them."
   close_up       | "Your partner is too far back. Leap on your own pole, and they'll catch up."
   turn_round     | "There's no way ahead from here. Steer to another pole, and come round again."
-  earn_leap      | "It's too far for now. Stamp on the beat to earn a longer leap."
-  earn_lift      | "The lettuce is out of reach. Stamp on the beat to earn a lift."
+  earn_leap      | "It's too far for now. Leap on the spot, on the beat, to earn a longer leap."
+  earn_lift      | "The lettuce is out of reach. Leap on the spot, on the beat, to earn a lift."
   lift           | "Ask for a lift, and take the lettuce!"
   blink          | "All eyes are on the lion. Blink for the crowd, and then leap on the beat."
   peer           | "There's a prize nearby. Peer at it before you go on."
