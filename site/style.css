@@ -69,6 +69,7 @@ canvas { position: absolute; inset: 0; width: 100%; height: 100%; }
 .moves { display: flex; gap: 0.5rem; }
 .moves button { min-height: 2.9rem; padding-inline: 1rem; font-size: 1rem; touch-action: none; }
 .moves button:not(.primary) { border-color: var(--edge); background: var(--glass); color: var(--cream); }
+.moves button[aria-disabled="true"] { opacity: 0.5; }
 .moves button.wanted { border-color: var(--gold); background: #7a3410; box-shadow: 0 0 16px 2px #ffc94db0; }
 
 @media (pointer: coarse), (max-width: 700px) {

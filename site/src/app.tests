@@ -29,6 +29,10 @@ test "leaps on the beat earn trust, applause and then a lift" {
   tab.click("Lift")
   play(tab, ". .")
   expect applause(tab) == "140" and trust(tab) == "1" and clock(tab) == "1:26"
+
+  // A lift runs into a third beat. Its button is locked again by then, and still has the focus.
+  play(tab, ". space")
+  expect trust(tab) == "2"
 }
 
 test "a leap between beats loses trust, and earns nothing" {
@@ -125,4 +129,11 @@ test "muting is remembered, and Space doesn't undo it" {
   tab.click("Begin the dance")
   tab.click("Turn the sound on")
   expect tab.is_visible("Mute")
+}
+
+test "random use doesn't break the page" {
+  set_time_limit(4m)
+  tab = begin_dance()
+  tab.resize(720, 480)
+  tab.run_random_steps(40)
 }

@@ -61,7 +61,6 @@ pub fn wait_at(course: Course) {
 }
 
 pub fn begin(course: Course) {
-  band.tune_up()
   @show = Show(course)
   @phase = :dancing
   (@steered, @pointer) = (none, none)
@@ -73,7 +72,10 @@ pub fn pause() {
   @is_paused = true
 }
 
-pub fn resume() { (@is_paused, @last_tick) = (false, Clock.monotonic()) }
+pub fn resume() {
+  (@is_paused, @last_tick) = (false, Clock.monotonic())
+  band.tune_up()
+}
 
 task pause_when_left {
   run while @phase == :dancing

@@ -16,16 +16,26 @@ data Studio { context: AudioContext, noise: AudioBuffer, output: DynamicsCompres
 var studio: Studio? = none
 var sent_until = 0
 
-// A browser only allows sound to start from a click or a key press.
-pub fn tune_up() {
-  if @studio is not none or not window.supports("AudioContext") { return }
+// A browser only allows sound to start from a click or a key press, and a phone may stop it again
+// while the page is out of sight.
+pub action tune_up() {
+  restart if running
+
+  if @studio is none and window.supports("AudioContext") { @studio = Studio() }
+  ready = @studio else return
+
+  // If the browser refuses, the dance goes on in silence.
+  await ready.context.resume() catch _ { return }
+}
+
+fn Studio.new() -> Studio {
   context = AudioContext()
   noise = context.create_buffer(1, 44_100, 44_100)
   var rng = random.new(8)
   noise.copy_to_channel(List.filled_by(noise.length, _ => F32(2.0 * rng.float() - 1.0)), 0)
   output = context.create_dynamics_compressor()
   output.connect(context.destination)
-  @studio = Studio { context, noise, output }
+  Studio { context, noise, output }
 }
 
 pub fn toggle() { @sound_setting.set(not @is_on) }

@@ -96,6 +96,8 @@ pub view TrustMeter(trust: Trust) {
 }
 
 // Timing matters, so a pointer acts as it goes down. A click with no count comes from a key.
+// A locked button isn't `disabled`, since in some browsers one that had the focus would swallow
+// keys.
 view MoveButton(order: Order, is_wanted: Bool = false, is_locked: Bool = false) {
   command = keys.dance_commands.first_where(it => it.id == order) else return
 
@@ -103,7 +105,7 @@ view MoveButton(order: Order, is_wanted: Bool = false, is_locked: Bool = false) 
     aria-label={command.label}
     class.primary={order == :leap}
     class.wanted={is_wanted}
-    disabled={is_locked}
+    aria-disabled={is_locked}
     on.pointerdown={if event.button == 0 { keys.obey(order) }}
     on.click={if event.click_count == 0 { keys.obey(order) }}
   >
