@@ -19,7 +19,7 @@ const partner_lag = whole / 4
 pub table Kind | milliseconds: Int | hop: Hop {
   step         | 420               | 20
   stride       | 450               | 36
-  great_leap   | 800               | 70
+  great_leap   | 720               | 70
   stamp        | 380               | 14
   lift         | 1700              | 0
   balk         | 450               | 0

@@ -99,3 +99,8 @@ test "a lift that begins before the music stops counts, and a later one doesn't"
   show.lift()
   expect show.has_lettuce() == (time == 89_999) and show.is_over() == (time == 90_000)
 }
+
+test "on every course, a leap ends in time for another on the next beat" {
+  kind = each(Kind.all.filter(it => it.hop > 0))
+  expect kind.milliseconds - longest_wait < each(Course.all).beat
+}
