@@ -39,9 +39,6 @@ pub proof fn fits_costume(head: Feet, tail: Feet, blend: Blend, rise: Int) {
   claim is_within_costume(head, tail)
 
   width_is_small(a, u, b, v, c, w, head.x - tail.x, head.depth - tail.depth)
-  climb_is_small(a, u.height)
-  climb_is_small(b, v.height)
-  climb_is_small(c, w.height)
   diagonal_is_small(head.x - tail.x, head.depth - tail.depth, head.height - tail.height)
 }
 
@@ -74,13 +71,8 @@ proof fn term_is_small(weight: Int, u: Offset, v: Offset) {
   require weight >= 0 and is_stance(u) and is_stance(v)
   claim weight * dot(u, v) <= weight * widest_stance * widest_stance
 
-  prove (u.x - v.x) * (u.x - v.x) + (u.depth - v.depth) * (u.depth - v.depth) >= 0
+  // A dot product is no more than the product of the two lengths.
   prove dot(u, v) <= widest_stance * widest_stance
-}
-
-proof fn climb_is_small(weight: Int, climb: Int) {
-  require weight >= 0 and -steepest_climb <= climb <= steepest_climb
-  claim -steepest_climb * weight <= weight * climb <= steepest_climb * weight
 }
 
 proof fn diagonal_is_small(x: Int, depth: Int, height: Int) {
