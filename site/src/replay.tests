@@ -12,11 +12,16 @@ fn shirts(tab: BrowserTab) -> List<Text> {
   [(73.0, 194.0), (10.0, 180.0)].map(it => color_at(tab, it, (80.0, 100.0)))
 }
 
+// Whether the lettuce is drawn on its string, while the lion stands under it.
+fn is_lettuce_hanging(tab: BrowserTab) -> Bool {
+  color_at(tab, (2334.0, 407.0), (2320.0, 191.0)) == "#97e05a"
+}
+
 test "the lettuce is won once, and the replay then shows the same dance from inside" {
   set_time_limit(4m)
   tab = begin_dance()
-  play(tab, "{to_the_gap} {on_to_the_lettuce}")
-  expect advice(tab) == "Ask for a lift, and take the lettuce!"
+  play(tab, "{to_the_gap} {on_to_the_lettuce} .")
+  expect advice(tab) == "Ask for a lift, and take the lettuce!" and is_lettuce_hanging(tab)
 
   // That's 660 for 23 steady leaps, 40 for two strides, 60 for the great leap, 80 for the envelope
   // that's on the way, 50 for the lift and 500 for the lettuce.
@@ -35,6 +40,8 @@ test "the lettuce is won once, and the replay then shows the same dance from ins
 
   tab.type("Replay position", "0")
   expect shirts(tab) == [head_shirt, partner_shirt]
+  rims = [102.0, -22.0].map(x => color_at(tab, (x, 100.0), (80.0, 100.0)))
+  expect rims == [head_shirt, partner_shirt]
   tab.click("See inside")
   expect shirts(tab).all(it => it != head_shirt and it != partner_shirt)
 
@@ -46,7 +53,8 @@ test "the lettuce is won once, and the replay then shows the same dance from ins
   expect clock(tab) == "0:03"
 
   tab.press_in("Replay position", "end")
-  expect applause(tab) == "1,390"
+  wait(300ms)
+  expect applause(tab) == "1,390" and not is_lettuce_hanging(tab)
   tab.click("Play the replay")
   expect clock(tab) == "0:00"
 
