@@ -31,6 +31,12 @@ pub fn plan(poles: [Pole], stance: Stance, rapport: Rapport, target: Pole) -> Pl
     poles.has(leap.to.tail) and partner.is_footing(leap.to.tail, asked)
   }
 
+  // Whatever a leap is called, the head never flies further than the partner's trust has earned.
+  claim if result is :ready(_) {
+    flown = stance.head.distance_squared(target)
+    (flown <= 120 * 120 or rapport.trust >= 2) and (flown <= 200 * 200 or rapport.trust >= 6)
+  }
+
   if not poles.has(target) or not can_reach(stance, rapport, target) { return :out_of_reach }
 
   lead = Lead { stance, target, reach: rapport.partner_reach(), is_in_rhythm: rapport.streak > 0 }

@@ -49,7 +49,10 @@ pub data Pair { head: Feet, tail: Feet }
 // The stage and the replay both draw the dancers from this.
 pub fn Move.feet_at(self, progress: Share) -> Pair {
   claim is_within_costume(result.head, result.tail)
-  claim if (result.head.footing, result.tail.footing) is (some(a), some(b)) { not a.is_same_as(b) }
+  claim if (result.head.footing, result.tail.footing) is (some(a), some(b)) {
+    a.x != b.x or a.depth != b.depth
+  }
+
   claim if result.head.footing is some(held) { is_on(result.head, held) }
   claim if result.tail.footing is some(held) { is_on(result.tail, held) }
   claim if progress == 0 {

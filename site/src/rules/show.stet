@@ -109,7 +109,7 @@ pub fn Show.leap_to(edit self, target: Pole) {
 }
 
 pub fn Show.lift(edit self) {
-  spec is_earned = old @is_ready() and old @rapport().allows(:lift)
+  spec is_earned = old @is_ready() and old @last_act().rapport.trust >= 4
   claim if is_earned { @last_act().move.kind == :lift } else { identical(self, old self) }
   claim @has_lettuce()
     == (old @has_lettuce() or (is_earned and old @stance().head == @layout.lettuce))
