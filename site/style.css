@@ -163,5 +163,5 @@ canvas { position: absolute; inset: 0; width: 100%; height: 100%; }
   .player { position: static; border: 0; padding: 0.75rem 1.2rem 0; }
   main:has(.panel) { height: auto; }
   main:has(.panel) .stage { height: 50dvh; }
-  .panel { position: static; translate: none; width: auto; max-height: none; padding: 1.2rem; border: 0; }
+  .panel { position: static; translate: none; width: auto; max-height: none; overflow: visible; padding: 1.2rem; border: 0; }
 }

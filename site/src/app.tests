@@ -137,3 +137,12 @@ test "random use doesn't break the page" {
   tab.resize(720, 480)
   tab.run_random_steps(40)
 }
+
+test "a phone shows the way to begin without scrolling, whichever way it's held" {
+  tab = open_game()
+  for (width, height) in [(390, 700), (700, 390)] {
+    tab.resize(width, height)
+    button = tab.bounding_box("Begin the dance")
+    expect button.y + button.height <= F64(height) and not tab.overflows_horizontally(css("html"))
+  }
+}
