@@ -2,6 +2,7 @@
 // blend of offsets at which they could stand, with a hop or a lift on top. That always fits.
 import ./move { Feet, highest_rise, whole }
 import ./pole { Pole, costume_length, steepest_climb, widest_stance }
+import ./terms { is_within_costume }
 
 const widest = widest_stance * whole
 const tallest = (steepest_climb + highest_rise) * whole
@@ -16,11 +17,6 @@ spec fn dot(u: Offset, v: Offset) -> Int { u.x * v.x + u.depth * v.depth }
 
 spec fn is_stance(u: Offset) -> Bool {
   dot(u, u) <= widest_stance * widest_stance and -steepest_climb <= u.height <= steepest_climb
-}
-
-pub spec fn is_within_costume(head: Feet, tail: Feet) -> Bool {
-  (along, across, up) = (head.x - tail.x, head.depth - tail.depth, head.height - tail.height)
-  along * along + across * across + up * up <= (costume_length * whole) * (costume_length * whole)
 }
 
 // a, b and c are how much of each offset goes into the blend.

@@ -1,6 +1,7 @@
 // The lion's moves, and where the dancers' feet are at each instant of one.
-import ./blend { Blend, is_within_costume, offset }
-import ./pole { Pole, Stance, costume_length, widest_stance }
+import ./blend { Blend, offset }
+import ./pole { Pole, Stance, widest_stance }
+import ./terms { are_different, is_on, is_within_costume }
 
 // Progress through a move is counted in thousandths, and a point in thousandths of a centimeter.
 // That keeps every point between two poles exact.
@@ -30,7 +31,7 @@ pub table Kind | milliseconds: Int | hop: Hop {
 
 pub type Move { pub readonly kind: Kind, pub readonly from: Stance, pub readonly to: Stance }
   // The head lands first, so it mustn't land where the partner may still be standing.
-  claim not @to.head.is_same_as(@from.tail)
+  claim are_different(@to.head, @from.tail)
   claim if @kind.hop == 0 { @from == @to }
 
 pub fn Move.in_place(kind: Kind, stance: Stance) -> Move { Move { kind, from: stance, to: stance } }
@@ -49,9 +50,7 @@ pub data Pair { head: Feet, tail: Feet }
 // The stage and the replay both draw the dancers from this.
 pub fn Move.feet_at(self, progress: Share) -> Pair {
   claim is_within_costume(result.head, result.tail)
-  claim if (result.head.footing, result.tail.footing) is (some(a), some(b)) {
-    a.x != b.x or a.depth != b.depth
-  }
+  claim if (result.head.footing, result.tail.footing) is (some(a), some(b)) { are_different(a, b) }
 
   claim if result.head.footing is some(held) { is_on(result.head, held) }
   claim if result.tail.footing is some(held) { is_on(result.tail, held) }
@@ -77,12 +76,6 @@ pub fn Move.feet_at(self, progress: Share) -> Pair {
   spec mix = Blend { a: whole - lead, u: first, b: lead - follow, v: stretched, c: follow, w: last }
   proof blend.fits_costume(head, tail, mix, arc(lead, @kind.hop) - arc(follow, @kind.hop))
   Pair { head, tail }
-}
-
-spec fn is_on(feet: Feet, held: Pole) -> Bool {
-  feet.footing == held
-    and (feet.x, feet.depth, feet.height)
-      == (held.x * whole, held.depth * whole, held.height * whole)
 }
 
 // How far along its own flight each dancer is. If the head's landing is too far from the partner's

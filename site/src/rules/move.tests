@@ -26,3 +26,18 @@ test "nobody's feet move in a gesture" (progress: Share) {
   peer = Move.in_place(:peer, stance(80, 0))
   expect peer.feet_at(progress) == peer.feet_at(0)
 }
+
+test "in the widest and steepest stance, no leap or lift stretches the costume past 2.5 m" {
+  stairs = [0, 1, 2].map(step => Pole { x: 200 * step, height: 100 + 80 * step })
+  (low, high) = (Stance(stairs[1], stairs[0]), Stance(stairs[2], stairs[1]))
+  swung = Stance(Pole { x: 0, depth: 200, height: 180 }, stairs[0])
+  moves =
+    [low, high, swung].map(to => Move.leap(:great_leap, low, to)) + [Move.in_place(:lift, low)]
+  for move in moves {
+    for progress in 0..=1000 {
+      Pair { head, tail } = move.feet_at(progress)
+      gaps = [head.x - tail.x, head.depth - tail.depth, head.height - tail.height]
+      expect F64(gaps.sum(it => it * it)).sqrt() / 100_000.0 <= 2.5
+    }
+  }
+}

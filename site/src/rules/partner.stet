@@ -1,5 +1,6 @@
 // How the computer partner finds footing for the lion's back legs.
 import ./pole { Distance, Pole, Stance, widest_stance }
+import ./terms { are_different, is_near }
 
 // How far behind the head the partner likes to land.
 const easy_spacing = 80.0
@@ -30,15 +31,10 @@ pub spec fn is_footing(candidate: Pole, lead: Lead) -> Bool {
   (from, to) = (lead.stance.head, lead.target)
   beyond =
     (candidate.x - to.x) * (to.x - from.x) + (candidate.depth - to.depth) * (to.depth - from.depth)
-  (candidate.x != lead.target.x or candidate.depth != lead.target.depth)
-    and is_near(candidate, lead.stance.tail, lead.reach)
-    and is_near(candidate, lead.target, widest_stance)
+  are_different(candidate, lead.target)
+    and is_near(lead.stance.tail, candidate, lead.reach)
+    and is_near(lead.target, candidate, 200)
     and beyond <= 0
-}
-
-spec fn is_near(a: Pole, b: Pole, distance: Int) -> Bool {
-  (b.x - a.x) * (b.x - a.x) + (b.depth - a.depth) * (b.depth - a.depth) <= distance * distance
-    and (a.height - b.height).abs() <= pole.steepest_climb
 }
 
 // By Pythagoras, the candidate is beyond the target if the corner that they make there is obtuse.

@@ -48,3 +48,10 @@ test "the partner signals rather than vault past the head, which would turn the 
   lead = Lead { stance: sideways, target: Pole { x: 240 }, reach: 330, is_in_rhythm: true }
   expect choose_pole(row([0, 240, 320]), lead) is none
 }
+
+test "the partner lands up to 2 m behind the head and 0.8 m below them, and no further" {
+  lead = lead_to(Pole { x: 400, height: 140 }, reach: 330)
+  near = each(Pole { x: 200 }, Pole { x: 320, height: 60 })
+  expect choose_pole([near], lead) == near
+  expect choose_pole([Pole { x: 199 }, Pole { x: 320, height: 59 }], lead) is none
+}

@@ -1,7 +1,11 @@
 // Poles, and how the two dancers may stand on them. Every length is in whole centimeters.
+import ./terms { are_different, is_near }
 
 // The furthest that the dancers' feet can ever be from each other, in a straight line.
 pub const costume_length = 250
+
+// Only a proof uses that length, so nothing else would notice if it strayed from the README's.
+claim costume_length == 250
 
 // On their poles the dancers keep closer than that, which leaves cloth to spare for hops and lifts.
 pub const widest_stance = 200
@@ -29,8 +33,8 @@ pub fn Pole.is_within(self, distance: Distance, other: Pole) -> Bool {
 
 // The poles that hold the head and the partner, who dances the tail.
 pub type Stance { pub readonly head: Pole, pub readonly tail: Pole }
-  claim not @head.is_same_as(@tail)
-  claim @head.is_within(widest_stance, @tail)
+  claim are_different(@head, @tail)
+  claim is_near(@head, @tail, 200)
 
 pub fn Stance.new(head: Pole, tail: Pole) -> Stance {
   require not head.is_same_as(tail) and head.is_within(widest_stance, tail)
