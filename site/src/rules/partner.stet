@@ -1,6 +1,6 @@
 // How the computer partner finds footing for the lion's back legs.
 import ./pole { Distance, Pole, Stance, widest_stance }
-import ./terms { are_different, is_near }
+import ./terms { is_footing }
 
 // How far behind the head the partner likes to land.
 const easy_spacing = 80.0
@@ -11,8 +11,12 @@ pub data Lead { stance: Stance, target: Pole, reach: Distance, is_in_rhythm: Boo
 // Chooses the partner's next pole, which may be the one that they're on, or the one that the head
 // is leaving. None is the signal that there's no footing.
 pub fn choose_pole(poles: [Pole], lead: Lead) -> Pole? {
-  claim if result is some(chosen) { poles.has(chosen) and is_footing(chosen, lead) }
-  claim (result is none) == (every other in poles { not is_footing(other, lead) })
+  claim if result is some(chosen) {
+    poles.has(chosen) and is_footing(chosen, lead.stance, lead.target, lead.reach)
+  }
+
+  claim (result is none)
+    == (every other in poles { not is_footing(other, lead.stance, lead.target, lead.reach) })
 
   (x, depth) = wished_spot(lead)
   poles
@@ -23,18 +27,6 @@ pub fn choose_pole(poles: [Pole], lead: Lead) -> Pole? {
         and not overtakes(it, lead)
     )
     .min_by(it => (it.x - x) * (it.x - x) + (it.depth - depth) * (it.depth - depth))
-}
-
-// Footing is a pole that's free once the head lands, that the partner can reach, and that the
-// costume can stretch to. A pole beyond the head's landing isn't, since the head is in the way.
-pub spec fn is_footing(candidate: Pole, lead: Lead) -> Bool {
-  (from, to) = (lead.stance.head, lead.target)
-  beyond =
-    (candidate.x - to.x) * (to.x - from.x) + (candidate.depth - to.depth) * (to.depth - from.depth)
-  are_different(candidate, lead.target)
-    and is_near(lead.stance.tail, candidate, lead.reach)
-    and is_near(lead.target, candidate, 200)
-    and beyond <= 0
 }
 
 // By Pythagoras, the candidate is beyond the target if the corner that they make there is obtuse.

@@ -2,7 +2,7 @@
 // on purpose: nothing here uses a constant or a function of the code that it judges, so changing
 // one of those breaks a proof, and doesn't quietly change the rule.
 import ./move { Feet }
-import ./pole { Pole }
+import ./pole { Pole, Stance }
 
 pub spec fn are_different(a: Pole, b: Pole) -> Bool { a.x != b.x or a.depth != b.depth }
 
@@ -10,6 +10,38 @@ pub spec fn are_different(a: Pole, b: Pole) -> Bool { a.x != b.x or a.depth != b
 pub spec fn is_near(a: Pole, b: Pole, distance: Int) -> Bool {
   (a.x - b.x) * (a.x - b.x) + (a.depth - b.depth) * (a.depth - b.depth) <= distance * distance
     and (a.height - b.height).abs() <= 80
+}
+
+// How many centimeters each dancer can leap, with that much trust between them.
+pub spec fn head_reach(trust: Int) -> Int {
+  if trust >= 6 { 330 } else if trust >= 2 { 200 } else { 120 }
+}
+
+pub spec fn partner_reach(trust: Int) -> Int {
+  if trust >= 6 { 330 } else { 200 }
+}
+
+// The head can aim at any pole within its reach, but for the partner's, and those that lie within
+// 30 degrees of the way to the partner. The square of that angle's cosine is 3/4.
+pub spec fn is_open_to_head(target: Pole, stance: Stance, trust: Int) -> Bool {
+  (x, depth) = (target.x - stance.head.x, target.depth - stance.head.depth)
+  (back_x, back_depth) = (stance.tail.x - stance.head.x, stance.tail.depth - stance.head.depth)
+  toward = x * back_x + depth * back_depth
+  lengths = (x * x + depth * depth) * (back_x * back_x + back_depth * back_depth)
+  is_near(stance.head, target, head_reach(trust))
+    and are_different(target, stance.tail)
+    and (toward <= 0 or 4 * toward * toward <= 3 * lengths)
+}
+
+// Footing is a pole that's free once the head lands on the target, that the partner can reach, and
+// that the costume can stretch to. A pole beyond the target isn't, since the head is in the way.
+pub spec fn is_footing(candidate: Pole, stance: Stance, target: Pole, reach: Int) -> Bool {
+  beyond = (candidate.x - target.x) * (target.x - stance.head.x)
+    + (candidate.depth - target.depth) * (target.depth - stance.head.depth)
+  are_different(candidate, target)
+    and is_near(stance.tail, candidate, reach)
+    and is_near(target, candidate, 200)
+    and beyond <= 0
 }
 
 // The costume is 2.5 m long, and feet are placed in thousandths of a centimeter.
