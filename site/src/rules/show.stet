@@ -15,8 +15,13 @@ const longest_wait = 180
 
 const celebration_length = 3200
 
+// The lion takes its place before the music begins, and no move is asked for once it has ended.
+const entrance_time = -10_000
+
+pub type Start = Int where entrance_time <= it < music_length + longest_wait
+
 // `rapport` is what the move left the dancers with.
-pub data Act { start: Int, move: Move, verdict: Verdict? = none, rapport: Rapport = Rapport {} }
+pub data Act { start: Start, move: Move, verdict: Verdict? = none, rapport: Rapport = Rapport {} }
 
 pub fn Act.end(self) -> Int { @start + @move.kind.milliseconds }
 pub fn Act.middle(self) -> Int { @start + @move.kind.milliseconds / 2 }
@@ -38,12 +43,29 @@ pub type Show {
   claim every i in 1..@acts.size {
     @acts[i].move.from == @acts[i - 1].move.to and @acts[i].start >= @acts[i - 1].end()
   }
+  claim 0 <= @now <= @length()
+  // The replay is drawn from the finished show, so nothing may rewrite what's been seen.
+  claim every method { grows_into(old self, self) }
+
+// The clock never goes back, the acts and cheers so far stay as they were, and none is backdated.
+spec fn grows_into(earlier: Show, later: Show) -> Bool {
+  (acts, cheers) = (earlier.acts, earlier.crowd.cheers)
+  later.course == earlier.course
+    and later.layout == earlier.layout
+    and later.now >= earlier.now
+    and later.acts.size >= acts.size
+    and (every i, act in later.acts {
+      if i < acts.size { act == acts[i] } else { act.start >= earlier.now }
+    })
+    and later.crowd.cheers.size >= cheers.size
+    and (every i, cheer in later.crowd.cheers {
+      if i < cheers.size { cheer == cheers[i] } else { cheer.at > earlier.now }
+    })
+}
 
 pub fn Show.new(course: Course) -> Show {
   layout = course.layout()
-
-  // The lion took its place before the music began.
-  entrance = Act { start: -10_000, move: Move.in_place(:stamp, layout.start) }
+  entrance = Act { start: entrance_time, move: Move.in_place(:stamp, layout.start) }
   Show { course, layout, acts: [entrance] }
 }
 
@@ -79,7 +101,13 @@ pub fn Show.length(self) -> Int {
 
 pub fn Show.is_over(self) -> Bool { @now >= @length() }
 
-pub fn Show.advance(edit self, milliseconds: Size) { @now = min(@now + milliseconds, @length()) }
+pub fn Show.advance(edit self, milliseconds: Size) {
+  // Only the clock moves, so waiting can't change the stance or win the lettuce.
+  claim identical(@acts, old @acts) and identical(@crowd, old @crowd)
+  claim @now == min(old @now + milliseconds, @length())
+
+  @now = min(@now + milliseconds, @length())
+}
 
 pub fn Show.is_ready(self) -> Bool {
   not @has_lettuce() and @now < music_length and @last_act().end() - @now <= longest_wait
@@ -131,7 +159,7 @@ pub fn Show.make_gesture(edit self, made: Gesture) {
 }
 
 fn Show.take_off(edit self, leap: Move) {
-  proved require leap.from == @stance()
+  proved require @is_ready() and leap.from == @stance()
 
   target = leap.to.head
   is_new_ground = @acts.all(it => it.move.to.head.x < target.x)
@@ -150,11 +178,13 @@ fn Show.take_off(edit self, leap: Move) {
 }
 
 fn Show.begin_in_place(edit self, kind: Kind) -> Act {
+  proved require @is_ready()
+
   @begin(Move.in_place(kind, @stance()), none)
 }
 
 fn Show.begin(edit self, next: Move, verdict: Verdict?) -> Act {
-  proved require next.from == @stance()
+  proved require @is_ready() and next.from == @stance()
 
   start = max(@now, @last_act().end())
   act = Act { start, move: next, verdict, rapport: @rapport().after(next.kind, verdict) }
