@@ -18,11 +18,7 @@ pub fn Camera.following(show: Show, time: Int, size: Point) -> Camera {
 // Averaging the last moments makes the camera glide, and needs no state that a replay would lack.
 fn recent_place(show: Show, time: Int) -> Place {
   var sum = Place {}
-  for i in 0..20 {
-    moment = time - 37 * i
-    act = show.act_at(moment)
-    sum += place_of(act.move.feet_at(act.progress(moment)).head)
-  }
+  for i in 0..20 { sum += place_of(show.feet_at(time - 37 * i).head) }
 
   sum / 20.0
 }

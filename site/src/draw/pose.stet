@@ -20,7 +20,7 @@ pub data Pose { front: Body, back: Body, mask: Place, facing: Place, expression:
 
 pub fn Pose.at_time(show: Show, time: Int) -> Pose {
   act = show.act_at(time)
-  feet = act.move.feet_at(act.progress(time))
+  feet = show.feet_at(time)
   (lead, follow) = act.move.shares_at(act.progress(time))
   face = expression.at_time(show, time)
   facing = Place { ..place_of(feet.head) - place_of(feet.tail), height: 0.0 }.direction()

@@ -39,7 +39,13 @@ fn Course.lanes(self) -> List<Text> {
 // The lettuce hangs over the pole that's named for it.
 pub data Layout { poles: List<Pole>, envelopes: List<Pole>, start: Stance, lettuce: Pole }
 
+pub spec fn Layout.holds(self, stance: Stance) -> Bool {
+  @poles.has(stance.head) and @poles.has(stance.tail)
+}
+
 pub fn Course.layout(self) -> Layout {
+  claim result.holds(result.start) and result.poles.has(result.lettuce)
+
   var poles = List<Pole>(), envelopes = List<Pole>()
   for lane, marks in @lanes() {
     for column, mark in marks.bytes {

@@ -47,19 +47,29 @@ pub data Feet { x: Int, depth: Int, height: Int, footing: Pole? }
 
 pub data Pair { head: Feet, tail: Feet }
 
-// The stage and the replay both draw the dancers from this.
 pub fn Move.feet_at(self, progress: Share) -> Pair {
   claim is_within_costume(result.head, result.tail)
   claim if (result.head.footing, result.tail.footing) is (some(a), some(b)) { are_different(a, b) }
 
-  claim if result.head.footing is some(held) { is_on(result.head, held) }
-  claim if result.tail.footing is some(held) { is_on(result.tail, held) }
+  claim if result.head.footing is some(held) {
+    is_on(result.head, held) and (held == @from.head or held == @to.head)
+  }
+
+  claim if result.tail.footing is some(held) {
+    is_on(result.tail, held) and (held == @from.tail or held == @to.tail)
+  }
+
   claim if progress == 0 {
     is_on(result.head, @from.head) and is_on(result.tail, @from.tail)
   }
 
   claim if progress == whole {
     is_on(result.head, @to.head) and is_on(result.tail, @to.tail)
+  }
+
+  // Only a leap takes the partner off their pole, and only a leap or a lift takes the head off.
+  claim if @kind is :lift | :balk | :blink | :peer | :hesitate {
+    is_on(result.tail, @from.tail) and (@kind == :lift or is_on(result.head, @from.head))
   }
 
   if @kind == :lift { return lifted(@from, lift_share(progress)) }

@@ -3,9 +3,10 @@ import ./course { Course, Layout, music_length }
 import ./crowd { Crowd }
 import ./gesture { Gesture }
 import ./leap { Plan }
-import ./move { Kind, Move, Share, whole }
+import ./move { Kind, Move, Pair, Share, whole }
 import ./pole { Pole, Stance }
 import ./rapport { Rapport, Verdict }
+import ./terms { are_different, is_on, is_within_costume }
 
 // Every time here is in milliseconds from the first drumbeat.
 
@@ -27,6 +28,15 @@ pub fn Act.end(self) -> Int { @start + @move.kind.milliseconds }
 pub fn Act.middle(self) -> Int { @start + @move.kind.milliseconds / 2 }
 
 pub fn Act.progress(self, time: Int) -> Share {
+  spec length = @move.kind.milliseconds
+  claim if time <= @start { result == 0 }
+  claim (result == whole) == (time >= @start + length)
+
+  // In between, it's the share of the move's time that has gone, rounded down.
+  claim if @start <= time < @start + length {
+    result * length <= (time - @start) * whole < (result + 1) * length
+  }
+
   ((time - @start) * whole / @move.kind.milliseconds).clamp(0, whole)
 }
 
@@ -37,12 +47,14 @@ pub type Show {
   pub readonly acts: List<Act>,
   pub readonly crowd: Crowd = Crowd(),
 }
-  claim @acts.size > 0
+  claim @layout == @course.layout()
+  claim @acts.size > 0 and @acts[0].move.from == @layout.start
   // Each move begins where the last one ended, and after it, so no dancer changes pole between
   // moves.
   claim every i in 1..@acts.size {
     @acts[i].move.from == @acts[i - 1].move.to and @acts[i].start >= @acts[i - 1].end()
   }
+  claim every act in @acts { @layout.holds(act.move.from) and @layout.holds(act.move.to) }
   claim 0 <= @now <= @length()
   // The replay is drawn from the finished show, so nothing may rewrite what's been seen.
   claim every method { grows_into(old self, self) }
@@ -64,6 +76,9 @@ spec fn grows_into(earlier: Show, later: Show) -> Bool {
 }
 
 pub fn Show.new(course: Course) -> Show {
+  claim result.course == course and result.now == 0 and result.crowd.cheers.is_empty()
+  claim result.stance() == result.layout.start and result.rapport().trust == 0
+
   layout = course.layout()
   entrance = Act { start: entrance_time, move: Move.in_place(:stamp, layout.start) }
   Show { course, layout, acts: [entrance] }
@@ -72,7 +87,42 @@ pub fn Show.new(course: Course) -> Show {
 pub fn Show.last_act(self) -> Act { @acts[@acts.size - 1] }
 
 pub fn Show.act_at(self, time: Int) -> Act {
+  claim any i, act in @acts { @is_turn_of(i, time) and result == act }
+  claim every i, act in @acts {
+    if @is_turn_of(i, time) { result == act }
+  }
+
   @acts.last_where(it => it.start <= time) else @acts[0]
+}
+
+// An act's turn runs from its start to the next one's. The first also has all the time before it.
+spec fn Show.is_turn_of(self, index: Int, time: Int) -> Bool {
+  0 <= index < @acts.size
+    and (index == 0 or @acts[index].start <= time)
+    and (index == @acts.size - 1 or time < @acts[index + 1].start)
+}
+
+// The stage and the replay both draw the dancers from this.
+pub fn Show.feet_at(self, time: Int) -> Pair {
+  claim is_within_costume(result.head, result.tail)
+  claim if (result.head.footing, result.tail.footing) is (some(a), some(b)) { are_different(a, b) }
+  claim every feet in [result.head, result.tail] {
+    if feet.footing is some(held) { @layout.poles.has(held) and is_on(feet, held) }
+  }
+
+  claim every i, act in @acts {
+    if @is_turn_of(i, time) { result == act.move.feet_at(act.progress(time)) }
+  }
+
+  // Between moves, both dancers stand where the last one left them.
+  claim every i, act in @acts {
+    if @is_turn_of(i, time) and time >= act.end() {
+      is_on(result.head, act.move.to.head) and is_on(result.tail, act.move.to.tail)
+    }
+  }
+
+  current = @act_at(time)
+  current.move.feet_at(current.progress(time))
 }
 
 // Where the dancers are, or will be once they've landed.
@@ -159,7 +209,7 @@ pub fn Show.make_gesture(edit self, made: Gesture) {
 }
 
 fn Show.take_off(edit self, leap: Move) {
-  proved require @is_ready() and leap.from == @stance()
+  proved require @is_ready() and leap.from == @stance() and @layout.holds(leap.to)
 
   target = leap.to.head
   is_new_ground = @acts.all(it => it.move.to.head.x < target.x)
@@ -184,7 +234,7 @@ fn Show.begin_in_place(edit self, kind: Kind) -> Act {
 }
 
 fn Show.begin(edit self, next: Move, verdict: Verdict?) -> Act {
-  proved require @is_ready() and next.from == @stance()
+  proved require @is_ready() and next.from == @stance() and @layout.holds(next.to)
 
   start = max(@now, @last_act().end())
   act = Act { start, move: next, verdict, rapport: @rapport().after(next.kind, verdict) }

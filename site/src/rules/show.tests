@@ -104,3 +104,14 @@ test "on every course, a leap ends in time for another on the next beat" {
   kind = each(Kind.all.filter(it => it.hop > 0))
   expect kind.milliseconds - longest_wait < each(Course.all).beat
 }
+
+test "the dancers wait, fly and rest at the times that their moves give" {
+  var show = Show(:temple)
+  dance(edit show, [2, 3])
+
+  // The steps start at 750 and 1500, and take 420. The head flies in the first three quarters of
+  // that, and the partner in the last three.
+  feet = [-20_000, 750, 960, 1065, 1170, 1500, 1605, 1920, 200_000].map(time => show.feet_at(time))
+  expect feet.map(it => it.head.x / 1000) == [80, 80, 133, 160, 160, 160, 186, 240, 240]
+  expect feet.map(it => it.tail.x / 1000) == [0, 0, 26, 53, 80, 80, 80, 160, 160]
+}
