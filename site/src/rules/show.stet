@@ -75,6 +75,24 @@ spec fn grows_into(earlier: Show, later: Show) -> Bool {
     })
 }
 
+// However a show goes on, a time that has passed keeps the same feet, act and applause.
+pub proof fn past_stays(earlier: Show, later: Show, time: Int) {
+  require grows_into(earlier, later) and time < earlier.now
+  claim later.act_at(time) == earlier.act_at(time)
+  claim later.feet_at(time) == earlier.feet_at(time)
+  claim later.crowd.applause(time) == earlier.crowd.applause(time)
+
+  spec since = later.crowd.cheers[earlier.crowd.cheers.size..]
+  prove later.crowd.cheers == earlier.crowd.cheers + since
+  prove since.filter(it => it.at <= time).is_empty()
+}
+
+// That holds over any number of moves, since it holds for each.
+pub proof fn growth_adds_up(first: Show, second: Show, third: Show) {
+  require grows_into(first, second) and grows_into(second, third)
+  claim grows_into(first, third)
+}
+
 pub fn Show.new(course: Course) -> Show {
   claim result.course == course and result.now == 0 and result.crowd.cheers.is_empty()
   claim result.stance() == result.layout.start and result.rapport().trust == 0

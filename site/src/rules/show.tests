@@ -1,5 +1,6 @@
 import ./crowd { Feat }
 import ./routines { at_the_gap, await_beat, dance, pole_at, under_the_lettuce }
+import ./steering
 
 fn Show.points_for(self, feat: Feat) -> List<Int> {
   @crowd.cheers.filter(it => it.feat == feat).map(it => it.points)
@@ -114,4 +115,34 @@ test "the dancers wait, fly and rest at the times that their moves give" {
   feet = [-20_000, 750, 960, 1065, 1170, 1500, 1605, 1920, 200_000].map(time => show.feet_at(time))
   expect feet.map(it => it.head.x / 1000) == [80, 80, 133, 160, 160, 160, 186, 240, 240]
   expect feet.map(it => it.tail.x / 1000) == [0, 0, 26, 53, 80, 80, 80, 160, 160]
+}
+
+type Opening = start(Course) | gap | lettuce
+type Turn = leap(pick: u8) | gesture(Gesture) | lift | wait(hundredths: u8)
+
+test "whatever the player does, the replay has the feet and the applause that were seen live" (
+  opening: Opening,
+  turns: [Turn; 30],
+) {
+  var show = match opening {
+    :start(course) => Show(course)
+    :gap => at_the_gap()
+    :lettuce => under_the_lettuce()
+  }
+
+  var seen = List<(Int, Pair, Int)>()
+  for turn in turns {
+    seen.push((show.now, show.feet_at(show.now), show.crowd.applause(show.now)))
+    choices = steering.choices(show)
+    match turn {
+      :leap(pick) => show.leap_to(choices[Int(pick) % choices.size])
+      :gesture(made) => show.make_gesture(made)
+      :lift => show.lift()
+      :wait(hundredths) => show.advance(10 * Int(hundredths))
+    }
+  }
+
+  for (time, feet, applause) in seen {
+    expect show.feet_at(time) == feet and show.crowd.applause(time) == applause
+  }
 }
