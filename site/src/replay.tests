@@ -2,6 +2,7 @@ import test_tabs { BrowserTab, css, wait }
 import ./draw/dancers { head_shirt, partner_shirt }
 import ./playing {
   advice, applause, begin_dance, color_at, on_to_the_lettuce, play, clock, to_the_gap, trust,
+  whereabouts,
 }
 
 with test_tabs
@@ -88,4 +89,35 @@ test "if the music runs out there's still a replay, but no star and no record" {
   expect tab.stored(:local, "records") is none
   tab.click("Dance again")
   expect applause(tab) == "0" and clock(tab) == "1:30"
+}
+
+// Whether "No footing!" is drawn over a lion at the edge of the gap. The bubble sways, and dips in
+// a balk, so this looks for its color down a line.
+fn is_signal_drawn(tab: BrowserTab) -> Bool {
+  [292.0, 296.0, 300.0].any(height => color_at(tab, (876.0, height), (1040.0, 139.0)) == "#ff4d5e")
+}
+
+test "the partner's signal shows during a balk, and again when the replay gets to it" {
+  set_time_limit(4m)
+  tab = begin_dance()
+  play(tab, "{to_the_gap} .")
+
+  // The balk runs from 9 s to 9.45 s. The aim moves to a good pole, so it isn't the signal's cause.
+  tab.press("space")
+  tab.press("right")
+  wait(300ms)
+  expect whereabouts(tab).ends_with("aiming at middle 17") and is_signal_drawn(tab)
+  wait(450ms)
+  expect not is_signal_drawn(tab)
+
+  play(tab, "{on_to_the_lettuce} f . . . . . .")
+  for _ in 0..2 {
+    for tenths in [89, 90, 94, 95] {
+      tab.type("Replay position", "{tenths}")
+      wait(300ms)
+      expect is_signal_drawn(tab) == (tenths is 90 | 94)
+    }
+
+    tab.click("See inside")
+  }
 }

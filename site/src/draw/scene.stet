@@ -19,6 +19,8 @@ import ./theme { Coat }
 // costume.
 pub type Lens = quiet | plain | aiming(Pole) | inside
 
+fn Lens.aim(self) -> Pole? { if self is :aiming(pole) { pole } else { none } }
+
 pub fn paint(
   canvas: HTMLCanvasElement,
   spare: HTMLCanvasElement,
@@ -52,7 +54,7 @@ pub fn paint(
 
   if lens is :inside { marks.draw_names(pen, camera, pose) }
   if lens is not :quiet { effects.draw(pen, camera, show, time, pose) }
-  if is_signaling(show, time, lens) { marks.draw_signal(pen, camera, pose, seconds) }
+  if show.is_signaling(time, lens.aim()) { marks.draw_signal(pen, camera, pose, seconds) }
 }
 
 fn draw_lion(pen: Pen, spare: HTMLCanvasElement, pose: Pose, coat: Coat, lens: Lens, seconds: F64) {
@@ -65,13 +67,6 @@ fn draw_lion(pen: Pen, spare: HTMLCanvasElement, pose: Pose, coat: Coat, lens: L
     costume.draw_legs(pen, pose, coat)
     costume.draw_cover(pen, pose, coat, seconds)
   }
-}
-
-// The partner speaks up as soon as the head aims badly, and again if the head goes anyway.
-fn is_signaling(show: Show, time: Int, lens: Lens) -> Bool {
-  act = show.act_at(time)
-  (act.move.kind == :balk and time < act.end())
-    or (lens is :aiming(aim) and show.plan(aim) is :no_footing)
 }
 
 // Gives the canvas as many pixels as it covers, and makes the pen draw in the world's centimeters.

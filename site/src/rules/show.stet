@@ -6,7 +6,7 @@ import ./leap { Plan }
 import ./move { Kind, Move, Pair, Share, whole }
 import ./pole { Pole, Stance }
 import ./rapport { Rapport, Verdict }
-import ./terms { are_different, is_on, is_within_costume }
+import ./terms { are_different, is_footing, is_on, is_open_to_head, is_within_costume }
 
 // Every time here is in milliseconds from the first drumbeat.
 
@@ -48,7 +48,7 @@ pub type Show {
   pub readonly crowd: Crowd = Crowd(),
 }
   claim @layout == @course.layout()
-  claim @acts.size > 0 and @acts[0].move.from == @layout.start
+  claim @acts.size > 0 and @acts[0].move == Move.in_place(:stamp, @layout.start)
   // Each move begins where the last one ended, and after it, so no dancer changes pole between
   // moves.
   claim every i in 1..@acts.size {
@@ -182,7 +182,29 @@ pub fn Show.is_ready(self) -> Bool {
 }
 
 pub fn Show.plan(self, target: Pole) -> Plan {
+  spec from = @acts[@acts.size - 1].move.to
+  spec trust = @acts[@acts.size - 1].rapport.trust
+  spec reach = terms.partner_reach(trust)
+  spec is_open = @layout.poles.has(target) and is_open_to_head(target, from, trust)
+  spec has_footing = any other in @layout.poles { is_footing(other, from, target, reach) }
+  claim (result is :out_of_reach) == not is_open
+  claim (result is :no_footing) == (is_open and not has_footing)
+  claim if result is :ready(leap) {
+    leap.to.head == target and is_footing(leap.to.tail, from, target, reach)
+  }
+
   leap.plan(@layout.poles, @stance(), @rapport(), target)
+}
+
+// The partner speaks up as soon as the head aims badly, and again if the head goes anyway. A replay
+// has no aim, so it only shows the second.
+pub fn Show.is_signaling(self, time: Int, aim: Pole?) -> Bool {
+  spec is_balking = any act in @acts { act.move.kind == :balk and act.start <= time < act.end() }
+  claim result == (is_balking or (aim is some(target) and @plan(target) is :no_footing))
+
+  current = @act_at(time)
+  (current.move.kind == :balk and time < current.end())
+    or (aim is some(target) and @plan(target) is :no_footing)
 }
 
 // If the partner has no footing, they hold the head back and the lion balks.

@@ -146,3 +146,15 @@ test "whatever the player does, the replay has the feet and the applause that we
     expect show.feet_at(time) == feet and show.crowd.applause(time) == applause
   }
 }
+
+test "the partner signals while the aim is bad, and for just as long as a balk lasts" {
+  var show = at_the_gap()
+  start = show.now
+  expect show.is_signaling(start, pole_at(show, 16))
+  expect not show.is_signaling(start, pole_at(show, 17)) and not show.is_signaling(start, none)
+
+  show.leap_to(pole_at(show, 16))
+  dance(edit show, [17])
+  signals = [-1, 0, 449, 450, 800].map(delay => show.is_signaling(start + delay, none))
+  expect signals == [false, true, true, false, false]
+}
