@@ -38,12 +38,22 @@ pub fn advice(tab: BrowserTab) -> Text { tab.texts(css(".advice")).join("") }
 pub fn clock(tab: BrowserTab) -> Text { tab.texts(role(:timer)).join("") }
 pub fn trust(tab: BrowserTab) -> Text? { tab.attribute(css(".trust"), "aria-valuenow") }
 
-// The color that's painted at a spot, given in centimeters along the course and above the ground,
-// once the camera has settled on a head at that x and height. This is worked out apart from the
-// camera's own code, for a window of 1280 by 800, in which a centimeter is 4/3 of a pixel.
-pub fn color_at(tab: BrowserTab, spot: (F64, F64), head: (F64, F64)) -> Text {
+// The pixel that shows a spot, given in centimeters along the course and above the ground, once the
+// camera has settled on a head at that x and height. This is worked out apart from the camera's own
+// code, for a window of 1280 by 800, in which a centimeter is 4/3 of a pixel.
+fn pixel_of(spot: (F64, F64), head: (F64, F64)) -> (F64, F64) {
   x = 486.4 + (spot.0 - head.0) * 4.0 / 3.0
   y = 400.0 + (175.0 + 0.65 * (head.1 - 100.0) - spot.1) * 4.0 / 3.0
+  (x, y)
+}
+
+pub fn point_at(tab: BrowserTab, spot: (F64, F64), head: (F64, F64)) {
+  (x, y) = pixel_of(spot, head)
+  tab.point_at(css("canvas"), x, y)
+}
+
+pub fn color_at(tab: BrowserTab, spot: (F64, F64), head: (F64, F64)) -> Text {
+  (x, y) = pixel_of(spot, head)
   color = tab.color_at(css("canvas"), x, y)
   "#{color.r.hex(2)}{color.g.hex(2)}{color.b.hex(2)}"
 }

@@ -1,0 +1,65 @@
+import test_tabs { BrowserTab, css }
+import ../playing { begin_dance, play, point_at, whereabouts }
+
+with test_tabs
+
+const start = (80.0, 100.0)
+
+// Where the plates beside the head are drawn. Each is 40 cm wide in the picture, and 15 cm tall.
+const near_plate = (59.0, 68.5)
+const far_plate = (101.0, 131.5)
+
+fn press_at(tab: BrowserTab, spot: (F64, F64), head: (F64, F64)) {
+  point_at(tab, spot, head)
+  tab.pointer_down()
+  tab.pointer_up()
+}
+
+fn is_aiming_at(tab: BrowserTab, pole: Str) -> Bool {
+  whereabouts(tab).ends_with("aiming at {pole}")
+}
+
+test "every edge of a plate aims at its pole" {
+  tab = begin_dance()
+  for (right, up) in [(-20.0, 0.0), (20.0, 0.0), (0.0, -7.5), (0.0, 7.5)] {
+    for (pole, plate) in [("near 1", near_plate), ("middle 1", start), ("far 1", far_plate)] {
+      point_at(tab, (plate.0 + right, plate.1 + up), start)
+      expect is_aiming_at(tab, pole)
+    }
+  }
+}
+
+test "a press within 75 cm of a plate leaps to it, and one further off leaps straight ahead" {
+  (miss, landing) = each((74.0, "near 1"), (76.0, "middle 2"))
+  tab = begin_dance()
+  press_at(tab, (near_plate.0 - 0.8 * miss, near_plate.1 - 0.6 * miss), start)
+  expect whereabouts(tab).starts_with("Head on {landing},")
+}
+
+test "a press on a plate's rim still finds it once the camera has moved on" {
+  tab = begin_dance()
+  play(tab, "space space . .")
+  press_at(tab, (361.0, 144.5), (240.0, 100.0))
+  expect whereabouts(tab).starts_with("Head on far 4,")
+}
+
+test "on a phone, a finger that lands 40 pixels off a plate leaps to it" {
+  tab = begin_dance()
+  tab.resize(372, 700)
+
+  // A centimeter is 0.6 of a pixel here, which puts the near plate at (129, 414).
+  tab.finger_down(css("canvas"), 105.0, 446.0)
+  tab.finger_up()
+  expect whereabouts(tab).starts_with("Head on near 1,")
+}
+
+test "the pointer and the arrows take the aim from each other, and leaving the stage drops it" {
+  tab = begin_dance()
+  point_at(tab, near_plate, start)
+  tab.press("up")
+  expect is_aiming_at(tab, "middle 1")
+  point_at(tab, far_plate, start)
+  expect is_aiming_at(tab, "far 1")
+  tab.hover("Pause")
+  expect is_aiming_at(tab, "middle 2")
+}
