@@ -34,7 +34,11 @@ pub type Move { pub readonly kind: Kind, pub readonly from: Stance, pub readonly
   claim are_different(@to.head, @from.tail)
   claim if @kind.hop == 0 { @from == @to }
 
-pub fn Move.in_place(kind: Kind, stance: Stance) -> Move { Move { kind, from: stance, to: stance } }
+pub fn Move.in_place(kind: Kind, stance: Stance) -> Move {
+  claim result.kind == kind and result.from == stance and result.to == stance
+
+  Move { kind, from: stance, to: stance }
+}
 
 pub fn Move.leap(kind: Kind, from: Stance, to: Stance) -> Move {
   proved require kind.hop > 0 and not to.head.is_same_as(from.tail)

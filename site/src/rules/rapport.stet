@@ -1,6 +1,7 @@
 // The trust between the two dancers. Clear, steady movement builds it, and big moves spend it.
 import ./move { Kind }
 import ./pole { Distance, Pole, Stance }
+import ./terms
 
 pub const full_trust = 8
 
@@ -52,6 +53,7 @@ pub fn Rapport.partner_reach(self) -> Distance { max(@head_reach(), stride_reach
 // Only a leap has a verdict. A pause to blink or peer leaves the trust and the streak as they were.
 pub fn Rapport.after(self, kind: Kind, verdict: Verdict?) -> Rapport {
   claim if result.trust > @trust { verdict == some(:steady) }
+  claim result.trust == terms.trust_after(@trust, kind, verdict)
 
   earned = verdict.map(trust_earned) else 0
   Rapport {
@@ -74,6 +76,12 @@ pub fn leap_kind(from: Pole, to: Pole) -> Kind {
 // A leap is steady if it's within a fifth of a beat of the drum, and turns by 60 degrees at most.
 // The time and the beat are in milliseconds.
 pub fn judge(stance: Stance, target: Pole, time: Int, beat: Int) -> Verdict {
+  proved require time >= 0 and beat > 0
+  spec last_beat = time / beat * beat
+  spec is_on_beat = 5 * (time - last_beat) <= beat or 5 * (last_beat + beat - time) <= beat
+  claim (result is :early | :late) == not is_on_beat
+  claim (result == :steady) == (is_on_beat and terms.is_gentle_turn(stance, target))
+
   since_beat = time % beat
   if 5 * min(since_beat, beat - since_beat) > beat {
     return if 2 * since_beat < beat { :late } else { :early }

@@ -6,7 +6,7 @@ import ./leap { Plan }
 import ./move { Kind, Move, Pair, Share, whole }
 import ./pole { Pole, Stance }
 import ./rapport { Rapport, Verdict }
-import ./terms { are_different, is_footing, is_on, is_open_to_head, is_within_costume }
+import ./terms { are_different, is_footing, is_near, is_on, is_open_to_head, is_within_costume }
 
 // Every time here is in milliseconds from the first drumbeat.
 
@@ -55,9 +55,41 @@ pub type Show {
     @acts[i].move.from == @acts[i - 1].move.to and @acts[i].start >= @acts[i - 1].end()
   }
   claim every act in @acts { @layout.holds(act.move.from) and @layout.holds(act.move.to) }
+  claim every i in 1..@acts.size { is_earned(@acts[i].move, @acts[i - 1].rapport.trust) }
+  claim every i in 1..@acts.size {
+    @acts[i].rapport.trust
+      == terms.trust_after(@acts[i - 1].rapport.trust, @acts[i].move.kind, @acts[i].verdict)
+  }
   claim 0 <= @now <= @length()
   // The replay is drawn from the finished show, so nothing may rewrite what's been seen.
   claim every method { grows_into(old self, self) }
+  // A lift from the lettuce's pole takes it, nothing else does, and no move comes after that.
+  claim every pub method {
+    if old @crowd.has_seen_lettuce {
+      identical(@acts, old @acts) and identical(@crowd, old @crowd)
+    } else {
+      @crowd.has_seen_lettuce == (@acts.size > old @acts.size and @ends_in_winning_lift())
+    }
+  }
+
+spec fn is_earned(made: Move, trust: Int) -> Bool {
+  is_near(made.from.head, made.to.head, terms.head_reach(trust))
+    and is_near(made.from.tail, made.to.tail, terms.partner_reach(trust))
+    and (made.kind != :lift or trust >= 4)
+}
+
+spec fn Show.ends_in_winning_lift(self) -> Bool {
+  last = @acts[@acts.size - 1].move
+  last.kind == :lift and last.from.head == @layout.lettuce
+}
+
+// Just that move has been added, and it starts as soon as the dancers are free.
+spec fn adds_move(earlier: Show, later: Show, made: Move, verdict: Verdict?) -> Bool {
+  later.acts.size == earlier.acts.size + 1
+    and later.last_act().move == made
+    and later.last_act().verdict == verdict
+    and later.last_act().start == max(earlier.now, earlier.last_act().end())
+}
 
 // The clock never goes back, the acts and cheers so far stay as they were, and none is backdated.
 spec fn grows_into(earlier: Show, later: Show) -> Bool {
@@ -178,6 +210,9 @@ pub fn Show.advance(edit self, milliseconds: Size) {
 }
 
 pub fn Show.is_ready(self) -> Bool {
+  spec wait = @acts[@acts.size - 1].end() - @now
+  claim result == (not @crowd.has_seen_lettuce and @now < 90_000 and wait <= 180)
+
   not @has_lettuce() and @now < music_length and @last_act().end() - @now <= longest_wait
 }
 
@@ -210,8 +245,12 @@ pub fn Show.is_signaling(self, time: Int, aim: Pole?) -> Bool {
 // If the partner has no footing, they hold the head back and the lion balks.
 pub fn Show.leap_to(edit self, target: Pole) {
   spec planned = if old @is_ready() { old @plan(target) } else { Plan.out_of_reach }
-  claim if planned is :ready(leap) { @last_act().move == leap }
-  claim if planned is :no_footing { @last_act().move == Move.in_place(:balk, old @stance()) }
+  spec judged = rapport.judge(old @stance(), target, old @now, (old @course).beat)
+  claim if planned is :ready(leap) { adds_move(old self, self, leap, judged) }
+  claim if planned is :no_footing {
+    adds_move(old self, self, Move.in_place(:balk, old @stance()), none)
+  }
+
   claim if planned is :out_of_reach { identical(self, old self) }
   claim @has_lettuce() == old @has_lettuce()
 
@@ -227,10 +266,14 @@ pub fn Show.leap_to(edit self, target: Pole) {
 }
 
 pub fn Show.lift(edit self) {
-  spec is_earned = old @is_ready() and old @last_act().rapport.trust >= 4
-  claim if is_earned { @last_act().move.kind == :lift } else { identical(self, old self) }
+  spec is_allowed = old @is_ready() and old @last_act().rapport.trust >= 4
+  claim if is_allowed {
+    adds_move(old self, self, Move.in_place(:lift, old @stance()), none)
+  }
+
+  claim if not is_allowed { identical(self, old self) }
   claim @has_lettuce()
-    == (old @has_lettuce() or (is_earned and old @stance().head == @layout.lettuce))
+    == (old @has_lettuce() or (is_allowed and old @stance().head == @layout.lettuce))
 
   if not @is_ready() or not @rapport().allows(:lift) { return }
   head = @stance().head
@@ -241,6 +284,11 @@ pub fn Show.lift(edit self) {
 
 pub fn Show.make_gesture(edit self, made: Gesture) {
   claim @stance() == old @stance() and @has_lettuce() == old @has_lettuce()
+  claim if old @is_ready() {
+    adds_move(old self, self, Move.in_place(made.kind, old @stance()), none)
+  }
+
+  claim if not old @is_ready() { identical(self, old self) }
 
   if not @is_ready() { return }
   is_apt = gesture.is_apt(self, made)
@@ -248,8 +296,15 @@ pub fn Show.make_gesture(edit self, made: Gesture) {
   @crowd.see_gesture(made.feat, act.move.to.head.x, is_apt, act.middle())
 }
 
+spec fn Show.may_begin(self, next: Move) -> Bool {
+  @is_ready()
+    and next.from == @stance()
+    and @layout.holds(next.to)
+    and is_earned(next, @last_act().rapport.trust)
+}
+
 fn Show.take_off(edit self, leap: Move) {
-  proved require @is_ready() and leap.from == @stance() and @layout.holds(leap.to)
+  proved require @may_begin(leap)
 
   target = leap.to.head
   is_new_ground = @acts.all(it => it.move.to.head.x < target.x)
@@ -268,13 +323,13 @@ fn Show.take_off(edit self, leap: Move) {
 }
 
 fn Show.begin_in_place(edit self, kind: Kind) -> Act {
-  proved require @is_ready()
+  proved require @may_begin(Move.in_place(kind, @stance()))
 
   @begin(Move.in_place(kind, @stance()), none)
 }
 
 fn Show.begin(edit self, next: Move, verdict: Verdict?) -> Act {
-  proved require @is_ready() and next.from == @stance() and @layout.holds(next.to)
+  proved require @may_begin(next)
 
   start = max(@now, @last_act().end())
   act = Act { start, move: next, verdict, rapport: @rapport().after(next.kind, verdict) }

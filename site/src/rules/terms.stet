@@ -1,8 +1,9 @@
 // What the words in the README's rules mean, for claims to use. The figures are written out again
 // on purpose: nothing here uses a constant or a function of the code that it judges, so changing
 // one of those breaks a proof, and doesn't quietly change the rule.
-import ./move { Feet }
+import ./move { Feet, Kind }
 import ./pole { Pole, Stance }
+import ./rapport { Verdict }
 
 pub spec fn are_different(a: Pole, b: Pole) -> Bool { a.x != b.x or a.depth != b.depth }
 
@@ -10,6 +11,17 @@ pub spec fn are_different(a: Pole, b: Pole) -> Bool { a.x != b.x or a.depth != b
 pub spec fn is_near(a: Pole, b: Pole, distance: Int) -> Bool {
   (a.x - b.x) * (a.x - b.x) + (a.depth - b.depth) * (a.depth - b.depth) <= distance * distance
     and (a.height - b.height).abs() <= 80
+}
+
+pub spec fn trust_after(trust: Int, kind: Kind, verdict: Verdict?) -> Int {
+  gain = match verdict {
+    some(:steady) => 1
+    some(:early | :late) => -1
+    else => 0
+  }
+
+  cost = if kind is :lift | :great_leap { 3 } else { 0 }
+  (trust + gain - cost).clamp(0, 8)
 }
 
 // How many centimeters each dancer can leap, with that much trust between them.
@@ -31,6 +43,15 @@ pub spec fn is_open_to_head(target: Pole, stance: Stance, trust: Int) -> Bool {
   is_near(stance.head, target, head_reach(trust))
     and are_different(target, stance.tail)
     and (toward <= 0 or 4 * toward * toward <= 3 * lengths)
+}
+
+// A turn of 60 degrees at most, whose cosine is at least 1/2.
+pub spec fn is_gentle_turn(stance: Stance, target: Pole) -> Bool {
+  (x, depth) = (target.x - stance.head.x, target.depth - stance.head.depth)
+  (line_x, line_depth) = (stance.head.x - stance.tail.x, stance.head.depth - stance.tail.depth)
+  ahead = x * line_x + depth * line_depth
+  lengths = (x * x + depth * depth) * (line_x * line_x + line_depth * line_depth)
+  ahead >= 0 and 4 * ahead * ahead >= lengths
 }
 
 // Footing is a pole that's free once the head lands on the target, that the partner can reach, and
