@@ -2,6 +2,7 @@
 import ./course { Course, Layout, music_length }
 import ./crowd { Crowd }
 import ./gesture { Gesture }
+import ./history { adds_move, grows_into }
 import ./leap { Plan }
 import ./move { Kind, Move, Pair, Share, whole }
 import ./pole { Pole, Stance }
@@ -55,6 +56,7 @@ pub type Show {
     @acts[i].move.from == @acts[i - 1].move.to and @acts[i].start >= @acts[i - 1].end()
   }
   claim every act in @acts { @layout.holds(act.move.from) and @layout.holds(act.move.to) }
+  // No move is made without the trust that it needs, and only a move changes the trust.
   claim every i in 1..@acts.size { is_earned(@acts[i].move, @acts[i - 1].rapport.trust) }
   claim every i in 1..@acts.size {
     @acts[i].rapport.trust
@@ -81,48 +83,6 @@ spec fn is_earned(made: Move, trust: Int) -> Bool {
 spec fn Show.ends_in_winning_lift(self) -> Bool {
   last = @acts[@acts.size - 1].move
   last.kind == :lift and last.from.head == @layout.lettuce
-}
-
-// Just that move has been added, and it starts as soon as the dancers are free.
-spec fn adds_move(earlier: Show, later: Show, made: Move, verdict: Verdict?) -> Bool {
-  later.acts.size == earlier.acts.size + 1
-    and later.last_act().move == made
-    and later.last_act().verdict == verdict
-    and later.last_act().start == max(earlier.now, earlier.last_act().end())
-}
-
-// The clock never goes back, the acts and cheers so far stay as they were, and none is backdated.
-spec fn grows_into(earlier: Show, later: Show) -> Bool {
-  (acts, cheers) = (earlier.acts, earlier.crowd.cheers)
-  later.course == earlier.course
-    and later.layout == earlier.layout
-    and later.now >= earlier.now
-    and later.acts.size >= acts.size
-    and (every i, act in later.acts {
-      if i < acts.size { act == acts[i] } else { act.start >= earlier.now }
-    })
-    and later.crowd.cheers.size >= cheers.size
-    and (every i, cheer in later.crowd.cheers {
-      if i < cheers.size { cheer == cheers[i] } else { cheer.at > earlier.now }
-    })
-}
-
-// However a show goes on, a time that has passed keeps the same feet, act and applause.
-pub proof fn past_stays(earlier: Show, later: Show, time: Int) {
-  require grows_into(earlier, later) and time < earlier.now
-  claim later.act_at(time) == earlier.act_at(time)
-  claim later.feet_at(time) == earlier.feet_at(time)
-  claim later.crowd.applause(time) == earlier.crowd.applause(time)
-
-  spec since = later.crowd.cheers[earlier.crowd.cheers.size..]
-  prove later.crowd.cheers == earlier.crowd.cheers + since
-  prove since.filter(it => it.at <= time).is_empty()
-}
-
-// That holds over any number of moves, since it holds for each.
-pub proof fn growth_adds_up(first: Show, second: Show, third: Show) {
-  require grows_into(first, second) and grows_into(second, third)
-  claim grows_into(first, third)
 }
 
 pub fn Show.new(course: Course) -> Show {
