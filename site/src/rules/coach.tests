@@ -20,6 +20,19 @@ test "a partner who was left trailing at the gap is noticed" {
   expect advise(show, pole_at(show, 17)) == :hesitate
 }
 
+test "under the lettuce, the coach only asks for a lift that has been earned" {
+  var show = under_the_lettuce()
+  lettuce = show.layout.lettuce
+  while show.rapport().trust >= 4 {
+    expect advise(show, lettuce) == :lift
+    show.advance(300)
+    show.leap_to(lettuce)
+    await_beat(edit show)
+  }
+
+  expect advise(show, lettuce) == :earn_lift
+}
+
 test "after any fumbling start, doing as the coach says wins the lettuce" (
   course: Course,
   fumbles: [(u8, u8); 12],

@@ -10,6 +10,12 @@ test "the first course is read from its map" {
     == [(320, 70, 113), (1760, 70, 165), (800, -70, 126)]
 }
 
+test "on every course the lettuce is over the last pole, and no two poles share a spot" {
+  layout = each(Course.all).layout()
+  expect layout.poles.all(it => it == layout.lettuce or it.x < layout.lettuce.x)
+  expect Set.of(layout.poles.map(it => (it.x, it.depth))).size == layout.poles.size
+}
+
 // Stamping on the beat earns full trust and a rhythm anywhere, so the way out may count on both.
 test "wherever the lion wanders, it can stamp, and there's still a way to the lettuce" {
   layout = each(Course.all).layout()

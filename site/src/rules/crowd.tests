@@ -2,8 +2,8 @@ fn Crowd.points(self) -> List<Int> { @cheers.map(it => it.points) }
 
 test "a gesture is stale until the lion has gone four poles further, and going back doesn't help" {
   var crowd = Crowd()
-  for x in [400, 400, 0, 640, 720] { crowd.see_gesture(:blink, x, false, 0) }
-  expect crowd.points() == [20, 0, 0, 0, 20] and crowd.suspense == 2
+  for x in [400, 400, 0, 640, 719, 720] { crowd.see_gesture(:blink, x, false, 0) }
+  expect crowd.points() == [20, 0, 0, 0, 0, 20] and crowd.suspense == 2
 }
 
 test "a gesture at the right moment is worth three" {

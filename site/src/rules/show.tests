@@ -51,6 +51,69 @@ test "stamping earns trust but no applause" {
   expect show.rapport().trust == 3 and show.crowd.cheers == []
 }
 
+test "the rhythm lasts for two beats of standing still, and one steady leap brings it back" {
+  var show = Show(:temple)
+  dance(edit show, [1, 1])
+  show.advance(show.last_act().end() + 1500 - show.now)
+  expect show.plan(pole_at(show, 3)) is :ready(leap) and leap.to.tail.x == 160
+  show.advance(1)
+  expect show.plan(pole_at(show, 3)) is :ready(leap) and leap.to.tail.x == 80
+  dance(edit show, [1])
+  expect show.plan(pole_at(show, 3)) is :ready(leap) and leap.to.tail.x == 160
+}
+
+test "a leap that's early or late earns no applause, and loses the suspense" {
+  var show = Show(:temple)
+  show.make_gesture(:blink)
+  show.advance(each(599, 901))
+  show.leap_to(pole_at(show, 2))
+  expect show.stance().head.x == 160
+  expect show.points_for(:footwork) == [] and show.crowd.suspense == 0
+}
+
+test "going round in a circle keeps the suspense, but only new ground is cheered" {
+  var show = Show(:temple)
+  show.make_gesture(:blink)
+  dance(edit show, [2])
+  dance(edit show, [1], lane: 1)
+  expect show.last_act().verdict == :swerved
+  dance(edit show, [0])
+  dance(edit show, [1, 1], lane: -1)
+  dance(edit show, [1, 2])
+  expect show.last_act().verdict == :steady and show.stance().head.x == 160
+  expect show.points_for(:footwork) == [10] and show.crowd.suspense == 1
+}
+
+test "an envelope is taken on landing, and the lettuce at the top of the lift" {
+  var show = Show(:temple)
+  dance(edit show, [2, 3])
+  dance(edit show, [4], lane: 1)
+
+  // That step starts on the fourth beat, at 3000, and takes 420.
+  expect [3419, 3420].map(time => show.has_visited(pole_at(show, 4, 1), time)) == [false, true]
+  expect [3419, 3420].map(time => show.crowd.applause(time)) == [30, 140]
+
+  show = under_the_lettuce()
+  before = show.crowd.applause(show.now)
+  show.lift()
+  expect [849, 850].map(delay => show.crowd.applause(show.now + delay) - before) == [0, 550]
+}
+
+test "a leap that outlasts the music lands before the show is over" {
+  var show = Show(:temple)
+  show.advance(89_999)
+  show.leap_to(pole_at(show, 2))
+  show.advance(5000)
+  expect show.now == 90_419 and show.is_over() and show.crowd.applause(show.now) == 10
+}
+
+test "each gesture is danced and cheered as itself" {
+  var show = Show(:temple)
+  made = each(Gesture.all)
+  show.make_gesture(made)
+  expect show.last_act().move.kind.name == made.name and show.crowd.cheers[0].feat.name == made.name
+}
+
 test "an envelope is only taken once" {
   var show = Show(:temple)
   dance(edit show, [2, 3])
