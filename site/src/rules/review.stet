@@ -29,6 +29,12 @@ pub table star_marks(course: Course) -> [Int; 2] {
 }
 
 pub fn stars(show: Show) -> Stars {
+  spec earned = show.crowd.applause(show.length())
+  spec marks = star_marks(show.course)
+  claim (result >= 1) == show.crowd.has_seen_lettuce
+  claim (result >= 2) == (show.crowd.has_seen_lettuce and earned >= marks[0])
+  claim (result == 3) == (show.crowd.has_seen_lettuce and earned >= marks[1])
+
   if not show.has_lettuce() { return 0 }
   applause = show.crowd.applause(show.length())
   1 + star_marks(show.course).count(mark => applause >= mark)
