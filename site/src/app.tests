@@ -82,6 +82,13 @@ test "a finger leaps to the pole that it touches, even if the touch is interrupt
   expect whereabouts(tab) == "Head on far 1, partner on middle 1, aiming at middle 2"
 }
 
+test "Enter presses a move's button" {
+  tab = begin_dance()
+  tab.press_in("Blink", "enter")
+  wait(beat)
+  expect applause(tab) == "60"
+}
+
 test "a glowing gesture is worth three, a repeat nothing, and Space still leaps after a click" {
   set_time_limit(2m)
   tab = begin_dance()
