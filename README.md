@@ -18,7 +18,7 @@ It's written in Stet, whose pages are experimental. This one has only been tried
 | Ask for a lift | F | Lift |
 | Pause, and read the guide | Esc | The pause button |
 
-- **Aim.** White is your pole, green is the one that your partner will take, and a red cross means that they'd have none. If you leap anyway, they hold you back. Nobody falls.
+- **Aim.** White is your pole, green is the one that your partner will take, and a red cross means that they'd have none. If you leap anyway, they hold you back. Nobody falls. The pointer picks the nearest pole that the head can reach, if its top is within 0.75 m in the picture. A press further off leaps to the nearest pole ahead, as Leap does.
 - **Trust.** A leap within a fifth of a beat of the drum earns 1, unless it turns by more than 60°, and a leap off the beat loses 1. A stride needs 2, a lift 4 and a great leap 6. The last two spend 3. Leaping on the spot earns trust too, but no applause.
 - **Your partner** lines up behind you while you keep a rhythm. If you break it, or stand still for two beats, they feel for your last footprints instead.
 - **The crowd** cheers leaps onto new ground, red envelopes, gestures and lifts. A gesture or a lift is stale until you've gone 3.2 m further. A glowing gesture is worth triple. Each fresh gesture builds suspense, which multiplies the next long leap or lift by up to 4, and is lost if you miss the beat or are held back.
@@ -26,20 +26,28 @@ It's written in Stet, whose pages are experimental. This one has only been tried
 
 ## The rules that it keeps
 
-These are proved, in site/src/rules.
+These are proved, in site/src/rules. The claims have their own copy of each distance and each amount of trust, mostly in terms.stet, so changing a constant in the code can't loosen one of those limits.
 
-- **The partner chooses only a free pole within reach, and signals exactly when there's none** (partner.stet, leap.stet). The brief doesn't define those words. Here a pole is free unless the head is landing on it. It's within reach if the partner can leap that far, it's within 2 m along the ground and 0.8 m in height of the head's landing, and it isn't beyond the head. On a signal, neither dancer changes pole (show.stet).
-- **No pole ever holds both dancers,** at rest or at any instant of a move (pole.stet, move.stet).
-- **The dancers' feet are never further apart than the costume's 2.5 m,** including in mid-air and in a lift (move.stet, blend.stet). Nothing pulls them back into range: no move can take them out of it.
-- **Each move starts where the last one ended,** and no sooner. A lift or a long leap only happens with the trust that it needs (show.stet, leap.stet).
-- **The lettuce is awarded at most once** (crowd.stet). A lift from its pole takes it, and no leap, gesture or other lift does (show.stet).
+- **The partner chooses only a free pole within reach** (partner.stet, leap.stet, show.stet). The brief doesn't define those words. Here a pole is free unless the head is landing on it. It's within reach if it's within 2 m of the partner, or 3.3 m with a trust of 6 or more, it's within 2 m of the head's landing, and it isn't beyond the head. Those distances are along the ground, and each allows 0.8 m in height.
+- **The partner signals exactly when there's no such pole** for a leap that the head aims at and could make, and all through the balk if the head goes anyway. In a balk, neither dancer leaves their pole (show.stet, move.stet).
+- **No pole ever holds both dancers,** at any time of a show (pole.stet, move.stet, show.stet).
+- **The dancers' feet are never further apart than the costume's 2.5 m,** at any time of a show, including in mid-air and in a lift (move.stet, blend.stet, show.stet). Nothing pulls them back into range: no move can take them out of it.
+- **The dancers stand only on the course's own poles.** Each move starts where the last one ended, and no sooner, and its progress follows the clock. Between moves they stand where the last one left them (show.stet).
+- **A lift or a long leap only happens with the trust that it needs.** The head can leap 1.2 m, 2 m with a trust of 2, and 3.3 m with 6. Trust starts at 0, stays between 0 and 8, and changes only as "How to dance" says (show.stet, leap.stet, rapport.stet).
+- **A move that's allowed is made,** unless the lettuce is won, the music has ended, or the last move has more than 0.18 s to go (show.stet).
+- **The lettuce is awarded at most once** (crowd.stet). A lift from its pole takes it, nothing else does, and no move follows (show.stet). A show has a star exactly if it has the lettuce, and another for each of the course's marks that its applause then reaches (review.stet).
+- **A show keeps its past.** Earlier moves and cheers stay as they were, none is backdated, and waiting changes only the clock. So for any time that has passed, the show still gives the same move, feet and applause, which is what the replay asks it for (show.stet, history.stet).
+
+The proofs stop at the rules' answers. They don't cover the page, which gives the rules their times and targets and draws what they return, and they say nothing about a call that panics. One thing is checked at run time: that a course's map has a lawful opening stance. The tests read all three maps.
 
 These are only tested.
 
-- Which of the allowed poles the partner prefers, how far they can leap, how timing is judged, and the amounts of trust, applause and stars.
-- That no course has a dead end, which a test checks by searching every stance that can be reached, and that following the on-screen advice wins.
-- The controls, the pause, the replay, the records, and when each note is due.
-- That the page shows what the rules decide. Tests read back its figures, and pixels of the poles, the marks, the partner's signal, the lettuce and the dancers.
+- The path that the feet take between the start and the end of a leap or a lift, and for which part of it a dancer is off their pole.
+- Which of the allowed poles the partner prefers, when the rhythm is lost, and whether a missed beat is called early or late.
+- The amounts of applause and suspense, how they add up, and the envelopes. Of the marks for stars, tests only ask that following the advice earns two, and showing off three.
+- That the lettuce is over each course's last pole, that no course has a dead end, which a test checks by searching every stance that can be reached, and that following the on-screen advice wins.
+- The controls, including how far a press may miss a pole, the pause, the replay's controls, the records, and when each note is due.
+- That the page shows what the rules decide. Tests read back its figures, and pixels of the poles, the marks, the lettuce, the dancers and the partner's signal, which they look for in the replay too.
 
 The rest of the picture was checked by eye. Nobody has listened to the sound, or tried the timing by hand.
 
