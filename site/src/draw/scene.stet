@@ -19,7 +19,9 @@ import ./theme { Coat }
 // costume.
 pub type Lens = quiet | plain | aiming(Pole) | inside
 
-fn Lens.aim(self) -> Pole? { if self is :aiming(pole) { pole } else { none } }
+fn Lens.aim(self) -> Pole? {
+  if self is :aiming(pole) { pole } else { none }
+}
 
 pub fn paint(
   canvas: HTMLCanvasElement,

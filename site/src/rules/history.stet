@@ -34,8 +34,8 @@ pub proof fn past_stays(earlier: Show, later: Show, time: Int) {
   claim later.feet_at(time) == earlier.feet_at(time)
   claim later.crowd.applause(time) == earlier.crowd.applause(time)
 
+  // None of the cheers that were added since had been heard by that time.
   spec since = later.crowd.cheers[earlier.crowd.cheers.size..]
-  prove later.crowd.cheers == earlier.crowd.cheers + since
   prove since.filter(it => it.at <= time).is_empty()
 }
 
