@@ -1,5 +1,5 @@
 import test_tabs { css, wait }
-import ./playing { open_game, trust }
+import ./playing { advice, begin_dance, on_to_the_lettuce, open_game, play, to_the_gap, trust }
 
 with test_tabs
 
@@ -22,4 +22,17 @@ test "the chosen course is the one that's danced, to its own drum" {
   }
 
   expect trust(tab) == "3"
+}
+
+test "a win is kept even if the player leaves while the lion is still eating" {
+  set_time_limit(4m)
+  tab = begin_dance()
+  tab.resize(390, 500)
+  play(tab, "{to_the_gap} {on_to_the_lettuce} f .")
+  expect advice(tab) == "The lion has the lettuce!"
+  tab.press("escape")
+  tab.click("Courses")
+  expect tab.texts(css(".best")) == ["Best 1,390"]
+  tab.reload()
+  expect tab.texts(css(".best")) == ["Best 1,390"]
 }
