@@ -23,6 +23,12 @@ pub var phase = Phase.title
 pub var is_paused = false
 pub var show = warm_up(:temple)
 
+// The player can leave at any time, so there's no moment at which a win isn't on record.
+tested claim if @show.has_lettuce() {
+  records.best_on(@show.course) is some(best)
+    and best.applause >= @show.crowd.applause(@show.length())
+}
+
 // How far through its warm-up the lion on the first screen is.
 pub var waiting_time = 0
 
