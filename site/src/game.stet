@@ -113,7 +113,6 @@ fn dance_on(milliseconds: Size) {
   band.follow(@show, @show.now)
   if not @show.is_over() { return }
   @phase = :replay
-  records.enter(@show)
   replay.open(@show.acts.get(1)?.start else 0, @show.length())
 }
 
@@ -140,6 +139,7 @@ pub fn leap() {
 pub fn lift() {
   tick()
   @show.lift()
+  records.enter(@show)
 }
 
 pub fn make_gesture(gesture: Gesture) {
