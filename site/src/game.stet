@@ -10,9 +10,7 @@ import ./rules/pole { Pole }
 import ./rules/show { Show }
 import ./rules/steering { Direction }
 import ./sound/band
-
-// If the page stalls for more milliseconds than this, the show waits for it.
-const longest_tick = 300
+import ./stopwatch { Stopwatch }
 
 // The pointer picks a pole whose top is within this many centimeters of it.
 const pointer_range = 75.0
@@ -32,7 +30,7 @@ tested claim if @show.has_lettuce() {
 // How far through its warm-up the lion on the first screen is.
 pub var waiting_time = 0
 
-var last_tick = Clock.monotonic()
+var watch = Stopwatch(Clock.monotonic())
 var steered: Pole? = none
 
 // Where the pointer is on the canvas, and the canvas's size, while it's the pointer that steers.
@@ -79,7 +77,7 @@ pub fn pause() {
 }
 
 pub fn resume() {
-  (@is_paused, @last_tick) = (false, Clock.monotonic())
+  (@is_paused, @watch) = (false, Stopwatch(Clock.monotonic()))
   band.tune_up()
 }
 
@@ -95,9 +93,7 @@ task pause_when_left {
 // Each frame calls this. So does each move, so that it's judged by its own time and not a frame's.
 pub fn tick() {
   if @is_paused { return }
-  now = Clock.monotonic()
-  passed = (now - @last_tick).ms().clamp(0, longest_tick)
-  @last_tick = now
+  passed = @watch.lap(Clock.monotonic(), if @phase == :replay { replay.slowdown } else { 1 })
   match @phase {
     :title => @waiting_time = (@waiting_time + passed) % music_length
     :dancing => dance_on(passed)

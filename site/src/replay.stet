@@ -1,4 +1,6 @@
 // Where the replay has got to, and how it's being shown.
+import ./stopwatch { Slowdown }
+
 const slow_motion = 3
 
 // The times are in milliseconds of the show.
@@ -7,6 +9,8 @@ pub var length = 0
 pub var is_playing = false
 pub var is_slow = false
 pub var shows_dancers = true
+
+pub live slowdown: Slowdown = if @is_slow { slow_motion } else { 1 }
 
 // The replay opens a moment before the lion's first move, however long that was in coming.
 var opening = 0
@@ -19,8 +23,7 @@ pub fn open(first_move: Int, show_length: Int) {
 
 pub fn advance(milliseconds: Int) {
   if not @is_playing { return }
-  @time =
-    min(@time + if @is_slow { milliseconds.ceil_div(slow_motion) } else { milliseconds }, @length)
+  @time = min(@time + milliseconds, @length)
   @is_playing = @time < @length
 }
 

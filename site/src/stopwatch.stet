@@ -1,0 +1,18 @@
+// Turns readings of the browser's clock into milliseconds of a show.
+
+// If the page stalls for more milliseconds than this, the show waits for it.
+const longest_lap = 300
+
+// How many real milliseconds each of the show's takes.
+pub type Slowdown = Int where 1 <= it <= longest_lap
+
+pub type Stopwatch { counted_to: MonotonicTime }
+
+pub fn Stopwatch.new(now: MonotonicTime) -> Stopwatch { Stopwatch { counted_to: now } }
+
+// How far the show moves on, in milliseconds.
+pub fn Stopwatch.lap(edit self, now: MonotonicTime, slowdown: Slowdown) -> Size {
+  passed = (now - @counted_to).ms().clamp(0, longest_lap)
+  @counted_to = now
+  passed.ceil_div(slowdown)
+}
