@@ -12,6 +12,12 @@ pub fn Stopwatch.new(now: MonotonicTime) -> Stopwatch { Stopwatch { counted_to: 
 
 // How far the show moves on, in milliseconds.
 pub fn Stopwatch.lap(edit self, now: MonotonicTime, slowdown: Slowdown) -> Size {
+  // Short of a stall, no time is lost or made up. What's too short to count waits for the next lap.
+  claim if 0s <= now - old @counted_to <= 300ms {
+    (@counted_to - old @counted_to).micros() == 1000 * slowdown * result
+      and 0 <= (now - @counted_to).micros() < 1000 * slowdown
+  }
+
   passed = (now - @counted_to).ms().clamp(0, longest_lap)
   @counted_to = now
   passed.ceil_div(slowdown)
