@@ -18,7 +18,8 @@ pub fn Stopwatch.lap(edit self, now: MonotonicTime, slowdown: Slowdown) -> Size 
       and 0 <= (now - @counted_to).micros() < 1000 * slowdown
   }
 
-  passed = (now - @counted_to).ms().clamp(0, longest_lap)
-  @counted_to = now
-  passed.ceil_div(slowdown)
+  @counted_to = max(@counted_to, now - Duration.from_ms(longest_lap))
+  passed = max((now - @counted_to).ms(), 0) / slowdown
+  @counted_to += Duration.from_ms(passed * slowdown)
+  passed
 }
