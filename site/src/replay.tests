@@ -1,4 +1,4 @@
-import test_tabs { BrowserTab, css, wait }
+import test_tabs { BrowserTab, css, open_blank_tab, wait }
 import ./draw/dancers { head_shirt, partner_shirt }
 import ./playing {
   advice, applause, begin_dance, color_at, on_to_the_lettuce, play, clock, to_the_gap, trust,
@@ -120,4 +120,25 @@ test "the partner's signal shows during a balk, and again when the replay gets t
 
     tab.click("See inside")
   }
+}
+
+// The controls are larger on a touch screen.
+fn replay_on_phone() -> BrowserTab {
+  tab = open_blank_tab()
+  tab.add_touch_screen()
+  tab.visit("/")
+  tab.set_frame_rate(4)
+  tab.resize(390, 500)
+  tab.click("Begin the dance")
+  play(tab, "{to_the_gap} {on_to_the_lettuce} f . . . . . .")
+  tab
+}
+
+test "on a phone that's held sideways, the replay's switches can be pressed" {
+  set_time_limit(4m)
+  tab = replay_on_phone()
+  tab.resize(667, 375)
+  tab.click("See inside")
+  tab.click("Slow motion")
+  expect not tab.is_checked("See inside") and tab.is_checked("Slow motion")
 }
