@@ -123,22 +123,45 @@ test "the partner's signal shows during a balk, and again when the replay gets t
 }
 
 // The controls are larger on a touch screen.
-fn replay_on_phone() -> BrowserTab {
+fn begin_on_phone() -> BrowserTab {
   tab = open_blank_tab()
   tab.add_touch_screen()
   tab.visit("/")
   tab.set_frame_rate(4)
   tab.resize(390, 500)
   tab.click("Begin the dance")
-  play(tab, "{to_the_gap} {on_to_the_lettuce} f . . . . . .")
   tab
 }
 
 test "on a phone that's held sideways, the replay's switches can be pressed" {
   set_time_limit(4m)
-  tab = replay_on_phone()
+  tab = begin_on_phone()
+  play(tab, "{to_the_gap} {on_to_the_lettuce} f . . . . . .")
   tab.resize(667, 375)
   tab.click("See inside")
   tab.click("Slow motion")
   expect not tab.is_checked("See inside") and tab.is_checked("Slow motion")
+}
+
+// The sizes of window, upright and sideways, in which some two of those parts overlap.
+fn crowded_sizes(tab: BrowserTab, parts: Str) -> List<(Int, Int)> {
+  var found = List<(Int, Int)>()
+  for (short, long) in [(320, 568), (340, 640), (375, 667), (390, 844), (600, 800), (800, 1280)] {
+    for (width, height) in [(short, long), (long, short)] {
+      tab.resize(width, height)
+      boxes = tab.bounding_boxes(css(parts))
+      if boxes.any(box => boxes.count(it => it.overlaps(box)) > 1) { found.push((width, height)) }
+    }
+  }
+
+  found
+}
+
+test "from a small phone to a laptop, no gauge, control or card covers another" {
+  set_time_limit(4m)
+  tab = begin_on_phone()
+  expect crowded_sizes(tab, ".gauge, .advice, button") == []
+  tab.resize(390, 500)
+  play(tab, "{to_the_gap} {on_to_the_lettuce} f . . . . . .")
+  expect crowded_sizes(tab, ".gauge, .player, .scorecard") == []
 }
