@@ -90,8 +90,6 @@ canvas { position: absolute; inset: 0; width: 100%; height: 100%; }
 }
 
 .player {
-  position: absolute;
-  inset: auto 0.75rem 0.75rem;
   display: flex;
   flex-wrap: wrap;
   gap: 0.4rem 1.1rem;
@@ -152,15 +150,25 @@ canvas { position: absolute; inset: 0; width: 100%; height: 100%; }
 .stars svg { width: 1.1em; height: 1.1em; }
 .stars .lit svg { color: var(--gold); fill: currentColor; }
 
-.scorecard { top: calc(50% + 0.5rem); gap: 0.7rem; max-height: calc(100% - 10rem); padding-block: 1.2rem; }
+.scorecard { gap: 0.7rem; padding-block: 1.2rem; }
 .scorecard h1 { font-size: 1.8rem; outline: none; }
 .scorecard :is(div, table, thead, tr, td, th) { background: none; }
 .scorecard :is(td, th) { height: auto; padding-block: 0.25rem; }
 .total { display: flex; gap: 0.6rem; align-items: center; font-size: 1.25rem; }
 .total .stars { margin-left: auto; }
 
+/* The gauges, the card and the player each have a row, so that none can cover another. */
+@media (orientation: landscape) {
+  .is-replay { display: grid; grid-template: auto minmax(0, 1fr) auto / 100%; }
+  .is-replay .stage { position: absolute; inset: 0; }
+  .is-replay .gauges { position: relative; }
+  .scorecard { position: relative; top: 0; translate: none; grid-row: 2; place-self: center end; max-height: 100%; }
+  .player { position: relative; grid-row: 3; margin: 0.75rem; }
+  .player input[type="range"] { flex-basis: 4rem; min-width: 0; }
+}
+
 @media (orientation: portrait) {
-  .player { position: static; border: 0; padding: 0.75rem 1.2rem 0; }
+  .player { border: 0; padding: 0.75rem 1.2rem 0; }
   main:has(.panel) { height: auto; }
   main:has(.panel) .stage { height: 50dvh; }
   .panel { position: static; translate: none; width: auto; max-height: none; overflow: visible; padding: 1.2rem; border: 0; }
