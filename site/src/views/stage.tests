@@ -1,5 +1,5 @@
-import test_tabs { BrowserTab, css }
-import ../playing { begin_dance, play, point_at, whereabouts }
+import test_tabs { BrowserTab, css, wait }
+import ../playing { beat, begin_dance, play, point_at, whereabouts }
 
 with test_tabs
 
@@ -62,4 +62,11 @@ test "the pointer and the arrows take the aim from each other, and leaving the s
   expect is_aiming_at(tab, "far 1")
   tab.hover("Pause")
   expect is_aiming_at(tab, "middle 2")
+}
+
+test "a mouse that rests on a pole after pressing it still aims at it" {
+  tab = begin_dance()
+  press_at(tab, start, start)
+  wait(beat)
+  expect is_aiming_at(tab, "middle 1")
 }
