@@ -70,3 +70,16 @@ test "a mouse that rests on a pole after pressing it still aims at it" {
   wait(beat)
   expect is_aiming_at(tab, "middle 1")
 }
+
+test "wherever the mouse rests, each press leaps to the pole that's marked" {
+  set_time_limit(2m)
+  tab = begin_dance()
+  point_at(tab, (each(60.0, 180.0, 340.0), each(65.0, 140.0)), start)
+  for _ in 0..3 {
+    marked = whereabouts(tab).cut_text("aiming at ").1 else panic("there's always an aim")
+    tab.pointer_down()
+    tab.pointer_up()
+    expect whereabouts(tab).starts_with("Head on {marked},")
+    wait(beat)
+  }
+}
