@@ -124,6 +124,13 @@ pub fn point(event: PointerEvent) {
 
 pub fn stop_pointing() { @pointer = none }
 
+// A leap forgets the aim. But a mouse stays where it is, and its next press will go there too.
+pub fn leap_at(event: PointerEvent) {
+  point(event)
+  leap()
+  if not event.touch { point(event) }
+}
+
 pub fn leap() {
   target = @aim
   tick()

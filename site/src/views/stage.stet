@@ -44,9 +44,6 @@ pub view Stage() {
     on.mount={await animate(element)}
     on.pointermove={game.point(event)}
     on.pointerleave={game.stop_pointing()}
-    on.pointerdown={
-      game.point(event)
-      if event.button == 0 { game.leap() }
-    }
+    on.pointerdown={if event.button == 0 { game.leap_at(event) }}
   ></canvas>
 }
