@@ -50,3 +50,19 @@ test "the guide opens from the first screen, and lists the keys" {
   tab.click("Courses")
   expect tab.is_visible("Begin the dance") and not tab.is_visible(role(:dialog))
 }
+
+test "Esc pauses for someone who has just read that on the Pause button" {
+  tab = begin_dance()
+  tab.hover("Pause")
+  wait(beat)
+  tab.press("escape")
+  expect tab.is_visible(role(:dialog, "Paused"))
+}
+
+test "holding Esc down leaves the dance paused" {
+  tab = begin_dance()
+  tab.key_down("escape")
+  tab.key_repeat("escape")
+  tab.key_up("escape")
+  expect tab.is_visible(role(:dialog, "Paused"))
+}
