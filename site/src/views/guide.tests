@@ -66,3 +66,21 @@ test "holding Esc down leaves the dance paused" {
   tab.key_up("escape")
   expect tab.is_visible(role(:dialog, "Paused"))
 }
+
+test "each press of Esc pauses or resumes, whichever button is at hand and however long it's held" {
+  set_time_limit(2m)
+  repeats = each(0, 3)
+  tab = begin_dance()
+  tab.resize(720, 480)
+  for button in ["Mute", "Pause", "Blink", "Peer", "Hesitate", "Lift", "Leap"] {
+    tab.hover(button)
+    tab.focus(button)
+    for should_pause in [true, false] {
+      wait(beat)
+      tab.key_down("escape")
+      for _ in 0..repeats { tab.key_repeat("escape") }
+      tab.key_up("escape")
+      expect tab.is_visible(role(:dialog, "Paused")) == should_pause
+    }
+  }
+}
