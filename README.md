@@ -55,4 +55,4 @@ The rest of the picture was checked by eye. Nobody has listened to the sound, or
 
 In site/src, rules/ has the dance, with no vars or views. A show is a list of timed moves, and draw/ paints any instant of one, so the replay is the same code at another time. sound/ is the band, game.stet has the page's state, and views/ has its markup. The courses are small text maps in rules/course.stet.
 
-It uses Stet's look, icons, dialog, shortcuts, tooltips and data table. It leaves out toasts, since advice has to stay in one place near the lion for as long as it applies, and tabs, since choosing a course sets up the next dance and opens no panel.
+It uses Stet's look, icons, dialog, shortcuts and data table. It leaves out tooltips, since one that's showing takes the Esc that should pause the dance, toasts, since advice has to stay in one place near the lion for as long as it applies, and tabs, since choosing a course sets up the next dance and opens no panel.

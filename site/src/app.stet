@@ -1,5 +1,4 @@
 // A lion dance on high poles. The player is the head, and the computer is the back legs.
-import widgets/tooltips { Tooltips }
 import ./game
 import ./keys
 import ./views/controls { Controls }
@@ -21,6 +20,5 @@ view Page() {
     }
     if game.phase == :title { <Title/> }
     if game.is_paused { <Guide/> }
-    <Tooltips/>
   </main>
 }

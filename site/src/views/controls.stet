@@ -35,8 +35,7 @@ pub view Controls() {
     <button
       class="icon"
       aria-label="Pause"
-      data-tip="Pause, and see how to dance"
-      data-tip-keys="Esc"
+      title="Pause, and see how to dance (Esc)"
       on.click={game.pause()}
     >
       <Icon name={icons.pause}/>

@@ -7,7 +7,13 @@ import ../keys
 pub view Guide() {
   live title = if game.phase == :dancing { "Paused" } else { "How to dance" }
 
-  <Dialog class="guide" aria-label={@title} on.close={game.resume()}>
+  // The Esc that opened the guide mustn't close it again just by being held.
+  <Dialog
+    class="guide"
+    aria-label={@title}
+    on.close={game.resume()}
+    on.keydown.escape={if event.repeat { event.prevent_default() }}
+  >
     <h2>{@title}</h2>
     <div class="row">
       if game.phase == :dancing {
