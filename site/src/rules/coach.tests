@@ -1,4 +1,5 @@
 import ./course { Course }
+import ./pole { Stance }
 import ./routines { at_the_gap, await_beat, dance, follow_advice, pole_at, under_the_lettuce }
 import ./steering
 
@@ -51,4 +52,54 @@ test "after any fumbling start, doing as the coach says wins the lettuce" (
   }
 
   expect show.has_lettuce()
+}
+
+// All that decides where the lion can go next.
+fn situation(show: Show) -> (Stance, Int, Bool) {
+  (show.stance(), show.rapport().trust, show.rapport().streak > 0)
+}
+
+// The show after a rest, a lift, and each leap on the beat or off it.
+fn sequels(show: Show) -> List<Show> {
+  var rested = copy show, lifted = copy show
+  rested.advance(2 * show.course.beat)
+  lifted.lift()
+  var found: List<Show> = [rested, lifted]
+  for target in steering.choices(show) {
+    for delay in [0, 200] {
+      var leapt = copy show
+      leapt.advance(delay)
+      leapt.leap_to(target)
+      found.push(leapt)
+    }
+  }
+
+  for edit next in found { await_beat(edit next) }
+
+  found
+}
+
+// A stamp can move the partner, so this earns its trust by dancing, and doesn't just suppose it.
+test "from every stance, trust and rhythm that can be reached, doing as the coach says wins" {
+  set_time_limit(2m)
+  opening = Show(each(Course.all))
+  var seen = Set.of([situation(opening)]), waiting = Deque<Show>()
+  waiting.push_back(opening)
+  while waiting.pop_front() is some(reached) {
+    for next in sequels(reached) {
+      if next.has_lettuce() or seen.has(situation(next)) { continue }
+      seen.add(situation(next))
+      waiting.push_back(next)
+    }
+
+    var show = copy reached
+    while not show.is_over() {
+      follow_advice(edit show)
+      await_beat(edit show)
+    }
+
+    expect show.has_lettuce()
+  }
+
+  expect seen.size > 1000
 }
