@@ -8,6 +8,16 @@ A lion dance on high poles, drawn on a 2D canvas. You are the head, and a comput
 
 It's written in Stet, whose pages are experimental. This one has only been tried in Chromium.
 
+## Questions for the owner
+
+The brief settles none of these, so each is as it was built.
+
+- **Should a press that's near no reachable pole do nothing?** It leaps to the nearest pole ahead, which lets a finger tap anywhere. But a press on a pole that's too far can end in a balk, and the second half of a double click on Begin or Resume makes a leap that's usually off the beat.
+- **May the dancers pass through each other in the air?** They do in three rare leaps that swap their lanes, such as on Moon Ladder when the head goes from middle 21 to middle 25 with the partner on far 22. They never share a pole. To stop it, the partner would have to refuse that footing.
+- **Should the beat allow for slow speakers?** A leap is judged by the picture's beat. Wireless headphones can delay the drum by more than a fifth of a beat, so someone who plays by ear would always be late.
+- **Should a leap on the beat ever be ignored?** On Moon Ladder, if a great leap is over 60 ms late but still steady, a press exactly on the next beat comes too soon before the landing, and nothing happens.
+- **Should A, S, D and F go by their place on the keyboard?** They go by letter, so on a Russian layout they do nothing, and the buttons have to be used.
+
 ## How to dance
 
 | To | Keys | Pointer or finger |
@@ -18,17 +28,17 @@ It's written in Stet, whose pages are experimental. This one has only been tried
 | Ask for a lift | F | Lift |
 | Pause, and read the guide | Esc | The pause button |
 
-- **Aim.** White is your pole, green is the one that your partner will take, and a red cross means that they'd have none. If you leap anyway, they hold you back. Nobody falls. The pointer picks the nearest pole that the head can reach, if its top is within 0.75 m in the picture. A press further off leaps to the nearest pole ahead, as Leap does.
+- **Aim.** White is your pole, green is the one that your partner will take, and a red cross means that they'd have none. If you leap anyway, they hold you back. Nobody falls. The pointer picks the nearest pole that the head can reach, if its top is within 0.75 m in the picture. A press further off leaps to the nearest pole ahead, as Leap does. A mouse that has pressed a pole goes on aiming from where it rests.
 - **Trust.** A leap within a fifth of a beat of the drum earns 1, unless it turns by more than 60°, and a leap off the beat loses 1. A stride needs 2, a lift 4 and a great leap 6. The last two spend 3. Leaping on the spot earns trust too, but no applause.
 - **Your partner** lines up behind you while you keep a rhythm. If you break it, or stand still for two beats, they feel for your last footprints instead.
 - **The crowd** cheers leaps onto new ground, red envelopes, gestures and lifts. A gesture or a lift is stale until you've gone 3.2 m further. A glowing gesture is worth triple. Each fresh gesture builds suspense, which multiplies the next long leap or lift by up to 4, and is lost if you miss the beat or are held back.
-- **The lettuce** takes a lift from the last pole, and earns the first star. Applause earns the other two. The browser keeps your best winning show on each course, and whether the sound is on.
+- **The lettuce** takes a lift from the last pole, and earns the first star. Applause earns the other two. The browser keeps your best winning applause and stars on each course, from the moment of the lift, and whether the sound is on.
 
 ## The rules that it keeps
 
 These are proved, in site/src/rules. The claims have their own copy of each distance and each amount of trust, mostly in terms.stet, so changing a constant in the code can't loosen one of those limits.
 
-- **The partner chooses only a free pole within reach** (partner.stet, leap.stet, show.stet). The brief doesn't define those words. Here a pole is free unless the head is landing on it. It's within reach if it's within 2 m of the partner, or 3.3 m with a trust of 6 or more, it's within 2 m of the head's landing, and it isn't beyond the head. Those distances are along the ground, and each allows 0.8 m in height.
+- **The partner chooses only a free pole within reach** (partner.stet, leap.stet, show.stet). The brief doesn't define those words. Here a pole is free unless the head is landing on it. It's within reach if it's within 2 m of the partner, or 3.3 m with a trust of 6 or more, it's within 2 m of the head's landing, and it isn't beyond that landing in the direction of the leap, if the head moves. Those distances are along the ground, and each allows 0.8 m in height.
 - **The partner signals exactly when there's no such pole** for a leap that the head aims at and could make, and all through the balk if the head goes anyway. In a balk, neither dancer leaves their pole (show.stet, move.stet).
 - **No pole ever holds both dancers,** at any time of a show (pole.stet, move.stet, show.stet).
 - **The dancers' feet are never further apart than the costume's 2.5 m,** at any time of a show, including in mid-air and in a lift (move.stet, blend.stet, show.stet). Nothing pulls them back into range: no move can take them out of it.
@@ -38,21 +48,24 @@ These are proved, in site/src/rules. The claims have their own copy of each dist
 - **The lettuce is awarded at most once** (crowd.stet). A lift from its pole takes it, nothing else does, and no move follows (show.stet). A show has a star exactly if it has the lettuce, and another for each of the course's marks that its applause then reaches (review.stet).
 - **A show keeps its past.** Earlier moves and cheers stay as they were, none is backdated, and waiting changes only the clock. So for any time that has passed, the show still gives the same move, feet and applause, which is what the replay asks it for (show.stet, history.stet).
 
-The proofs stop at the rules' answers. They don't cover the page, which gives the rules their times and targets and draws what they return, and they say nothing about a call that panics. One thing is checked at run time: that a course's map has a lawful opening stance. The tests read all three maps.
+It's also proved that the stopwatch which times a show neither loses nor gains time, whatever the frame rate, unless the page stalls for over 0.3 s (site/src/stopwatch.stet).
+
+The proofs stop at the rules' answers. They don't cover the page, which gives the rules their times and targets and draws what they return, and they say nothing about a call that panics. That a course's map has a lawful opening stance is checked at run time, and the tests read all three maps.
 
 These are only tested.
 
 - The path that the feet take between the start and the end of a leap or a lift, and for which part of it a dancer is off their pole.
 - Which of the allowed poles the partner prefers, when the rhythm is lost, and whether a missed beat is called early or late.
 - The amounts of applause and suspense, how they add up, and the envelopes. Of the marks for stars, tests only ask that following the advice earns two, and showing off three.
-- That the lettuce is over each course's last pole, that no course has a dead end, which a test checks by searching every stance that can be reached, and that following the on-screen advice wins.
-- The controls, including how far a press may miss a pole, the pause, the replay's controls, the records, and when each note is due.
+- That the lettuce is over each course's last pole, that no course has a dead end, and that following the on-screen advice wins, which a test tries from every stance, trust and rhythm that can be reached.
+- The controls, including how far a press may miss a pole, the pause, the replay's controls, the records, and when each note is due. That a win is on record is checked after every event of every page test.
 - That the page shows what the rules decide. Tests read back its figures, and pixels of the poles, the marks, the lettuce, the dancers and the partner's signal, which they look for in the replay too.
+- That no gauge or control covers another, in the dance or the replay, at twelve sizes from a small phone to a laptop.
 
 The rest of the picture was checked by eye. Nobody has listened to the sound, or tried the timing by hand.
 
 ## The code
 
-In site/src, rules/ has the dance, with no vars or views. A show is a list of timed moves, and draw/ paints any instant of one, so the replay is the same code at another time. sound/ is the band, game.stet has the page's state, and views/ has its markup. The courses are small text maps in rules/course.stet.
+In site/src, rules/ has the dance, with no vars or views. A show is a list of timed moves, and draw/ paints any instant of one, so the replay is the same code at another time. sound/ is the band, game.stet has the page's state, stopwatch.stet keeps its time, and views/ has its markup. The courses are small text maps in rules/course.stet.
 
-It uses Stet's look, icons, dialog, shortcuts and data table. It leaves out tooltips, since one that's showing takes the Esc that should pause the dance, toasts, since advice has to stay in one place near the lion for as long as it applies, and tabs, since choosing a course sets up the next dance and opens no panel.
+It uses Stet's look, icons, dialog, shortcuts and data table. It leaves out three parts. A tooltip would take the Esc that should pause the dance. A toast wouldn't keep advice in one place near the lion for as long as it applies. Tabs open a panel, and choosing a course only sets up the next dance.
