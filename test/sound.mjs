@@ -31,3 +31,14 @@ test("the drum sounds on the beat that leaps are judged by", async () => {
   assert.equal(await trust(page), 2)
   assert.deepEqual((await starts(page, drum, began)).slice(-2), [750, 1500])
 })
+
+test("after Start over, the first drumbeat sounds once, at once", async () => {
+  const page = await openPage()
+  await page.click("Begin the dance")
+  await page.wait(2000)
+  await page.click("Pause")
+  await page.wait(1000)
+  const began = await start(page, "Start over")
+  await page.wait(1000)
+  assert.deepEqual(await starts(page, drum, began), [0, 750])
+})
