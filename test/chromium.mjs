@@ -149,6 +149,14 @@ class Page {
     for (const type of ["keyDown", "keyUp"]) await this.send("Input.dispatchKeyEvent", { type, key, code })
   }
 
+  slide(label, value) {
+    return this.run((label, value) => {
+      const slider = document.querySelector(`input[aria-label="${label}"]`)
+      slider.value = value
+      slider.dispatchEvent(new Event("input", { bubbles: true }))
+    }, label, value)
+  }
+
   // When each tone of that pitch starts, in milliseconds from a time that `now` gave.
   async starts(pitch, from) {
     const tones = await this.run(() => rig.tones)
