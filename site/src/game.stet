@@ -69,6 +69,8 @@ pub fn begin(course: Course) {
   @phase = :dancing
   (@steered, @pointer) = (none, none)
   resume()
+  band.start_from(0)
+  band.follow(@show, 0)
 }
 
 pub fn pause() {
@@ -97,9 +99,9 @@ pub fn tick() {
   match @phase {
     :title => @waiting_time = (@waiting_time + passed) % music_length
     :dancing => dance_on(passed)
-    :replay => {
+    :replay => if replay.is_playing {
       replay.advance(passed)
-      if replay.is_playing and not replay.is_slow { band.follow(@show, replay.time) }
+      if replay.is_slow { band.rest_until(replay.time) } else { band.follow(@show, replay.time) }
     }
   }
 }

@@ -1,4 +1,5 @@
 // Where the replay has got to, and how it's being shown.
+import ./sound/band
 import ./stopwatch { Slowdown }
 
 const slow_motion = 3
@@ -17,22 +18,30 @@ var opening = 0
 
 pub fn open(first_move: Int, show_length: Int) {
   @opening = max(first_move - 1000, 0)
-  (@time, @length) = (@opening, show_length)
+  @length = show_length
+  wind_to(@opening)
   (@is_playing, @is_slow, @shows_dancers) = (true, false, true)
 }
 
 pub fn advance(milliseconds: Int) {
-  if not @is_playing { return }
   @time = min(@time + milliseconds, @length)
   @is_playing = @time < @length
 }
 
 pub fn play_or_pause() {
-  if @time == @length { @time = @opening }
+  if @time == @length { wind_to(@opening) }
   @is_playing = not @is_playing
 }
 
-pub fn seek(to: Int) { (@time, @is_playing) = (to.clamp(0, @length), false) }
+pub fn seek(to: Int) {
+  wind_to(to.clamp(0, @length))
+  @is_playing = false
+}
+
+fn wind_to(moment: Int) {
+  @time = moment
+  band.start_from(moment)
+}
 
 pub fn set_slow(is_on: Bool) { @is_slow = is_on }
 pub fn set_shows_dancers(is_on: Bool) { @shows_dancers = is_on }

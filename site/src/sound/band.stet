@@ -3,10 +3,14 @@ import browser
 import random
 import storage
 import ../rules/show { Show }
+import ./cue { Cue }
 import ./music { Note }
 
 // Notes are sent this many milliseconds early, so that a late frame can't make the drum late.
 const lookahead = 80
+
+// A note waits this many milliseconds for speakers that are still waking up.
+const waking_time = 300
 
 live sound_setting = storage.slot("sound", true)
 pub live is_on = @sound_setting.value
@@ -14,7 +18,7 @@ pub live is_on = @sound_setting.value
 data Studio { context: AudioContext, noise: AudioBuffer, output: DynamicsCompressorNode }
 
 var studio: Studio? = none
-var sent_until = 0
+var cue = Cue(0)
 
 // A browser only allows sound to start from a click or a key press, and a phone may stop it again
 // while the page is out of sight.
@@ -40,18 +44,25 @@ fn Studio.new() -> Studio {
 
 pub fn toggle() { @sound_setting.set(not @is_on) }
 
+// Call this whenever the show jumps to another time, as it does when it starts.
+pub fn start_from(time: Int) { @cue = Cue(time) }
+
+// Lets the show go by in silence.
+pub fn rest_until(time: Int) { @cue.skip_to(time) }
+
 // Call this in each frame for as long as the show is running at its own speed.
 pub fn follow(show: Show, time: Int) {
-  has_jumped = not (time - lookahead <= @sent_until <= time + lookahead)
-  from = if has_jumped { time } else { @sent_until }
-  @sent_until = time + lookahead
-  ready = @studio else return
-
-  // A suspended context would save its notes up, and play them all at once.
-  if not @is_on or ready.context.state != :running { return }
-  for note in music.notes_between(show, from, @sent_until) {
+  if not @is_on { return rest_until(time) }
+  ready = running_studio() else return rest_until(time - waking_time)
+  for note in @cue.pick_unsent(music.notes_between(show, @cue.from, time + lookahead), time) {
     ready.play(note, ready.context.current_time + F64(max(note.at - time, 0)) / 1000.0)
   }
+}
+
+// A suspended context would save its notes up, and play them all at once.
+fn running_studio() -> Studio? {
+  ready = try @studio
+  if ready.context.state == :running { ready } else { none }
 }
 
 // How a sound swells and dies away. The times are in seconds.

@@ -20,7 +20,10 @@ pub fn notes_between(show: Show, from: Int, to: Int) -> List<Note> {
     }
   }
 
-  notes.append(flourish(show.act_at(from)))
+  for act in show.acts {
+    if act.start < to and from < act.end() { notes.append(flourish(act)) }
+  }
+
   for cheer in show.crowd.cheers {
     if cheer.points == 0 or cheer.feat == :footwork { continue }
     notes.push(Note {
