@@ -14,7 +14,6 @@ The brief settles none of these, so each is as it was built.
 
 - **Should a press that's near no reachable pole do nothing?** It leaps to the nearest pole ahead, which lets a finger tap anywhere. But a press on a pole that's too far can end in a balk, and the second half of a double click on Begin or Resume makes a leap that's usually off the beat.
 - **May the dancers pass through each other in the air?** They do in three rare leaps that swap their lanes, such as on Moon Ladder when the head goes from middle 21 to middle 25 with the partner on far 22. They never share a pole. To stop it, the partner would have to refuse that footing.
-- **Should the beat allow for slow speakers?** A leap is judged by the picture's beat. Wireless headphones can delay the drum by more than a fifth of a beat, so someone who plays by ear would always be late.
 - **Should a leap on the beat ever be ignored?** On Moon Ladder, if a great leap is over 60 ms late but still steady, a press exactly on the next beat comes too soon before the landing, and nothing happens.
 - **Should A, S, D and F go by their place on the keyboard?** They go by letter, so on a Russian layout they do nothing, and the buttons have to be used.
 
@@ -33,6 +32,7 @@ The brief settles none of these, so each is as it was built.
 - **Your partner** lines up behind you while you keep a rhythm. If you break it, or stand still for two beats, they feel for your last footprints instead.
 - **The crowd** cheers leaps onto new ground, red envelopes, gestures and lifts. A gesture or a lift is stale until you've gone 3.2 m further. A glowing gesture is worth triple. Each fresh gesture builds suspense, which multiplies the next long leap or lift by up to 4, and is lost if you miss the beat or are held back.
 - **The lettuce** takes a lift from the last pole, and earns the first star. Applause earns the other two. The browser keeps your best winning applause and stars on each course, from the moment of the lift, and whether the sound is on.
+- **Sound delay,** in the guide, is for headphones that play the drum late. The game can't measure the delay itself, so you set it by ear: 0 to 400 ms in steps of 10, at first 0, and kept by the browser. The band plays that much earlier, in the replay too, and nothing else changes. A note that can't be that early, such as the first drumbeat or one that answers a press, plays as soon as it can. None is lost or doubled, unless the browser keeps the sound asleep for over 0.3 s.
 
 ## The rules that it keeps
 

@@ -128,6 +128,10 @@ canvas { position: absolute; inset: 0; width: 100%; height: 100%; }
 .guide h2 { color: var(--gold); font-family: var(--font-heading); font-size: 1.8rem; }
 .guide .tips { gap: 0.9rem; font-size: 1rem; align-content: start; }
 
+.delay { display: flex; flex-wrap: wrap; gap: 0.4rem 1rem; align-items: center; padding-block: 0.7rem; border-block: 1px solid var(--edge); }
+.delay label { flex: 1 1 13rem; }
+.delay b { color: var(--gold); font-size: 1rem; }
+
 .tips { display: grid; gap: 0.3rem; margin: 0; padding-left: 1.1rem; }
 .tips b, .tips ::marker { color: var(--gold); }
 

@@ -6,7 +6,7 @@ import { mkdtempSync, readFileSync, rmSync } from "node:fs"
 import { createServer } from "node:http"
 import { tmpdir } from "node:os"
 import { extname, join } from "node:path"
-import { after } from "node:test"
+import { after, afterEach } from "node:test"
 
 // This runs in the page, ahead of its own script. Time then stands still between calls of `pass`.
 function rig() {
@@ -86,9 +86,15 @@ async function send(method, params = {}, sessionId) {
   return result
 }
 
+const contexts = []
+afterEach(async () => {
+  for (const browserContextId of contexts.splice(0)) await send("Target.disposeBrowserContext", { browserContextId })
+})
+
 // Each page has storage of its own.
 export async function openPage() {
   const { browserContextId } = await send("Target.createBrowserContext")
+  contexts.push(browserContextId)
   const { targetId } = await send("Target.createTarget", { url: "about:blank", browserContextId })
   const { sessionId } = await send("Target.attachToTarget", { targetId, flatten: true })
   const page = new Page(sessionId)

@@ -68,9 +68,8 @@ pub fn begin(course: Course) {
   @show = Show(course)
   @phase = :dancing
   (@steered, @pointer) = (none, none)
-  resume()
   band.start_from(0)
-  band.follow(@show, 0)
+  resume()
 }
 
 pub fn pause() {
@@ -81,6 +80,7 @@ pub fn pause() {
 pub fn resume() {
   (@is_paused, @watch) = (false, Stopwatch(Clock.monotonic()))
   band.tune_up()
+  play_along()
 }
 
 task pause_when_left {
@@ -138,16 +138,24 @@ pub fn leap() {
   tick()
   if @phase != :dancing or not @show.is_ready() { return }
   @show.leap_to(target)
+  play_along()
   (@steered, @pointer) = (none, none)
 }
 
 pub fn lift() {
   tick()
   @show.lift()
+  play_along()
   records.enter(@show)
 }
 
 pub fn make_gesture(gesture: Gesture) {
   tick()
   @show.make_gesture(gesture)
+  play_along()
+}
+
+// The notes that answer a press are already due, so they don't wait for the next frame.
+fn play_along() {
+  if @phase == :dancing { band.follow(@show, @show.now) }
 }

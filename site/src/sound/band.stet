@@ -12,6 +12,15 @@ const lookahead = 80
 // A note waits this many milliseconds for speakers that are still waking up.
 const waking_time = 300
 
+pub const longest_delay = 400
+pub const delay_step = 10
+
+// How many milliseconds a sound takes to reach the player's ears.
+pub type Delay = Int where 0 <= it <= longest_delay and it % delay_step == 0
+
+live delay_setting = storage.slot<Delay>("sound_delay", 0)
+pub live delay = @delay_setting.value
+
 live sound_setting = storage.slot("sound", true)
 pub live is_on = @sound_setting.value
 
@@ -43,6 +52,7 @@ fn Studio.new() -> Studio {
 }
 
 pub fn toggle() { @sound_setting.set(not @is_on) }
+pub fn set_delay(chosen: Delay) { @delay_setting.set(chosen) }
 
 // Call this whenever the show jumps to another time, as it does when it starts.
 pub fn start_from(time: Int) { @cue = Cue(time) }
@@ -50,12 +60,15 @@ pub fn start_from(time: Int) { @cue = Cue(time) }
 // Lets the show go by in silence.
 pub fn rest_until(time: Int) { @cue.skip_to(time) }
 
-// Call this in each frame for as long as the show is running at its own speed.
+// Call this in each frame and after each move, for as long as the show is running at its own speed.
 pub fn follow(show: Show, time: Int) {
   if not @is_on { return rest_until(time) }
   ready = running_studio() else return rest_until(time - waking_time)
-  for note in @cue.pick_unsent(music.notes_between(show, @cue.from, time + lookahead), time) {
-    ready.play(note, ready.context.current_time + F64(max(note.at - time, 0)) / 1000.0)
+
+  // A sound that starts now is heard at this time of the show.
+  heard = time + @delay
+  for note in @cue.pick_unsent(music.notes_between(show, @cue.from, heard + lookahead), time) {
+    ready.play(note, ready.context.current_time + F64(max(note.at - heard, 0)) / 1000.0)
   }
 }
 
@@ -84,8 +97,8 @@ fn Studio.play(self, note: Note, start: F64) {
       @tone(pitch, pitch, Swell { start: start + 0.08 * F64(i), peak: 0.07, length: 0.5 })
     }
     :clapping => for i in 0..(6.0 + 30.0 * volume).to_int_clamped() {
-      delay = 0.04 * F64(i) + 0.03 * F64(i * i).sin().abs()
-      @hiss(1500.0 + 500.0 * F64(i).sin(), Swell { start: start + delay, peak: 0.25, length: 0.09 })
+      lag = 0.04 * F64(i) + 0.03 * F64(i * i).sin().abs()
+      @hiss(1500.0 + 500.0 * F64(i).sin(), Swell { start: start + lag, peak: 0.25, length: 0.09 })
     }
   }
 }

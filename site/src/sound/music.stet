@@ -6,7 +6,7 @@ pub type Instrument = drum | rim | cymbals | gong | chime | clapping
 // `at` is in milliseconds of the show, and `volume` runs from 0 to 1.
 pub data Note { at: Int, instrument: Instrument, volume: F64 = 1.0 }
 
-// The notes from one time up to, but not including, another.
+// The notes from one time up to, but not including, another. There are none after the show.
 pub fn notes_between(show: Show, from: Int, to: Int) -> List<Note> {
   var notes = List<Note>()
   beat = show.course.beat
@@ -38,7 +38,7 @@ pub fn notes_between(show: Show, from: Int, to: Int) -> List<Note> {
     })
   }
 
-  notes.filter(it => from <= it.at < to)
+  notes.filter(it => from <= it.at < to and it.at <= show.length())
 }
 
 // A roll that swells through a tense move.

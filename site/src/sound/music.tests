@@ -24,3 +24,8 @@ test "the crowd claps for a fresh gesture, and not for a stale one" {
   claps = notes_between(show, start, show.now).filter(it => it.instrument == :clapping)
   expect claps.map(it => it.at) == [start + 225]
 }
+
+test "however far ahead the band looks, it finds no beat after the music's end" {
+  expect notes_between(Show(:harbor), 89_700, 90_480).all(it => it.at == 89_760)
+  expect notes_between(Show(:harbor), 89_700, 90_480).any(it => it.instrument == :drum)
+}

@@ -3,6 +3,7 @@ import widgets/dialog { Dialog }
 import widgets/shortcuts
 import ../game
 import ../keys
+import ./sound_delay { SoundDelay }
 
 pub view Guide() {
   live title = if game.phase == :dancing { "Paused" } else { "How to dance" }
@@ -24,6 +25,7 @@ pub view Guide() {
         <button class="primary" autofocus on.click={game.resume()}>"Close"</button>
       }
     </div>
+    <SoundDelay/>
     <div class="columns">
       <ul class="tips wide">
         <li>
