@@ -130,6 +130,8 @@ canvas { position: absolute; inset: 0; width: 100%; height: 100%; }
 
 .delay { display: flex; flex-wrap: wrap; gap: 0.4rem 1rem; align-items: center; padding-block: 0.7rem; border-block: 1px solid var(--edge); }
 .delay label { flex: 1 1 13rem; }
+.delay button { min-width: 7.5rem; }
+.delay svg { width: 4.5rem; height: 4.5rem; }
 .delay b { color: var(--gold); font-size: 1rem; }
 
 .tips { display: grid; gap: 0.3rem; margin: 0; padding-left: 1.1rem; }

@@ -197,3 +197,48 @@ test("slow motion is silent, and its notes aren't played afterward", async () =>
   await page.wait(600)
   assert.deepEqual(await starts(page, drum, began), [3000 + 500 - 200])
 })
+
+const ringSize = page => page.run(() => document.querySelector(".ring")?.r.baseVal.value)
+
+test("the guide's drum leads its ring by the delay, and the dance stays paused", async () => {
+  const page = await openWithDelay(200)
+  await page.set({ frameRate: 100 })
+  await page.click("Begin the dance")
+  await page.wait(100)
+  await page.click("Pause")
+  const began = await start(page, "Play the drum")
+
+  // The plate's radius is 10.
+  await page.wait(740)
+  assert.equal(Math.round(await ringSize(page)), 10)
+  await page.wait(10)
+  assert.equal(await ringSize(page), 29)
+  await page.wait(750)
+  await page.slide("Sound delay", 50)
+  await page.wait(1500)
+  assert.equal(await page.text("[role=timer]"), "1:30")
+
+  // Resuming stops that drum, and the dance goes on from 100 ms.
+  await page.click("Resume")
+  await page.wait(1500)
+  assert.deepEqual(await starts(page, drum, began), [550, 1300, 2200, 2950, 3000 + 600, 3000 + 1350])
+})
+
+test("the guide's drum plays before any dance, can be stopped, and is silent while muted", async () => {
+  const page = await openPage()
+  await page.click("How to dance")
+  const began = await start(page, "Play the drum")
+  await page.wait(1600)
+  await page.click("Stop the drum")
+  await page.wait(1400)
+  assert.deepEqual(await starts(page, drum, began), [750, 1500])
+  assert.equal(await ringSize(page), undefined)
+
+  for (const button of ["Close", "Begin the dance", "Mute", "Pause"]) await page.click(button)
+  await page.wait(100)
+  const muted = await start(page, "Play the drum")
+  await page.wait(1000)
+  await page.click("Unmute to hear it")
+  await page.wait(1000)
+  assert.deepEqual(await starts(page, drum, muted), [1500])
+})

@@ -27,7 +27,7 @@ pub live is_on = @sound_setting.value
 data Studio { context: AudioContext, noise: AudioBuffer, output: DynamicsCompressorNode }
 
 var studio: Studio? = none
-var cue = Cue(0)
+var show_cue = Cue(0)
 
 // A browser only allows sound to start from a click or a key press, and a phone may stop it again
 // while the page is out of sight.
@@ -55,19 +55,28 @@ pub fn toggle() { @sound_setting.set(not @is_on) }
 pub fn set_delay(chosen: Delay) { @delay_setting.set(chosen) }
 
 // Call this whenever the show jumps to another time, as it does when it starts.
-pub fn start_from(time: Int) { @cue = Cue(time) }
+pub fn start_from(time: Int) { @show_cue = Cue(time) }
 
 // Lets the show go by in silence.
-pub fn rest_until(time: Int) { @cue.skip_to(time) }
+pub fn rest_until(time: Int) { @show_cue.skip_to(time) }
 
 // Call this in each frame and after each move, for as long as the show is running at its own speed.
 pub fn follow(show: Show, time: Int) {
-  if not @is_on { return rest_until(time) }
-  ready = running_studio() else return rest_until(time - waking_time)
+  perform(edit @show_cue, time, (from, to) => music.notes_between(show, from, to))
+}
 
-  // A sound that starts now is heard at this time of the show.
+// The same for the guide's drum. That has a cue of its own, so a paused show keeps its place.
+pub fn keep_beat(edit cue: Cue, beat: Int, time: Int) {
+  perform(edit cue, time, (from, to) => music.drumbeats_between(beat, from, to))
+}
+
+fn perform(edit cue: Cue, time: Int, notes_between: fn(Int, Int) -> List<Note>) {
+  if not @is_on { return cue.skip_to(time) }
+  ready = running_studio() else return cue.skip_to(time - waking_time)
+
+  // A sound that starts now is heard at this time of the music.
   heard = time + @delay
-  for note in @cue.pick_unsent(music.notes_between(show, @cue.from, heard + lookahead), time) {
+  for note in cue.pick_unsent(notes_between(cue.from, heard + lookahead), time) {
     ready.play(note, ready.context.current_time + F64(max(note.at - heard, 0)) / 1000.0)
   }
 }

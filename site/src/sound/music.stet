@@ -8,11 +8,10 @@ pub data Note { at: Int, instrument: Instrument, volume: F64 = 1.0 }
 
 // The notes from one time up to, but not including, another. There are none after the show.
 pub fn notes_between(show: Show, from: Int, to: Int) -> List<Note> {
-  var notes = List<Note>()
   beat = show.course.beat
+  var notes = drumbeats_between(beat, from, to)
   for count in from / beat..=to / beat {
     at = count * beat
-    notes.push(Note { at, instrument: :drum })
     notes.push(Note { at, instrument: :cymbals, volume: if count % 2 == 0 { 0.5 } else { 0.2 } })
     if count % 4 == 0 { notes.push(Note { at, instrument: :gong, volume: 0.25 }) }
     if count % 4 == 3 {
@@ -39,6 +38,15 @@ pub fn notes_between(show: Show, from: Int, to: Int) -> List<Note> {
   }
 
   notes.filter(it => from <= it.at < to and it.at <= show.length())
+}
+
+pub fn drumbeats_between(beat: Int, from: Int, to: Int) -> List<Note> {
+  var notes = List<Note>()
+  for count in from.ceil_div(beat)..to.ceil_div(beat) {
+    notes.push(Note { at: count * beat, instrument: :drum })
+  }
+
+  notes
 }
 
 // A roll that swells through a tense move.
