@@ -1,5 +1,5 @@
 import test_tabs { BrowserTab, css, wait }
-import ../playing { beat, begin_dance, play, point_at, whereabouts }
+import ../playing { advice, beat, begin_dance, play, point_at, to_the_gap, trust, whereabouts }
 
 with test_tabs
 
@@ -82,4 +82,44 @@ test "wherever the mouse rests, each press leaps to the pole that's marked" {
     expect whereabouts(tab).starts_with("Head on {marked},")
     wait(beat)
   }
+}
+
+fn press_pixel(tab: BrowserTab, x: F64, y: F64) {
+  tab.point_at(css("canvas"), x, y)
+  tab.pointer_down()
+  tab.pointer_up()
+}
+
+test "a press on a post means its pole, and one on a pole that can't be had moves nobody" {
+  set_time_limit(2m)
+
+  // The first leap is on the beat, so a leap on the spot shows in the trust.
+  (x, y, stance, earned, reason) = each(
+    (458.0, 660.0, "Head on near 1, partner on middle 1", "0", "Leap on"),
+    (486.0, 580.0, "Head on middle 1, partner on middle 0", "1", "All eyes"),
+    (380.0, 500.0, "Head on middle 1, partner on middle 0", "0", "That's your partner's pole."),
+    (806.0, 483.0, "Head on middle 1, partner on middle 0", "0", "That pole is too far."),
+    (768.0, 200.0, "Head on middle 1, partner on middle 0", "0", "All eyes"),
+  )
+  tab = begin_dance()
+  press_pixel(tab, x, y)
+  expect whereabouts(tab).starts_with(stance) and trust(tab) == earned
+  expect advice(tab).starts_with(reason)
+}
+
+test "a press on a pole that's too far across the gap loses nothing, and the advice says why" {
+  set_time_limit(2m)
+  tab = begin_dance()
+  tab.resize(390, 500)
+  play(tab, "{to_the_gap} d . .")
+  tab.resize(1280, 800)
+  press_at(tab, (1440.0, 152.0), (1040.0, 139.0))
+  expect whereabouts(tab).starts_with("Head on middle 13, partner on middle 12")
+  expect trust(tab) == "8" and tab.is_visible("Suspense ×2")
+  expect advice(tab).starts_with("That pole is too far.")
+
+  // A balk would still be going on, and this leap would be dropped.
+  tab.press("right")
+  tab.press("space")
+  expect whereabouts(tab).starts_with("Head on middle 17,")
 }
