@@ -1,5 +1,8 @@
 import test_tabs { BrowserTab, css, wait }
-import ../playing { advice, beat, begin_dance, play, point_at, to_the_gap, trust, whereabouts }
+import ../playing {
+  advice, beat, begin_dance, color_at, play, point_at, to_the_gap, trust, whereabouts,
+}
+import ../rules/course { Course }
 
 with test_tabs
 
@@ -122,4 +125,44 @@ test "a press on a pole that's too far across the gap loses nothing, and the adv
   tab.press("right")
   tab.press("space")
   expect whereabouts(tab).starts_with("Head on middle 17,")
+}
+
+// Where a press on that spot takes the head at the start of a new dance, if it leaps at all.
+fn first_landing(tab: BrowserTab, spot: (F64, F64)) -> Text? {
+  tab.press("escape")
+  tab.click("Start over")
+  press_at(tab, spot, start)
+  landing = (try whereabouts(tab).strip_prefix("Head on ")).cut(',').0
+  if landing == "middle 1" and trust(tab) == "0" { none } else { landing }
+}
+
+test "wherever a pole is pressed, from its plate to its foot, the head goes there or nowhere" {
+  set_time_limit(2m)
+  tab = begin_dance()
+  in_reach = ["far 1", "middle 1", "near 1", "middle 2"]
+  for pole in Course.temple.layout().poles.filter(it => it.x <= 400) {
+    name = describe(pole)
+    (x, ground) = (F64(pole.x) + 0.3 * F64(pole.depth), 0.45 * F64(pole.depth))
+    top = F64(pole.height)
+    for (right, up) in [(18.0, top), (4.0, top / 2.0), (4.0, 20.0), (-12.0, 0.0)] {
+      landing = first_landing(tab, (x + right, ground + up))
+      expect landing == if in_reach.has(name) { some(name) } else { none }
+    }
+  }
+}
+
+test "where two poles overlap, a press means the one that's drawn in front" {
+  set_time_limit(2m)
+  tab = begin_dance()
+  wait(600ms)
+
+  // These are near 1's plate, just over middle 1's post, and that post just beside it.
+  expect color_at(tab, (76.5, 68.5), start) == "#f2c46b"
+  expect color_at(tab, (83.0, 68.5), start) == "#b3242b"
+  expect first_landing(tab, (76.5, 68.5)) == "near 1"
+  expect first_landing(tab, (83.0, 68.5)) == "middle 1"
+
+  // These are middle 1's plate, just over far 1's post, and that post just beside it.
+  expect first_landing(tab, (98.0, 100.0)) == "middle 1"
+  expect first_landing(tab, (103.0, 100.0)) == "far 1"
 }
