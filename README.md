@@ -12,7 +12,6 @@ It's written in Stet, whose pages are experimental. This one has only been tried
 
 The brief settles none of these, so each is as it was built.
 
-- **Should a press that's near no reachable pole do nothing?** It leaps to the nearest pole ahead, which lets a finger tap anywhere. But a press on a pole that's too far can end in a balk, and the second half of a double click on Begin or Resume makes a leap that's usually off the beat.
 - **May the dancers pass through each other in the air?** They do in three rare leaps that swap their lanes, such as on Moon Ladder when the head goes from middle 21 to middle 25 with the partner on far 22. They never share a pole. To stop it, the partner would have to refuse that footing.
 - **Should a leap on the beat ever be ignored?** On Moon Ladder, if a great leap is over 60 ms late but still steady, a press exactly on the next beat comes too soon before the landing, and nothing happens.
 - **Should A, S, D and F go by their place on the keyboard?** They go by letter, so on a Russian layout they do nothing, and the buttons have to be used.
@@ -27,7 +26,8 @@ The brief settles none of these, so each is as it was built.
 | Ask for a lift | F | Lift |
 | Pause, and read the guide | Esc | The pause button |
 
-- **Aim.** White is your pole, green is the one that your partner will take, and a red cross means that they'd have none. If you leap anyway, they hold you back. Nobody falls. The pointer picks the nearest pole that the head can reach, if its top is within 0.75 m in the picture. A press further off leaps to the nearest pole ahead, as Leap does. A mouse that has pressed a pole goes on aiming from where it rests.
+- **Aim.** White is your pole, green is the one that your partner will take, and a red cross means that they'd have none. If you leap anyway, they hold you back. Nobody falls. Space and Leap go to the white pole. A mouse that has pressed a pole goes on aiming from where it rests.
+- **A press on one pole never sends the head to another.** A press on a plate, a post or its foot means that pole, or the one drawn in front where two overlap. Any other press means the pole whose top is nearest, reachable or not, within 0.75 m in the picture. Further off, it does nothing. If the head can't reach the pole, or it's the partner's, nothing moves or is lost, and the advice says why until you next aim or move.
 - **Trust.** A leap within a fifth of a beat of the drum earns 1, unless it turns by more than 60°, and a leap off the beat loses 1. A stride needs 2, a lift 4 and a great leap 6. The last two spend 3. Leaping on the spot earns trust too, but no applause.
 - **Your partner** lines up behind you while you keep a rhythm. If you break it, or stand still for two beats, they feel for your last footprints instead.
 - **The crowd** cheers leaps onto new ground, red envelopes, gestures and lifts. A gesture or a lift is stale until you've gone 3.2 m further. A glowing gesture is worth triple. Each fresh gesture builds suspense, which multiplies the next long leap or lift by up to 4, and is lost if you miss the beat or are held back.

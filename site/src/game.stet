@@ -1,9 +1,10 @@
 // The state of the page, and all that the player can do to it.
 import ./draw/camera { Camera }
-import ./draw/space { Point, at, top_of }
+import ./draw/props
+import ./draw/space { Point, at }
 import ./records
 import ./replay
-import ./rules/coach
+import ./rules/coach { Advice }
 import ./rules/course { Course, music_length }
 import ./rules/gesture { Gesture }
 import ./rules/pole { Pole }
@@ -11,9 +12,6 @@ import ./rules/show { Show }
 import ./rules/steering { Direction }
 import ./sound/band
 import ./stopwatch { Stopwatch }
-
-// The pointer picks a pole whose top is within this many centimeters of it.
-const pointer_range = 75.0
 
 pub type Phase = title | dancing | replay
 
@@ -33,18 +31,27 @@ pub var waiting_time = 0
 var watch = Stopwatch(Clock.monotonic())
 var steered: Pole? = none
 
-// Where the pointer is on the canvas, and the canvas's size, while it's the pointer that steers.
-var pointer: (Point, Point)? = none
+// Where a pointer is on the canvas, and the canvas's size.
+data Pointer { position: Point, size: Point }
+
+// It's none unless it's the pointer that steers.
+var pointer: Pointer? = none
+
+// Why the last press on a pole did nothing. It's shown until the player aims or moves again.
+var refusal: Advice? = none
 
 pub live aim = steering.aim(@show, pointed_pole() else @steered)
-pub live advice = coach.advise(@show, @aim)
+pub live advice = @refusal else coach.advise(@show, @aim)
 
-fn pointed_pole() -> Pole? {
-  (position, size) = try @pointer
-  camera = Camera.following(@show, @show.now, size)
-  spot = camera.corner + position / camera.scale
-  nearest = try steering.choices(@show).min_by(it => (top_of(it).point() - spot).length())
-  if (top_of(nearest).point() - spot).length() <= pointer_range { nearest } else { none }
+fn Pointer.new(event: PointerEvent) -> Pointer {
+  Pointer { position: at(event.x, event.y), size: at(event.width, event.height) }
+}
+
+fn pointed_pole() -> Pole? { pole_under(try @pointer) }
+
+fn pole_under(place: Pointer) -> Pole? {
+  camera = Camera.following(@show, @show.now, place.size)
+  props.pole_meant(@show.layout.poles, camera.corner + place.position / camera.scale)
 }
 
 // A show in which the lion only looks about.
@@ -67,7 +74,7 @@ pub fn wait_at(course: Course) {
 pub fn begin(course: Course) {
   @show = Show(course)
   @phase = :dancing
-  (@steered, @pointer) = (none, none)
+  (@steered, @pointer, @refusal) = (none, none, none)
   band.start_from(0)
   resume()
 }
@@ -116,42 +123,52 @@ fn dance_on(milliseconds: Size) {
 
 pub fn steer(direction: Direction) {
   @steered = steering.nudge(steering.choices(@show), @aim, direction)
-  @pointer = none
+  (@pointer, @refusal) = (none, none)
 }
 
 pub fn point(event: PointerEvent) {
-  @steered = none
-  @pointer = (at(event.x, event.y), at(event.width, event.height))
+  (@steered, @pointer) = (none, Pointer(event))
+  if pointed_pole() == @aim { @refusal = none }
 }
 
 pub fn stop_pointing() { @pointer = none }
 
-// A leap forgets the aim. But a mouse stays where it is, and its next press will go there too.
 pub fn leap_at(event: PointerEvent) {
-  point(event)
-  leap()
+  if @show.has_lettuce() { return }
+  pressed = pole_under(Pointer(event)) else return
+  @refusal = coach.objection(@show, pressed)
+  if @refusal is not none { return }
+  leap_to(pressed)
+
+  // A leap forgets the aim. But a mouse stays where it is, and its next press will go there too.
   if not event.touch { point(event) }
 }
 
-pub fn leap() {
-  target = @aim
+pub fn leap() { leap_to(@aim) }
+
+fn leap_to(target: Pole) {
   tick()
   if @phase != :dancing or not @show.is_ready() { return }
   @show.leap_to(target)
-  play_along()
+  answer_move()
   (@steered, @pointer) = (none, none)
 }
 
 pub fn lift() {
   tick()
   @show.lift()
-  play_along()
+  answer_move()
   records.enter(@show)
 }
 
 pub fn make_gesture(gesture: Gesture) {
   tick()
   @show.make_gesture(gesture)
+  answer_move()
+}
+
+fn answer_move() {
+  @refusal = none
   play_along()
 }
 

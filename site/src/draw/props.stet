@@ -5,6 +5,37 @@ import ./camera { Camera }
 import ./ink { Pen }
 import ./space { Place, Point, at, curve, top_of }
 
+// A pole's parts, each as half its width and half its height in the picture.
+const plate = at(20.0, 7.5)
+const base = at(14.0, 5.0)
+
+const plate_thickness = 3.5
+const post_radius = 5.0
+
+// The pointer picks a pole that it isn't on, if its top is within this many centimeters.
+const pointer_range = 75.0
+
+// The pole that a press on that spot means. The poles are in the order that they're painted in.
+pub fn pole_meant(poles: [Pole], spot: Point) -> Pole? {
+  if poles.last_where(it => is_drawn_at(it, spot)) is some(pressed) { return pressed }
+  nearest = try poles.min_by(it => (top_of(it).point() - spot).length())
+  if (top_of(nearest).point() - spot).length() <= pointer_range { nearest } else { none }
+}
+
+fn is_drawn_at(pole: Pole, spot: Point) -> Bool {
+  from_top = spot - top_of(pole).point()
+  height = F64(pole.height)
+  (from_top.x.abs() <= post_radius and 0.0 <= from_top.y <= height)
+    or is_in_oval(from_top, plate)
+    or is_in_oval(from_top - at(0.0, plate_thickness), plate)
+    or is_in_oval(from_top - at(0.0, height), base)
+}
+
+// An oval's blurred edge counts as part of it.
+fn is_in_oval(from_center: Point, radii: Point) -> Bool {
+  at(from_center.x / (radii.x + 0.5), from_center.y / (radii.y + 0.5)).length() <= 1.0
+}
+
 pub fn draw_pole(pen: Pen, pole: Pole) {
   top = top_of(pole).point()
   height = F64(pole.height)
@@ -13,15 +44,15 @@ pub fn draw_pole(pen: Pen, pole: Pole) {
   // Nearer lanes are brighter, which helps to tell them apart.
   paint = if pole.depth > 0 { "#7d1c2b" } else if pole.depth == 0 { "#b3242b" } else { "#de3d33" }
   ink.oval(pen, foot + at(0.0, 2.0), 22.0, 7.0, "#00000050")
-  ink.oval(pen, foot, 14.0, 5.0, "#8a5a26")
-  ink.box(pen, top - at(5.0, 0.0), 10.0, height, paint)
+  ink.oval(pen, foot, base.x, base.y, "#8a5a26")
+  ink.box(pen, top - at(post_radius, 0.0), 2.0 * post_radius, height, paint)
   ink.box(pen, top - at(3.5, 0.0), 2.5, height, "#ffffff30")
   for drop in [14.0, 21.0, height - 14.0] {
-    ink.box(pen, top + at(-5.0, drop), 10.0, 3.0, "#d99a3a")
+    ink.box(pen, top + at(-post_radius, drop), 2.0 * post_radius, 3.0, "#d99a3a")
   }
 
-  ink.oval(pen, top + at(0.0, 3.5), 20.0, 7.5, "#8a5a26")
-  ink.oval(pen, top, 20.0, 7.5, "#f2c46b")
+  ink.oval(pen, top + at(0.0, plate_thickness), plate.x, plate.y, "#8a5a26")
+  ink.oval(pen, top, plate.x, plate.y, "#f2c46b")
   ink.ring(pen, top, 14.0, 5.0, 1.0, "#c98f3a")
 }
 

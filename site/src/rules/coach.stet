@@ -4,6 +4,7 @@ import ./leap
 import ./pole { Pole }
 import ./rapport { Rapport, full_trust }
 import ./show { Show }
+import ./terms
 
 pub table Advice | text: Str {
   leap           | "Leap on the drumbeat, just as the ring closes."
@@ -17,6 +18,28 @@ pub table Advice | text: Str {
   peer           | "There's a prize nearby. Peer at it before you go on."
   hesitate       | "A gap! Hesitate to build suspense, and then leap."
   feast          | "The lion has the lettuce!"
+  too_far        | "That pole is too far. Choose one with a white ring."
+  taken          | "That's your partner's pole. Choose a free one."
+  blocked        | "Your partner is in the way of that pole."
+}
+
+// Why the head can't leap to that pole, if it can't.
+pub fn objection(show: Show, target: Pole) -> Advice? {
+  spec stance = show.stance()
+  spec trust = show.rapport().trust
+  spec is_free = terms.are_different(target, stance.tail)
+  claim (result is none) == terms.is_open_to_head(target, stance, trust)
+  claim (result == some(:taken)) == not is_free
+  claim (result == some(:too_far))
+    == (is_free and not terms.is_near(stance.head, target, terms.head_reach(trust)))
+
+  if leap.can_reach(show.stance(), show.rapport(), target) { return none }
+  if target.is_same_as(show.stance().tail) { return :taken }
+  if show.stance().head.is_within(show.rapport().head_reach(), target) {
+    :blocked
+  } else {
+    :too_far
+  }
 }
 
 pub fn advise(show: Show, aim: Pole) -> Advice {

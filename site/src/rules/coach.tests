@@ -11,6 +11,12 @@ test "at the gap the advice follows the aim and the trust" {
   expect advise(show, pole_at(show, 13)) == :earn_leap
 }
 
+test "the coach says why the head can't leap to a pole, and has nothing against one that it can" {
+  show = at_the_gap()
+  expect [11, 12, 13, 16, 17, 18].map(it => objection(show, pole_at(show, it)))
+    == [some(:blocked), some(:taken), none, none, none, some(:too_far)]
+}
+
 test "a partner who was left trailing at the gap is noticed" {
   var show = Show(:temple)
   dance(edit show, [2, 3, 4, 5, 7, 8, 9, 10, 11])

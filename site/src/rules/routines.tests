@@ -91,5 +91,6 @@ pub fn follow_advice(edit show: Show) {
     :blink => show.make_gesture(:blink)
     :peer => show.make_gesture(:peer)
     :hesitate => show.make_gesture(:hesitate)
+    :too_far | :taken | :blocked => panic("that only answers a press")
   }
 }

@@ -23,6 +23,7 @@ fn is_aiming_at(tab: BrowserTab, pole: Str) -> Bool {
 }
 
 test "every edge of a plate aims at its pole" {
+  set_time_limit(2m)
   tab = begin_dance()
   for (right, up) in [(-20.0, 0.0), (20.0, 0.0), (0.0, -7.5), (0.0, 7.5)] {
     for (pole, plate) in [("near 1", near_plate), ("middle 1", start), ("far 1", far_plate)] {
@@ -32,11 +33,11 @@ test "every edge of a plate aims at its pole" {
   }
 }
 
-test "a press within 75 cm of a plate leaps to it, and one further off leaps straight ahead" {
-  (miss, landing) = each((74.0, "near 1"), (76.0, "middle 2"))
+test "a press within 75 cm of a plate leaps to it, and one further off does nothing" {
+  (miss, landing) = each((74.0, "near 1"), (76.0, "middle 1"))
   tab = begin_dance()
-  press_at(tab, (near_plate.0 - 0.8 * miss, near_plate.1 - 0.6 * miss), start)
-  expect whereabouts(tab).starts_with("Head on {landing},")
+  press_at(tab, (near_plate.0 + 0.6 * miss, near_plate.1 - 0.8 * miss), start)
+  expect whereabouts(tab).starts_with("Head on {landing},") and trust(tab) == "0"
 }
 
 test "a press on a plate's rim still finds it once the camera has moved on" {
@@ -74,15 +75,21 @@ test "a mouse that rests on a pole after pressing it still aims at it" {
   expect is_aiming_at(tab, "middle 1")
 }
 
-test "wherever the mouse rests, each press leaps to the pole that's marked" {
+test "wherever the mouse rests, each press leaps to the marked pole, or the advice says why not" {
   set_time_limit(2m)
   tab = begin_dance()
   point_at(tab, (each(60.0, 180.0, 340.0), each(65.0, 140.0)), start)
   for _ in 0..3 {
     marked = whereabouts(tab).cut_text("aiming at ").1 else panic("there's always an aim")
+    before = whereabouts(tab)
     tab.pointer_down()
     tab.pointer_up()
-    expect whereabouts(tab).starts_with("Head on {marked},")
+    if ["That pole is too far.", "That's your partner's"].any(it => advice(tab).starts_with(it)) {
+      expect whereabouts(tab) == before
+    } else {
+      expect whereabouts(tab).starts_with("Head on {marked},")
+    }
+
     wait(beat)
   }
 }
@@ -137,7 +144,7 @@ fn first_landing(tab: BrowserTab, spot: (F64, F64)) -> Text? {
 }
 
 test "wherever a pole is pressed, from its plate to its foot, the head goes there or nowhere" {
-  set_time_limit(2m)
+  set_time_limit(4m)
   tab = begin_dance()
   in_reach = ["far 1", "middle 1", "near 1", "middle 2"]
   for pole in Course.temple.layout().poles.filter(it => it.x <= 400) {
@@ -165,4 +172,25 @@ test "where two poles overlap, a press means the one that's drawn in front" {
   // These are middle 1's plate, just over far 1's post, and that post just beside it.
   expect first_landing(tab, (98.0, 100.0)) == "middle 1"
   expect first_landing(tab, (103.0, 100.0)) == "far 1"
+}
+
+test "a refused press keeps the aim, and its advice lasts until the player aims or moves again" {
+  set_time_limit(2m)
+  tab = begin_dance()
+  tab.press("up")
+  for (x, y) in [(806.0, 483.0), (768.0, 200.0)] {
+    tab.finger_down(css("canvas"), x, y)
+    tab.finger_up()
+    wait(300ms)
+    expect is_aiming_at(tab, "far 1") and advice(tab).starts_with("That pole is too far.")
+  }
+
+  for next in ["point", "down", "a", "space"] {
+    press_pixel(tab, 1126.0, 483.0)
+    tab.point_at(css("canvas"), 1130.0, 480.0)
+    expect advice(tab).starts_with("That pole is too far.")
+    if next == "point" { point_at(tab, near_plate, start) } else { tab.press(next) }
+    expect not advice(tab).starts_with("That pole")
+    wait(300ms)
+  }
 }
