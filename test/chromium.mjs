@@ -149,6 +149,11 @@ class Page {
     }
   }
 
+  async tapAt(spot) {
+    await this.send("Input.dispatchTouchEvent", { type: "touchStart", touchPoints: [spot] })
+    await this.send("Input.dispatchTouchEvent", { type: "touchEnd", touchPoints: [] })
+  }
+
   async click(label) { await this.clickAt(await this.middleOf(label)) }
 
   async press(key, code = key) {

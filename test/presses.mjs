@@ -1,0 +1,103 @@
+#!/usr/bin/env node
+import assert from "node:assert/strict"
+import { test } from "node:test"
+import { openPage } from "./chromium.mjs"
+
+const head = page => page.run(() => document.querySelector("canvas").ariaLabel.match(/on (.*?),/)[1])
+
+// Where far 1's plate and the Leap button are, at the start of any course.
+const pole = { x: 520, y: 450 }
+const leap = { x: 850, y: 765 }
+
+async function pause(page) {
+  await page.click("Begin the dance")
+  await page.wait(1500)
+  await page.click("Pause")
+}
+
+// A dance in which Space is pressed on each beat, with a step to the right at the gap, and a lift.
+async function win(page) {
+  await page.click("Begin the dance")
+  for (let beat = 0; beat < 24; beat++) {
+    if (beat === 11) await page.press("ArrowRight")
+    await page.press(beat < 23 ? " " : "f")
+    await page.wait(750)
+  }
+
+  await page.wait(6000)
+}
+
+const openings = {
+  "Begin the dance": async () => {},
+  "Resume": pause,
+  "Start over": pause,
+  "Dance again": win,
+  "Next course": win,
+}
+
+// Slides the panel that has the button, until the button is over that spot.
+async function moveOver(page, button, spot) {
+  const from = await page.middleOf(button)
+  await page.run((x, y) => {
+    document.querySelector("dialog, .panel").style.transform = `translate(${x}px, ${y}px)`
+  }, spot.x - from.x, spot.y - from.y)
+}
+
+// A mouse's double click may be as slow as its owner has set it to be.
+const doubles = {
+  "quick double click": { gap: 100, press: (page, spot, count) => page.clickAt(spot, count) },
+  "slow double click": { gap: 900, press: (page, spot, count) => page.clickAt(spot, count) },
+  "double tap": { gap: 300, press: (page, spot) => page.tapAt(spot) },
+}
+
+for (const [button, prepare] of Object.entries(openings)) {
+  for (const [name, { gap, press }] of Object.entries(doubles)) {
+    test(`a ${name} on ${button} doesn't leap, and the next press there does`, async () => {
+      for (const [spot, landing] of [[pole, "far 1"], [leap, "middle 2"]]) {
+        const page = await openPage()
+        await prepare(page)
+        await moveOver(page, button, spot)
+        await press(page, spot, 1)
+        await page.wait(gap)
+        await press(page, { x: spot.x + 2, y: spot.y }, 2)
+        assert.equal(await head(page), "middle 1")
+        await page.wait(600)
+        await press(page, spot, 3)
+        assert.equal(await head(page), landing)
+      }
+    })
+  }
+}
+
+test("a double click outside the guide resumes the dance, and doesn't leap", async () => {
+  const page = await openPage()
+  await pause(page)
+  await page.clickAt(leap)
+  await page.wait(100)
+  await page.clickAt(leap, 2)
+  assert.equal(await page.text("dialog"), undefined)
+  assert.equal(await head(page), "middle 1")
+})
+
+test("a single click on Begin doesn't cost the press on the first beat, or one elsewhere", async () => {
+  for (const { press } of [doubles["quick double click"], doubles["double tap"]]) {
+    for (const [gap, spot, landing] of [[600, leap, "middle 2"], [50, pole, "far 1"]]) {
+      const page = await openPage()
+      await moveOver(page, "Begin the dance", leap)
+      await press(page, leap, 1)
+      await page.wait(gap)
+      await press(page, spot, 1)
+      assert.equal(await head(page), landing)
+    }
+  }
+})
+
+test("in the dance, clicks that the browser counts as a double are both leaps", async () => {
+  const page = await openPage()
+  await page.click("Begin the dance")
+  for (const [count, landing] of [[1, "middle 2"], [2, "middle 3"]]) {
+    await page.clickAt(leap, count)
+    assert.equal(await head(page), landing)
+    await page.wait(400)
+  }
+})
