@@ -28,6 +28,7 @@ The brief settles none of these, so each is as it was built.
 
 - **Aim.** White is your pole, green is the one that your partner will take, and a red cross means that they'd have none. If you leap anyway, they hold you back. Nobody falls. Space and Leap go to the white pole. A mouse that has pressed a pole goes on aiming from where it rests.
 - **A press on one pole never sends the head to another.** A press on a plate, a post or its foot means that pole, or the one drawn in front where two overlap. Any other press means the pole whose top is nearest, reachable or not, within 0.75 m in the picture. Further off, it does nothing. If the head can't reach the pole, or it's the partner's, nothing moves or is lost, and the advice says why until you next aim or move.
+- **A double click** on whatever starts or resumes a dance makes no move, even over a pole or Leap. A press is its second half if the browser says so, or if it comes within half a second at the same spot, which for a finger is within 40 pixels.
 - **Trust.** A leap within a fifth of a beat of the drum earns 1, unless it turns by more than 60°, and a leap off the beat loses 1. A stride needs 2, a lift 4 and a great leap 6. The last two spend 3. Leaping on the spot earns trust too, but no applause.
 - **Your partner** lines up behind you while you keep a rhythm. If you break it, or stand still for two beats, they feel for your last footprints instead.
 - **The crowd** cheers leaps onto new ground, red envelopes, gestures and lifts. A gesture or a lift is stale until you've gone 3.2 m further. A glowing gesture is worth triple. Each fresh gesture builds suspense, which multiplies the next long leap or lift by up to 4, and is lost if you miss the beat or are held back.

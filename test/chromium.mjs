@@ -13,6 +13,7 @@ function rig() {
   let now = 1000, lastFrame = now, waiting = []
   const rig = window.rig = { frameRate: 60, isAudioAsleep: false, tones: [] }
   performance.now = () => now
+  Object.defineProperty(Event.prototype, "timeStamp", { get: () => now })
   window.requestAnimationFrame = callback => waiting.push(callback)
   rig.pass = async milliseconds => {
     const end = now + milliseconds

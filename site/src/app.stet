@@ -1,6 +1,7 @@
 // A lion dance on high poles. The player is the head, and the computer is the back legs.
 import ./game
 import ./keys
+import ./presses
 import ./views/controls { Controls }
 import ./views/guide { Guide }
 import ./views/player { Player }
@@ -9,7 +10,7 @@ import ./views/stage { Stage }
 import ./views/title { Title }
 
 view Page() {
-  <main class="dark is-{game.phase.name}" on.keydown={keys.press(event)}>
+  <main class="dark is-{game.phase.name}" on.keydown={keys.press(event)} on.pointerup={presses.release(event)}>
     <div class="stage">
       <Stage/>
       if game.phase == :dancing { <Controls/> }

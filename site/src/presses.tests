@@ -21,9 +21,16 @@ test "a double tap on Begin doesn't leap, and each tap on Leap after it does, on
   set_time_limit(2m)
   tab = open_game()
   tab.resize(390, 700)
+  begin = tab.bounding_box("Begin the dance")
   tab.tap("Begin the dance")
   wait(150ms)
-  tab.tap("Leap")
+  leap = tab.bounding_box("Leap")
+  tab.finger_down(
+    "Leap",
+    begin.x + begin.width / 2.0 - leap.x,
+    begin.y + begin.height / 2.0 - leap.y,
+  )
+  tab.finger_up()
   expect whereabouts(tab).starts_with("Head on middle 1,")
   wait(beat - 150ms)
   for pole in ["middle 2", "middle 3"] {

@@ -3,6 +3,7 @@ import icons { Icon }
 import widgets/shortcuts { KeyCaps }
 import ../game
 import ../keys { Order }
+import ../presses
 import ../rules/course { music_length }
 import ../rules/gesture { Gesture }
 import ../rules/move { Kind }
@@ -105,7 +106,8 @@ view MoveButton(order: Order, is_wanted: Bool = false, is_locked: Bool = false) 
     class.primary={order == :leap}
     class.wanted={is_wanted}
     aria-disabled={is_locked}
-    on.pointerdown={if event.button == 0 { keys.obey(order) }}
+    on.pointerdown={if presses.is_touch(event) { keys.obey(order) }}
+    on.mousedown={if presses.is_click(event) { keys.obey(order) }}
     on.click={if event.click_count == 0 { keys.obey(order) }}
   >
     {command.label}

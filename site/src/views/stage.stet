@@ -2,6 +2,7 @@
 import browser
 import ../draw/scene
 import ../game
+import ../presses
 import ../rules/course { column_spacing }
 import ../rules/pole { Pole }
 import ../replay
@@ -44,6 +45,7 @@ pub view Stage() {
     on.mount={await animate(element)}
     on.pointermove={game.point(event)}
     on.pointerleave={game.stop_pointing()}
-    on.pointerdown={if event.button == 0 { game.leap_at(event) }}
+    on.pointerdown={if presses.is_touch(event) { game.leap_at(event) }}
+    on.mousedown={if presses.is_click(event) { game.leap_at(event) }}
   ></canvas>
 }

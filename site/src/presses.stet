@@ -1,0 +1,38 @@
+// Which presses of a mouse or a finger are moves. The second half of a double click isn't, if the
+// first half started or resumed the dance.
+import ./draw/space { at }
+import ./game
+
+// A browser doesn't count a finger's taps as it comes down. So a press is also a second click if
+// it's within this many milliseconds of the first, and this many pixels.
+const double_click_time = 500.0
+const finger_slip = 40.0
+const mouse_slip = 4.0
+
+// The end of the latest click, if the dance wasn't running then.
+var opening_click: PointerEvent? = none
+
+// The whole page reports each release, which comes just before a button's own click.
+pub fn release(event: PointerEvent) {
+  @opening_click = if game.phase == :dancing and not game.is_paused { none } else { event }
+}
+
+// Timing matters, so a press acts as it goes down. For a finger or a pen that's at `pointerdown`.
+pub fn is_touch(event: PointerEvent) -> Bool {
+  if not event.touch and not event.pen { return false }
+
+  // Otherwise the browser would follow it with a `mousedown`.
+  event.prevent_default()
+  is_move(event, finger_slip)
+}
+
+// A mouse acts at `mousedown`, which counts clicks by the player's own double-click speed.
+pub fn is_click(event: PointerEvent) -> Bool { is_move(event, mouse_slip) }
+
+fn is_move(event: PointerEvent, slip: F64) -> Bool {
+  if event.button != 0 { return false }
+  first = @opening_click else return true
+  is_soon = event.time_stamp - first.time_stamp <= double_click_time
+  is_near = at(event.client_x - first.client_x, event.client_y - first.client_y).length() <= slip
+  event.click_count < 2 and not (is_soon and is_near)
+}
