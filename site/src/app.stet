@@ -10,7 +10,11 @@ import ./views/stage { Stage }
 import ./views/title { Title }
 
 view Page() {
-  <main class="dark is-{game.phase.name}" on.keydown={keys.press(event)} on.pointerup={presses.release(event)}>
+  <main
+    class="dark is-{game.phase.name}"
+    on.keydown={keys.press(event)}
+    on.pointerup={presses.release(event)}
+  >
     <div class="stage">
       <Stage/>
       if game.phase == :dancing { <Controls/> }

@@ -43,6 +43,25 @@ test "a leap between beats loses trust, and earns nothing" {
   expect applause(tab) == "30" and trust(tab) == "1"
 }
 
+test "on Moon Ladder, a leap on the beat is made while a late great leap is still in the air" {
+  set_time_limit(2m)
+  tab = open_game()
+  tab.click(css(".courses button", showing: "Moon Ladder"))
+  tab.click("Begin the dance")
+  tab.resize(390, 500)
+  for _ in 0..6 {
+    for key in ["left", "left", "space"] { tab.press(key) }
+    wait(600ms)
+  }
+
+  wait(100ms)
+  for key in ["right", "right", "space"] { tab.press(key) }
+  expect whereabouts(tab).starts_with("Head on middle 5,") and trust(tab) == "4"
+  wait(500ms)
+  for key in ["right", "down", "space"] { tab.press(key) }
+  expect whereabouts(tab).starts_with("Head on middle 7,") and trust(tab) == "5"
+}
+
 test "a held key leaps once, and so does a double click" {
   tab = begin_dance()
   tab.key_down("space")

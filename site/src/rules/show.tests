@@ -36,6 +36,42 @@ test "a leap that's asked for just before landing waits, and one in mid-air is d
   expect show.stance().head.x == 240 and show.last_act().start == 420
 }
 
+// On Moon Ladder, in the air in a steady great leap that was asked for 100 ms after its beat.
+fn in_late_great_leap() -> Show {
+  var show = Show(:moon)
+  for _ in 0..6 {
+    show.leap_to(show.stance().head)
+    show.advance(600)
+  }
+
+  show.advance(100)
+  show.leap_to(pole_at(show, 5))
+  show
+}
+
+test "after a steady great leap that was a little late, a leap on the next beat waits for it" {
+  var show = in_late_great_leap()
+  flight = show.last_act()
+  expect flight.move.kind == :great_leap and flight.verdict == :steady
+  expect flight.end() == 4420 and flight.rapport.trust == 4
+
+  show.advance(each(4200, 4080) - show.now)
+  show.leap_to(pole_at(show, 7))
+  next = show.last_act()
+  expect next.move.kind == :stride and next.verdict == :steady
+  expect next.start == 4420 and next.rapport.trust == 5
+}
+
+test "in that leap, one that's off the beat is dropped, and so are a lift and a gesture on it" {
+  var show = in_late_great_leap()
+  show.advance(4079 - show.now)
+  show.leap_to(pole_at(show, 7))
+  show.advance(121)
+  show.lift()
+  show.make_gesture(:blink)
+  expect show.acts == in_late_great_leap().acts
+}
+
 test "standing still loses the rhythm, but a gesture of the same length keeps it" {
   var still = at_the_gap(), peering = at_the_gap()
   peering.make_gesture(:peer)
