@@ -257,3 +257,28 @@ test "the partner signals while the aim is bad, and for just as long as a balk l
   signals = [-1, 0, 449, 450, 800].map(delay => show.is_signaling(start + delay, none))
   expect signals == [false, true, true, false, false]
 }
+
+// How far from the beat a leap is asked for, in tenths of the most that's still steady.
+type Sway = Int where -10 <= it <= 10
+
+test "a player who leaps steadily never has a leap on the next beat ignored" (
+  course: Course,
+  turns: [(u8, Sway); 150],
+) {
+  var show = Show(course)
+  for count, (pick, sway) in turns {
+    time = max(count * course.beat + sway * course.beat / 50, 0)
+    if time >= 90_000 { break }
+    show.advance(time - show.now)
+
+    // Half of the leaps go as far as they can, since the long ones outlast a beat.
+    steady = steering.choices(show)
+      .filter(it => show.plan(it) is :ready(_) and not show.stance().is_sharp_turn(it))
+    by_length = steady.sorted_by(it => -it.distance_squared(show.stance().head))
+    target = by_length[if pick % 2 == 0 { 0 } else { Int(pick) / 2 % steady.size }]
+    landing = show.last_act().end()
+    show.leap_to(target)
+    expect show.acts.size == count + 2 and show.stance().head == target
+    expect show.last_act().verdict == :steady and show.last_act().start == max(time, landing)
+  }
+}
