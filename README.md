@@ -13,7 +13,6 @@ It's written in Stet, whose pages are experimental. This one has only been tried
 The brief settles none of these, so each is as it was built.
 
 - **May the dancers pass through each other in the air?** They do in three rare leaps that swap their lanes, such as on Moon Ladder when the head goes from middle 21 to middle 25 with the partner on far 22. They never share a pole. To stop it, the partner would have to refuse that footing.
-- **Should a leap on the beat ever be ignored?** On Moon Ladder, if a great leap is over 60 ms late but still steady, a press exactly on the next beat comes too soon before the landing, and nothing happens.
 - **Should A, S, D and F go by their place on the keyboard?** They go by letter, so on a Russian layout they do nothing, and the buttons have to be used.
 
 ## How to dance
@@ -30,6 +29,7 @@ The brief settles none of these, so each is as it was built.
 - **A press on one pole never sends the head to another.** A press on a plate, a post or its foot means that pole, or the one drawn in front where two overlap. Any other press means the pole whose top is nearest, reachable or not, within 0.75 m in the picture. Further off, it does nothing. If the head can't reach the pole, or it's the partner's, nothing moves or is lost, and the advice says why until you next aim or move.
 - **A double click** on whatever starts or resumes a dance makes no move, even over a pole or Leap. A press is its second half if the browser says so, or if it comes within half a second at the same spot, which for a finger is within 40 pixels.
 - **Trust.** A leap within a fifth of a beat of the drum earns 1, unless it turns by more than 60°, and a leap off the beat loses 1. A stride needs 2, a lift 4 and a great leap 6. The last two spend 3. Leaping on the spot earns trust too, but no applause.
+- **A move that's pressed before the last one ends** waits for it if that has 0.18 s or less to go, and is otherwise dropped. But while the music plays, a player who leaps steadily never has a leap on the next beat ignored. If the last move was a steady leap, one that's pressed within a fifth of a beat of any later drumbeat is made. It starts at the landing, and is judged by when it was pressed.
 - **Your partner** lines up behind you while you keep a rhythm. If you break it, or stand still for two beats, they feel for your last footprints instead.
 - **The crowd** cheers leaps onto new ground, red envelopes, gestures and lifts. A gesture or a lift is stale until you've gone 3.2 m further. A glowing gesture is worth triple. Each fresh gesture builds suspense, which multiplies the next long leap or lift by up to 4, and is lost if you miss the beat or are held back.
 - **The lettuce** takes a lift from the last pole, and earns the first star. Applause earns the other two. The browser keeps your best winning applause and stars on each course, from the moment of the lift, and whether the sound is on.
@@ -46,6 +46,7 @@ These are proved, in site/src/rules. The claims have their own copy of each dist
 - **The dancers stand only on the course's own poles.** Each move starts where the last one ended, and no sooner, and its progress follows the clock. Between moves they stand where the last one left them (show.stet).
 - **A lift or a long leap only happens with the trust that it needs.** The head can leap 1.2 m, 2 m with a trust of 2, and 3.3 m with 6. Trust starts at 0, stays between 0 and 8, and changes only as "How to dance" says (show.stet, leap.stet, rapport.stet).
 - **A move that's allowed is made,** unless the lettuce is won, the music has ended, or the last move has more than 0.18 s to go (show.stet).
+- **A leap on a later beat than a steady leap is made even then,** unless the music has ended. It starts at the landing, is judged by when it was asked for, and waits less than a second. No other move skips the 0.18 s rule (show.stet, rapport.stet).
 - **The lettuce is awarded at most once** (crowd.stet). A lift from its pole takes it, nothing else does, and no move follows (show.stet). A show has a star exactly if it has the lettuce, and another for each of the course's marks that its applause then reaches (review.stet).
 - **A show keeps its past.** Earlier moves and cheers stay as they were, none is backdated, and waiting changes only the clock. So for any time that has passed, the show still gives the same move, feet and applause, which is what the replay asks it for (show.stet, history.stet).
 

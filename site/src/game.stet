@@ -148,7 +148,7 @@ pub fn leap() { leap_to(@aim) }
 
 fn leap_to(target: Pole) {
   tick()
-  if @phase != :dancing or not @show.is_ready() { return }
+  if @phase != :dancing or not @show.is_ready_to_leap() { return }
   @show.leap_to(target)
   answer_move()
   (@steered, @pointer) = (none, none)

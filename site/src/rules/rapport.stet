@@ -73,6 +73,16 @@ pub fn leap_kind(from: Pole, to: Pole) -> Kind {
   if from.is_within(stride_reach, to) { :stride } else { :great_leap }
 }
 
+// The time of the drumbeat that's nearest to that time.
+pub fn nearest_beat(time: Int, beat: Int) -> Int {
+  proved require time >= 0 and beat > 0
+  claim every count: Int {
+    if terms.is_on_beat(time, count * beat, beat) { result == count * beat }
+  }
+
+  (time + beat / 2) / beat * beat
+}
+
 // A leap is steady if it's within a fifth of a beat of the drum, and turns by 60 degrees at most.
 // The time and the beat are in milliseconds.
 pub fn judge(stance: Stance, target: Pole, time: Int, beat: Int) -> Verdict {

@@ -6,13 +6,13 @@ import ./history { adds_move, grows_into }
 import ./leap { Plan }
 import ./move { Kind, Move, Pair, Share, whole }
 import ./pole { Pole, Stance }
-import ./rapport { Rapport, Verdict }
+import ./rapport { Rapport, Verdict, nearest_beat }
 import ./terms { are_different, is_footing, is_near, is_on, is_open_to_head, is_within_costume }
 
 // Every time here is in milliseconds from the first drumbeat.
 
 // A move that's asked for this soon before the last one ends waits for it. Any sooner, it's
-// dropped.
+// dropped, unless it's a leap that keeps a steady rhythm going.
 const longest_wait = 180
 
 const celebration_length = 3200
@@ -20,10 +20,18 @@ const celebration_length = 3200
 // The lion takes its place before the music begins, and no move is asked for once it has ended.
 const entrance_time = -10_000
 
-pub type Start = Int where entrance_time <= it < music_length + longest_wait
+// None waits for as long as a second.
+pub type Start = Int where entrance_time <= it < music_length + 1000
 
-// `rapport` is what the move left the dancers with.
-pub data Act { start: Start, move: Move, verdict: Verdict? = none, rapport: Rapport = Rapport {} }
+// `drumbeat` is the time of the beat that was nearest when the move was asked for, and `rapport` is
+// what the move left the dancers with.
+pub data Act {
+  start: Start,
+  move: Move,
+  drumbeat: Int = 0,
+  verdict: Verdict? = none,
+  rapport: Rapport = Rapport {},
+}
 
 pub fn Act.end(self) -> Int { @start + @move.kind.milliseconds }
 pub fn Act.middle(self) -> Int { @start + @move.kind.milliseconds / 2 }
@@ -63,6 +71,11 @@ pub type Show {
       == terms.trust_after(@acts[i - 1].rapport.trust, @acts[i].move.kind, @acts[i].verdict)
   }
   claim 0 <= @now <= @length()
+  // Steady leaps can't pile up. Only a great leap outlasts a beat, by 120 ms at most, and it costs
+  // 2 of the trust.
+  claim if @last_act().verdict == :steady {
+    @last_act().end() - @last_act().drumbeat + 60 * @last_act().rapport.trust <= 1410
+  }
   // The replay is drawn from the finished show, so nothing may rewrite what's been seen.
   claim every method { grows_into(old self, self) }
   // A lift from the lettuce's pole takes it, nothing else does, and no move comes after that.
@@ -176,6 +189,24 @@ pub fn Show.is_ready(self) -> Bool {
   not @has_lettuce() and @now < music_length and @last_act().end() - @now <= longest_wait
 }
 
+// After a steady leap, one on any later drumbeat is made, however long it has to wait.
+pub fn Show.is_ready_to_leap(self) -> Bool {
+  spec previous = @acts[@acts.size - 1]
+  spec nearest = nearest_beat(@now, @course.beat)
+  spec keeps_rhythm = previous.verdict == :steady
+    and nearest >= previous.drumbeat + @course.beat
+    and terms.is_on_beat(@now, nearest, @course.beat)
+  claim result == (@is_ready() or (not @crowd.has_seen_lettuce and @now < 90_000 and keeps_rhythm))
+
+  // The lion never falls a second behind the player.
+  claim if result { previous.end() - @now < 1000 }
+
+  if @is_ready() { return true }
+  if @has_lettuce() or @now >= music_length or @last_act().verdict != :steady { return false }
+  drumbeat = nearest_beat(@now, @course.beat)
+  drumbeat >= @last_act().drumbeat + @course.beat and 5 * (@now - drumbeat).abs() <= @course.beat
+}
+
 pub fn Show.plan(self, target: Pole) -> Plan {
   spec from = @acts[@acts.size - 1].move.to
   spec trust = @acts[@acts.size - 1].rapport.trust
@@ -204,7 +235,7 @@ pub fn Show.is_signaling(self, time: Int, aim: Pole?) -> Bool {
 
 // If the partner has no footing, they hold the head back and the lion balks.
 pub fn Show.leap_to(edit self, target: Pole) {
-  spec planned = if old @is_ready() { old @plan(target) } else { Plan.out_of_reach }
+  spec planned = if old @is_ready_to_leap() { old @plan(target) } else { Plan.out_of_reach }
   spec judged = rapport.judge(old @stance(), target, old @now, (old @course).beat)
   claim if planned is :ready(leap) { adds_move(old self, self, leap, judged) }
   claim if planned is :no_footing {
@@ -214,7 +245,7 @@ pub fn Show.leap_to(edit self, target: Pole) {
   claim if planned is :out_of_reach { identical(self, old self) }
   claim @has_lettuce() == old @has_lettuce()
 
-  if not @is_ready() { return }
+  if not @is_ready_to_leap() { return }
   match @plan(target) {
     :ready(leap) => @take_off(leap)
     :no_footing => {
@@ -257,14 +288,14 @@ pub fn Show.make_gesture(edit self, made: Gesture) {
 }
 
 spec fn Show.may_begin(self, next: Move) -> Bool {
-  @is_ready()
+  @is_ready_to_leap()
     and next.from == @stance()
     and @layout.holds(next.to)
     and is_earned(next, @last_act().rapport.trust)
 }
 
 fn Show.take_off(edit self, leap: Move) {
-  proved require @may_begin(leap)
+  proved require @may_begin(leap) and leap.kind.hop > 0 and @rapport().allows(leap.kind)
 
   target = leap.to.head
   is_new_ground = @acts.all(it => it.move.to.head.x < target.x)
@@ -290,9 +321,15 @@ fn Show.begin_in_place(edit self, kind: Kind) -> Act {
 
 fn Show.begin(edit self, next: Move, verdict: Verdict?) -> Act {
   proved require @may_begin(next)
+  proved require if verdict == :steady {
+    next.kind.hop > 0
+      and @rapport().allows(next.kind)
+      and terms.is_on_beat(@now, nearest_beat(@now, @course.beat), @course.beat)
+  }
 
   start = max(@now, @last_act().end())
-  act = Act { start, move: next, verdict, rapport: @rapport().after(next.kind, verdict) }
+  drumbeat = nearest_beat(@now, @course.beat)
+  act = Act { start, move: next, drumbeat, verdict, rapport: @rapport().after(next.kind, verdict) }
   @acts.push(act)
   act
 }

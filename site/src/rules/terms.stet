@@ -24,6 +24,11 @@ pub spec fn trust_after(trust: Int, kind: Kind, verdict: Verdict?) -> Int {
   (trust + gain - cost).clamp(0, 8)
 }
 
+// Within a fifth of a beat of the drumbeat at that time.
+pub spec fn is_on_beat(time: Int, drumbeat: Int, beat: Int) -> Bool {
+  5 * (time - drumbeat).abs() <= beat
+}
+
 // How many centimeters each dancer can leap, with that much trust between them.
 pub spec fn head_reach(trust: Int) -> Int {
   if trust >= 6 { 330 } else if trust >= 2 { 200 } else { 120 }
