@@ -13,7 +13,6 @@ It's written in Stet, whose pages are experimental. This one has only been tried
 The brief settles none of these, so each is as it was built.
 
 - **May the dancers pass through each other in the air?** They do in three rare leaps that swap their lanes, such as on Moon Ladder when the head goes from middle 21 to middle 25 with the partner on far 22. They never share a pole. To stop it, the partner would have to refuse that footing.
-- **Should A, S, D and F go by their place on the keyboard?** They go by letter, so on a Russian layout they do nothing, and the buttons have to be used.
 
 ## How to dance
 
@@ -25,6 +24,7 @@ The brief settles none of these, so each is as it was built.
 | Ask for a lift | F | Lift |
 | Pause, and read the guide | Esc | The pause button |
 
+- **A key** that types a Latin letter goes by its letter. One that types another alphabet's letter goes by its place on a US keyboard.
 - **Aim.** White is your pole, green is the one that your partner will take, and a red cross means that they'd have none. If you leap anyway, they hold you back. Nobody falls. Space and Leap go to the white pole. A mouse that has pressed a pole goes on aiming from where it rests.
 - **A press on one pole never sends the head to another.** A press on a plate, a post or its foot means that pole, or the one drawn in front where two overlap. Any other press means the pole whose top is nearest, reachable or not, within 0.75 m in the picture. Further off, it does nothing. If the head can't reach the pole, or it's the partner's, nothing moves or is lost, and the advice says why until you next aim or move.
 - **A double click** on whatever starts or resumes a dance makes no move, even over a pole or Leap. A press is its second half if the browser says so, or if it comes within half a second at the same spot, which for a finger is within 40 pixels.

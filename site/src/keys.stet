@@ -1,4 +1,5 @@
 // The keyboard.
+import browser
 import widgets/shortcuts { Command }
 import ./game
 import ./rules/gesture { Gesture }
@@ -23,10 +24,18 @@ var listener = shortcuts.Listener()
 
 pub fn press(event: KeyEvent) {
   if game.phase != :dancing or game.is_paused { return }
-  order = @listener.press(event, dance_commands) else return
+  order = @listener.press(in_latin(event), dance_commands) else return
 
   // A key that's held down has no rhythm of its own, so it only counts once.
   if not event.repeat { obey(order) }
+}
+
+// A key that types another alphabet's letter goes by its place on a US keyboard. Some alphabets'
+// vowels are marks, in Unicode's terms.
+fn in_latin(event: KeyEvent) -> KeyEvent {
+  place = event.code.strip_prefix("Key") else return event
+  is_foreign = RegExp(`^(?!\p{Script=Latin})[\p{Letter}\p{Mark}]`, "u").test(event.key)
+  if is_foreign { KeyEvent { ..event, key: place.lower_ascii() } } else { event }
 }
 
 pub fn obey(order: Order) {
