@@ -1,5 +1,5 @@
 // Helpers for page tests, which play the first course with the keyboard.
-import test_tabs { BrowserTab, css, open_tab, role, wait }
+import test_tabs { BrowserTab, css, open_blank_tab, open_tab, role, wait }
 
 pub const beat = 750ms
 
@@ -12,6 +12,17 @@ pub fn open_game() -> BrowserTab {
 
 pub fn begin_dance() -> BrowserTab {
   tab = open_game()
+  tab.click("Begin the dance")
+  tab
+}
+
+// The controls are larger on a touch screen.
+pub fn begin_on_phone() -> BrowserTab {
+  tab = open_blank_tab()
+  tab.add_touch_screen()
+  tab.visit("/")
+  tab.set_frame_rate(4)
+  tab.resize(390, 500)
   tab.click("Begin the dance")
   tab
 }

@@ -1,7 +1,7 @@
-import test_tabs { BrowserTab, css, open_blank_tab, wait }
+import test_tabs { BrowserTab, css, wait }
 import ./draw/dancers { head_shirt, partner_shirt }
 import ./playing {
-  advice, applause, begin_dance, color_at, on_to_the_lettuce, play, clock, to_the_gap, trust,
+  advice, applause, begin_dance, begin_on_phone, color_at, on_to_the_lettuce, play, clock, to_the_gap, trust,
   whereabouts,
 }
 
@@ -120,17 +120,6 @@ test "the partner's signal shows during a balk, and again when the replay gets t
 
     tab.click("See inside")
   }
-}
-
-// The controls are larger on a touch screen.
-fn begin_on_phone() -> BrowserTab {
-  tab = open_blank_tab()
-  tab.add_touch_screen()
-  tab.visit("/")
-  tab.set_frame_rate(4)
-  tab.resize(390, 500)
-  tab.click("Begin the dance")
-  tab
 }
 
 test "on a phone that's held sideways, the replay's switches can be pressed" {
