@@ -1,5 +1,6 @@
-import test_tabs { BoundingBox, BrowserTab, css }
-import ../playing { advice, begin_on_phone, on_to_the_lettuce, play, to_the_gap }
+import test_tabs { BoundingBox, BrowserTab, css, wait }
+import ../playing { advice, beat, begin_on_phone, on_to_the_lettuce, play, to_the_gap }
+import ../rules/course { Course }
 
 with test_tabs
 
@@ -49,4 +50,27 @@ test "on a sideways phone, nothing covers the lettuce or the lion on the last po
     color = tab.color_at(css("canvas"), box.x + box.width / 2.0, box.y + 0.75 * box.height)
     expect color.g > 180 and color.g > color.r
   }
+}
+
+// A partner who trails stands two poles back, and one step lower.
+const trailing = Part { name: "partner", left: -220.0, right: 0.0, bottom: -21.0, top: 140.0 }
+
+test "on any phone or laptop, the end of every course is in view, even with the longest advice" {
+  set_time_limit(4m)
+  tab = begin_on_phone()
+  play(tab, "{to_the_gap} {on_to_the_lettuce} .")
+  wait(beat / 2)
+  play(tab, "space space space space space a")
+  expect advice(tab).starts_with("The lettuce is out of reach.") and tab.is_visible("Suspense ×2")
+
+  var found = List<Text>()
+  for (short, long) in [(320, 568), (340, 640), (375, 667), (390, 844), (430, 932), (800, 1280)] {
+    for size in [(short, long), (long, short)] {
+      for course in Course.all {
+        found += hidden(tab, [lettuce, lion, trailing], size, F64(course.layout().lettuce.height))
+      }
+    }
+  }
+
+  expect found == []
 }
