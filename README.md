@@ -33,6 +33,7 @@ The brief settles none of these, so each is as it was built.
 - **Your partner** lines up behind you while you keep a rhythm. If you break it, or stand still for two beats, they feel for your last footprints instead.
 - **The crowd** cheers leaps onto new ground, red envelopes, gestures and lifts. A gesture or a lift is stale until you've gone 3.2 m further. A glowing gesture is worth triple. Each fresh gesture builds suspense, which multiplies the next long leap or lift by up to 4, and is lost if you miss the beat or are held back.
 - **The lettuce** takes a lift from the last pole, and earns the first star. Applause earns the other two. The browser keeps your best winning applause and stars on each course, from the moment of the lift, and whether the sound is on.
+- **On a sideways phone** the trust gauge moves to the right, so that from the last pole the lettuce and the lion are in full view.
 - **Sound delay,** in the guide, is for headphones that play the drum late. The game can't measure the delay itself, so the guide can play a steady drum beside a closing ring, with the dance still paused, for you to set it by ear. It runs from 0 to 400 ms in steps of 10, is at first 0, and is kept by the browser. The band plays that much earlier, in the replay too, and nothing else changes. A note that can't be that early, such as the first drumbeat or one that answers a press, plays as soon as it can. None is lost or doubled, unless the browser keeps the sound asleep for over 0.3 s.
 
 ## The rules that it keeps

@@ -83,6 +83,13 @@ canvas { position: absolute; inset: 0; width: 100%; height: 100%; }
   .trust { flex: 1 1 9rem; }
 }
 
+/* On a sideways phone the lettuce hangs among the gauges, and the lion stands just over the advice.
+   The head is 38vw from the left, and neither reaches more than 13vh beyond that. */
+@media (max-height: 560px) and (min-aspect-ratio: 3/2) {
+  .trust { max-width: min(21rem, 62vw - 13vh - 6.5rem); margin-right: 0; }
+  .advice { padding-inline: 0.8rem; font-size: 0.875rem; }
+}
+
 @media (max-width: 700px) and (orientation: portrait) {
   .moves { display: grid; grid-template-columns: repeat(4, 1fr); width: 100%; }
   .moves button { padding-inline: 0; }
