@@ -2,17 +2,11 @@
 
 A lion dance on high poles, drawn on a 2D canvas. You are the head, and a computer partner finds footing for the back half. Cross one of three courses, and take the lettuce before the 90 seconds of music end. A replay then shows both dancers inside the costume.
 
-    stet run --watch    # serves the page, with Node 22.15 or later
-    stet test           # needs Chromium
+    stet run --watch       # serves the page, with Node 22.15 or later
+    stet test --scripts    # needs Chromium
     stet prove
 
 It's written in Stet, whose pages are experimental. This one has only been tried in Chromium.
-
-## Questions for the owner
-
-The brief settles none of these, so each is as it was built.
-
-- **May the dancers pass through each other in the air?** They do in three rare leaps that swap their lanes, such as on Moon Ladder when the head goes from middle 21 to middle 25 with the partner on far 22. They never share a pole. To stop it, the partner would have to refuse that footing.
 
 ## How to dance
 
@@ -36,6 +30,11 @@ The brief settles none of these, so each is as it was built.
 - **On a sideways phone** the trust gauge moves to the right, so that from the last pole the lettuce and the lion are in full view.
 - **Sound delay,** in the guide, is for headphones that play the drum late. The game can't measure the delay itself, so the guide can play a steady drum beside a closing ring, with the dance still paused, for you to set it by ear. It runs from 0 to 400 ms in steps of 10, is at first 0, and is kept by the browser. The band plays that much earlier, in the replay too, and nothing else changes. A note that can't be that early, such as the first drumbeat or one that answers a press, plays as soon as it can. None is lost or doubled, unless the browser keeps the sound asleep for over 0.3 s.
 
+## Limits
+
+- The dancers may cross in the air in three rare, sharp great leaps that swap their lanes, such as on Moon Ladder when the head goes from middle 21 to middle 25 with the partner on far 22. They never share a pole.
+- A square window of 320 pixels is too small for the gauges and the advice.
+
 ## The rules that it keeps
 
 These are proved, in site/src/rules. The claims have their own copy of each distance and each amount of trust, mostly in terms.stet, so changing a constant in the code can't loosen one of those limits.
@@ -48,6 +47,7 @@ These are proved, in site/src/rules. The claims have their own copy of each dist
 - **A lift or a long leap only happens with the trust that it needs.** The head can leap 1.2 m, 2 m with a trust of 2, and 3.3 m with 6. Trust starts at 0, stays between 0 and 8, and changes only as "How to dance" says (show.stet, leap.stet, rapport.stet).
 - **A move that's allowed is made,** unless the lettuce is won, the music has ended, or the last move has more than 0.18 s to go (show.stet).
 - **A leap on a later beat than a steady leap is made even then,** unless the music has ended. It starts at the landing, is judged by when it was asked for, and waits less than a second. No other move skips the 0.18 s rule (show.stet, rapport.stet).
+- **Given the pole that's meant, the head goes there or stays where it is** (show.stet). The coach objects to just the poles that the head can't leap to, and only calls one too far, or the partner's, if it is (coach.stet). Finding which pole a press means is only tested.
 - **The lettuce is awarded at most once** (crowd.stet). A lift from its pole takes it, nothing else does, and no move follows (show.stet). A show has a star exactly if it has the lettuce, and another for each of the course's marks that its applause then reaches (review.stet).
 - **A show keeps its past.** Earlier moves and cheers stay as they were, none is backdated, and waiting changes only the clock. So for any time that has passed, the show still gives the same move, feet and applause, which is what the replay asks it for (show.stet, history.stet).
 
@@ -61,14 +61,18 @@ These are only tested.
 - Which of the allowed poles the partner prefers, when the rhythm is lost, and whether a missed beat is called early or late.
 - The amounts of applause and suspense, how they add up, and the envelopes. Of the marks for stars, tests only ask that following the advice earns two, and showing off three.
 - That the lettuce is over each course's last pole, that no course has a dead end, and that following the on-screen advice wins, which a test tries from every stance, trust and rhythm that can be reached.
-- The controls, including how far a press may miss a pole, the pause, the replay's controls, the records, and when each note is due. That a win is on record is checked after every event of every page test.
+- The controls, including which pole a press means, double clicks and keyboard layouts, and the pause, the replay's controls and the records. That a win is on record is checked after every event of every page test.
+- That the drum sounds on the beat that leaps are judged by, less the sound delay, that no note is lost or doubled, and that the delay changes only the sound. Tests read the times that the built page gives to Web Audio.
+- That the built page's music lasts 90 seconds, at 60 and 144 frames a second.
 - That the page shows what the rules decide. Tests read back its figures, and pixels of the poles, the marks, the lettuce, the dancers and the partner's signal, which they look for in the replay too.
-- That no gauge or control covers another, in the dance or the replay, at twelve sizes from a small phone to a laptop.
+- That no gauge or control covers another, in the dance or the replay, at twelve sizes from a small phone to a laptop, and that none covers the lettuce or the lion at rest on the last pole.
 
 The rest of the picture was checked by eye. Nobody has listened to the sound, or tried the timing by hand.
 
 ## The code
 
-In site/src, rules/ has the dance, with no vars or views. A show is a list of timed moves, and draw/ paints any instant of one, so the replay is the same code at another time. sound/ is the band, game.stet has the page's state, stopwatch.stet keeps its time, and views/ has its markup. The courses are small text maps in rules/course.stet.
+In site/src, rules/ has the dance, with no vars or views. A show is a list of timed moves, and draw/ paints any instant of one, so the replay is the same code at another time. sound/ is the band, game.stet has the page's state, stopwatch.stet keeps its time, keys.stet and presses.stet take its input, and views/ has its markup. The courses are small text maps in rules/course.stet.
+
+The scripts in test/ drive the built page in Chromium, for what a page test can't do: hear the sound, keep time to a fraction of a millisecond, change the keyboard's layout, or click twice slowly.
 
 It uses Stet's look, icons, dialog, shortcuts and data table. It leaves out three parts. A tooltip would take the Esc that should pause the dance. A toast wouldn't keep advice in one place near the lion for as long as it applies. Tabs open a panel, and choosing a course only sets up the next dance.
