@@ -1,8 +1,8 @@
 import test_tabs { BrowserTab, css, wait }
 import ./draw/dancers { head_shirt, partner_shirt }
 import ./playing {
-  advice, applause, begin_dance, begin_on_phone, color_at, on_to_the_lettuce, play, clock, to_the_gap, trust,
-  whereabouts,
+  advice, applause, begin_dance, begin_on_phone, color_at, on_to_the_lettuce, play, clock,
+  to_the_gap, trust, whereabouts,
 }
 
 with test_tabs
