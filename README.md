@@ -1,6 +1,6 @@
 # The Lion's Back Legs
 
-A lion dance on high poles, drawn on a 2D canvas. You are the head, and a computer partner finds footing for the back half. Cross one of three courses, and take the lettuce before the 90 seconds of music end. A replay then shows both dancers inside the costume.
+A lion dance on high poles, drawn on a 2D canvas. You are the head, and a computer partner finds footing for the back half. Cross one of three courses, or one that you've built, and take the lettuce before the 90 seconds of music end. A replay then shows both dancers inside the costume.
 
     stet run --watch       # serves the page, with Node 22.15 or later
     stet test --scripts    # needs Chromium
@@ -29,6 +29,35 @@ It's written in Stet, whose pages are experimental. This one has only been tried
 - **The lettuce** takes a lift from the last pole, and earns the first star. Applause earns the other two. The browser keeps your best winning applause and stars on each course, from the moment of the lift, and whether the sound is on.
 - **On a sideways phone** the trust gauge moves to the right, so that from the last pole the lettuce and the lion are in full view.
 - **Sound delay,** in the guide, is for headphones that play the drum late. The game can't measure the delay itself, so the guide can play a steady drum beside a closing ring, with the dance still paused, for you to set it by ear. It runs from 0 to 400 ms in steps of 10, is at first 0, and is kept by the browser. The band plays that much earlier, in the replay too, and nothing else changes. A note that can't be that early, such as the first drumbeat or one that answers a press, plays as soon as it can. None is lost or doubled, unless the browser keeps the sound asleep for over 0.3 s.
+- **The judges' card** can be put away in any replay, and brought back. Each replay opens with it showing.
+
+## Building a course
+
+"Build a course" starts afresh or from a copy of any course. Pressing a built course on the first screen opens it in the builder. The three old courses can't be edited or deleted, and keep their own advice, marks and records.
+
+| To | Keys, in the plan | Pointer or finger |
+|-|-|-|
+| Go to a spot | Arrows, Home, End, Page Up, Page Down | Scroll the plan |
+| Put a pole there, or change its height | 0 to 9 | Choose a height, and press the spot |
+| Add or remove an envelope | E | Choose Envelope, and press the pole |
+| Remove a pole | Delete, Backspace or a dot | Choose Erase, and press the pole |
+| Undo, redo | Ctrl Z, Ctrl Shift Z | Their buttons |
+
+- **A course** has a name, a drum, and three lanes of 60 columns, with poles of height 0 to 9. The partner starts on the first middle pole and the head on the second, and the lettuce hangs over the last. The slow, medium and fast drums bring the beat, sky and lion of Temple, Harbor and Moon.
+- **A name** has 1 to 24 Unicode code points, which can't all be spaces. While the field holds anything else, the course keeps its last good name.
+- **The verdict** comes within a second of an edit, and editing never waits for it. Only a ready course can be danced, watched or shared, and it may have dead ends. Otherwise the builder explains the first of these faults, and marks its poles.
+  1. There are fewer than three middle poles. Those that there are get the mark.
+  2. The starting poles are over 2 m apart, differ by over 0.8 m in height, or hold an envelope.
+  3. A side pole is in the lettuce's column or beyond.
+  4. The rules leave no way to the lettuce, even with rests, lifts and leaps off the beat. The furthest poles that the head can land on get the mark.
+  5. There's a way, but the game can't dance it before the music ends. The game begins on the second drumbeat, moves only on the beat, and lets each move end before the next. The furthest pole that it got to gets the mark.
+- **The advice,** followed on the beat from the start, wins any ready course. It names a pole, and marks it on the stage, where Space would go astray: into a balk, a dead end, or somewhere that the quickest way has to come back from. It may also ask for a rest or a lift, since those change which pole the partner takes, and for a leap off the beat if you've strayed to where nothing else works. On a course that's short of time it leaves out the gestures, and if that isn't enough, it keeps to the quickest way.
+- **The lion is stuck** exactly when the rules leave no way to the lettuce, however much music is left. The advice then says so, whatever is pressed, and offers Start over.
+- **The marks** come from two dances that the game makes. Following the advice earns the second star, and the third mark is higher. It takes more than the advice earns, wherever the game finds a better dance. "Watch it" replays the game's three-star dance, and sets no record.
+- **The browser keeps** up to 20 built courses, ready or not, as of their last edit. A 21st is refused, and deleting asks first.
+- **A best** is cleared by changing a pole, an envelope or the drum, and Undo brings it back. Renaming keeps it, and a copy starts with none.
+- **Undo and Redo** cover every edit of a course until the page is reloaded, or another tab edits that course. A spell of typing in the name is one edit.
+- **A link** from "Share" holds the name, the drum and the plan, and no best. Opening it shows the course, and saves nothing until you keep it. That never replaces a course, or adds one whose name, drum and plan are all the same as another's. A link that's cut short, or holds no ready course, is refused with a reason.
 
 ## Limits
 
