@@ -164,6 +164,7 @@ canvas { position: absolute; inset: 0; width: 100%; height: 100%; }
 .stars .lit svg { color: var(--gold); fill: currentColor; }
 
 .scorecard { gap: 0.7rem; padding-block: 1.2rem; }
+.scorecard.away { visibility: hidden; }
 .scorecard h1 { font-size: 1.8rem; outline: none; }
 .scorecard :is(div, table, thead, tr, td, th) { background: none; }
 .scorecard :is(td, th) { height: auto; padding-block: 0.25rem; }
@@ -185,4 +186,8 @@ canvas { position: absolute; inset: 0; width: 100%; height: 100%; }
   main:has(.panel) { height: auto; }
   main:has(.panel) .stage { height: 50dvh; }
   .panel { position: static; translate: none; width: auto; max-height: none; overflow: visible; padding: 1.2rem; border: 0; }
+  main:has(.away) { display: grid; grid-template: minmax(0, 1fr) auto / 100%; height: 100dvh; }
+  main:has(.away) .stage { height: auto; }
+  main:has(.away) .player { padding-bottom: 0.75rem; }
+  .scorecard.away { display: none; }
 }

@@ -10,6 +10,7 @@ pub var length = 0
 pub var is_playing = false
 pub var is_slow = false
 pub var shows_dancers = true
+pub var shows_card = true
 
 pub live slowdown: Slowdown = if @is_slow { slow_motion } else { 1 }
 
@@ -20,7 +21,7 @@ pub fn open(first_move: Int, show_length: Int) {
   @opening = max(first_move - 1000, 0)
   @length = show_length
   wind_to(@opening)
-  (@is_playing, @is_slow, @shows_dancers) = (true, false, true)
+  (@is_playing, @is_slow, @shows_dancers, @shows_card) = (true, false, true, true)
 }
 
 pub fn advance(milliseconds: Int) {
@@ -45,3 +46,4 @@ fn wind_to(moment: Int) {
 
 pub fn set_slow(is_on: Bool) { @is_slow = is_on }
 pub fn set_shows_dancers(is_on: Bool) { @shows_dancers = is_on }
+pub fn toggle_card() { @shows_card = not @shows_card }

@@ -154,3 +154,33 @@ test "from a small phone to a laptop, no gauge, control or card covers another" 
   play(tab, "{to_the_gap} {on_to_the_lettuce} f . . . . . .")
   expect crowded_sizes(tab, ".gauge, .player, .scorecard") == []
 }
+
+test "the card can be put away to see the poles ahead, and comes back as it was" {
+  set_time_limit(4m)
+  tab = begin_dance()
+  play(tab, "{to_the_gap} {on_to_the_lettuce} f . . . . . .")
+  (card, box) = (tab.texts(css(".scorecard")), tab.bounding_box(css(".scorecard")))
+  tab.click("Put the card away")
+  expect not tab.is_visible("The lettuce is won") and not tab.is_visible("Dance again")
+  wait(2s)
+  expect clock(tab) == "0:02" and tab.is_visible("Pause the replay")
+
+  // Middle 5 is drawn where the card was.
+  tab.type("Replay position", "0")
+  wait(300ms)
+  expect color_at(tab, (400.0, 113.0), (80.0, 100.0)) == "#f2c46b" and box.x < 913.0
+
+  tab.click("Bring the card back")
+  expect tab.is_visible("The lettuce is won") and tab.texts(css(".scorecard")) == card
+  expect tab.bounding_box(css(".scorecard")) == box
+
+  tab.click("Dance again")
+  tab.resize(390, 500)
+  play(tab, "{to_the_gap} {on_to_the_lettuce} f . . . . . .")
+  expect tab.is_visible("The lettuce is won") and tab.is_visible("Put the card away")
+
+  // On an upright phone the card is under the stage, which then takes its room.
+  tab.click("Put the card away")
+  player = tab.bounding_box(css(".player"))
+  expect not tab.is_visible("Dance again") and player.y + player.height == 500.0
+}

@@ -5,6 +5,8 @@ import ../replay
 import ./controls { Applause, SoundButton, TrustMeter, clock_text }
 
 pub view Player() {
+  live card_label = if replay.shows_card { "Put the card away" } else { "Bring the card back" }
+
   <header class="gauges">
     <Applause time={replay.time}></Applause>
     <TrustMeter trust={game.show.act_at(replay.time).rapport.trust}/>
@@ -47,6 +49,14 @@ pub view Player() {
       />
       "Slow motion"
     </label>
+    <button
+      class="icon"
+      aria-label={@card_label}
+      title={@card_label}
+      on.click={replay.toggle_card()}
+    >
+      <Icon name={if replay.shows_card { icons.panel_right_close } else { icons.panel_right_open }}/>
+    </button>
     <SoundButton/>
   </footer>
 }

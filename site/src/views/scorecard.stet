@@ -2,6 +2,7 @@
 import icons { Icon }
 import extra/data_table
 import ../game
+import ../replay
 import ../rules/course { Course }
 import ../rules/review { Line, Stars }
 
@@ -34,7 +35,7 @@ pub view Scorecard() {
   live stars = review.stars(game.show)
   live lines = review.lines(game.show.crowd)
 
-  <section class="panel scorecard">
+  <section class="panel scorecard" class.away={not replay.shows_card}>
     // The heading takes the focus, since a last press of Space would set off a button.
     <h1 tabindex="-1" autofocus>{headline(@stars)}</h1>
     <p class="total">
