@@ -5,7 +5,7 @@ import ./draw/space { Point, at }
 import ./records
 import ./replay
 import ./rules/coach { Advice }
-import ./rules/course { Course, music_length }
+import ./rules/course { Classic, Course, music_length }
 import ./rules/gesture { Gesture }
 import ./rules/pole { Pole }
 import ./rules/show { Show }
@@ -17,12 +17,12 @@ pub type Phase = title | dancing | replay
 
 pub var phase = Phase.title
 pub var is_paused = false
-pub var show = warm_up(:temple)
+pub var classic = Classic.temple
+pub var show = warm_up(Classic.temple.course())
 
 // The player can leave at any time, so there's no moment at which a win isn't on record.
 tested claim if @show.has_lettuce() {
-  records.best_on(@show.course) is some(best)
-    and best.applause >= @show.crowd.applause(@show.length())
+  records.best_on(@classic) is some(best) and best.applause >= @show.crowd.applause(@show.length())
 }
 
 // How far through its warm-up the lion on the first screen is.
@@ -67,12 +67,12 @@ fn warm_up(course: Course) -> Show {
   rehearsal
 }
 
-pub fn wait_at(course: Course) {
-  (@show, @phase, @is_paused) = (warm_up(course), :title, false)
+pub fn wait_at(chosen: Classic) {
+  (@classic, @show, @phase, @is_paused) = (chosen, warm_up(chosen.course()), :title, false)
 }
 
-pub fn begin(course: Course) {
-  @show = Show(course)
+pub fn begin(chosen: Classic) {
+  (@classic, @show) = (chosen, Show(chosen.course()))
   @phase = :dancing
   (@steered, @pointer, @refusal) = (none, none, none)
   band.start_from(0)
@@ -158,7 +158,7 @@ pub fn lift() {
   tick()
   @show.lift()
   answer_move()
-  records.enter(@show)
+  records.enter(@classic, @show)
 }
 
 pub fn make_gesture(gesture: Gesture) {

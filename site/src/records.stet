@@ -1,7 +1,7 @@
 // The best winning show on each course, which is kept in the browser.
 import json { Json }
 import storage
-import ./rules/course { Course }
+import ./rules/course { Classic }
 import ./rules/review { Stars }
 import ./rules/show { Show }
 
@@ -14,11 +14,11 @@ Records is Json
 
 live saved = storage.slot("records", Records {})
 
-pub fn best_on(course: Course) -> Best? { @saved.value.best.get(course.name) }
+pub fn best_on(classic: Classic) -> Best? { @saved.value.best.get(classic.name) }
 
-pub fn enter(show: Show) {
+pub fn enter(classic: Classic, show: Show) {
   if not show.has_lettuce() { return }
-  name = show.course.name
+  name = classic.name
   entry = Best { applause: show.crowd.applause(show.length()), stars: review.stars(show) }
   @saved.change(it => {
     if entry.applause > (it.best.get(name)?.applause else 0) { it.best[name] = entry }

@@ -21,7 +21,7 @@ pub Expression is vector
 
 pub fn at_time(show: Show, time: Int) -> Expression {
   act = show.act_at(time)
-  sway = idle(F64(time) / F64(show.course.beat))
+  sway = idle(F64(time) / F64(show.course.beat()))
   feast = F64(time - show.last_act().end()) / 1000.0
   if show.has_lettuce() and feast > 0.0 { return sway + eating(feast) }
 

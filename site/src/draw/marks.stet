@@ -66,7 +66,7 @@ fn draw_path(pen: Pen, from: Pole, to: Pole, color: Str) {
 // The ring closes on the plate at each drumbeat.
 pub fn draw_beat(pen: Pen, show: Show, aim: Pole) {
   top = top_of(aim).point()
-  gone = F64(show.now % show.course.beat) / F64(show.course.beat)
+  gone = F64(show.now % show.course.beat()) / F64(show.course.beat())
   color = if show.plan(aim) is :no_footing { alarm } else { "#ffffff" }
   size = 1.0 + 1.9 * (1.0 - gone)
   ink.faded(pen, 0.15 + gone, () => ink.ring(pen, top, 21.0 * size, 8.2 * size, 3.0, color))

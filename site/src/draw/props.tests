@@ -1,7 +1,7 @@
-import ../rules/course { Course }
+import ../rules/course { Classic }
 
 test "on every course, a press down the middle of a pole means it, or one in a nearer lane" {
-  poles = each(Course.all).layout().poles
+  poles = each(Classic.all).course().layout().poles
   for pole in poles {
     expect pole_meant(poles, top_of(pole).point()) == pole
     for down in 0..=pole.height {

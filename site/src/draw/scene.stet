@@ -35,15 +35,15 @@ pub fn paint(
   prepare(pen, camera)
 
   seconds = F64(time) / 1000.0
-  beats = F64(time) / F64(show.course.beat)
+  beats = F64(time) / F64(show.course.beat())
   excited = audience.excitement(show, time)
-  backdrop.draw(pen, camera, theme.sky_of(show.course), seconds)
+  backdrop.draw(pen, camera, theme.sky_of(show.course.design.drum), seconds)
   audience.draw_far_side(pen, camera, excited, beats)
   draw_poles(pen, camera, show, time)
   if lens is :aiming(aim) { marks.draw_on_poles(pen, show, aim) }
 
   pose = Pose.at_time(show, time)
-  draw_lion(pen, spare, pose, theme.coat_of(show.course), lens, seconds)
+  draw_lion(pen, spare, pose, theme.coat_of(show.course.design.drum), lens, seconds)
   is_taken = show.has_lettuce() and time >= show.last_act().middle()
   props.draw_hanging_lettuce(pen, show.layout.lettuce, is_taken, seconds)
   audience.draw_near_side(pen, camera, excited, beats)

@@ -1,4 +1,4 @@
-import ./course { Course }
+import ./course { Classic, temple }
 import ./pole { Stance }
 import ./routines { at_the_gap, await_beat, dance, follow_advice, pole_at, under_the_lettuce }
 import ./steering
@@ -18,7 +18,7 @@ test "the coach says why the head can't leap to a pole, and has nothing against 
 }
 
 test "a partner who was left trailing at the gap is noticed" {
-  var show = Show(:temple)
+  var show = Show(temple)
   dance(edit show, [2, 3, 4, 5, 7, 8, 9, 10, 11])
   show.advance(3000)
   dance(edit show, [13])
@@ -41,10 +41,10 @@ test "under the lettuce, the coach only asks for a lift that has been earned" {
 }
 
 test "after any fumbling start, doing as the coach says wins the lettuce" (
-  course: Course,
+  classic: Classic,
   fumbles: [(u8, u8); 12],
 ) {
-  var show = Show(course)
+  var show = Show(classic.course())
   for (pick, delay) in fumbles {
     choices = steering.choices(show)
     show.leap_to(choices[Int(pick) % choices.size])
@@ -68,7 +68,7 @@ fn situation(show: Show) -> (Stance, Int, Bool) {
 // The show after a rest, a lift, and each leap on the beat or off it.
 fn sequels(show: Show) -> List<Show> {
   var rested = copy show, lifted = copy show
-  rested.advance(2 * show.course.beat)
+  rested.advance(2 * show.course.beat())
   lifted.lift()
   var found: List<Show> = [rested, lifted]
   for target in steering.choices(show) {
@@ -88,7 +88,7 @@ fn sequels(show: Show) -> List<Show> {
 // A stamp can move the partner, so this earns its trust by dancing, and doesn't just suppose it.
 test "from every stance, trust and rhythm that can be reached, doing as the coach says wins" {
   set_time_limit(2m)
-  opening = Show(each(Course.all))
+  opening = Show(each(Classic.all).course())
   var seen = Set.of([situation(opening)]), waiting = Deque<Show>()
   waiting.push_back(opening)
   while waiting.pop_front() is some(reached) {

@@ -8,7 +8,7 @@ pub spec fn adds_move(earlier: Show, later: Show, made: Move, verdict: Verdict?)
   later.acts.size == earlier.acts.size + 1
     and later.last_act().move == made
     and later.last_act().verdict == verdict
-    and later.last_act().drumbeat == nearest_beat(earlier.now, earlier.course.beat)
+    and later.last_act().drumbeat == nearest_beat(earlier.now, earlier.course.beat())
     and later.last_act().start == max(earlier.now, earlier.last_act().end())
 }
 

@@ -1,6 +1,5 @@
 // The judges' review of a finished show.
 import fields
-import ./course { Course }
 import ./crowd { Crowd, Feat }
 import ./show { Show }
 
@@ -21,21 +20,14 @@ pub fn lines(crowd: Crowd) -> List<Line> {
   found
 }
 
-// The applause that the second and third stars take. The first only takes the lettuce.
-pub table star_marks(course: Course) -> [Int; 2] {
-  :temple => [1800, 2700]
-  :harbor => [2300, 3300]
-  :moon   => [2800, 4100]
-}
-
 pub fn stars(show: Show) -> Stars {
   spec earned = show.crowd.applause(show.length())
-  spec marks = star_marks(show.course)
+  spec marks = show.course.marks
   claim (result >= 1) == show.crowd.has_seen_lettuce
   claim (result >= 2) == (show.crowd.has_seen_lettuce and earned >= marks[0])
   claim (result == 3) == (show.crowd.has_seen_lettuce and earned >= marks[1])
 
   if not show.has_lettuce() { return 0 }
   applause = show.crowd.applause(show.length())
-  1 + star_marks(show.course).count(mark => applause >= mark)
+  1 + show.course.marks.count(mark => applause >= mark)
 }

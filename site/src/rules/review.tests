@@ -1,3 +1,4 @@
+import ./course { Classic }
 import ./gesture { Gesture }
 import ./routines { at_the_gap, await_beat, follow_advice, under_the_lettuce }
 
@@ -28,7 +29,7 @@ fn show_off(edit show: Show) {
 }
 
 test "on every course, following the coach earns two stars, and showing off earns three" {
-  var show = Show(each(Course.all))
+  var show = Show(each(Classic.all).course())
   is_showy = each(false, true)
   while not show.is_over() {
     await_beat(edit show)

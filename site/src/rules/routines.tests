@@ -1,6 +1,6 @@
 // Helpers for tests that dance a course, or search one.
 import ./coach
-import ./course { Layout }
+import ./course { Layout, temple }
 import ./leap
 import ./pole { Pole, Stance }
 import ./rapport { Rapport, Trust }
@@ -16,7 +16,7 @@ pub fn pole_at(show: Show, column: Int, lane: Int = 0) -> Pole {
 // Waits for the first beat after the lion has finished its move.
 pub fn await_beat(edit show: Show) {
   free = max(show.now, show.last_act().end())
-  show.advance((free / show.course.beat + 1) * show.course.beat - show.now)
+  show.advance((free / show.course.beat() + 1) * show.course.beat() - show.now)
 }
 
 // Leaps to each of these columns of a lane in turn, on the beat.
@@ -31,7 +31,7 @@ pub fn dance(edit show: Show, columns: [Int], lane: Int = 0) {
 
 // The lion at the edge of the wide gap, with full trust.
 pub fn at_the_gap() -> Show {
-  var show = Show(:temple)
+  var show = Show(temple)
   dance(edit show, [2, 3, 4, 5, 7, 8, 9, 10, 11, 12, 13])
   show
 }

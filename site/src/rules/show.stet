@@ -154,7 +154,7 @@ pub fn Show.stance(self) -> Stance { @last_act().move.to }
 // The partner loses the rhythm, though not their trust, if the head stands still for two beats.
 pub fn Show.rapport(self) -> Rapport {
   last = @last_act()
-  if @now - last.end() > 2 * @course.beat {
+  if @now - last.end() > 2 * @course.beat() {
     Rapport { ..last.rapport, streak: 0 }
   } else {
     last.rapport
@@ -192,10 +192,10 @@ pub fn Show.is_ready(self) -> Bool {
 // After a steady leap, one on any later drumbeat is made, however long it has to wait.
 pub fn Show.is_ready_to_leap(self) -> Bool {
   spec previous = @acts[@acts.size - 1]
-  spec nearest = nearest_beat(@now, @course.beat)
+  spec nearest = nearest_beat(@now, @course.beat())
   spec keeps_rhythm = previous.verdict == :steady
-    and nearest >= previous.drumbeat + @course.beat
-    and terms.is_on_beat(@now, nearest, @course.beat)
+    and nearest >= previous.drumbeat + @course.beat()
+    and terms.is_on_beat(@now, nearest, @course.beat())
   claim result == (@is_ready() or (not @crowd.has_seen_lettuce and @now < 90_000 and keeps_rhythm))
 
   // The lion never falls a second behind the player.
@@ -203,8 +203,9 @@ pub fn Show.is_ready_to_leap(self) -> Bool {
 
   if @is_ready() { return true }
   if @has_lettuce() or @now >= music_length or @last_act().verdict != :steady { return false }
-  drumbeat = nearest_beat(@now, @course.beat)
-  drumbeat >= @last_act().drumbeat + @course.beat and 5 * (@now - drumbeat).abs() <= @course.beat
+  drumbeat = nearest_beat(@now, @course.beat())
+  drumbeat >= @last_act().drumbeat + @course.beat()
+    and 5 * (@now - drumbeat).abs() <= @course.beat()
 }
 
 pub fn Show.plan(self, target: Pole) -> Plan {
@@ -236,7 +237,7 @@ pub fn Show.is_signaling(self, time: Int, aim: Pole?) -> Bool {
 // If the partner has no footing, they hold the head back and the lion balks.
 pub fn Show.leap_to(edit self, target: Pole) {
   spec planned = if old @is_ready_to_leap() { old @plan(target) } else { Plan.out_of_reach }
-  spec judged = rapport.judge(old @stance(), target, old @now, (old @course).beat)
+  spec judged = rapport.judge(old @stance(), target, old @now, (old @course).beat())
   claim if planned is :ready(leap) { adds_move(old self, self, leap, judged) }
   claim if planned is :no_footing {
     adds_move(old self, self, Move.in_place(:balk, old @stance()), none)
@@ -300,7 +301,7 @@ fn Show.take_off(edit self, leap: Move) {
   target = leap.to.head
   is_new_ground = @acts.all(it => it.move.to.head.x < target.x)
   has_envelope = @layout.envelopes.has(target) and not @has_visited(target, @last_act().end())
-  verdict = rapport.judge(leap.from, target, @now, @course.beat)
+  verdict = rapport.judge(leap.from, target, @now, @course.beat())
   act = @begin(leap, verdict)
 
   if verdict is :early | :late { @crowd.see_stumble() }
@@ -324,11 +325,11 @@ fn Show.begin(edit self, next: Move, verdict: Verdict?) -> Act {
   proved require if verdict == :steady {
     next.kind.hop > 0
       and @rapport().allows(next.kind)
-      and terms.is_on_beat(@now, nearest_beat(@now, @course.beat), @course.beat)
+      and terms.is_on_beat(@now, nearest_beat(@now, @course.beat()), @course.beat())
   }
 
   start = max(@now, @last_act().end())
-  drumbeat = nearest_beat(@now, @course.beat)
+  drumbeat = nearest_beat(@now, @course.beat())
   act = Act { start, move: next, drumbeat, verdict, rapport: @rapport().after(next.kind, verdict) }
   @acts.push(act)
   act

@@ -1,3 +1,4 @@
+import ./course { Classic, moon, temple }
 import ./crowd { Feat }
 import ./routines { at_the_gap, await_beat, dance, pole_at, under_the_lettuce }
 import ./steering
@@ -7,10 +8,10 @@ fn Show.points_for(self, feat: Feat) -> List<Int> {
 }
 
 test "neither a stride nor a lift happens before it's earned" {
-  var show = Show(:temple)
+  var show = Show(temple)
   show.leap_to(pole_at(show, 3))
   show.lift()
-  expect show == Show(:temple)
+  expect show == Show(temple)
 }
 
 test "the lion balks at a leap that leaves the partner no pole, and crosses by the next one" {
@@ -26,7 +27,7 @@ test "the lion balks at a leap that leaves the partner no pole, and crosses by t
 }
 
 test "a leap that's asked for just before landing waits, and one in mid-air is dropped" {
-  var show = Show(:temple)
+  var show = Show(temple)
   show.leap_to(pole_at(show, 2))
   show.advance(239)
   show.leap_to(pole_at(show, 3))
@@ -38,7 +39,7 @@ test "a leap that's asked for just before landing waits, and one in mid-air is d
 
 // On Moon Ladder, in the air in a steady great leap that was asked for 100 ms after its beat.
 fn in_late_great_leap() -> Show {
-  var show = Show(:moon)
+  var show = Show(moon)
   for _ in 0..6 {
     show.leap_to(show.stance().head)
     show.advance(600)
@@ -82,13 +83,13 @@ test "standing still loses the rhythm, but a gesture of the same length keeps it
 }
 
 test "stamping earns trust but no applause" {
-  var show = Show(:temple)
+  var show = Show(temple)
   dance(edit show, [1, 1, 1])
   expect show.rapport().trust == 3 and show.crowd.cheers == []
 }
 
 test "the rhythm lasts for two beats of standing still, and one steady leap brings it back" {
-  var show = Show(:temple)
+  var show = Show(temple)
   dance(edit show, [1, 1])
   show.advance(show.last_act().end() + 1500 - show.now)
   expect show.plan(pole_at(show, 3)) is :ready(leap) and leap.to.tail.x == 160
@@ -99,7 +100,7 @@ test "the rhythm lasts for two beats of standing still, and one steady leap brin
 }
 
 test "a leap that's early or late earns no applause, and loses the suspense" {
-  var show = Show(:temple)
+  var show = Show(temple)
   show.make_gesture(:blink)
   show.advance(each(599, 901))
   show.leap_to(pole_at(show, 2))
@@ -108,7 +109,7 @@ test "a leap that's early or late earns no applause, and loses the suspense" {
 }
 
 test "going round in a circle keeps the suspense, but only new ground is cheered" {
-  var show = Show(:temple)
+  var show = Show(temple)
   show.make_gesture(:blink)
   dance(edit show, [2])
   dance(edit show, [1], lane: 1)
@@ -121,7 +122,7 @@ test "going round in a circle keeps the suspense, but only new ground is cheered
 }
 
 test "an envelope is taken on landing, and the lettuce at the top of the lift" {
-  var show = Show(:temple)
+  var show = Show(temple)
   dance(edit show, [2, 3])
   dance(edit show, [4], lane: 1)
 
@@ -136,7 +137,7 @@ test "an envelope is taken on landing, and the lettuce at the top of the lift" {
 }
 
 test "a leap that outlasts the music lands before the show is over" {
-  var show = Show(:temple)
+  var show = Show(temple)
   show.advance(89_999)
   show.leap_to(pole_at(show, 2))
   show.advance(5000)
@@ -144,14 +145,14 @@ test "a leap that outlasts the music lands before the show is over" {
 }
 
 test "each gesture is danced and cheered as itself" {
-  var show = Show(:temple)
+  var show = Show(temple)
   made = each(Gesture.all)
   show.make_gesture(made)
   expect show.last_act().move.kind.name == made.name and show.crowd.cheers[0].feat.name == made.name
 }
 
 test "an envelope is only taken once" {
-  var show = Show(:temple)
+  var show = Show(temple)
   dance(edit show, [2, 3])
   dance(edit show, [4, 4], lane: 1)
   expect show.points_for(:envelope) == [80]
@@ -160,7 +161,7 @@ test "an envelope is only taken once" {
 fn Show.wanted(self) -> List<Gesture> { Gesture.all.filter(it => gesture.is_wanted(self, it)) }
 
 test "each gesture has its moment" {
-  var show = Show(:temple)
+  var show = Show(temple)
   expect show.wanted() == [:blink]
   dance(edit show, [2])
   expect show.wanted() == []
@@ -202,11 +203,11 @@ test "a lift that begins before the music stops counts, and a later one doesn't"
 
 test "on every course, a leap ends in time for another on the next beat" {
   kind = each(Kind.all.filter(it => it.hop > 0))
-  expect kind.milliseconds - longest_wait < each(Course.all).beat
+  expect kind.milliseconds - longest_wait < each(Classic.all).course().beat()
 }
 
 test "the dancers wait, fly and rest at the times that their moves give" {
-  var show = Show(:temple)
+  var show = Show(temple)
   dance(edit show, [2, 3])
 
   // The steps start at 750 and 1500, and take 420. The head flies in the first three quarters of
@@ -216,7 +217,7 @@ test "the dancers wait, fly and rest at the times that their moves give" {
   expect feet.map(it => it.tail.x / 1000) == [0, 0, 26, 53, 80, 80, 80, 160, 160]
 }
 
-type Opening = start(Course) | gap | lettuce
+type Opening = start(Classic) | gap | lettuce
 type Turn = leap(pick: u8) | gesture(Gesture) | lift | wait(hundredths: u8)
 
 test "whatever the player does, the replay has the feet and the applause that were seen live" (
@@ -224,7 +225,7 @@ test "whatever the player does, the replay has the feet and the applause that we
   turns: [Turn; 30],
 ) {
   var show = match opening {
-    :start(course) => Show(course)
+    :start(classic) => Show(classic.course())
     :gap => at_the_gap()
     :lettuce => under_the_lettuce()
   }
@@ -262,12 +263,13 @@ test "the partner signals while the aim is bad, and for just as long as a balk l
 type Sway = Int where -10 <= it <= 10
 
 test "a player who leaps steadily never has a leap on the next beat ignored" (
-  course: Course,
+  classic: Classic,
   turns: [(u8, Sway); 150],
 ) {
+  course = classic.course()
   var show = Show(course)
   for count, (pick, sway) in turns {
-    time = max(count * course.beat + sway * course.beat / 50, 0)
+    time = max(count * course.beat() + sway * course.beat() / 50, 0)
     if time >= 90_000 { break }
     show.advance(time - show.now)
 

@@ -1,4 +1,4 @@
-import ./course { Course }
+import ./course { Classic }
 import ./routines { at_the_gap, pole_at, reachable_stances, under_the_lettuce }
 import ./rapport { Rapport }
 
@@ -21,7 +21,7 @@ test "a nudge keeps to its lane over a gap, and does nothing at the edge" {
 }
 
 test "wherever the lion stands, the arrow keys can pick every pole within reach" {
-  layout = each(Course.all).layout()
+  layout = each(Classic.all).course().layout()
   for stance in reachable_stances(layout, [8]) {
     for trust in [0, 2, 8] {
       poles = layout.poles.filter(it => leap.can_reach(stance, Rapport { trust }, it))

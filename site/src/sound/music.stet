@@ -8,7 +8,7 @@ pub data Note { at: Int, instrument: Instrument, volume: F64 = 1.0 }
 
 // The notes from one time up to, but not including, another. There are none after the show.
 pub fn notes_between(show: Show, from: Int, to: Int) -> List<Note> {
-  beat = show.course.beat
+  beat = show.course.beat()
   var notes = drumbeats_between(beat, from, to)
   for count in from / beat..=to / beat {
     at = count * beat

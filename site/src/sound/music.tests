@@ -1,7 +1,8 @@
+import ../rules/course { harbor }
 import ../rules/routines { at_the_gap }
 
 test "the drum is struck once on each beat, however the time is cut into frames" {
-  show = Show(:harbor)
+  show = Show(harbor)
   frame = each(16, 330, 660)
   var strokes = List<Int>()
   for i in 0..2000 / frame + 1 {
@@ -26,6 +27,6 @@ test "the crowd claps for a fresh gesture, and not for a stale one" {
 }
 
 test "however far ahead the band looks, it finds no beat after the music's end" {
-  expect notes_between(Show(:harbor), 89_700, 90_480).all(it => it.at == 89_760)
-  expect notes_between(Show(:harbor), 89_700, 90_480).any(it => it.instrument == :drum)
+  expect notes_between(Show(harbor), 89_700, 90_480).all(it => it.at == 89_760)
+  expect notes_between(Show(harbor), 89_700, 90_480).any(it => it.instrument == :drum)
 }

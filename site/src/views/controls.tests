@@ -1,6 +1,6 @@
 import test_tabs { BoundingBox, BrowserTab, css, wait }
 import ../playing { advice, beat, begin_on_phone, on_to_the_lettuce, play, to_the_gap }
-import ../rules/course { Course }
+import ../rules/course { Classic }
 
 with test_tabs
 
@@ -66,8 +66,13 @@ test "on any phone or laptop, the end of every course is in view, even with the 
   var found = List<Text>()
   for (short, long) in [(320, 568), (340, 640), (375, 667), (390, 844), (430, 932), (800, 1280)] {
     for size in [(short, long), (long, short)] {
-      for course in Course.all {
-        found += hidden(tab, [lettuce, lion, trailing], size, F64(course.layout().lettuce.height))
+      for classic in Classic.all {
+        found += hidden(
+          tab,
+          [lettuce, lion, trailing],
+          size,
+          F64(classic.course().layout().lettuce.height),
+        )
       }
     }
   }

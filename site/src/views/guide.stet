@@ -19,8 +19,8 @@ pub view Guide() {
     <div class="row">
       if game.phase == :dancing {
         <button class="primary" autofocus on.click={game.resume()}>"Resume"</button>
-        <button on.click={game.begin(game.show.course)}>"Start over"</button>
-        <button class="ghost" on.click={game.wait_at(game.show.course)}>"Courses"</button>
+        <button on.click={game.begin(game.classic)}>"Start over"</button>
+        <button class="ghost" on.click={game.wait_at(game.classic)}>"Courses"</button>
       } else {
         <button class="primary" autofocus on.click={game.resume()}>"Close"</button>
       }

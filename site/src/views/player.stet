@@ -55,7 +55,9 @@ pub view Player() {
       title={@card_label}
       on.click={replay.toggle_card()}
     >
-      <Icon name={if replay.shows_card { icons.panel_right_close } else { icons.panel_right_open }}/>
+      <Icon
+        name={if replay.shows_card { icons.panel_right_close } else { icons.panel_right_open }}
+      />
     </button>
     <SoundButton/>
   </footer>

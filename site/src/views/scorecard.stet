@@ -3,7 +3,7 @@ import icons { Icon }
 import extra/data_table
 import ../game
 import ../replay
-import ../rules/course { Course }
+import ../rules/course { Classic, Course }
 import ../rules/review { Line, Stars }
 
 table headline(stars: Stars) -> Str {
@@ -18,7 +18,7 @@ fn next_goal(course: Course, stars: Stars) -> Text {
     return "To take the lettuce, stand on the last pole and ask for a lift."
   }
 
-  mark = review.star_marks(course).get(stars - 1) else return "The two of you danced as one."
+  mark = course.marks.get(stars - 1) else return "The two of you danced as one."
   "The next star takes {mark.with_commas()}. Blink, peer and hesitate before a long leap or a lift."
 }
 
@@ -31,7 +31,7 @@ pub view StarRow(stars: Stars) {
 }
 
 pub view Scorecard() {
-  live course = game.show.course
+  live course = game.classic
   live stars = review.stars(game.show)
   live lines = review.lines(game.show.crowd)
 
@@ -43,10 +43,10 @@ pub view Scorecard() {
       <StarRow stars={@stars}/>
     </p>
     <Feats lines={@lines}/>
-    <p class="goal">{next_goal(@course, @stars)}</p>
+    <p class="goal">{next_goal(game.show.course, @stars)}</p>
     <div class="row">
       <button class="primary" on.click={game.begin(@course)}>"Dance again"</button>
-      if @stars > 0 and Course.all.get(Int(@course) + 1) is some(next) {
+      if @stars > 0 and Classic.all.get(Int(@course) + 1) is some(next) {
         <button on.click={game.begin(next)}>"Next course"</button>
       }
       <button class="ghost" on.click={game.wait_at(@course)}>"Courses"</button>

@@ -8,7 +8,7 @@ pub view SoundDelay() {
   var is_drumming = false
   var time = 0
 
-  live beat = game.show.course.beat
+  live beat = game.show.course.beat()
 
   task drum {
     run while @is_drumming

@@ -3,8 +3,7 @@ import browser
 import ../draw/scene
 import ../game
 import ../presses
-import ../rules/course { column_spacing }
-import ../rules/pole { Pole }
+import ../rules/design { Spot }
 import ../replay
 
 fn animate(canvas: HTMLCanvasElement) {
@@ -26,17 +25,12 @@ fn shot() -> (Int, scene.Lens) {
   }
 }
 
-fn describe(pole: Pole) -> Text {
-  lane = if pole.depth > 0 { "far" } else if pole.depth < 0 { "near" } else { "middle" }
-  "{lane} {pole.x / column_spacing}"
-}
-
 pub view Stage() {
   live stance = game.show.stance()
   live description = match game.phase {
     :title => "A dancing lion waits on tall poles."
     :replay => "A replay of the dance"
-    :dancing => "Head on {describe(@stance.head)}, partner on {describe(@stance.tail)}, aiming at {describe(game.aim)}"
+    :dancing => "Head on {Spot.of(@stance.head).name()}, partner on {Spot.of(@stance.tail).name()}, aiming at {Spot.of(game.aim).name()}"
   }
 
   <canvas

@@ -1,7 +1,7 @@
 // The first screen.
 import ../game
 import ../records
-import ../rules/course { Course }
+import ../rules/course { Classic }
 import ./scorecard { StarRow }
 
 pub view Title() {
@@ -17,10 +17,10 @@ pub view Title() {
       <li><b>"Blink, peer and hesitate"</b> " to win the crowd."</li>
     </ul>
     <div class="courses" role="group" aria-label="Course">
-      for course in Course.all { <CourseButton course={course}/> }
+      for course in Classic.all { <CourseButton course={course}/> }
     </div>
     <div class="row opening">
-      <button class="primary" autofocus on.click={game.begin(game.show.course)}>
+      <button class="primary" autofocus on.click={game.begin(game.classic)}>
         "Begin the dance"
       </button>
       <button on.click={game.pause()}>"How to dance"</button>
@@ -28,10 +28,10 @@ pub view Title() {
   </section>
 }
 
-view CourseButton(course: Course) {
+view CourseButton(course: Classic) {
   live best = records.best_on(course)
 
-  <button class="plain" aria-pressed={course == game.show.course} on.click={game.wait_at(course)}>
+  <button class="plain" aria-pressed={course == game.classic} on.click={game.wait_at(course)}>
     <b>{course.title}</b>
     <StarRow stars={@best?.stars else 0}/>
     <small>{course.blurb}</small>
