@@ -1,6 +1,7 @@
 import ./course { Classic, temple }
-import ./pole { Stance }
-import ./routines { at_the_gap, await_beat, dance, follow_advice, pole_at, under_the_lettuce }
+import ./routines {
+  at_the_gap, await_beat, dance, follow_advice, pole_at, sequels, situation, under_the_lettuce,
+}
 import ./steering
 
 test "at the gap the advice follows the aim and the trust" {
@@ -58,31 +59,6 @@ test "after any fumbling start, doing as the coach says wins the lettuce" (
   }
 
   expect show.has_lettuce()
-}
-
-// All that decides where the lion can go next.
-fn situation(show: Show) -> (Stance, Int, Bool) {
-  (show.stance(), show.rapport().trust, show.rapport().streak > 0)
-}
-
-// The show after a rest, a lift, and each leap on the beat or off it.
-fn sequels(show: Show) -> List<Show> {
-  var rested = copy show, lifted = copy show
-  rested.advance(2 * show.course.beat())
-  lifted.lift()
-  var found: List<Show> = [rested, lifted]
-  for target in steering.choices(show) {
-    for delay in [0, 200] {
-      var leapt = copy show
-      leapt.advance(delay)
-      leapt.leap_to(target)
-      found.push(leapt)
-    }
-  }
-
-  for edit next in found { await_beat(edit next) }
-
-  found
 }
 
 // A stamp can move the partner, so this earns its trust by dancing, and doesn't just suppose it.

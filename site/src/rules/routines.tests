@@ -1,6 +1,8 @@
 // Helpers for tests that dance a course, or search one.
+import random
 import ./coach
-import ./course { Layout, temple }
+import ./course { Course, Layout, temple }
+import ./design { Design, Drum, Lane, Post, Spot }
 import ./leap
 import ./pole { Pole, Stance }
 import ./rapport { Rapport, Trust }
@@ -92,5 +94,81 @@ pub fn follow_advice(edit show: Show) {
     :peer => show.make_gesture(:peer)
     :hesitate => show.make_gesture(:hesitate)
     :too_far | :taken | :blocked => panic("that only answers a press")
+  }
+}
+
+// All that decides where the lion can go next.
+pub fn situation(show: Show) -> (Stance, Int, Bool) {
+  (show.stance(), show.rapport().trust, show.rapport().streak > 0)
+}
+
+// The show after a rest, a lift, and each leap on the beat or off it.
+pub fn sequels(show: Show) -> List<Show> {
+  var rested = copy show, lifted = copy show
+  rested.advance(2 * show.course.beat())
+  lifted.lift()
+  var found: List<Show> = [rested, lifted]
+  for target in steering.choices(show) {
+    for delay in [0, 200] {
+      var leapt = copy show
+      leapt.advance(delay)
+      leapt.leap_to(target)
+      found.push(leapt)
+    }
+  }
+
+  for edit next in found { await_beat(edit next) }
+
+  found
+}
+
+// A design with a lawful opening, and poles strewn at random. Heights of 0 and 9 are too far apart
+// for a leap, so many of these have dead ends, or no way at all.
+pub fn strewn(seed: u64, columns: Int) -> Design {
+  var dice = random.new(seed)
+  var design = Design { drum: Drum.all[dice.below(3)], middle: "33" }
+  density = 20 + dice.below(35)
+  for column in 0..columns {
+    for lane in Lane.all {
+      is_last = column == columns - 1
+      post = Post { level: [0, 0, 4, 9, 9, dice.below(10)][dice.below(6)], has_envelope: dice.below(8) == 0 }
+      has_pole = if is_last { lane == :middle } else { dice.below(100) < density }
+      if has_pole and (lane != :middle or column > 1) { design.put(Spot { lane, column }, post) }
+    }
+  }
+
+  design
+}
+
+// A show for each situation that can be danced into, and whether the lettuce can still be won from
+// there. This is the slow model of the chart, and only makes a player's moves in a real show.
+pub fn dance_everywhere(course: Course) -> List<(Show, Bool)> {
+  var shows: List<Show> = [Show(course)], seen = Set.of([situation(Show(course))])
+  var links = List<((Stance, Int, Bool), (Stance, Int, Bool))>(), can_win = Set<(Stance, Int, Bool)>()
+  var done = 0
+  while done < shows.size {
+    from = situation(shows[done])
+    if shows[done].now > 85_000 { panic("the music is too short for this model") }
+    for next in sequels(shows[done]) {
+      if next.has_lettuce() {
+        can_win.add(from)
+        continue
+      }
+
+      links.push((from, situation(next)))
+      if not seen.has(situation(next)) { shows.push(next) }
+      seen.add(situation(next))
+    }
+
+    done += 1
+  }
+
+  loop {
+    known = can_win.size
+    for (from, to) in reverse links {
+      if can_win.has(to) { can_win.add(from) }
+    }
+
+    if can_win.size == known { return shows.map(it => (it, can_win.has(situation(it)))) }
   }
 }

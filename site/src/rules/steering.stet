@@ -22,6 +22,10 @@ pub fn aim(show: Show, steered: Pole?) -> Pole {
   head = show.stance().head
   reachable = choices(show)
   if steered is some(chosen) and reachable.has(chosen) { return chosen }
+  nearest_ahead(reachable, head)
+}
+
+pub fn nearest_ahead(reachable: [Pole], head: Pole) -> Pole {
   reachable.filter(it => it.x > head.x).min_by(it => head.distance_squared(it)) else head
 }
 

@@ -1,0 +1,83 @@
+import ./course { Course }
+import ./design { Design }
+import ./routines { await_beat, dance_everywhere, strewn }
+import ./show { Show }
+
+fn way_from_start(design: Design) -> Way? {
+  layout = Layout.of(design)
+  Chart(layout, design.drum.beat).way(layout.start, Rapport {})
+}
+
+test "the quickest way over four poles is four leaps, which earn the lift" {
+  way = way_from_start(Design { middle: "0000" })
+  expect way
+    == Way { action: :leap, target: Pole { x: 160 }, beats: 4, is_on_beat: true, rearmost: 80 }
+}
+
+// Does the way's first action, and waits until the next is due.
+fn follow(edit show: Show, way: Way) {
+  match way.action {
+    :leap => show.leap_to(way.target)
+    :stumble => {
+      show.advance(200)
+      show.leap_to(way.target)
+    }
+    :rest => return show.advance(2 * show.course.beat())
+    :lift => show.lift()
+  }
+
+  await_beat(edit show)
+}
+
+// Returns what the quickest ways begin with, where none stands for being stuck.
+fn compare_with_dancing(design: Design) -> Set<Action?> {
+  chart = Chart(Layout.of(design), design.drum.beat)
+  danced = dance_everywhere(Course { design, marks: [0, 0] })
+  expect chart.landings().size == Set.of(danced.map(it => it.0.stance().head)).size
+  expect danced.all(it => chart.landings().has(it.0.stance().head))
+
+  var firsts = Set<Action?>()
+  for (show, can_win) in danced {
+    found = chart.way(show.stance(), show.rapport())
+    expect (found is not none) == can_win
+    way = found else {
+      firsts.add(none)
+      continue
+    }
+
+    // The way's first action leads to the rest of it.
+    var later = copy show
+    follow(edit later, way)
+    expect later.has_lettuce() == (way.beats == 0)
+    if later.has_lettuce() { continue }
+    firsts.add(way.action)
+    rest = chart.way(later.stance(), later.rapport()) else panic("the way has ended")
+    expect way.rearmost == min(rest.rearmost, show.stance().head.x) and rest.beats < way.beats
+    expect way.is_on_beat == (rest.is_on_beat and way.action != :stumble)
+    if way.action != :stumble and show.now > 0 {
+      expect (way.beats - rest.beats) * design.drum.beat == later.now - show.now
+    }
+  }
+
+  firsts
+}
+
+test "the chart has a way from just the situations that a dancer could win from" (seed: u64) {
+  _ = compare_with_dancing(strewn(seed, 10))
+}
+
+test "that holds on courses with dead ends, and where the quickest way takes a rest or a lift" {
+  (first, design) = each<(Action?, Design)>(
+    (none, Design { far: "..4.9.9.9", middle: "0000000..99" }),
+    (some(:rest), Design { far: "..0.9.0.40", middle: "33.0.49..1.9", near: "0.........9" }),
+    (some(:lift), Design { far: "4.....9.4..4", middle: "009...0.....00", near: "....4.....4" }),
+    (some(:lift), Design { far: "4..9.0.....90", middle: "004.0...499.90", near: "99....99..4" }),
+  )
+  expect compare_with_dancing(design).has(first)
+}
+
+test "that holds on a hundred more, some of which have no way" {
+  set_time_limit(2m)
+  ways = List.filled_by(100, seed => compare_with_dancing(strewn(u64(seed), 12)).has(some(:leap)))
+  expect ways.count(it => it) > 20 and ways.count(it => not it) > 20
+}
