@@ -3,6 +3,7 @@ import random
 import ./coach
 import ./course { Course, Layout, temple }
 import ./design { Design, Drum, Lane, Post, Spot }
+import ./gesture { Gesture }
 import ./leap
 import ./pole { Pole, Stance }
 import ./rapport { Rapport, Trust }
@@ -94,6 +95,7 @@ pub fn follow_advice(edit show: Show) {
     :peer => show.make_gesture(:peer)
     :hesitate => show.make_gesture(:hesitate)
     :too_far | :taken | :blocked => panic("that only answers a press")
+    else => panic("that's only for a built course")
   }
 }
 
@@ -170,5 +172,26 @@ pub fn dance_everywhere(course: Course) -> List<(Show, Bool)> {
     }
 
     if can_win.size == known { return shows.map(it => (it, can_win.has(situation(it)))) }
+  }
+}
+
+// Does as a built course's advice says, going only by its words.
+pub fn follow_words(edit show: Show, words: Str) {
+  if words.strip_prefix("Steer to ") is some(rest) {
+    (lane, some(column)) = rest.cut(',').0.cut(' ') else panic("that isn't a pole's name")
+    target = pole_at(show, column.to_int() else panic("that isn't a column"), match lane {
+      "far" => 1
+      "middle" => 0
+      else => -1
+    })
+
+    if words.contains("between two beats") { show.advance(show.course.beat() / 2) }
+    show.leap_to(target)
+  } else if words.contains("Leap on") {
+    show.leap_to(steering.aim(show, none))
+  } else if words.contains("Ask for a lift") {
+    show.lift()
+  } else if Gesture.all.first_where(it => words.lower_ascii().contains(it.name)) is some(made) {
+    show.make_gesture(made)
   }
 }

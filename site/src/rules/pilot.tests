@@ -1,0 +1,80 @@
+import ./course { Course, Layout, temple }
+import ./design { Design }
+import ./routines { await_beat, dance, dance_everywhere, follow_words, pole_at, strewn }
+
+fn chart_of(design: Design) -> Chart { Chart(Layout.of(design), design.drum.beat) }
+fn show_on(design: Design) -> Show { Show(Course { design, marks: [0, 0] }) }
+
+fn words(chart: Chart, show: Show, pace: Pace = :leisurely) -> Text {
+  advise(chart, pace, show, steering.aim(show, none)).text()
+}
+
+const dead_end = Design { far: "..4.9.9.9", middle: "0000000..99" }
+
+test "before a dead end the advice names another pole, and in it the lion is stuck" {
+  chart = chart_of(dead_end)
+  var show = show_on(dead_end)
+  dance(edit show, [2, 3])
+  expect words(chart, show) == "Steer to far 2, and leap on the beat."
+  expect advise(chart, :leisurely, show, pole_at(show, 2, lane: 1)) == :leap
+  dance(edit show, [4])
+  expect words(chart, show).starts_with("The lion is stuck.")
+}
+
+test "an aim that would go astray is steered back to where Space would have gone" {
+  design = Design { far: ".....0", middle: "0000000" }
+  var show = show_on(design)
+  dance(edit show, [2, 3, 4])
+  expect advise(chart_of(design), :brisk, show, pole_at(show, 4)) == :steer(pole_at(show, 5))
+  expect advise(chart_of(design), :brisk, show, pole_at(show, 5, lane: 1)) == :leap
+}
+
+test "on Temple Courtyard's plan, the only pole that's named is the one across the gap" {
+  chart = chart_of(temple.design)
+  var show = Show(temple), named = List<Text>()
+  while not show.is_over() {
+    await_beat(edit show)
+    said = words(chart, show)
+    if said.starts_with("Steer") { named.push(said) }
+    follow_words(edit show, said)
+  }
+
+  expect show.has_lettuce() and named == ["Steer to middle 17, and leap on the beat."]
+}
+
+// No course has been found on which the way needs one, but the rules don't exclude it.
+test "a way that begins off the beat is described" {
+  way = Way { action: :stumble, target: Pole { x: 160 }, beats: 9, is_on_beat: false, rearmost: 0 }
+  expect first_move(way, Pole { x: 80 }).text() == "Steer to middle 2, and leap between two beats."
+}
+
+fn check_from_everywhere(design: Design, pace: Pace) {
+  chart = chart_of(design)
+  for (reached, can_win) in dance_everywhere(Course { design, marks: [0, 0] }) {
+    var show = copy reached
+    expect words(chart, show, pace).contains("stuck") == not can_win
+    while can_win and not show.is_over() {
+      follow_words(edit show, words(chart, show, pace))
+      await_beat(edit show)
+    }
+
+    expect show.has_lettuce() == can_win
+  }
+}
+
+test "wherever the lion has strayed, it's called stuck if it is, and otherwise the advice wins" (
+  seed: u64,
+  pace: Pace,
+) {
+  check_from_everywhere(strewn(seed, 11), pace)
+}
+
+test "that holds at a dead end, where the old advice circles, and where it takes a rest or a lift" {
+  design = each(
+    dead_end,
+    Design { far: "..4.3", middle: "344.d...34", near: "........3" },
+    Design { far: "..0.9.0.40", middle: "33.0.49..1.9", near: "0.........9" },
+    Design { far: "4.....9.4..4", middle: "009...0.....00", near: "....4.....4" },
+  )
+  check_from_everywhere(design, each(Pace.all))
+}
