@@ -122,7 +122,7 @@ fn dance_on(milliseconds: Size) {
 }
 
 pub fn steer(direction: Direction) {
-  @steered = steering.nudge(steering.choices(@show), @aim, direction)
+  @steered = steering.next_aim(steering.choices(@show), @aim, direction)
   (@pointer, @refusal) = (none, none)
 }
 

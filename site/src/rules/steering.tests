@@ -1,4 +1,6 @@
+import random
 import ./course { Classic }
+import ./design { Design }
 import ./routines { at_the_gap, pole_at, reachable_stances, under_the_lettuce }
 import ./rapport { Rapport }
 
@@ -37,4 +39,34 @@ test "wherever the lion stands, the arrow keys can pick every pole within reach"
       }
     }
   }
+}
+
+fn missed_by_arrows(poles: [Pole], start: Pole) -> List<Pole> {
+  var picked = Set.of([start]), waiting: List<Pole> = [start]
+  while waiting.pop() is some(from) {
+    for direction in Direction.all {
+      next = next_aim(poles, from, direction)
+      if not picked.has(next) { waiting.push(next) }
+      picked.add(next)
+    }
+  }
+
+  poles.filter(it => not picked.has(it))
+}
+
+test "the arrow keys can pick a pole that every nudge passes by" {
+  poles = each(
+    Design { far: "0...0.0", middle: ".0...0..0", near: "0...0.00" },
+    Design { far: "..0.00", middle: "...0...00", near: "..0.0..0" },
+    Design { far: "..0...0.0", middle: "0......0", near: "0....0..0" },
+  ).poles()
+  expect not poles.all(it => can_nudge_to_all(poles, it))
+  expect poles.flat_map(it => missed_by_arrows(poles, it)) == []
+}
+
+test "however the poles within reach are strewn, the arrow keys can pick every one" (seed: u64) {
+  var dice = random.new(seed)
+  row = "0".repeat(9)
+  poles = Design { far: row, middle: row, near: row }.poles().filter(_ => dice.below(5) < 2)
+  expect poles.flat_map(it => missed_by_arrows(poles, it)) == []
 }
