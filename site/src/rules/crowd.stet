@@ -3,7 +3,7 @@
 // A gesture or a lift is only fresh again once the lion has gone this many centimeters further.
 const fresh_distance = 320
 
-const highest_suspense = 3
+pub const highest_suspense = 3
 const longest_paid_streak = 3
 
 // A gesture at the right moment is worth this many ordinary ones.

@@ -172,6 +172,9 @@ pub fn Show.length(self) -> Int {
   if @has_lettuce() { last_end + celebration_length } else { max(music_length, last_end) }
 }
 
+// All that it has earned, even what hasn't been heard yet.
+pub fn Show.applause(self) -> Int { @crowd.applause(@length()) }
+
 pub fn Show.is_over(self) -> Bool { @now >= @length() }
 
 pub fn Show.advance(edit self, milliseconds: Size) {

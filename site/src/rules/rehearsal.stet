@@ -1,0 +1,90 @@
+// The dances that the game makes on a built course. They're real shows, so every rule applies.
+import ./chart { Chart }
+import ./coach { Advice }
+import ./course { Course, music_length }
+import ./crowd { highest_suspense }
+import ./gesture { Gesture }
+import ./pilot { Pace }
+import ./rapport { full_trust }
+import ./show { Show }
+import ./steering
+
+// Nobody who follows the advice on the beat is slower than this. It begins on the second drumbeat,
+// and lets each move end before the next.
+pub fn follow_advice(course: Course, chart: Chart, pace: Pace) -> Show {
+  claim result.course == course
+
+  var show = Show(course)
+  await_beat(edit show)
+  while not show.is_over() and not show.has_lettuce() {
+    obey(edit show, advice_for(show, chart, pace))
+  }
+
+  show
+}
+
+// The better of that dance and one that shows off for as long as the music allows.
+pub fn best_dance(course: Course, chart: Chart, pace: Pace) -> Show {
+  claim result.course == course
+
+  var show = Show(course)
+  await_beat(edit show)
+  while not show.is_over() and not show.has_lettuce() {
+    wishes = flourishes(show) + [advice_for(show, chart, :leisurely)]
+    obey(edit show, wishes.first_where(it => has_time_for(show, chart, it)) else advice_for(show, chart, :hurried))
+  }
+
+  advised = follow_advice(course, chart, pace)
+  if show.has_lettuce() and show.applause() > advised.applause() { show } else { advised }
+}
+
+fn advice_for(show: Show, chart: Chart, pace: Pace) -> Advice {
+  pilot.advise(chart, pace, show, steering.aim(show, none))
+}
+
+table asking_for(made: Gesture) -> Advice {
+  :blink    => :blink
+  :peer     => :peer
+  :hesitate => :hesitate
+}
+
+// Gestures build the suspense, and a lift cashes it in.
+fn flourishes(show: Show) -> List<Advice> {
+  x = show.stance().head.x
+  var found = Gesture.all
+    .filter(it => show.crowd.suspense < highest_suspense and show.crowd.is_fresh(it.feat, x))
+    .map(asking_for)
+  if show.rapport().trust == full_trust and show.crowd.is_fresh(:lift, x) { found.push(:lift) }
+
+  found
+}
+
+fn has_time_for(show: Show, chart: Chart, advice: Advice) -> Bool {
+  var trial = copy show
+  obey(edit trial, advice)
+  if trial.has_lettuce() { return true }
+  way = chart.way(trial.stance(), trial.rapport()) else return false
+  way.is_on_beat and trial.now + way.beats * trial.course.beat() < music_length
+}
+
+// Does as the advice says, if that can be done on the beat, and waits for the next free beat.
+fn obey(edit show: Show, advice: Advice) {
+  claim show.course == old show.course
+
+  match advice {
+    :leap | :earn_leap | :earn_lift => show.leap_to(steering.aim(show, none))
+    :steer(target) | :stamp(target) => show.leap_to(target)
+    :lift | :spend_trust => show.lift()
+    :blink => show.make_gesture(:blink)
+    :peer => show.make_gesture(:peer)
+    :hesitate => show.make_gesture(:hesitate)
+    else => {}
+  }
+
+  await_beat(edit show)
+}
+
+fn await_beat(edit show: Show) {
+  (beat, free) = (show.course.beat(), max(show.now, show.last_act().end()))
+  show.advance((free / beat + 1) * beat - show.now)
+}

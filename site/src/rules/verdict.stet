@@ -1,0 +1,85 @@
+// Whether a built course is ready to be danced, and if it isn't, why not.
+import ./chart { Chart }
+import ./course { Course }
+import ./design { Design }
+import ./pilot { Pace }
+import ./pole { Pole, steepest_climb, widest_stance }
+import ./rehearsal
+import ./review
+import ./show { Show }
+
+pub table Fault | number: Int | text: Str {
+  too_few_poles | 1           | "The middle lane needs at least three poles: your partner's, yours and the lettuce's."
+  wide_start    | 2           | "The two starting poles are over 2 m apart. Leave at most one empty spot between them."
+  steep_start   | 2           | "The two starting poles differ by over 0.8 m in height. Bring them within six heights."
+  gift_at_start | 2           | "A starting pole can't hold an envelope."
+  past_lettuce  | 3           | "A side pole can't be in the lettuce's column, or beyond it."
+  no_way        | 4           | "The rules of the dance leave no way to the lettuce. The head gets no further than the mark."
+  too_slow      | 5           | "There's a way, but the game can't dance it before the music ends, and only gets to the mark."
+}
+
+// All that it takes to dance a built course. The showpiece is the game's own three-star dance.
+pub data Ready { course: Course, chart: Chart, pace: Pace, showpiece: Show }
+
+pub type Verdict = ready(Frozen<Ready>) | faulty(Fault, marked: List<Pole>)
+
+// This can take half a second, so a page calls it in a worker.
+pub fn judge(design: Design) -> Verdict {
+  // A course that's called ready can be won, since here's a show that wins it.
+  claim if result is :ready(found) {
+    found.course.design == design
+      and found.showpiece.course == found.course
+      and review.stars(found.showpiece) == 3
+  }
+
+  if plain_fault(design) is some((fault, marked)) { return :faulty(fault, marked) }
+
+  // The marks come from the dances, and make no difference to them.
+  unmarked = Course { design, marks: [0, 0] }
+  entrance = Show(unmarked)
+  chart = Chart(entrance.layout, design.drum.beat)
+  if chart.way(entrance.stance(), entrance.rapport()) is none {
+    return :faulty(:no_way, furthest(chart.landings()))
+  }
+
+  pace = Pace.all.first_where(it => rehearsal.follow_advice(unmarked, chart, it).has_lettuce())
+    else return :faulty(:too_slow, [
+      rehearsal.follow_advice(unmarked, chart, :hurried).stance().head,
+    ])
+
+  advised = rehearsal.follow_advice(unmarked, chart, pace).applause()
+  best = rehearsal.best_dance(unmarked, chart, pace).applause()
+  course = Course { design, marks: star_marks(advised, best) }
+  showpiece = rehearsal.best_dance(course, chart, pace)
+  if review.stars(showpiece) < 3 { panic("the same dance earns the same applause") }
+  :ready(Frozen.of(Ready { course, chart, pace, showpiece }))
+}
+
+// The first of the faults that take no dancing to find.
+fn plain_fault(design: Design) -> (Fault, List<Pole>)? {
+  middle = design.middle_poles()
+  [tail, head, .., lettuce] = middle else return (:too_few_poles, middle)
+  if head.x - tail.x > widest_stance { return (:wide_start, [tail, head]) }
+  if (head.height - tail.height).abs() > steepest_climb { return (:steep_start, [tail, head]) }
+  if design.envelopes().any(it => it == tail or it == head) {
+    return (:gift_at_start, [tail, head])
+  }
+
+  strays = design.poles().filter(it => it.depth != 0 and it.x >= lettuce.x)
+  if strays.is_empty() { none } else { (:past_lettuce, strays) }
+}
+
+fn furthest(poles: [Pole]) -> List<Pole> {
+  x = poles.map(it => it.x).max()
+  poles.filter(it => it.x == x)
+}
+
+// Applause comes in tens. The second mark leaves a tenth of the advised dance's to spare, and the
+// third is three quarters of the way from that dance to the best.
+fn star_marks(advised: Int, best: Int) -> [Int; 2] {
+  require 0 < advised <= best
+  claim result[0] <= advised and result[0] < result[1] <= best
+  claim (result[1] > advised) == (best > advised)
+
+  [advised * 9 / 100 * 10, best - (best - advised) / 40 * 10]
+}

@@ -1,0 +1,157 @@
+import ./course { Classic, temple }
+import ./design { Drum, Spot }
+import ./pilot
+import ./routines { dance_everywhere, follow_words, strewn }
+import ./steering
+
+// The fault's number and its poles, or "ready".
+fn said_of(design: Design) -> Text {
+  match judge(design) {
+    :ready(_) => "ready"
+    :faulty(fault, marked) =>
+      "{fault.number}: {marked.map(it => Spot.of(it).name()).sorted().join(", ")}"
+  }
+}
+
+fn ready(design: Design) -> Ready {
+  :ready(found) = judge(design) else panic("it should be ready")
+  found
+}
+
+test said_of {
+  Design {}                                        => "1: "
+  Design { middle: "00" }                          => "1: middle 0, middle 1"
+  Design { middle: "a..7", far: ".....0" }         => "1: middle 0, middle 3"
+  Design { middle: "000" }                         => "ready"
+  Design { middle: "0000" }                        => "ready"
+  Design { middle: "0..000" }                      => "2: middle 0, middle 3"
+  Design { middle: "0700" }                        => "2: middle 0, middle 1"
+  Design { middle: "7000" }                        => "2: middle 0, middle 1"
+  Design { middle: "0a00" }                        => "2: middle 0, middle 1"
+  Design { middle: "a000", far: "...0" }           => "2: middle 0, middle 1"
+  Design { middle: "0.000" }                       => "ready"
+  Design { middle: "0600" }                        => "ready"
+  Design { middle: ".....000a", far: "0" }         => "ready"
+  Design { middle: "0000", far: "...0" }           => "3: far 3"
+  Design { middle: "0007", far: "..0.0", near: "...0" } => "3: far 4, near 3"
+  Design { middle: "0000..0000" }                  => "ready"
+  Design { middle: "00006666" }                    => "ready"
+  Design { middle: "00007777" }                    => "4: middle 3"
+  Design { middle: "0000...0000" }                 => "4: middle 3"
+  Design { middle: "0000..0" }                     => "4: middle 3"
+  Design { middle: "0000....0", far: "...0", near: "..0" } => "4: far 3, middle 3"
+  Design { middle: "007" }                         => "4: middle 1"
+  Design { middle: "0000...0000", far: "......0" } => "ready"
+}
+
+// The quickest way takes 151 slow beats, and the music has 120.
+const maze = Design {
+  far: ".4.....9.09.0...0..09..0..9..44...0......0..4....9..4..9..4",
+  middle: "00...9.9..0.0.9........4..0.......99.0..49..9...4...0..4...0",
+  near: ".9...9.....9..9.4..90.90..9.0.9..4...09....4....4..0.9",
+}
+
+// The maze with a straight run of poles from that column on.
+fn eased_maze(from: Int, drum: Drum = :slow) -> Design {
+  Design { ..maze, drum, middle: maze.middle[..from] + "4".repeat(60 - from) }
+}
+
+test "a way that outlasts the music is the fifth fault" { expect said_of(maze) == "5: middle 44" }
+
+// How a player keeps time. An eager one presses on every beat from the first, even during a move.
+type Player = eager | patient | early | late
+
+fn follow(found: Ready, player: Player) -> Show {
+  var show = Show(found.course)
+  beat = found.course.beat()
+  offset = match player {
+    :early => -beat / 10
+    :late => beat / 10
+    else => 0
+  }
+
+  for count in (if player == :eager { 0 } else { 1 })..=90_000 / beat {
+    if show.has_lettuce() { break }
+    show.advance(count * beat + offset - show.now)
+    if player == :patient and show.now <= show.last_act().end() { continue }
+    advice = pilot.advise(found.chart, found.pace, show, steering.aim(show, none))
+    follow_words(edit show, advice.text())
+  }
+
+  show
+}
+
+fn check_ready(found: Ready) {
+  shows = Player.all.map(it => follow(found, it))
+  expect shows.all(it => it.has_lettuce() and review.stars(it) >= 2)
+  expect shows.all(it => it.applause() == shows[0].applause())
+  expect found.course.marks[0] < found.course.marks[1] and review.stars(found.showpiece) == 3
+  expect found.showpiece.acts.all(
+    it => it.start < 90_000 and it.verdict is not some(:early | :late)
+  )
+}
+
+test "a course is ready if it can be won, and otherwise the furthest landings are marked" (
+  seed: u64,
+) {
+  design = strewn(seed, 12)
+  danced = dance_everywhere(Course { design, marks: [0, 0] })
+  match judge(design) {
+    :ready(found) => {
+      expect danced[0].1
+      check_ready(found)
+    }
+    :faulty(fault, marked) => {
+      heads = danced.map(it => it.0.stance().head)
+      expect fault == :no_way and not danced[0].1
+      expect heads.all(head => marked.has(head) == heads.all(it => it.x <= head.x))
+      expect marked.all(it => heads.has(it))
+    }
+  }
+}
+
+test "on any long course that's ready, the advice earns two stars however the beat is kept" {
+  set_time_limit(2m)
+  var paces = Set<Pace>()
+  for drum in Drum.all {
+    for from in 2..60 by 3 {
+      :ready(found) = judge(eased_maze(from, drum)) else continue
+      paces.add(found.pace)
+      check_ready(found)
+    }
+  }
+
+  expect paces.size == 3
+}
+
+test "the advice wins at the ticket's dead end, and where the old advice goes round in a circle" {
+  check_ready(
+    ready(
+      each(
+        Design { far: "..4.9.9.9", middle: "0000000..99" },
+        Design { far: "..4.3", middle: "344.d...34", near: "........3" },
+      )
+    )
+  )
+}
+
+test "on a copy of an old course, following the advice earns two stars and not three" {
+  found = ready(each(Classic.all).course().design)
+  check_ready(found)
+  expect found.pace == :leisurely and review.stars(follow(found, :eager)) == 2
+}
+
+test "the fullest course is ready, even with an envelope on every pole that can have one" {
+  set_time_limit(2m)
+  mark = each("0", "a")
+  row = mark.repeat(59)
+  check_ready(ready(Design { far: row, middle: "00" + mark.repeat(58), near: row }))
+}
+
+test "the marks for four poles are a tenth under the advice's applause, and over it" {
+  // That's a blink and a peer for 60 each, 30 for two steps, a triple lift and the lettuce. The
+  // game also hesitates, for 20 and a fourfold lift.
+  found = ready(Design { middle: "0000" })
+  expect follow(found, :patient).applause() == 800 and found.showpiece.applause() == 870
+  expect found.course.marks == [720, 860]
+}
