@@ -2,11 +2,8 @@
 import json { Json }
 import storage
 import ./rules/course { Classic }
-import ./rules/review { Stars }
+import ./rules/review { Best }
 import ./rules/show { Show }
-
-pub data Best { applause: Int, stars: Stars }
-pub Best is Json
 
 // The keys are the courses' names.
 data Records { best: Map<Text, Best> = Map() }
@@ -17,9 +14,8 @@ live saved = storage.slot("records", Records {})
 pub fn best_on(classic: Classic) -> Best? { @saved.value.best.get(classic.name) }
 
 pub fn enter(classic: Classic, show: Show) {
-  if not show.has_lettuce() { return }
+  entry = Best.of(show) else return
   name = classic.name
-  entry = Best { applause: show.crowd.applause(show.length()), stars: review.stars(show) }
   @saved.change(it => {
     if entry.applause > (it.best.get(name)?.applause else 0) { it.best[name] = entry }
   })

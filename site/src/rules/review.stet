@@ -1,5 +1,6 @@
 // The judges' review of a finished show.
 import fields
+import json { Json }
 import ./crowd { Crowd, Feat }
 import ./show { Show }
 
@@ -30,4 +31,12 @@ pub fn stars(show: Show) -> Stars {
   if not show.has_lettuce() { return 0 }
   applause = show.crowd.applause(show.length())
   1 + show.course.marks.count(mark => applause >= mark)
+}
+
+pub data Best { applause: Int, stars: Stars }
+pub Best is Json
+
+// Only a winning show can be a best.
+pub fn Best.of(show: Show) -> Best? {
+  if show.has_lettuce() { Best { applause: show.applause(), stars: stars(show) } } else { none }
 }
