@@ -145,7 +145,7 @@ canvas { position: absolute; inset: 0; width: 100%; height: 100%; }
 .tips b, .tips ::marker { color: var(--gold); }
 
 .courses { display: grid; gap: 0.4rem; }
-.courses button {
+.courses .plain {
   display: grid;
   grid-template-columns: 1fr auto;
   gap: 0 0.5rem;
@@ -157,6 +157,10 @@ canvas { position: absolute; inset: 0; width: 100%; height: 100%; }
 .courses button[aria-pressed="true"] { border-color: var(--gold); background: #ffc94d1f; }
 .courses small { color: #d3c2c9; }
 .courses .stars { justify-self: end; }
+.built { margin-top: -0.6rem; outline: none; }
+.build { min-height: 2.8rem; }
+.kept { display: flex; gap: 0.3rem; align-items: center; }
+.kept .plain { flex: 1; min-width: 0; overflow-wrap: anywhere; }
 
 .stars { display: inline-flex; gap: 0.1em; color: #ffffff50; }
 .stars span { display: flex; }
@@ -170,6 +174,42 @@ canvas { position: absolute; inset: 0; width: 100%; height: 100%; }
 .scorecard :is(td, th) { height: auto; padding-block: 0.25rem; }
 .total { display: flex; gap: 0.6rem; align-items: center; font-size: 1.25rem; }
 .total .stars { margin-left: auto; }
+
+/* The builder */
+
+.is-building { height: auto; min-height: 100dvh; }
+.workshop { --spot: 3.5rem; display: flex; flex-direction: column; gap: 0.6rem; min-height: 100dvh; padding: 0.75rem; }
+.workshop header, .tools { display: flex; flex-wrap: wrap; gap: 0.4rem 1rem; align-items: center; }
+.workshop button:not(.spot) { min-height: 2.75rem; }
+.workshop h1 { margin: 0 auto 0 0; color: var(--gold); font-size: 1.6rem; outline: none; }
+.workshop p { margin: 0; }
+.workshop [role="alert"] { flex-basis: 100%; color: #ff9aa5; }
+.workshop [aria-pressed="true"] { background: var(--gold); color: #2b1405; }
+.name, .drum { display: flex; gap: 0.5rem; align-items: center; }
+.name { flex: 0 1 20rem; }
+.name input { min-width: 0; min-height: 2.75rem; font-size: 1rem; }
+
+.tools { gap: 0.35rem; }
+.tools button { min-width: 2.75rem; font-size: 1rem; }
+.tools small { margin-left: 0.4rem; color: #d3c2c9; }
+
+.plan { flex: none; overflow-x: auto; scroll-padding-inline: 5rem 1.5rem; border-radius: var(--radius); background: #24143a; user-select: none; }
+.plan > div { display: flex; width: max-content; }
+.plan b { position: sticky; left: 0; z-index: 1; display: grid; place-items: center; width: 3.5rem; background: #24143a; font-size: 0.8rem; }
+.ruler span { width: var(--spot); color: #b5a5b5; font-size: 0.7rem; text-align: center; }
+.spot { position: relative; display: grid; place-items: center; width: var(--spot); height: var(--spot); border: 1px solid #ffffff14; border-radius: 0; outline-offset: -2px; touch-action: manipulation; }
+.spot span { display: grid; place-items: center; width: 62%; aspect-ratio: 1; border-radius: 50%; color: #1d0a04; font-size: 1rem; font-weight: 700; }
+.spot small { position: absolute; bottom: -1px; padding-inline: 2px; border-radius: 3px; background: var(--glass); color: var(--jade); font-size: 0.65rem; line-height: 1.1; }
+.has-envelope::after { content: ""; position: absolute; top: 6%; right: 8%; width: 22%; height: 30%; border: 1px solid var(--gold); background: #d92b2b; }
+
+@media (max-width: 700px), (max-height: 560px) {
+  .workshop { --spot: 2.75rem; }
+  .workshop h1 { font-size: 1.2rem; }
+}
+
+@media (pointer: coarse) {
+  .key-hint { display: none; }
+}
 
 /* The gauges, the card and the player each have a row, so that none can cover another. */
 @media (orientation: landscape) {

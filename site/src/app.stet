@@ -8,6 +8,7 @@ import ./views/player { Player }
 import ./views/scorecard { Scorecard }
 import ./views/stage { Stage }
 import ./views/title { Title }
+import ./views/workshop { Workshop }
 
 view Page() {
   <main
@@ -15,10 +16,14 @@ view Page() {
     on.keydown={keys.press(event)}
     on.pointerup={presses.release(event)}
   >
-    <div class="stage">
-      <Stage/>
-      if game.phase == :dancing { <Controls/> }
-    </div>
+    if game.phase == :building {
+      <Workshop/>
+    } else {
+      <div class="stage">
+        <Stage/>
+        if game.phase == :dancing { <Controls/> }
+      </div>
+    }
     if game.phase == :replay {
       <Player/>
       <Scorecard/>

@@ -13,7 +13,7 @@ import ./rules/steering { Direction }
 import ./sound/band
 import ./stopwatch { Stopwatch }
 
-pub type Phase = title | dancing | replay
+pub type Phase = title | building | dancing | replay
 
 pub var phase = Phase.title
 pub var is_paused = false
@@ -71,6 +71,11 @@ pub fn wait_at(chosen: Classic) {
   (@classic, @show, @phase, @is_paused) = (chosen, warm_up(chosen.course()), :title, false)
 }
 
+pub fn go_to_builder() {
+  wait_at(@classic)
+  @phase = :building
+}
+
 pub fn begin(chosen: Classic) {
   (@classic, @show) = (chosen, Show(chosen.course()))
   @phase = :dancing
@@ -105,6 +110,7 @@ pub fn tick() {
   passed = @watch.lap(Clock.monotonic(), if @phase == :replay { replay.slowdown } else { 1 })
   match @phase {
     :title => @waiting_time = (@waiting_time + passed) % music_length
+    :building => {}
     :dancing => dance_on(passed)
     :replay => if replay.is_playing {
       replay.advance(passed)

@@ -32,7 +32,7 @@ pub fn press(event: KeyEvent) {
 
 // A key that types another alphabet's letter goes by its place on a US keyboard. Some alphabets'
 // vowels are marks, in Unicode's terms.
-fn in_latin(event: KeyEvent) -> KeyEvent {
+pub fn in_latin(event: KeyEvent) -> KeyEvent {
   place = event.code.strip_prefix("Key") else return event
   is_foreign = RegExp(`^(?!\p{Script=Latin})[\p{Letter}\p{Mark}]`, "u").test(event.key)
   if is_foreign { KeyEvent { ..event, key: place.lower_ascii() } } else { event }

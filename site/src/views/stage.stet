@@ -19,7 +19,7 @@ fn animate(canvas: HTMLCanvasElement) {
 // Which moment of the show to paint, and how.
 fn shot() -> (Int, scene.Lens) {
   match game.phase {
-    :title => (game.waiting_time, :quiet)
+    :title | :building => (game.waiting_time, :quiet)
     :dancing => (game.show.now, if game.show.has_lettuce() { :plain } else { :aiming(game.aim) })
     :replay => (replay.time, if replay.shows_dancers { :inside } else { :plain })
   }
@@ -28,7 +28,7 @@ fn shot() -> (Int, scene.Lens) {
 pub view Stage() {
   live stance = game.show.stance()
   live description = match game.phase {
-    :title => "A dancing lion waits on tall poles."
+    :title | :building => "A dancing lion waits on tall poles."
     :replay => "A replay of the dance"
     :dancing => "Head on {Spot.of(@stance.head).name()}, partner on {Spot.of(@stance.tail).name()}, aiming at {Spot.of(game.aim).name()}"
   }

@@ -2,6 +2,7 @@
 import ../game
 import ../records
 import ../rules/course { Classic }
+import ./built_courses { BuiltCourses }
 import ./scorecard { StarRow }
 
 pub view Title() {
@@ -19,6 +20,7 @@ pub view Title() {
     <div class="courses" role="group" aria-label="Course">
       for course in Classic.all { <CourseButton course={course}/> }
     </div>
+    <BuiltCourses/>
     <div class="row opening">
       <button class="primary" autofocus on.click={game.begin(game.classic)}>
         "Begin the dance"

@@ -1,0 +1,68 @@
+import test_tabs { css, role }
+import ./building { build, listed, open_course, poles, spot, start_afresh }
+import ./playing { open_game }
+
+with test_tabs
+
+test "a press on a spot does what the chosen tool does" {
+  tab = open_game()
+  start_afresh(tab)
+  for name in ["middle 0", "middle 1", "middle 3", "far 2", "near 2"] { tab.click(spot(name)) }
+
+  tab.click("Envelope")
+  for name in ["far 2", "far 3", "middle 3", "middle 3"] { tab.click(spot(name)) }
+
+  tab.click("Height 7")
+  tab.click(spot("far 2"))
+  tab.click("Erase")
+  tab.click(spot("near 2"))
+  expect poles(tab) == [
+    "far 2, height 7, envelope",
+    "middle 0, height 0, partner",
+    "middle 1, height 0, head",
+    "middle 3, height 0, lettuce",
+  ]
+  expect tab.texts(css(".spot span")) == ["7", "0", "0", "0"]
+    and tab.count(css(".has-envelope")) == 1
+}
+
+test "the keys reach every spot of 60 columns, and no further" {
+  tab = build("0")
+  for key in ["left", "up", "up", "1", "end", "right", "2", "e", "down", "down", "down", "3"] {
+    tab.press(key)
+  }
+
+  for key in ["pageup", "4", "left", "5", "delete", "home", "pagedown", "enter", "x"] {
+    tab.press(key)
+  }
+
+  expect poles(tab) == [
+    "far 0, height 1", "far 59, height 2, envelope", "middle 0, height 0, partner",
+    "near 10, height 0", "near 49, height 4", "near 59, height 3",
+  ]
+  expect tab.count(css(".spot")) == 180 and tab.count(css(".spot[tabindex='0']")) == 1
+}
+
+test "a course is kept as of its last edit, finished or not" {
+  tab = build("0a")
+  tab.type("Name", "Half done")
+  tab.click("Fast")
+  tab.reload()
+  expect listed(tab) == ["Half done"] and tab.is_visible("A fast drum and 2 poles")
+  open_course(tab, "Half done")
+  expect poles(tab) == ["middle 0, height 0, partner", "middle 1, height 0, envelope, head"]
+  expect tab.value("Name") == "Half done" and tab.attribute("Fast", "aria-pressed") == "true"
+}
+
+test "a name that's empty or too long is refused, and the last good one stays" {
+  tab = build("")
+  tab.type("Name", "🦁".repeat(24))
+  expect not tab.is_visible(role(:alert))
+
+  // It's typed a letter at a time, so a long name is good until its 25th.
+  (bad, last_good) = each(("", "🦁"), ("  ", "🦁"), ("a".repeat(25), "a"))
+  tab.type("Name", bad)
+  expect tab.has_text(role(:alert), "1 to 24 characters") and tab.value("Name") == bad
+  tab.click("Courses")
+  expect listed(tab) == [last_good.repeat(24)]
+}

@@ -1,0 +1,39 @@
+// Helpers for page tests of the builder.
+import test_tabs { BrowserTab, css }
+import ./playing { open_game }
+
+pub fn start_afresh(tab: BrowserTab) { tab.click("Build a course") }
+
+pub fn spot(name: Str) -> Text { css("#spot-{name.replace(" ", "-")}") }
+
+// Types a lane into the plan, in the ticket's notation.
+pub fn lay(tab: BrowserTab, lane: Str, marks: Str) {
+  for column, mark in marks.bytes {
+    if mark == '.' { continue }
+    tab.focus(spot("{lane} {column}"))
+    tab.press("{if mark.is_digit() { mark - '0' } else { mark - 'a' }}")
+    if not mark.is_digit() { tab.press("e") }
+  }
+}
+
+pub fn build(middle: Str, far: Str = "") -> BrowserTab {
+  tab = open_game()
+  start_afresh(tab)
+  lay(tab, "middle", middle)
+  lay(tab, "far", far)
+  tab
+}
+
+// What a screen reader says of each spot that has a pole.
+pub fn poles(tab: BrowserTab) -> List<Text> {
+  var found = List<Text>()
+  for i, text in tab.texts(css(".spot")) {
+    lane = ["far", "middle", "near"][i / 60]
+    if text != "" { found.push(tab.name_of(spot("{lane} {i % 60}"))) }
+  }
+
+  found
+}
+
+pub fn listed(tab: BrowserTab) -> List<Text> { tab.texts(css(".kept b")) }
+pub fn open_course(tab: BrowserTab, name: Str) { tab.click(css(".kept .plain", showing: name)) }

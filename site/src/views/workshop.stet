@@ -1,0 +1,72 @@
+// The builder's screen.
+import icons { Icon }
+import ../builder { Tool }
+import ../game
+import ../rules/design { Drum, highest_level }
+import ../rules/shelf { Draft, longest_name }
+import ./plan { Plan }
+
+pub view Workshop() {
+  task show_cursor { Window.scroll_into_view(plan.id_of(builder.cursor)) }
+
+  <section class="workshop">
+    <header>
+      <button class="ghost" on.click={game.wait_at(game.classic)}><Icon name={icons.arrow_left}/>"Courses"</button>
+      <h1 tabindex="-1" autofocus>"Build a course"</h1>
+      if builder.kept is some(kept) { <Settings draft={kept.draft}/> }
+    </header>
+    if builder.kept is some(kept) {
+      <Plan
+        design={kept.draft.design}
+        cursor={builder.cursor}
+        on.press={builder.apply(builder.tool, value)}
+        on.move={builder.move_to(value)}
+        on.apply={builder.apply(value, builder.cursor)}
+      />
+      <Tools/>
+    } else {
+      <p role="alert">"This course has been deleted in another tab."</p>
+    }
+  </section>
+}
+
+view Settings(draft: Draft) {
+  <label class="name">
+    "Name"
+    <input
+      value={builder.bad_name else draft.name}
+      autocomplete="off"
+      aria-invalid={builder.bad_name is some(_)}
+      on.input={builder.rename(value)}
+    />
+  </label>
+  <div class="drum" role="group" aria-label="Drum">
+    <span aria-hidden="true">"Drum"</span>
+    <div class="segmented">
+      for drum in Drum.all {
+        <button aria-pressed={drum == draft.design.drum} on.click={builder.set_drum(drum)}>{drum.label}</button>
+      }
+    </div>
+  </div>
+  if builder.bad_name is some(_) {
+    <p role="alert">"A name has 1 to {longest_name} characters, so it's still called “{draft.name}”."</p>
+  }
+}
+
+view Tools() {
+  <div class="tools" role="group" aria-label="What a press on a spot does">
+    for level in 0..=highest_level {
+      <ToolButton tool={:height(level)} aria-label="Height {level}">{level}</ToolButton>
+    }
+    <ToolButton tool={:envelope}><Icon name={icons.mail}/>"Envelope"</ToolButton>
+    <ToolButton tool={:erase}><Icon name={icons.eraser}/>"Erase"</ToolButton>
+    <small>
+      "Choose a height, and press a spot."
+      <span class="key-hint">" Or in the plan, use the arrows, 0 to 9, E for an envelope, and Delete."</span>
+    </small>
+  </div>
+}
+
+view ToolButton(tool: Tool, children: view(), ...button) {
+  <button aria-pressed={tool == builder.tool} on.click={builder.choose(tool)} ...>children()</button>
+}
