@@ -1,4 +1,5 @@
 // The course that's open in the builder, and all that the player can do to it.
+import extra/undo { History }
 import ./game
 import ./library
 import ./rules/design { Drum, Level, Post, Spot }
@@ -19,9 +20,24 @@ pub var bad_name: Text? = none
 // It's none if another tab has deleted the course.
 pub live kept = library.shelf.courses.get(@id)
 
+// A course's edits, and the draft that they've led to. Each step has the best that it had, so that
+// Undo can bring that back.
+data Trail { history: History<Kept>, draft: Draft }
+
+var trails = Map<Int, Trail>()
+
+// Whether the last edit was to the name, and its field still has the focus.
+var is_typing = false
+
+// If another tab has edited the course, its steps no longer apply.
+live is_trail_current = @trails.get(@id)?.draft == @kept?.draft
+
+pub live can_undo = @is_trail_current and (@trails.get(@id)?.history.can_undo() else false)
+pub live can_redo = @is_trail_current and (@trails.get(@id)?.history.can_redo() else false)
+
 pub fn open(chosen: Int) {
   if chosen != @id { @cursor = Spot { lane: :middle, column: 0 } }
-  (@id, @bad_name) = (chosen, none)
+  (@id, @bad_name, @is_typing) = (chosen, none, false)
   game.go_to_builder()
 }
 
@@ -55,10 +71,40 @@ pub fn rename(typed: Str) {
   change(draft => draft.name = name)
 }
 
+pub fn stop_typing() { @is_typing = false }
+
 fn change(make_edit: fn(edit Draft)) {
   before = library.newest(@id) else return
   var draft = copy before.draft
   make_edit(edit draft)
   if draft == before.draft { return }
+
+  if not @is_trail_current {
+    @trails[@id] = Trail {
+      history: History<Kept>.new(max_steps: Size.max_items()),
+      draft: before.draft,
+    }
+
+    @is_typing = false
+  }
+
+  edit trail = @trails.get(@id) else panic("it has a trail by now")
+  is_renaming = draft.name != before.draft.name
+  if not (is_renaming and @is_typing) { trail.history.record(before) }
+  trail.draft = draft
+  @is_typing = is_renaming
   library.revise(@id, Kept { draft })
+}
+
+pub fn undo() { travel((history, kept) => history.undo(edit kept)) }
+pub fn redo() { travel((history, kept) => history.redo(edit kept)) }
+
+fn travel(step: fn(edit History<Kept>, edit Kept) -> Bool) {
+  var restored = library.newest(@id) else return
+  if not @is_trail_current { return }
+  edit trail = @trails.get(@id) else return
+  if not step(edit trail.history, edit restored) { return }
+  trail.draft = restored.draft
+  (@bad_name, @is_typing) = (none, false)
+  library.revise(@id, restored)
 }

@@ -1,5 +1,5 @@
-import test_tabs { css, role }
-import ./building { build, listed, open_course, poles, spot, start_afresh }
+import test_tabs { BrowserTab, css, role }
+import ./building { build, lay, listed, open_course, poles, spot, start_afresh }
 import ./playing { open_game }
 
 with test_tabs
@@ -65,4 +65,69 @@ test "a name that's empty or too long is refused, and the last good one stays" {
   expect tab.has_text(role(:alert), "1 to 24 characters") and tab.value("Name") == bad
   tab.click("Courses")
   expect listed(tab) == [last_good.repeat(24)]
+}
+
+fn all_of(tab: BrowserTab) -> Text {
+  "{tab.value("Name")}; {tab.texts(css(".drum [aria-pressed=true]"))[0]}; {poles(tab).join("; ")}"
+}
+
+test "Undo and Redo go through every edit, of which a spell of typing is one" {
+  set_time_limit(2m)
+  tab = build("")
+  expect tab.is_disabled("Undo") and tab.is_disabled("Redo")
+  var stages: List<Text> = [all_of(tab)]
+  for step in 0..7 {
+    match step {
+      0 => tab.click(spot("near 4"))
+      1 => tab.press("e")
+      2 => tab.type("Name", "First")
+      3 => tab.click("Medium")
+      4 => tab.type("Name", "Second")
+      5 => tab.press_in(spot("near 4"), "9")
+      else => tab.press("delete")
+    }
+
+    stages.push(all_of(tab))
+  }
+
+  // A press that changes nothing isn't an edit, and a look at the first screen loses none.
+  tab.press("delete")
+  tab.click("Courses")
+  open_course(tab, "Second")
+  for stage in reverse stages[..7] {
+    tab.click("Undo")
+    expect all_of(tab) == stage
+  }
+
+  expect tab.is_disabled("Undo") and Set.of(stages).size == 8
+  for stage in stages[1..] {
+    tab.press("ctrl+shift+z")
+    expect all_of(tab) == stage
+  }
+
+  tab.press("ctrl+z")
+  expect all_of(tab) == stages[6] and not tab.is_disabled("Redo")
+  lay(tab, "far", "1")
+  expect tab.is_disabled("Redo")
+}
+
+test "two tabs can edit at once, and Undo in one never erases the other's work" {
+  set_time_limit(2m)
+  first = build("00")
+  second = open_game()
+  start_afresh(second)
+  second.type("Name", "Other")
+  expect not first.is_disabled("Undo")
+
+  second.click("Courses")
+  open_course(second, "My course")
+  lay(second, "far", "5")
+  expect first.is_disabled("Undo")
+  first.press("ctrl+z")
+  lay(first, "near", "7")
+  expect poles(first).size == 4 and poles(second) == poles(first)
+  first.click("Undo")
+  expect poles(second).size == 3 and first.is_disabled("Undo")
+  first.click("Courses")
+  expect listed(first) == ["My course", "Other"]
 }

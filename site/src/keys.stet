@@ -1,6 +1,7 @@
 // The keyboard.
 import browser
 import widgets/shortcuts { Command }
+import ./builder
 import ./game
 import ./rules/gesture { Gesture }
 import ./rules/steering { Direction }
@@ -20,9 +21,21 @@ pub const dance_commands: List<Command<Order>> = [
   Command { id: :pause, label: "Pause", keys: "escape" },
 ]
 
+type Travel = undo | redo
+
+const builder_commands: List<Command<Travel>> = [
+  Command { id: :undo, label: "Undo", keys: "mod+z" },
+  Command { id: :redo, label: "Redo", keys: "mod+shift+z" },
+  Command { id: :redo, label: "Redo", keys: "mod+y" },
+]
+
 var listener = shortcuts.Listener()
 
 pub fn press(event: KeyEvent) {
+  if game.phase == :building and @listener.press(in_latin(event), builder_commands) is some(travel) {
+    return if travel == :undo { builder.undo() } else { builder.redo() }
+  }
+
   if game.phase != :dancing or game.is_paused { return }
   order = @listener.press(in_latin(event), dance_commands) else return
 

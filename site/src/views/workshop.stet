@@ -38,6 +38,7 @@ view Settings(draft: Draft) {
       autocomplete="off"
       aria-invalid={builder.bad_name is some(_)}
       on.input={builder.rename(value)}
+      on.blur={builder.stop_typing()}
     />
   </label>
   <div class="drum" role="group" aria-label="Drum">
@@ -47,6 +48,11 @@ view Settings(draft: Draft) {
         <button aria-pressed={drum == draft.design.drum} on.click={builder.set_drum(drum)}>{drum.label}</button>
       }
     </div>
+  </div>
+  // These aren't `disabled`, since the last Undo would then drop the focus.
+  <div class="row">
+    <button aria-disabled={not builder.can_undo} on.click={builder.undo()}><Icon name={icons.undo_2}/>"Undo"</button>
+    <button aria-disabled={not builder.can_redo} on.click={builder.redo()}><Icon name={icons.redo_2}/>"Redo"</button>
   </div>
   if builder.bad_name is some(_) {
     <p role="alert">"A name has 1 to {longest_name} characters, so it's still called “{draft.name}”."</p>
