@@ -179,7 +179,7 @@ canvas { position: absolute; inset: 0; width: 100%; height: 100%; }
 
 .is-building { height: auto; min-height: 100dvh; }
 .workshop { --spot: 3.5rem; display: flex; flex-direction: column; gap: 0.6rem; min-height: 100dvh; padding: 0.75rem; }
-.workshop header, .tools { display: flex; flex-wrap: wrap; gap: 0.4rem 1rem; align-items: center; }
+.workshop header, .workshop footer, .tools { display: flex; flex-wrap: wrap; gap: 0.4rem 1rem; align-items: center; }
 .workshop button:not(.spot) { min-height: 2.75rem; }
 .workshop h1 { margin: 0 auto 0 0; color: var(--gold); font-size: 1.6rem; outline: none; }
 .workshop p { margin: 0; }
@@ -188,6 +188,10 @@ canvas { position: absolute; inset: 0; width: 100%; height: 100%; }
 .name, .drum { display: flex; gap: 0.5rem; align-items: center; }
 .name { flex: 0 1 20rem; }
 .name input { min-width: 0; min-height: 2.75rem; font-size: 1rem; }
+
+.ruling { display: flex; flex: 1 1 18rem; flex-wrap: wrap; gap: 0 0.8rem; align-items: center; min-height: 2.75rem; font-size: 1rem; }
+.is-ready { color: var(--jade); font-size: 1.3rem; }
+.is-faulty { color: #ffb3bb; }
 
 .tools { gap: 0.35rem; }
 .tools button { min-width: 2.75rem; font-size: 1rem; }
@@ -200,6 +204,7 @@ canvas { position: absolute; inset: 0; width: 100%; height: 100%; }
 .spot { position: relative; display: grid; place-items: center; width: var(--spot); height: var(--spot); border: 1px solid #ffffff14; border-radius: 0; outline-offset: -2px; touch-action: manipulation; }
 .spot span { display: grid; place-items: center; width: 62%; aspect-ratio: 1; border-radius: 50%; color: #1d0a04; font-size: 1rem; font-weight: 700; }
 .spot small { position: absolute; bottom: -1px; padding-inline: 2px; border-radius: 3px; background: var(--glass); color: var(--jade); font-size: 0.65rem; line-height: 1.1; }
+.spot.marked { background: #ff4d5e50; box-shadow: inset 0 0 0 3px #ff4d5e; }
 .has-envelope::after { content: ""; position: absolute; top: 6%; right: 8%; width: 22%; height: 30%; border: 1px solid var(--gold); background: #d92b2b; }
 
 @media (max-width: 700px), (max-height: 560px) {

@@ -1,9 +1,11 @@
 // The course that's open in the builder, and all that the player can do to it.
 import extra/undo { History }
 import ./game
+import ./judging
 import ./library
-import ./rules/design { Drum, Level, Post, Spot }
+import ./rules/design { Design, Drum, Level, Post, Spot }
 import ./rules/shelf { Draft, Kept, Name }
+import ./rules/verdict { Verdict }
 
 // What a press on a spot does.
 pub type Tool = height(Level) | envelope | erase
@@ -19,6 +21,27 @@ pub var bad_name: Text? = none
 
 // It's none if another tab has deleted the course.
 pub live kept = library.shelf.courses.get(@id)
+
+live design = @kept?.draft.design
+
+var judged: (Design, Verdict)? = none
+
+// It's none until the design as it is now has been judged.
+pub live verdict = if @judged is some((of, found)) and of == @design { some(found) } else { none }
+
+pub live marked = if @verdict is some(:faulty(_, poles)) {
+  poles.map(it => Spot.of(it))
+} else {
+  []
+}
+
+task judge {
+  restart on @design
+
+  asked = @design else return
+  found = await judging.verdict_on(asked)
+  @judged = (asked, found)
+}
 
 // A course's edits, and the draft that they've led to. Each step has the best that it had, so that
 // Undo can bring that back.

@@ -1,5 +1,5 @@
 import test_tabs { BrowserTab, css, role }
-import ./building { build, lay, listed, open_course, poles, spot, start_afresh }
+import ./building { build, lay, listed, open_course, poles, ruling, spot, start_afresh }
 import ./playing { open_game }
 
 with test_tabs
@@ -130,4 +130,38 @@ test "two tabs can edit at once, and Undo in one never erases the other's work" 
   expect poles(second).size == 3 and first.is_disabled("Undo")
   first.click("Courses")
   expect listed(first) == ["My course", "Other"]
+}
+
+fn marked_poles(tab: BrowserTab) -> List<Text> {
+  poles(tab).filter(it => it.ends_with(", marked")).map(it => it.cut(',').0)
+}
+
+test "a fault is explained and its poles are marked, after a reload too" {
+  set_time_limit(2m)
+  (middle, far, words, spots) = each<(Str, Str, Str, List<Text>)>(
+    ("00", "", "needs at least three poles", ["middle 0", "middle 1"]),
+    ("0..000", "", "are over 2 m apart", ["middle 0", "middle 3"]),
+    ("0700", "", "differ by over 0.8 m", ["middle 0", "middle 1"]),
+    ("0a00", "", "can't hold an envelope", ["middle 0", "middle 1"]),
+    ("0000", "...0", "lettuce's column", ["far 3"]),
+    ("0000..0", "", "no way to the lettuce", ["middle 3"]),
+  )
+  tab = build(middle, far)
+  expect ruling(tab).contains(words) and marked_poles(tab) == spots
+  tab.reload()
+  open_course(tab, "My course")
+  expect ruling(tab).contains(words) and marked_poles(tab) == spots
+  expect tab.count(css(".marked")) == spots.size
+  tab.click("Go to {spots[0]}")
+  expect tab.is_focused(spot(spots[0]))
+}
+
+test "editing doesn't wait for the verdict, and an old verdict is never shown for a new plan" {
+  tab = build("0000...0000")
+  expect ruling(tab).contains("no way") and marked_poles(tab) == ["middle 3"]
+  lay(tab, "far", "......0")
+  expect tab.is_visible("Checking…") and poles(tab).size == 9 and marked_poles(tab) == []
+  expect ruling(tab) == "Ready"
+  tab.press("ctrl+z")
+  expect not tab.is_visible("Ready") and ruling(tab).contains("no way")
 }

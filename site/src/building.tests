@@ -1,5 +1,5 @@
 // Helpers for page tests of the builder.
-import test_tabs { BrowserTab, css }
+import test_tabs { BrowserTab, css, wait }
 import ./playing { open_game }
 
 pub fn start_afresh(tab: BrowserTab) { tab.click("Build a course") }
@@ -37,3 +37,8 @@ pub fn poles(tab: BrowserTab) -> List<Text> {
 
 pub fn listed(tab: BrowserTab) -> List<Text> { tab.texts(css(".kept b")) }
 pub fn open_course(tab: BrowserTab, name: Str) { tab.click(css(".kept .plain", showing: name)) }
+
+pub fn ruling(tab: BrowserTab) -> Text {
+  wait(50ms)
+  tab.texts(css(".verdict")).join("")
+}

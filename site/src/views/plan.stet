@@ -8,6 +8,11 @@ const page_length = 10
 
 pub fn id_of(spot: Spot) -> HtmlName { "spot-{spot.lane.name}-{spot.column}" }
 
+pub fn go_to(spot: Spot) {
+  Window.focus(id_of(spot))
+  Window.scroll_into_view(id_of(spot))
+}
+
 // The spots that the dancers start on, and the one under the lettuce.
 fn roles_in(design: Design) -> Map<Spot, Text> {
   middle = design.middle_poles().map(it => Spot.of(it))
@@ -20,15 +25,14 @@ fn roles_in(design: Design) -> Map<Spot, Text> {
 }
 
 // A spot only changes at a click, which a finger that scrolls doesn't make.
-pub view Plan(design: Design, cursor: Spot, on.press: Spot, on.move: Spot, on.apply: Tool) {
+pub view Plan(design: Design, cursor: Spot, marked: List<Spot>, on.press: Spot, on.move: Spot, on.apply: Tool) {
   live roles = roles_in(design)
 
   fn hear(event: KeyEvent) {
     if event.ctrl or event.meta or event.alt { return }
     if spot_after(cursor, event.key) is some(next) {
       on.move(next)
-      Window.focus(id_of(next))
-      Window.scroll_into_view(id_of(next))
+      go_to(next)
     } else {
       on.apply(tool_for(keys.in_latin(event).key) else return)
     }
@@ -50,6 +54,7 @@ pub view Plan(design: Design, cursor: Spot, on.press: Spot, on.move: Spot, on.ap
             spot={spot}
             post={design.at(spot)}
             part={@roles.get(spot)}
+            is_marked={marked.has(spot)}
             tabindex={if spot == cursor { 0 } else { -1 }}
             on.focus={on.move(spot)}
             on.click={on.press(spot)}
@@ -60,13 +65,14 @@ pub view Plan(design: Design, cursor: Spot, on.press: Spot, on.move: Spot, on.ap
   </div>
 }
 
-view SpotButton(spot: Spot, post: design.Post?, part: Text?, ...button) {
+view SpotButton(spot: Spot, post: design.Post?, part: Text?, is_marked: Bool, ...button) {
   live has_envelope = post?.has_envelope else false
   live words = [
     some(spot.name()),
     post.map(it => "height {it.level}") else "empty",
     if @has_envelope { "envelope" } else { none },
     part,
+    if is_marked { "marked" } else { none },
   ].filter_map(it => it)
 
   <button
@@ -75,6 +81,7 @@ view SpotButton(spot: Spot, post: design.Post?, part: Text?, ...button) {
     id={id_of(spot)}
     class="plain spot"
     class.has-envelope={@has_envelope}
+    class.marked={is_marked}
     aria-label={@words.join(", ")}
     ...
   >

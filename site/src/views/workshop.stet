@@ -19,11 +19,13 @@ pub view Workshop() {
       <Plan
         design={kept.draft.design}
         cursor={builder.cursor}
+        marked={builder.marked}
         on.press={builder.apply(builder.tool, value)}
         on.move={builder.move_to(value)}
         on.apply={builder.apply(value, builder.cursor)}
       />
       <Tools/>
+      <footer><Ruling/></footer>
     } else {
       <p role="alert">"This course has been deleted in another tab."</p>
     }
@@ -75,4 +77,19 @@ view Tools() {
 
 view ToolButton(tool: Tool, children: view(), ...button) {
   <button aria-pressed={tool == builder.tool} on.click={builder.choose(tool)} ...>children()</button>
+}
+
+view Ruling() {
+  <div class="ruling">
+    <p role="status" class="verdict">
+      match builder.verdict {
+        none => "Checking…"
+        some(:ready(_)) => <strong class="is-ready">"Ready"</strong>
+        some(:faulty(fault, _)) => <span class="is-faulty">{fault.text}</span>
+      }
+    </p>
+    if builder.marked.first() is some(first) {
+      <button class="link" on.click={plan.go_to(first)}>"Go to {first.name()}"</button>
+    }
+  </div>
 }
