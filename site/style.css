@@ -194,15 +194,19 @@ canvas { position: absolute; inset: 0; width: 100%; height: 100%; }
 .is-faulty { color: #ffb3bb; }
 
 .tools { gap: 0.35rem; }
+.tools .row { margin-left: auto; gap: inherit; }
 .tools button { min-width: 2.75rem; font-size: 1rem; }
-.tools small { margin-left: 0.4rem; color: #d3c2c9; }
+.tools small { flex-basis: 100%; color: #d3c2c9; }
+
+/* Its height doesn't depend on the verdict's, so the plan never moves under a finger. */
+.preview { position: relative; flex: none; height: max(8rem, 100dvh - 25.5rem); overflow: hidden; border-radius: var(--radius); }
 
 .plan { flex: none; overflow-x: auto; scroll-padding-inline: 5rem 1.5rem; border-radius: var(--radius); background: #24143a; user-select: none; }
 .plan > div { display: flex; width: max-content; }
 .plan b { position: sticky; left: 0; z-index: 1; display: grid; place-items: center; width: 3.5rem; background: #24143a; font-size: 0.8rem; }
 .ruler span { width: var(--spot); color: #b5a5b5; font-size: 0.7rem; text-align: center; }
 .spot { position: relative; display: grid; place-items: center; width: var(--spot); height: var(--spot); border: 1px solid #ffffff14; border-radius: 0; outline-offset: -2px; touch-action: manipulation; }
-.spot span { display: grid; place-items: center; width: 62%; aspect-ratio: 1; border-radius: 50%; color: #1d0a04; font-size: 1rem; font-weight: 700; }
+.spot span { display: grid; place-items: center; width: calc(0.62 * var(--spot)); aspect-ratio: 1; border-radius: 50%; color: #1d0a04; font-size: 1rem; font-weight: 700; }
 .spot small { position: absolute; bottom: -1px; padding-inline: 2px; border-radius: 3px; background: var(--glass); color: var(--jade); font-size: 0.65rem; line-height: 1.1; }
 .spot.marked { background: #ff4d5e50; box-shadow: inset 0 0 0 3px #ff4d5e; }
 .has-envelope::after { content: ""; position: absolute; top: 6%; right: 8%; width: 22%; height: 30%; border: 1px solid var(--gold); background: #d92b2b; }
@@ -210,6 +214,7 @@ canvas { position: absolute; inset: 0; width: 100%; height: 100%; }
 @media (max-width: 700px), (max-height: 560px) {
   .workshop { --spot: 2.75rem; }
   .workshop h1 { font-size: 1.2rem; }
+  .preview { height: max(8rem, 100dvh - 40rem); }
 }
 
 @media (pointer: coarse) {

@@ -32,7 +32,8 @@ const builder_commands: List<Command<Travel>> = [
 var listener = shortcuts.Listener()
 
 pub fn press(event: KeyEvent) {
-  if game.phase == :building and @listener.press(in_latin(event), builder_commands) is some(travel) {
+  if game.phase == :building
+      and @listener.press(in_latin(event), builder_commands) is some(travel) {
     return if travel == :undo { builder.undo() } else { builder.redo() }
   }
 

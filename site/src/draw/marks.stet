@@ -9,7 +9,7 @@ import ./ink { Pen }
 import ./pose { Pose }
 import ./space { Point, at, curve, top_of }
 
-const alarm = "#ff4d5e"
+pub const alarm = "#ff4d5e"
 
 // These lie on the plates, under the dancers' feet.
 pub fn draw_on_poles(pen: Pen, show: Show, aim: Pole) {

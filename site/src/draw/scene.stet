@@ -72,7 +72,7 @@ fn draw_lion(pen: Pen, spare: HTMLCanvasElement, pose: Pose, coat: Coat, lens: L
 }
 
 // Gives the canvas as many pixels as it covers, and makes the pen draw in the world's centimeters.
-fn prepare(pen: Pen, camera: Camera) {
+pub fn prepare(pen: Pen, camera: Camera) {
   zoom = camera.scale * min(window.device_pixel_ratio, 2.0)
   width = (camera.width * zoom).round().to_int_clamped(low: 1)
   height = (camera.height * zoom).round().to_int_clamped(low: 1)

@@ -8,12 +8,33 @@ import ./show { Show }
 import ./terms
 
 // From `stuck` on, it's only given on a built course.
-pub type Advice = leap | leave_room | close_up | turn_round | earn_leap | earn_lift | lift | blink | peer | hesitate | feast | too_far | taken | blocked | stuck | rest | spend_trust | steer(Pole) | stamp(Pole) | stumble(Pole)
+pub type Advice =
+  | leap
+  | leave_room
+  | close_up
+  | turn_round
+  | earn_leap
+  | earn_lift
+  | lift
+  | blink
+  | peer
+  | hesitate
+  | feast
+  | too_far
+  | taken
+  | blocked
+  | stuck
+  | rest
+  | spend_trust
+  | steer(Pole)
+  | stamp(Pole)
+  | stumble(Pole)
 
 pub fn Advice.text(self) -> Text {
   match self {
     :leap => "Leap on the drumbeat, just as the ring closes."
-    :leave_room => "Your partner has no footing! Steer to another pole, and leave one free for them."
+    :leave_room =>
+      "Your partner has no footing! Steer to another pole, and leave one free for them."
     :close_up => "Your partner is too far back. Leap on your own pole, and they'll catch up."
     :turn_round => "There's no way ahead from here. Steer to another pole, and come round again."
     :earn_leap => "It's too far for now. Leap on the spot, on the beat, to earn a longer leap."

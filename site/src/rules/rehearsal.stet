@@ -31,7 +31,11 @@ pub fn best_dance(course: Course, chart: Chart, pace: Pace) -> Show {
   await_beat(edit show)
   while not show.is_over() and not show.has_lettuce() {
     wishes = flourishes(show) + [advice_for(show, chart, :leisurely)]
-    obey(edit show, wishes.first_where(it => has_time_for(show, chart, it)) else advice_for(show, chart, :hurried))
+    obey(
+      edit show,
+      wishes.first_where(it => has_time_for(show, chart, it))
+        else advice_for(show, chart, :hurried),
+    )
   }
 
   advised = follow_advice(course, chart, pace)

@@ -133,7 +133,11 @@ pub fn strewn(seed: u64, columns: Int) -> Design {
   for column in 0..columns {
     for lane in Lane.all {
       is_last = column == columns - 1
-      post = Post { level: [0, 0, 4, 9, 9, dice.below(10)][dice.below(6)], has_envelope: dice.below(8) == 0 }
+      post = Post {
+        level: [0, 0, 4, 9, 9, dice.below(10)][dice.below(6)],
+        has_envelope: dice.below(8) == 0,
+      }
+
       has_pole = if is_last { lane == :middle } else { dice.below(100) < density }
       if has_pole and (lane != :middle or column > 1) { design.put(Spot { lane, column }, post) }
     }
@@ -146,7 +150,8 @@ pub fn strewn(seed: u64, columns: Int) -> Design {
 // there. This is the slow model of the chart, and only makes a player's moves in a real show.
 pub fn dance_everywhere(course: Course) -> List<(Show, Bool)> {
   var shows: List<Show> = [Show(course)], seen = Set.of([situation(Show(course))])
-  var links = List<((Stance, Int, Bool), (Stance, Int, Bool))>(), can_win = Set<(Stance, Int, Bool)>()
+  var links = List<((Stance, Int, Bool), (Stance, Int, Bool))>()
+  var can_win = Set<(Stance, Int, Bool)>()
   var done = 0
   while done < shows.size {
     from = situation(shows[done])

@@ -69,6 +69,11 @@ fn plain_fault(design: Design) -> (Fault, List<Pole>)? {
   if strays.is_empty() { none } else { (:past_lettuce, strays) }
 }
 
+// Whether the dancers could stand on the starting poles.
+pub fn has_room_for_lion(design: Design) -> Bool {
+  plain_fault(design)?.0 is not some(:too_few_poles | :wide_start | :steep_start)
+}
+
 fn furthest(poles: [Pole]) -> List<Pole> {
   x = poles.map(it => it.x).max()
   poles.filter(it => it.x == x)

@@ -8,11 +8,11 @@ import ./scorecard { StarRow }
 
 pub view BuiltCourses() {
   <div class="courses built" role="group" aria-label="Your courses" tabindex="-1">
-    for id, kept in library.shelf.courses key id { <BuiltCourse id={id} kept={kept}/> }
     <button class="build" on.click={builder.start_from(Draft { name: "My course" })}>
       <Icon name={icons.hammer}/>
       "Build a course"
     </button>
+    for id, kept in library.shelf.courses key id { <BuiltCourse id={id} kept={kept}/> }
   </div>
 }
 

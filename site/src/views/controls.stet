@@ -43,7 +43,9 @@ pub view Controls() {
     </button>
   </div>
   <footer class="controls">
-    <p role="status" class="advice" class.urgent={game.advice == :leave_room}>{game.advice.text()}</p>
+    <p role="status" class="advice" class.urgent={game.advice == :leave_room}>
+      {game.advice.text()}
+    </p>
     <div class="moves">
       for pause in Gesture.all {
         <MoveButton order={:gesture(pause)} is_wanted={gesture.is_wanted(game.show, pause)}/>

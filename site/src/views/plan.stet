@@ -25,7 +25,14 @@ fn roles_in(design: Design) -> Map<Spot, Text> {
 }
 
 // A spot only changes at a click, which a finger that scrolls doesn't make.
-pub view Plan(design: Design, cursor: Spot, marked: List<Spot>, on.press: Spot, on.move: Spot, on.apply: Tool) {
+pub view Plan(
+  design: Design,
+  cursor: Spot,
+  marked: List<Spot>,
+  on.press: Spot,
+  on.move: Spot,
+  on.apply: Tool,
+) {
   live roles = roles_in(design)
 
   fn hear(event: KeyEvent) {
@@ -86,7 +93,9 @@ view SpotButton(spot: Spot, post: design.Post?, part: Text?, is_marked: Bool, ..
     ...
   >
     if post is some(found) {
-      <span style.background-color="hsl({4 + 5 * found.level} 80% {46 + 4 * found.level}%)">{found.level}</span>
+      <span style.background-color="hsl({14 + 4 * found.level} 85% {58 + 3 * found.level}%)">
+        {found.level}
+      </span>
     }
     if part is some(name) { <small>{name}</small> }
   </button>

@@ -5,17 +5,21 @@ import ../game
 import ../rules/design { Drum, highest_level }
 import ../rules/shelf { Draft, longest_name }
 import ./plan { Plan }
+import ./preview { Preview }
 
 pub view Workshop() {
   task show_cursor { Window.scroll_into_view(plan.id_of(builder.cursor)) }
 
   <section class="workshop">
     <header>
-      <button class="ghost" on.click={game.wait_at(game.classic)}><Icon name={icons.arrow_left}/>"Courses"</button>
+      <button class="ghost" on.click={game.wait_at(game.classic)}>
+        <Icon name={icons.arrow_left}/>"Courses"
+      </button>
       <h1 tabindex="-1" autofocus>"Build a course"</h1>
       if builder.kept is some(kept) { <Settings draft={kept.draft}/> }
     </header>
     if builder.kept is some(kept) {
+      <Preview design={kept.draft.design} marked={builder.marked}/>
       <Plan
         design={kept.draft.design}
         cursor={builder.cursor}
@@ -38,7 +42,7 @@ view Settings(draft: Draft) {
     <input
       value={builder.bad_name else draft.name}
       autocomplete="off"
-      aria-invalid={builder.bad_name is some(_)}
+      aria-invalid={builder.bad_name is not none}
       on.input={builder.rename(value)}
       on.blur={builder.stop_typing()}
     />
@@ -47,36 +51,49 @@ view Settings(draft: Draft) {
     <span aria-hidden="true">"Drum"</span>
     <div class="segmented">
       for drum in Drum.all {
-        <button aria-pressed={drum == draft.design.drum} on.click={builder.set_drum(drum)}>{drum.label}</button>
+        <button aria-pressed={drum == draft.design.drum} on.click={builder.set_drum(drum)}>
+          {drum.label}
+        </button>
       }
     </div>
   </div>
-  // These aren't `disabled`, since the last Undo would then drop the focus.
-  <div class="row">
-    <button aria-disabled={not builder.can_undo} on.click={builder.undo()}><Icon name={icons.undo_2}/>"Undo"</button>
-    <button aria-disabled={not builder.can_redo} on.click={builder.redo()}><Icon name={icons.redo_2}/>"Redo"</button>
-  </div>
-  if builder.bad_name is some(_) {
-    <p role="alert">"A name has 1 to {longest_name} characters, so it's still called “{draft.name}”."</p>
+  if builder.bad_name is not none {
+    <p role="alert">
+      "A name has 1 to {longest_name} characters, so it's still called “{draft.name}”."
+    </p>
   }
 }
 
 view Tools() {
-  <div class="tools" role="group" aria-label="What a press on a spot does">
+  <div class="tools" role="group" aria-label="Tools">
     for level in 0..=highest_level {
       <ToolButton tool={:height(level)} aria-label="Height {level}">{level}</ToolButton>
     }
     <ToolButton tool={:envelope}><Icon name={icons.mail}/>"Envelope"</ToolButton>
     <ToolButton tool={:erase}><Icon name={icons.eraser}/>"Erase"</ToolButton>
+
+    // These aren't `disabled`, since the last Undo would then drop the focus.
+    <div class="row">
+      <button aria-disabled={not builder.can_undo} on.click={builder.undo()}>
+        <Icon name={icons.undo_2}/>"Undo"
+      </button>
+      <button aria-disabled={not builder.can_redo} on.click={builder.redo()}>
+        <Icon name={icons.redo_2}/>"Redo"
+      </button>
+    </div>
     <small>
       "Choose a height, and press a spot."
-      <span class="key-hint">" Or in the plan, use the arrows, 0 to 9, E for an envelope, and Delete."</span>
+      <span class="key-hint">
+        " Or in the plan, use the arrows, 0 to 9, E for an envelope, and Delete."
+      </span>
     </small>
   </div>
 }
 
 view ToolButton(tool: Tool, children: view(), ...button) {
-  <button aria-pressed={tool == builder.tool} on.click={builder.choose(tool)} ...>children()</button>
+  <button aria-pressed={tool == builder.tool} on.click={builder.choose(tool)} ...>
+    children()
+  </button>
 }
 
 view Ruling() {
@@ -89,7 +106,7 @@ view Ruling() {
       }
     </p>
     if builder.marked.first() is some(first) {
-      <button class="link" on.click={plan.go_to(first)}>"Go to {first.name()}"</button>
+      <button on.click={plan.go_to(first)}>"Go to {first.name()}"</button>
     }
   </div>
 }
