@@ -191,6 +191,7 @@ canvas { position: absolute; inset: 0; width: 100%; height: 100%; }
 
 .ruling { display: flex; flex: 1 1 18rem; flex-wrap: wrap; gap: 0 0.8rem; align-items: center; min-height: 2.75rem; font-size: 1rem; }
 .is-ready { color: var(--jade); font-size: 1.3rem; }
+.marks { color: #d3c2c9; }
 .is-faulty { color: #ffb3bb; }
 
 .tools { gap: 0.35rem; }

@@ -29,6 +29,8 @@ var judged: (Design, Verdict)? = none
 // It's none until the design as it is now has been judged.
 pub live verdict = if @judged is some((of, found)) and of == @design { some(found) } else { none }
 
+pub live ready = if @verdict is some(:ready(found)) { some(found) } else { none }
+
 pub live marked = if @verdict is some(:faulty(_, poles)) {
   poles.map(it => Spot.of(it))
 } else {
@@ -67,6 +69,8 @@ pub fn open(chosen: Int) {
 pub fn start_from(draft: Draft) {
   if library.add(draft) is some(added) { open(added) }
 }
+
+pub fn dance() { game.begin_visit(@id, @ready else return) }
 
 pub fn choose(chosen: Tool) { @tool = chosen }
 pub fn move_to(spot: Spot) { @cursor = spot }

@@ -42,3 +42,8 @@ pub fn ruling(tab: BrowserTab) -> Text {
   wait(50ms)
   tab.texts(css(".verdict")).join("")
 }
+
+pub fn dance_it(tab: BrowserTab) {
+  expect ruling(tab) == "Ready"
+  tab.click("Dance it")
+}

@@ -2,14 +2,17 @@
 import ./draw/camera { Camera }
 import ./draw/props
 import ./draw/space { Point, at }
+import ./library
 import ./records
 import ./replay
 import ./rules/coach { Advice }
 import ./rules/course { Classic, Course, music_length }
 import ./rules/gesture { Gesture }
+import ./rules/pilot
 import ./rules/pole { Pole }
 import ./rules/show { Show }
 import ./rules/steering { Direction }
+import ./rules/verdict { Ready }
 import ./sound/band
 import ./stopwatch { Stopwatch }
 
@@ -17,12 +20,26 @@ pub type Phase = title | building | dancing | replay
 
 pub var phase = Phase.title
 pub var is_paused = false
+
+// A built course that's on the stage. `id` is its place on the shelf.
+pub data Visit { id: Int, ready: Frozen<Ready> }
+
+// Unless there's a visit, the stage has the old course that was last chosen.
+pub var visit: Visit? = none
 pub var classic = Classic.temple
 pub var show = warm_up(Classic.temple.course())
 
 // The player can leave at any time, so there's no moment at which a win isn't on record.
-tested claim if @show.has_lettuce() {
+tested claim if @show.has_lettuce() and @visit is none {
   records.best_on(@classic) is some(best) and best.applause >= @show.crowd.applause(@show.length())
+}
+
+// That goes for a built course too, unless another tab has changed or deleted it.
+tested claim if @show.has_lettuce() and @visit is some(built) {
+  if library.shelf.courses.get(built.id) is some(kept)
+      and kept.draft.design == @show.course.design {
+    kept.best is some(best) and best.applause >= @show.crowd.applause(@show.length())
+  }
 }
 
 // How far through its warm-up the lion on the first screen is.
@@ -41,7 +58,13 @@ var pointer: Pointer? = none
 var refusal: Advice? = none
 
 pub live aim = steering.aim(@show, pointed_pole() else @steered)
-pub live advice = @refusal else coach.advise(@show, @aim)
+pub live advice = if @counsel == :stuck { @counsel } else { @refusal else @counsel }
+
+live counsel = if @visit is some(built) {
+  pilot.advise(built.ready.chart, built.ready.pace, @show, @aim)
+} else {
+  coach.advise(@show, @aim)
+}
 
 fn Pointer.new(event: PointerEvent) -> Pointer {
   Pointer { position: at(event.x, event.y), size: at(event.width, event.height) }
@@ -68,6 +91,7 @@ fn warm_up(course: Course) -> Show {
 }
 
 pub fn wait_at(chosen: Classic) {
+  @visit = none
   (@classic, @show, @phase, @is_paused) = (chosen, warm_up(chosen.course()), :title, false)
 }
 
@@ -77,7 +101,17 @@ pub fn go_to_builder() {
 }
 
 pub fn begin(chosen: Classic) {
-  (@classic, @show) = (chosen, Show(chosen.course()))
+  (@classic, @visit) = (chosen, none)
+  start_over()
+}
+
+pub fn begin_visit(id: Int, ready: Frozen<Ready>) {
+  @visit = Visit { id, ready }
+  start_over()
+}
+
+pub fn start_over() {
+  @show = Show(@visit?.ready.course else @classic.course())
   @phase = :dancing
   (@steered, @pointer, @refusal) = (none, none, none)
   band.start_from(0)
@@ -164,7 +198,11 @@ pub fn lift() {
   tick()
   @show.lift()
   answer_move()
-  records.enter(@classic, @show)
+  if @visit is some(built) {
+    library.enter(built.id, @show)
+  } else {
+    records.enter(@classic, @show)
+  }
 }
 
 pub fn make_gesture(gesture: Gesture) {

@@ -1,6 +1,8 @@
 // The shelf of built courses, which is kept in the browser.
 import storage
+import ./rules/review { Best }
 import ./rules/shelf { Draft, Kept, Shelf }
+import ./rules/show { Show }
 
 live saved = storage.slot("courses", Shelf())
 
@@ -15,3 +17,9 @@ pub fn newest(id: Int) -> Kept? {
 }
 
 pub fn revise(id: Int, next: Kept) { @saved.change(it => it.revise(id, next)) }
+
+pub fn enter(id: Int, show: Show) {
+  entry = Best.of(show) else return
+  danced = show.course.design
+  @saved.change(it => it.enter(id, danced, entry))
+}

@@ -19,7 +19,10 @@ pub view Guide() {
     <div class="row">
       if game.phase == :dancing {
         <button class="primary" autofocus on.click={game.resume()}>"Resume"</button>
-        <button on.click={game.begin(game.classic)}>"Start over"</button>
+        <button on.click={game.start_over()}>"Start over"</button>
+        if game.visit is not none {
+          <button on.click={game.go_to_builder()}>"Back to the builder"</button>
+        }
         <button class="ghost" on.click={game.wait_at(game.classic)}>"Courses"</button>
       } else {
         <button class="primary" autofocus on.click={game.resume()}>"Close"</button>

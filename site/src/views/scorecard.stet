@@ -45,8 +45,10 @@ pub view Scorecard() {
     <Feats lines={@lines}/>
     <p class="goal">{next_goal(game.show.course, @stars)}</p>
     <div class="row">
-      <button class="primary" on.click={game.begin(@course)}>"Dance again"</button>
-      if @stars > 0 and Classic.all.get(Int(@course) + 1) is some(next) {
+      <button class="primary" on.click={game.start_over()}>"Dance again"</button>
+      if game.visit is not none {
+        <button on.click={game.go_to_builder()}>"Back to the builder"</button>
+      } else if @stars > 0 and Classic.all.get(Int(@course) + 1) is some(next) {
         <button on.click={game.begin(next)}>"Next course"</button>
       }
       <button class="ghost" on.click={game.wait_at(@course)}>"Courses"</button>

@@ -29,7 +29,17 @@ pub view Workshop() {
         on.apply={builder.apply(value, builder.cursor)}
       />
       <Tools/>
-      <footer><Ruling/></footer>
+      <footer>
+        <Ruling/>
+        if kept.best is some(best) {
+          <p class="best">"Best {best.applause.with_commas()}"</p>
+        }
+        <div class="row">
+          <button class="primary" disabled={builder.ready is none} on.click={builder.dance()}>
+            "Dance it"
+          </button>
+        </div>
+      </footer>
     } else {
       <p role="alert">"This course has been deleted in another tab."</p>
     }
@@ -105,6 +115,11 @@ view Ruling() {
         some(:faulty(fault, _)) => <span class="is-faulty">{fault.text}</span>
       }
     </p>
+    if builder.ready?.course.marks is some([second, third]) {
+      <small class="marks">
+        "Two stars take {second.with_commas()}, and three take {third.with_commas()}."
+      </small>
+    }
     if builder.marked.first() is some(first) {
       <button on.click={plan.go_to(first)}>"Go to {first.name()}"</button>
     }
