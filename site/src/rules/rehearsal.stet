@@ -23,23 +23,34 @@ pub fn follow_advice(course: Course, chart: Chart, pace: Pace) -> Show {
   show
 }
 
-// The better of that dance and one that shows off for as long as the music allows.
+// The best of that dance and two that show off. Doing so all the way usually earns the most, but can
+// leave a gesture stale just when it's wanted, which can't happen under the lettuce.
 pub fn best_dance(course: Course, chart: Chart, pace: Pace) -> Show {
+  claim result.course == course
+
+  var best = follow_advice(course, chart, pace)
+  for from_x in [0, Int(course.layout().lettuce.x)] {
+    show = show_off(course, chart, from_x)
+    if show.has_lettuce() and show.applause() > best.applause() { best = show }
+  }
+
+  best
+}
+
+// Adds flourishes to the advice from that far along the course, for as long as the music allows.
+fn show_off(course: Course, chart: Chart, from_x: Int) -> Show {
   claim result.course == course
 
   var show = Show(course)
   await_beat(edit show)
   while not show.is_over() and not show.has_lettuce() {
-    wishes = flourishes(show) + [advice_for(show, chart, :leisurely)]
-    obey(
-      edit show,
-      wishes.first_where(it => has_time_for(show, chart, it))
-        else advice_for(show, chart, :hurried),
-    )
+    var wishes = if show.stance().head.x >= from_x { flourishes(show) } else { [] }
+    wishes.push(advice_for(show, chart, :leisurely))
+    next = wishes.first_where(it => has_time_for(show, chart, it)) else advice_for(show, chart, :hurried)
+    obey(edit show, next)
   }
 
-  advised = follow_advice(course, chart, pace)
-  if show.has_lettuce() and show.applause() > advised.applause() { show } else { advised }
+  show
 }
 
 fn advice_for(show: Show, chart: Chart, pace: Pace) -> Advice {

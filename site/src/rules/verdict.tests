@@ -155,3 +155,8 @@ test "the marks for four poles are a tenth under the advice's applause, and over
   expect follow(found, :patient).applause() == 800 and found.showpiece.applause() == 870
   expect found.course.marks == [720, 860]
 }
+
+test "the third star takes more than the advice earns, even where showing off all the way is worse" {
+  found = ready(Design { far: "..4.3", middle: "344.d...34", near: "........3" })
+  expect review.stars(follow(found, :patient)) == 2
+}
