@@ -29,6 +29,7 @@ canvas { position: absolute; inset: 0; width: 100%; height: 100%; }
 .gauges { top: 0; display: flex; gap: 0.5rem; }
 .controls { bottom: 0; display: grid; gap: 0.6rem; justify-items: center; }
 .controls button { pointer-events: auto; }
+.controls > button { min-height: 2.6rem; }
 .corner { position: absolute; top: 5.4rem; right: 0.75rem; display: flex; gap: 0.4rem; }
 .corner button { width: 2.4rem; height: 2.4rem; border-color: var(--edge); background: var(--glass); }
 

@@ -1,4 +1,4 @@
-import test_tabs { BrowserTab, css }
+import test_tabs { BrowserTab, css, wait }
 import ./building { build, dance_it, lay, open_course, ruling }
 import ./playing { applause, open_game, play, trust, whereabouts }
 
@@ -79,7 +79,7 @@ test "a built course is danced to its own drum, and can be started over" {
   dance_it(tab)
   for _ in 0..3 {
     tab.press("space")
-    test_tabs.wait(600ms)
+    wait(600ms)
   }
 
   expect trust(tab) == "3" and whereabouts(tab).starts_with("Head on middle 6,")

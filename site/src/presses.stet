@@ -17,6 +17,12 @@ pub fn release(event: PointerEvent) {
   @opening_click = if game.phase == :dancing and not game.is_paused { none } else { event }
 }
 
+// The same, for a button that starts the dance over while it's running.
+pub fn release_opener(event: PointerEvent) {
+  @opening_click = event
+  event.stop_propagation()
+}
+
 // Timing matters, so a press acts as it goes down. For a finger or a pen that's at `pointerdown`.
 pub fn is_touch(event: PointerEvent) -> Bool {
   if not event.touch and not event.pen { return false }

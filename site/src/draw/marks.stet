@@ -1,5 +1,6 @@
 // The marks that show where the head is aiming, and what the partner makes of it.
 import browser
+import ../rules/design { Spot }
 import ../rules/pole { Pole }
 import ../rules/show { Show }
 import ../rules/steering
@@ -48,6 +49,13 @@ pub fn draw_names(pen: Pen, camera: Camera, pose: Pose) {
     size,
     partner_shirt,
   )
+}
+
+// The stage doesn't number its poles, so the one that the advice names gets a label.
+pub fn draw_named(pen: Pen, camera: Camera, pole: Pole) {
+  (top, size) = (top_of(pole).point(), camera.text_size())
+  ink.ring(pen, top, 27.0, 11.0, 4.0, ink.gold)
+  ink.words(pen, Spot.of(pole).name(), top + at(0.0, 14.0 + size), size, ink.gold)
 }
 
 fn draw_rim(pen: Pen, pole: Pole, color: Str) {

@@ -15,12 +15,12 @@ import ./props
 import ./space { at }
 import ./theme { Coat }
 
-// `quiet` leaves out the cheers, `aiming` adds the player's marks, and `inside` sees through the
-// costume.
-pub type Lens = quiet | plain | aiming(Pole) | inside
+// `quiet` leaves out the cheers, `aiming` adds the player's marks and the pole that the advice
+// names, and `inside` sees through the costume.
+pub type Lens = quiet | plain | aiming(Pole, named: Pole?) | inside
 
 fn Lens.aim(self) -> Pole? {
-  if self is :aiming(pole) { pole } else { none }
+  if self is :aiming(pole, _) { pole } else { none }
 }
 
 pub fn paint(
@@ -40,7 +40,7 @@ pub fn paint(
   backdrop.draw(pen, camera, theme.sky_of(show.course.design.drum), seconds)
   audience.draw_far_side(pen, camera, excited, beats)
   draw_poles(pen, camera, show, time)
-  if lens is :aiming(aim) { marks.draw_on_poles(pen, show, aim) }
+  if lens is :aiming(aim, _) { marks.draw_on_poles(pen, show, aim) }
 
   pose = Pose.at_time(show, time)
   draw_lion(pen, spare, pose, theme.coat_of(show.course.design.drum), lens, seconds)
@@ -49,7 +49,8 @@ pub fn paint(
   audience.draw_near_side(pen, camera, excited, beats)
   audience.draw_drummer(pen, camera, beats)
 
-  if lens is :aiming(aim) {
+  if lens is :aiming(aim, named) {
+    if named is some(pole) { marks.draw_named(pen, camera, pole) }
     marks.draw_beat(pen, show, aim)
     props.draw_signpost(pen, camera, show.layout.lettuce, show.stance().head)
   }

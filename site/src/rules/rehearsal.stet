@@ -23,8 +23,8 @@ pub fn follow_advice(course: Course, chart: Chart, pace: Pace) -> Show {
   show
 }
 
-// The best of that dance and two that show off. Doing so all the way usually earns the most, but can
-// leave a gesture stale just when it's wanted, which can't happen under the lettuce.
+// The best of that dance and two that show off. Doing so all the way usually earns the most, but
+// can leave a gesture stale just when it's wanted, which can't happen under the lettuce.
 pub fn best_dance(course: Course, chart: Chart, pace: Pace) -> Show {
   claim result.course == course
 
@@ -46,7 +46,8 @@ fn show_off(course: Course, chart: Chart, from_x: Int) -> Show {
   while not show.is_over() and not show.has_lettuce() {
     var wishes = if show.stance().head.x >= from_x { flourishes(show) } else { [] }
     wishes.push(advice_for(show, chart, :leisurely))
-    next = wishes.first_where(it => has_time_for(show, chart, it)) else advice_for(show, chart, :hurried)
+    next =
+      wishes.first_where(it => has_time_for(show, chart, it)) else advice_for(show, chart, :hurried)
     obey(edit show, next)
   }
 

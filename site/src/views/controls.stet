@@ -43,16 +43,25 @@ pub view Controls() {
     </button>
   </div>
   <footer class="controls">
-    <p role="status" class="advice" class.urgent={game.advice == :leave_room}>
+    <p role="status" class="advice" class.urgent={game.advice is :leave_room | :stuck}>
       {game.advice.text()}
     </p>
+    if game.advice == :stuck {
+      <button
+        class="primary"
+        on.pointerup={presses.release_opener(event)}
+        on.click={game.start_over()}
+      >
+        "Start over"
+      </button>
+    }
     <div class="moves">
       for pause in Gesture.all {
         <MoveButton order={:gesture(pause)} is_wanted={gesture.is_wanted(game.show, pause)}/>
       }
       <MoveButton
         order={:lift}
-        is_wanted={game.advice == :lift}
+        is_wanted={game.advice is :lift | :spend_trust}
         is_locked={not game.show.rapport().allows(:lift)}
       />
       <MoveButton order={:leap}/>

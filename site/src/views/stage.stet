@@ -20,7 +20,10 @@ fn animate(canvas: HTMLCanvasElement) {
 fn shot() -> (Int, scene.Lens) {
   match game.phase {
     :title | :building => (game.waiting_time, :quiet)
-    :dancing => (game.show.now, if game.show.has_lettuce() { :plain } else { :aiming(game.aim) })
+    :dancing => (
+      game.show.now,
+      if game.show.has_lettuce() { :plain } else { :aiming(game.aim, game.advice.pole()) },
+    )
     :replay => (replay.time, if replay.shows_dancers { :inside } else { :plain })
   }
 }

@@ -1,0 +1,96 @@
+import test_tabs { BrowserTab, css, wait }
+import ./building { build, dance_it, lay }
+import ./draw/ink
+import ./playing { advice, applause, beat, color_at, play, point_at, trust, whereabouts }
+
+with test_tabs
+
+// Does as the advice says on each beat, by the keyboard, until the lion has the lettuce.
+fn follow_advice(tab: BrowserTab) {
+  for _ in 0..120 {
+    words = advice(tab)
+    if words == "The lion has the lettuce!" { return }
+    if words.strip_prefix("Steer to ") is some(rest) { steer_to(tab, rest.cut(',').0) }
+    keys = [
+      ("Ask for a lift", "f"), ("Blink", "a"), ("Peer", "s"), ("Hesitate", "d"),
+      ("eap on", "space"),
+    ]
+    play(tab, keys.first_where(it => words.contains(it.0))?.1 else ".")
+  }
+}
+
+fn place_of(pole: Str) -> (Int, Int) {
+  (lane, some(column)) = pole.cut(' ') else panic("that isn't a pole")
+  (
+    column.to_int() else panic("that isn't a column"),
+    if lane == "far" { 1 } else if lane == "near" { -1 } else { 0 },
+  )
+}
+
+fn steer_to(tab: BrowserTab, pole: Str) {
+  goal = place_of(pole)
+  for turn in 0..12 {
+    white = place_of(whereabouts(tab).cut_text("aiming at ").1 else panic("there's always an aim"))
+    if white == goal { return }
+    if white.0 != goal.0 and (white.1 == goal.1 or turn % 3 != 2) {
+      tab.press(if white.0 < goal.0 { "right" } else { "left" })
+    } else {
+      tab.press(if white.1 < goal.1 { "up" } else { "down" })
+    }
+  }
+
+  panic("the arrows didn't get there")
+}
+
+test "before a dead end the advice names a pole, and in it the lion is stuck and can start over" {
+  set_time_limit(4m)
+  tab = build("0000000..99", far: "..4.9.9.9")
+  dance_it(tab)
+  play(tab, "space space")
+  expect whereabouts(tab).starts_with("Head on middle 3,") and not tab.is_visible("Start over")
+  expect advice(tab) == "Steer to far 2, and leap on the beat."
+  play(tab, "space")
+  expect whereabouts(tab).starts_with("Head on middle 4,")
+    and advice(tab).starts_with("The lion is stuck.")
+
+  // A press that's refused doesn't hide that.
+  wait(beat)
+  point_at(tab, (800.0, 217.0), (320.0, 100.0))
+  tab.pointer_down()
+  tab.pointer_up()
+  expect advice(tab).starts_with("The lion is stuck.")
+
+  // The second click lands on the stage, and isn't a move.
+  tab.double_click("Start over")
+  expect whereabouts(tab).starts_with("Head on middle 1,")
+    and trust(tab) == "0"
+    and applause(tab) == "0"
+  tab.hover("Pause")
+  tab.resize(390, 500)
+  follow_advice(tab)
+  expect advice(tab) == "The lion has the lettuce!"
+}
+
+test "the pole that the advice names has a gold ring, until it's aimed at" {
+  set_time_limit(2m)
+  tab = build("0000000..99", far: "..4.9.9.9")
+  dance_it(tab)
+  play(tab, "space space .")
+  rim = (154.0, 183.5)
+  head = (240.0, 100.0)
+  expect advice(tab).starts_with("Steer to far 2") and color_at(tab, rim, head) == ink.gold
+  steer_to(tab, "far 2")
+  wait(250ms)
+  expect advice(tab).starts_with("Leap on the drumbeat") and color_at(tab, rim, head) != ink.gold
+}
+
+test "following the advice wins where the old advice goes round in a circle" {
+  set_time_limit(4m)
+  tab = build("344.d...34", far: "..4.3")
+  lay(tab, "near", "........3")
+  tab.resize(390, 500)
+  dance_it(tab)
+  follow_advice(tab)
+  play(tab, ". . . . . .")
+  expect tab.name_of(css(".stars")) == "2 of 3 stars"
+}
