@@ -132,8 +132,12 @@ canvas { position: absolute; inset: 0; width: 100%; height: 100%; }
 .opening { position: sticky; bottom: 0; padding-block: 0.4rem; background: var(--night); }
 .opening button { min-height: 2.8rem; }
 .opening .primary { flex: 1; font-size: 1rem; }
-.guide { width: min(50rem, 94vw); max-width: none; --column-width: 14rem; border-color: var(--edge); background: var(--night); }
-.guide h2 { color: var(--gold); font-family: var(--font-heading); font-size: 1.8rem; }
+dialog { border-color: var(--edge); background: var(--night); overflow-wrap: anywhere; }
+.guide { width: min(50rem, 94vw); max-width: none; --column-width: 14rem; overflow-wrap: normal; }
+.guide h2, .errand h2 { color: var(--gold); font-family: var(--font-heading); font-size: 1.8rem; }
+.errand button { min-height: 2.75rem; }
+.errand .stack { --gap: 0.4rem; }
+.errand .stack button { height: auto; white-space: normal; }
 .guide .tips { gap: 0.9rem; font-size: 1rem; align-content: start; }
 
 .delay { display: flex; flex-wrap: wrap; gap: 0.4rem 1rem; align-items: center; padding-block: 0.7rem; border-block: 1px solid var(--edge); }
@@ -160,6 +164,7 @@ canvas { position: absolute; inset: 0; width: 100%; height: 100%; }
 .courses .stars { justify-self: end; }
 .built { margin-top: -0.6rem; outline: none; }
 .build { min-height: 2.8rem; }
+.built [role="alert"] { color: #ff9aa5; }
 .kept { display: flex; gap: 0.3rem; align-items: center; }
 .kept .plain { flex: 1; min-width: 0; overflow-wrap: anywhere; }
 

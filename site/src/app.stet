@@ -1,4 +1,5 @@
 // A lion dance on high poles. The player is the head, and the computer is the back legs.
+import widgets/dialog { ConfirmDialog }
 import ./game
 import ./keys
 import ./presses
@@ -30,5 +31,6 @@ view Page() {
     }
     if game.phase == :title { <Title/> }
     if game.is_paused { <Guide/> }
+    <ConfirmDialog/>
   </main>
 }

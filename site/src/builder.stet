@@ -66,10 +66,6 @@ pub fn open(chosen: Int) {
   game.go_to_builder()
 }
 
-pub fn start_from(draft: Draft) {
-  if library.add(draft) is some(added) { open(added) }
-}
-
 pub fn dance() { game.begin_visit(@id, @ready else return) }
 
 pub fn choose(chosen: Tool) { @tool = chosen }

@@ -1,8 +1,26 @@
 // Helpers for page tests of the builder.
+import json
 import test_tabs { BrowserTab, css, wait }
 import ./playing { open_game }
+import ./rules/shelf { Draft, Shelf }
 
-pub fn start_afresh(tab: BrowserTab) { tab.click("Build a course") }
+pub fn start_afresh(tab: BrowserTab) {
+  tab.click("Build a course")
+  tab.click("Start afresh")
+}
+
+pub fn start_from_copy(tab: BrowserTab, name: Str) {
+  tab.click("Build a course")
+  tab.click("Copy {name}")
+}
+
+// Gives the browser that many courses, which are called Course 1 and so on.
+pub fn fill_shelf(tab: BrowserTab, count: Int) {
+  var shelf = Shelf()
+  for number in 1..=count { _ = shelf.add(Draft { name: "Course {number}" }) }
+
+  tab.store(:local, "courses", json.encode(shelf))
+}
 
 pub fn spot(name: Str) -> Text { css("#spot-{name.replace(" ", "-")}") }
 

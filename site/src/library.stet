@@ -23,3 +23,5 @@ pub fn enter(id: Int, show: Show) {
   danced = show.course.design
   @saved.change(it => it.enter(id, danced, entry))
 }
+
+pub fn remove(id: Int) { @saved.change(it => it.remove(id)) }

@@ -97,6 +97,7 @@ test "with the keyboard alone, a course can be named, built and danced" {
   tab = open_game()
   tab_to(tab, "Build a course", key: "shift+tab")
   tab.press("enter")
+  tab.press("enter")
   tab_to(tab, "Name")
   tab.press("ctrl+a")
   for letter in "a sad fall".chars {
