@@ -67,6 +67,7 @@ pub fn open(chosen: Int) {
 }
 
 pub fn dance() { game.begin_visit(@id, @ready else return) }
+pub fn watch() { game.watch_showpiece(@id, @ready else return) }
 
 pub fn choose(chosen: Tool) { @tool = chosen }
 pub fn move_to(spot: Spot) { @cursor = spot }

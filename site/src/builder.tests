@@ -151,7 +151,8 @@ test "a fault is explained and its poles are marked, after a reload too" {
   tab.reload()
   open_course(tab, "My course")
   expect ruling(tab).contains(words) and marked_poles(tab) == spots
-  expect tab.count(css(".marked")) == spots.size and tab.is_disabled("Dance it")
+  expect tab.count(css(".marked")) == spots.size
+    and ["Dance it", "Watch it"].all(it => tab.is_disabled(it))
   tab.click("Go to {spots[0]}")
   expect tab.is_focused(spot(spots[0]))
 }

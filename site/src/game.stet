@@ -21,8 +21,9 @@ pub type Phase = title | building | dancing | replay
 pub var phase = Phase.title
 pub var is_paused = false
 
-// A built course that's on the stage. `id` is its place on the shelf.
-pub data Visit { id: Int, ready: Frozen<Ready> }
+// A built course that's on the stage. `id` is its place on the shelf. If the player is only
+// watching, the show is the game's own.
+pub data Visit { id: Int, ready: Frozen<Ready>, is_watching: Bool = false }
 
 // Unless there's a visit, the stage has the old course that was last chosen.
 pub var visit: Visit? = none
@@ -35,7 +36,7 @@ tested claim if @show.has_lettuce() and @visit is none {
 }
 
 // That goes for a built course too, unless another tab has changed or deleted it.
-tested claim if @show.has_lettuce() and @visit is some(built) {
+tested claim if @show.has_lettuce() and @visit is some(built) and not built.is_watching {
   if library.shelf.courses.get(built.id) is some(kept)
       and kept.draft.design == @show.course.design {
     kept.best is some(best) and best.applause >= @show.crowd.applause(@show.length())
@@ -110,7 +111,15 @@ pub fn begin_visit(id: Int, ready: Frozen<Ready>) {
   start_over()
 }
 
+pub fn watch_showpiece(id: Int, ready: Frozen<Ready>) {
+  (@visit, @show) = (Visit { id, ready, is_watching: true }, ready.showpiece)
+  @show.advance(@show.length())
+  open_replay()
+  resume()
+}
+
 pub fn start_over() {
+  if edit @visit is some(built) { built.is_watching = false }
   @show = Show(@visit?.ready.course else @classic.course())
   @phase = :dancing
   (@steered, @pointer, @refusal) = (none, none, none)
@@ -156,7 +165,10 @@ pub fn tick() {
 fn dance_on(milliseconds: Size) {
   @show.advance(milliseconds)
   band.follow(@show, @show.now)
-  if not @show.is_over() { return }
+  if @show.is_over() { open_replay() }
+}
+
+fn open_replay() {
   @phase = :replay
   replay.open(@show.acts.get(1)?.start else 0, @show.length())
 }

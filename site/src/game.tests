@@ -1,7 +1,9 @@
 import test_tabs { BrowserTab, css, wait }
-import ./building { build, dance_it, lay }
+import ./building { build, dance_it, lay, ruling, start_from_copy }
 import ./draw/ink
-import ./playing { advice, applause, beat, color_at, play, point_at, trust, whereabouts }
+import ./playing {
+  advice, applause, beat, clock, color_at, open_game, play, point_at, trust, whereabouts,
+}
 
 with test_tabs
 
@@ -93,4 +95,31 @@ test "following the advice wins where the old advice goes round in a circle" {
   follow_advice(tab)
   play(tab, ". . . . . .")
   expect tab.name_of(css(".stars")) == "2 of 3 stars"
+}
+
+test "Watch it replays three stars and sets no record, and the advice then earns two" {
+  set_time_limit(4m)
+  tab = open_game()
+  tab.resize(390, 500)
+  start_from_copy(tab, "Temple Courtyard")
+  expect ruling(tab) == "Ready"
+  tab.click("Watch it")
+  expect tab.name_of(css(".stars")) == "3 of 3 stars" and tab.has_text(css(".goal"), "no record")
+  wait(3100ms)
+  expect clock(tab) == "0:03" and applause(tab) != "0"
+  tab.press_in("Replay position", "end")
+  expect tab.texts(css(".total")) == ["{applause(tab)} applause"]
+  tab.click("Put the card away")
+  expect not tab.is_visible("Back to the builder")
+  tab.click("Bring the card back")
+  tab.click("Back to the builder")
+  expect tab.count(css(".best")) == 0
+
+  tab.click("Watch it")
+  tab.click("Dance it")
+  follow_advice(tab)
+  play(tab, ". . . . . .")
+  expect tab.name_of(css(".stars")) == "2 of 3 stars" and tab.is_visible("Dance again")
+  tab.click("Courses")
+  expect tab.count(css(".kept .lit")) == 2 and tab.stored(:local, "records") is none
 }

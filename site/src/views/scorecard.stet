@@ -32,6 +32,7 @@ pub view StarRow(stars: Stars) {
 
 pub view Scorecard() {
   live course = game.classic
+  live is_watching = game.visit?.is_watching else false
   live stars = review.stars(game.show)
   live lines = review.lines(game.show.crowd)
 
@@ -43,9 +44,17 @@ pub view Scorecard() {
       <StarRow stars={@stars}/>
     </p>
     <Feats lines={@lines}/>
-    <p class="goal">{next_goal(game.show.course, @stars)}</p>
+    <p class="goal">
+      if @is_watching {
+        "This is the game's own dance, and sets no record."
+      } else {
+        {next_goal(game.show.course, @stars)}
+      }
+    </p>
     <div class="row">
-      <button class="primary" on.click={game.start_over()}>"Dance again"</button>
+      <button class="primary" on.click={game.start_over()}>
+        if @is_watching { "Dance it" } else { "Dance again" }
+      </button>
       if game.visit is not none {
         <button on.click={game.go_to_builder()}>"Back to the builder"</button>
       } else if @stars > 0 and Classic.all.get(Int(@course) + 1) is some(next) {

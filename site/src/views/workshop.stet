@@ -38,6 +38,7 @@ pub view Workshop() {
           <button class="primary" disabled={builder.ready is none} on.click={builder.dance()}>
             "Dance it"
           </button>
+          <button disabled={builder.ready is none} on.click={builder.watch()}>"Watch it"</button>
         </div>
       </footer>
     } else {
