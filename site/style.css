@@ -184,7 +184,8 @@ dialog { border-color: var(--edge); background: var(--night); overflow-wrap: any
 /* The builder */
 
 .is-building { height: auto; min-height: 100dvh; }
-.workshop { --spot: 3.5rem; display: flex; flex-direction: column; gap: 0.6rem; min-height: 100dvh; padding: 0.75rem; }
+.workshop, .invitation { --spot: 3.5rem; }
+.workshop { display: flex; flex-direction: column; gap: 0.6rem; min-height: 100dvh; padding: 0.75rem; }
 .workshop header, .workshop footer, .tools { display: flex; flex-wrap: wrap; gap: 0.4rem 1rem; align-items: center; }
 .workshop button:not(.spot) { min-height: 2.75rem; }
 .workshop h1 { margin: 0 auto 0 0; color: var(--gold); font-size: 1.6rem; outline: none; }
@@ -208,6 +209,11 @@ dialog { border-color: var(--edge); background: var(--night); overflow-wrap: any
 /* Its height doesn't depend on the verdict's, so the plan never moves under a finger. */
 .preview { position: relative; flex: none; height: max(8rem, 100dvh - 25.5rem); overflow: hidden; border-radius: var(--radius); }
 
+.invitation:has(.plan) { width: min(62rem, 96vw); max-width: none; }
+.invitation .preview { height: clamp(6rem, 100dvh - 32rem, 22rem); }
+.invitation .spot { cursor: default; }
+.invitation .row { position: sticky; bottom: 0; z-index: 2; background: var(--night); }
+
 .plan { flex: none; overflow-x: auto; scroll-padding-inline: 5rem 1.5rem; border-radius: var(--radius); background: #24143a; user-select: none; }
 .plan > div { display: flex; width: max-content; }
 .plan b { position: sticky; left: 0; z-index: 1; display: grid; place-items: center; width: 3.5rem; background: #24143a; font-size: 0.8rem; }
@@ -219,7 +225,7 @@ dialog { border-color: var(--edge); background: var(--night); overflow-wrap: any
 .has-envelope::after { content: ""; position: absolute; top: 6%; right: 8%; width: 22%; height: 30%; border: 1px solid var(--gold); background: #d92b2b; }
 
 @media (max-width: 700px), (max-height: 560px) {
-  .workshop { --spot: 2.75rem; }
+  .workshop, .invitation { --spot: 2.75rem; }
   .workshop h1 { font-size: 1.2rem; }
   .preview { height: max(8rem, 100dvh - 40rem); }
 }

@@ -1,10 +1,13 @@
 // A lion dance on high poles. The player is the head, and the computer is the back legs.
+import router
 import widgets/dialog { ConfirmDialog }
 import ./game
 import ./keys
 import ./presses
+import ./rules/link
 import ./views/controls { Controls }
 import ./views/guide { Guide }
+import ./views/invitation { Invitation }
 import ./views/player { Player }
 import ./views/scorecard { Scorecard }
 import ./views/stage { Stage }
@@ -31,6 +34,9 @@ view Page() {
     }
     if game.phase == :title { <Title/> }
     if game.is_paused { <Guide/> }
+    if link.is_link(router.fragment()) {
+      <Invitation key={router.fragment()} fragment={router.fragment()}/>
+    }
     <ConfirmDialog/>
   </main>
 }

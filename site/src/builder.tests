@@ -152,7 +152,7 @@ test "a fault is explained and its poles are marked, after a reload too" {
   open_course(tab, "My course")
   expect ruling(tab).contains(words) and marked_poles(tab) == spots
   expect tab.count(css(".marked")) == spots.size
-    and ["Dance it", "Watch it"].all(it => tab.is_disabled(it))
+    and ["Dance it", "Watch it", "Share"].all(it => tab.is_disabled(it))
   tab.click("Go to {spots[0]}")
   expect tab.is_focused(spot(spots[0]))
 }

@@ -1,7 +1,7 @@
 // The shelf of built courses, which is kept in the browser.
 import storage
 import ./rules/review { Best }
-import ./rules/shelf { Draft, Kept, Shelf }
+import ./rules/shelf { Draft, Keeping, Kept, Shelf }
 import ./rules/show { Show }
 
 live saved = storage.slot("courses", Shelf())
@@ -9,6 +9,7 @@ live saved = storage.slot("courses", Shelf())
 pub live shelf = @saved.value
 
 pub fn add(draft: Draft) -> Int? { @saved.change(it => it.add(draft)) }
+pub fn keep(draft: Draft) -> Keeping { @saved.change(it => it.keep(draft)) }
 
 // The course as it's saved now, even if another tab has only just changed it.
 pub fn newest(id: Int) -> Kept? {

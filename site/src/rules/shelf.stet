@@ -55,6 +55,28 @@ pub fn Shelf.add(edit self, draft: Draft) -> Int? {
   @next_id - 1
 }
 
+pub type Keeping = added(id: Int) | already_kept(id: Int) | no_room
+
+// Adds a course from a link, unless it's here already.
+pub fn Shelf.keep(edit self, draft: Draft) -> Keeping {
+  spec is_here = any _, kept in old @courses { kept.draft == draft }
+  claim (result is :already_kept(_)) == is_here
+  claim (result is :no_room) == (not is_here and old @courses.size == 20)
+  claim if result is :added(id) {
+    @courses.get(id) == Kept { draft, best: none } and @courses.size == old @courses.size + 1
+  } else {
+    identical(self, old self)
+  }
+
+  claim every id, kept in old @courses { @courses.get(id) == kept }
+
+  for id, kept in @courses {
+    if kept.draft == draft { return :already_kept(id) }
+  }
+
+  :added(@add(draft) else return :no_room)
+}
+
 pub fn Shelf.remove(edit self, id: Int) {
   claim not @courses.has(id)
   claim every other, kept in old @courses { other == id or @courses.get(other) == kept }

@@ -49,3 +49,10 @@ test "only a better dance of the same design is entered" {
   shelf.enter(2, four.design, Best { applause: 900, stars: 3 })
   expect shelf == shelf_with_a_best()
 }
+
+test "keeping adds a course unless its name, drum and plan are all here already" {
+  var shelf = shelf_with_a_best()
+  expect shelf.keep(four) == :already_kept(1) and shelf == shelf_with_a_best()
+  other = each(Draft { ..four, name: "four" }, Draft { ..four, design: Design { middle: "000a" } })
+  expect shelf.keep(other) == :added(2) and shelf.courses.get(1)?.best == won
+}

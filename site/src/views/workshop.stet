@@ -6,8 +6,11 @@ import ../rules/design { Drum, highest_level }
 import ../rules/shelf { Draft, longest_name }
 import ./plan { Plan }
 import ./preview { Preview }
+import ./share { Share }
 
 pub view Workshop() {
+  var shared: Draft? = none
+
   task show_cursor { Window.scroll_into_view(plan.id_of(builder.cursor)) }
 
   <section class="workshop">
@@ -39,11 +42,13 @@ pub view Workshop() {
             "Dance it"
           </button>
           <button disabled={builder.ready is none} on.click={builder.watch()}>"Watch it"</button>
+          <button disabled={builder.ready is none} on.click={@shared = kept.draft}>"Share"</button>
         </div>
       </footer>
     } else {
       <p role="alert">"This course has been deleted in another tab."</p>
     }
+    if @shared is some(draft) { <Share draft={draft} on.close={@shared = none}/> }
   </section>
 }
 
