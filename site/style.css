@@ -108,6 +108,12 @@ canvas { position: absolute; inset: 0; width: 100%; height: 100%; }
   background: var(--glass);
 }
 .player input[type="range"] { flex: 1 1 16rem; width: auto; }
+.card-button { min-width: 11.5rem; }
+
+@media (max-width: 900px) {
+  .card-button { min-width: 0; padding-inline: 0.5rem; }
+  .card-button span { display: none; }
+}
 
 /* The panel beside the stage */
 
@@ -137,7 +143,7 @@ dialog { border-color: var(--edge); background: var(--night); overflow-wrap: any
 .guide h2, .errand h2 { color: var(--gold); font-family: var(--font-heading); font-size: 1.8rem; }
 .errand button { min-height: 2.75rem; }
 .errand .stack { --gap: 0.4rem; }
-.errand .stack button { height: auto; white-space: normal; }
+.errand .stack button { width: 100%; height: auto; white-space: normal; }
 .guide .tips { gap: 0.9rem; font-size: 1rem; align-content: start; }
 
 .delay { display: flex; flex-wrap: wrap; gap: 0.4rem 1rem; align-items: center; padding-block: 0.7rem; border-block: 1px solid var(--edge); }
@@ -189,7 +195,7 @@ dialog { border-color: var(--edge); background: var(--night); overflow-wrap: any
 .workshop header, .workshop footer, .tools { display: flex; flex-wrap: wrap; gap: 0.4rem 1rem; align-items: center; }
 .workshop button:not(.spot) { min-height: 2.75rem; }
 .workshop h1 { margin: 0 auto 0 0; color: var(--gold); font-size: 1.6rem; outline: none; }
-.workshop p { margin: 0; }
+.workshop :is(header, footer) p { margin: 0; }
 .workshop [role="alert"] { flex-basis: 100%; color: #ff9aa5; }
 .workshop [aria-pressed="true"] { background: var(--gold); color: #2b1405; }
 .name, .drum { display: flex; gap: 0.5rem; align-items: center; }
@@ -212,7 +218,6 @@ dialog { border-color: var(--edge); background: var(--night); overflow-wrap: any
 .invitation:has(.plan) { width: min(62rem, 96vw); max-width: none; }
 .invitation .preview { height: clamp(6rem, 100dvh - 32rem, 22rem); }
 .invitation .spot { cursor: default; }
-.invitation .row { position: sticky; bottom: 0; z-index: 2; background: var(--night); }
 
 .plan { flex: none; overflow-x: auto; scroll-padding-inline: 5rem 1.5rem; border-radius: var(--radius); background: #24143a; user-select: none; }
 .plan > div { display: flex; width: max-content; }
@@ -228,6 +233,10 @@ dialog { border-color: var(--edge); background: var(--night); overflow-wrap: any
   .workshop, .invitation { --spot: 2.75rem; }
   .workshop h1 { font-size: 1.2rem; }
   .preview { height: max(8rem, 100dvh - 40rem); }
+}
+
+@media (max-height: 560px) {
+  .invitation .preview { display: none; }
 }
 
 @media (pointer: coarse) {

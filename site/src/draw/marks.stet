@@ -54,6 +54,7 @@ pub fn draw_names(pen: Pen, camera: Camera, pose: Pose) {
 // The stage doesn't number its poles, so the one that the advice names gets a label.
 pub fn draw_named(pen: Pen, camera: Camera, pole: Pole) {
   (top, size) = (top_of(pole).point(), camera.text_size())
+  ink.ring(pen, top, 27.0, 11.0, 7.0, ink.black)
   ink.ring(pen, top, 27.0, 11.0, 4.0, ink.gold)
   ink.words(pen, Spot.of(pole).name(), top + at(0.0, 14.0 + size), size, ink.gold)
 }

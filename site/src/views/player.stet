@@ -49,15 +49,11 @@ pub view Player() {
       />
       "Slow motion"
     </label>
-    <button
-      class="icon"
-      aria-label={@card_label}
-      title={@card_label}
-      on.click={replay.toggle_card()}
-    >
+    <button class="card-button" aria-label={@card_label} on.click={replay.toggle_card()}>
       <Icon
         name={if replay.shows_card { icons.panel_right_close } else { icons.panel_right_open }}
       />
+      <span>{@card_label}</span>
     </button>
     <SoundButton/>
   </footer>
