@@ -4,9 +4,9 @@
 import ./course { Layout }
 import ./design { Spot, column_count, column_spacing }
 import ./leap
-import ./move { Kind }
+import ./move { Kind, Move }
 import ./pole { Pole, Stance, widest_stance }
-import ./rapport { Rapport, Verdict, full_trust, great_reach, trust_needed }
+import ./rapport { Rapport, Verdict, full_trust, great_reach, stride_reach, trust_needed }
 import ./steering
 
 // A stumble is a leap off the beat. That or a lift lowers the trust, and a rest breaks the rhythm,
@@ -105,8 +105,17 @@ fn rapports_where(test: fn(Rapport) -> Bool) -> u32 {
   u32(rapports.filter(test).sum(it => 1 << rapport_number(it)))
 }
 
-// A move between two numbered stances, which goes like this with any of the `allowed` rapports.
-data Link { from: Int, to: Int, allowed: u32, action: Action, effect: Int, cost: Int }
+// A move between two numbered stances, which goes like this with any of the `allowed` rapports. If
+// it's a leap, it has another effect off the beat.
+data Link {
+  from: Int,
+  to: Int,
+  allowed: u32,
+  action: Action,
+  effect: Int,
+  off_beat: Int? = none,
+  cost: Int,
+}
 
 fn Link.allows(self, number: Int) -> Bool { (@allowed >> number) & 1 == 1 }
 
@@ -119,52 +128,65 @@ fn Chart.explore(edit self, layout: Layout, beat: Int) -> (List<List<Link>>, Lis
 
   var links = List.filled_by(stance_count, _ => List<Link>())
   var found: List<Stance?> = List.filled(stance_count, none)
-  var is_reached = List.filled(@routes.size, false)
-  var waiting: List<Int> = [situation(layout.start, Rapport {})]
+  var is_reached = List.filled(@routes.size, false), waiting = List<Int>()
   found[stance_number(layout.start)] = layout.start
-  is_reached[waiting[0]] = true
+  reach(situation(layout.start, Rapport {}), edit is_reached, edit waiting)
   while waiting.pop() is some(from) {
     (here, rapport) = (from / rapport_count, from % rapport_count)
     if @stances[here] is none {
-      @stances[here] = found[here]
-      links[here] = links_from(
-        copy found[here] else panic("a link leads there"),
-        layout,
-        around,
-        beat,
-        edit found,
-      )
+      stance = copy found[here] else panic("a link leads there")
+      @stances[here] = stance
+      links[here] = pauses(stance, layout, beat) + leaps(stance, layout, around, beat, edit found)
     }
 
     for link in links[here] {
       if not link.allows(rapport) { continue }
-      to = link.to * rapport_count + effects[link.effect].after[rapport]
-      if not is_reached[to] { waiting.push(to) }
-      is_reached[to] = true
+      to = link.to * rapport_count
+      reach(to + effects[link.effect].after[rapport], edit is_reached, edit waiting)
+      if link.off_beat is some(effect) {
+        reach(to + effects[effect].after[rapport], edit is_reached, edit waiting)
+      }
     }
   }
 
   (links, is_reached)
 }
 
-// The partner's choice depends on the rapport only through their reach and the rhythm. So each of
-// these stands for all that are like it in those two ways, and that allow the leap.
-data Sample { rapport: Rapport, like_it: List<u32> }
-
-const samples = [trust_needed(:stride), full_trust].flat_map(trust => [0, 1].map(streak => {
-  rapport = Rapport { trust, streak }
-  like_it = Kind.all.map(kind => rapports_where(it => {
-    it.streak == streak and it.partner_reach() == rapport.partner_reach() and it.allows(kind)
-  }))
-
-  Sample { rapport, like_it }
-}))
+fn reach(number: Int, edit is_reached: [Bool], edit waiting: List<Int>) {
+  if not is_reached[number] { waiting.push(number) }
+  is_reached[number] = true
+}
 
 const in_rhythm = rapports_where(it => it.streak > 0)
-const allowing_a_lift = rapports_where(it => it.allows(:lift))
+const out_of_rhythm = rapports_where(it => it.streak == 0)
+const far_reaching = rapports_where(it => it.partner_reach() > stride_reach)
+const allowing = Kind.all.map(kind => rapports_where(it => it.allows(kind)))
 
 // A gesture changes nothing, and a balk does just what a rest does, so neither needs a link.
-fn links_from(
+fn pauses(stance: Stance, layout: Layout, beat: Int) -> List<Link> {
+  here = stance_number(stance)
+
+  // The rhythm is lost two beats after a move ends, which is in time for a move on the second beat.
+  rest = Link {
+    from: here,
+    to: here,
+    allowed: in_rhythm,
+    action: :rest,
+    effect: rest_effect,
+    cost: 2 * beat_cost + 1,
+  }
+
+  if stance.head == layout.lettuce { return [rest] }
+
+  cost = beats_for(:lift, beat) * beat_cost + 1
+  [
+    rest,
+    Link { ..rest, allowed: allowing[Int(Kind.lift)], action: :lift, effect: lift_effect, cost },
+  ]
+}
+
+// Also notes each stance that they lead to, in `found`.
+fn leaps(
   stance: Stance,
   layout: Layout,
   around: [List<Pole>],
@@ -172,99 +194,97 @@ fn links_from(
   edit found: [Stance?],
 ) -> List<Link> {
   from = stance_number(stance)
-
-  // The rhythm is lost two beats after a move ends, which is in time for a move on the second beat.
-  var links: List<Link> = [
-    Link {
-      from,
-      to: from,
-      allowed: in_rhythm,
-      action: :rest,
-      effect: rest_effect,
-      cost: 2 * beat_cost + 1,
-    },
-  ]
-
-  if stance.head != layout.lettuce {
-    cost = beats_for(:lift, beat) * beat_cost + 1
-    links.push(Link {
-      from,
-      to: from,
-      allowed: allowing_a_lift,
-      action: :lift,
-      effect: lift_effect,
-      cost,
-    })
-  }
-
   bold = Rapport { trust: full_trust }
   targets = layout.poles.filter(
     it => (it.x - stance.head.x).abs() <= great_reach and leap.can_reach(stance, bold, it)
   )
   unsteered = steering.nearest_ahead(targets, stance.head)
+  var links = List<Link>()
   for target in targets {
-    first = links.size
-    for sample in samples {
-      :ready(made) =
-        leap.plan(around[target.x / column_spacing], stance, sample.rapport, target) else continue
-      (to, allowed) = (stance_number(made.to), sample.like_it[Int(made.kind)])
-      if links[first..].find_where(it => it.to == to) is some(i) {
-        links[first + i].allowed |= allowed
-        links[first + i + 1].allowed |= allowed
-        continue
+    verdict: Verdict = if stance.is_sharp_turn(target) { :swerved } else { :steady }
+    each_landing(around[target.x / column_spacing], stance, target, (made, allowed) => {
+      to = stance_number(made.to)
+      if edit links.last() is some(link) and link.to == to {
+        link.allowed |= allowed
+        return
       }
 
-      found[to] = made.to
-      verdict: Verdict = if stance.is_sharp_turn(target) { :swerved } else { :steady }
+      if found[to] is none { found[to] = made.to }
+      (effect, off_beat) = (leap_effect(made.kind, verdict), leap_effect(made.kind, :late))
       cost = beats_for(made.kind, beat) * beat_cost + (if target == unsteered { 0 } else { 1 })
-      links.push(Link {
-        from,
-        to,
-        allowed,
-        action: :leap,
-        effect: leap_effect(made.kind, verdict),
-        cost,
-      })
-
-      links.push(Link {
-        from,
-        to,
-        allowed,
-        action: :stumble,
-        effect: leap_effect(made.kind, :late),
-        cost: cost + stumble_cost,
-      })
-    }
+      links.push(Link { from, to, allowed, action: :leap, effect, off_beat, cost })
+    })
   }
 
   links
 }
 
-// Works back from the lifts that win, cheapest way first.
+// Calls `visit` with each way that the leap can land, and the rapports that make it land so. The
+// partner goes only by the rhythm and their reach, and with less reach takes the same pole if they
+// can.
+fn each_landing(poles: [Pole], stance: Stance, target: Pole, visit: fn(Move, u32)) {
+  for streak in 0..=1 {
+    :ready(bold) =
+      leap.plan(poles, stance, Rapport { trust: full_trust, streak }, target) else return
+    allowed = allowing[Int(bold.kind)] & (if streak > 0 { in_rhythm } else { out_of_rhythm })
+    if bold.kind == :great_leap or stance.tail.is_within(stride_reach, bold.to.tail) {
+      visit(bold, allowed)
+      continue
+    }
+
+    visit(bold, allowed & far_reaching)
+    wary = Rapport { trust: trust_needed(:stride), streak }
+    if leap.plan(poles, stance, wary, target) is :ready(made) {
+      visit(made, allowed & ~far_reaching)
+    }
+  }
+}
+
+// Works back from the lifts that win.
 fn Chart.find_routes(edit self, links: [List<Link>], is_reached: [Bool], lettuce: Pole) {
+  // The lowest cost so far. Nothing is lower than 0, so what wasn't reached never gets a route.
+  var costs = is_reached.map(it => if it { no_route } else { 0 })
+  for number, is_found in is_reached {
+    if is_found and @head_in(number) == lettuce and rapports[number % rapport_count].allows(:lift) {
+      costs[number] = 0
+      @routes[number] = Route { action: :lift, next: number, cost: 0, rearmost: lettuce.x }
+    }
+  }
+
   var arrivals = List.filled_by(stance_count, _ => List<Link>())
   for departures in links {
     for link in departures { arrivals[link.to].push(link) }
   }
 
-  // The lowest cost so far. Nothing is lower than 0, so what wasn't reached never gets a route.
-  var costs = is_reached.map(it => if it { no_route } else { 0 })
+  @spread(arrivals, edit costs)
+
+  // A stumble is only worth it where nothing else wins, so those stances are tried again with them.
+  is_doubtful = costs.chunks(rapport_count).map(it => it.has(no_route))
+  for edit into in arrivals {
+    into.retain(it => is_doubtful[it.from])
+    into += into.filter_map(it => {
+      Link { ..it, action: :stumble, effect: try it.off_beat, cost: it.cost + stumble_cost }
+    })
+  }
+
+  @spread(arrivals, edit costs)
+}
+
+// Extends the routes so far back along those links, cheapest first.
+fn Chart.spread(edit self, arrivals: [List<Link>], edit costs: [Int]) {
   var waiting = Heap<(Int, Int)>()
-  for number, is_found in is_reached {
-    if is_found and @head_in(number) == lettuce and rapports[number % rapport_count].allows(:lift) {
-      costs[number] = 0
-      @routes[number] = Route { action: :lift, next: number, cost: 0, rearmost: lettuce.x }
-      waiting.push((0, number), (a, b) => a.0 < b.0)
+  for number, route in @routes {
+    if route is some(known) and not arrivals[number / rapport_count].is_empty() {
+      waiting.push((known.cost, number), (a, b) => a.0 < b.0)
     }
   }
 
   while waiting.pop((a, b) => a.0 < b.0) is some((cost, next)) {
     if costs[next] < cost { continue }
     onward = copy @routes[next] else panic("it has a route")
-    rapport_then = next % rapport_count
     for link in arrivals[next / rapport_count] {
       total = cost + link.cost
-      for rapport in effects[link.effect].before[rapport_then] {
+      for rapport in effects[link.effect].before[next % rapport_count] {
         from = link.from * rapport_count + rapport
         if costs[from] <= total or not link.allows(rapport) { continue }
         costs[from] = total

@@ -81,3 +81,38 @@ test "that holds on a hundred more, some of which have no way" {
   ways = List.filled_by(100, seed => compare_with_dancing(strewn(u64(seed), 12)).has(some(:leap)))
   expect ways.count(it => it) > 20 and ways.count(it => not it) > 20
 }
+
+// No course has been found that needs one, so this lion can only leave its pole with a trust of 0
+// and no rhythm, and can only get to those by stumbling on the spot.
+test "a way takes a stumble where nothing else wins" {
+  layout = Layout.of(Design { middle: "000" })
+  (start, end) = (layout.start, Stance(layout.lettuce, layout.start.head))
+  (from, to) = (stance_number(start), stance_number(end))
+  var chart = Chart {
+    stances: List.filled(stance_count, none),
+    routes: List.filled(stance_count * rapport_count, none),
+  }
+
+  (chart.stances[from], chart.stances[to]) = (start, end)
+
+  (effect, off_beat) = (leap_effect(:stamp, :steady), leap_effect(:stamp, :late))
+  stamp = Link {
+    from,
+    to: from,
+    allowed: u32.max_value(),
+    action: :leap,
+    effect,
+    off_beat,
+    cost: beat_cost,
+  }
+
+  links: List<List<Link>> = [
+    [stamp, Link { ..stamp, to, allowed: 1 }, Link { ..stamp, from: to, to }],
+  ]
+  is_reached = List.filled_by(chart.routes.size, it => [from, to].has(it / rapport_count))
+  chart.find_routes(links, is_reached, layout.lettuce)
+
+  ways = [0, 2].map(trust => chart.way(start, Rapport { trust }) else panic("it isn't stuck"))
+  expect ways.map(it => (it.action, it.beats, it.is_on_beat))
+    == [(:leap, 4, true), (:stumble, 6, false)]
+}
