@@ -37,12 +37,22 @@ pub live marked = if @verdict is some(:faulty(_, poles)) {
   []
 }
 
-task judge {
+task follow_design {
   restart on @design
 
-  asked = @design else return
-  found = await judging.verdict_on(asked)
-  @judged = (asked, found)
+  judge()
+}
+
+// A verdict that's no longer wanted is left to finish. Stopping it would end its worker, and a new
+// one takes three times as long.
+action judge() {
+  skip if running
+
+  while @verdict is none {
+    asked = copy @design else return
+    found = await judging.verdict_on(asked)
+    @judged = (asked, found)
+  }
 }
 
 // A course's edits, and the draft that they've led to. Each step has the best that it had, so that

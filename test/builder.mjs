@@ -1,0 +1,114 @@
+#!/usr/bin/env node
+import assert from "node:assert/strict"
+import { test } from "node:test"
+import { openPage } from "./chromium.mjs"
+
+const row = "0".repeat(59)
+
+async function openBuilder(design) {
+  const page = await openPage()
+  await page.run(design => {
+    localStorage.courses = JSON.stringify({ courses: [[1, { draft: { name: "Big", design } }]], next_id: 2 })
+  }, design)
+
+  await page.load()
+  await page.run(() => document.querySelector(".kept button").click())
+  return page
+}
+
+const saved = page => page.run(() => JSON.parse(localStorage.courses).courses[0][1].draft.design)
+
+// Types the keys on that spot. Returns the verdict, how many real milliseconds after the last key it
+// came, and the longest that the page was too busy to run a timer meanwhile.
+async function verdictAfter(page, spot, keys) {
+  await page.run(spot => document.querySelector(`#spot-${spot}`).focus(), spot)
+  for (const key of keys.slice(0, -1)) await page.press(key)
+  const start = Date.now()
+  await page.press(keys.at(-1))
+  return page.run(async start => {
+    let last = Date.now(), stall = 0
+    while (document.querySelector(".verdict").textContent === "Checking…") {
+      await new Promise(resolve => setTimeout(resolve, 5))
+      stall = Math.max(stall, Date.now() - last)
+      last = Date.now()
+    }
+
+    return { verdict: document.querySelector(".verdict").textContent, time: Date.now() - start, stall }
+  }, start)
+}
+
+const fullest = {
+  "the fullest course": [{ far: row, middle: row, near: row }, "0", /^Ready$/],
+  "the fullest with envelopes": [{ far: "a".repeat(59), middle: "00" + "a".repeat(57), near: "a".repeat(59) }, "0", /^Ready$/],
+  "the fullest with no way": [{ far: row, middle: row, near: row }, "9", /no way/],
+}
+
+// Other scripts share the machine, so this goes by the best of five tries.
+for (const [name, [design, lastPole, expected]] of Object.entries(fullest)) {
+  test(`${name} has its verdict within a second, and editing doesn't wait for it`, async t => {
+    const page = await openBuilder(design)
+    const tries = []
+    for (let i = 0; i < 5; i++) {
+      await verdictAfter(page, "middle-59", ["Delete"])
+      tries.push(await verdictAfter(page, "middle-59", ["1", "2", "3", lastPole]))
+      assert.match(tries.at(-1).verdict, expected)
+    }
+
+    t.diagnostic(tries.map(it => `${it.time} ms, stalled ${it.stall}`).join("; "))
+    assert.ok(Math.min(...tries.map(it => it.time)) < 1000)
+    assert.ok(Math.min(...tries.map(it => it.stall)) < 200)
+  })
+}
+
+test("Watch it wins the fullest course", async () => {
+  const page = await openBuilder({ far: row, middle: row, near: row })
+  await verdictAfter(page, "middle-59", ["0"])
+  await page.click("Watch it")
+  assert.equal(await page.text("h1"), "King of the lions")
+})
+
+const boxOf = (page, selector) => page.run(it => document.querySelector(it).getBoundingClientRect().toJSON(), selector)
+
+// The finger stops before it lifts, so that nothing goes on sliding.
+async function swipe(page, from, across, down) {
+  await page.send("Input.dispatchTouchEvent", { type: "touchStart", touchPoints: [from] })
+  for (const share of [0.2, 0.4, 0.6, 0.8, 1]) {
+    const touchPoints = [{ x: from.x + across * share, y: from.y + down * share }]
+    await page.send("Input.dispatchTouchEvent", { type: "touchMove", touchPoints })
+  }
+
+  await new Promise(resolve => setTimeout(resolve, 150))
+  await page.send("Input.dispatchTouchEvent", { type: "touchEnd", touchPoints: [] })
+}
+
+for (const [width, height] of [[390, 800], [667, 375]]) {
+  test(`at ${width} by ${height}, a finger can change any spot, and scrolling changes none`, async () => {
+    const page = await openBuilder({})
+    await page.send("Emulation.setTouchEmulationEnabled", { enabled: true })
+    await page.send("Emulation.setDeviceMetricsOverride", { width, height, deviceScaleFactor: 1, mobile: true })
+    assert.equal(await page.run(() => document.documentElement.scrollWidth), width)
+
+    let plan = await boxOf(page, ".plan")
+    if (plan.bottom > height) await swipe(page, { x: 200, y: plan.y + 40 }, 0, height - plan.bottom - 60)
+    plan = await boxOf(page, ".plan")
+    assert.ok(plan.top >= 0 && plan.bottom <= height)
+
+    for (let column = 0; column < 60; column++) {
+      if ((await boxOf(page, `#spot-far-${column}`)).right > plan.right + 1) {
+        await swipe(page, { x: width - 50, y: plan.y + 80 }, -200, 0)
+      }
+
+      const lane = "0".repeat(column)
+      const { far = "", middle = "", near = "" } = await saved(page)
+      assert.deepEqual([far, middle, near], [lane, lane, lane])
+      for (const name of ["far", "middle", "near"]) {
+        const box = await boxOf(page, `#spot-${name}-${column}`)
+        assert.ok(box.width >= 44 && box.height >= 44)
+        await page.tapAt({ x: box.x + box.width / 2, y: box.y + box.height / 2 })
+      }
+    }
+
+    const full = "0".repeat(60)
+    assert.deepEqual(await saved(page), { drum: "slow", far: full, middle: full, near: full })
+  })
+}
