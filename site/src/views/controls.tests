@@ -63,16 +63,13 @@ test "on any phone or laptop, the end of every course is in view, even with the 
   play(tab, "space space space space space a")
   expect advice(tab).starts_with("The lettuce is out of reach.") and tab.is_visible("Suspense ×2")
 
+  // A built course's last pole is from 100 to 217 cm high.
+  heights = Classic.all.map(it => F64(it.course().layout().lettuce.height)) + [100.0, 217.0]
   var found = List<Text>()
   for (short, long) in [(320, 568), (340, 640), (375, 667), (390, 844), (430, 932), (800, 1280)] {
     for size in [(short, long), (long, short)] {
-      for classic in Classic.all {
-        found += hidden(
-          tab,
-          [lettuce, lion, trailing],
-          size,
-          F64(classic.course().layout().lettuce.height),
-        )
+      for height in heights {
+        found += hidden(tab, [lettuce, lion, trailing], size, height)
       }
     }
   }
