@@ -32,7 +32,7 @@ fn follow(edit show: Show, way: Way) {
 // Returns what the quickest ways begin with, where none stands for being stuck.
 fn compare_with_dancing(design: Design) -> Set<Action?> {
   chart = Chart(Layout.of(design), design.drum.beat)
-  danced = dance_everywhere(Course { design, marks: [0, 0] })
+  danced = dance_everywhere(Course.unmarked(design))
   expect chart.landings().size == Set.of(danced.map(it => it.0.stance().head)).size
   expect danced.all(it => chart.landings().has(it.0.stance().head))
 
@@ -115,4 +115,35 @@ test "a way takes a stumble where nothing else wins" {
   ways = [0, 2].map(trust => chart.way(start, Rapport { trust }) else panic("it isn't stuck"))
   expect ways.map(it => (it.action, it.beats, it.is_on_beat))
     == [(:leap, 4, true), (:stumble, 6, false)]
+}
+
+test "the search's shortcuts give just the leaps that the rules do, with every rapport" {
+  set_time_limit(2m)
+  row = "0".repeat(8)
+  designs = [Design { far: row, middle: row + "0", near: row }]
+    + List.filled_by(60, it => strewn(u64(it), 10))
+  var wary_count = 0
+  for design in designs {
+    layout = Layout.of(design)
+    var chart = Chart {
+      stances: List.filled(stance_count, none),
+      routes: List.filled(stance_count * rapport_count, none),
+    }
+
+    (links, _) = chart.explore(layout, 750)
+    for number, found in chart.stances {
+      stance = found else continue
+      for i, rapport in rapports {
+        allowed = links[number].filter(it => it.action == :leap and it.allows(i))
+        ruled = layout.poles.filter_map(target => {
+          if leap.plan(layout.poles, stance, rapport, target) is :ready(made) { made } else { none }
+        })
+
+        expect allowed.map(it => it.to) == ruled.map(it => stance_number(it.to))
+        wary_count += allowed.count(it => it.allowed & far_reaching == 0)
+      }
+    }
+  }
+
+  expect wary_count > 100
 }
