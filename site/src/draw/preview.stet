@@ -44,7 +44,7 @@ pub fn paint(canvas: HTMLCanvasElement, design: Design, marked: [Spot], framing:
 
   if design.middle_poles() is [_, _, .., last] { props.draw_hanging_lettuce(pen, last, false, 0.0) }
   if not verdict.has_room_for_lion(design) { return }
-  pose = Pose.at_time(Show(Course { design, marks: [0, 0] }), 0)
+  pose = Pose.at_time(Show(Course.unmarked(design)), 0)
   costume.draw_legs(pen, pose, theme.coat_of(design.drum))
   costume.draw_cover(pen, pose, theme.coat_of(design.drum), 0.0)
 }

@@ -6,7 +6,10 @@ import ./pole { Pole, Stance }
 pub const music_length = 90_000
 
 // `marks` is the applause that the second and third stars take. The first only takes the lettuce.
-pub data Course { design: Design, marks: [Int; 2] }
+pub data Course { design: Design, marks: [Int; 2] } where marks[0] < marks[1]
+
+// For a show whose stars don't matter.
+pub fn Course.unmarked(design: Design) -> Course { Course { design, marks: [0, 1] } }
 
 pub fn Course.beat(self) -> Int { @design.drum.beat }
 

@@ -3,7 +3,7 @@ import ./design { Design }
 import ./routines { await_beat, dance, dance_everywhere, follow_words, pole_at, strewn }
 
 fn chart_of(design: Design) -> Chart { Chart(Layout.of(design), design.drum.beat) }
-fn show_on(design: Design) -> Show { Show(Course { design, marks: [0, 0] }) }
+fn show_on(design: Design) -> Show { Show(Course.unmarked(design)) }
 
 fn words(chart: Chart, show: Show, pace: Pace = :leisurely) -> Text {
   advise(chart, pace, show, steering.aim(show, none)).text()
@@ -50,7 +50,7 @@ test "a way that begins off the beat is described" {
 
 fn check_from_everywhere(design: Design, pace: Pace) {
   chart = chart_of(design)
-  for (reached, can_win) in dance_everywhere(Course { design, marks: [0, 0] }) {
+  for (reached, can_win) in dance_everywhere(Course.unmarked(design)) {
     var show = copy reached
     expect words(chart, show, pace).contains("stuck") == not can_win
     while can_win and not show.is_over() {

@@ -35,7 +35,7 @@ pub fn judge(design: Design) -> Verdict {
   if plain_fault(design) is some((fault, marked)) { return :faulty(fault, marked) }
 
   // The marks come from the dances, and make no difference to them.
-  unmarked = Course { design, marks: [0, 0] }
+  unmarked = Course.unmarked(design)
   entrance = Show(unmarked)
   chart = Chart(entrance.layout, design.drum.beat)
   if chart.way(entrance.stance(), entrance.rapport()) is none {

@@ -95,7 +95,7 @@ test "a course is ready if it can be won, and otherwise the furthest landings ar
   seed: u64,
 ) {
   design = strewn(seed, 12)
-  danced = dance_everywhere(Course { design, marks: [0, 0] })
+  danced = dance_everywhere(Course.unmarked(design))
   match judge(design) {
     :ready(found) => {
       expect danced[0].1
