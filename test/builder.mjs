@@ -112,3 +112,36 @@ for (const [width, height] of [[390, 800], [667, 375]]) {
     assert.deepEqual(await saved(page), { drum: "slow", far: full, middle: full, near: full })
   })
 }
+
+// Each is slid over far 1's plate, where a second click would be a leap.
+const openers = {
+  "Dance it": async () => {},
+  "Start over": async page => {
+    await page.click("Dance it")
+    for (let beat = 0; beat < 5; beat++) {
+      await page.press(" ")
+      await page.wait(750)
+    }
+  },
+}
+
+for (const [button, prepare] of Object.entries(openers)) {
+  test(`a double click on ${button} doesn't leap, and the next press there does`, async () => {
+    const page = await openBuilder({ far: ".0..4.9.9.9", middle: "000000000..9" })
+    await verdictAfter(page, "middle-12", ["9"])
+    await prepare(page)
+    const [pole, from] = [{ x: 520, y: 450 }, await page.middleOf(button)]
+    await page.run((x, y) => {
+      document.querySelector("button.primary").style.translate = `${x}px ${y}px`
+    }, pole.x - from.x, pole.y - from.y)
+
+    const heads = []
+    for (const count of [1, 2, 3]) {
+      await page.clickAt(pole, count)
+      heads.push(await page.run(() => document.querySelector("canvas").ariaLabel.match(/on (.*?),/)[1]))
+      await page.wait(600)
+    }
+
+    assert.deepEqual(heads, ["middle 1", "middle 1", "far 1"])
+  })
+}

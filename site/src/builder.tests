@@ -166,3 +166,10 @@ test "editing doesn't wait for the verdict, and an old verdict is never shown fo
   tab.press("ctrl+z")
   expect not tab.is_visible("Ready") and ruling(tab).contains("no way")
 }
+
+test "random use doesn't break the builder" {
+  set_time_limit(4m)
+  tab = build("0000")
+  tab.resize(720, 480)
+  tab.run_random_steps(60)
+}
