@@ -77,7 +77,7 @@ fn Chart.head_in(self, number: Int) -> Pole {
 }
 
 // How many beats after a move on the beat the next can be made, once this one has ended.
-pub fn beats_for(kind: Kind, beat: Int) -> Int { kind.milliseconds / beat + 1 }
+fn beats_for(kind: Kind, beat: Int) -> Int { kind.milliseconds / beat + 1 }
 
 // What a move does to the rapport. For each rapport's number, `after` has the one that it becomes,
 // and `before` has those that become it.

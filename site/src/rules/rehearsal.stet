@@ -9,8 +9,8 @@ import ./rapport { full_trust }
 import ./show { Show }
 import ./steering
 
-// Nobody who follows the advice on the beat is slower than this. It begins on the second drumbeat,
-// and lets each move end before the next.
+// This is as slow as following the advice on the beat can be. It begins on the second drumbeat, and
+// lets each move end before the next.
 pub fn follow_advice(course: Course, chart: Chart, pace: Pace) -> Show {
   claim result.course == course
 

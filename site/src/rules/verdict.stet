@@ -8,14 +8,15 @@ import ./rehearsal
 import ./review
 import ./show { Show }
 
-pub table Fault | number: Int | text: Str {
-  too_few_poles | 1           | "The middle lane needs at least three poles: your partner's, yours and the lettuce's."
-  wide_start    | 2           | "The two starting poles are over 2 m apart. Leave at most one empty spot between them."
-  steep_start   | 2           | "The two starting poles differ by over 0.8 m in height. Bring them within six heights."
-  gift_at_start | 2           | "A starting pole can't hold an envelope."
-  past_lettuce  | 3           | "A side pole can't be in the lettuce's column, or beyond it."
-  no_way        | 4           | "The rules of the dance leave no way to the lettuce. The head gets no further than the mark."
-  too_slow      | 5           | "There's a way, but the game can't dance it before the music ends, and only gets to the mark."
+// In the order that they're looked for.
+pub table Fault | text: Str {
+  too_few_poles | "The middle lane needs at least three poles: your partner's, yours and the lettuce's."
+  wide_start    | "The two starting poles are over 2 m apart. Leave at most one empty spot between them."
+  steep_start   | "The two starting poles differ by over 0.8 m in height. Bring them within six heights."
+  gift_at_start | "A starting pole can't hold an envelope."
+  past_lettuce  | "A side pole can't be in the lettuce's column, or beyond it."
+  no_way        | "The rules of the dance leave no way to the lettuce. The head gets no further than the mark."
+  too_slow      | "There's a way, but the game can't dance it before the music ends, and only gets to the mark."
 }
 
 // All that it takes to dance a built course. The showpiece is the game's own three-star dance.

@@ -4,12 +4,21 @@ import ./pilot
 import ./routines { dance_everywhere, follow_words, strewn }
 import ./steering
 
+// As the README numbers them.
+table number_of(fault: Fault) -> Int {
+  :too_few_poles                                => 1
+  :wide_start or :steep_start or :gift_at_start => 2
+  :past_lettuce                                 => 3
+  :no_way                                       => 4
+  :too_slow                                     => 5
+}
+
 // The fault's number and its poles, or "ready".
 fn said_of(design: Design) -> Text {
   match judge(design) {
     :ready(_) => "ready"
     :faulty(fault, marked) =>
-      "{fault.number}: {marked.map(it => Spot.of(it).name()).sorted().join(", ")}"
+      "{number_of(fault)}: {marked.map(it => Spot.of(it).name()).sorted().join(", ")}"
   }
 }
 
