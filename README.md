@@ -18,6 +18,7 @@ It's written in Stet, whose pages are experimental. This one has only been tried
 | Ask for a lift | F | Lift |
 | Pause, and read the guide | Esc | The pause button |
 
+- **The arrows** can pick every pole within reach. Where a built course has one that they would pass by, left and right stop at each column.
 - **A key** that types a Latin letter goes by its letter. One that types another alphabet's letter goes by its place on a US keyboard.
 - **Aim.** White is your pole, green is the one that your partner will take, and a red cross means that they'd have none. If you leap anyway, they hold you back. Nobody falls. Space and Leap go to the white pole. A mouse that has pressed a pole goes on aiming from where it rests.
 - **A press on one pole never sends the head to another.** A press on a plate, a post or its foot means that pole, or the one drawn in front where two overlap. Any other press means the pole whose top is nearest, reachable or not, within 0.75 m in the picture. Further off, it does nothing. If the head can't reach the pole, or it's the partner's, nothing moves or is lost, and the advice says why until you next aim or move.
@@ -33,7 +34,7 @@ It's written in Stet, whose pages are experimental. This one has only been tried
 
 ## Building a course
 
-"Build a course" starts afresh or from a copy of any course. Pressing a built course on the first screen opens it in the builder. The three old courses can't be edited or deleted, and keep their own advice, marks and records.
+"Build a course" starts afresh or from a copy of any course. The first screen lists the built courses, and pressing one opens it in the builder, where it can be danced, watched and shared. The three old courses can't be edited or deleted, and keep their own advice, marks and records.
 
 | To | Keys, in the plan | Pointer or finger |
 |-|-|-|
@@ -62,11 +63,14 @@ It's written in Stet, whose pages are experimental. This one has only been tried
 ## Limits
 
 - The dancers may cross in the air in three rare, sharp great leaps that swap their lanes, such as on Moon Ladder when the head goes from middle 21 to middle 25 with the partner on far 22. They never share a pole.
+- The fifth fault errs on the safe side. A course that could only be won with a leap off the beat, or by not letting moves end, gets it too. No course of the first kind has been found.
+- The third mark is just what the advice earns on a course where the game finds no better dance, such as one with no time to spare.
+- On an upright phone, a pole four columns behind the head is off the screen, so only the keys can steer to it.
 - A square window of 320 pixels is too small for the gauges and the advice.
 
 ## The rules that it keeps
 
-These are proved, in site/src/rules. The claims have their own copy of each distance and each amount of trust, mostly in terms.stet, so changing a constant in the code can't loosen one of those limits.
+These are proved, in site/src/rules, for every course, whether it's old, built or from a link. The claims have their own copy of each distance and each amount of trust, mostly in terms.stet, so changing a constant in the code can't loosen one of those limits.
 
 - **The partner chooses only a free pole within reach** (partner.stet, leap.stet, show.stet). The brief doesn't define those words. Here a pole is free unless the head is landing on it. It's within reach if it's within 2 m of the partner, or 3.3 m with a trust of 6 or more, it's within 2 m of the head's landing, and it isn't beyond that landing in the direction of the leap, if the head moves. Those distances are along the ground, and each allows 0.8 m in height.
 - **The partner signals exactly when there's no such pole** for a leap that the head aims at and could make, and all through the balk if the head goes anyway. In a balk, neither dancer leaves their pole (show.stet, move.stet).
@@ -80,16 +84,27 @@ These are proved, in site/src/rules. The claims have their own copy of each dist
 - **The lettuce is awarded at most once** (crowd.stet). A lift from its pole takes it, nothing else does, and no move follows (show.stet). A show has a star exactly if it has the lettuce, and another for each of the course's marks that its applause then reaches (review.stet).
 - **A show keeps its past.** Earlier moves and cheers stay as they were, none is backdated, and waiting changes only the clock. So for any time that has passed, the show still gives the same move, feet and applause, which is what the replay asks it for (show.stet, history.stet).
 
+These are proved of built courses.
+
+- **A course that's called ready can be won before the music ends.** The verdict holds a real three-star show on that very design, which is the one that "Watch it" replays. That's checked on every call, and the proof is that no ready verdict skips the check (verdict.stet).
+- **Given the applause of the advised dance and of the best,** the second mark is no more than the first of those, and the third mark is higher than the second, and no more than the best. It's over the advised dance's exactly if the best is (verdict.stet).
+- **The text after a link's # reads back as exactly the name, drum and plan that were written** (link.stet).
+- **A shelf never has over 20 courses.** Adding or keeping one changes no other, gives it no best, and is refused only if the shelf is full. Keeping never adds a duplicate. A new name keeps a course's best, and a win is entered only for the design that was danced (shelf.stet).
+
 It's also proved that the stopwatch which times a show neither loses nor gains time, whatever the frame rate, unless the page stalls for over 0.3 s (site/src/stopwatch.stet).
 
-The proofs stop at the rules' answers. They don't cover the page, which gives the rules their times and targets and draws what they return, and they say nothing about a call that panics. That a course's map has a lawful opening stance is checked at run time, and the tests read all three maps.
+The proofs stop at the rules' answers. They don't cover the page, which gives the rules their times and targets and draws what they return, and they say nothing about a call that panics. That a course has a lawful opening stance is checked at run time, after the verdict has refused those that don't.
 
 These are only tested.
 
 - The path that the feet take between the start and the end of a leap or a lift, and for which part of it a dancer is off their pole.
 - Which of the allowed poles the partner prefers, when the rhythm is lost, and whether a missed beat is called early or late.
-- The amounts of applause and suspense, how they add up, and the envelopes. Of the marks for stars, tests only ask that following the advice earns two, and showing off three.
-- That the lettuce is over each course's last pole, that no course has a dead end, and that following the on-screen advice wins, which a test tries from every stance, trust and rhythm that can be reached.
+- The amounts of applause and suspense, how they add up, and the envelopes. Of the old courses' marks for stars, tests only ask that following the advice earns two, and showing off three.
+- That the lettuce is over each old course's last pole, that none of them has a dead end, and that following the on-screen advice wins, which a test tries from every stance, trust and rhythm that can be reached.
+- **That a built course which is said to have no way has none,** that the right poles are marked, and that the lion is called stuck exactly when it is. The search is compared with a slow model that dances every move in a real show, from every stance, trust and rhythm that can be reached, on hundreds of generated courses of up to 12 columns. Its shortcuts are compared with the rules' own leaps. The first three faults and the fifth are tested by cases.
+- That following the advice wins a ready course with two stars, on generated courses and on long ones that need each of the three paces, for players who are a tenth of a beat early or late, who press during a move, or who wait for it to end.
+- That a link which is cut short anywhere is refused, and that the page shares, shows and keeps what the link holds.
+- The builder: its keys, pointer and picture, Undo and Redo, which best each brings back, and two tabs at once. A script swipes and taps every spot at two sizes of phone, and times the fullest course's verdict, which took 0.2 to 0.5 s.
 - The controls, including which pole a press means, double clicks and keyboard layouts, and the pause, the replay's controls and the records. That a win is on record is checked after every event of every page test.
 - That the drum sounds on the beat that leaps are judged by, less the sound delay, that no note is lost or doubled, and that the delay changes only the sound. Tests read the times that the built page gives to Web Audio.
 - That the built page's music lasts 90 seconds, at 60 and 144 frames a second.
@@ -100,8 +115,10 @@ The rest of the picture was checked by eye. Nobody has listened to the sound, or
 
 ## The code
 
-In site/src, rules/ has the dance, with no vars or views. A show is a list of timed moves, and draw/ paints any instant of one, so the replay is the same code at another time. sound/ is the band, game.stet has the page's state, stopwatch.stet keeps its time, keys.stet and presses.stet take its input, and views/ has its markup. The courses are small text maps in rules/course.stet.
+In site/src, rules/ has the dance, with no vars or views. A show is a list of timed moves, and draw/ paints any instant of one, so the replay is the same code at another time. sound/ is the band, game.stet has the page's state, stopwatch.stet keeps its time, keys.stet and presses.stet take its input, and views/ has its markup. The old courses are small text maps in rules/course.stet, in the same form as a built one.
 
-The scripts in test/ drive the built page in Chromium, for what a page test can't do: hear the sound, keep time to a fraction of a millisecond, change the keyboard's layout, or click twice slowly.
+For a built course, rules/chart.stet finds every situation that the lion can reach and the quickest way on from each, pilot.stet advises by that, rehearsal.stet dances by the advice, and verdict.stet puts those together, in a worker. builder.stet has the builder's state, and library.stet keeps the shelf in the browser.
 
-It uses Stet's look, icons, dialog, shortcuts and data table. It leaves out three parts. A tooltip would take the Esc that should pause the dance. A toast wouldn't keep advice in one place near the lion for as long as it applies. Tabs open a panel, and choosing a course only sets up the next dance.
+The scripts in test/ drive the built page in Chromium, for what a page test can't do: hear the sound, keep time to a fraction of a millisecond, change the keyboard's layout, click twice slowly, swipe, or run a worker.
+
+It uses Stet's look, icons, dialog, shortcuts, undo and data table. It leaves out five parts. A tooltip would take the Esc that should pause the dance. A toast wouldn't keep advice in one place near the lion for as long as it applies. Tabs open a panel, and choosing a course only sets up the next dance. The data table's grid edits text in rows of records, and the plan is a map whose spots are pressed. Zoomable would make a drag and a double click its own, where the plan only needs to scroll.
