@@ -86,8 +86,8 @@ These are proved, in site/src/rules, for every course, whether it's old, built o
 
 These are proved of built courses.
 
-- **A course that's called ready can be won before the music ends.** The verdict holds a real three-star show on that very design, which is the one that "Watch it" replays. That's checked on every call, and the proof is that no ready verdict skips the check (verdict.stet).
-- **Given the applause of the advised dance and of the best,** the second mark is no more than the first of those, and the third mark is higher than the second, and no more than the best. It's over the advised dance's exactly if the best is (verdict.stet).
+- **A course that's called ready can be won before the music ends.** The verdict holds a real three-star show on that very design. That's checked on every call, and the proof is that no ready verdict skips the check (verdict.stet). That a course which can be won is called ready is only tested.
+- **The third mark is higher than the second** (course.stet). Given what the game's two dances earn, the advised one reaches the second mark and the best reaches the third. The advised one reaches the third only if the best is no better (verdict.stet). That a player who follows the advice earns what the game did is only tested.
 - **The text after a link's # reads back as exactly the name, drum and plan that were written** (link.stet).
 - **A shelf never has over 20 courses.** Adding or keeping one changes no other, gives it no best, and is refused only if the shelf is full. Keeping never adds a duplicate. A new name keeps a course's best, and a win is entered only for the design that was danced (shelf.stet).
 

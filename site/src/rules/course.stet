@@ -63,8 +63,6 @@ pub spec fn Layout.holds(self, stance: Stance) -> Bool {
 }
 
 pub fn Layout.of(design: Design) -> Layout {
-  claim result.holds(result.start) and result.poles.has(result.lettuce)
-
   [tail, head, .., lettuce] = design.middle_poles() else panic("the middle lane is too short")
   Layout {
     poles: design.poles(),
@@ -74,4 +72,8 @@ pub fn Layout.of(design: Design) -> Layout {
   }
 }
 
-pub fn Course.layout(self) -> Layout { Layout.of(@design) }
+pub fn Course.layout(self) -> Layout {
+  claim result.holds(result.start) and result.poles.has(result.lettuce)
+
+  Layout.of(@design)
+}
