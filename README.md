@@ -34,7 +34,7 @@ It's written in Stet, whose pages are experimental. This one has only been tried
 
 ## Building a course
 
-"Build a course" starts afresh or from a copy of any course. The first screen lists the built courses, and pressing one opens it in the builder, where it can be danced, watched and shared. The three old courses can't be edited or deleted, and keep their own advice, marks and records.
+"Build a course" starts afresh or from a copy of any course. The first screen lists the built courses, and pressing one opens it in the builder, where it can be danced, tried from any pole, watched and shared. The three old courses can't be edited or deleted, and keep their own advice, marks and records.
 
 | To | Keys, in the plan | Pointer or finger |
 |-|-|-|
@@ -42,23 +42,36 @@ It's written in Stet, whose pages are experimental. This one has only been tried
 | Put a pole there, or change its height | 0 to 9 | Choose a height, and press the spot |
 | Add or remove an envelope | E | Choose Envelope, and press the pole |
 | Remove a pole | Delete, Backspace or a dot | Choose Erase, and press the pole |
+| Start a trial on a pole | T | Choose Try from here, and press the pole |
 | Undo, redo | Ctrl Z, Ctrl Shift Z | Their buttons |
 
 - **A course** has a name, a drum, and three lanes of 60 columns, with poles of height 0 to 9. The partner starts on the first middle pole and the head on the second, and the lettuce hangs over the last. The slow, medium and fast drums bring the beat, sky and lion of Temple, Harbor and Moon.
 - **A name** has 1 to 24 Unicode code points, which can't all be spaces. While the field holds anything else, the course keeps its last good name.
-- **The verdict** comes within a second of an edit, and editing never waits for it. Only a ready course can be danced, watched or shared, and it may have dead ends. Otherwise the builder explains the first of these faults, and marks its poles.
+- **The verdict** comes within a second of an edit, and editing never waits for it. Only a ready course can be danced, tried, watched or shared, and it may have dead ends. Otherwise the builder explains the first of these faults, and marks its poles.
   1. There are fewer than three middle poles. Those that there are get the mark.
   2. The starting poles are over 2 m apart, differ by over 0.8 m in height, or hold an envelope.
   3. A side pole is in the lettuce's column or beyond.
   4. The rules leave no way to the lettuce, even with rests, lifts and leaps off the beat. The furthest poles that the head can land on get the mark.
   5. There's a way, but the game can't dance it before the music ends. The game begins on the second drumbeat, moves only on the beat, and lets each move end before the next. The pole that it's on when the music ends gets the mark.
-- **The advice,** followed on the beat from the start, wins any ready course. It names a pole, and marks it on the stage, where Space would go astray: into a balk, a dead end, or somewhere that the quickest way has to come back from. It may also ask for a rest or a lift, since those change which pole the partner takes, and for a leap off the beat if you've strayed to where nothing else works. On a course that's short of time it leaves out the gestures, and if that isn't enough, it keeps to the quickest way.
+- **The advice,** followed on the beat from the start, wins any ready course. It names a pole, and marks it on the stage in violet and white, where Space would go astray: into a balk, a dead end, or somewhere that the quickest way has to come back from. It may also ask for a rest or a lift, since those change which pole the partner takes, and for a leap off the beat if you've strayed to where nothing else works. On a course that's short of time it leaves out the gestures, and if that isn't enough, it keeps to the quickest way.
 - **The lion is stuck** exactly when the rules leave no way to the lettuce, however much music is left. The advice then says so, whatever is pressed, and offers Start over.
-- **The marks** come from two dances that the game makes. Following the advice earns the second star, and the third mark is higher. It takes more than the advice earns, wherever the game finds a better dance. "Watch it" replays the game's three-star dance, and sets no record.
+- **The marks** come from two dances that the game makes. Following the advice earns the second star, and the third mark is higher. It takes more than the advice earns, wherever the game finds a better dance. "Watch it" replays the game's three-star dance, and sets no record. Its dancers are labeled "Head" and "Partner", where your own replay says "You".
 - **The browser keeps** up to 20 built courses, ready or not, as of their last edit. A 21st is refused, and deleting asks first.
 - **A best** is cleared by changing a pole, an envelope or the drum, and Undo brings it back. Renaming keeps it, and a copy starts with none.
 - **Undo and Redo** cover every edit of a course until the page is reloaded, or another tab edits that course. A spell of typing in the name is one edit.
 - **A link** from "Share" holds the name, the drum and the plan, and no best. Opening it shows the course, and saves nothing until you keep it. That never replaces a course, or adds one whose name, drum and plan are all the same as another's. A link that's cut short, or holds no ready course, is refused with a reason.
+
+## Trying a course from a pole
+
+A trial is a dance that starts on the pole you choose. It never changes the course, its best, its marks or its link, and leaves nothing to undo.
+
+- **The head** starts on that pole, and **the partner** on the nearest pole in an earlier column, measured along the ground. Far wins a tie with near.
+- **It begins** with no trust, no applause and all of the music. Only ground beyond the head's pole is new, and an envelope on that pole is already taken. One on the partner's pole isn't.
+- **It can't start** on an empty spot, on a course that isn't ready, where no pole is in an earlier column, or where the nearest is over 2 m away or differs by over 0.8 m in height. The partner never takes a further pole instead. The builder says why, until you go to another spot or change the plan or the drum.
+- **It can start** where the lion is stuck, and where no dance from the course's own start could get to. If an edit's verdict hasn't come yet, the trial works it out first.
+- **The advice** goes by the way from the trial's own start, so it only leaves out the gestures if the trial itself is short of time.
+- **The judges' card** gives the applause, says that this was a trial, and has no stars or marks.
+- **Start over and Dance again** repeat the trial. Back to the builder puts that pole in view, with the focus on it.
 
 ## Limits
 
