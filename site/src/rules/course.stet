@@ -6,7 +6,9 @@ import ./pole { Pole, Stance }
 pub const music_length = 90_000
 
 // `marks` is the applause that the second and third stars take. The first only takes the lettuce.
-pub data Course { design: Design, marks: [Int; 2] } where marks[0] < marks[1]
+// A trial has a start of its own, in place of the first two middle poles.
+pub data Course { design: Design, marks: [Int; 2], trial_start: Stance? = none }
+  where marks[0] < marks[1]
 
 // For a show whose stars don't matter.
 pub fn Course.unmarked(design: Design) -> Course { Course { design, marks: [0, 1] } }
@@ -74,6 +76,14 @@ pub fn Layout.of(design: Design) -> Layout {
 
 pub fn Course.layout(self) -> Layout {
   claim result.holds(result.start) and result.poles.has(result.lettuce)
+  claim if @trial_start is some(start) { result.start == start }
+  claim if @trial_start is none { result == Layout.of(@design) }
 
-  Layout.of(@design)
+  usual = Layout.of(@design)
+  start = @trial_start else return usual
+  if not (usual.poles.has(start.head) and usual.poles.has(start.tail)) {
+    panic("a trial starts on the course's own poles")
+  }
+
+  Layout { ..usual, start }
 }

@@ -36,7 +36,10 @@ pub fn stars(show: Show) -> Stars {
 pub data Best { applause: Int, stars: Stars }
 pub Best is Json
 
-// Only a winning show can be a best.
+// Only a winning show can be a best, and a trial never is.
 pub fn Best.of(show: Show) -> Best? {
-  if show.has_lettuce() { Best { applause: show.applause(), stars: stars(show) } } else { none }
+  claim (result is not none) == (show.crowd.has_seen_lettuce and show.course.trial_start is none)
+
+  if not show.has_lettuce() or show.course.trial_start is not none { return none }
+  Best { applause: show.applause(), stars: stars(show) }
 }

@@ -13,6 +13,23 @@ pub spec fn is_near(a: Pole, b: Pole, distance: Int) -> Bool {
     and (a.height - b.height).abs() <= 80
 }
 
+// In a trial the partner starts on the nearest pole in an earlier column, along the ground. Far
+// wins a tie with near.
+pub spec fn is_nearest_behind(tail: Pole, head: Pole, poles: [Pole]) -> Bool {
+  poles.has(tail)
+    and tail.x < head.x
+    and (every other in poles {
+      if other.x < head.x {
+        gap_squared(head, tail) < gap_squared(head, other)
+          or (gap_squared(head, tail) == gap_squared(head, other) and tail.depth >= other.depth)
+      }
+    })
+}
+
+spec fn gap_squared(a: Pole, b: Pole) -> Int {
+  (a.x - b.x) * (a.x - b.x) + (a.depth - b.depth) * (a.depth - b.depth)
+}
+
 pub spec fn trust_after(trust: Int, kind: Kind, verdict: Verdict?) -> Int {
   gain = match verdict {
     some(:steady) => 1
