@@ -23,7 +23,12 @@ pub fn follow_advice(course: Course, chart: Chart, pace: Pace) -> Show {
   show
 }
 
-// The best of that dance and two that show off. Doing so all the way usually earns the most, but
+// The easiest pace at which that dance wins, if there is one.
+pub fn winning_pace(course: Course, chart: Chart) -> Pace? {
+  Pace.all.first_where(it => follow_advice(course, chart, it).has_lettuce())
+}
+
+// The best of the advised dance and two that show off. Doing so all the way usually earns the most, but
 // can leave a gesture stale just when it's wanted, which can't happen under the lettuce.
 pub fn best_dance(course: Course, chart: Chart, pace: Pace) -> Show {
   claim result.course == course

@@ -9,6 +9,7 @@ import ./pole { Pole, Stance }
 import ./rapport { Rapport, Trust }
 import ./show { Show }
 import ./steering
+import ./verdict { Ready }
 
 // Lane 1 is the far one, and lane -1 the near one.
 pub fn pole_at(show: Show, column: Int, lane: Int = 0) -> Pole {
@@ -144,6 +145,23 @@ pub fn strewn(seed: u64, columns: Int) -> Design {
   }
 
   design
+}
+
+// The quickest way takes 151 slow beats, and the music has 120.
+pub const maze = Design {
+  far: ".4.....9.09.0...0..09..0..9..44...0......0..4....9..4..9..4",
+  middle: "00...9.9..0.0.9........4..0.......99.0..49..9...4...0..4...0",
+  near: ".9...9.....9..9.4..90.90..9.0.9..4...09....4....4..0.9",
+}
+
+// The maze with a straight run of poles from that column on.
+pub fn eased_maze(from: Int, drum: Drum = :slow) -> Design {
+  Design { ..maze, drum, middle: maze.middle[..from] + "4".repeat(60 - from) }
+}
+
+pub fn ready(design: Design) -> Ready {
+  :ready(found) = verdict.judge(design) else panic("it should be ready")
+  found
 }
 
 // A show for each situation that can be danced into, and whether the lettuce can still be won from

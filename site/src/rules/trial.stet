@@ -1,8 +1,13 @@
 // A dance on a built course that starts from a pole of the player's choosing.
+import ./chart { Chart }
 import ./course { Course }
 import ./design { Design, Spot, column_spacing }
+import ./pilot { Pace }
 import ./pole { Pole, Stance, widest_stance }
+import ./rapport { Rapport }
+import ./rehearsal
 import ./terms { is_near, is_nearest_behind }
+import ./verdict { Ready }
 
 // Why a trial can't start. The pole is the one that the partner would start on.
 pub type Refusal = empty_spot | nothing_behind | too_wide(Pole) | too_steep(Pole)
@@ -18,8 +23,22 @@ pub fn Refusal.text(self) -> Text {
   }
 }
 
+// All that it takes to dance a trial, and to advise on it.
+pub data Trial { course: Course, chart: Chart, pace: Pace }
+
+pub fn Trial.new(ready: Ready, spot: Spot) -> Trial {
+  course = course_from(ready.course.design, spot)
+  layout = course.layout()
+
+  // The course's chart only has the situations that its own start leads to. If it has a way from
+  // this one, it has all that follow too, and the search needn't be made again.
+  is_charted = ready.chart.way(layout.start, Rapport {}) is not none
+  chart = if is_charted { ready.chart } else { Chart(layout, course.beat()) }
+  Trial { course, chart, pace: rehearsal.winning_pace(course, chart) else :hurried }
+}
+
 // The course as it's danced from that spot.
-pub fn course_from(design: Design, spot: Spot) -> Course {
+fn course_from(design: Design, spot: Spot) -> Course {
   claim if succeeds {
     result.design == design
       and result.trial_start is some(start)

@@ -1,7 +1,9 @@
 import ./course { temple }
 import ./design { Lane }
 import ./review { Best }
-import ./routines { await_beat, dance, pole_at }
+import ./routines {
+  await_beat, dance, dance_everywhere, eased_maze, follow_words, pole_at, ready, strewn,
+}
 import ./show { Show }
 import ./steering
 
@@ -61,4 +63,65 @@ test "going round to the starting pole again earns only the envelope on the part
   dance(edit show, [4])
   expect show.stance().head == pole_at(show, 4) and show.acts.size == 5
   expect show.crowd.cheers.map(it => it.feat) == [:envelope]
+}
+
+fn words(trial: Trial, show: Show) -> Text {
+  pilot.advise(trial.chart, trial.pace, show, steering.aim(show, none)).text()
+}
+
+fn follow(trial: Trial, take show: Show) -> Show {
+  while not show.is_over() and not show.has_lettuce() {
+    follow_words(edit show, words(trial, show))
+    await_beat(edit show)
+  }
+
+  show
+}
+
+test "the advice wins from before a dead end, and in it says at once that the lion is stuck" {
+  (column, can_win) = each((3, true), (5, false))
+  trial = Trial(ready(dead_end), Spot { lane: :middle, column })
+  expect follow(trial, Show(trial.course)).has_lettuce() == can_win
+  expect words(trial, Show(trial.course)).starts_with("The lion is stuck.") == not can_win
+}
+
+// Returns, for each trial that can start, whether it can be won, and whether the course's own chart
+// has a way from its start.
+fn compare_with_dancing(found: Ready) -> List<(Bool, Bool)> {
+  var kinds = List<(Bool, Bool)>()
+  for head in found.course.design.poles() {
+    trial = Trial(found, Spot.of(head)) catch _ { continue }
+    danced = dance_everywhere(trial.course)
+    for (show, can_win) in danced { expect words(trial, show).contains("stuck") == not can_win }
+
+    (entrance, can_win) = danced[0]
+    expect follow(trial, entrance).has_lettuce() == can_win
+    kinds.push((can_win, found.chart.way(entrance.stance(), Rapport {}) is not none))
+  }
+
+  kinds
+}
+
+test "from any pole, the lion is called stuck just when it is, and otherwise the advice wins" {
+  set_time_limit(2m)
+  var kinds = List<(Bool, Bool)>()
+  for seed in 0..150 {
+    :ready(found) = verdict.judge(strewn(u64(seed), 10)) else continue
+    kinds += compare_with_dancing(found)
+  }
+
+  for kind in [(true, true), (true, false), (false, false)] {
+    expect kinds.count(it => it == kind) >= 5
+  }
+}
+
+test "on a course that's short of time, a trial near the end has time for the gestures" {
+  set_time_limit(2m)
+  hurried = List.filled_by(20, it => eased_maze(59 - 3 * it)).first_where(it => {
+    verdict.judge(it) is :ready(found) and found.pace == :hurried
+  }) else panic("one of them needs that pace")
+
+  (column, pace) = each<(Int, Pace)>((1, :hurried), (56, :leisurely))
+  trial = Trial(ready(hurried), Spot { lane: :middle, column })
+  expect trial.pace == pace and follow(trial, Show(trial.course)).has_lettuce()
 }

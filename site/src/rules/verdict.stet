@@ -43,10 +43,9 @@ pub fn judge(design: Design) -> Verdict {
     return :faulty(:no_way, furthest(chart.landings()))
   }
 
-  pace = Pace.all.first_where(it => rehearsal.follow_advice(unmarked, chart, it).has_lettuce())
-    else return :faulty(:too_slow, [
-      rehearsal.follow_advice(unmarked, chart, :hurried).stance().head,
-    ])
+  pace = rehearsal.winning_pace(unmarked, chart) else return :faulty(:too_slow, [
+    rehearsal.follow_advice(unmarked, chart, :hurried).stance().head,
+  ])
 
   advised = rehearsal.follow_advice(unmarked, chart, pace).applause()
   best = rehearsal.best_dance(unmarked, chart, pace).applause()

@@ -1,7 +1,7 @@
 import ./course { Classic, temple }
 import ./design { Drum, Spot }
 import ./pilot
-import ./routines { dance_everywhere, follow_words, strewn }
+import ./routines { dance_everywhere, eased_maze, follow_words, maze, ready, strewn }
 import ./steering
 
 // As the README numbers them.
@@ -20,11 +20,6 @@ fn said_of(design: Design) -> Text {
     :faulty(fault, marked) =>
       "{number_of(fault)}: {marked.map(it => Spot.of(it).name()).sorted().join(", ")}"
   }
-}
-
-fn ready(design: Design) -> Ready {
-  :ready(found) = judge(design) else panic("it should be ready")
-  found
 }
 
 test said_of {
@@ -51,18 +46,6 @@ test said_of {
   Design { middle: "0000....0", far: "...0", near: "..0" } => "4: far 3, middle 3"
   Design { middle: "007" }                         => "4: middle 1"
   Design { middle: "0000...0000", far: "......0" } => "ready"
-}
-
-// The quickest way takes 151 slow beats, and the music has 120.
-const maze = Design {
-  far: ".4.....9.09.0...0..09..0..9..44...0......0..4....9..4..9..4",
-  middle: "00...9.9..0.0.9........4..0.......99.0..49..9...4...0..4...0",
-  near: ".9...9.....9..9.4..90.90..9.0.9..4...09....4....4..0.9",
-}
-
-// The maze with a straight run of poles from that column on.
-fn eased_maze(from: Int, drum: Drum = :slow) -> Design {
-  Design { ..maze, drum, middle: maze.middle[..from] + "4".repeat(60 - from) }
 }
 
 test "a way that outlasts the music is the fifth fault" { expect said_of(maze) == "5: middle 44" }
