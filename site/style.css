@@ -207,6 +207,8 @@ dialog { border-color: var(--edge); background: var(--night); overflow-wrap: any
 .marks { color: #d3c2c9; }
 .is-faulty { color: #ffb3bb; }
 
+.workshop .refusal { position: sticky; bottom: 0; z-index: 2; flex: none; margin: 0; padding: 0.4rem 0.8rem; border-radius: var(--radius); background: #a8142b; color: var(--cream); pointer-events: none; }
+
 .tools { gap: 0.35rem; }
 .tools .row { margin-left: auto; gap: inherit; }
 .tools button { min-width: 2.75rem; font-size: 1rem; }

@@ -5,10 +5,11 @@ import ./judging
 import ./library
 import ./rules/design { Design, Drum, Level, Post, Spot }
 import ./rules/shelf { Draft, Kept, Name }
+import ./rules/trial { Trial }
 import ./rules/verdict { Verdict }
 
 // What a press on a spot does.
-pub type Tool = height(Level) | envelope | erase
+pub type Tool = height(Level) | envelope | erase | trial
 
 pub var id = 0
 pub var tool = Tool.height(0)
@@ -36,6 +37,18 @@ pub live marked = if @verdict is some(:faulty(_, poles)) {
 } else {
   []
 }
+
+// Why a trial couldn't start on the cursor's spot, and the design that this was said of.
+var refused: (Design, Text)? = none
+
+pub live refusal = if @refused is some((of, reason)) and of == @design {
+  some(reason)
+} else {
+  none
+}
+
+// Whether the builder was last left for a trial, which started on the cursor's spot.
+pub var was_tried = false
 
 task follow_design {
   restart on @design
@@ -73,24 +86,58 @@ pub live can_redo = @is_trail_current and (@trails.get(@id)?.history.can_redo() 
 pub fn open(chosen: Int) {
   if chosen != @id { @cursor = Spot { lane: :middle, column: 0 } }
   (@id, @bad_name, @is_typing) = (chosen, none, false)
+  (@refused, @was_tried) = (none, false)
   game.go_to_builder()
 }
 
-pub fn dance() { game.begin_visit(@id, @ready else return) }
-pub fn watch() { game.watch_showpiece(@id, @ready else return) }
+pub fn dance() {
+  (@refused, @was_tried) = (none, false)
+  game.begin_visit(@id, @ready else return)
+}
+
+pub fn watch() {
+  (@refused, @was_tried) = (none, false)
+  game.watch_showpiece(@id, @ready else return)
+}
+
+// This doesn't wait for a worker, since a Space that was pressed meanwhile would edit the plan.
+fn try_from(spot: Spot) {
+  move_to(spot)
+  tried = copy @design else return
+  match @verdict else verdict.judge(tried) {
+    :faulty(fault, _) => @refused = (tried, "The course isn't ready. {fault.text}")
+    :ready(found) => {
+      begun = Trial(found, spot) catch reason {
+        @refused = (tried, reason.text())
+        return
+      }
+
+      (@refused, @was_tried) = (none, true)
+      game.begin_visit(@id, found, trial: Frozen.of(begun))
+    }
+  }
+}
 
 pub fn choose(chosen: Tool) { @tool = chosen }
-pub fn move_to(spot: Spot) { @cursor = spot }
+
+pub fn move_to(spot: Spot) {
+  if spot != @cursor { @refused = none }
+  @cursor = spot
+}
 
 pub fn apply(used: Tool, spot: Spot) {
-  change(draft => {
-    there = draft.design.at(spot)
-    draft.design.put(spot, match used {
-      :height(level) => Post { level, has_envelope: there?.has_envelope else false }
-      :envelope => there.map(it => Post { ..it, has_envelope: not it.has_envelope })
-      :erase => none
-    })
-  })
+  match used {
+    :height(level) =>
+      change_post(spot, there => Post { level, has_envelope: there?.has_envelope else false })
+    :envelope =>
+      change_post(spot, there => there.map(it => Post { ..it, has_envelope: not it.has_envelope }))
+    :erase => change_post(spot, _ => none)
+    :trial => try_from(spot)
+  }
+}
+
+fn change_post(spot: Spot, next: fn(Post?) -> Post?) {
+  change(draft => draft.design.put(spot, next(draft.design.at(spot))))
 }
 
 pub fn set_drum(drum: Drum) { change(draft => draft.design.drum = drum) }

@@ -12,6 +12,7 @@ import ./rules/pilot
 import ./rules/pole { Pole }
 import ./rules/show { Show }
 import ./rules/steering { Direction }
+import ./rules/trial { Trial }
 import ./rules/verdict { Ready }
 import ./sound/band
 import ./stopwatch { Stopwatch }
@@ -23,7 +24,12 @@ pub var is_paused = false
 
 // A built course that's on the stage. `id` is its place on the shelf. If the player is only
 // watching, the show is the game's own.
-pub data Visit { id: Int, ready: Frozen<Ready>, is_watching: Bool = false }
+pub data Visit {
+  id: Int,
+  ready: Frozen<Ready>,
+  is_watching: Bool = false,
+  trial: Frozen<Trial>? = none,
+}
 
 // Unless there's a visit, the stage has the old course that was last chosen.
 pub var visit: Visit? = none
@@ -35,8 +41,11 @@ tested claim if @show.has_lettuce() and @visit is none {
   records.best_on(@classic) is some(best) and best.applause >= @show.crowd.applause(@show.length())
 }
 
-// That goes for a built course too, unless another tab has changed or deleted it.
-tested claim if @show.has_lettuce() and @visit is some(built) and not built.is_watching {
+// That goes for a built course too, unless it's a trial, or another tab has changed or deleted it.
+tested claim if @show.has_lettuce()
+    and @visit is some(built)
+    and not built.is_watching
+    and built.trial is none {
   if library.shelf.courses.get(built.id) is some(kept)
       and kept.draft.design == @show.course.design {
     kept.best is some(best) and best.applause >= @show.crowd.applause(@show.length())
@@ -61,7 +70,9 @@ var refusal: Advice? = none
 pub live aim = steering.aim(@show, pointed_pole() else @steered)
 pub live advice = if @counsel == :stuck { @counsel } else { @refusal else @counsel }
 
-live counsel = if @visit is some(built) {
+live counsel = if @visit?.trial is some(tried) {
+  pilot.advise(tried.chart, tried.pace, @show, @aim)
+} else if @visit is some(built) {
   pilot.advise(built.ready.chart, built.ready.pace, @show, @aim)
 } else {
   coach.advise(@show, @aim)
@@ -106,8 +117,8 @@ pub fn begin(chosen: Classic) {
   start_over()
 }
 
-pub fn begin_visit(id: Int, ready: Frozen<Ready>) {
-  @visit = Visit { id, ready }
+pub fn begin_visit(id: Int, ready: Frozen<Ready>, trial: Frozen<Trial>? = none) {
+  @visit = Visit { id, ready, trial }
   start_over()
 }
 
@@ -120,7 +131,7 @@ pub fn watch_showpiece(id: Int, ready: Frozen<Ready>) {
 
 pub fn start_over() {
   if edit @visit is some(built) { built.is_watching = false }
-  @show = Show(@visit?.ready.course else @classic.course())
+  @show = Show(@visit?.trial?.course else @visit?.ready.course else @classic.course())
   @phase = :dancing
   (@steered, @pointer, @refusal) = (none, none, none)
   band.start_from(0)

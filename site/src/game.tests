@@ -1,5 +1,5 @@
 import test_tabs { BrowserTab, css, wait }
-import ./building { build, dance_it, lay, ruling, start_from_copy }
+import ./building { build, dance_it, lay, ruling, spot, start_from_copy }
 import ./draw/ink
 import ./playing {
   advice, applause, beat, clock, color_at, open_game, play, point_at, trust, whereabouts,
@@ -95,6 +95,18 @@ test "following the advice wins where the old advice goes round in a circle" {
   follow_advice(tab)
   play(tab, ". . . . . .")
   expect tab.name_of(css(".stars")) == "2 of 3 stars"
+}
+
+test "following the advice wins a trial, from before a dead end or where no dance could get to" {
+  set_time_limit(4m)
+  (middle, far, pole) =
+    each(("0000000..99", "..4.9.9.9", "middle 3"), ("0000000", "..99.4", "far 3"))
+  tab = build(middle, far)
+  tab.resize(390, 500)
+  expect ruling(tab) == "Ready"
+  tab.press_in(spot(pole), "t")
+  follow_advice(tab)
+  expect advice(tab) == "The lion has the lettuce!"
 }
 
 test "Watch it replays three stars and sets no record, and the advice then earns two" {

@@ -28,8 +28,8 @@ pub fn winning_pace(course: Course, chart: Chart) -> Pace? {
   Pace.all.first_where(it => follow_advice(course, chart, it).has_lettuce())
 }
 
-// The best of the advised dance and two that show off. Doing so all the way usually earns the most, but
-// can leave a gesture stale just when it's wanted, which can't happen under the lettuce.
+// The best of the advised dance and two that show off. Doing so all the way usually earns the most,
+// but can leave a gesture stale just when it's wanted, which can't happen under the lettuce.
 pub fn best_dance(course: Course, chart: Chart, pace: Pace) -> Show {
   claim result.course == course
 

@@ -123,6 +123,7 @@ fn spot_after(from: Spot, key: Str) -> Spot? {
 fn tool_for(key: Str) -> Tool? {
   match key {
     "e" | "E" => :envelope
+    "t" | "T" => :trial
     "Delete" | "Backspace" | "." => :erase
     else => :height(try Level.of(try key.parse_digits(10)))
   }

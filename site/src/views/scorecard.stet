@@ -4,6 +4,7 @@ import extra/data_table
 import ../game
 import ../replay
 import ../rules/course { Classic, Course }
+import ../rules/design { Spot }
 import ../rules/review { Line, Stars }
 
 table headline(stars: Stars) -> Str {
@@ -11,6 +12,11 @@ table headline(stars: Stars) -> Str {
   1    => "The lettuce is won"
   2    => "A spirited lion"
   else => "King of the lions"
+}
+
+table trial_headline(is_won: Bool) -> Str {
+  true  => "The trial is won"
+  false => "The trial ran out of music"
 }
 
 fn next_goal(course: Course, stars: Stars) -> Text {
@@ -33,20 +39,29 @@ pub view StarRow(stars: Stars) {
 pub view Scorecard() {
   live course = game.classic
   live is_watching = game.visit?.is_watching else false
+  live trial_start = game.show.course.trial_start
   live stars = review.stars(game.show)
   live lines = review.lines(game.show.crowd)
 
   <section class="panel scorecard" class.away={not replay.shows_card}>
     // The heading takes the focus, since a last press of Space would set off a button.
-    <h1 tabindex="-1" autofocus>{headline(@stars)}</h1>
+    <h1 tabindex="-1" autofocus>
+      if @trial_start is none {
+        {headline(@stars)}
+      } else {
+        {trial_headline(game.show.has_lettuce())}
+      }
+    </h1>
     <p class="total">
       <strong>"{@lines.sum(it => it.applause).with_commas()} applause"</strong>
-      <StarRow stars={@stars}/>
+      if @trial_start is none { <StarRow stars={@stars}/> }
     </p>
     <Feats lines={@lines}/>
     <p class="goal">
       if @is_watching {
         "This is the game's own dance, and sets no record."
+      } else if @trial_start is some(start) {
+        "This was a trial from {Spot.of(start.head).name()}, and sets no record."
       } else {
         {next_goal(game.show.course, @stars)}
       }

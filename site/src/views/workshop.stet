@@ -11,14 +11,20 @@ import ./share { Share }
 pub view Workshop() {
   var shared: Draft? = none
 
-  task show_cursor { Window.scroll_into_view(plan.id_of(builder.cursor)) }
+  task show_cursor {
+    if builder.was_tried {
+      plan.go_to(builder.cursor)
+    } else {
+      Window.scroll_into_view(plan.id_of(builder.cursor))
+    }
+  }
 
   <section class="workshop">
     <header>
       <button class="ghost" on.click={game.wait_at(game.classic)}>
         <Icon name={icons.arrow_left}/>"Courses"
       </button>
-      <h1 tabindex="-1" autofocus>"Build a course"</h1>
+      <h1 tabindex="-1" autofocus={not builder.was_tried}>"Build a course"</h1>
       if builder.kept is some(kept) { <Settings draft={kept.draft}/> }
     </header>
     if builder.kept is some(kept) {
@@ -31,6 +37,11 @@ pub view Workshop() {
         on.move={builder.move_to(value)}
         on.apply={builder.apply(value, builder.cursor)}
       />
+      if builder.refusal is some(reason) {
+        <p role="alert" class="refusal">
+          "A trial can't start on {builder.cursor.name()}. {reason}"
+        </p>
+      }
       <Tools/>
       <footer>
         <Ruling/>
@@ -87,6 +98,7 @@ view Tools() {
     }
     <ToolButton tool={:envelope}><Icon name={icons.mail}/>"Envelope"</ToolButton>
     <ToolButton tool={:erase}><Icon name={icons.eraser}/>"Erase"</ToolButton>
+    <ToolButton tool={:trial}><Icon name={icons.play}/>"Try from here"</ToolButton>
 
     // These aren't `disabled`, since the last Undo would then drop the focus.
     <div class="row">
@@ -98,9 +110,13 @@ view Tools() {
       </button>
     </div>
     <small>
-      "Choose a height, and press a spot."
+      if builder.tool == :trial {
+        "Press the pole to start from."
+      } else {
+        "Choose a height, and press a spot."
+      }
       <span class="key-hint">
-        " Or in the plan, use the arrows, 0 to 9, E for an envelope, and Delete."
+        " Or in the plan, use the arrows, 0 to 9, E for an envelope, Delete, and T to try from there."
       </span>
     </small>
   </div>
