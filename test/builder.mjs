@@ -113,6 +113,104 @@ for (const [width, height] of [[390, 800], [667, 375]]) {
   })
 }
 
+const temple = { far: ".0..b1...2..........45f", middle: "000011.1222333..3344..556.6677", near: ".0..1....2c3........4" }
+const whereabouts = page => page.run(() => document.querySelector(".stage canvas")?.ariaLabel)
+const middleOf = box => ({ x: box.x + box.width / 2, y: box.y + box.height / 2 })
+
+for (const [width, height] of [[390, 800], [667, 375]]) {
+  test(`at ${width} by ${height}, a finger can start a trial, and scrolling starts none`, async () => {
+    const page = await openBuilder(temple)
+    await page.send("Emulation.setTouchEmulationEnabled", { enabled: true })
+    await page.send("Emulation.setDeviceMetricsOverride", { width, height, deviceScaleFactor: 1, mobile: true })
+    const isInView = box => box.left >= 0 && box.right <= width && box.top >= 0 && box.bottom <= height
+
+    const below = (await page.middleOf("Try from here")).y + 40 - height
+    if (below > 0) await swipe(page, { x: 200, y: height - 20 }, 0, -below - 15)
+    await page.tapAt(await page.middleOf("Try from here"))
+    assert.equal(await page.text(".tools [aria-pressed=true]"), "Try from here")
+
+    await page.tapAt(middleOf(await boxOf(page, "#spot-far-2")))
+    assert.match(await page.text(".refusal"), /no pole there/)
+    assert.ok(isInView(await boxOf(page, ".refusal")))
+
+    // Each swipe begins in the middle lane, which is nearly all poles.
+    let pole = await boxOf(page, "#spot-middle-26")
+    while (pole.right > width - 20) {
+      await swipe(page, { x: width - 50, y: middleOf(pole).y }, -200, 0)
+      assert.equal(await whereabouts(page), undefined)
+      pole = await boxOf(page, "#spot-middle-26")
+    }
+
+    // The second tap of a double tap lands on the stage, and isn't a move.
+    for (let taps = 0; taps < 2; taps++) {
+      await page.tapAt(middleOf(pole))
+      assert.match(await whereabouts(page), /^Head on middle 26, partner on middle 24,/)
+    }
+
+    await page.wait(750)
+    for (const button of ["Leap", "Leap", "Leap", "Leap", "Lift"]) {
+      await page.tapAt(await page.middleOf(button))
+      await page.wait(750)
+    }
+
+    await page.wait(750)
+    assert.equal(await page.text("#applause"), "610")
+    await page.tapAt(await page.middleOf("Pause"))
+    await page.tapAt(await page.middleOf("Back to the builder"))
+    await page.wait(100)
+    assert.ok(isInView(await boxOf(page, "#spot-middle-26")))
+    assert.deepEqual(await saved(page), temple)
+  })
+}
+
+test("an Enter that's still held on the way back from a trial doesn't edit its pole", async () => {
+  const page = await openBuilder(temple)
+  await verdictAfter(page, "middle-26", ["6"])
+  await page.press("t")
+  await page.press("Escape")
+  await page.run(() => [...document.querySelectorAll("button")].find(it => it.textContent === "Back to the builder").focus())
+  const enter = { key: "Enter", text: "\r", windowsVirtualKeyCode: 13 }
+  for (const autoRepeat of [false, true, true]) {
+    await page.send("Input.dispatchKeyEvent", { type: "keyDown", ...enter, autoRepeat })
+    await page.wait(100)
+  }
+
+  assert.equal(await page.run(() => document.activeElement.id), "spot-middle-26")
+  assert.equal((await saved(page)).middle, temple.middle)
+
+  for (const type of ["keyUp", "keyDown"]) await page.send("Input.dispatchKeyEvent", { type, ...enter })
+  assert.equal((await saved(page)).middle[26], "0")
+})
+
+// No dance gets to far 31 in the last two, so the whole course is searched again from there.
+const ledge = { far: "0".repeat(30) + "99" + "0".repeat(27), middle: "0".repeat(32) + "3" + "0".repeat(27), near: row }
+const largest = {
+  "the fullest course": [{ far: row, middle: row + "0", near: row }, "middle-1", []],
+  "a pole that it doesn't lead to": [ledge, "far-31", []],
+  "that pole just after an edit": [ledge, "far-31", ["e"]],
+}
+
+for (const [name, [design, spot, edits]] of Object.entries(largest)) {
+  test(`a trial of ${name} starts within a second, with all of the music`, async t => {
+    const page = await openBuilder(design)
+    const times = []
+    for (let i = 0; i < 5; i++) {
+      await verdictAfter(page, spot, ["Shift"])
+      for (const key of edits) await page.press(key)
+      const start = Date.now()
+      await page.press("t")
+      assert.equal(await page.text("[role=timer]"), "1:30")
+      times.push(Date.now() - start)
+      assert.doesNotMatch(await page.text(".advice"), /stuck/)
+      await page.click("Pause")
+      await page.click("Back to the builder")
+    }
+
+    t.diagnostic(`${times.join(", ")} ms`)
+    assert.ok(Math.min(...times) < 1000)
+  })
+}
+
 // Each is slid over far 1's plate, where a second click would be a leap.
 const openers = {
   "Dance it": async () => {},
