@@ -1,6 +1,6 @@
 import test_tabs { BrowserTab, css, wait }
 import ./building { build, dance_it, lay, ruling, spot, start_from_copy }
-import ./draw/ink
+import ./draw/marks { violet }
 import ./playing {
   advice, applause, beat, clock, color_at, open_game, play, point_at, trust, whereabouts,
 }
@@ -73,17 +73,34 @@ test "before a dead end the advice names a pole, and in it the lion is stuck and
   expect advice(tab) == "The lion has the lettuce!"
 }
 
-test "the pole that the advice names has a gold ring, until it's aimed at" {
+test "the pole that the advice names has a violet ring, until it's aimed at" {
   set_time_limit(2m)
   tab = build("0000000..99", far: "..4.9.9.9")
   dance_it(tab)
   play(tab, "space space .")
   rim = (154.0, 183.5)
   head = (240.0, 100.0)
-  expect advice(tab).starts_with("Steer to far 2") and color_at(tab, rim, head) == ink.gold
+  expect advice(tab).starts_with("Steer to far 2") and color_at(tab, rim, head) == violet
   steer_to(tab, "far 2")
   wait(250ms)
-  expect advice(tab).starts_with("Leap on the drumbeat") and color_at(tab, rim, head) != ink.gold
+  expect advice(tab).starts_with("Leap on the drumbeat") and color_at(tab, rim, head) != violet
+}
+
+test "in front of every lion, that ring and its label are violet with a white edge" {
+  set_time_limit(4m)
+  tab = build("0000000..99", far: "..4.9.9.9")
+  for drum in ["Slow", "Medium", "Fast"] {
+    tab.click(drum)
+    tab.press_in(spot("middle 3"), "t")
+    wait(250ms)
+
+    // These are the ring and its edge, and the label's end and its edge.
+    spots = [(153.0, 183.5), (149.0, 183.5), (157.0, 154.5), (181.0, 143.2)]
+    expect spots.map(it => color_at(tab, it, (240.0, 100.0)))
+      == [violet, "#ffffff", violet, "#ffffff"]
+    tab.press("escape")
+    tab.click("Back to the builder")
+  }
 }
 
 test "following the advice wins where the old advice goes round in a circle" {

@@ -12,6 +12,9 @@ import ./space { Point, at, curve, top_of }
 
 pub const alarm = "#ff4d5e"
 
+// No lion wears this. It's dark against their cloth and fur, and has a white edge for the night.
+pub const violet = "#3d0fc4"
+
 // These lie on the plates, under the dancers' feet.
 pub fn draw_on_poles(pen: Pen, show: Show, aim: Pole) {
   for choice in steering.choices(show) {
@@ -54,9 +57,14 @@ pub fn draw_names(pen: Pen, camera: Camera, pose: Pose) {
 // The stage doesn't number its poles, so the one that the advice names gets a label.
 pub fn draw_named(pen: Pen, camera: Camera, pole: Pole) {
   (top, size) = (top_of(pole).point(), camera.text_size())
-  ink.ring(pen, top, 27.0, 11.0, 7.0, ink.black)
-  ink.ring(pen, top, 27.0, 11.0, 4.0, ink.gold)
-  ink.words(pen, Spot.of(pole).name(), top + at(0.0, 14.0 + size), size, ink.gold)
+  (name, center) = (Spot.of(pole).name(), top + at(0.0, 16.0 + size))
+  half = at(0.27 * size * F64(name.size), 0.0)
+  for (edge, color) in [(4.0, "white"), (0.0, violet)] {
+    ink.ring(pen, top, 28.0, 12.0, 0.45 * size + edge, color)
+    ink.line(pen, [center - half, center + half], 1.6 * size + edge, color)
+  }
+
+  ink.words(pen, name, center, size, "white")
 }
 
 fn draw_rim(pen: Pen, pole: Pole, color: Str) {
