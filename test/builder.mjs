@@ -67,6 +67,41 @@ test("Watch it wins the fullest course", async () => {
   assert.equal(await page.text("h1"), "King of the lions")
 })
 
+// The dancers' labels in the next frame.
+const labels = page => page.run(async () => {
+  const pen = new OffscreenCanvas(1, 1).getContext("2d"), words = new Set()
+  pen.fillText = text => words.add(text)
+  const canvas = document.querySelector(".stage canvas")
+  canvas.getContext = () => pen
+  await rig.pass(20)
+  delete canvas.getContext
+  return ["You", "Head", "Partner"].filter(it => words.has(it))
+})
+
+test("Watch it labels the head dancer Head, and the replay of a dance or a trial says You", async () => {
+  const page = await openBuilder({ middle: "0000" })
+  async function winAndReplay() {
+    for (const key of "    f") {
+      await page.press(key)
+      await page.wait(750)
+    }
+
+    await page.wait(4500)
+  }
+
+  await verdictAfter(page, "middle-3", ["0"])
+  await page.click("Watch it")
+  assert.deepEqual(await labels(page), ["Head", "Partner"])
+  await page.click("Dance it")
+  await winAndReplay()
+  assert.deepEqual(await labels(page), ["You", "Partner"])
+  await page.click("Back to the builder")
+  await verdictAfter(page, "middle-2", ["0"])
+  await page.press("t")
+  await winAndReplay()
+  assert.deepEqual(await labels(page), ["You", "Partner"])
+})
+
 const boxOf = (page, selector) => page.run(it => document.querySelector(it).getBoundingClientRect().toJSON(), selector)
 
 // The finger stops before it lifts, so that nothing goes on sliding.

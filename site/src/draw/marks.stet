@@ -41,10 +41,10 @@ pub fn draw_footing(pen: Pen, pose: Pose) {
   if pose.back.footing is some(held) { draw_rim(pen, held, partner_shirt) }
 }
 
-pub fn draw_names(pen: Pen, camera: Camera, pose: Pose) {
+pub fn draw_names(pen: Pen, camera: Camera, pose: Pose, head_name: Str) {
   size = camera.text_size()
   ahead = at(if pose.facing.x < 0.0 { -1.0 } else { 1.0 }, 0.0)
-  ink.words(pen, "You", pose.front.hip.point() + ahead * (58.0 + size), size, head_shirt)
+  ink.words(pen, head_name, pose.front.hip.point() + ahead * (58.0 + size), size, head_shirt)
   ink.words(
     pen,
     "Partner",

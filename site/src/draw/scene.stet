@@ -16,8 +16,8 @@ import ./space { at }
 import ./theme { Coat }
 
 // `quiet` leaves out the cheers, `aiming` adds the player's marks and the pole that the advice
-// names, and `inside` sees through the costume.
-pub type Lens = quiet | plain | aiming(Pole, named: Pole?) | inside
+// names, and `inside` sees through the costume and labels the dancers.
+pub type Lens = quiet | plain | aiming(Pole, named: Pole?) | inside(head_name: Text)
 
 fn Lens.aim(self) -> Pole? {
   if self is :aiming(pole, _) { pole } else { none }
@@ -55,13 +55,13 @@ pub fn paint(
     props.draw_signpost(pen, camera, show.layout.lettuce, show.stance().head)
   }
 
-  if lens is :inside { marks.draw_names(pen, camera, pose) }
+  if lens is :inside(head_name) { marks.draw_names(pen, camera, pose, head_name) }
   if lens is not :quiet { effects.draw(pen, camera, show, time, pose) }
   if show.is_signaling(time, lens.aim()) { marks.draw_signal(pen, camera, pose, seconds) }
 }
 
 fn draw_lion(pen: Pen, spare: HTMLCanvasElement, pose: Pose, coat: Coat, lens: Lens, seconds: F64) {
-  if lens is :inside {
+  if lens is :inside(_) {
     marks.draw_footing(pen, pose)
     ink.ghosted(pen, spare, 0.42, layer => costume.draw_cover(layer, pose, coat, seconds))
     costume.draw_legs(pen, pose, coat)

@@ -24,8 +24,12 @@ fn shot() -> (Int, scene.Lens) {
       game.show.now,
       if game.show.has_lettuce() { :plain } else { :aiming(game.aim, game.advice.pole()) },
     )
-    :replay => (replay.time, if replay.shows_dancers { :inside } else { :plain })
+    :replay => (replay.time, if replay.shows_dancers { :inside(head_name()) } else { :plain })
   }
+}
+
+fn head_name() -> Text {
+  if game.visit?.is_watching else false { "Head" } else { "You" }
 }
 
 pub view Stage() {
