@@ -79,6 +79,7 @@ A trial is a dance that starts on the pole you choose. It never changes the cour
 - The fifth fault errs on the safe side. A course that could only be won with a leap off the beat, or by not letting moves end, gets it too. No course of the first kind has been found.
 - The third mark is just what the advice earns on a course where the game finds no better dance, such as one with no time to spare.
 - On an upright phone, a pole four columns behind the head is off the screen, so only the keys can steer to it.
+- The page stands still while a trial is worked out, and the music starts afterwards. On the fullest course that took 0.05 s, or 0.2 s from a pole that the course doesn't lead to, and 0.4 s if the verdict hadn't come either.
 - A square window of 320 pixels is too small for the gauges and the advice.
 
 ## The rules that it keeps
@@ -103,10 +104,12 @@ These are proved of built courses.
 - **The third mark is higher than the second** (course.stet). Given what the game's two dances earn, the advised one reaches the second mark and the best reaches the third. The advised one reaches the third only if the best is no better (verdict.stet). That a player who follows the advice earns what the game did is only tested.
 - **The text after a link's # reads back as exactly the name, drum and plan that were written** (link.stet).
 - **A shelf never has over 20 courses.** Adding or keeping one changes no other, gives it no best, and is refused only if the shelf is full. Keeping never adds a duplicate. A new name keeps a course's best, and a win is entered only for the design that was danced (shelf.stet).
+- **A trial starts where it should,** with the head on the chosen pole of the same design, and the partner on the nearest in an earlier column, far before near. On a ready course it's refused only for an empty spot, or if there's no such pole that the partner could stand on (trial.stet, course.stet). The rules above hold in a trial too.
+- **A trial's show is never a best** (review.stet). That the page saves nothing else in a trial is only tested.
 
 It's also proved that the stopwatch which times a show neither loses nor gains time, whatever the frame rate, unless the page stalls for over 0.3 s (site/src/stopwatch.stet).
 
-The proofs stop at the rules' answers. They don't cover the page, which gives the rules their times and targets and draws what they return, and they say nothing about a call that panics. That a course has a lawful opening stance is checked at run time, after the verdict has refused those that don't.
+The proofs stop at the rules' answers. They don't cover the page, which gives the rules their times and targets and draws what they return, and they say nothing about a call that panics. That a course has a lawful opening stance is checked at run time, after the verdict has refused those that don't. So is that a trial starts on the course's own poles.
 
 These are only tested.
 
@@ -116,9 +119,10 @@ These are only tested.
 - That the lettuce is over each old course's last pole, that none of them has a dead end, and that following the on-screen advice wins, which a test tries from every stance, trust and rhythm that can be reached.
 - **That a built course which is said to have no way has none,** that the right poles are marked, and that the lion is called stuck exactly when it is. The search is compared with a slow model that dances every move in a real show, from every stance, trust and rhythm that can be reached, on hundreds of generated courses of up to 12 columns. Its shortcuts are compared with the rules' own leaps. The first three faults and the fifth are tested by cases.
 - That following the advice wins a ready course with two stars, on generated courses and on long ones that need each of the three paces, for players who are a tenth of a beat early or late, who press during a move, or who wait for it to end.
+- Trials: their applause and envelopes, the card, the reasons for a refusal, and the ways back. From every pole of generated courses, the same slow model checks when the lion is called stuck, and that the advice otherwise wins. A script starts one by finger at two sizes of phone.
 - That a link which is cut short anywhere is refused, and that the page shares, shows and keeps what the link holds.
 - The builder: its keys, pointer and picture, Undo and Redo, which best each brings back, and two tabs at once. A script swipes and taps every spot at two sizes of phone, and times the fullest course's verdict, which took 0.2 to 0.5 s.
-- The controls, including which pole a press means, double clicks and keyboard layouts, and the pause, the replay's controls and the records. That a win is on record is checked after every event of every page test.
+- The controls, including which pole a press means, double clicks and keyboard layouts, and the pause, the replay's controls and the records. That a win is on record, unless it's a trial or "Watch it", is checked after every event of every page test.
 - That the drum sounds on the beat that leaps are judged by, less the sound delay, that no note is lost or doubled, and that the delay changes only the sound. Tests read the times that the built page gives to Web Audio.
 - That the built page's music lasts 90 seconds, at 60 and 144 frames a second.
 - That the page shows what the rules decide. Tests read back its figures, and pixels of the poles, the marks, the lettuce, the dancers and the partner's signal, which they look for in the replay too.
@@ -130,8 +134,8 @@ The rest of the picture was checked by eye. Nobody has listened to the sound, or
 
 In site/src, rules/ has the dance, with no vars or views. A show is a list of timed moves, and draw/ paints any instant of one, so the replay is the same code at another time. sound/ is the band, game.stet has the page's state, stopwatch.stet keeps its time, keys.stet and presses.stet take its input, and views/ has its markup. The old courses are small text maps in rules/course.stet, in the same form as a built one.
 
-For a built course, rules/chart.stet finds every situation that the lion can reach and the quickest way on from each, pilot.stet advises by that, rehearsal.stet dances by the advice, and verdict.stet puts those together, in a worker. builder.stet has the builder's state, and library.stet keeps the shelf in the browser.
+For a built course, rules/chart.stet finds every situation that the lion can reach and the quickest way on from each, pilot.stet advises by that, rehearsal.stet dances by the advice, and verdict.stet puts those together, in a worker. trial.stet gives a course another start, with a chart and a pace to suit. builder.stet has the builder's state, and library.stet keeps the shelf in the browser.
 
-The scripts in test/ drive the built page in Chromium, for what a page test can't do: hear the sound, keep time to a fraction of a millisecond, change the keyboard's layout, click twice slowly, swipe, or run a worker.
+The scripts in test/ drive the built page in Chromium, for what a page test can't do: hear the sound, keep time to a fraction of a millisecond, change the keyboard's layout, click twice slowly, swipe, read the canvas's words, or run a worker.
 
-It uses Stet's look, icons, dialog, shortcuts, undo and data table. It leaves out five parts. A tooltip would take the Esc that should pause the dance. A toast wouldn't keep advice in one place near the lion for as long as it applies. Tabs open a panel, and choosing a course only sets up the next dance. The data table's grid edits text in rows of records, and the plan is a map whose spots are pressed. Zoomable would make a drag and a double click its own, where the plan only needs to scroll.
+It uses Stet's look, icons, dialog, shortcuts, undo and data table. It leaves out five parts. A tooltip would take the Esc that should pause the dance. A toast wouldn't keep advice in one place near the lion for as long as it applies, and one that said why a trial can't start would stay on over the next trial's controls. Tabs open a panel, and choosing a course only sets up the next dance. The data table's grid edits text in rows of records, and the plan is a map whose spots are pressed. Zoomable would make a drag and a double click its own, where the plan only needs to scroll.
