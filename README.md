@@ -84,32 +84,32 @@ A trial is a dance that starts on the pole you choose. It never changes the cour
 
 ## The rules that it keeps
 
-These are proved, in site/src/rules, for every course, whether it's old, built or from a link. The claims have their own copy of each distance and each amount of trust, mostly in terms.stet, so changing a constant in the code can't loosen one of those limits.
+These are proved, in site/src/rules, for every course, whether it's old, built or from a link, and in a trial too. A show is one whole dance. The claims have their own copy of each distance and each amount of trust, mostly in terms.stet, so changing a constant in the code can't loosen one of those limits.
 
 - **The partner chooses only a free pole within reach** (partner.stet, leap.stet, show.stet). The brief doesn't define those words. Here a pole is free unless the head is landing on it. It's within reach if it's within 2 m of the partner, or 3.3 m with a trust of 6 or more, it's within 2 m of the head's landing, and it isn't beyond that landing in the direction of the leap, if the head moves. Those distances are along the ground, and each allows 0.8 m in height.
 - **The partner signals exactly when there's no such pole** for a leap that the head aims at and could make, and all through the balk if the head goes anyway. In a balk, neither dancer leaves their pole (show.stet, move.stet).
-- **No pole ever holds both dancers,** at any time of a show (pole.stet, move.stet, show.stet).
+- **No pole ever holds both dancers,** at any time of a show (pole.stet, move.stet, show.stet). They may still cross in the air.
 - **The dancers' feet are never further apart than the costume's 2.5 m,** at any time of a show, including in mid-air and in a lift (move.stet, blend.stet, show.stet). Nothing pulls them back into range: no move can take them out of it.
 - **The dancers stand only on the course's own poles.** Each move starts where the last one ended, and no sooner, and its progress follows the clock. Between moves they stand where the last one left them (show.stet).
 - **A lift or a long leap only happens with the trust that it needs.** The head can leap 1.2 m, 2 m with a trust of 2, and 3.3 m with 6. Trust starts at 0, stays between 0 and 8, and changes only as "How to dance" says (show.stet, leap.stet, rapport.stet).
 - **A move that's allowed is made,** unless the lettuce is won, the music has ended, or the last move has more than 0.18 s to go (show.stet).
-- **A leap on a later beat than a steady leap is made even then,** unless the music has ended. It starts at the landing, is judged by when it was asked for, and waits less than a second. No other move skips the 0.18 s rule (show.stet, rapport.stet).
-- **Given the pole that's meant, the head goes there or stays where it is** (show.stet). The coach objects to just the poles that the head can't leap to, and only calls one too far, or the partner's, if it is (coach.stet). Finding which pole a press means is only tested.
+- **A steady player's next leap isn't dropped.** If the last move was a steady leap, an allowed leap that's asked for within a fifth of a beat of a later drumbeat is made, unless the music has ended. It starts at the landing, is judged by when it was asked for, and waits less than a second. No other move skips the 0.18 s rule (show.stet, rapport.stet).
+- **A leap goes to the chosen pole, or nowhere** (show.stet). The advice objects to just the poles that the head can't leap to, and only calls one too far, or the partner's, if it is (coach.stet). Finding which pole a press means is only tested.
 - **The lettuce is awarded at most once** (crowd.stet). A lift from its pole takes it, nothing else does, and no move follows (show.stet). A show has a star exactly if it has the lettuce, and another for each of the course's marks that its applause then reaches (review.stet).
 - **A show keeps its past.** Earlier moves and cheers stay as they were, none is backdated, and waiting changes only the clock. So for any time that has passed, the show still gives the same move, feet and applause, which is what the replay asks it for (show.stet, history.stet).
 
 These are proved of built courses.
 
-- **A course that's called ready can be won before the music ends.** The verdict holds a real three-star show on that very design. That's checked on every call, and the proof is that no ready verdict skips the check (verdict.stet). That a course which can be won is called ready is only tested.
-- **The third mark is higher than the second** (course.stet). Given what the game's two dances earn, the advised one reaches the second mark and the best reaches the third. The advised one reaches the third only if the best is no better (verdict.stet). That a player who follows the advice earns what the game did is only tested.
+- **A course that's called ready can be won,** by a lift that's asked for before the music ends. This is checked on every call: the game dances that very course, and it's proved never to say "Ready" unless that dance earns three stars (verdict.stet). That this dance begins on the course's starting poles is only tested. So is that every course which can be won is called ready.
+- **The third mark is higher than the second** (course.stet). The marks are worked out from two amounts of applause, the advice's and the game's best. The advice's reaches the second mark, and the best reaches the third. The advice's reaches the third only if the two are equal (verdict.stet). That a player who follows the advice earns that amount is only tested.
 - **The text after a link's # reads back as exactly the name, drum and plan that were written** (link.stet).
-- **A shelf never has over 20 courses.** Adding or keeping one changes no other, gives it no best, and is refused only if the shelf is full. Keeping never adds a duplicate. A new name keeps a course's best, and a win is entered only for the design that was danced (shelf.stet).
-- **A trial starts where it should,** with the head on the chosen pole of the same design, and the partner on the nearest in an earlier column, far before near. On a ready course it's refused only for an empty spot, or if there's no such pole that the partner could stand on (trial.stet, course.stet). The rules above hold in a trial too.
-- **A trial's show is never a best** (review.stet). That the page saves nothing else in a trial is only tested.
+- **There are never over 20 built courses.** A new one, made here or kept from a link, changes no other, has no best, and is refused only if there are 20. Keeping a link never adds a duplicate. Renaming keeps a best, and a win only counts for the plan and drum that were danced (shelf.stet). Saving all this in the browser is only tested.
+- **A trial's starting poles are chosen correctly.** The head gets the chosen pole, and the partner the nearest in an earlier column, with far winning a tie. The choice fails only if the spot is empty, no pole is in an earlier column, or the nearest is too far, too high or too low, even where another would do (trial.stet, course.stet).
+- **A show with a trial's start is never a best** (review.stet). That "Try from here" gives its show that start, and that a trial saves nothing else, is only tested.
 
 It's also proved that the stopwatch which times a show neither loses nor gains time, whatever the frame rate, unless the page stalls for over 0.3 s (site/src/stopwatch.stet).
 
-The proofs stop at the rules' answers. They don't cover the page, which gives the rules their times and targets and draws what they return, and they say nothing about a call that panics. That a course has a lawful opening stance is checked at run time, after the verdict has refused those that don't. So is that a trial starts on the course's own poles.
+The proofs start from a course's poles. Turning a plan into poles is only tested, and that includes where they stand, which two a dance starts on, and which has the lettuce. The proofs don't cover the page either, which gives the rules their times and targets and draws what they return, and they say nothing about a call that panics. That the dancers can stand on their starting poles, and that those are the course's own, is checked whenever a dance starts.
 
 These are only tested.
 
