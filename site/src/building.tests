@@ -1,7 +1,8 @@
 // Helpers for page tests of the builder.
 import json
 import test_tabs { BrowserTab, css, wait }
-import ./playing { open_game }
+import ./playing { open_game, open_on_phone }
+import ./rules/design { Design }
 import ./rules/shelf { Draft, Shelf }
 
 pub fn start_afresh(tab: BrowserTab) {
@@ -39,6 +40,16 @@ pub fn build(middle: Str, far: Str = "") -> BrowserTab {
   start_afresh(tab)
   lay(tab, "middle", middle)
   lay(tab, "far", far)
+  tab
+}
+
+// The builder, with that course in it.
+pub fn build_on_phone(design: Design, size: (Int, Int)) -> BrowserTab {
+  tab = open_on_phone(size)
+  var shelf = Shelf()
+  _ = shelf.add(Draft { name: "My course", design })
+  tab.store(:local, "courses", json.encode(shelf))
+  open_course(tab, "My course")
   tab
 }
 

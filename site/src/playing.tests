@@ -1,5 +1,5 @@
 // Helpers for page tests, which play the first course with the keyboard.
-import test_tabs { BrowserTab, css, open_blank_tab, open_tab, role, wait }
+import test_tabs { BoundingBox, BrowserTab, css, open_blank_tab, open_tab, role, wait }
 
 pub const beat = 750ms
 
@@ -17,12 +17,17 @@ pub fn begin_dance() -> BrowserTab {
 }
 
 // The controls are larger on a touch screen.
-pub fn begin_on_phone() -> BrowserTab {
+pub fn open_on_phone(size: (Int, Int)) -> BrowserTab {
   tab = open_blank_tab()
   tab.add_touch_screen()
   tab.visit("/")
   tab.set_frame_rate(4)
-  tab.resize(390, 500)
+  tab.resize(size.0, size.1)
+  tab
+}
+
+pub fn begin_on_phone() -> BrowserTab {
+  tab = open_on_phone((390, 500))
   tab.click("Begin the dance")
   tab
 }
@@ -67,4 +72,28 @@ pub fn color_at(tab: BrowserTab, spot: (F64, F64), head: (F64, F64)) -> Text {
   (x, y) = pixel_of(spot, head)
   color = tab.color_at(css("canvas"), x, y)
   "#{color.r.hex(2)}{color.g.hex(2)}{color.b.hex(2)}"
+}
+
+pub type Device = finger | mouse
+
+pub fn middle_of(box: BoundingBox) -> (F64, F64) {
+  (box.x + box.width / 2.0, box.y + box.height / 2.0)
+}
+
+// Presses that pixel of the window, whatever is there, until `let_go`.
+pub fn hold(tab: BrowserTab, device: Device, pixel: (F64, F64)) {
+  whole = tab.bounding_box(css("html"))
+  (x, y) = (pixel.0 - whole.x, pixel.1 - whole.y)
+  if device == :finger { return tab.finger_down(css("html"), x, y) }
+  tab.point_at(css("html"), x, y)
+  tab.pointer_down()
+}
+
+pub fn let_go(tab: BrowserTab, device: Device) {
+  if device == :finger { tab.finger_up() } else { tab.pointer_up() }
+}
+
+pub fn press_pixel(tab: BrowserTab, device: Device, pixel: (F64, F64)) {
+  hold(tab, device, pixel)
+  let_go(tab, device)
 }

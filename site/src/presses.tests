@@ -1,5 +1,7 @@
 import test_tabs { wait }
-import ./playing { beat, open_game, play, trust, whereabouts }
+import ./building { build_on_phone, dance_it }
+import ./playing { advice, beat, hold, let_go, open_game, play, press_pixel, trust, whereabouts }
+import ./rules/design { Design }
 
 with test_tabs
 
@@ -40,4 +42,31 @@ test "a double tap on Begin doesn't leap, and each tap on Leap after it does, on
   }
 
   expect trust(tab) == "2"
+}
+
+const dead_end = Design { far: "..4.9.9.9", middle: "0000000..99" }
+
+test "a tap on the post of a dead end lands there, and only a new tap starts the dance over" {
+  set_time_limit(2m)
+  tab = build_on_phone(dead_end, (667, 375))
+  dance_it(tab)
+  play(tab, ". space space")
+  hold(tab, :finger, (303.0, 275.0))
+  wait(each(60ms, 400ms))
+  let_go(tab, :finger)
+  expect whereabouts(tab).starts_with("Head on middle 4,")
+  expect advice(tab).starts_with("The lion is stuck.")
+  tab.tap("Start over")
+  expect whereabouts(tab).starts_with("Head on middle 1,")
+}
+
+test "a tap on the plate of a low dead end lands there" {
+  set_time_limit(2m)
+  design = Design { far: "....9.9.9.9", middle: "6666........99", near: ".....0" }
+  tab = build_on_phone(design, (667, 375))
+  dance_it(tab)
+  play(tab, ". space space .")
+  press_pixel(tab, :finger, (340.0, 286.0))
+  expect whereabouts(tab).starts_with("Head on near 5, partner on middle 3,")
+  expect advice(tab).starts_with("The lion is stuck.")
 }
