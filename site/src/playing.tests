@@ -82,10 +82,11 @@ pub fn middle_of(box: BoundingBox) -> (F64, F64) {
 
 // Presses that pixel of the window, whatever is there, until `let_go`.
 pub fn hold(tab: BrowserTab, device: Device, pixel: (F64, F64)) {
-  whole = tab.bounding_box(css("html"))
-  (x, y) = (pixel.0 - whole.x, pixel.1 - whole.y)
-  if device == :finger { return tab.finger_down(css("html"), x, y) }
-  tab.point_at(css("html"), x, y)
+  whole = if tab.is_visible(css("dialog")) { css("dialog") } else { css("html") }
+  box = tab.bounding_box(whole)
+  (x, y) = (pixel.0 - box.x, pixel.1 - box.y)
+  if device == :finger { return tab.finger_down(whole, x, y) }
+  tab.point_at(whole, x, y)
   tab.pointer_down()
 }
 

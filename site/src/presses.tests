@@ -1,6 +1,9 @@
-import test_tabs { wait }
+import test_tabs { BrowserTab, css, wait }
 import ./building { build_on_phone, dance_it }
-import ./playing { advice, beat, hold, let_go, open_game, play, press_pixel, trust, whereabouts }
+import ./playing {
+  Device, advice, beat, begin_on_phone, hold, let_go, middle_of, open_game, play, press_pixel,
+  trust, whereabouts,
+}
 import ./rules/design { Design }
 
 with test_tabs
@@ -69,4 +72,45 @@ test "a tap on the plate of a low dead end lands there" {
   press_pixel(tab, :finger, (340.0, 286.0))
   expect whereabouts(tab).starts_with("Head on near 5, partner on middle 3,")
   expect advice(tab).starts_with("The lion is stuck.")
+}
+
+// Holds a press where each of those buttons is about to appear, has the key bring them up, and lets
+// go. `go_back` returns to before the key.
+fn expect_no_late_press(tab: BrowserTab, key: Str, buttons: Str, go_back: fn()) {
+  device = each(Device.all)
+  tab.press(key)
+  for box in tab.bounding_boxes(css(buttons)) {
+    go_back()
+    wait(1s)
+    hold(tab, device, middle_of(box))
+    tab.press(key)
+    expect tab.bounding_boxes(css(buttons)).has(box)
+    shown = tab.screen()
+    let_go(tab, device)
+    expect tab.screen() == shown
+  }
+}
+
+test "a press that began before the lion was stuck doesn't work Start over" {
+  set_time_limit(2m)
+  tab = build_on_phone(dead_end, each((667, 375), (390, 800)))
+  dance_it(tab)
+  play(tab, ". space space")
+  expect_no_late_press(tab, "space", "button.primary:not(.moves *)", () => {
+    tab.click("Start over")
+    play(tab, ". space space")
+  })
+}
+
+test "a press that began in the dance works nothing in the guide" {
+  set_time_limit(2m)
+  tab = begin_on_phone()
+  expect_no_late_press(tab, "escape", "dialog .row button", () => tab.press("escape"))
+}
+
+test "a press that began in the guide works nothing in the dance" {
+  set_time_limit(2m)
+  tab = begin_on_phone()
+  tab.press("escape")
+  expect_no_late_press(tab, "escape", ".stage button, canvas", () => tab.press("escape"))
 }
