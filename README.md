@@ -22,6 +22,7 @@ It's written in Stet, whose pages are experimental. This one has only been tried
 - **A key** that types a Latin letter goes by its letter. One that types another alphabet's letter goes by its place on a US keyboard.
 - **Aim.** White is your pole, green is the one that your partner will take, and a red cross means that they'd have none. If you leap anyway, they hold you back. Nobody falls. Space and Leap go to the white pole. A mouse that has pressed a pole goes on aiming from where it rests.
 - **A press on one pole never sends the head to another.** A press on a plate, a post or its foot means that pole, or the one drawn in front where two overlap. Any other press means the pole whose top is nearest, reachable or not, within 0.75 m in the picture. Further off, it does nothing. If the head can't reach the pole, or it's the partner's, nothing moves or is lost, and the advice says why until you next aim or move.
+- **A press does one thing at most,** and only to what was under it when it began. It never works a button that appears while the finger is down.
 - **A double click** on whatever starts or resumes a dance makes no move, even over a pole or Leap. A press is its second half if the browser says so, or if it comes within half a second at the same spot, which for a finger is within 40 pixels.
 - **Trust.** A leap within a fifth of a beat of the drum earns 1, unless it turns by more than 60°, and a leap off the beat loses 1. A stride needs 2, a lift 4 and a great leap 6. The last two spend 3. Leaping on the spot earns trust too, but no applause.
 - **A move that's pressed before the last one ends** waits for it if that has 0.18 s or less to go, and is otherwise dropped. But while the music plays, a player who leaps steadily never has a leap on the next beat ignored. If the last move was a steady leap, one that's pressed within a fifth of a beat of any later drumbeat is made. It starts at the landing, and is judged by when it was pressed.

@@ -1,5 +1,6 @@
-// Which presses of a mouse or a finger are moves. The second half of a double click isn't, if the
-// first half started or resumed the dance.
+// Which presses of a mouse or a finger count. One only works what was under it when it began. The
+// second half of a double click isn't a move, if the first half started or resumed the dance.
+import browser
 import ./draw/space { at }
 import ./game
 
@@ -11,6 +12,29 @@ const mouse_slip = 4.0
 
 // The end of the latest click, if the dance wasn't running then.
 var opening_click: PointerEvent? = none
+
+// What the latest press began on.
+var pressed: Element? = none
+
+// As a finger lifts, the browser sends a `mousedown` and a click to whatever is there by then.
+// These listeners come before any element's, so they hold for every control.
+task keep_presses_in_place {
+  window.on_pointerdown(event => @pressed = control_under(event), capture: true)
+  window.on_mousedown(event => drop_if_astray(event), capture: true)
+  window.on_click(event => drop_if_astray(event), capture: true)
+}
+
+fn control_under(event: MouseEvent) -> Element? {
+  target = try event.target_element
+  target.closest("button, label") else target
+}
+
+// A click with no count comes from a key.
+fn drop_if_astray(event: MouseEvent) {
+  if event.detail == 0 or control_under(event) == @pressed { return }
+  event.prevent_default()
+  event.stop_immediate_propagation()
+}
 
 // The whole page reports each release, which comes just before a button's own click.
 pub fn release(event: PointerEvent) {
