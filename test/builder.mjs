@@ -119,8 +119,7 @@ async function swipe(page, from, across, down) {
 for (const [width, height] of [[390, 800], [667, 375]]) {
   test(`at ${width} by ${height}, a finger can change any spot, and scrolling changes none`, async () => {
     const page = await openBuilder({})
-    await page.send("Emulation.setTouchEmulationEnabled", { enabled: true })
-    await page.send("Emulation.setDeviceMetricsOverride", { width, height, deviceScaleFactor: 1, mobile: true })
+    await page.becomePhone(width, height)
     assert.equal(await page.run(() => document.documentElement.scrollWidth), width)
 
     let plan = await boxOf(page, ".plan")
@@ -155,8 +154,7 @@ const middleOf = box => ({ x: box.x + box.width / 2, y: box.y + box.height / 2 }
 for (const [width, height] of [[390, 800], [667, 375]]) {
   test(`at ${width} by ${height}, a finger can start a trial, and scrolling starts none`, async () => {
     const page = await openBuilder(temple)
-    await page.send("Emulation.setTouchEmulationEnabled", { enabled: true })
-    await page.send("Emulation.setDeviceMetricsOverride", { width, height, deviceScaleFactor: 1, mobile: true })
+    await page.becomePhone(width, height)
     const isInView = box => box.left >= 0 && box.right <= width && box.top >= 0 && box.bottom <= height
 
     const below = (await page.middleOf("Try from here")).y + 40 - height

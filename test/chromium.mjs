@@ -121,6 +121,11 @@ class Page {
     })
   }
 
+  async becomePhone(width, height) {
+    await this.send("Emulation.setTouchEmulationEnabled", { enabled: true })
+    await this.send("Emulation.setDeviceMetricsOverride", { width, height, deviceScaleFactor: 1, mobile: true })
+  }
+
   // Calls the function in the page.
   async run(code, ...values) {
     const { result, exceptionDetails } = await this.send("Runtime.evaluate", {
