@@ -1,20 +1,9 @@
 #!/usr/bin/env node
 import assert from "node:assert/strict"
 import { test } from "node:test"
-import { openPage } from "./chromium.mjs"
+import { openBuilder } from "./chromium.mjs"
 
 const row = "0".repeat(59)
-
-async function openBuilder(design) {
-  const page = await openPage()
-  await page.run(design => {
-    localStorage.courses = JSON.stringify({ courses: [[1, { draft: { name: "Big", design } }]], next_id: 2 })
-  }, design)
-
-  await page.load()
-  await page.run(() => document.querySelector(".kept button").click())
-  return page
-}
 
 const saved = page => page.run(() => JSON.parse(localStorage.courses).courses[0][1].draft.design)
 

@@ -111,6 +111,17 @@ export async function openPage() {
   return page
 }
 
+export async function openBuilder(design) {
+  const page = await openPage()
+  await page.run(design => {
+    localStorage.courses = JSON.stringify({ courses: [[1, { draft: { name: "Big", design } }]], next_id: 2 })
+  }, design)
+
+  await page.load()
+  await page.run(() => document.querySelector(".kept button").click())
+  return page
+}
+
 class Page {
   constructor(session) { this.send = (method, params) => send(method, params, session) }
 
@@ -148,6 +159,24 @@ class Page {
         .getBoundingClientRect()
       return { x: x + width / 2, y: y + height / 2 }
     }, label)
+  }
+
+  // Presses that spot with a "finger" or a "mouse". Returns a function that lets go.
+  async hold(device, spot) {
+    const [method, down, up] = device === "finger"
+      ? ["Input.dispatchTouchEvent", { type: "touchStart", touchPoints: [spot] }, { type: "touchEnd", touchPoints: [] }]
+      : ["Input.dispatchMouseEvent", ...["mousePressed", "mouseReleased"].map(type => ({ type, ...spot, button: "left", clickCount: 1 }))]
+    await this.send(method, down)
+    return () => this.send(method, up)
+  }
+
+  // A worker gives it, in real time.
+  verdict() {
+    return this.run(async () => {
+      const text = () => document.querySelector(".verdict").textContent
+      while (text() === "Checking…") await new Promise(resolve => setTimeout(resolve, 5))
+      return text()
+    })
   }
 
   async clickAt(spot, clickCount = 1) {

@@ -1,7 +1,7 @@
 #!/usr/bin/env node
 import assert from "node:assert/strict"
 import { test } from "node:test"
-import { openPage } from "./chromium.mjs"
+import { openBuilder, openPage } from "./chromium.mjs"
 
 const replay = page => page.run(() => ({
   card: document.querySelector(".scorecard:not(.away) h1")?.textContent,
@@ -43,3 +43,78 @@ for (const [name, [width, height, press, right, down]] of Object.entries(beatKee
     assert.equal(await page.text("[role=timer]"), "1:30")
   })
 }
+
+async function openShortCourse() {
+  const page = await openBuilder({ middle: "0000" })
+  await page.set({ frameRate: 100 })
+  await page.verdict()
+  return page
+}
+
+// Stops at the replay's first frame.
+async function danceToReplay(page, start, keys) {
+  if (start === "trial") {
+    await page.run(() => document.querySelector("#spot-middle-2").focus())
+    await page.press("t")
+  } else {
+    await page.click("Dance it")
+  }
+
+  for (const key of keys) {
+    await page.press(key)
+    await page.wait(750)
+  }
+
+  await page.run(async () => { while (!document.querySelector(".player")) await rig.pass(10) })
+}
+
+// All that a press could change. Time only passes when it's told to.
+const everything = page => page.run(() => [
+  document.body.innerHTML,
+  document.activeElement.outerHTML,
+  getSelection().toString(),
+  ...[...document.querySelectorAll("input")].map(it => `${it.value} ${it.checked}`),
+])
+
+const controls = page => page.run(() => [...document.querySelectorAll("button, label, input")].map(it => {
+  const { x, y, width, height } = it.getBoundingClientRect()
+  return { x: x + width / 2, y: y + height / 2 }
+}))
+
+for (const [start, keys] of [["dance", "    f"], ["dance", ""], ["trial", "    f"], ["trial", ""]]) {
+  for (const device of ["finger", "mouse"]) {
+    test(`after a ${start} that's ${keys ? "won" : "lost"}, a ${device} does nothing for just one second`, async () => {
+      const page = await openShortCourse()
+      await danceToReplay(page, start, keys)
+      const places = await controls(page)
+      assert.equal(places.length, 11)
+      for (const pause of [0, 990]) {
+        await page.wait(pause)
+        const before = await everything(page)
+        for (const place of places) {
+          await (await page.hold(device, place))()
+          assert.deepEqual(await everything(page), before)
+        }
+      }
+
+      // This one begins in the second, and ends after it.
+      const again = await page.middleOf("Dance again")
+      const letGo = await page.hold(device, again)
+      await page.wait(20)
+      await letGo()
+      assert.notEqual((await replay(page)).card, undefined)
+      await (await page.hold(device, again))()
+      assert.equal((await replay(page)).card, undefined)
+    })
+  }
+}
+
+test("keys work from the replay's first frame, and so does a press in Watch it", async () => {
+  const page = await openShortCourse()
+  await danceToReplay(page, "dance", "    f")
+  await page.run(() => document.querySelectorAll(".scorecard button")[1].focus())
+  await page.send("Input.dispatchKeyEvent", { type: "keyDown", key: "Enter", text: "\r", windowsVirtualKeyCode: 13 })
+  await page.click("Watch it")
+  await page.click("Slow motion")
+  assert.deepEqual((await replay(page)).switches, [true, true])
+})
