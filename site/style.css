@@ -110,6 +110,9 @@ canvas { position: absolute; inset: 0; width: 100%; height: 100%; }
 .player input[type="range"] { flex: 1 1 16rem; width: auto; }
 .card-button { min-width: 11.5rem; }
 
+/* A slider follows a finger without waiting for a click, so dropping that isn't enough. */
+.is-settling input { pointer-events: none; }
+
 @media (max-width: 900px) {
   .card-button { min-width: 0; padding-inline: 0.5rem; }
   .card-button span { display: none; }

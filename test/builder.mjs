@@ -75,7 +75,7 @@ test("Watch it labels the head dancer Head, and the replay of a dance or a trial
       await page.wait(750)
     }
 
-    await page.wait(4500)
+    await page.wait(5500)
   }
 
   await verdictAfter(page, "middle-3", ["0"])

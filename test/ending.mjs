@@ -38,7 +38,9 @@ for (const [name, [width, height, press, right, down]] of Object.entries(beatKee
       })
     }
 
+    // On a sideways phone, the card has to be scrolled to its buttons.
     await page.wait(700)
+    await page.run(() => document.querySelector(".scorecard .primary").scrollIntoView({ block: "nearest" }))
     await page[press](await page.middleOf("Dance again"))
     assert.equal(await page.text("[role=timer]"), "1:30")
   })

@@ -2,7 +2,8 @@ import test_tabs { BrowserTab, css, wait }
 import ./building { build, dance_it, lay, ruling, spot, start_from_copy }
 import ./draw/marks { violet }
 import ./playing {
-  advice, applause, beat, clock, color_at, open_game, play, point_at, trust, whereabouts,
+  advice, applause, beat, clock, color_at, open_game, play, point_at, to_the_card, trust,
+  whereabouts,
 }
 
 with test_tabs
@@ -147,7 +148,7 @@ test "Watch it replays three stars and sets no record, and the advice then earns
   tab.click("Watch it")
   tab.click("Dance it")
   follow_advice(tab)
-  play(tab, ". . . . . .")
+  play(tab, to_the_card)
   expect tab.name_of(css(".stars")) == "2 of 3 stars" and tab.is_visible("Dance again")
   tab.click("Courses")
   expect tab.count(css(".kept .lit")) == 2 and tab.stored(:local, "records") is none

@@ -1,6 +1,6 @@
 import test_tabs { BrowserTab, css, wait }
 import ./building { build, dance_it, lay, open_course, ruling }
-import ./playing { applause, open_game, play, trust, whereabouts }
+import ./playing { applause, open_game, play, to_the_card, trust, whereabouts }
 
 with test_tabs
 
@@ -20,7 +20,7 @@ test "a best outlasts a reload and a new name, and Undo brings back one that an 
   tab = build("0000")
   tab.resize(390, 500)
   dance_it(tab)
-  play(tab, "{four_and_a_lift} . . . . . .")
+  play(tab, "{four_and_a_lift} {to_the_card}")
   expect tab.texts(css(".total")) == ["580 applause"] and not tab.is_visible("Next course")
   expect tab.has_text(css(".goal"), "The next star takes 720.")
   tab.click("Back to the builder")

@@ -48,6 +48,9 @@ pub const to_the_gap = "space space space space space space space space space sp
 pub const on_to_the_lettuce =
   "right,space space space space space space space space space space space space"
 
+// The winning lift, the feast, and the second in which the replay takes no presses.
+pub const to_the_card = ". . . . . . . ."
+
 pub fn whereabouts(tab: BrowserTab) -> Text { tab.name_of(css("canvas")) }
 pub fn applause(tab: BrowserTab) -> Text { tab.texts(css("#applause")).join("") }
 pub fn advice(tab: BrowserTab) -> Text { tab.texts(css(".advice")).join("") }

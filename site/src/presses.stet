@@ -13,15 +13,19 @@ const mouse_slip = 4.0
 // The end of the latest click, if the dance wasn't running then.
 var opening_click: PointerEvent? = none
 
-// What the latest press began on.
+// What the latest press began on, or none if it's to do nothing.
 var pressed: Element? = none
 
 // As a finger lifts, the browser sends a `mousedown` and a click to whatever is there by then.
 // These listeners come before any element's, so they hold for every control.
 task keep_presses_in_place {
-  window.on_pointerdown(event => @pressed = control_under(event), capture: true)
+  window.on_pointerdown(event => note_start(event), capture: true)
   window.on_mousedown(event => drop_if_astray(event), capture: true)
   window.on_click(event => drop_if_astray(event), capture: true)
+}
+
+fn note_start(event: MouseEvent) {
+  @pressed = if game.is_settling { none } else { control_under(event) }
 }
 
 fn control_under(event: MouseEvent) -> Element? {

@@ -2,7 +2,7 @@ import test_tabs { BrowserTab, css, wait }
 import ./draw/dancers { head_shirt, partner_shirt }
 import ./playing {
   advice, applause, begin_dance, begin_on_phone, color_at, on_to_the_lettuce, play, clock,
-  to_the_gap, trust, whereabouts,
+  to_the_card, to_the_gap, trust, whereabouts,
 }
 
 with test_tabs
@@ -39,6 +39,7 @@ test "the lettuce is won once, and the replay then shows the same dance from ins
     and tab.name_of(css(".stars")) == "1 of 3 stars"
   expect tab.has_text(css(".goal"), "The next star takes 1,800.")
 
+  wait(1s)
   tab.type("Replay position", "0")
   expect shirts(tab) == [head_shirt, partner_shirt]
   rims = [102.0, -22.0].map(x => color_at(tab, (x, 100.0), (80.0, 100.0)))
@@ -70,7 +71,7 @@ test "a poorer show leaves the record as it was" {
   tab = begin_dance()
   tab.resize(390, 800)
   tab.store(:local, "records", `{"best":{"temple":{"applause":2000,"stars":2}}}`)
-  play(tab, "{to_the_gap} {on_to_the_lettuce} f . . . . . .")
+  play(tab, "{to_the_gap} {on_to_the_lettuce} f {to_the_card}")
   expect tab.is_visible("The lettuce is won") and not tab.overflows_horizontally(css("html"))
   tab.click("Courses")
   expect tab.texts(css(".best")) == ["Best 2,000"]
@@ -87,6 +88,7 @@ test "if the music runs out there's still a replay, but no star and no record" {
   expect tab.is_visible("The music ran out") and tab.is_visible("Pause the replay")
   expect tab.name_of(css(".stars")) == "0 of 3 stars" and not tab.is_visible("Next course")
   expect tab.stored(:local, "records") is none
+  wait(1s)
   tab.click("Dance again")
   expect applause(tab) == "0" and clock(tab) == "1:30"
 }
@@ -110,7 +112,7 @@ test "the partner's signal shows during a balk, and again when the replay gets t
   wait(450ms)
   expect not is_signal_drawn(tab)
 
-  play(tab, "{on_to_the_lettuce} f . . . . . .")
+  play(tab, "{on_to_the_lettuce} f {to_the_card}")
   for _ in 0..2 {
     for tenths in [89, 90, 94, 95] {
       tab.type("Replay position", "{tenths}")
@@ -125,7 +127,7 @@ test "the partner's signal shows during a balk, and again when the replay gets t
 test "on a phone that's held sideways, the replay's switches can be pressed" {
   set_time_limit(4m)
   tab = begin_on_phone()
-  play(tab, "{to_the_gap} {on_to_the_lettuce} f . . . . . .")
+  play(tab, "{to_the_gap} {on_to_the_lettuce} f {to_the_card}")
   tab.resize(667, 375)
   tab.click("See inside")
   tab.click("Slow motion")
@@ -151,18 +153,18 @@ test "from a small phone to a laptop, no gauge, control or card covers another" 
   tab = begin_on_phone()
   expect crowded_sizes(tab, ".gauge, .advice, button") == []
   tab.resize(390, 500)
-  play(tab, "{to_the_gap} {on_to_the_lettuce} f . . . . . .")
+  play(tab, "{to_the_gap} {on_to_the_lettuce} f {to_the_card}")
   expect crowded_sizes(tab, ".gauge, .player, .scorecard") == []
 }
 
 test "the card can be put away to see the poles ahead, and comes back as it was" {
   set_time_limit(4m)
   tab = begin_dance()
-  play(tab, "{to_the_gap} {on_to_the_lettuce} f . . . . . .")
+  play(tab, "{to_the_gap} {on_to_the_lettuce} f {to_the_card}")
   (card, box) = (tab.texts(css(".scorecard")), tab.bounding_box(css(".scorecard")))
   tab.click("Put the card away")
   expect not tab.is_visible("The lettuce is won") and not tab.is_visible("Dance again")
-  wait(2s)
+  wait(1s)
   expect clock(tab) == "0:02" and tab.is_visible("Pause the replay")
 
   // Middle 5 is drawn where the card was.
@@ -176,7 +178,7 @@ test "the card can be put away to see the poles ahead, and comes back as it was"
 
   tab.click("Dance again")
   tab.resize(390, 500)
-  play(tab, "{to_the_gap} {on_to_the_lettuce} f . . . . . .")
+  play(tab, "{to_the_gap} {on_to_the_lettuce} f {to_the_card}")
   expect tab.is_visible("The lettuce is won") and tab.is_visible("Put the card away")
 
   // On an upright phone the card is under the stage, which then takes its room.

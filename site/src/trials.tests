@@ -1,11 +1,10 @@
 import test_tabs { BrowserTab, css, role, wait }
 import ./building { build, dance_it, lay, open_course, poles, ruling, spot, start_from_copy }
-import ./playing { advice, applause, clock, open_game, play, trust, whereabouts }
+import ./playing { advice, applause, clock, open_game, play, to_the_card, trust, whereabouts }
 
 with test_tabs
 
 const four_and_a_lift = "space space space space f"
-const to_the_card = ". . . . . ."
 
 fn temple_copy() -> BrowserTab {
   tab = open_game()
