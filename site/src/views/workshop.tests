@@ -1,4 +1,5 @@
-import test_tabs { BrowserTab, css, wait }
+import random
+import test_tabs { BrowserTab, css, role, wait }
 import ../building { build_on_phone, poles, ruling, spot }
 import ../playing { Device, middle_of, press_pixel, whereabouts }
 import ../rules/course { temple }
@@ -56,4 +57,52 @@ test "at the foot of the page, one press on a pole works after a refused trial" 
   } else {
     expect whereabouts(tab).starts_with("Head on {pole}, partner on middle 3,")
   }
+}
+
+// What to focus, and the key to press there. No trial can start on the empty far lane.
+const errands: List<(Text, Text)> = [
+  (spot("middle 4"), "0"), (spot("middle 4"), "9"), (spot("middle 1"), "e"),
+  (spot("middle 2"), "delete"), (spot("far 2"), "t"), (spot("far 3"), "t"),
+  (spot("far 2"), "ctrl+z"), ("Undo", "enter"), ("Redo", "enter"), ("Fast", "enter"),
+  ("Slow", "enter"), ("Try from here", "enter"), ("Height 0", "enter"),
+]
+
+test "however the page is scrolled, no edit, verdict or refusal moves the plan" {
+  set_time_limit(4m)
+  size = each((390, 800), (667, 375), (568, 320), (1280, 800))
+  tab = build_on_phone(Design { middle: "00009000" }, size)
+  var rng = random.new(size.0)
+  for _ in 0..3 {
+    var round = copy errands
+    rng.shuffle(edit round)
+    for (target, key) in round {
+      tab.focus(target)
+      scroll_to_foot(tab)
+      if rng.below(3) == 0 { tab.scroll_by(css("html"), 0.0, -F64(rng.below(400))) }
+      plan = tab.bounding_box(css(".plan"))
+      tab.press(key)
+      expect tab.bounding_box(css(".plan")) == plan
+      _ = ruling(tab)
+      expect tab.bounding_box(css(".plan")) == plan
+      if key == "t" { expect is_in_view(tab, css(".refusal"), size.1) }
+    }
+  }
+
+  // The keys still scroll to their spot.
+  tab.focus(spot("middle 0"))
+  scroll_to_foot(tab)
+  for key in ["up", "end"] { tab.press(key) }
+  box = tab.bounding_box(spot("far 59"))
+  expect box.y > -1.0 and box.x + box.width <= F64(size.0)
+}
+
+test "a name that's refused, and then mended, doesn't move the plan" {
+  set_time_limit(2m)
+  size = each((390, 800), (667, 375), (1280, 800))
+  tab = build_on_phone(Design { middle: "0000" }, size)
+  plan = tab.bounding_box(css(".plan"))
+  tab.type("Name", "")
+  expect is_in_view(tab, role(:alert), size.1) and tab.bounding_box(css(".plan")) == plan
+  tab.type("Name", "Mended")
+  expect not tab.is_visible(role(:alert)) and tab.bounding_box(css(".plan")) == plan
 }
