@@ -55,6 +55,7 @@ It's written in Stet, whose pages are experimental. This one has only been tried
   3. A side pole is in the lettuce's column or beyond.
   4. The rules leave no way to the lettuce, even with rests, lifts and leaps off the beat. The furthest poles that the head can land on get the mark.
   5. There's a way, but the game can't dance it before the music ends. The game begins on the second drumbeat, moves only on the beat, and lets each move end before the next. The pole that it's on when the music ends gets the mark.
+- **The plan stays where it is** on the screen, however the page is scrolled. No edit, verdict or refusal moves it, though the keys scroll to their spot. So at the foot of the page, a shorter verdict leaves a gap until you scroll up.
 - **The advice,** followed on the beat from the start, wins any ready course. It names a pole, and marks it on the stage in violet and white, where Space would go astray: into a balk, a dead end, or somewhere that the quickest way has to come back from. It may also ask for a rest or a lift, since those change which pole the partner takes, and for a leap off the beat if you've strayed to where nothing else works. On a course that's short of time it leaves out the gestures, and if that isn't enough, it keeps to the quickest way.
 - **The lion is stuck** exactly when the rules leave no way to the lettuce, however much music is left. The advice then says so, whatever is pressed, and offers Start over.
 - **The marks** come from two dances that the game makes. Following the advice earns the second star, and the third mark is higher. It takes more than the advice earns, wherever the game finds a better dance. "Watch it" replays the game's three-star dance, and sets no record. Its dancers are labeled "Head" and "Partner", where your own replay says "You".

@@ -193,6 +193,9 @@ dialog { border-color: var(--edge); background: var(--night); overflow-wrap: any
 /* The builder */
 
 .is-building { height: auto; min-height: 100dvh; }
+
+/* The browser mustn't move the plan either, to follow something under it or to fit a scroll bar. */
+:root:has(.is-building) { overflow-anchor: none; scrollbar-gutter: stable; }
 .workshop, .invitation { --spot: 3.5rem; }
 .workshop { display: flex; flex-direction: column; gap: 0.6rem; min-height: 100dvh; padding: 0.75rem; }
 .workshop header, .workshop footer, .tools { display: flex; flex-wrap: wrap; gap: 0.4rem 1rem; align-items: center; }
@@ -200,6 +203,8 @@ dialog { border-color: var(--edge); background: var(--night); overflow-wrap: any
 .workshop h1 { margin: 0 auto 0 0; color: var(--gold); font-size: 1.6rem; outline: none; }
 .workshop :is(header, footer) p { margin: 0; }
 .workshop [role="alert"] { flex-basis: 100%; color: #ff9aa5; }
+.workshop header { position: relative; }
+.workshop header [role="alert"] { position: absolute; inset: 100% 0 auto; z-index: 1; padding-block: 0.4rem; background: var(--night); }
 .workshop [aria-pressed="true"] { background: var(--gold); color: #2b1405; }
 .name, .drum { display: flex; gap: 0.5rem; align-items: center; }
 .name { flex: 0 1 20rem; }
@@ -210,7 +215,7 @@ dialog { border-color: var(--edge); background: var(--night); overflow-wrap: any
 .marks { color: #d3c2c9; }
 .is-faulty { color: #ffb3bb; }
 
-.workshop .refusal { position: sticky; bottom: 0; z-index: 2; flex: none; margin: 0; padding: 0.4rem 0.8rem; border-radius: var(--radius); background: #a8142b; color: var(--cream); pointer-events: none; }
+.workshop .refusal { position: sticky; inset-block: 0; z-index: 2; flex: none; margin: 0; padding: 0.4rem 0.8rem; border-radius: var(--radius); background: #a8142b; color: var(--cream); pointer-events: none; }
 
 .tools { gap: 0.35rem; }
 .tools .row { margin-left: auto; gap: inherit; }

@@ -11,6 +11,7 @@ import ./views/invitation { Invitation }
 import ./views/player { Player }
 import ./views/scorecard { Scorecard }
 import ./views/stage { Stage }
+import ./views/steady_page { SteadyPage }
 import ./views/title { Title }
 import ./views/workshop { Workshop }
 
@@ -22,7 +23,7 @@ view Page() {
     on.pointerup={presses.release(event)}
   >
     if game.phase == :building {
-      <Workshop/>
+      <SteadyPage><Workshop/></SteadyPage>
     } else {
       <div class="stage">
         <Stage/>

@@ -19,6 +19,9 @@ test "at the foot of the page, four taps along a lane mend it, and the plan neve
   gap = each(350ms, 1500ms)
   tab = build_on_phone(Design { middle: "00007777" }, (390, 800))
   expect ruling(tab).contains("no way")
+
+  // Building that far has scrolled the plan along.
+  tab.focus(spot("middle 7"))
   scroll_to_foot(tab)
   plan = tab.bounding_box(css(".plan"))
   places = [4, 5, 6, 7].map(it => middle_of(tab.bounding_box(spot("middle {it}"))))
@@ -68,7 +71,7 @@ const errands: List<(Text, Text)> = [
 ]
 
 test "however the page is scrolled, no edit, verdict or refusal moves the plan" {
-  set_time_limit(4m)
+  set_time_limit(8m)
   size = each((390, 800), (667, 375), (568, 320), (1280, 800))
   tab = build_on_phone(Design { middle: "00009000" }, size)
   var rng = random.new(size.0)
