@@ -1,6 +1,12 @@
 import test_tabs { BoundingBox, BrowserTab, css, wait }
-import ../playing { advice, beat, begin_on_phone, on_to_the_lettuce, play, to_the_gap }
+import ../building { build_on_phone, dance_it, ruling, spot }
+import ../draw/marks { violet }
+import ../playing {
+  advice, beat, begin_on_phone, middle_of, on_to_the_lettuce, play, press_pixel, to_the_gap,
+  whereabouts,
+}
 import ../rules/course { Classic }
+import ../rules/design { Design }
 
 with test_tabs
 
@@ -75,4 +81,54 @@ test "on any phone or laptop, the end of every course is in view, even with the 
   }
 
   expect found == []
+}
+
+const sideways_phones = [(667, 375), (844, 390)]
+
+// A pole's plate, ring and label on a sideways phone. The pole is that many centimeters ahead of
+// the head's, further from the viewer, and higher. A label keeps its size in pixels, so it's
+// largest in centimeters on the smaller phone, and it's as wide as "near 59" or "middle 59".
+fn marks_of(ahead: Int, further: Int, higher: Int, is_middle: Bool) -> [Part; 3] {
+  (x, y) = (F64(ahead) + 0.3 * F64(further), F64(higher) + 0.45 * F64(further))
+  half = if is_middle { 70.0 } else { 58.0 }
+  [
+    Part { name: "plate", left: x - 20.0, right: x + 20.0, bottom: y - 11.0, top: y + 7.5 },
+    Part { name: "ring", left: x - 35.0, right: x + 35.0, bottom: y - 19.0, top: y + 19.0 },
+    Part { name: "label", left: x - half, right: x + half, bottom: y - 55.5, top: y - 18.0 },
+  ]
+}
+
+const low_detour = Design { far: "....9", middle: "6666.....0000", near: ".....0.0" }
+
+test "on a sideways phone, a low pole that the advice names can be seen and pressed" {
+  set_time_limit(2m)
+  size = each(sideways_phones)
+  tab = build_on_phone(low_detour, size)
+  dance_it(tab)
+  play(tab, ". space space .")
+  expect advice(tab).starts_with("Steer to near 5") and whereabouts(tab).ends_with("at far 4")
+  [plate, ring, label] = marks_of(160, -70, -78, false)
+  aimed = marks_of(80, 70, 39, false)[0]
+  expect hidden(tab, [plate, ring, label, aimed], size, 178.0) == []
+
+  // The label really is drawn there, and goes no lower.
+  box = label.box(size, 178.0)
+  colors = [-4.0, 1.5].map(
+    down => tab.color_at(css("canvas"), middle_of(box).0, box.y + box.height + down)
+  )
+  expect "#{colors[0].r.hex(2)}{colors[0].g.hex(2)}{colors[0].b.hex(2)}" == violet
+  expect colors[1].b < 150
+
+  press_pixel(tab, :finger, middle_of(plate.box(size, 178.0)))
+  expect whereabouts(tab).starts_with("Head on near 5,")
+}
+
+test "on a sideways phone, the white aim can be seen on a low pole" {
+  set_time_limit(2m)
+  size = each(sideways_phones)
+  tab = build_on_phone(Design { middle: "6666....0000", near: "....0.0" }, size)
+  expect ruling(tab) == "Ready"
+  tab.press_in(spot("middle 3"), "t")
+  expect whereabouts(tab).ends_with("aiming at near 4")
+  expect hidden(tab, [marks_of(80, -70, -78, false)[0]], size, 178.0) == []
 }
