@@ -37,7 +37,11 @@ fn hidden(tab: BrowserTab, parts: [Part], size: (Int, Int), pole_height: F64) ->
   parts
     .filter(part => {
       box = part.box(size, pole_height)
-      box.x < 0.0 or box.y < 0.0 or covers.any(it => it.overlaps(box))
+      is_cut_off = box.x < 0.0
+        or box.y < 0.0
+        or box.x + box.width > F64(size.0)
+        or box.y + box.height > F64(size.1)
+      is_cut_off or covers.any(it => it.overlaps(box))
     })
     .map(it => "{it.name} at {size.0} by {size.1}")
 }
@@ -85,12 +89,12 @@ test "on any phone or laptop, the end of every course is in view, even with the 
 
 const sideways_phones = [(667, 375), (844, 390)]
 
-// A pole's plate, ring and label on a sideways phone. The pole is that many centimeters ahead of
-// the head's, further from the viewer, and higher. A label keeps its size in pixels, so it's
-// largest in centimeters on the smaller phone, and it's as wide as "near 59" or "middle 59".
-fn marks_of(ahead: Int, further: Int, higher: Int, is_middle: Bool) -> [Part; 3] {
-  (x, y) = (F64(ahead) + 0.3 * F64(further), F64(higher) + 0.45 * F64(further))
-  half = if is_middle { 70.0 } else { 58.0 }
+// The plate, ring and label of a pole at that depth, which is that many centimeters ahead of the
+// head's and higher. A label keeps its size in pixels, so these are for the smaller phone, and for
+// "near 59" or "middle 59".
+fn marks_of(ahead: Int, depth: Int, higher: Int) -> [Part; 3] {
+  (x, y) = (F64(ahead) + 0.3 * F64(depth), F64(higher) + 0.45 * F64(depth))
+  half = if depth == 0 { 70.0 } else { 58.0 }
   [
     Part { name: "plate", left: x - 20.0, right: x + 20.0, bottom: y - 11.0, top: y + 7.5 },
     Part { name: "ring", left: x - 35.0, right: x + 35.0, bottom: y - 19.0, top: y + 19.0 },
@@ -107,8 +111,8 @@ test "on a sideways phone, a low pole that the advice names can be seen and pres
   dance_it(tab)
   play(tab, ". space space .")
   expect advice(tab).starts_with("Steer to near 5") and whereabouts(tab).ends_with("at far 4")
-  [plate, ring, label] = marks_of(160, -70, -78, false)
-  aimed = marks_of(80, 70, 39, false)[0]
+  [plate, ring, label] = marks_of(160, -70, -78)
+  aimed = marks_of(80, 70, 39)[0]
   expect hidden(tab, [plate, ring, label, aimed], size, 178.0) == []
 
   // The label really is drawn there, and goes no lower.
@@ -130,5 +134,55 @@ test "on a sideways phone, the white aim can be seen on a low pole" {
   expect ruling(tab) == "Ready"
   tab.press_in(spot("middle 3"), "t")
   expect whereabouts(tab).ends_with("aiming at near 4")
-  expect hidden(tab, [marks_of(80, -70, -78, false)[0]], size, 178.0) == []
+  expect hidden(tab, [marks_of(80, -70, -78)[0]], size, 178.0) == []
+}
+
+// The marks of every pole that could be within a great leap, from any lane, of a head at that
+// level.
+fn marks_in_reach(head_level: Int) -> List<Part> {
+  var found = List<Part>()
+  for head_depth in [-70, 0, 70] {
+    for depth in [-70, 0, 70] {
+      for ahead in -320..=320 by 80 {
+        further = depth - head_depth
+        if ahead * ahead + further * further > 330 * 330 { continue }
+        for level in max(head_level - 6, 0)..=min(head_level + 6, 9) {
+          found.extend(marks_of(ahead, depth, 13 * (level - head_level)))
+        }
+      }
+    }
+  }
+
+  found
+}
+
+// No advice is longer than this.
+fn held_back_on_phone() -> BrowserTab {
+  tab = begin_on_phone()
+  play(tab, "{to_the_gap} a")
+  expect advice(tab).starts_with("Your partner has no footing!") and tab.is_visible("Suspense ×2")
+  tab
+}
+
+fn stuck_on_phone() -> BrowserTab {
+  tab = build_on_phone(Design { far: "..4.9.9.9", middle: "0000000..99" }, (390, 500))
+  dance_it(tab)
+  play(tab, ". space space space")
+  expect tab.is_visible("Start over")
+  tab
+}
+
+test "on a sideways phone, every pole in reach can be seen, with the longest advice or when stuck" {
+  set_time_limit(4m)
+  tab = if each(false, true) { stuck_on_phone() } else { held_back_on_phone() }
+  var found = Set<Text>()
+  for size in sideways_phones {
+    for level in 0..=9 {
+      for part in hidden(tab, marks_in_reach(level), size, F64(100 + 13 * level)) {
+        found.add(part)
+      }
+    }
+  }
+
+  expect found == Set()
 }
