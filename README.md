@@ -29,7 +29,7 @@ It's written in Stet, whose pages are experimental. This one has only been tried
 - **Your partner** lines up behind you while you keep a rhythm. If you break it, or stand still for two beats, they feel for your last footprints instead.
 - **The crowd** cheers leaps onto new ground, red envelopes, gestures and lifts. A gesture or a lift is stale until you've gone 3.2 m further. A glowing gesture is worth triple. Each fresh gesture builds suspense, which multiplies the next long leap or lift by up to 4, and is lost if you miss the beat or are held back.
 - **The lettuce** takes a lift from the last pole, and earns the first star. Applause earns the other two. The browser keeps your best winning applause and stars on each course, from the moment of the lift, and whether the sound is on.
-- **On a sideways phone** the trust gauge moves to the right, so that from the last pole the lettuce and the lion are in full view.
+- **On a sideways phone** the trust gauge moves to the right, so that from the last pole the lettuce and the lion are in full view. There, and in any wide window up to 720 pixels high, the advice is above the poles, beside the lion. So with the lion at rest, the named pole's plate, ring and label, and the aimed pole's plate, are on the screen and clear of the advice, the gauges and the buttons, in any lane and at any height.
 - **Sound delay,** in the guide, is for headphones that play the drum late. The game can't measure the delay itself, so the guide can play a steady drum beside a closing ring, with the dance still paused, for you to set it by ear. It runs from 0 to 400 ms in steps of 10, is at first 0, and is kept by the browser. The band plays that much earlier, in the replay too, and nothing else changes. A note that can't be that early, such as the first drumbeat or one that answers a press, plays as soon as it can. None is lost or doubled, unless the browser keeps the sound asleep for over 0.3 s.
 - **For one second after a dance or a trial gives way to its replay,** a tap or a click that begins then does nothing, since you may still be keeping the beat. Keys work at once, and so does everything in "Watch it".
 - **The judges' card** can be put away in any replay, and brought back. Each replay opens with it showing.
@@ -81,6 +81,7 @@ A trial is a dance that starts on the pole you choose. It never changes the cour
 - The dancers may cross in the air in three rare, sharp great leaps that swap their lanes, such as on Moon Ladder when the head goes from middle 21 to middle 25 with the partner on far 22. They never share a pole.
 - The fifth fault errs on the safe side. A course that could only be won with a leap off the beat, or by not letting moves end, gets it too. No course of the first kind has been found.
 - The third mark is just what the advice earns on a course where the game finds no better dance, such as one with no time to spare.
+- Keeping every named or aimed pole in full view takes a window of at least 640 by 360 that's 16:9 or wider. In a smaller one, such as 568 by 320, the advice can cover a high far pole, and the buttons a low near pole's label. In a narrower one, a pole four columns from the head, or its label, can be cut off. One that's narrower than 3:2 and under 720 pixels high can also have the advice over a low near pole.
 - On an upright phone, a pole four columns behind the head is off the screen, so only the keys can steer to it.
 - The page stands still while a trial is worked out, and the music starts afterwards. On the fullest course that took 0.05 s, or 0.2 s from a pole that the course doesn't lead to, and 0.4 s if the verdict hadn't come either.
 - A square window of 320 pixels is too small for the gauges and the advice.

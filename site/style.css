@@ -27,9 +27,10 @@ canvas { position: absolute; inset: 0; width: 100%; height: 100%; }
 
 .gauges, .controls { position: absolute; inset-inline: 0; padding: 0.75rem; pointer-events: none; }
 .gauges { top: 0; display: flex; gap: 0.5rem; }
-.controls { bottom: 0; display: grid; gap: 0.6rem; justify-items: center; }
+.controls { bottom: 0; }
+.controls, .counsel { display: grid; gap: 0.6rem; justify-items: center; }
 .controls button { pointer-events: auto; }
-.controls > button { min-height: 2.6rem; }
+.counsel button { min-height: 2.6rem; }
 .corner { position: absolute; top: 5.4rem; right: 0.75rem; display: flex; gap: 0.4rem; }
 .corner button { width: 2.4rem; height: 2.4rem; border-color: var(--edge); background: var(--glass); }
 
@@ -84,11 +85,20 @@ canvas { position: absolute; inset: 0; width: 100%; height: 100%; }
   .trust { flex: 1 1 9rem; }
 }
 
-/* On a sideways phone the lettuce hangs among the gauges, and the lion stands just over the advice.
-   The head is 38vw from the left, and neither reaches more than 13vh beyond that. */
+/* In a low, wide window, the poles in reach take all the room from 39vh down to the moves. So the
+   advice goes above them, between the lion and the corner's buttons. The head is 38vw from the left,
+   and neither it nor the lettuce reaches more than 13vh beyond that. */
+@media (max-height: 720px) and (min-aspect-ratio: 3/2) {
+  .controls { top: 0; align-content: end; }
+  .counsel { position: absolute; inset: 5.4rem 6.3rem auto calc(38vw + 13vh); display: flex; gap: 0.3rem; align-items: start; justify-content: center; }
+  .counsel button { flex: none; padding-inline: 0.5rem; }
+}
+
+/* On a sideways phone the lettuce hangs among the gauges, and a low pole's label is just over the moves. */
 @media (max-height: 560px) and (min-aspect-ratio: 3/2) {
   .trust { max-width: min(21rem, 62vw - 13vh - 6.5rem); margin-right: 0; }
-  .advice { padding-inline: 0.8rem; font-size: 0.875rem; }
+  .controls { padding-bottom: 0.3rem; }
+  .advice { padding: 0.25rem 0.5rem; border-radius: var(--radius); font-size: 0.875rem; line-height: 1.15; }
 }
 
 @media (max-width: 700px) and (orientation: portrait) {

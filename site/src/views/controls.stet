@@ -43,18 +43,20 @@ pub view Controls() {
     </button>
   </div>
   <footer class="controls">
-    <p role="status" class="advice" class.urgent={game.advice is :leave_room | :stuck}>
-      {game.advice.text()}
-    </p>
-    if game.advice == :stuck {
-      <button
-        class="primary"
-        on.pointerup={presses.release_opener(event)}
-        on.click={game.start_over()}
-      >
-        "Start over"
-      </button>
-    }
+    <div class="counsel">
+      <p role="status" class="advice" class.urgent={game.advice is :leave_room | :stuck}>
+        {game.advice.text()}
+      </p>
+      if game.advice == :stuck {
+        <button
+          class="primary"
+          on.pointerup={presses.release_opener(event)}
+          on.click={game.start_over()}
+        >
+          "Start over"
+        </button>
+      }
+    </div>
     <div class="moves">
       for pause in Gesture.all {
         <MoveButton order={:gesture(pause)} is_wanted={gesture.is_wanted(game.show, pause)}/>

@@ -172,11 +172,11 @@ fn stuck_on_phone() -> BrowserTab {
   tab
 }
 
-test "on a sideways phone, every pole in reach can be seen, with the longest advice or when stuck" {
+test "in a low window, every pole in reach can be seen, with the longest advice or when stuck" {
   set_time_limit(4m)
   tab = if each(false, true) { stuck_on_phone() } else { held_back_on_phone() }
   var found = Set<Text>()
-  for size in sideways_phones {
+  for size in sideways_phones[..] + [(1024, 576), (1280, 650)] {
     for level in 0..=9 {
       for part in hidden(tab, marks_in_reach(level), size, F64(100 + 13 * level)) {
         found.add(part)
