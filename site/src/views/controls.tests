@@ -1,9 +1,9 @@
-import test_tabs { BoundingBox, BrowserTab, css, wait }
+import test_tabs { BoundingBox, BrowserTab, css, role, wait }
 import ../building { build_on_phone, dance_it, ruling, spot }
 import ../draw/marks { violet }
 import ../playing {
-  advice, beat, begin_on_phone, middle_of, on_to_the_lettuce, play, press_pixel, to_the_gap,
-  whereabouts,
+  Device, advice, beat, begin_on_phone, middle_of, on_to_the_lettuce, open_on_phone, play,
+  press_pixel, to_the_gap, trust, whereabouts,
 }
 import ../rules/course { Classic }
 import ../rules/design { Design }
@@ -185,4 +185,26 @@ test "in a low window, every pole in reach can be seen, with the longest advice 
   }
 
   expect found == Set()
+}
+
+test "the notice of a failed save leaves Leap to be pressed, and dismissing it makes no move" {
+  set_time_limit(2m)
+  (size, device) =
+    each(((390, 800), Device.finger), ((667, 375), Device.finger), ((1280, 800), Device.mouse))
+  tab = open_on_phone(size)
+  tab.set_storage_full(true)
+  tab.click("Begin the dance")
+  tab.click("Mute")
+  wait(beat)
+  press_pixel(tab, device, middle_of(tab.bounding_box("Leap")))
+  expect whereabouts(tab).starts_with("Head on middle 2,")
+  expect tab.has_text(role(:alert), "couldn't be saved")
+  notice = tab.bounding_box(css("#notices"))
+  expect not tab.bounding_boxes(css(".gauge, .advice, .stage button"))
+    .any(it => it.overlaps(notice))
+
+  wait(beat)
+  before = (whereabouts(tab), trust(tab), advice(tab))
+  press_pixel(tab, device, middle_of(tab.bounding_box("Dismiss")))
+  expect not tab.is_visible(role(:alert)) and (whereabouts(tab), trust(tab), advice(tab)) == before
 }
