@@ -41,4 +41,14 @@ for (const scheme of ["light", "dark"]) {
     assert.match(await page.text("#notices"), /couldn't be saved.*Dismiss/)
     assert.deepEqual(await hardToRead(page, "#notices"), [])
   })
+
+  test(`in a ${scheme} browser, every screen's buttons and alerts can be read`, async () => {
+    const page = await openWithFullStorage(scheme)
+    const route = ["Build a course", "Copy Temple Courtyard", "Share", "Close", "Dance it", "Pause", "Back to the builder", "Watch it", "Courses"]
+    for (const button of route) {
+      await page.run(label => [...document.querySelectorAll("button")].findLast(it => (it.ariaLabel ?? it.textContent) === label).click(), button)
+      if (await page.text(".verdict")) await page.verdict()
+      assert.deepEqual(await hardToRead(page, "button, [role=alert]"), [], `after ${button}`)
+    }
+  })
 }

@@ -101,3 +101,24 @@ pub fn press_pixel(tab: BrowserTab, device: Device, pixel: (F64, F64)) {
   hold(tab, device, pixel)
   let_go(tab, device)
 }
+
+// The sizes of window, upright and sideways, in which some two of those parts overlap.
+pub fn crowded_sizes(tab: BrowserTab, parts: Str) -> List<(Int, Int)> {
+  var found = List<(Int, Int)>()
+  for (short, long) in [(320, 568), (340, 640), (375, 667), (390, 844), (600, 800), (800, 1280)] {
+    for (width, height) in [(short, long), (long, short)] {
+      tab.resize(width, height)
+      boxes = tab.bounding_boxes(css(parts))
+      if boxes.any(box => boxes.count(it => it.overlaps(box)) > 1) { found.push((width, height)) }
+    }
+  }
+
+  found
+}
+
+// Brings up the notice that says so.
+pub fn fail_to_save(tab: BrowserTab) {
+  tab.set_storage_full(true)
+  tab.click("Mute")
+  expect tab.has_text(role(:alert), "couldn't be saved")
+}

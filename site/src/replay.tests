@@ -1,8 +1,8 @@
 import test_tabs { BrowserTab, css, wait }
 import ./draw/dancers { head_shirt, partner_shirt }
 import ./playing {
-  advice, applause, begin_dance, begin_on_phone, color_at, on_to_the_lettuce, play, clock,
-  to_the_card, to_the_gap, trust, whereabouts,
+  advice, applause, begin_dance, begin_on_phone, color_at, crowded_sizes, fail_to_save,
+  on_to_the_lettuce, play, clock, to_the_card, to_the_gap, trust, whereabouts,
 }
 
 with test_tabs
@@ -134,27 +134,14 @@ test "on a phone that's held sideways, the replay's switches can be pressed" {
   expect not tab.is_checked("See inside") and tab.is_checked("Slow motion")
 }
 
-// The sizes of window, upright and sideways, in which some two of those parts overlap.
-fn crowded_sizes(tab: BrowserTab, parts: Str) -> List<(Int, Int)> {
-  var found = List<(Int, Int)>()
-  for (short, long) in [(320, 568), (340, 640), (375, 667), (390, 844), (600, 800), (800, 1280)] {
-    for (width, height) in [(short, long), (long, short)] {
-      tab.resize(width, height)
-      boxes = tab.bounding_boxes(css(parts))
-      if boxes.any(box => boxes.count(it => it.overlaps(box)) > 1) { found.push((width, height)) }
-    }
-  }
-
-  found
-}
-
 test "from a small phone to a laptop, no gauge, control or card covers another" {
   set_time_limit(4m)
   tab = begin_on_phone()
   expect crowded_sizes(tab, ".gauge, .advice, button") == []
   tab.resize(390, 500)
   play(tab, "{to_the_gap} {on_to_the_lettuce} f {to_the_card}")
-  expect crowded_sizes(tab, ".gauge, .player, .scorecard") == []
+  fail_to_save(tab)
+  expect crowded_sizes(tab, ".gauge, .player, .scorecard, #notices") == []
 }
 
 test "the card can be put away to see the poles ahead, and comes back as it was" {

@@ -2,8 +2,8 @@ import test_tabs { BoundingBox, BrowserTab, css, role, wait }
 import ../building { build_on_phone, dance_it, ruling, spot }
 import ../draw/marks { violet }
 import ../playing {
-  Device, advice, beat, begin_on_phone, middle_of, on_to_the_lettuce, open_on_phone, play,
-  press_pixel, to_the_gap, trust, whereabouts,
+  Device, advice, beat, begin_on_phone, crowded_sizes, fail_to_save, middle_of, on_to_the_lettuce,
+  open_on_phone, play, press_pixel, to_the_gap, trust, whereabouts,
 }
 import ../rules/course { Classic }
 import ../rules/design { Design }
@@ -33,7 +33,7 @@ fn Part.box(self, size: (Int, Int), pole_height: F64) -> BoundingBox {
 // The parts that are covered or cut off, in a window of that size.
 fn hidden(tab: BrowserTab, parts: [Part], size: (Int, Int), pole_height: F64) -> List<Text> {
   tab.resize(size.0, size.1)
-  covers = tab.bounding_boxes(css(".gauge, .suspense, .advice, button"))
+  covers = tab.bounding_boxes(css(".gauge, .suspense, .advice, button, #notices"))
   parts
     .filter(part => {
       box = part.box(size, pole_height)
@@ -175,6 +175,7 @@ fn stuck_on_phone() -> BrowserTab {
 test "in a low window, every pole in reach can be seen, with the longest advice or when stuck" {
   set_time_limit(4m)
   tab = if each(false, true) { stuck_on_phone() } else { held_back_on_phone() }
+  fail_to_save(tab)
   var found = Set<Text>()
   for size in sideways_phones[..] + [(1024, 576), (1280, 650)] {
     for level in 0..=9 {
@@ -207,4 +208,11 @@ test "the notice of a failed save leaves Leap to be pressed, and dismissing it m
   before = (whereabouts(tab), trust(tab), advice(tab))
   press_pixel(tab, device, middle_of(tab.bounding_box("Dismiss")))
   expect not tab.is_visible(role(:alert)) and (whereabouts(tab), trust(tab), advice(tab)) == before
+}
+
+test "from a small phone to a laptop, a notice covers no gauge, advice or button of the dance" {
+  set_time_limit(4m)
+  tab = if each(false, true) { stuck_on_phone() } else { held_back_on_phone() }
+  fail_to_save(tab)
+  expect crowded_sizes(tab, ".gauge, .advice, .stage button, #notices") == []
 }
