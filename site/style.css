@@ -73,6 +73,7 @@ canvas { position: absolute; inset: 0; width: 100%; height: 100%; }
 .moves button:not(.primary) { border-color: var(--edge); background: var(--glass); color: var(--cream); }
 .moves button[aria-disabled="true"] { opacity: 0.5; }
 .moves button.wanted { border-color: var(--gold); background: #7a3410; box-shadow: 0 0 16px 2px #ffc94db0; }
+.wanted kbd { color: inherit; }
 
 @media (pointer: coarse), (max-width: 700px) {
   .moves kbd { display: none; }
@@ -200,6 +201,28 @@ dialog { border-color: var(--edge); background: var(--night); overflow-wrap: any
 .total { display: flex; gap: 0.6rem; align-items: center; font-size: 1.25rem; }
 .total .stars { margin-left: auto; }
 
+/* Stet's notice, such as of a failed save, is outside <main>, or else in the open dialog. Its usual
+   place is the foot of the window, where the stage has its controls, so there it goes in the sky. */
+
+#notices { border: 1px solid var(--gold); background: var(--night); color: var(--cream); }
+#notices button { min-height: 2.4rem; padding-inline: 0.6rem; color: var(--cream); text-decoration: none; }
+:is(.is-dancing, .is-replay) ~ #notices { position: absolute; inset: 9.5rem 0.75rem auto auto; max-width: calc(100vw - 1.5rem); }
+
+@media (orientation: landscape) {
+  .is-replay ~ #notices { inset: 5.4rem auto auto 0.75rem; max-width: 45vw; }
+}
+
+/* A sideways phone has no sky to spare, so it goes to the right of the poles in reach. */
+@media (max-height: 560px) and (min-aspect-ratio: 3/2) {
+  .is-dancing ~ #notices { inset: auto 0.75rem 3.6rem auto; max-width: calc(62vw - 54vh - 3.6rem); padding-inline: 0.4rem; font-size: 0.8rem; line-height: 1.15; }
+  .is-dancing ~ #notices p { flex-wrap: wrap; gap: 0.3rem; justify-content: center; margin-block: 0.4rem; text-align: center; }
+}
+
+/* Stet makes room for it under the page. That would let the stage scroll, and move the plan when it
+   went, so the builder makes its own room. */
+body:has(> main:not(.is-title)) { padding-bottom: 0; }
+.is-building:has(~ #notices:popover-open) { --notice-room: 6rem; }
+
 /* The builder */
 
 .is-building { height: auto; min-height: 100dvh; }
@@ -207,7 +230,7 @@ dialog { border-color: var(--edge); background: var(--night); overflow-wrap: any
 /* The browser mustn't move the plan either, to follow something under it or to fit a scroll bar. */
 :root:has(.is-building) { overflow-anchor: none; scrollbar-gutter: stable; }
 .workshop, .invitation { --spot: 3.5rem; }
-.workshop { display: flex; flex-direction: column; gap: 0.6rem; min-height: 100dvh; padding: 0.75rem; }
+.workshop { display: flex; flex-direction: column; gap: 0.6rem; min-height: 100dvh; padding: 0.75rem 0.75rem calc(0.75rem + var(--notice-room, 0rem)); }
 .workshop header, .workshop footer, .tools { display: flex; flex-wrap: wrap; gap: 0.4rem 1rem; align-items: center; }
 .workshop button:not(.spot) { min-height: 2.75rem; }
 .workshop h1 { margin: 0 auto 0 0; color: var(--gold); font-size: 1.6rem; outline: none; }

@@ -200,6 +200,7 @@ test "the notice of a failed save leaves Leap to be pressed, and dismissing it m
   press_pixel(tab, device, middle_of(tab.bounding_box("Leap")))
   expect whereabouts(tab).starts_with("Head on middle 2,")
   expect tab.has_text(role(:alert), "couldn't be saved")
+  expect tab.bounding_box(css("html")).height == F64(size.1)
   notice = tab.bounding_box(css("#notices"))
   expect not tab.bounding_boxes(css(".gauge, .advice, .stage button"))
     .any(it => it.overlaps(notice))

@@ -109,3 +109,19 @@ test "a name that's refused, and then mended, doesn't move the plan" {
   tab.type("Name", "Mended")
   expect not tab.is_visible(role(:alert)) and tab.bounding_box(css(".plan")) == plan
 }
+
+test "the notice of a failed save can be scrolled clear of, and moves nothing as it comes and goes" {
+  set_time_limit(2m)
+  tab = build_on_phone(Design { middle: "0000" }, (390, 800))
+  tab.set_storage_full(true)
+  plan = tab.bounding_box(css(".plan"))
+  tab.tap(spot("middle 4"))
+  expect tab.is_visible("Dismiss") and tab.bounding_box(css(".plan")) == plan
+
+  expect ruling(tab) == "Ready"
+  scroll_to_foot(tab)
+  expect not tab.bounding_box(css("#notices")).overlaps(tab.bounding_box("Dance it"))
+  scrolled = tab.bounding_box(css(".plan"))
+  tab.tap("Dismiss")
+  expect not tab.is_visible("Dismiss") and tab.bounding_box(css(".plan")) == scrolled
+}
