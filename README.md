@@ -79,7 +79,8 @@ A trial is a dance that starts on the pole you choose. It never changes the cour
 
 ## Limits
 
-- The dancers may cross in the air in three rare, sharp great leaps that swap their lanes, such as on Moon Ladder when the head goes from middle 21 to middle 25 with the partner on far 22. They never share a pole.
+- On the old courses, the dancers may cross in the air in three rare, sharp great leaps that swap their lanes, such as on Moon Ladder when the head goes from middle 21 to middle 25 with the partner on far 22. They may cross on built courses too, even on the game's advice. They never share a pole.
+- Saved courses that were damaged outside the game get no warning. If they can't be read, the first screen lists none.
 - The fifth fault errs on the safe side. A course that could only be won with a leap off the beat, or by not letting moves end, gets it too. No course of the first kind has been found.
 - The third mark is just what the advice earns on a course where the game finds no better dance, such as one with no time to spare.
 - Keeping every named or aimed pole in full view takes a window of at least 640 by 360 that's 16:9 or wider. In a smaller one, such as 568 by 320, the advice can cover a high far pole, and the buttons a low near pole's label. In a narrower one, a pole four columns from the head, or its label, can be cut off. One that's narrower than 3:2 and under 720 pixels high can also have the advice over a low near pole.
@@ -128,10 +129,14 @@ These are only tested.
 - That a link which is cut short anywhere is refused, and that the page shares, shows and keeps what the link holds.
 - The builder: its keys, pointer and picture, Undo and Redo, which best each brings back, and two tabs at once. A script swipes and taps every spot at two sizes of phone, and times the fullest course's verdict, which took 0.2 to 0.5 s.
 - The controls, including which pole a press means, double clicks and keyboard layouts, and the pause, the replay's controls and the records. That a win is on record, unless it's a trial or "Watch it", is checked after every event of every page test.
+- That a press works nothing that appeared after it began, by finger or mouse, and that no control takes one in the first second of a dance's replay.
+- That the plan stays still through edits, verdicts and refusals, in a drawn order and from drawn scroll positions, at four sizes.
 - That the drum sounds on the beat that leaps are judged by, less the sound delay, that no note is lost or doubled, and that the delay changes only the sound. Tests read the times that the built page gives to Web Audio.
 - That the built page's music lasts 90 seconds, at 60 and 144 frames a second.
 - That the page shows what the rules decide. Tests read back its figures, and pixels of the poles, the marks, the lettuce, the dancers and the partner's signal, which they look for in the replay too.
 - That no gauge or control covers another, in the dance or the replay, at twelve sizes from a small phone to a laptop, and that none covers the lettuce or the lion at rest on the last pole.
+- That nothing covers a pole in reach, or its ring or label, from any lane and height, at 667 by 375, 844 by 390 and two low laptop sizes. The other sizes in "Limits" were measured once.
+- That the notice of a failed save covers no control, at the same twelve sizes, and that it and the buttons have a contrast of 4.5 to 1, in a light browser and a dark one.
 
 The rest of the picture was checked by eye. Nobody has listened to the sound, or tried the timing by hand.
 
@@ -139,8 +144,8 @@ The rest of the picture was checked by eye. Nobody has listened to the sound, or
 
 In site/src, rules/ has the dance, with no vars or views. A show is a list of timed moves, and draw/ paints any instant of one, so the replay is the same code at another time. sound/ is the band, game.stet has the page's state, stopwatch.stet keeps its time, keys.stet and presses.stet take its input, and views/ has its markup. The old courses are small text maps in rules/course.stet, in the same form as a built one.
 
-For a built course, rules/chart.stet finds every situation that the lion can reach and the quickest way on from each, pilot.stet advises by that, rehearsal.stet dances by the advice, and verdict.stet puts those together, in a worker. trial.stet gives a course another start, with a chart and a pace to suit. builder.stet has the builder's state, and library.stet keeps the shelf in the browser.
+For a built course, rules/chart.stet finds every situation that the lion can reach and the quickest way on from each, pilot.stet advises by that, rehearsal.stet dances by the advice, and verdict.stet puts those together, in a worker. trial.stet gives a course another start, with a chart and a pace to suit. builder.stet has the builder's state, views/steady_page.stet keeps its plan from moving, and library.stet keeps the shelf in the browser.
 
-The scripts in test/ drive the built page in Chromium, for what a page test can't do: hear the sound, keep time to a fraction of a millisecond, change the keyboard's layout, click twice slowly, swipe, read the canvas's words, or run a worker.
+The scripts in test/ drive the built page in Chromium, for what a page test can't do: hear the sound, keep time to a fraction of a millisecond, change the keyboard's layout, click twice slowly, swipe, read the canvas's words or a style's colors, tap through all of the music, or run a worker.
 
 It uses Stet's look, icons, dialog, shortcuts, undo and data table. It leaves out five parts. A tooltip would take the Esc that should pause the dance. A toast wouldn't keep advice in one place near the lion for as long as it applies, and one that said why a trial can't start would stay on over the next trial's controls. Tabs open a panel, and choosing a course only sets up the next dance. The data table's grid edits text in rows of records, and the plan is a map whose spots are pressed. Zoomable would make a drag and a double click its own, where the plan only needs to scroll.

@@ -1,5 +1,7 @@
 # Reviews
 
+The six bugs below have since been fixed. The owner answered the three questions with no change to the game, and README.md has the answers.
+
 ## 2027-01-08, of 4abe820
 
 Two small bugs, both in the builder's plan. None was found in the dance, the verdict, the links or the saved courses. Lanes are written as in TICKET.md.

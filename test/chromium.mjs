@@ -1,6 +1,6 @@
 // Opens the built page in Chromium, for what a page test can't do: hear the sound, keep time to a
 // fraction of a millisecond, change the keyboard's layout, click twice slowly, swipe, read the
-// canvas's words, or run a worker.
+// canvas's words or a style's colors, tap through all of the music, or run a worker.
 import { spawn } from "node:child_process"
 import { once } from "node:events"
 import { mkdtempSync, readFileSync, rmSync } from "node:fs"
