@@ -214,7 +214,7 @@ dialog { border-color: var(--edge); background: var(--night); overflow-wrap: any
 
 /* A sideways phone has no sky to spare, so it goes to the right of the poles in reach. */
 @media (max-height: 560px) and (min-aspect-ratio: 3/2) {
-  .is-dancing ~ #notices { inset: auto 0.75rem 3.6rem auto; max-width: calc(62vw - 54vh - 3.6rem); padding-inline: 0.4rem; font-size: 0.8rem; line-height: 1.15; }
+  .is-dancing ~ #notices { inset: auto 0.75rem 3.6rem auto; max-width: calc(62vw - 54vh - 4rem); padding-inline: 0.4rem; font-size: 0.8rem; line-height: 1.15; }
   .is-dancing ~ #notices p { flex-wrap: wrap; gap: 0.3rem; justify-content: center; margin-block: 0.4rem; text-align: center; }
 }
 
@@ -229,6 +229,7 @@ body:has(> main:not(.is-title)) { padding-bottom: 0; }
 
 /* The browser mustn't move the plan either, to follow something under it or to fit a scroll bar. */
 :root:has(.is-building) { overflow-anchor: none; scrollbar-gutter: stable; }
+
 .workshop, .invitation { --spot: 3.5rem; }
 .workshop { display: flex; flex-direction: column; gap: 0.6rem; min-height: 100dvh; padding: 0.75rem 0.75rem calc(0.75rem + var(--notice-room, 0rem)); }
 .workshop header, .workshop footer, .tools { display: flex; flex-wrap: wrap; gap: 0.4rem 1rem; align-items: center; }
@@ -248,7 +249,7 @@ body:has(> main:not(.is-title)) { padding-bottom: 0; }
 .marks { color: #d3c2c9; }
 .is-faulty { color: #ffb3bb; }
 
-.workshop .refusal { position: sticky; inset-block: 0; z-index: 2; flex: none; margin: 0; padding: 0.4rem 0.8rem; border-radius: var(--radius); background: #a8142b; color: var(--cream); pointer-events: none; }
+.workshop .refusal { position: sticky; inset-block: 0 var(--notice-room, 0rem); z-index: 2; flex: none; margin: 0; padding: 0.4rem 0.8rem; border-radius: var(--radius); background: #a8142b; color: var(--cream); pointer-events: none; }
 
 .tools { gap: 0.35rem; }
 .tools .row { margin-left: auto; gap: inherit; }

@@ -125,3 +125,13 @@ test "the notice of a failed save can be scrolled clear of, and moves nothing as
   tab.tap("Dismiss")
   expect not tab.is_visible("Dismiss") and tab.bounding_box(css(".plan")) == scrolled
 }
+
+test "a refused trial isn't hidden by the notice of a failed save" {
+  set_time_limit(2m)
+  tab = build_on_phone(Design { middle: "0000" }, (667, 375))
+  tab.set_storage_full(true)
+  tab.press_in(spot("far 1"), "0")
+  tab.press_in(spot("far 2"), "t")
+  expect is_in_view(tab, css(".refusal"), 375)
+  expect not tab.bounding_box(css("#notices")).overlaps(tab.bounding_box(css(".refusal")))
+}
