@@ -29,7 +29,7 @@ It's written in Stet, whose pages are experimental. This one has only been tried
 - **Your partner** lines up behind you while you keep a rhythm. If you break it, or stand still for two beats, they feel for your last footprints instead.
 - **The crowd** cheers leaps onto new ground, red envelopes, gestures and lifts. A gesture or a lift is stale until you've gone 3.2 m further. A glowing gesture is worth triple. Each fresh gesture builds suspense, which multiplies the next long leap or lift by up to 4, and is lost if you miss the beat or are held back.
 - **The lettuce** takes a lift from the last pole, and earns the first star. Applause earns the other two. The browser keeps your best winning applause and stars on each course, from the moment of the lift, and whether the sound is on.
-- **On a sideways phone** the trust gauge moves to the right, so that from the last pole the lettuce and the lion are in full view. There, and in any wide window up to 720 pixels high, the advice is above the poles, beside the lion. So with the lion at rest, the named pole's plate, ring and label, and the aimed pole's plate, are on the screen and clear of the advice, the gauges and the buttons, in any lane and at any height.
+- **On a sideways phone** the trust gauge moves to the right, so that from the last pole the lettuce and the lion are in full view. There, and in any wide window up to 720 pixels high, the advice is above the poles, beside the lion. So with the lion at rest, the named pole's plate, ring and label, and the aimed pole's plate, are on the screen and clear of the advice, the gauges and the buttons, in any lane and at any height. "Limits" gives the windows that are too small or too narrow for that.
 - **If a save fails,** as when the browser's storage is full, a notice says so until it's dismissed. It covers none of the dance's buttons, gauges or advice, nor the replay's controls or card.
 - **Sound delay,** in the guide, is for headphones that play the drum late. The game can't measure the delay itself, so the guide can play a steady drum beside a closing ring, with the dance still paused, for you to set it by ear. It runs from 0 to 400 ms in steps of 10, is at first 0, and is kept by the browser. The band plays that much earlier, in the replay too, and nothing else changes. A note that can't be that early, such as the first drumbeat or one that answers a press, plays as soon as it can. None is lost or doubled, unless the browser keeps the sound asleep for over 0.3 s.
 - **For one second after a dance or a trial gives way to its replay,** a tap or a click that begins then does nothing, since you may still be keeping the beat. Keys work at once, and so does everything in "Watch it".
