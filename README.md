@@ -136,7 +136,7 @@ These are only tested.
 - That the page shows what the rules decide. Tests read back its figures, and pixels of the poles, the marks, the lettuce, the dancers and the partner's signal, which they look for in the replay too.
 - That no gauge or control covers another, in the dance or the replay, at twelve sizes from a small phone to a laptop, and that none covers the lettuce or the lion at rest on the last pole.
 - That nothing covers a pole in reach, or its ring or label, from any lane and height, at 667 by 375, 844 by 390 and two low laptop sizes. The other sizes in "Limits" were measured once.
-- That the notice of a failed save covers no control, at the same twelve sizes, and that it and the buttons have a contrast of 4.5 to 1, in a light browser and a dark one.
+- That the notice of a failed save covers no control of the dance or the replay, at the same twelve sizes, and that it and the buttons have a contrast of 4.5 to 1, in a light browser and a dark one.
 
 The rest of the picture was checked by eye. Nobody has listened to the sound, or tried the timing by hand.
 
