@@ -1,4 +1,4 @@
-import ../rules/routines { under_the_lettuce }
+import ../rules/dancing { under_the_lettuce }
 import ./space { top_of }
 
 test "all through a show, a dancer who has footing is drawn with a foot on that pole's plate" {

@@ -1,7 +1,9 @@
 import ./course { Course }
+import ./dancing { await_beat }
 import ./design { Design }
-import ./routines { await_beat, dance_everywhere, strewn }
+import ./sample_courses { dead_end, strewn, takes_a_lift, takes_a_rest }
 import ./show { Show }
+import ./slow_model { dance_everywhere }
 
 fn way_from_start(design: Design) -> Way? {
   layout = Layout.of(design)
@@ -68,9 +70,9 @@ test "the chart has a way from just the situations that a dancer could win from"
 
 test "that holds on courses with dead ends, and where the quickest way takes a rest or a lift" {
   (first, design) = each<(Action?, Design)>(
-    (none, Design { far: "..4.9.9.9", middle: "0000000..99" }),
-    (some(:rest), Design { far: "..0.9.0.40", middle: "33.0.49..1.9", near: "0.........9" }),
-    (some(:lift), Design { far: "4.....9.4..4", middle: "009...0.....00", near: "....4.....4" }),
+    (none, dead_end),
+    (some(:rest), takes_a_rest),
+    (some(:lift), takes_a_lift),
     (some(:lift), Design { far: "4..9.0.....90", middle: "004.0...499.90", near: "99....99..4" }),
   )
   expect compare_with_dancing(design).has(first)

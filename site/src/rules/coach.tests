@@ -1,7 +1,6 @@
 import ./course { Classic, temple }
-import ./routines {
-  at_the_gap, await_beat, dance, follow_advice, pole_at, sequels, situation, under_the_lettuce,
-}
+import ./dancing { at_the_gap, await_beat, dance, follow_coach, pole_at, under_the_lettuce }
+import ./slow_model { sequels, situation }
 import ./steering
 
 test "at the gap the advice follows the aim and the trust" {
@@ -55,7 +54,7 @@ test "after any fumbling start, doing as the coach says wins the lettuce" (
 
   while not show.is_over() {
     await_beat(edit show)
-    follow_advice(edit show)
+    follow_coach(edit show)
   }
 
   expect show.has_lettuce()
@@ -76,7 +75,7 @@ test "from every stance, trust and rhythm that can be reached, doing as the coac
 
     var show = copy reached
     while not show.is_over() {
-      follow_advice(edit show)
+      follow_coach(edit show)
       await_beat(edit show)
     }
 

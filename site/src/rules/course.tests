@@ -1,6 +1,6 @@
 import ./leap
 import ./rapport { Rapport }
-import ./routines { next_stances, reachable_stances }
+import ./slow_model { next_stances, reachable_stances }
 
 test "the first course is read from its map" {
   layout = temple.layout()

@@ -1,5 +1,5 @@
 import ./design { Design }
-import ./routines
+import ./sample_courses { strewn }
 
 const odd = Draft {
   name: "獅 & <b> #1 100%?",
@@ -22,7 +22,7 @@ test "however much is cut from its end, a link is still seen as one, and is refu
   name: shelf.Name,
   seed: u64,
 ) {
-  for draft in [odd, Draft { name, design: routines.strewn(seed, 20) }] {
+  for draft in [odd, Draft { name, design: strewn(seed, 20) }] {
     whole = write(draft)
     expect read(whole) == draft
     for size in 1..whole.size {

@@ -1,6 +1,8 @@
 import ./course { Course, Layout, temple }
+import ./dancing { await_beat, dance, follow_words, pole_at }
 import ./design { Design }
-import ./routines { await_beat, dance, dance_everywhere, follow_words, pole_at, strewn }
+import ./sample_courses { dead_end, roundabout, strewn, takes_a_lift, takes_a_rest }
+import ./slow_model { dance_everywhere }
 
 fn chart_of(design: Design) -> Chart { Chart(Layout.of(design), design.drum.beat) }
 fn show_on(design: Design) -> Show { Show(Course.unmarked(design)) }
@@ -8,8 +10,6 @@ fn show_on(design: Design) -> Show { Show(Course.unmarked(design)) }
 fn words(chart: Chart, show: Show, pace: Pace = :leisurely) -> Text {
   advise(chart, pace, show, steering.aim(show, none)).text()
 }
-
-const dead_end = Design { far: "..4.9.9.9", middle: "0000000..99" }
 
 test "before a dead end the advice names another pole, and in it the lion is stuck" {
   chart = chart_of(dead_end)
@@ -70,11 +70,6 @@ test "wherever the lion has strayed, it's called stuck if it is, and otherwise t
 }
 
 test "that holds at a dead end, where the old advice circles, and where it takes a rest or a lift" {
-  design = each(
-    dead_end,
-    Design { far: "..4.3", middle: "344.d...34", near: "........3" },
-    Design { far: "..0.9.0.40", middle: "33.0.49..1.9", near: "0.........9" },
-    Design { far: "4.....9.4..4", middle: "009...0.....00", near: "....4.....4" },
-  )
+  design = each(dead_end, roundabout, takes_a_rest, takes_a_lift)
   check_from_everywhere(design, each(Pace.all))
 }

@@ -1,6 +1,6 @@
 import ./course { Classic }
+import ./dancing { at_the_gap, await_beat, follow_coach, under_the_lettuce }
 import ./gesture { Gesture }
-import ./routines { at_the_gap, await_beat, follow_advice, under_the_lettuce }
 
 test "the review lists what was cheered, and leaves out what was stale" {
   var show = at_the_gap()
@@ -25,7 +25,7 @@ fn show_off(edit show: Show) {
   fresh = Gesture.all.first_where(it => show.crowd.is_fresh(it.feat, x))
   if fresh is some(pause) and show.crowd.suspense < 3 { return show.make_gesture(pause) }
   if show.rapport().trust == 8 and show.crowd.is_fresh(:lift, x) { return show.lift() }
-  follow_advice(edit show)
+  follow_coach(edit show)
 }
 
 test "on every course, following the coach earns two stars, and showing off earns three" {
@@ -33,7 +33,7 @@ test "on every course, following the coach earns two stars, and showing off earn
   is_showy = each(false, true)
   while not show.is_over() {
     await_beat(edit show)
-    if is_showy { show_off(edit show) } else { follow_advice(edit show) }
+    if is_showy { show_off(edit show) } else { follow_coach(edit show) }
   }
 
   expect stars(show) == if is_showy { 3 } else { 2 }

@@ -1,6 +1,6 @@
 import ./course { Classic, moon, temple }
 import ./crowd { Feat }
-import ./routines { at_the_gap, await_beat, dance, pole_at, under_the_lettuce }
+import ./dancing { Turn, at_the_gap, await_beat, dance, pole_at, take_turn, under_the_lettuce }
 import ./steering
 
 fn Show.points_for(self, feat: Feat) -> List<Int> {
@@ -218,7 +218,6 @@ test "the dancers wait, fly and rest at the times that their moves give" {
 }
 
 type Opening = start(Classic) | gap | lettuce
-type Turn = leap(pick: u8) | gesture(Gesture) | lift | wait(hundredths: u8)
 
 test "whatever the player does, the replay has the feet and the applause that were seen live" (
   opening: Opening,
@@ -233,13 +232,7 @@ test "whatever the player does, the replay has the feet and the applause that we
   var seen = List<(Int, Pair, Int)>()
   for turn in turns {
     seen.push((show.now, show.feet_at(show.now), show.crowd.applause(show.now)))
-    choices = steering.choices(show)
-    match turn {
-      :leap(pick) => show.leap_to(choices[Int(pick) % choices.size])
-      :gesture(made) => show.make_gesture(made)
-      :lift => show.lift()
-      :wait(hundredths) => show.advance(10 * Int(hundredths))
-    }
+    take_turn(edit show, turn)
   }
 
   for (time, feet, applause) in seen {

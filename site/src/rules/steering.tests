@@ -1,8 +1,9 @@
 import random
 import ./course { Classic }
+import ./dancing { at_the_gap, pole_at, under_the_lettuce }
 import ./design { Design }
-import ./routines { at_the_gap, pole_at, reachable_stances, under_the_lettuce }
 import ./rapport { Rapport }
+import ./slow_model { reachable_stances }
 
 test "the head aims at the nearest pole ahead unless it's steered to another within reach" {
   show = at_the_gap()

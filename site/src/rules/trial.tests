@@ -1,10 +1,10 @@
 import ./course { temple }
+import ./dancing { await_beat, dance, follow_words, pole_at }
 import ./design { Lane }
 import ./review { Best }
-import ./routines {
-  await_beat, dance, dance_everywhere, eased_maze, follow_words, pole_at, ready, strewn,
-}
+import ./sample_courses { dead_end, eased_maze, ready, strewn }
 import ./show { Show }
+import ./slow_model { dance_everywhere }
 import ./steering
 
 fn partner_for(design: Design, lane: Lane, column: Int) -> Text {
@@ -13,7 +13,6 @@ fn partner_for(design: Design, lane: Lane, column: Int) -> Text {
 }
 
 const fork = Design { far: "...0", middle: "000.000", near: "...0" }
-const dead_end = Design { far: "..4.9.9.9", middle: "0000000..99" }
 
 test partner_for {
   temple.design, :middle, 26                     => "middle 24"

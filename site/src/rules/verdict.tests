@@ -1,7 +1,9 @@
 import ./course { Classic, temple }
+import ./dancing { follow_words }
 import ./design { Drum, Spot }
 import ./pilot
-import ./routines { dance_everywhere, eased_maze, follow_words, maze, ready, strewn }
+import ./sample_courses { dead_end, eased_maze, maze, ready, roundabout, strewn }
+import ./slow_model { dance_everywhere }
 import ./steering
 
 // As the README numbers them.
@@ -117,14 +119,7 @@ test "on any long course that's ready, the advice earns two stars however the be
 }
 
 test "the advice wins at the ticket's dead end, and where the old advice goes round in a circle" {
-  check_ready(
-    ready(
-      each(
-        Design { far: "..4.9.9.9", middle: "0000000..99" },
-        Design { far: "..4.3", middle: "344.d...34", near: "........3" },
-      )
-    )
-  )
+  check_ready(ready(each(dead_end, roundabout)))
 }
 
 test "on a copy of an old course, following the advice earns two stars and not three" {
@@ -149,6 +144,6 @@ test "the marks for four poles are a tenth under the advice's applause, and over
 }
 
 test "the third star takes more than the advice earns, even where showing off all the way is worse" {
-  found = ready(Design { far: "..4.3", middle: "344.d...34", near: "........3" })
+  found = ready(roundabout)
   expect review.stars(follow(found, :patient)) == 2
 }

@@ -1,8 +1,5 @@
-import ../rules/gesture { Gesture }
-import ../rules/routines { at_the_gap }
-import ../rules/steering
+import ../rules/dancing { Turn, at_the_gap, take_turn }
 
-type Turn = leap(pick: u8) | gesture(Gesture) | lift | rest
 type Lead = Int where 0 <= it <= 480
 
 fn in_order(notes: [Note]) -> List<Note> {
@@ -16,14 +13,7 @@ test "whatever is danced, and however far ahead the band looks, it sends each no
   start = show.now
   var cue = Cue(start)
   for (turn, length, lead) in frames {
-    choices = steering.choices(show)
-    match turn {
-      :leap(pick) => show.leap_to(choices[Int(pick) % choices.size])
-      :gesture(made) => show.make_gesture(made)
-      :lift => show.lift()
-      :rest => {}
-    }
-
+    take_turn(edit show, turn)
     show.advance(length)
     sent += cue.pick_unsent(music.notes_between(show, cue.from, show.now + lead), show.now)
   }

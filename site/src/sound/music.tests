@@ -1,5 +1,5 @@
 import ../rules/course { harbor }
-import ../rules/routines { at_the_gap }
+import ../rules/dancing { at_the_gap }
 
 test "the drum is struck once on each beat, however the time is cut into frames" {
   show = Show(harbor)
