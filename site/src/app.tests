@@ -1,22 +1,19 @@
 import test_tabs { css, wait }
 import ./draw/ink
 import ./playing {
-  advice, applause, beat, begin_dance, color_at, open_game, play, clock, to_the_gap, trust,
-  whereabouts,
+  advice, applause, beat, begin_dance, clock, color_at, open_game, plate_color, play, start,
+  to_the_gap, trust, whereabouts,
 }
 
 with test_tabs
 
-const plate = "#f2c46b"
-const start = (80.0, 100.0)
-
 test "the poles are drawn where the course has them" {
   tab = open_game()
   wait(500ms)
-  expect color_at(tab, (160.0, 100.0), start) == plate
-    and color_at(tab, (560.0, 113.0), start) == plate
-  expect color_at(tab, (200.0, 100.0), start) != plate
-    and color_at(tab, (480.0, 113.0), start) != plate
+  expect color_at(tab, (160.0, 100.0), start) == plate_color
+    and color_at(tab, (560.0, 113.0), start) == plate_color
+  expect color_at(tab, (200.0, 100.0), start) != plate_color
+    and color_at(tab, (480.0, 113.0), start) != plate_color
 }
 
 test "leaps on the beat earn trust, applause and then a lift" {

@@ -1,7 +1,7 @@
 // Helpers for page tests of the builder.
 import json
 import test_tabs { BrowserTab, css, wait }
-import ./playing { open_game, open_on_phone }
+import ./playing { open_game, open_on_touch_screen }
 import ./rules/design { Design }
 import ./rules/shelf { Draft, Shelf }
 
@@ -25,27 +25,34 @@ pub fn fill_shelf(tab: BrowserTab, count: Int) {
 
 pub fn spot(name: Str) -> Text { css("#spot-{name.replace(" ", "-")}") }
 
-// Types a lane into the plan, in the ticket's notation.
-pub fn lay(tab: BrowserTab, lane: Str, marks: Str) {
-  for column, mark in marks.bytes {
-    if mark == '.' { continue }
+// Types a lane into the plan, from column 0. A dot skips a spot, a digit is a pole's height, and
+// the letters a to j are the same heights with an envelope.
+pub fn lay(tab: BrowserTab, lane: Str, row: Str) {
+  for column, symbol in row.bytes {
+    if symbol == '.' { continue }
     tab.focus(spot("{lane} {column}"))
-    tab.press("{if mark.is_digit() { mark - '0' } else { mark - 'a' }}")
-    if not mark.is_digit() { tab.press("e") }
+    tab.press("{if symbol.is_digit() { symbol - '0' } else { symbol - 'a' }}")
+    if not symbol.is_digit() { tab.press("e") }
   }
 }
 
-pub fn build(middle: Str, far: Str = "") -> BrowserTab {
+// Starts afresh, and types in that design's poles. The drum stays slow.
+pub fn build_design(design: Design) -> BrowserTab {
   tab = open_game()
   start_afresh(tab)
-  lay(tab, "middle", middle)
-  lay(tab, "far", far)
+  lay(tab, "middle", design.middle)
+  lay(tab, "far", design.far)
+  lay(tab, "near", design.near)
   tab
 }
 
-// The builder, with that course in it.
-pub fn build_on_phone(design: Design, size: (Int, Int)) -> BrowserTab {
-  tab = open_on_phone(size)
+pub fn build(middle: Str, far: Str = "", near: Str = "") -> BrowserTab {
+  build_design(Design { far, middle, near })
+}
+
+// The builder, with that course already in it.
+pub fn build_on_touch_screen(design: Design, size: (Int, Int)) -> BrowserTab {
+  tab = open_on_touch_screen(size)
   var shelf = Shelf()
   _ = shelf.add(Draft { name: "My course", design })
   tab.store(:local, "courses", json.encode(shelf))
@@ -75,4 +82,16 @@ pub fn ruling(tab: BrowserTab) -> Text {
 pub fn dance_it(tab: BrowserTab) {
   expect ruling(tab) == "Ready"
   tab.click("Dance it")
+}
+
+pub fn try_from(tab: BrowserTab, pole: Str) {
+  _ = ruling(tab)
+  tab.click("Try from here")
+  tab.click(spot(pole))
+}
+
+// From a dance or a trial, by way of the pause guide.
+pub fn back_to_builder(tab: BrowserTab) {
+  tab.press("escape")
+  tab.click("Back to the builder")
 }

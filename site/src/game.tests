@@ -1,10 +1,12 @@
 import test_tabs { BrowserTab, css, wait }
-import ./building { build, dance_it, lay, ruling, spot, start_from_copy }
+import ./building { back_to_builder, build_design, dance_it, ruling, spot, start_from_copy }
 import ./draw/marks { violet }
 import ./playing {
-  advice, applause, beat, clock, color_at, open_game, play, point_at, to_the_card, trust,
+  advice, applause, beat, clock, color_at, open_game, play, press_at, to_the_card, trust,
   whereabouts,
 }
+import ./rules/design { Design }
+import ./rules/sample_courses { dead_end, roundabout }
 
 with test_tabs
 
@@ -47,7 +49,7 @@ fn steer_to(tab: BrowserTab, pole: Str) {
 
 test "before a dead end the advice names a pole, and in it the lion is stuck and can start over" {
   set_time_limit(4m)
-  tab = build("0000000..99", far: "..4.9.9.9")
+  tab = build_design(dead_end)
   dance_it(tab)
   play(tab, "space space")
   expect whereabouts(tab).starts_with("Head on middle 3,") and not tab.is_visible("Start over")
@@ -58,9 +60,7 @@ test "before a dead end the advice names a pole, and in it the lion is stuck and
 
   // A press that's refused doesn't hide that.
   wait(beat)
-  point_at(tab, (800.0, 217.0), (320.0, 100.0))
-  tab.pointer_down()
-  tab.pointer_up()
+  press_at(tab, (800.0, 217.0), (320.0, 100.0))
   expect advice(tab).starts_with("The lion is stuck.")
 
   // The second click lands on the stage, and isn't a move.
@@ -76,7 +76,7 @@ test "before a dead end the advice names a pole, and in it the lion is stuck and
 
 test "the pole that the advice names has a violet ring, until it's aimed at" {
   set_time_limit(2m)
-  tab = build("0000000..99", far: "..4.9.9.9")
+  tab = build_design(dead_end)
   dance_it(tab)
   play(tab, "space space .")
   rim = (154.0, 183.5)
@@ -89,7 +89,7 @@ test "the pole that the advice names has a violet ring, until it's aimed at" {
 
 test "in front of every lion, that ring and its label are violet with a white edge" {
   set_time_limit(4m)
-  tab = build("0000000..99", far: "..4.9.9.9")
+  tab = build_design(dead_end)
   for drum in ["Slow", "Medium", "Fast"] {
     tab.click(drum)
     tab.press_in(spot("middle 3"), "t")
@@ -99,15 +99,13 @@ test "in front of every lion, that ring and its label are violet with a white ed
     spots = [(153.0, 183.5), (149.0, 183.5), (157.0, 154.5), (181.0, 143.2)]
     expect spots.map(it => color_at(tab, it, (240.0, 100.0)))
       == [violet, "#ffffff", violet, "#ffffff"]
-    tab.press("escape")
-    tab.click("Back to the builder")
+    back_to_builder(tab)
   }
 }
 
 test "following the advice wins where the old advice goes round in a circle" {
   set_time_limit(4m)
-  tab = build("344.d...34", far: "..4.3")
-  lay(tab, "near", "........3")
+  tab = build_design(roundabout)
   tab.resize(390, 500)
   dance_it(tab)
   follow_advice(tab)
@@ -117,9 +115,9 @@ test "following the advice wins where the old advice goes round in a circle" {
 
 test "following the advice wins a trial, from before a dead end or where no dance could get to" {
   set_time_limit(4m)
-  (middle, far, pole) =
-    each(("0000000..99", "..4.9.9.9", "middle 3"), ("0000000", "..99.4", "far 3"))
-  tab = build(middle, far)
+  (design, pole) =
+    each((dead_end, "middle 3"), (Design { far: "..99.4", middle: "0000000" }, "far 3"))
+  tab = build_design(design)
   tab.resize(390, 500)
   expect ruling(tab) == "Ready"
   tab.press_in(spot(pole), "t")

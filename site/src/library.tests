@@ -1,18 +1,15 @@
 import test_tabs { BrowserTab, css, wait }
-import ./building { build, dance_it, lay, open_course, ruling }
-import ./playing { applause, open_game, play, to_the_card, trust, whereabouts }
+import ./building { back_to_builder, build, dance_it, lay, open_course, ruling }
+import ./playing { applause, four_and_a_lift, open_game, play, to_the_card, trust, whereabouts }
 
 with test_tabs
-
-const four_and_a_lift = "space space space space f"
 
 fn bests(tab: BrowserTab) -> List<Text> { tab.texts(css(".best")) }
 
 fn win_four_poles(tab: BrowserTab) {
   dance_it(tab)
   play(tab, four_and_a_lift)
-  tab.press("escape")
-  tab.click("Back to the builder")
+  back_to_builder(tab)
 }
 
 test "a best outlasts a reload and a new name, and Undo brings back one that an edit cleared" {

@@ -3,6 +3,11 @@ import test_tabs { BoundingBox, BrowserTab, css, open_blank_tab, open_tab, role,
 
 pub const beat = 750ms
 
+// The top of the head's first pole, as `color_at` and `point_at` take it.
+pub const start = (80.0, 100.0)
+
+pub const plate_color = "#f2c46b"
+
 // Moves are timed by the clock, so a few frames a second are enough.
 pub fn open_game() -> BrowserTab {
   tab = open_tab("/")
@@ -16,8 +21,8 @@ pub fn begin_dance() -> BrowserTab {
   tab
 }
 
-// The controls are larger on a touch screen.
-pub fn open_on_phone(size: (Int, Int)) -> BrowserTab {
+// The controls are larger on a touch screen, whatever its size.
+pub fn open_on_touch_screen(size: (Int, Int)) -> BrowserTab {
   tab = open_blank_tab()
   tab.add_touch_screen()
   tab.visit("/")
@@ -27,7 +32,7 @@ pub fn open_on_phone(size: (Int, Int)) -> BrowserTab {
 }
 
 pub fn begin_on_phone() -> BrowserTab {
-  tab = open_on_phone((390, 500))
+  tab = open_on_touch_screen((390, 500))
   tab.click("Begin the dance")
   tab
 }
@@ -47,6 +52,9 @@ pub const to_the_gap = "space space space space space space space space space sp
 
 pub const on_to_the_lettuce =
   "right,space space space space space space space space space space space space"
+
+// That earns the trust for a lift, so it wins from up to four poles before the lettuce.
+pub const four_and_a_lift = "space space space space f"
 
 // The winning lift, the feast, and the second in which the replay takes no presses.
 pub const to_the_card = ". . . . . . . ."
@@ -71,9 +79,17 @@ pub fn point_at(tab: BrowserTab, spot: (F64, F64), head: (F64, F64)) {
   tab.point_at(css("canvas"), x, y)
 }
 
+pub fn press_at(tab: BrowserTab, spot: (F64, F64), head: (F64, F64)) {
+  press_pixel(tab, :mouse, pixel_of(spot, head))
+}
+
 pub fn color_at(tab: BrowserTab, spot: (F64, F64), head: (F64, F64)) -> Text {
-  (x, y) = pixel_of(spot, head)
-  color = tab.color_at(css("canvas"), x, y)
+  pixel_color(tab, pixel_of(spot, head))
+}
+
+// The color of that pixel of the canvas, as CSS writes it.
+pub fn pixel_color(tab: BrowserTab, pixel: (F64, F64)) -> Text {
+  color = tab.color_at(css("canvas"), pixel.0, pixel.1)
   "#{color.r.hex(2)}{color.g.hex(2)}{color.b.hex(2)}"
 }
 

@@ -1,10 +1,11 @@
 import test_tabs { BrowserTab, css, wait }
-import ./building { build_on_phone, dance_it }
+import ./building { build_on_touch_screen, dance_it }
 import ./playing {
   Device, advice, beat, begin_on_phone, hold, let_go, middle_of, open_game, play, press_pixel,
   trust, whereabouts,
 }
 import ./rules/design { Design }
+import ./rules/sample_courses { dead_end }
 
 with test_tabs
 
@@ -47,11 +48,9 @@ test "a double tap on Begin doesn't leap, and each tap on Leap after it does, on
   expect trust(tab) == "2"
 }
 
-const dead_end = Design { far: "..4.9.9.9", middle: "0000000..99" }
-
 test "a tap on the post of a dead end lands there, and only a new tap starts the dance over" {
   set_time_limit(2m)
-  tab = build_on_phone(dead_end, (667, 375))
+  tab = build_on_touch_screen(dead_end, (667, 375))
   dance_it(tab)
   play(tab, ". space space")
   hold(tab, :finger, (303.0, 275.0))
@@ -66,7 +65,7 @@ test "a tap on the post of a dead end lands there, and only a new tap starts the
 test "a tap on the plate of a low dead end lands there" {
   set_time_limit(2m)
   design = Design { far: "....9.9.9.9", middle: "6666........99", near: ".....0" }
-  tab = build_on_phone(design, (667, 375))
+  tab = build_on_touch_screen(design, (667, 375))
   dance_it(tab)
   play(tab, ". space space .")
   press_pixel(tab, :finger, (340.0, 286.0))
@@ -93,7 +92,7 @@ fn expect_no_late_press(tab: BrowserTab, key: Str, buttons: Str, go_back: fn()) 
 
 test "a press that began before the lion was stuck doesn't work Start over" {
   set_time_limit(2m)
-  tab = build_on_phone(dead_end, each((667, 375), (390, 800)))
+  tab = build_on_touch_screen(dead_end, each((667, 375), (390, 800)))
   dance_it(tab)
   play(tab, ". space space")
   expect_no_late_press(tab, "space", "button.primary:not(.moves *)", () => {

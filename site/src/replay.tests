@@ -1,8 +1,8 @@
 import test_tabs { BrowserTab, css, wait }
 import ./draw/dancers { head_shirt, partner_shirt }
 import ./playing {
-  advice, applause, begin_dance, begin_on_phone, color_at, crowded_sizes, fail_to_save,
-  on_to_the_lettuce, play, clock, to_the_card, to_the_gap, trust, whereabouts,
+  advice, applause, begin_dance, begin_on_phone, clock, color_at, crowded_sizes, fail_to_save,
+  on_to_the_lettuce, plate_color, play, start, to_the_card, to_the_gap, trust, whereabouts,
 }
 
 with test_tabs
@@ -10,7 +10,7 @@ with test_tabs
 // The colors at the middle of each dancer's back, while they stand on the first two poles.
 fn shirts(tab: BrowserTab) -> List<Text> {
   wait(300ms)
-  [(73.0, 194.0), (10.0, 180.0)].map(it => color_at(tab, it, (80.0, 100.0)))
+  [(73.0, 194.0), (10.0, 180.0)].map(it => color_at(tab, it, start))
 }
 
 // Whether the lettuce is drawn on its string, while the lion stands under it.
@@ -42,7 +42,7 @@ test "the lettuce is won once, and the replay then shows the same dance from ins
   wait(1s)
   tab.type("Replay position", "0")
   expect shirts(tab) == [head_shirt, partner_shirt]
-  rims = [102.0, -22.0].map(x => color_at(tab, (x, 100.0), (80.0, 100.0)))
+  rims = [102.0, -22.0].map(x => color_at(tab, (x, 100.0), start))
   expect rims == [head_shirt, partner_shirt]
   tab.click("See inside")
   expect shirts(tab).all(it => it != head_shirt and it != partner_shirt)
@@ -157,7 +157,7 @@ test "the card can be put away to see the poles ahead, and comes back as it was"
   // Middle 5 is drawn where the card was.
   tab.type("Replay position", "0")
   wait(300ms)
-  expect color_at(tab, (400.0, 113.0), (80.0, 100.0)) == "#f2c46b" and box.x < 913.0
+  expect color_at(tab, (400.0, 113.0), start) == plate_color and box.x < 913.0
 
   tab.click("Bring the card back")
   expect tab.is_visible("The lettuce is won") and tab.texts(css(".scorecard")) == card

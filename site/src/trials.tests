@@ -1,27 +1,20 @@
 import test_tabs { BrowserTab, css, role, wait }
-import ./building { build, dance_it, lay, open_course, poles, ruling, spot, start_from_copy }
-import ./playing { advice, applause, clock, open_game, play, to_the_card, trust, whereabouts }
+import ./building {
+  back_to_builder, build, build_design, dance_it, lay, open_course, poles, ruling, spot,
+  start_from_copy, try_from,
+}
+import ./playing {
+  advice, applause, clock, four_and_a_lift, open_game, play, to_the_card, trust, whereabouts,
+}
+import ./rules/sample_courses { dead_end }
 
 with test_tabs
-
-const four_and_a_lift = "space space space space f"
 
 fn temple_copy() -> BrowserTab {
   tab = open_game()
   tab.resize(390, 500)
   start_from_copy(tab, "Temple Courtyard")
   tab
-}
-
-fn try_from(tab: BrowserTab, pole: Str) {
-  _ = ruling(tab)
-  tab.click("Try from here")
-  tab.click(spot(pole))
-}
-
-fn back_to_builder(tab: BrowserTab) {
-  tab.press("escape")
-  tab.click("Back to the builder")
 }
 
 fn is_opening(tab: BrowserTab, head: Str, partner: Str) -> Bool {
@@ -88,15 +81,14 @@ test "an envelope on the starting pole earns nothing, and stays in the plan" {
 test "the partner starts on the nearest pole in an earlier column, and far wins a tie" {
   set_time_limit(2m)
   (head, partner) = each(("middle 4", "far 3"), ("far 3", "middle 2"))
-  tab = build("000.000", far: "...0")
-  lay(tab, "near", "...0")
+  tab = build("000.000", far: "...0", near: "...0")
   try_from(tab, head)
   expect is_opening(tab, head, partner)
 }
 
 test "a trial in a dead end says at once that the lion is stuck, and has a card when time is up" {
   set_time_limit(4m)
-  tab = build("0000000..99", far: "..4.9.9.9")
+  tab = build_design(dead_end)
   tab.resize(390, 500)
   try_from(tab, "middle 5")
   expect advice(tab).starts_with("The lion is stuck.")

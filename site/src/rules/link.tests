@@ -1,9 +1,9 @@
 import ./design { Design }
-import ./sample_courses { strewn }
+import ./sample_courses { dead_end_with_envelope, strewn }
 
 const odd = Draft {
   name: "獅 & <b> #1 100%?",
-  design: Design { drum: :fast, far: "..4.j.9.9", middle: "0000000..99" },
+  design: Design { ..dead_end_with_envelope, drum: :fast },
 }
 
 // Links outlive the page that wrote them, so this one must always open.

@@ -1,12 +1,13 @@
 import test_tabs { BoundingBox, BrowserTab, css, role, wait }
-import ../building { build_on_phone, dance_it, ruling, spot }
+import ../building { build_on_touch_screen, dance_it, ruling, spot }
 import ../draw/marks { violet }
 import ../playing {
   Device, advice, beat, begin_on_phone, crowded_sizes, fail_to_save, middle_of, on_to_the_lettuce,
-  open_on_phone, play, press_pixel, to_the_gap, trust, whereabouts,
+  open_on_touch_screen, pixel_color, play, press_pixel, to_the_gap, trust, whereabouts,
 }
 import ../rules/course { Classic }
 import ../rules/design { Design }
+import ../rules/sample_courses { dead_end }
 
 with test_tabs
 
@@ -107,7 +108,7 @@ const low_detour = Design { far: "....9", middle: "6666.....0000", near: ".....0
 test "on a sideways phone, a low pole that the advice names can be seen and pressed" {
   set_time_limit(2m)
   size = each(sideways_phones)
-  tab = build_on_phone(low_detour, size)
+  tab = build_on_touch_screen(low_detour, size)
   dance_it(tab)
   play(tab, ". space space .")
   expect advice(tab).starts_with("Steer to near 5") and whereabouts(tab).ends_with("at far 4")
@@ -117,11 +118,9 @@ test "on a sideways phone, a low pole that the advice names can be seen and pres
 
   // The label really is drawn there, and goes no lower.
   box = label.box(size, 178.0)
-  colors = [-4.0, 1.5].map(
-    down => tab.color_at(css("canvas"), middle_of(box).0, box.y + box.height + down)
-  )
-  expect "#{colors[0].r.hex(2)}{colors[0].g.hex(2)}{colors[0].b.hex(2)}" == violet
-  expect colors[1].b < 150
+  (x, foot) = (middle_of(box).0, box.y + box.height)
+  expect pixel_color(tab, (x, foot - 4.0)) == violet
+  expect tab.color_at(css("canvas"), x, foot + 1.5).b < 150
 
   press_pixel(tab, :finger, middle_of(plate.box(size, 178.0)))
   expect whereabouts(tab).starts_with("Head on near 5,")
@@ -130,7 +129,7 @@ test "on a sideways phone, a low pole that the advice names can be seen and pres
 test "on a sideways phone, the white aim can be seen on a low pole" {
   set_time_limit(2m)
   size = each(sideways_phones)
-  tab = build_on_phone(Design { middle: "6666....0000", near: "....0.0" }, size)
+  tab = build_on_touch_screen(Design { middle: "6666....0000", near: "....0.0" }, size)
   expect ruling(tab) == "Ready"
   tab.press_in(spot("middle 3"), "t")
   expect whereabouts(tab).ends_with("aiming at near 4")
@@ -165,7 +164,7 @@ fn held_back_on_phone() -> BrowserTab {
 }
 
 fn stuck_on_phone() -> BrowserTab {
-  tab = build_on_phone(Design { far: "..4.9.9.9", middle: "0000000..99" }, (390, 500))
+  tab = build_on_touch_screen(dead_end, (390, 500))
   dance_it(tab)
   play(tab, ". space space space")
   expect tab.is_visible("Start over")
@@ -192,7 +191,7 @@ test "the notice of a failed save leaves Leap to be pressed, and dismissing it m
   set_time_limit(2m)
   (size, device) =
     each(((390, 800), Device.finger), ((667, 375), Device.finger), ((1280, 800), Device.mouse))
-  tab = open_on_phone(size)
+  tab = open_on_touch_screen(size)
   tab.set_storage_full(true)
   tab.click("Begin the dance")
   tab.click("Mute")

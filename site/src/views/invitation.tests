@@ -1,7 +1,8 @@
 import test_tabs { BrowserTab, css, open_tab, role, wait }
-import ../building { build, dance_it, fill_shelf, listed, poles, ruling, spot }
+import ../building { build, build_design, dance_it, fill_shelf, listed, poles, ruling, spot }
 import ../playing { begin_dance, whereabouts }
 import ../rules/design { Design }
+import ../rules/sample_courses { dead_end_with_envelope }
 
 with test_tabs
 
@@ -18,7 +19,7 @@ fn address_of(draft: Draft) -> Text { "/#{link.write(draft)}" }
 test "a link shows its course in another browser, and keeping it twice lists it once" {
   set_time_limit(4m)
   name = "獅 & <b> #1 100%?"
-  tab = build("0000000..99", far: "..4.j.9.9")
+  tab = build_design(dead_end_with_envelope)
   tab.type("Name", name)
   tab.click("Fast")
   expect ruling(tab) == "Ready"

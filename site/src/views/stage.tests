@@ -1,22 +1,15 @@
 import test_tabs { BrowserTab, css, wait }
 import ../playing {
-  advice, beat, begin_dance, color_at, play, point_at, to_the_gap, trust, whereabouts,
+  advice, beat, begin_dance, color_at, plate_color, play, point_at, press_at, press_pixel, start,
+  to_the_gap, trust, whereabouts,
 }
 import ../rules/course { temple }
 
 with test_tabs
 
-const start = (80.0, 100.0)
-
 // Where the plates beside the head are drawn. Each is 40 cm wide in the picture, and 15 cm tall.
 const near_plate = (59.0, 68.5)
 const far_plate = (101.0, 131.5)
-
-fn press_at(tab: BrowserTab, spot: (F64, F64), head: (F64, F64)) {
-  point_at(tab, spot, head)
-  tab.pointer_down()
-  tab.pointer_up()
-}
 
 fn is_aiming_at(tab: BrowserTab, pole: Str) -> Bool {
   whereabouts(tab).ends_with("aiming at {pole}")
@@ -94,12 +87,6 @@ test "wherever the mouse rests, each press leaps to the marked pole, or the advi
   }
 }
 
-fn press_pixel(tab: BrowserTab, x: F64, y: F64) {
-  tab.point_at(css("canvas"), x, y)
-  tab.pointer_down()
-  tab.pointer_up()
-}
-
 test "a press on a post means its pole, and one on a pole that can't be had moves nobody" {
   set_time_limit(2m)
 
@@ -112,7 +99,7 @@ test "a press on a post means its pole, and one on a pole that can't be had move
     (768.0, 200.0, "Head on middle 1, partner on middle 0", "0", "All eyes"),
   )
   tab = begin_dance()
-  press_pixel(tab, x, y)
+  press_pixel(tab, :mouse, (x, y))
   expect whereabouts(tab).starts_with(stance) and trust(tab) == earned
   expect advice(tab).starts_with(reason)
 }
@@ -164,7 +151,7 @@ test "where two poles overlap, a press means the one that's drawn in front" {
   wait(600ms)
 
   // These are near 1's plate, just over middle 1's post, and that post just beside it.
-  expect color_at(tab, (76.5, 68.5), start) == "#f2c46b"
+  expect color_at(tab, (76.5, 68.5), start) == plate_color
   expect color_at(tab, (83.0, 68.5), start) == "#b3242b"
   expect first_landing(tab, (76.5, 68.5)) == "near 1"
   expect first_landing(tab, (83.0, 68.5)) == "middle 1"
@@ -186,7 +173,7 @@ test "a refused press keeps the aim, and its advice lasts until the player aims 
   }
 
   for next in ["point", "down", "a", "space"] {
-    press_pixel(tab, 1126.0, 483.0)
+    press_pixel(tab, :mouse, (1126.0, 483.0))
     tab.point_at(css("canvas"), 1130.0, 480.0)
     expect advice(tab).starts_with("That pole is too far.")
     if next == "point" { point_at(tab, near_plate, start) } else { tab.press(next) }

@@ -1,6 +1,6 @@
 import random
 import test_tabs { BrowserTab, css, role, wait }
-import ../building { build_on_phone, poles, ruling, spot }
+import ../building { build_on_touch_screen, poles, ruling, spot }
 import ../playing { Device, middle_of, press_pixel, whereabouts }
 import ../rules/course { temple }
 import ../rules/design { Design }
@@ -17,7 +17,7 @@ fn is_in_view(tab: BrowserTab, target: Str, window_height: Int) -> Bool {
 test "at the foot of the page, four taps along a lane mend it, and the plan never moves" {
   set_time_limit(2m)
   gap = each(350ms, 1500ms)
-  tab = build_on_phone(Design { middle: "00007777" }, (390, 800))
+  tab = build_on_touch_screen(Design { middle: "00007777" }, (390, 800))
   expect ruling(tab).contains("no way")
 
   // Building that far has scrolled the plan along.
@@ -44,7 +44,7 @@ test "at the foot of the page, one press on a pole works after a refused trial" 
     ((390, 800), Device.finger, "middle 4"),
     ((667, 375), Device.finger, "near 4"),
   )
-  tab = build_on_phone(temple.design, size)
+  tab = build_on_touch_screen(temple.design, size)
   expect ruling(tab) == "Ready"
   tab.click("Try from here")
   plan = tab.bounding_box(css(".plan"))
@@ -73,7 +73,7 @@ const errands: List<(Text, Text)> = [
 test "however the page is scrolled, no edit, verdict or refusal moves the plan" {
   set_time_limit(8m)
   size = each((390, 800), (667, 375), (568, 320), (1280, 800))
-  tab = build_on_phone(Design { middle: "00009000" }, size)
+  tab = build_on_touch_screen(Design { middle: "00009000" }, size)
   var rng = random.new(size.0)
   for _ in 0..3 {
     var round = copy errands
@@ -102,7 +102,7 @@ test "however the page is scrolled, no edit, verdict or refusal moves the plan" 
 test "a name that's refused, and then mended, doesn't move the plan" {
   set_time_limit(2m)
   size = each((390, 800), (667, 375), (1280, 800))
-  tab = build_on_phone(Design { middle: "0000" }, size)
+  tab = build_on_touch_screen(Design { middle: "0000" }, size)
   plan = tab.bounding_box(css(".plan"))
   tab.type("Name", "")
   expect is_in_view(tab, role(:alert), size.1) and tab.bounding_box(css(".plan")) == plan
@@ -112,7 +112,7 @@ test "a name that's refused, and then mended, doesn't move the plan" {
 
 test "the notice of a failed save can be scrolled clear of, and moves nothing as it comes and goes" {
   set_time_limit(2m)
-  tab = build_on_phone(Design { middle: "0000" }, (390, 800))
+  tab = build_on_touch_screen(Design { middle: "0000" }, (390, 800))
   tab.set_storage_full(true)
   plan = tab.bounding_box(css(".plan"))
   tab.tap(spot("middle 4"))
@@ -128,7 +128,7 @@ test "the notice of a failed save can be scrolled clear of, and moves nothing as
 
 test "a refused trial isn't hidden by the notice of a failed save" {
   set_time_limit(2m)
-  tab = build_on_phone(Design { middle: "0000" }, (667, 375))
+  tab = build_on_touch_screen(Design { middle: "0000" }, (667, 375))
   tab.set_storage_full(true)
   tab.press_in(spot("far 1"), "0")
   tab.press_in(spot("far 2"), "t")
