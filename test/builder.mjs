@@ -1,7 +1,8 @@
 #!/usr/bin/env node
 import assert from "node:assert/strict"
 import { test } from "node:test"
-import { openBuilder } from "./chromium.mjs"
+import { middleOf } from "./chromium.mjs"
+import { fourAndALift, head, openBuilder, play, playToCard, tryFrom, verdict, whereabouts } from "./playing.mjs"
 
 const row = "0".repeat(59)
 
@@ -10,7 +11,7 @@ const saved = page => page.run(() => JSON.parse(localStorage.courses).courses[0]
 // Types the keys on that spot. Returns the verdict, how many real milliseconds after the last key it
 // came, and the longest that the page was too busy to run a timer meanwhile.
 async function verdictAfter(page, spot, keys) {
-  await page.run(spot => document.querySelector(`#spot-${spot}`).focus(), spot)
+  await page.focus(`#spot-${spot}`)
   for (const key of keys.slice(0, -1)) await page.press(key)
   const start = Date.now()
   await page.press(keys.at(-1))
@@ -69,29 +70,18 @@ const labels = page => page.run(async () => {
 
 test("Watch it labels the head dancer Head, and the replay of a dance or a trial says You", async () => {
   const page = await openBuilder({ middle: "0000" })
-  async function winAndReplay() {
-    for (const key of "    f") {
-      await page.press(key)
-      await page.wait(750)
-    }
-
-    await page.wait(5500)
-  }
-
-  await verdictAfter(page, "middle-3", ["0"])
+  await verdict(page)
   await page.click("Watch it")
   assert.deepEqual(await labels(page), ["Head", "Partner"])
   await page.click("Dance it")
-  await winAndReplay()
+  await playToCard(page, fourAndALift)
   assert.deepEqual(await labels(page), ["You", "Partner"])
   await page.click("Back to the builder")
-  await verdictAfter(page, "middle-2", ["0"])
-  await page.press("t")
-  await winAndReplay()
+  await verdict(page)
+  await tryFrom(page, "middle-2")
+  await playToCard(page, fourAndALift)
   assert.deepEqual(await labels(page), ["You", "Partner"])
 })
-
-const boxOf = (page, selector) => page.run(it => document.querySelector(it).getBoundingClientRect().toJSON(), selector)
 
 // The finger stops before it lifts, so that nothing goes on sliding.
 async function swipe(page, from, across, down) {
@@ -111,13 +101,13 @@ for (const [width, height] of [[390, 800], [667, 375]]) {
     await page.becomePhone(width, height)
     assert.equal(await page.run(() => document.documentElement.scrollWidth), width)
 
-    let plan = await boxOf(page, ".plan")
+    let plan = await page.boxOf(".plan")
     if (plan.bottom > height) await swipe(page, { x: 200, y: plan.y + 40 }, 0, height - plan.bottom - 60)
-    plan = await boxOf(page, ".plan")
+    plan = await page.boxOf(".plan")
     assert.ok(plan.top >= 0 && plan.bottom <= height)
 
     for (let column = 0; column < 60; column++) {
-      if ((await boxOf(page, `#spot-far-${column}`)).right > plan.right + 1) {
+      if ((await page.boxOf(`#spot-far-${column}`)).right > plan.right + 1) {
         await swipe(page, { x: width - 50, y: plan.y + 80 }, -200, 0)
       }
 
@@ -125,9 +115,9 @@ for (const [width, height] of [[390, 800], [667, 375]]) {
       const { far = "", middle = "", near = "" } = await saved(page)
       assert.deepEqual([far, middle, near], [lane, lane, lane])
       for (const name of ["far", "middle", "near"]) {
-        const box = await boxOf(page, `#spot-${name}-${column}`)
+        const box = await page.boxOf(`#spot-${name}-${column}`)
         assert.ok(box.width >= 44 && box.height >= 44)
-        await page.tapAt({ x: box.x + box.width / 2, y: box.y + box.height / 2 })
+        await page.pressAt("finger", middleOf(box))
       }
     }
 
@@ -137,8 +127,6 @@ for (const [width, height] of [[390, 800], [667, 375]]) {
 }
 
 const temple = { far: ".0..b1...2..........45f", middle: "000011.1222333..3344..556.6677", near: ".0..1....2c3........4" }
-const whereabouts = page => page.run(() => document.querySelector(".stage canvas")?.ariaLabel)
-const middleOf = box => ({ x: box.x + box.width / 2, y: box.y + box.height / 2 })
 
 for (const [width, height] of [[390, 800], [667, 375]]) {
   test(`at ${width} by ${height}, a finger can start a trial, and scrolling starts none`, async () => {
@@ -146,49 +134,49 @@ for (const [width, height] of [[390, 800], [667, 375]]) {
     await page.becomePhone(width, height)
     const isInView = box => box.left >= 0 && box.right <= width && box.top >= 0 && box.bottom <= height
 
-    const below = (await page.middleOf("Try from here")).y + 40 - height
+    const below = (await page.placeOf("Try from here")).y + 40 - height
     if (below > 0) await swipe(page, { x: 200, y: height - 20 }, 0, -below - 15)
-    await page.tapAt(await page.middleOf("Try from here"))
+    await page.pressAt("finger", await page.placeOf("Try from here"))
     assert.equal(await page.text(".tools [aria-pressed=true]"), "Try from here")
 
-    await page.tapAt(middleOf(await boxOf(page, "#spot-far-2")))
+    await page.pressAt("finger", middleOf(await page.boxOf("#spot-far-2")))
     assert.match(await page.text(".refusal"), /no pole there/)
-    assert.ok(isInView(await boxOf(page, ".refusal")))
+    assert.ok(isInView(await page.boxOf(".refusal")))
 
     // Each swipe begins in the middle lane, which is nearly all poles.
-    let pole = await boxOf(page, "#spot-middle-26")
+    let pole = await page.boxOf("#spot-middle-26")
     while (pole.right > width - 20) {
       await swipe(page, { x: width - 50, y: middleOf(pole).y }, -200, 0)
       assert.equal(await whereabouts(page), undefined)
-      pole = await boxOf(page, "#spot-middle-26")
+      pole = await page.boxOf("#spot-middle-26")
     }
 
     // The second tap of a double tap lands on the stage, and isn't a move.
     for (let taps = 0; taps < 2; taps++) {
-      await page.tapAt(middleOf(pole))
+      await page.pressAt("finger", middleOf(pole))
       assert.match(await whereabouts(page), /^Head on middle 26, partner on middle 24,/)
     }
 
     await page.wait(750)
     for (const button of ["Leap", "Leap", "Leap", "Leap", "Lift"]) {
-      await page.tapAt(await page.middleOf(button))
+      await page.pressAt("finger", await page.placeOf(button))
       await page.wait(750)
     }
 
     await page.wait(750)
     assert.equal(await page.text("#applause"), "610")
-    await page.tapAt(await page.middleOf("Pause"))
-    await page.tapAt(await page.middleOf("Back to the builder"))
+    await page.pressAt("finger", await page.placeOf("Pause"))
+    await page.pressAt("finger", await page.placeOf("Back to the builder"))
     await page.wait(100)
-    assert.ok(isInView(await boxOf(page, "#spot-middle-26")))
+    assert.ok(isInView(await page.boxOf("#spot-middle-26")))
     assert.deepEqual(await saved(page), temple)
   })
 }
 
 test("an Enter that's still held on the way back from a trial doesn't edit its pole", async () => {
   const page = await openBuilder(temple)
-  await verdictAfter(page, "middle-26", ["6"])
-  await page.press("t")
+  await verdict(page)
+  await tryFrom(page, "middle-26")
   await page.press("Escape")
   await page.run(() => [...document.querySelectorAll("button")].find(it => it.textContent === "Back to the builder").focus())
   const enter = { key: "Enter", text: "\r", windowsVirtualKeyCode: 13 }
@@ -238,27 +226,24 @@ const openers = {
   "Dance it": async () => {},
   "Start over": async page => {
     await page.click("Dance it")
-    for (let beat = 0; beat < 5; beat++) {
-      await page.press(" ")
-      await page.wait(750)
-    }
+    await play(page, "space space space space space")
   },
 }
 
 for (const [button, prepare] of Object.entries(openers)) {
   test(`a double click on ${button} doesn't leap, and the next press there does`, async () => {
-    const page = await openBuilder({ far: ".0..4.9.9.9", middle: "000000000..9" })
-    await verdictAfter(page, "middle-12", ["9"])
+    const page = await openBuilder({ far: ".0..4.9.9.9", middle: "000000000..99" })
+    await verdict(page)
     await prepare(page)
-    const [pole, from] = [{ x: 520, y: 450 }, await page.middleOf(button)]
+    const [pole, from] = [{ x: 520, y: 450 }, await page.placeOf(button)]
     await page.run((x, y) => {
       document.querySelector("button.primary").style.translate = `${x}px ${y}px`
     }, pole.x - from.x, pole.y - from.y)
 
     const heads = []
     for (const count of [1, 2, 3]) {
-      await page.clickAt(pole, count)
-      heads.push(await page.run(() => document.querySelector("canvas").ariaLabel.match(/on (.*?),/)[1]))
+      await page.pressAt("mouse", pole, count)
+      heads.push(await head(page))
       await page.wait(600)
     }
 

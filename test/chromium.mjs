@@ -111,16 +111,7 @@ export async function openPage() {
   return page
 }
 
-export async function openBuilder(design) {
-  const page = await openPage()
-  await page.run(design => {
-    localStorage.courses = JSON.stringify({ courses: [[1, { draft: { name: "Big", design } }]], next_id: 2 })
-  }, design)
-
-  await page.load()
-  await page.run(() => document.querySelector(".kept button").click())
-  return page
-}
+export const middleOf = box => ({ x: box.x + box.width / 2, y: box.y + box.height / 2 })
 
 class Page {
   constructor(session) { this.send = (method, params) => send(method, params, session) }
@@ -151,46 +142,32 @@ class Page {
   wait(milliseconds) { return this.run(it => rig.pass(it), milliseconds) }
   set(settings) { return this.run(it => { Object.assign(rig, it) }, settings) }
   text(selector) { return this.run(it => document.querySelector(it)?.textContent, selector) }
+  focus(selector) { return this.run(it => document.querySelector(it).focus(), selector) }
+  boxOf(selector) { return this.run(it => document.querySelector(it).getBoundingClientRect().toJSON(), selector) }
 
-  middleOf(label) {
-    return this.run(label => {
-      const { x, y, width, height } = [...document.querySelectorAll("button, label")]
-        .findLast(it => (it.ariaLabel ?? it.textContent) === label)
-        .getBoundingClientRect()
-      return { x: x + width / 2, y: y + height / 2 }
-    }, label)
+  // The middle of the control that has that label.
+  async placeOf(label) {
+    return middleOf(await this.run(label => [...document.querySelectorAll("button, label")]
+      .findLast(it => (it.ariaLabel ?? it.textContent) === label)
+      .getBoundingClientRect().toJSON(), label))
   }
 
-  // Presses that spot with a "finger" or a "mouse". Returns a function that lets go.
-  async hold(device, spot) {
+  // Presses that spot with a "finger" or a "mouse". Only a mouse counts its clicks. Returns a
+  // function that lets go.
+  async hold(device, spot, clickCount = 1) {
     const [method, down, up] = device === "finger"
       ? ["Input.dispatchTouchEvent", { type: "touchStart", touchPoints: [spot] }, { type: "touchEnd", touchPoints: [] }]
-      : ["Input.dispatchMouseEvent", ...["mousePressed", "mouseReleased"].map(type => ({ type, ...spot, button: "left", clickCount: 1 }))]
+      : ["Input.dispatchMouseEvent", ...["mousePressed", "mouseReleased"].map(type => ({ type, ...spot, button: "left", clickCount }))]
     await this.send(method, down)
     return () => this.send(method, up)
   }
 
-  // A worker gives it, in real time.
-  verdict() {
-    return this.run(async () => {
-      const text = () => document.querySelector(".verdict").textContent
-      while (text() === "Checking…") await new Promise(resolve => setTimeout(resolve, 5))
-      return text()
-    })
+  async pressAt(device, spot, clickCount) {
+    const letGo = await this.hold(device, spot, clickCount)
+    await letGo()
   }
 
-  async clickAt(spot, clickCount = 1) {
-    for (const type of ["mousePressed", "mouseReleased"]) {
-      await this.send("Input.dispatchMouseEvent", { type, ...spot, button: "left", clickCount })
-    }
-  }
-
-  async tapAt(spot) {
-    await this.send("Input.dispatchTouchEvent", { type: "touchStart", touchPoints: [spot] })
-    await this.send("Input.dispatchTouchEvent", { type: "touchEnd", touchPoints: [] })
-  }
-
-  async click(label) { await this.clickAt(await this.middleOf(label)) }
+  async click(label) { await this.pressAt("mouse", await this.placeOf(label)) }
 
   async press(key, code = key) {
     for (const type of ["keyDown", "keyUp"]) await this.send("Input.dispatchKeyEvent", { type, key, code })

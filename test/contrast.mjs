@@ -2,6 +2,7 @@
 import assert from "node:assert/strict"
 import { test } from "node:test"
 import { openPage } from "./chromium.mjs"
+import { verdict } from "./playing.mjs"
 
 // The words in those elements whose contrast with what's behind them is under 4.5 to 1.
 const hardToRead = (page, selector) => page.run(selector => {
@@ -47,7 +48,7 @@ for (const scheme of ["light", "dark"]) {
     const route = ["Build a course", "Copy Temple Courtyard", "Share", "Close", "Dance it", "Pause", "Back to the builder", "Watch it", "Courses"]
     for (const button of route) {
       await page.run(label => [...document.querySelectorAll("button")].findLast(it => (it.ariaLabel ?? it.textContent) === label).click(), button)
-      if (await page.text(".verdict")) await page.verdict()
+      if (await page.text(".verdict")) await verdict(page)
       assert.deepEqual(await hardToRead(page, "button, [role=alert]"), [], `after ${button}`)
     }
   })

@@ -1,7 +1,8 @@
 #!/usr/bin/env node
 import assert from "node:assert/strict"
 import { test } from "node:test"
-import { openBuilder, openPage } from "./chromium.mjs"
+import { middleOf, openPage } from "./chromium.mjs"
+import { fourAndALift, openBuilder, playToReplay, tryFrom, verdict } from "./playing.mjs"
 
 const replay = page => page.run(() => ({
   card: document.querySelector(".scorecard:not(.away) h1")?.textContent,
@@ -12,26 +13,26 @@ const replay = page => page.run(() => ({
 
 // The last two are pixels from the middle of Leap. A browser gives a finger more leeway than a mouse.
 const beatKeepers = {
-  "a finger": [412, 915, "tapAt", 0, 0],
-  "a finger at Leap's left": [412, 915, "tapAt", -140, 0],
-  "a mouse": [412, 915, "clickAt", 0, 10],
-  "a finger on a small sideways phone": [667, 375, "tapAt", 0, 0],
-  "a finger on a large sideways phone": [844, 390, "tapAt", 0, 0],
+  "a finger": [412, 915, "finger", 0, 0],
+  "a finger at Leap's left": [412, 915, "finger", -140, 0],
+  "a mouse": [412, 915, "mouse", 0, 10],
+  "a finger on a small sideways phone": [667, 375, "finger", 0, 0],
+  "a finger on a large sideways phone": [844, 390, "finger", 0, 0],
 }
 
-for (const [name, [width, height, press, right, down]] of Object.entries(beatKeepers)) {
+for (const [name, [width, height, device, right, down]] of Object.entries(beatKeepers)) {
   test(`${name} that keeps the beat past the music's end leaves the replay alone`, async () => {
     const page = await openPage()
     await page.becomePhone(width, height)
     await page.set({ frameRate: 20 })
     await page.click("Begin the dance")
-    const leap = await page.middleOf("Leap")
+    const leap = await page.placeOf("Leap")
 
     // The last drumbeat is 120 beats after the first.
     await page.wait(2 * 750 + 50)
     for (let beat = 3; beat <= 121; beat++) {
       await page.wait(750)
-      await page[press]({ x: leap.x + right, y: leap.y + down })
+      await page.pressAt(device, { x: leap.x + right, y: leap.y + down })
       if (beat < 120) continue
       assert.deepEqual(await replay(page), {
         card: "The music ran out", total: "320 applause", isPlaying: true, switches: [true, false],
@@ -41,7 +42,7 @@ for (const [name, [width, height, press, right, down]] of Object.entries(beatKee
     // On a sideways phone, the card has to be scrolled to its buttons.
     await page.wait(700)
     await page.run(() => document.querySelector(".scorecard .primary").scrollIntoView({ block: "nearest" }))
-    await page[press](await page.middleOf("Dance again"))
+    await page.pressAt(device, await page.placeOf("Dance again"))
     assert.equal(await page.text("[role=timer]"), "1:30")
   })
 }
@@ -49,25 +50,8 @@ for (const [name, [width, height, press, right, down]] of Object.entries(beatKee
 async function openShortCourse() {
   const page = await openBuilder({ middle: "0000" })
   await page.set({ frameRate: 100 })
-  await page.verdict()
+  await verdict(page)
   return page
-}
-
-// Stops at the replay's first frame.
-async function danceToReplay(page, start, keys) {
-  if (start === "trial") {
-    await page.run(() => document.querySelector("#spot-middle-2").focus())
-    await page.press("t")
-  } else {
-    await page.click("Dance it")
-  }
-
-  for (const key of keys) {
-    await page.press(key)
-    await page.wait(750)
-  }
-
-  await page.run(async () => { while (!document.querySelector(".player")) await rig.pass(10) })
 }
 
 // All that a press could change. Time only passes when it's told to.
@@ -78,34 +62,35 @@ const everything = page => page.run(() => [
   ...[...document.querySelectorAll("input")].map(it => `${it.value} ${it.checked}`),
 ])
 
-const controls = page => page.run(() => [...document.querySelectorAll("button, label, input")].map(it => {
-  const { x, y, width, height } = it.getBoundingClientRect()
-  return { x: x + width / 2, y: y + height / 2 }
-}))
+async function controls(page) {
+  const boxes = await page.run(() => [...document.querySelectorAll("button, label, input")].map(it => it.getBoundingClientRect().toJSON()))
+  return boxes.map(middleOf)
+}
 
-for (const [start, keys] of [["dance", "    f"], ["dance", ""], ["trial", "    f"], ["trial", ""]]) {
+for (const [start, isWon] of [["dance", true], ["dance", false], ["trial", true], ["trial", false]]) {
   for (const device of ["finger", "mouse"]) {
-    test(`after a ${start} that's ${keys ? "won" : "lost"}, a ${device} does nothing for just one second`, async () => {
+    test(`after a ${start} that's ${isWon ? "won" : "lost"}, a ${device} does nothing for just one second`, async () => {
       const page = await openShortCourse()
-      await danceToReplay(page, start, keys)
+      await (start === "trial" ? tryFrom(page, "middle-2") : page.click("Dance it"))
+      await playToReplay(page, isWon ? fourAndALift : ".")
       const places = await controls(page)
       assert.equal(places.length, 11)
       for (const pause of [0, 990]) {
         await page.wait(pause)
         const before = await everything(page)
         for (const place of places) {
-          await (await page.hold(device, place))()
+          await page.pressAt(device, place)
           assert.deepEqual(await everything(page), before)
         }
       }
 
       // This one begins in the second, and ends after it.
-      const again = await page.middleOf("Dance again")
+      const again = await page.placeOf("Dance again")
       const letGo = await page.hold(device, again)
       await page.wait(20)
       await letGo()
       assert.notEqual((await replay(page)).card, undefined)
-      await (await page.hold(device, again))()
+      await page.pressAt(device, again)
       assert.equal((await replay(page)).card, undefined)
     })
   }
@@ -113,7 +98,8 @@ for (const [start, keys] of [["dance", "    f"], ["dance", ""], ["trial", "    f
 
 test("keys work from the replay's first frame, and so does a press in Watch it", async () => {
   const page = await openShortCourse()
-  await danceToReplay(page, "dance", "    f")
+  await page.click("Dance it")
+  await playToReplay(page, fourAndALift)
   await page.run(() => document.querySelectorAll(".scorecard button")[1].focus())
   await page.send("Input.dispatchKeyEvent", { type: "keyDown", key: "Enter", text: "\r", windowsVirtualKeyCode: 13 })
   await page.click("Watch it")

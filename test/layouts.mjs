@@ -47,7 +47,7 @@ for (const [name, [typed, meant]] of Object.entries(layouts)) {
       await page.click("Pause")
       await page.click("Start over")
       for (let beat = 0; beat < 4; beat++) {
-        await page.clickAt({ x: 486, y: 580 })
+        await page.pressAt("mouse", { x: 486, y: 580 })
         await page.wait(750)
       }
 

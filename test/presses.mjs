@@ -2,8 +2,7 @@
 import assert from "node:assert/strict"
 import { test } from "node:test"
 import { openPage } from "./chromium.mjs"
-
-const head = page => page.run(() => document.querySelector("canvas").ariaLabel.match(/on (.*?),/)[1])
+import { head, playToCard } from "./playing.mjs"
 
 // Where far 1's plate and the Leap button are, at the start of any course.
 const pole = { x: 520, y: 450 }
@@ -18,13 +17,7 @@ async function pause(page) {
 // A dance in which Space is pressed on each beat, with a step to the right at the gap, and a lift.
 async function win(page) {
   await page.click("Begin the dance")
-  for (let beat = 0; beat < 24; beat++) {
-    if (beat === 11) await page.press("ArrowRight")
-    await page.press(beat < 23 ? " " : "f")
-    await page.wait(750)
-  }
-
-  await page.wait(6000)
+  await playToCard(page, `${"space ".repeat(11)}right,${"space ".repeat(12)}f`)
 }
 
 const openings = {
@@ -37,7 +30,7 @@ const openings = {
 
 // Slides the panel that has the button, until the button is over that spot.
 async function moveOver(page, button, spot) {
-  const from = await page.middleOf(button)
+  const from = await page.placeOf(button)
   await page.run((x, y) => {
     document.querySelector("dialog, .panel").style.transform = `translate(${x}px, ${y}px)`
   }, spot.x - from.x, spot.y - from.y)
@@ -45,24 +38,24 @@ async function moveOver(page, button, spot) {
 
 // A mouse's double click may be as slow as its owner has set it to be.
 const doubles = {
-  "quick double click": { gap: 100, press: (page, spot, count) => page.clickAt(spot, count) },
-  "slow double click": { gap: 900, press: (page, spot, count) => page.clickAt(spot, count) },
-  "double tap": { gap: 300, press: (page, spot) => page.tapAt(spot) },
+  "quick double click": { gap: 100, device: "mouse" },
+  "slow double click": { gap: 900, device: "mouse" },
+  "double tap": { gap: 300, device: "finger" },
 }
 
 for (const [button, prepare] of Object.entries(openings)) {
-  for (const [name, { gap, press }] of Object.entries(doubles)) {
+  for (const [name, { gap, device }] of Object.entries(doubles)) {
     test(`a ${name} on ${button} doesn't leap, and the next press there does`, async () => {
       for (const [spot, landing] of [[pole, "far 1"], [leap, "middle 2"]]) {
         const page = await openPage()
         await prepare(page)
         await moveOver(page, button, spot)
-        await press(page, spot, 1)
+        await page.pressAt(device, spot, 1)
         await page.wait(gap)
-        await press(page, { x: spot.x + 2, y: spot.y }, 2)
+        await page.pressAt(device, { x: spot.x + 2, y: spot.y }, 2)
         assert.equal(await head(page), "middle 1")
         await page.wait(600)
-        await press(page, spot, 3)
+        await page.pressAt(device, spot, 3)
         assert.equal(await head(page), landing)
       }
     })
@@ -72,21 +65,21 @@ for (const [button, prepare] of Object.entries(openings)) {
 test("a double click outside the guide resumes the dance, and doesn't leap", async () => {
   const page = await openPage()
   await pause(page)
-  await page.clickAt(leap)
+  await page.pressAt("mouse", leap)
   await page.wait(100)
-  await page.clickAt(leap, 2)
+  await page.pressAt("mouse", leap, 2)
   assert.equal(await page.text("dialog"), undefined)
   assert.equal(await head(page), "middle 1")
 })
 
 test("a single click on Begin doesn't cost the press on the first beat, or one elsewhere", async () => {
-  for (const { press } of [doubles["quick double click"], doubles["double tap"]]) {
+  for (const device of ["mouse", "finger"]) {
     for (const [gap, spot, landing] of [[600, leap, "middle 2"], [50, pole, "far 1"]]) {
       const page = await openPage()
       await moveOver(page, "Begin the dance", leap)
-      await press(page, leap, 1)
+      await page.pressAt(device, leap, 1)
       await page.wait(gap)
-      await press(page, spot, 1)
+      await page.pressAt(device, spot, 1)
       assert.equal(await head(page), landing)
     }
   }
@@ -96,7 +89,7 @@ test("in the dance, clicks that the browser counts as a double are both leaps", 
   const page = await openPage()
   await page.click("Begin the dance")
   for (const [count, landing] of [[1, "middle 2"], [2, "middle 3"]]) {
-    await page.clickAt(leap, count)
+    await page.pressAt("mouse", leap, count)
     assert.equal(await head(page), landing)
     await page.wait(400)
   }
