@@ -1,8 +1,9 @@
 #!/usr/bin/env node
+// A double click on whatever starts or resumes a dance makes no move.
 import assert from "node:assert/strict"
 import { test } from "node:test"
 import { openPage } from "./chromium.mjs"
-import { head, playToCard } from "./playing.mjs"
+import { head, openBuilder, play, playToCard, verdict } from "./playing.mjs"
 
 // Where far 1's plate and the Leap button are, at the start of any course.
 const pole = { x: 520, y: 450 }
@@ -28,12 +29,12 @@ const openings = {
   "Next course": win,
 }
 
-// Slides the panel that has the button, until the button is over that spot.
-async function moveOver(page, button, spot) {
+// Slides the button's panel, or another element that holds it, until the button is over that spot.
+async function moveOver(page, button, spot, holder = "dialog, .panel") {
   const from = await page.placeOf(button)
-  await page.run((x, y) => {
-    document.querySelector("dialog, .panel").style.transform = `translate(${x}px, ${y}px)`
-  }, spot.x - from.x, spot.y - from.y)
+  await page.run((holder, x, y) => {
+    document.querySelector(holder).style.transform = `translate(${x}px, ${y}px)`
+  }, holder, spot.x - from.x, spot.y - from.y)
 }
 
 // A mouse's double click may be as slow as its owner has set it to be.
@@ -60,6 +61,32 @@ for (const [button, prepare] of Object.entries(openings)) {
       }
     })
   }
+}
+
+const builtOpenings = {
+  "the builder's Dance it": ["Dance it", async () => {}],
+  "a stuck lion's Start over": ["Start over", async page => {
+    await page.click("Dance it")
+    await play(page, "space space space space space")
+  }],
+}
+
+for (const [name, [button, prepare]] of Object.entries(builtOpenings)) {
+  test(`a double click on ${name} doesn't leap, and the next press there does`, async () => {
+    const page = await openBuilder({ far: ".0..4.9.9.9", middle: "000000000..99" })
+    await verdict(page)
+    await prepare(page)
+    await moveOver(page, button, pole, "button.primary")
+
+    const heads = []
+    for (const count of [1, 2, 3]) {
+      await page.pressAt("mouse", pole, count)
+      heads.push(await head(page))
+      await page.wait(600)
+    }
+
+    assert.deepEqual(heads, ["middle 1", "middle 1", "far 1"])
+  })
 }
 
 test("a double click outside the guide resumes the dance, and doesn't leap", async () => {

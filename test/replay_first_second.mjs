@@ -1,4 +1,5 @@
 #!/usr/bin/env node
+// A player who is still keeping the beat when a dance ends doesn't work its replay by mistake.
 import assert from "node:assert/strict"
 import { test } from "node:test"
 import { middleOf, openPage } from "./chromium.mjs"

@@ -1,4 +1,5 @@
 #!/usr/bin/env node
+// Which key makes which move, on keyboards for other languages.
 import assert from "node:assert/strict"
 import { test } from "node:test"
 import { openPage } from "./chromium.mjs"
