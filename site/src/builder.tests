@@ -1,6 +1,6 @@
 import test_tabs { BrowserTab, css, role }
 import ./building { build, lay, listed, open_course, poles, ruling, spot, start_afresh }
-import ./playing { open_game }
+import ./playing { applause, four_and_a_lift, open_game, play, whereabouts }
 
 with test_tabs
 
@@ -41,17 +41,6 @@ test "the keys reach every spot of 60 columns, and no further" {
     "near 10, height 0", "near 49, height 4", "near 59, height 3",
   ]
   expect tab.count(css(".spot")) == 180 and tab.count(css(".spot[tabindex='0']")) == 1
-}
-
-test "a course is kept as of its last edit, finished or not" {
-  tab = build("0a")
-  tab.type("Name", "Half done")
-  tab.click("Fast")
-  tab.reload()
-  expect listed(tab) == ["Half done"] and tab.is_visible("A fast drum and 2 poles")
-  open_course(tab, "Half done")
-  expect poles(tab) == ["middle 0, height 0, partner", "middle 1, height 0, envelope, head"]
-  expect tab.value("Name") == "Half done" and tab.attribute("Fast", "aria-pressed") == "true"
 }
 
 test "a name that's empty or too long is refused, and the last good one stays" {
@@ -165,6 +154,38 @@ test "editing doesn't wait for the verdict, and an old verdict is never shown fo
   expect ruling(tab) == "Ready"
   tab.press("ctrl+z")
   expect not tab.is_visible("Ready") and ruling(tab).contains("no way")
+}
+
+test "with the keyboard alone, a course can be named, built and danced" {
+  set_time_limit(2m)
+  tab = open_game()
+  tab_to(tab, "Build a course", key: "shift+tab")
+  tab.press("enter")
+  tab.press("enter")
+  tab_to(tab, "Name")
+  tab.press("ctrl+a")
+  for letter in "a sad fall".chars {
+    tab.press(if letter == ' ' { "space" } else { "{letter}" })
+  }
+
+  expect tab.value("Name") == "a sad fall" and tab.count(css(".spot span")) == 0
+  tab_to(tab, css("#spot-middle-0"))
+  for key in "0 right 0 right 0 right 0".split(' ') { tab.press(key) }
+
+  expect ruling(tab) == "Ready"
+  tab_to(tab, "Dance it")
+  tab.press("space")
+  expect whereabouts(tab).starts_with("Head on middle 1,") and applause(tab) == "0"
+  play(tab, "{four_and_a_lift} .")
+  expect applause(tab) == "580"
+}
+
+fn tab_to(tab: BrowserTab, target: Str, key: Str = "tab") {
+  for _ in 0..20 {
+    if not tab.is_focused(target) { tab.press(key) }
+  }
+
+  expect tab.is_focused(target)
 }
 
 test "random use doesn't break the builder" {

@@ -1,8 +1,9 @@
 // Helpers for page tests of the builder.
 import json
 import test_tabs { BrowserTab, css, wait }
-import ./playing { open_game, open_on_touch_screen }
+import ./playing { advice, open_game, open_on_touch_screen, play, whereabouts }
 import ./rules/design { Design }
+import ./rules/sample_courses { dead_end }
 import ./rules/shelf { Draft, Shelf }
 
 pub fn start_afresh(tab: BrowserTab) {
@@ -94,4 +95,50 @@ pub fn try_from(tab: BrowserTab, pole: Str) {
 pub fn back_to_builder(tab: BrowserTab) {
   tab.press("escape")
   tab.click("Back to the builder")
+}
+
+// Does as a built course's advice says on each beat, by the keyboard, until the lion has the
+// lettuce.
+pub fn follow_advice(tab: BrowserTab) {
+  for _ in 0..120 {
+    words = advice(tab)
+    if words == "The lion has the lettuce!" { return }
+    if words.strip_prefix("Steer to ") is some(rest) { steer_to(tab, rest.cut(',').0) }
+    keys = [
+      ("Ask for a lift", "f"), ("Blink", "a"), ("Peer", "s"), ("Hesitate", "d"),
+      ("eap on", "space"),
+    ]
+    play(tab, keys.first_where(it => words.contains(it.0))?.1 else ".")
+  }
+}
+
+fn place_of(pole: Str) -> (Int, Int) {
+  (lane, some(column)) = pole.cut(' ') else panic("that isn't a pole")
+  (
+    column.to_int() else panic("that isn't a column"),
+    if lane == "far" { 1 } else if lane == "near" { -1 } else { 0 },
+  )
+}
+
+pub fn steer_to(tab: BrowserTab, pole: Str) {
+  goal = place_of(pole)
+  for turn in 0..12 {
+    white = place_of(whereabouts(tab).cut_text("aiming at ").1 else panic("there's always an aim"))
+    if white == goal { return }
+    if white.0 != goal.0 and (white.1 == goal.1 or turn % 3 != 2) {
+      tab.press(if white.0 < goal.0 { "right" } else { "left" })
+    } else {
+      tab.press(if white.1 < goal.1 { "up" } else { "down" })
+    }
+  }
+
+  panic("the arrows didn't get there")
+}
+
+pub fn stuck_on_phone() -> BrowserTab {
+  tab = build_on_touch_screen(dead_end, (390, 500))
+  dance_it(tab)
+  play(tab, ". space space space")
+  expect tab.is_visible("Start over")
+  tab
 }

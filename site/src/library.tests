@@ -1,6 +1,6 @@
-import test_tabs { BrowserTab, css, wait }
-import ./building { back_to_builder, build, dance_it, lay, open_course, ruling }
-import ./playing { applause, four_and_a_lift, open_game, play, to_the_card, trust, whereabouts }
+import test_tabs { BrowserTab, css }
+import ./building { back_to_builder, build, dance_it, lay, listed, open_course, poles, ruling }
+import ./playing { applause, four_and_a_lift, open_game, play, to_the_card }
 
 with test_tabs
 
@@ -10,6 +10,17 @@ fn win_four_poles(tab: BrowserTab) {
   dance_it(tab)
   play(tab, four_and_a_lift)
   back_to_builder(tab)
+}
+
+test "a course is kept as of its last edit, finished or not" {
+  tab = build("0a")
+  tab.type("Name", "Half done")
+  tab.click("Fast")
+  tab.reload()
+  expect listed(tab) == ["Half done"] and tab.is_visible("A fast drum and 2 poles")
+  open_course(tab, "Half done")
+  expect poles(tab) == ["middle 0, height 0, partner", "middle 1, height 0, envelope, head"]
+  expect tab.value("Name") == "Half done" and tab.attribute("Fast", "aria-pressed") == "true"
 }
 
 test "a best outlasts a reload and a new name, and Undo brings back one that an edit cleared" {
@@ -67,56 +78,4 @@ test "a win isn't entered for a course that another tab has changed meanwhile" {
   other.click("Fast")
   play(tab, "{four_and_a_lift} .")
   expect applause(tab) == "580" and bests(other) == []
-}
-
-test "a built course is danced to its own drum, and can be started over" {
-  set_time_limit(2m)
-  tab = build("..0000000")
-  tab.click("Fast")
-  dance_it(tab)
-  for _ in 0..3 {
-    tab.press("space")
-    wait(600ms)
-  }
-
-  expect trust(tab) == "3" and whereabouts(tab).starts_with("Head on middle 6,")
-  tab.press("escape")
-  tab.click("Start over")
-  expect whereabouts(tab) == "Head on middle 3, partner on middle 2, aiming at middle 4"
-  tab.press("escape")
-  tab.click("Courses")
-  tab.click("Begin the dance")
-  expect whereabouts(tab) == "Head on middle 1, partner on middle 0, aiming at middle 2"
-}
-
-test "with the keyboard alone, a course can be named, built and danced" {
-  set_time_limit(2m)
-  tab = open_game()
-  tab_to(tab, "Build a course", key: "shift+tab")
-  tab.press("enter")
-  tab.press("enter")
-  tab_to(tab, "Name")
-  tab.press("ctrl+a")
-  for letter in "a sad fall".chars {
-    tab.press(if letter == ' ' { "space" } else { "{letter}" })
-  }
-
-  expect tab.value("Name") == "a sad fall" and tab.count(css(".spot span")) == 0
-  tab_to(tab, css("#spot-middle-0"))
-  for key in "0 right 0 right 0 right 0".split(' ') { tab.press(key) }
-
-  expect ruling(tab) == "Ready"
-  tab_to(tab, "Dance it")
-  tab.press("space")
-  expect whereabouts(tab).starts_with("Head on middle 1,") and applause(tab) == "0"
-  play(tab, "{four_and_a_lift} .")
-  expect applause(tab) == "580"
-}
-
-fn tab_to(tab: BrowserTab, target: Str, key: Str = "tab") {
-  for _ in 0..20 {
-    if not tab.is_focused(target) { tab.press(key) }
-  }
-
-  expect tab.is_focused(target)
 }

@@ -138,3 +138,18 @@ pub fn fail_to_save(tab: BrowserTab) {
   tab.click("Mute")
   expect tab.has_text(role(:alert), "couldn't be saved")
 }
+
+// No advice is longer than this.
+pub fn held_back_on_phone() -> BrowserTab {
+  tab = begin_on_phone()
+  play(tab, "{to_the_gap} a")
+  expect advice(tab).starts_with("Your partner has no footing!") and tab.is_visible("Suspense ×2")
+  tab
+}
+
+pub fn scroll_to_foot(tab: BrowserTab) { tab.scroll_by(css("html"), 0.0, 5000.0) }
+
+pub fn is_in_view(tab: BrowserTab, target: Str, window_height: Int) -> Bool {
+  box = tab.bounding_box(target)
+  box.y >= 0.0 and box.y + box.height <= F64(window_height)
+}

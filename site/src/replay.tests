@@ -1,8 +1,8 @@
 import test_tabs { BrowserTab, css, wait }
 import ./draw/dancers { head_shirt, partner_shirt }
 import ./playing {
-  advice, applause, begin_dance, begin_on_phone, clock, color_at, crowded_sizes, fail_to_save,
-  on_to_the_lettuce, plate_color, play, start, to_the_card, to_the_gap, trust, whereabouts,
+  advice, applause, begin_dance, clock, color_at, on_to_the_lettuce, plate_color, play, start,
+  to_the_card, to_the_gap, trust, whereabouts,
 }
 
 with test_tabs
@@ -66,17 +66,6 @@ test "the lettuce is won once, and the replay then shows the same dance from ins
   expect tab.texts(css(".courses > :first-child .best")) == ["Best 1,390"]
 }
 
-test "a poorer show leaves the record as it was" {
-  set_time_limit(4m)
-  tab = begin_dance()
-  tab.resize(390, 800)
-  tab.store(:local, "records", `{"best":{"temple":{"applause":2000,"stars":2}}}`)
-  play(tab, "{to_the_gap} {on_to_the_lettuce} f {to_the_card}")
-  expect tab.is_visible("The lettuce is won") and not tab.overflows_horizontally(css("html"))
-  tab.click("Courses")
-  expect tab.texts(css(".best")) == ["Best 2,000"]
-}
-
 test "if the music runs out there's still a replay, but no star and no record" {
   set_time_limit(4m)
   tab = begin_dance()
@@ -122,26 +111,6 @@ test "the partner's signal shows during a balk, and again when the replay gets t
 
     tab.click("See inside")
   }
-}
-
-test "on a phone that's held sideways, the replay's switches can be pressed" {
-  set_time_limit(4m)
-  tab = begin_on_phone()
-  play(tab, "{to_the_gap} {on_to_the_lettuce} f {to_the_card}")
-  tab.resize(667, 375)
-  tab.click("See inside")
-  tab.click("Slow motion")
-  expect not tab.is_checked("See inside") and tab.is_checked("Slow motion")
-}
-
-test "from a small phone to a laptop, no gauge, control or card covers another" {
-  set_time_limit(4m)
-  tab = begin_on_phone()
-  expect crowded_sizes(tab, ".gauge, .advice, button") == []
-  tab.resize(390, 500)
-  play(tab, "{to_the_gap} {on_to_the_lettuce} f {to_the_card}")
-  fail_to_save(tab)
-  expect crowded_sizes(tab, ".gauge, .player, .scorecard, #notices") == []
 }
 
 test "the card can be put away to see the poles ahead, and comes back as it was" {

@@ -1,3 +1,4 @@
+// "Try from here", which starts a dance on any pole of a built course.
 import test_tabs { BrowserTab, css, role, wait }
 import ./building {
   back_to_builder, build, build_design, dance_it, lay, open_course, poles, ruling, spot,

@@ -68,7 +68,7 @@ test "the chart has a way from just the situations that a dancer could win from"
   _ = compare_with_dancing(strewn(seed, 10))
 }
 
-test "that holds on courses with dead ends, and where the quickest way takes a rest or a lift" {
+test "the chart agrees with the slow model at a dead end, and on ways that take a rest or a lift" {
   (first, design) = each<(Action?, Design)>(
     (none, dead_end),
     (some(:rest), takes_a_rest),
@@ -78,7 +78,7 @@ test "that holds on courses with dead ends, and where the quickest way takes a r
   expect compare_with_dancing(design).has(first)
 }
 
-test "that holds on a hundred more, some of which have no way" {
+test "the chart agrees with the slow model on a hundred courses, some of which have no way" {
   set_time_limit(2m)
   ways = List.filled_by(100, seed => compare_with_dancing(strewn(u64(seed), 12)).has(some(:leap)))
   expect ways.count(it => it) > 20 and ways.count(it => not it) > 20

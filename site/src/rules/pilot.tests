@@ -69,7 +69,7 @@ test "wherever the lion has strayed, it's called stuck if it is, and otherwise t
   check_from_everywhere(strewn(seed, 11), pace)
 }
 
-test "that holds at a dead end, where the old advice circles, and where it takes a rest or a lift" {
+test "the advice is right from everywhere at a dead end or a roundabout, and on ways that rest or lift" {
   design = each(dead_end, roundabout, takes_a_rest, takes_a_lift)
   check_from_everywhere(design, each(Pace.all))
 }

@@ -63,7 +63,7 @@ test "after a steady great leap that was a little late, a leap on the next beat 
   expect next.start == 4420 and next.rapport.trust == 5
 }
 
-test "in that leap, one that's off the beat is dropped, and so are a lift and a gesture on it" {
+test "in a late great leap, a leap off the beat is dropped, and so are a lift and a gesture on it" {
   var show = in_late_great_leap()
   show.advance(4079 - show.now)
   show.leap_to(pole_at(show, 7))

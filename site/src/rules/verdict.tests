@@ -118,7 +118,7 @@ test "on any long course that's ready, the advice earns two stars however the be
   expect paces.size == 3
 }
 
-test "the advice wins at the ticket's dead end, and where the old advice goes round in a circle" {
+test "the advice wins past a dead end, and where the coach would go round in a circle" {
   check_ready(ready(each(dead_end, roundabout)))
 }
 

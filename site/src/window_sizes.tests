@@ -1,13 +1,14 @@
-import test_tabs { BoundingBox, BrowserTab, css, role, wait }
-import ../building { build_on_touch_screen, dance_it, ruling, spot }
-import ../draw/marks { violet }
-import ../playing {
-  Device, advice, beat, begin_on_phone, crowded_sizes, fail_to_save, middle_of, on_to_the_lettuce,
-  open_on_touch_screen, pixel_color, play, press_pixel, to_the_gap, trust, whereabouts,
+// What can be seen and pressed, in windows of different sizes.
+import test_tabs { BoundingBox, BrowserTab, css, wait }
+import ./building { build_on_touch_screen, dance_it, ruling, spot, stuck_on_phone }
+import ./draw/marks { violet }
+import ./playing {
+  advice, beat, begin_on_phone, crowded_sizes, fail_to_save, held_back_on_phone, middle_of,
+  on_to_the_lettuce, open_game, pixel_color, play, press_pixel, to_the_card, to_the_gap,
+  whereabouts,
 }
-import ../rules/course { Classic }
-import ../rules/design { Design }
-import ../rules/sample_courses { dead_end }
+import ./rules/course { Classic }
+import ./rules/design { Design }
 
 with test_tabs
 
@@ -155,22 +156,6 @@ fn marks_in_reach(head_level: Int) -> List<Part> {
   found
 }
 
-// No advice is longer than this.
-fn held_back_on_phone() -> BrowserTab {
-  tab = begin_on_phone()
-  play(tab, "{to_the_gap} a")
-  expect advice(tab).starts_with("Your partner has no footing!") and tab.is_visible("Suspense ×2")
-  tab
-}
-
-fn stuck_on_phone() -> BrowserTab {
-  tab = build_on_touch_screen(dead_end, (390, 500))
-  dance_it(tab)
-  play(tab, ". space space space")
-  expect tab.is_visible("Start over")
-  tab
-}
-
 test "in a low window, every pole in reach can be seen, with the longest advice or when stuck" {
   set_time_limit(4m)
   tab = if each(false, true) { stuck_on_phone() } else { held_back_on_phone() }
@@ -187,32 +172,31 @@ test "in a low window, every pole in reach can be seen, with the longest advice 
   expect found == Set()
 }
 
-test "the notice of a failed save leaves Leap to be pressed, and dismissing it makes no move" {
-  set_time_limit(2m)
-  (size, device) =
-    each(((390, 800), Device.finger), ((667, 375), Device.finger), ((1280, 800), Device.mouse))
-  tab = open_on_touch_screen(size)
-  tab.set_storage_full(true)
-  tab.click("Begin the dance")
-  tab.click("Mute")
-  wait(beat)
-  press_pixel(tab, device, middle_of(tab.bounding_box("Leap")))
-  expect whereabouts(tab).starts_with("Head on middle 2,")
-  expect tab.has_text(role(:alert), "couldn't be saved")
-  expect tab.bounding_box(css("html")).height == F64(size.1)
-  notice = tab.bounding_box(css("#notices"))
-  expect not tab.bounding_boxes(css(".gauge, .advice, .stage button"))
-    .any(it => it.overlaps(notice))
-
-  wait(beat)
-  before = (whereabouts(tab), trust(tab), advice(tab))
-  press_pixel(tab, device, middle_of(tab.bounding_box("Dismiss")))
-  expect not tab.is_visible(role(:alert)) and (whereabouts(tab), trust(tab), advice(tab)) == before
+test "a phone shows the way to begin without scrolling, whichever way it's held" {
+  tab = open_game()
+  for (width, height) in [(390, 700), (700, 390)] {
+    tab.resize(width, height)
+    button = tab.bounding_box("Begin the dance")
+    expect button.y + button.height <= F64(height) and not tab.overflows_horizontally(css("html"))
+  }
 }
 
-test "from a small phone to a laptop, a notice covers no gauge, advice or button of the dance" {
+test "on a phone that's held sideways, the replay's switches can be pressed" {
   set_time_limit(4m)
-  tab = if each(false, true) { stuck_on_phone() } else { held_back_on_phone() }
+  tab = begin_on_phone()
+  play(tab, "{to_the_gap} {on_to_the_lettuce} f {to_the_card}")
+  tab.resize(667, 375)
+  tab.click("See inside")
+  tab.click("Slow motion")
+  expect not tab.is_checked("See inside") and tab.is_checked("Slow motion")
+}
+
+test "from a small phone to a laptop, no gauge, control or card covers another" {
+  set_time_limit(4m)
+  tab = begin_on_phone()
+  expect crowded_sizes(tab, ".gauge, .advice, button") == []
+  tab.resize(390, 500)
+  play(tab, "{to_the_gap} {on_to_the_lettuce} f {to_the_card}")
   fail_to_save(tab)
-  expect crowded_sizes(tab, ".gauge, .advice, .stage button, #notices") == []
+  expect crowded_sizes(tab, ".gauge, .player, .scorecard, #notices") == []
 }

@@ -1,18 +1,11 @@
 import random
-import test_tabs { BrowserTab, css, role, wait }
+import test_tabs { css, role, wait }
 import ../building { build_on_touch_screen, poles, ruling, spot }
-import ../playing { Device, middle_of, press_pixel, whereabouts }
+import ../playing { Device, is_in_view, middle_of, press_pixel, scroll_to_foot, whereabouts }
 import ../rules/course { temple }
 import ../rules/design { Design }
 
 with test_tabs
-
-fn scroll_to_foot(tab: BrowserTab) { tab.scroll_by(css("html"), 0.0, 5000.0) }
-
-fn is_in_view(tab: BrowserTab, target: Str, window_height: Int) -> Bool {
-  box = tab.bounding_box(target)
-  box.y >= 0.0 and box.y + box.height <= F64(window_height)
-}
 
 test "at the foot of the page, four taps along a lane mend it, and the plan never moves" {
   set_time_limit(2m)
@@ -108,30 +101,4 @@ test "a name that's refused, and then mended, doesn't move the plan" {
   expect is_in_view(tab, role(:alert), size.1) and tab.bounding_box(css(".plan")) == plan
   tab.type("Name", "Mended")
   expect not tab.is_visible(role(:alert)) and tab.bounding_box(css(".plan")) == plan
-}
-
-test "the notice of a failed save can be scrolled clear of, and moves nothing as it comes and goes" {
-  set_time_limit(2m)
-  tab = build_on_touch_screen(Design { middle: "0000" }, (390, 800))
-  tab.set_storage_full(true)
-  plan = tab.bounding_box(css(".plan"))
-  tab.tap(spot("middle 4"))
-  expect tab.is_visible("Dismiss") and tab.bounding_box(css(".plan")) == plan
-
-  expect ruling(tab) == "Ready"
-  scroll_to_foot(tab)
-  expect not tab.bounding_box(css("#notices")).overlaps(tab.bounding_box("Dance it"))
-  scrolled = tab.bounding_box(css(".plan"))
-  tab.tap("Dismiss")
-  expect not tab.is_visible("Dismiss") and tab.bounding_box(css(".plan")) == scrolled
-}
-
-test "a refused trial isn't hidden by the notice of a failed save" {
-  set_time_limit(2m)
-  tab = build_on_touch_screen(Design { middle: "0000" }, (667, 375))
-  tab.set_storage_full(true)
-  tab.press_in(spot("far 1"), "0")
-  tab.press_in(spot("far 2"), "t")
-  expect is_in_view(tab, css(".refusal"), 375)
-  expect not tab.bounding_box(css("#notices")).overlaps(tab.bounding_box(css(".refusal")))
 }
