@@ -1,5 +1,7 @@
 import test_tabs { BrowserTab, css, role }
-import ./building { build, lay, listed, open_course, poles, ruling, spot, start_afresh }
+import ./building {
+  build, lay, listed, open_course, poles, ruling, spot, start_afresh, start_from_copy,
+}
 import ./playing { applause, four_and_a_lift, open_game, play, whereabouts }
 
 with test_tabs
@@ -98,6 +100,29 @@ test "Undo and Redo go through every edit, of which a spell of typing is one" {
   expect all_of(tab) == stages[6] and not tab.is_disabled("Redo")
   lay(tab, "far", "1")
   expect tab.is_disabled("Redo")
+}
+
+test "each course has its own Undo, which outlasts editing another" {
+  set_time_limit(2m)
+  tab = build("000")
+  tab.press_in(spot("middle 2"), "backspace")
+  tab.press_in(spot("middle 1"), ".")
+  expect poles(tab) == ["middle 0, height 0, partner"]
+  tab.click("Courses")
+  start_from_copy(tab, "Moon Ladder")
+  expect tab.is_disabled("Undo")
+  tab.click("Slow")
+  tab.click("Courses")
+
+  open_course(tab, "My course")
+  for _ in 0..2 { tab.press("ctrl+z") }
+  expect poles(tab)
+    == ["middle 0, height 0, partner", "middle 1, height 0, head", "middle 2, height 0, lettuce"]
+  tab.press("ctrl+y")
+  expect poles(tab) == ["middle 0, height 0, partner", "middle 1, height 0, head"]
+  tab.click("Courses")
+  open_course(tab, "Copy of Moon Ladder")
+  expect tab.attribute("Slow", "aria-pressed") == "true"
 }
 
 test "two tabs can edit at once, and Undo in one never erases the other's work" {

@@ -1,10 +1,10 @@
 // The dance's rules as the page plays them, and which course is on the stage.
 import test_tabs { css, wait }
-import ./building { build, dance_it }
+import ./building { build, dance_it, lay, start_afresh, try_from }
 import ./draw/ink
 import ./playing {
-  advice, applause, beat, begin_dance, clock, color_at, open_game, play, to_the_gap, trust,
-  whereabouts,
+  advice, applause, beat, begin_dance, choose_course, chosen_courses, clock, color_at, leap_every,
+  on_to_the_lettuce, open_game, play, to_the_card, to_the_gap, trust, whereabouts,
 }
 
 with test_tabs
@@ -36,7 +36,7 @@ test "a leap between beats loses trust, and earns nothing" {
 test "on Moon Ladder, a leap on the beat is made while a late great leap is still in the air" {
   set_time_limit(2m)
   tab = open_game()
-  tab.click(css(".courses button", showing: "Moon Ladder"))
+  choose_course(tab, "Moon Ladder")
   tab.click("Begin the dance")
   tab.resize(390, 500)
   for _ in 0..6 {
@@ -92,14 +92,10 @@ test "at the gap the partner signals and holds on, until the head leaves them a 
 
 test "the chosen course is the one that's danced, to its own drum" {
   tab = open_game()
-  tab.click(css(".courses button", showing: "Moon Ladder"))
-  expect tab.texts(css("[aria-pressed=true] b")) == ["Moon Ladder"]
+  choose_course(tab, "Moon Ladder")
+  expect chosen_courses(tab) == ["Moon Ladder"]
   tab.click("Begin the dance")
-  for _ in 0..3 {
-    tab.press("space")
-    wait(600ms)
-  }
-
+  leap_every(tab, 600ms, 3)
   expect trust(tab) == "3"
 }
 
@@ -108,11 +104,7 @@ test "a built course is danced to its own drum, and can be started over" {
   tab = build("..0000000")
   tab.click("Fast")
   dance_it(tab)
-  for _ in 0..3 {
-    tab.press("space")
-    wait(600ms)
-  }
-
+  leap_every(tab, 600ms, 3)
   expect trust(tab) == "3" and whereabouts(tab).starts_with("Head on middle 6,")
   tab.press("escape")
   tab.click("Start over")
@@ -121,4 +113,39 @@ test "a built course is danced to its own drum, and can be started over" {
   tab.click("Courses")
   tab.click("Begin the dance")
   expect whereabouts(tab) == "Head on middle 1, partner on middle 0, aiming at middle 2"
+}
+
+test "the chosen course outlasts a trial, and nothing of the trial is left in its dance" {
+  set_time_limit(2m)
+  tab = open_game()
+  tab.resize(390, 500)
+  choose_course(tab, "Harbor Bridge")
+  start_afresh(tab)
+  lay(tab, "middle", "000000")
+  try_from(tab, "middle 4")
+  tab.press("escape")
+  expect tab.is_visible("Back to the builder")
+  tab.click("Courses")
+  expect chosen_courses(tab) == ["Harbor Bridge"]
+
+  tab.click("Begin the dance")
+  leap_every(tab, 660ms, 3)
+  expect whereabouts(tab) == "Head on middle 4, partner on middle 3, aiming at far 5"
+  expect trust(tab) == "3" and applause(tab) == "60"
+  tab.press("escape")
+  expect tab.is_visible("Resume") and not tab.is_visible("Back to the builder")
+}
+
+test "Next course begins the next one, which is then the chosen course" {
+  set_time_limit(4m)
+  tab = begin_dance()
+  tab.resize(390, 500)
+  play(tab, "{to_the_gap} {on_to_the_lettuce} f {to_the_card}")
+  tab.click("Next course")
+  leap_every(tab, 660ms, 3)
+  expect whereabouts(tab) == "Head on middle 4, partner on middle 3, aiming at far 5"
+  expect trust(tab) == "3"
+  tab.press("escape")
+  tab.click("Courses")
+  expect chosen_courses(tab) == ["Harbor Bridge"]
 }

@@ -153,3 +153,17 @@ pub fn is_in_view(tab: BrowserTab, target: Str, window_height: Int) -> Bool {
   box = tab.bounding_box(target)
   box.y >= 0.0 and box.y + box.height <= F64(window_height)
 }
+
+// Presses Space that many times, to another course's drum.
+pub fn leap_every(tab: BrowserTab, gap: Duration, times: Int) {
+  for _ in 0..times {
+    tab.press("space")
+    wait(gap)
+  }
+}
+
+pub fn choose_course(tab: BrowserTab, title: Str) {
+  tab.click(css(".courses button", showing: title))
+}
+
+pub fn chosen_courses(tab: BrowserTab) -> List<Text> { tab.texts(css("[aria-pressed=true] b")) }

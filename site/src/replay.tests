@@ -1,8 +1,9 @@
-import test_tabs { BrowserTab, css, wait }
+import test_tabs { BrowserTab, becomes_true, css, wait }
+import ./building { build, dance_it }
 import ./draw/dancers { head_shirt, partner_shirt }
 import ./playing {
-  advice, applause, begin_dance, clock, color_at, on_to_the_lettuce, plate_color, play, start,
-  to_the_card, to_the_gap, trust, whereabouts,
+  advice, applause, begin_dance, clock, color_at, four_and_a_lift, on_to_the_lettuce, plate_color,
+  play, start, to_the_card, to_the_gap, trust, whereabouts,
 }
 
 with test_tabs
@@ -141,4 +142,20 @@ test "the card can be put away to see the poles ahead, and comes back as it was"
   tab.click("Put the card away")
   player = tab.bounding_box(css(".player"))
   expect not tab.is_visible("Dance again") and player.y + player.height == 500.0
+}
+
+test "the replay opens a second before the first move, and is played again from there" {
+  set_time_limit(2m)
+  tab = build("0000")
+  tab.resize(390, 500)
+  dance_it(tab)
+  wait(10500ms)
+  play(tab, four_and_a_lift)
+  expect becomes_true(10s, () => tab.is_visible("Replay"))
+  expect clock(tab) == "0:09" and tab.value("Replay position") == "95"
+  expect tab.texts(css(".total")) == ["580 applause"]
+  wait(10s)
+  expect clock(tab) == "0:18"
+  tab.click("Play the replay")
+  expect clock(tab) == "0:09" and tab.value("Replay position") == "95"
 }

@@ -1,7 +1,7 @@
 // "Watch it", which replays the game's own dance of a built course.
 import test_tabs { css, wait }
-import ./building { follow_advice, ruling, start_from_copy }
-import ./playing { applause, clock, open_game, play, to_the_card }
+import ./building { back_to_builder, build, follow_advice, ruling, start_from_copy, try_from }
+import ./playing { applause, clock, four_and_a_lift, open_game, play, to_the_card, whereabouts }
 
 with test_tabs
 
@@ -30,4 +30,37 @@ test "Watch it replays three stars and sets no record, and the advice then earns
   expect tab.name_of(css(".stars")) == "2 of 3 stars" and tab.is_visible("Dance again")
   tab.click("Courses")
   expect tab.count(css(".kept .lit")) == 2 and tab.stored(:local, "records") is none
+}
+
+test "after a trial, Watch it and its Dance it both go from the course's own start" {
+  set_time_limit(2m)
+  tab = build("000000")
+  tab.resize(390, 500)
+  try_from(tab, "middle 4")
+  back_to_builder(tab)
+  tab.click("Watch it")
+  expect tab.name_of(css(".stars")) == "3 of 3 stars"
+  expect tab.texts(css(".total, .goal"))
+    == ["930 applause", "This is the game's own dance, and sets no record."]
+
+  tab.click("Dance it")
+  expect whereabouts(tab).starts_with("Head on middle 1, partner on middle 0,")
+  play(tab, "{four_and_a_lift} {to_the_card}")
+  expect tab.texts(css(".total")) == ["640 applause"]
+  expect tab.has_text(css(".goal"), "The next star takes 770.")
+  tab.click("Back to the builder")
+  expect tab.texts(css(".best")) == ["Best 640"]
+}
+
+test "a course in the last four columns is judged and watched like any other" {
+  set_time_limit(2m)
+  empty = ".".repeat(56)
+  tab = build(empty + "00.0", near: empty + "..a")
+  expect ruling(tab) == "Ready" and tab.is_visible("Two stars take 770, and three take 920.")
+  tab.click("Watch it")
+  expect tab.texts(css(".total")) == ["930 applause"]
+  expect tab.texts(css("tbody tr")) == [
+    "Footwork 1 10", "Lift 1 200", "Blink 1 60", "Peer 1 60", "Hesitate 1 20", "Red envelope 1 80",
+    "Lettuce 1 500",
+  ]
 }

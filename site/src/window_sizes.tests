@@ -3,8 +3,8 @@ import test_tabs { BoundingBox, BrowserTab, css, wait }
 import ./building { build_on_touch_screen, dance_it, ruling, spot, stuck_on_phone }
 import ./draw/marks { violet }
 import ./playing {
-  advice, beat, begin_on_phone, crowded_sizes, fail_to_save, held_back_on_phone, middle_of,
-  on_to_the_lettuce, open_game, pixel_color, play, press_pixel, to_the_card, to_the_gap,
+  advice, beat, begin_dance, begin_on_phone, crowded_sizes, fail_to_save, held_back_on_phone,
+  middle_of, on_to_the_lettuce, open_game, pixel_color, play, press_pixel, to_the_card, to_the_gap,
   whereabouts,
 }
 import ./rules/course { Classic }
@@ -170,6 +170,22 @@ test "in a low window, every pole in reach can be seen, with the longest advice 
   }
 
   expect found == Set()
+}
+
+test "the advice is above the poles only in a window up to 720 high that's 3:2 or wider" {
+  set_time_limit(2m)
+  tab = begin_dance()
+  for (width, height) in [(1280, 720), (1080, 720)] {
+    tab.resize(width, height)
+    box = tab.bounding_box(css(".advice"))
+    expect box.y + box.height <= F64(height) / 4.0
+  }
+
+  for (width, height) in [(1280, 721), (1079, 720)] {
+    tab.resize(width, height)
+    box = tab.bounding_box(css(".advice"))
+    expect 0.0 <= tab.bounding_box(css(".moves")).y - (box.y + box.height) <= 10.0
+  }
 }
 
 test "a phone shows the way to begin without scrolling, whichever way it's held" {
