@@ -5,7 +5,7 @@ import ./judging
 import ./library
 import ./rules/design { Design, Drum, Level, Post, Spot }
 import ./rules/shelf { Draft, Kept, Name }
-import ./rules/trial { Trial }
+import ./rules/trial
 import ./rules/verdict { Verdict }
 
 // What a press on a spot does.
@@ -107,7 +107,7 @@ fn try_from(spot: Spot) {
   match @verdict else verdict.judge(tried) {
     :faulty(fault, _) => @refused = (tried, "The course isn't ready. {fault.text}")
     :ready(found) => {
-      begun = Trial(found, spot) catch reason {
+      begun = trial.starting_on(found.charted, spot) catch reason {
         @refused = (tried, reason.text())
         return
       }

@@ -8,11 +8,10 @@ import ./replay
 import ./rules/coach { Advice }
 import ./rules/course { Classic, Course, music_length }
 import ./rules/gesture { Gesture }
-import ./rules/pilot
+import ./rules/pilot { Charted }
 import ./rules/pole { Pole }
 import ./rules/show { Show }
 import ./rules/steering { Direction }
-import ./rules/trial { Trial }
 import ./rules/verdict { Ready }
 import ./sound/band
 import ./stopwatch { Stopwatch }
@@ -28,7 +27,7 @@ pub data Visit {
   id: Int,
   ready: Frozen<Ready>,
   is_watching: Bool = false,
-  trial: Frozen<Trial>? = none,
+  trial: Frozen<Charted>? = none,
 }
 
 // Unless there's a visit, the stage has the old course that was last chosen.
@@ -77,10 +76,10 @@ var refusal: Advice? = none
 pub live aim = steering.aim(@show, pointed_pole() else @steered)
 pub live advice = if @counsel == :stuck { @counsel } else { @refusal else @counsel }
 
-live counsel = if @visit?.trial is some(tried) {
-  pilot.advise(tried.chart, tried.pace, @show, @aim)
-} else if @visit is some(built) {
-  pilot.advise(built.ready.chart, built.ready.pace, @show, @aim)
+live charted = @visit?.trial else @visit?.ready.charted
+
+live counsel = if @charted is some(charted) {
+  charted.advise(@show, @aim)
 } else {
   coach.advise(@show, @aim)
 }
@@ -124,7 +123,7 @@ pub fn begin(chosen: Classic) {
   start_over()
 }
 
-pub fn begin_visit(id: Int, ready: Frozen<Ready>, trial: Frozen<Trial>? = none) {
+pub fn begin_visit(id: Int, ready: Frozen<Ready>, trial: Frozen<Charted>? = none) {
   @visit = Visit { id, ready, trial }
   start_over()
 }
@@ -138,7 +137,7 @@ pub fn watch_showpiece(id: Int, ready: Frozen<Ready>) {
 
 pub fn start_over() {
   if edit @visit is some(built) { built.is_watching = false }
-  @show = Show(@visit?.trial?.course else @visit?.ready.course else @classic.course())
+  @show = Show(@charted?.course else @classic.course())
   @phase = :dancing
   (@steered, @pointer, @refusal) = (none, none, none)
   band.start_from(0)

@@ -2,6 +2,7 @@
 // everyone who follows it on the beat makes the same dance.
 import ./chart { Chart, Way }
 import ./coach { Advice }
+import ./course { Course }
 import ./pole { Pole }
 import ./rapport
 import ./show { Show }
@@ -10,6 +11,11 @@ import ./steering
 // How much of the music a course can spare. A brisk pace leaves out the gestures, and a hurried one
 // also keeps to the quickest way.
 pub type Pace = leisurely | brisk | hurried
+
+// All that it takes to dance a built course or a trial of one, and to advise on it.
+pub data Charted { course: Course, chart: Chart, pace: Pace }
+
+pub fn Charted.advise(self, show: Show, aim: Pole) -> Advice { advise(@chart, @pace, show, aim) }
 
 pub fn advise(chart: Chart, pace: Pace, show: Show, aim: Pole) -> Advice {
   claim (result == :stuck)

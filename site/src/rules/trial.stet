@@ -2,12 +2,11 @@
 import ./chart { Chart }
 import ./course { Course }
 import ./design { Design, Spot, column_spacing }
-import ./pilot { Pace }
+import ./pilot { Charted }
 import ./pole { Pole, Stance, widest_stance }
 import ./rapport { Rapport }
 import ./rehearsal
 import ./terms { is_near, is_nearest_behind }
-import ./verdict { Ready }
 
 // Why a trial can't start. The pole is the one that the partner would start on.
 pub type Refusal = empty_spot | nothing_behind | too_wide(Pole) | too_steep(Pole)
@@ -23,10 +22,8 @@ pub fn Refusal.text(self) -> Text {
   }
 }
 
-// All that it takes to dance a trial, and to advise on it.
-pub data Trial { course: Course, chart: Chart, pace: Pace }
-
-pub fn Trial.new(ready: Ready, spot: Spot) -> Trial {
+// A ready course, charted for a start on that spot.
+pub fn starting_on(ready: Charted, spot: Spot) -> Charted {
   course = course_from(ready.course.design, spot)
   layout = course.layout()
 
@@ -34,7 +31,7 @@ pub fn Trial.new(ready: Ready, spot: Spot) -> Trial {
   // this one, it has all that follow too, and the search needn't be made again.
   is_charted = ready.chart.way(layout.start, Rapport {}) is not none
   chart = if is_charted { ready.chart } else { Chart(layout, course.beat()) }
-  Trial { course, chart, pace: rehearsal.winning_pace(course, chart) else :hurried }
+  Charted { course, chart, pace: rehearsal.winning_pace(course, chart) else :hurried }
 }
 
 // The course as it's danced from that spot.

@@ -1,11 +1,13 @@
 import ./course { temple }
 import ./dancing { await_beat, dance, follow_words, pole_at }
 import ./design { Lane }
+import ./pilot { Pace }
 import ./review { Best }
 import ./sample_courses { dead_end, eased_maze, ready, strewn }
 import ./show { Show }
 import ./slow_model { dance_everywhere }
 import ./steering
+import ./verdict
 
 fn partner_for(design: Design, lane: Lane, column: Int) -> Text {
   course = course_from(design, Spot { lane, column }) catch refusal { return refusal.text() }
@@ -64,11 +66,9 @@ test "going round to the starting pole again earns only the envelope on the part
   expect show.crowd.cheers.map(it => it.feat) == [:envelope]
 }
 
-fn words(trial: Trial, show: Show) -> Text {
-  pilot.advise(trial.chart, trial.pace, show, steering.aim(show, none)).text()
-}
+fn words(trial: Charted, show: Show) -> Text { trial.advise(show, steering.aim(show, none)).text() }
 
-fn follow(trial: Trial, take show: Show) -> Show {
+fn follow(trial: Charted, take show: Show) -> Show {
   while not show.is_over() and not show.has_lettuce() {
     follow_words(edit show, words(trial, show))
     await_beat(edit show)
@@ -79,17 +79,17 @@ fn follow(trial: Trial, take show: Show) -> Show {
 
 test "the advice wins from before a dead end, and in it says at once that the lion is stuck" {
   (column, can_win) = each((3, true), (5, false))
-  trial = Trial(ready(dead_end), Spot { lane: :middle, column })
+  trial = starting_on(ready(dead_end).charted, Spot { lane: :middle, column })
   expect follow(trial, Show(trial.course)).has_lettuce() == can_win
   expect words(trial, Show(trial.course)).starts_with("The lion is stuck.") == not can_win
 }
 
 // Returns, for each trial that can start, whether it can be won, and whether the course's own chart
 // has a way from its start.
-fn compare_with_dancing(found: Ready) -> List<(Bool, Bool)> {
+fn compare_with_dancing(found: Charted) -> List<(Bool, Bool)> {
   var kinds = List<(Bool, Bool)>()
   for head in found.course.design.poles() {
-    trial = Trial(found, Spot.of(head)) catch _ { continue }
+    trial = starting_on(found, Spot.of(head)) catch _ { continue }
     danced = dance_everywhere(trial.course)
     for (show, can_win) in danced { expect words(trial, show).contains("stuck") == not can_win }
 
@@ -106,7 +106,7 @@ test "from any pole, the lion is called stuck just when it is, and otherwise the
   var kinds = List<(Bool, Bool)>()
   for seed in 0..150 {
     :ready(found) = verdict.judge(strewn(u64(seed), 10)) else continue
-    kinds += compare_with_dancing(found)
+    kinds += compare_with_dancing(found.charted)
   }
 
   for kind in [(true, true), (true, false), (false, false)] {
@@ -117,10 +117,10 @@ test "from any pole, the lion is called stuck just when it is, and otherwise the
 test "on a course that's short of time, a trial near the end has time for the gestures" {
   set_time_limit(2m)
   hurried = List.filled_by(20, it => eased_maze(59 - 3 * it)).first_where(it => {
-    verdict.judge(it) is :ready(found) and found.pace == :hurried
+    verdict.judge(it) is :ready(found) and found.charted.pace == :hurried
   }) else panic("one of them needs that pace")
 
   (column, pace) = each<(Int, Pace)>((1, :hurried), (56, :leisurely))
-  trial = Trial(ready(hurried), Spot { lane: :middle, column })
+  trial = starting_on(ready(hurried).charted, Spot { lane: :middle, column })
   expect trial.pace == pace and follow(trial, Show(trial.course)).has_lettuce()
 }

@@ -2,7 +2,7 @@
 import ./chart { Chart }
 import ./course { Course }
 import ./design { Design }
-import ./pilot { Pace }
+import ./pilot { Charted }
 import ./pole { Pole, steepest_climb, widest_stance }
 import ./rehearsal
 import ./review
@@ -19,8 +19,8 @@ pub table Fault | text: Str {
   too_slow      | "There's a way, but the game can't dance it before the music ends, and only gets to the mark."
 }
 
-// All that it takes to dance a built course. The showpiece is the game's own three-star dance.
-pub data Ready { course: Course, chart: Chart, pace: Pace, showpiece: Show }
+// The showpiece is the game's own three-star dance.
+pub data Ready { charted: Frozen<Charted>, showpiece: Show }
 
 pub type Verdict = ready(Frozen<Ready>) | faulty(Fault, marked: List<Pole>)
 
@@ -28,8 +28,8 @@ pub type Verdict = ready(Frozen<Ready>) | faulty(Fault, marked: List<Pole>)
 pub fn judge(design: Design) -> Verdict {
   // A course that's called ready can be won, since here's a show that wins it.
   claim if result is :ready(found) {
-    found.course.design == design
-      and found.showpiece.course == found.course
+    found.charted.course.design == design
+      and found.showpiece.course == found.charted.course
       and review.stars(found.showpiece) == 3
   }
 
@@ -52,7 +52,7 @@ pub fn judge(design: Design) -> Verdict {
   course = Course { design, marks: star_marks(advised, best) }
   showpiece = rehearsal.best_dance(course, chart, pace)
   if review.stars(showpiece) < 3 { panic("the same dance earns the same applause") }
-  :ready(Frozen.of(Ready { course, chart, pace, showpiece }))
+  :ready(Frozen.of(Ready { charted: Frozen.of(Charted { course, chart, pace }), showpiece }))
 }
 
 // The first of the faults that take no dancing to find.

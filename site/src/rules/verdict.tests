@@ -1,7 +1,7 @@
 import ./course { Classic, temple }
 import ./dancing { follow_words }
 import ./design { Drum, Spot }
-import ./pilot
+import ./pilot { Pace }
 import ./sample_courses { dead_end, eased_maze, maze, ready, roundabout, strewn }
 import ./slow_model { dance_everywhere }
 import ./steering
@@ -56,8 +56,8 @@ test "a way that outlasts the music is the fifth fault" { expect said_of(maze) =
 type Player = eager | patient | early | late
 
 fn follow(found: Ready, player: Player) -> Show {
-  var show = Show(found.course)
-  beat = found.course.beat()
+  var show = Show(found.charted.course)
+  beat = found.charted.course.beat()
   offset = match player {
     :early => -beat / 10
     :late => beat / 10
@@ -68,7 +68,7 @@ fn follow(found: Ready, player: Player) -> Show {
     if show.has_lettuce() { break }
     show.advance(count * beat + offset - show.now)
     if player == :patient and show.now <= show.last_act().end() { continue }
-    advice = pilot.advise(found.chart, found.pace, show, steering.aim(show, none))
+    advice = found.charted.advise(show, steering.aim(show, none))
     follow_words(edit show, advice.text())
   }
 
@@ -79,7 +79,8 @@ fn check_ready(found: Ready) {
   shows = Player.all.map(it => follow(found, it))
   expect shows.all(it => it.has_lettuce() and review.stars(it) >= 2)
   expect shows.all(it => it.applause() == shows[0].applause())
-  expect found.course.marks[0] < found.course.marks[1] and review.stars(found.showpiece) == 3
+  expect found.charted.course.marks[0] < found.charted.course.marks[1]
+    and review.stars(found.showpiece) == 3
   expect found.showpiece.acts.all(
     it => it.start < 90_000 and it.verdict is not some(:early | :late)
   )
@@ -110,7 +111,7 @@ test "on any long course that's ready, the advice earns two stars however the be
   for drum in Drum.all {
     for from in 2..60 by 3 {
       :ready(found) = judge(eased_maze(from, drum)) else continue
-      paces.add(found.pace)
+      paces.add(found.charted.pace)
       check_ready(found)
     }
   }
@@ -125,7 +126,7 @@ test "the advice wins past a dead end, and where the coach would go round in a c
 test "on a copy of an old course, following the advice earns two stars and not three" {
   found = ready(each(Classic.all).course().design)
   check_ready(found)
-  expect found.pace == :leisurely and review.stars(follow(found, :eager)) == 2
+  expect found.charted.pace == :leisurely and review.stars(follow(found, :eager)) == 2
 }
 
 test "the fullest course is ready, even with an envelope on every pole that can have one" {
@@ -140,7 +141,7 @@ test "the marks for four poles are a tenth under the advice's applause, and over
   // game also hesitates, for 20 and a fourfold lift.
   found = ready(Design { middle: "0000" })
   expect follow(found, :patient).applause() == 800 and found.showpiece.applause() == 870
-  expect found.course.marks == [720, 860]
+  expect found.charted.course.marks == [720, 860]
 }
 
 test "the third star takes more than the advice earns, even where showing off all the way is worse" {

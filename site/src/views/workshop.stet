@@ -137,7 +137,7 @@ view Ruling() {
         some(:faulty(fault, _)) => <span class="is-faulty">{fault.text}</span>
       }
     </p>
-    if builder.ready?.course.marks is some([second, third]) {
+    if builder.ready?.charted.course.marks is some([second, third]) {
       <small class="marks">
         "Two stars take {second.with_commas()}, and three take {third.with_commas()}."
       </small>
