@@ -92,7 +92,7 @@ pub fn open(chosen: Int) {
 
 pub fn dance() {
   (@refused, @was_tried) = (none, false)
-  game.begin_visit(@id, @ready else return)
+  game.begin_built(@id, @ready?.charted else return)
 }
 
 pub fn watch() {
@@ -113,7 +113,7 @@ fn try_from(spot: Spot) {
       }
 
       (@refused, @was_tried) = (none, true)
-      game.begin_visit(@id, found, trial: Frozen.of(begun))
+      game.begin_trial(Frozen.of(begun))
     }
   }
 }

@@ -21,32 +21,28 @@ pub type Phase = title | building | dancing | replay
 pub var phase = Phase.title
 pub var is_paused = false
 
-// A built course that's on the stage. `id` is its place on the shelf. If the player is only
-// watching, the show is the game's own.
-pub data Visit {
-  id: Int,
-  ready: Frozen<Ready>,
-  is_watching: Bool = false,
-  trial: Frozen<Charted>? = none,
-}
-
-// Unless there's a visit, the stage has the old course that was last chosen.
-pub var visit: Visit? = none
+// The old course that was last chosen. It stays chosen while a built course has the stage.
 pub var classic = Classic.temple
+
+// That old course, a built one, a trial of one, or the game's own dance of one for "Watch it". An
+// `id` is a course's place on the shelf.
+pub type OnStage =
+  | classic
+  | built(id: Int, charted: Frozen<Charted>)
+  | trial(Frozen<Charted>)
+  | showpiece(id: Int, charted: Frozen<Charted>)
+
+pub var on_stage = OnStage.classic
 pub var show = warm_up(Classic.temple.course())
 
 // The player can leave at any time, so there's no moment at which a win isn't on record.
-tested claim if @show.has_lettuce() and @visit is none {
+tested claim if @show.has_lettuce() and @on_stage is :classic {
   records.best_on(@classic) is some(best) and best.applause >= @show.crowd.applause(@show.length())
 }
 
-// That goes for a built course too, unless it's a trial, or another tab has changed or deleted it.
-tested claim if @show.has_lettuce()
-    and @visit is some(built)
-    and not built.is_watching
-    and built.trial is none {
-  if library.shelf.courses.get(built.id) is some(kept)
-      and kept.draft.design == @show.course.design {
+// That goes for a built course too, unless another tab has changed or deleted it.
+tested claim if @show.has_lettuce() and @on_stage is :built(id, _) {
+  if library.shelf.courses.get(id) is some(kept) and kept.draft.design == @show.course.design {
     kept.best is some(best) and best.applause >= @show.crowd.applause(@show.length())
   }
 }
@@ -76,12 +72,9 @@ var refusal: Advice? = none
 pub live aim = steering.aim(@show, pointed_pole() else @steered)
 pub live advice = if @counsel == :stuck { @counsel } else { @refusal else @counsel }
 
-live charted = @visit?.trial else @visit?.ready.charted
-
-live counsel = if @charted is some(charted) {
-  charted.advise(@show, @aim)
-} else {
-  coach.advise(@show, @aim)
+live counsel = match @on_stage {
+  :classic => coach.advise(@show, @aim)
+  :built(_, charted) | :trial(charted) | :showpiece(_, charted) => charted.advise(@show, @aim)
 }
 
 fn Pointer.new(event: PointerEvent) -> Pointer {
@@ -109,8 +102,8 @@ fn warm_up(course: Course) -> Show {
 }
 
 pub fn wait_at(chosen: Classic) {
-  @visit = none
-  (@classic, @show, @phase, @is_paused) = (chosen, warm_up(chosen.course()), :title, false)
+  (@classic, @on_stage, @show) = (chosen, :classic, warm_up(chosen.course()))
+  (@phase, @is_paused) = (:title, false)
 }
 
 pub fn go_to_builder() {
@@ -118,29 +111,34 @@ pub fn go_to_builder() {
   @phase = :building
 }
 
-pub fn begin(chosen: Classic) {
-  (@classic, @visit) = (chosen, none)
-  start_over()
+pub fn begin_classic(chosen: Classic) {
+  @classic = chosen
+  begin(:classic, chosen.course())
 }
 
-pub fn begin_visit(id: Int, ready: Frozen<Ready>, trial: Frozen<Charted>? = none) {
-  @visit = Visit { id, ready, trial }
-  start_over()
+pub fn begin_built(id: Int, charted: Frozen<Charted>) { begin(:built(id, charted), charted.course) }
+pub fn begin_trial(charted: Frozen<Charted>) { begin(:trial(charted), charted.course) }
+
+// After a showpiece, it's the player's turn on the same course.
+pub fn start_over() {
+  match @on_stage {
+    :classic => begin_classic(@classic)
+    :built(id, charted) | :showpiece(id, charted) => begin_built(id, charted)
+    :trial(charted) => begin_trial(charted)
+  }
 }
 
-pub fn watch_showpiece(id: Int, ready: Frozen<Ready>) {
-  (@visit, @show) = (Visit { id, ready, is_watching: true }, ready.showpiece)
-  @show.advance(@show.length())
-  open_replay()
+fn begin(next: OnStage, course: Course) {
+  (@on_stage, @show, @phase) = (next, Show(course), :dancing)
+  (@steered, @pointer, @refusal) = (none, none, none)
+  band.start_from(0)
   resume()
 }
 
-pub fn start_over() {
-  if edit @visit is some(built) { built.is_watching = false }
-  @show = Show(@charted?.course else @classic.course())
-  @phase = :dancing
-  (@steered, @pointer, @refusal) = (none, none, none)
-  band.start_from(0)
+pub fn watch_showpiece(id: Int, ready: Frozen<Ready>) {
+  (@on_stage, @show) = (:showpiece(id, ready.charted), ready.showpiece)
+  @show.advance(@show.length())
+  open_replay()
   resume()
 }
 
@@ -229,10 +227,10 @@ pub fn lift() {
   tick()
   @show.lift()
   answer_move()
-  if @visit is some(built) {
-    library.enter(built.id, @show)
-  } else {
-    records.enter(@classic, @show)
+  match @on_stage {
+    :classic => records.enter(@classic, @show)
+    :built(id, _) => library.enter(id, @show)
+    :trial(_) | :showpiece(_, _) => {}
   }
 }
 

@@ -20,7 +20,7 @@ pub view Guide() {
       if game.phase == :dancing {
         <button class="primary" autofocus on.click={game.resume()}>"Resume"</button>
         <button on.click={game.start_over()}>"Start over"</button>
-        if game.visit is not none {
+        if game.on_stage is not :classic {
           <button on.click={game.go_to_builder()}>"Back to the builder"</button>
         }
         <button class="ghost" on.click={game.wait_at(game.classic)}>"Courses"</button>

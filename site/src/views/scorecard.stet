@@ -38,42 +38,37 @@ pub view StarRow(stars: Stars) {
 
 pub view Scorecard() {
   live course = game.classic
-  live is_watching = game.visit?.is_watching else false
-  live trial_start = game.show.course.trial_start
+  live is_trial = game.on_stage is :trial(_)
   live stars = review.stars(game.show)
   live lines = review.lines(game.show.crowd)
 
   <section class="panel scorecard" class.away={not replay.shows_card}>
     // The heading takes the focus, since a last press of Space would set off a button.
     <h1 tabindex="-1" autofocus>
-      if @trial_start is none {
-        {headline(@stars)}
-      } else {
-        {trial_headline(game.show.has_lettuce())}
-      }
+      if @is_trial { {trial_headline(game.show.has_lettuce())} } else { {headline(@stars)} }
     </h1>
     <p class="total">
       <strong>"{@lines.sum(it => it.applause).with_commas()} applause"</strong>
-      if @trial_start is none { <StarRow stars={@stars}/> }
+      if not @is_trial { <StarRow stars={@stars}/> }
     </p>
     <Feats lines={@lines}/>
     <p class="goal">
-      if @is_watching {
-        "This is the game's own dance, and sets no record."
-      } else if @trial_start is some(start) {
-        "This was a trial from {Spot.of(start.head).name()}, and sets no record."
-      } else {
-        {next_goal(game.show.course, @stars)}
+      match game.on_stage {
+        :showpiece(_, _) => "This is the game's own dance, and sets no record."
+        :trial(
+          _
+        ) => "This was a trial from {Spot.of(game.show.layout.start.head).name()}, and sets no record."
+        :classic | :built(_, _) => "{next_goal(game.show.course, @stars)}"
       }
     </p>
     <div class="row">
       <button class="primary" on.click={game.start_over()}>
-        if @is_watching { "Dance it" } else { "Dance again" }
+        if game.on_stage is :showpiece(_, _) { "Dance it" } else { "Dance again" }
       </button>
-      if game.visit is not none {
+      if game.on_stage is not :classic {
         <button on.click={game.go_to_builder()}>"Back to the builder"</button>
       } else if @stars > 0 and Classic.all.get(Int(@course) + 1) is some(next) {
-        <button on.click={game.begin(next)}>"Next course"</button>
+        <button on.click={game.begin_classic(next)}>"Next course"</button>
       }
       <button class="ghost" on.click={game.wait_at(@course)}>"Courses"</button>
     </div>

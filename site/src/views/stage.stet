@@ -29,7 +29,7 @@ fn shot() -> (Int, scene.Lens) {
 }
 
 fn head_name() -> Text {
-  if game.visit?.is_watching else false { "Head" } else { "You" }
+  if game.on_stage is :showpiece(_, _) { "Head" } else { "You" }
 }
 
 pub view Stage() {

@@ -22,7 +22,7 @@ pub view Title() {
     </div>
     <BuiltCourses/>
     <div class="row opening">
-      <button class="primary" autofocus on.click={game.begin(game.classic)}>
+      <button class="primary" autofocus on.click={game.begin_classic(game.classic)}>
         "Begin the dance"
       </button>
       <button on.click={game.pause()}>"How to dance"</button>
