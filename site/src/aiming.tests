@@ -1,4 +1,3 @@
-// Which pole the arrows, a pointer or a finger aim at, and where a press leaps.
 import test_tabs { BrowserTab, css, wait }
 import ./draw/ink
 import ./playing {
@@ -6,7 +5,7 @@ import ./playing {
   start, to_the_gap, trust, whereabouts,
 }
 import ./rules/course { temple }
-import ./rules/design
+import ./rules/design { Spot }
 
 with test_tabs
 
@@ -166,7 +165,7 @@ test "wherever a pole is pressed, from its plate to its foot, the head goes ther
   tab = begin_dance()
   in_reach = ["far 1", "middle 1", "near 1", "middle 2"]
   for pole in temple.layout().poles.filter(it => it.x <= 400) {
-    name = design.Spot.of(pole).name()
+    name = Spot.of(pole).name()
     (x, ground) = (F64(pole.x) + 0.3 * F64(pole.depth), 0.45 * F64(pole.depth))
     top = F64(pole.height)
     for (right, up) in [(18.0, top), (4.0, top / 2.0), (4.0, 20.0), (-12.0, 0.0)] {

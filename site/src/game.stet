@@ -1,17 +1,14 @@
-// The state of the page, and all that the player can do to it.
-import ./draw/camera { Camera }
-import ./draw/props
-import ./draw/space { Point, at }
+// Which screen is showing, what's on the stage, and the moves that the player makes there.
+import ./aiming
 import ./library
 import ./records
 import ./replay
-import ./rules/coach { Advice }
+import ./rules/coach
 import ./rules/course { Classic, Course, music_length }
 import ./rules/gesture { Gesture }
 import ./rules/pilot { Charted }
 import ./rules/pole { Pole }
 import ./rules/show { Show }
-import ./rules/steering { Direction }
 import ./rules/verdict { Ready }
 import ./sound/band
 import ./stopwatch { Stopwatch }
@@ -58,34 +55,12 @@ var settles_at: MonotonicTime? = none
 pub live is_settling = @phase == :replay and @settles_at is not none
 
 var watch = Stopwatch(Clock.monotonic())
-var steered: Pole? = none
 
-// Where a pointer is on the canvas, and the canvas's size.
-data Pointer { position: Point, size: Point }
-
-// It's none unless it's the pointer that steers.
-var pointer: Pointer? = none
-
-// Why the last press on a pole did nothing. It's shown until the player aims or moves again.
-var refusal: Advice? = none
-
-pub live aim = steering.aim(@show, pointed_pole() else @steered)
-pub live advice = if @counsel == :stuck { @counsel } else { @refusal else @counsel }
+pub live advice = if @counsel == :stuck { @counsel } else { aiming.refusal else @counsel }
 
 live counsel = match @on_stage {
-  :classic => coach.advise(@show, @aim)
-  :built(_, charted) | :trial(charted) | :showpiece(_, charted) => charted.advise(@show, @aim)
-}
-
-fn Pointer.new(event: PointerEvent) -> Pointer {
-  Pointer { position: at(event.x, event.y), size: at(event.width, event.height) }
-}
-
-fn pointed_pole() -> Pole? { pole_under(try @pointer) }
-
-fn pole_under(place: Pointer) -> Pole? {
-  camera = Camera.following(@show, @show.now, place.size)
-  props.pole_meant(@show.layout.poles, camera.corner + place.position / camera.scale)
+  :classic => coach.advise(@show, aiming.aim)
+  :built(_, charted) | :trial(charted) | :showpiece(_, charted) => charted.advise(@show, aiming.aim)
 }
 
 // A show in which the lion only looks about.
@@ -130,7 +105,7 @@ pub fn start_over() {
 
 fn begin(next: OnStage, course: Course) {
   (@on_stage, @show, @phase) = (next, Show(course), :dancing)
-  (@steered, @pointer, @refusal) = (none, none, none)
+  aiming.forget()
   band.start_from(0)
   resume()
 }
@@ -190,37 +165,12 @@ fn open_replay() {
   replay.open(@show.acts.get(1)?.start else 0, @show.length())
 }
 
-pub fn steer(direction: Direction) {
-  @steered = steering.next_aim(steering.choices(@show), @aim, direction)
-  (@pointer, @refusal) = (none, none)
-}
-
-pub fn point(event: PointerEvent) {
-  (@steered, @pointer) = (none, Pointer(event))
-  if pointed_pole() == @aim { @refusal = none }
-}
-
-pub fn stop_pointing() { @pointer = none }
-
-pub fn leap_at(event: PointerEvent) {
-  if @show.has_lettuce() { return }
-  pressed = pole_under(Pointer(event)) else return
-  @refusal = coach.objection(@show, pressed)
-  if @refusal is not none { return }
-  leap_to(pressed)
-
-  // A leap forgets the aim. But a mouse stays where it is, and its next press will go there too.
-  if not event.touch { point(event) }
-}
-
-pub fn leap() { leap_to(@aim) }
-
-fn leap_to(target: Pole) {
+pub fn leap_to(target: Pole) {
   tick()
   if @phase != :dancing or not @show.is_ready_to_leap() { return }
   @show.leap_to(target)
   answer_move()
-  (@steered, @pointer) = (none, none)
+  aiming.forget()
 }
 
 pub fn lift() {
@@ -241,7 +191,7 @@ pub fn make_gesture(gesture: Gesture) {
 }
 
 fn answer_move() {
-  @refusal = none
+  aiming.forget_refusal()
   play_along()
 }
 

@@ -1,6 +1,7 @@
 // The keyboard.
 import browser
 import widgets/shortcuts { Command }
+import ./aiming
 import ./builder
 import ./game
 import ./rules/gesture { Gesture }
@@ -54,8 +55,8 @@ pub fn in_latin(event: KeyEvent) -> KeyEvent {
 
 pub fn obey(order: Order) {
   match order {
-    :leap => game.leap()
-    :steer(direction) => game.steer(direction)
+    :leap => game.leap_to(aiming.aim)
+    :steer(direction) => aiming.steer(direction)
     :gesture(gesture) => game.make_gesture(gesture)
     :lift => game.lift()
     :pause => game.pause()

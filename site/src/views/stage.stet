@@ -1,5 +1,6 @@
 // The canvas, and the loop that keeps it painted.
 import browser
+import ../aiming
 import ../draw/scene
 import ../game
 import ../presses
@@ -22,7 +23,7 @@ fn shot() -> (Int, scene.Lens) {
     :title | :building => (game.waiting_time, :quiet)
     :dancing => (
       game.show.now,
-      if game.show.has_lettuce() { :plain } else { :aiming(game.aim, game.advice.pole()) },
+      if game.show.has_lettuce() { :plain } else { :aiming(aiming.aim, game.advice.pole()) },
     )
     :replay => (replay.time, if replay.shows_dancers { :inside(head_name()) } else { :plain })
   }
@@ -37,16 +38,16 @@ pub view Stage() {
   live description = match game.phase {
     :title | :building => "A dancing lion waits on tall poles."
     :replay => "A replay of the dance"
-    :dancing => "Head on {Spot.of(@stance.head).name()}, partner on {Spot.of(@stance.tail).name()}, aiming at {Spot.of(game.aim).name()}"
+    :dancing => "Head on {Spot.of(@stance.head).name()}, partner on {Spot.of(@stance.tail).name()}, aiming at {Spot.of(aiming.aim).name()}"
   }
 
   <canvas
     role="img"
     aria-label={@description}
     on.mount={await animate(element)}
-    on.pointermove={game.point(event)}
-    on.pointerleave={game.stop_pointing()}
-    on.pointerdown={if presses.is_touch(event) { game.leap_at(event) }}
-    on.mousedown={if presses.is_click(event) { game.leap_at(event) }}
+    on.pointermove={aiming.point(event)}
+    on.pointerleave={aiming.stop_pointing()}
+    on.pointerdown={if presses.is_touch(event) { aiming.leap_at(event) }}
+    on.mousedown={if presses.is_click(event) { aiming.leap_at(event) }}
   ></canvas>
 }
