@@ -107,3 +107,16 @@ test("keys work from the replay's first frame, and so does a press in Watch it",
   await page.click("Slow motion")
   assert.deepEqual((await replay(page)).switches, [true, true])
 })
+
+test("the replay of a second dance also takes no presses for one second", async () => {
+  const page = await openShortCourse()
+  for (const button of ["Dance it", "Dance again"]) {
+    await page.click(button)
+    await playToReplay(page, fourAndALift)
+    await page.click("Slow motion")
+    assert.deepEqual((await replay(page)).switches, [true, false])
+    await page.wait(1000)
+    await page.click("Slow motion")
+    assert.deepEqual((await replay(page)).switches, [true, true])
+  }
+})

@@ -18,7 +18,7 @@ import ./views/workshop { Workshop }
 view Page() {
   <main
     class="dark is-{game.phase.name}"
-    class.is-settling={game.is_settling}
+    class.is-settling={presses.is_settling}
     on.keydown={keys.press(event)}
     on.pointerup={presses.release(event)}
   >

@@ -47,13 +47,6 @@ tested claim if @show.has_lettuce() and @on_stage is :built(id, _) {
 // How far through its warm-up the lion on the first screen is.
 pub var waiting_time = 0
 
-// A player may still be keeping the beat when a dance gives way to its replay. So for this long,
-// the replay takes no presses.
-const settling_time = 1s
-
-var settles_at: MonotonicTime? = none
-pub live is_settling = @phase == :replay and @settles_at is not none
-
 var watch = Stopwatch(Clock.monotonic())
 
 pub live advice = if @counsel == :stuck { @counsel } else { aiming.refusal else @counsel }
@@ -139,7 +132,6 @@ task pause_when_left {
 
 // Each frame calls this. So does each move, so that it's judged by its own time and not a frame's.
 pub fn tick() {
-  if @settles_at is some(moment) and Clock.monotonic() >= moment { @settles_at = none }
   if @is_paused { return }
   passed = @watch.lap(Clock.monotonic(), if @phase == :replay { replay.slowdown } else { 1 })
   match @phase {
@@ -160,7 +152,6 @@ fn dance_on(milliseconds: Size) {
 }
 
 fn open_replay() {
-  @settles_at = if @phase == :dancing { Clock.monotonic() + settling_time } else { none }
   @phase = :replay
   replay.open(@show.acts.get(1)?.start else 0, @show.length())
 }

@@ -1,5 +1,6 @@
 // Which presses of a mouse or a finger count. One only works what was under it when it began. The
-// second half of a double click isn't a move, if the first half started or resumed the dance.
+// second half of a double click isn't a move, if the first half started or resumed the dance. None
+// counts in the first second of a dance's replay.
 import browser
 import ./draw/space { at }
 import ./game
@@ -16,6 +17,25 @@ var opening_click: PointerEvent? = none
 // What the latest press began on, or none if it's to do nothing.
 var pressed: Element? = none
 
+// A player may still be keeping the beat when a dance gives way to its replay. So for this long,
+// the replay takes no presses. Nobody was dancing before a showpiece's.
+const settling_time = 1s
+
+live is_after_dance = game.phase == :replay and game.on_stage is not :showpiece(_, _)
+var has_settled = false
+pub live is_settling = @is_after_dance and not @has_settled
+
+// This goes by the frames' clock, as the show does.
+task settle {
+  restart on @is_after_dance
+
+  @has_settled = false
+  if not @is_after_dance { return }
+  settles_at = Clock.monotonic() + settling_time
+  while Clock.monotonic() < settles_at { _ = await Window.next_frame() }
+  @has_settled = true
+}
+
 // As a finger lifts, the browser sends a `mousedown` and a click to whatever is there by then.
 // These listeners come before any element's, so they hold for every control.
 task keep_presses_in_place {
@@ -25,7 +45,7 @@ task keep_presses_in_place {
 }
 
 fn note_start(event: MouseEvent) {
-  @pressed = if game.is_settling { none } else { control_under(event) }
+  @pressed = if @is_settling { none } else { control_under(event) }
 }
 
 fn control_under(event: MouseEvent) -> Element? {
