@@ -1,7 +1,7 @@
 // The words and the confetti that answer each move.
 import browser
 import ../rules/crowd { Cheer }
-import ../rules/rapport { Verdict }
+import ../rules/rapport { Steadiness }
 import ../rules/show { Show }
 import ./camera { Camera }
 import ./expression { chewing_time }
@@ -14,7 +14,7 @@ const paper = [ink.gold, ink.red, ink.cream, "#ff6b8b"]
 const leaves = ["#63c244", "#97e05a", "#3f9b3a"]
 const dull = "#d8c8dc"
 
-table remark(verdict: Verdict) -> Str {
+table remark(steadiness: Steadiness) -> Str {
   :steady  => "On the beat"
   :swerved => "Sharp turn"
   :early   => "Early"
@@ -22,7 +22,7 @@ table remark(verdict: Verdict) -> Str {
 }
 
 pub fn draw(pen: Pen, camera: Camera, show: Show, time: Int, pose: Pose) {
-  draw_verdict(pen, camera, show, time)
+  draw_steadiness(pen, camera, show, time)
   if show.has_lettuce() { draw_feast(pen, show, time, pose) }
 
   for i, cheer in show.crowd.cheers {
@@ -53,17 +53,17 @@ fn caption(cheer: Cheer) -> Text {
 expect caption(Cheer { feat: :great_leap, points: 120, at: 0 }) == "Great leap +120"
 expect caption(Cheer { feat: :blink, points: 0, at: 0 }) == "They've just seen that"
 
-fn draw_verdict(pen: Pen, camera: Camera, show: Show, time: Int) {
+fn draw_steadiness(pen: Pen, camera: Camera, show: Show, time: Int) {
   act = show.act_at(time)
-  verdict = act.verdict else return
+  steadiness = act.steadiness else return
   spot = top_of(act.move.to.head).point() + at(0.0, 32.0)
   ink.faded(pen, 1.0 - ease(F64(time - act.start), 500.0, 900.0), () => {
     ink.words(
       pen,
-      remark(verdict),
+      remark(steadiness),
       spot,
       camera.text_size(),
-      if verdict == :steady { ink.jade } else { "#ff9aa4" },
+      if steadiness == :steady { ink.jade } else { "#ff9aa4" },
     )
   })
 }

@@ -6,7 +6,7 @@ import ./design { Spot, column_count, column_spacing }
 import ./leap
 import ./move { Kind, Move }
 import ./pole { Pole, Stance, widest_stance }
-import ./rapport { Rapport, Verdict, full_trust, great_reach, stride_reach, trust_needed }
+import ./rapport { Rapport, Steadiness, full_trust, great_reach, stride_reach, trust_needed }
 import ./steering
 
 // A stumble is a leap off the beat. That or a lift lowers the trust, and a rest breaks the rhythm,
@@ -89,15 +89,17 @@ fn Effect.new(change: fn(Rapport) -> Rapport) -> Effect {
   Effect { after, before: numbers.map(to => numbers.filter(from => after[from] == to)) }
 }
 
-// The rest and the lift come first, and then each kind of leap with each verdict.
+// The rest and the lift come first, and then each kind of leap with each steadiness.
 const effects = [Effect(it => Rapport { ..it, streak: 0 }), Effect(it => it.after(:lift, none))]
-  + Kind.all.flat_map(kind => Verdict.all.map(verdict => Effect(it => it.after(kind, verdict))))
+  + Kind.all.flat_map(
+    kind => Steadiness.all.map(steadiness => Effect(it => it.after(kind, steadiness)))
+  )
 
 const rest_effect = 0
 const lift_effect = 1
 
-fn leap_effect(kind: Kind, verdict: Verdict) -> Int {
-  2 + Int(kind) * Verdict.all.size + Int(verdict)
+fn leap_effect(kind: Kind, steadiness: Steadiness) -> Int {
+  2 + Int(kind) * Steadiness.all.size + Int(steadiness)
 }
 
 // A set of rapports, with a bit for each number.
@@ -201,7 +203,7 @@ fn leaps(
   unsteered = steering.nearest_ahead(targets, stance.head)
   var links = List<Link>()
   for target in targets {
-    verdict: Verdict = if stance.is_sharp_turn(target) { :swerved } else { :steady }
+    steadiness: Steadiness = if stance.is_sharp_turn(target) { :swerved } else { :steady }
     each_landing(around[target.x / column_spacing], stance, target, (made, allowed) => {
       to = stance_number(made.to)
       if edit links.last() is some(link) and link.to == to {
@@ -210,7 +212,7 @@ fn leaps(
       }
 
       if found[to] is none { found[to] = made.to }
-      (effect, off_beat) = (leap_effect(made.kind, verdict), leap_effect(made.kind, :late))
+      (effect, off_beat) = (leap_effect(made.kind, steadiness), leap_effect(made.kind, :late))
       cost = beats_for(made.kind, beat) * beat_cost + (if target == unsteered { 0 } else { 1 })
       links.push(Link { from, to, allowed, action: :leap, effect, off_beat, cost })
     })

@@ -1,13 +1,13 @@
 // How a show may change as it goes on, and why that makes its replay true to what was seen live.
 import ./move { Move }
-import ./rapport { Verdict, nearest_beat }
+import ./rapport { Steadiness, nearest_beat }
 import ./show { Show }
 
 // Just that move has been added, and it starts as soon as the dancers are free.
-pub spec fn adds_move(earlier: Show, later: Show, made: Move, verdict: Verdict?) -> Bool {
+pub spec fn adds_move(earlier: Show, later: Show, made: Move, steadiness: Steadiness?) -> Bool {
   later.acts.size == earlier.acts.size + 1
     and later.last_act().move == made
-    and later.last_act().verdict == verdict
+    and later.last_act().steadiness == steadiness
     and later.last_act().drumbeat == nearest_beat(earlier.now, earlier.course.beat())
     and later.last_act().start == max(earlier.now, earlier.last_act().end())
 }

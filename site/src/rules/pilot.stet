@@ -50,8 +50,8 @@ fn is_astray(chart: Chart, pace: Pace, show: Show, quickest: Way, target: Pole) 
   if quickest.action == :leap and quickest.target == target { return false }
   if pace == :hurried { return true }
   :ready(leap) = show.plan(target) else return true
-  verdict = rapport.judge(leap.from, target, 0, show.course.beat())
-  onward = chart.way(leap.to, show.rapport().after(leap.kind, verdict)) else return true
+  steadiness = rapport.steadiness_of(leap.from, target, 0, show.course.beat())
+  onward = chart.way(leap.to, show.rapport().after(leap.kind, steadiness)) else return true
   not onward.is_on_beat or onward.rearmost <= leap.from.head.x
 }
 

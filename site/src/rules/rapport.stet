@@ -8,7 +8,7 @@ pub const full_trust = 8
 pub type Trust = Int where 0 <= it <= full_trust
 
 // How a leap felt to the partner.
-pub type Verdict = steady | swerved | early | late
+pub type Steadiness = steady | swerved | early | late
 
 pub table trust_needed(kind: Kind) -> Trust {
   :stride     => 2
@@ -22,7 +22,7 @@ table trust_spent(kind: Kind) -> Int {
   else                 => 0
 }
 
-table trust_earned(verdict: Verdict) -> Int {
+table trust_earned(steadiness: Steadiness) -> Int {
   :steady         => 1
   :swerved        => 0
   :early or :late => -1
@@ -50,15 +50,16 @@ pub fn Rapport.head_reach(self) -> Distance {
 // The partner can always stride, so a lion that loses its trust while stretched out can still walk.
 pub fn Rapport.partner_reach(self) -> Distance { max(@head_reach(), stride_reach) }
 
-// Only a leap has a verdict. A pause to blink or peer leaves the trust and the streak as they were.
-pub fn Rapport.after(self, kind: Kind, verdict: Verdict?) -> Rapport {
-  claim if result.trust > @trust { verdict == some(:steady) }
-  claim result.trust == terms.trust_after(@trust, kind, verdict)
+// Only a leap is steady or not. A pause to blink or peer leaves the trust and the streak as they
+// were.
+pub fn Rapport.after(self, kind: Kind, steadiness: Steadiness?) -> Rapport {
+  claim if result.trust > @trust { steadiness == some(:steady) }
+  claim result.trust == terms.trust_after(@trust, kind, steadiness)
 
-  earned = verdict.map(trust_earned) else 0
+  earned = steadiness.map(trust_earned) else 0
   Rapport {
     trust: (@trust + earned - trust_spent(kind)).clamp(0, full_trust),
-    streak: match verdict {
+    streak: match steadiness {
       some(:steady) => @streak + 1
       none if kind != :balk => @streak
       else => 0
@@ -85,7 +86,7 @@ pub fn nearest_beat(time: Int, beat: Int) -> Int {
 
 // A leap is steady if it's within a fifth of a beat of the drum, and turns by 60 degrees at most.
 // The time and the beat are in milliseconds.
-pub fn judge(stance: Stance, target: Pole, time: Int, beat: Int) -> Verdict {
+pub fn steadiness_of(stance: Stance, target: Pole, time: Int, beat: Int) -> Steadiness {
   proved require time >= 0 and beat > 0
   spec last_beat = time / beat * beat
   spec is_on_beat = 5 * (time - last_beat) <= beat or 5 * (last_beat + beat - time) <= beat

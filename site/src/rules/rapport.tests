@@ -1,13 +1,14 @@
 const start = Stance(Pole { x: 80 }, Pole { x: 0 })
 
 test "the beat's window is a fifth of a beat to either side" {
-  verdicts = [1079, 1080, 1200, 1320, 1321].map(time => judge(start, Pole { x: 160 }, time, 600))
-  expect verdicts == [:early, :steady, :steady, :steady, :late]
+  found =
+    [1079, 1080, 1200, 1320, 1321].map(time => steadiness_of(start, Pole { x: 160 }, time, 600))
+  expect found == [:early, :steady, :steady, :steady, :late]
 }
 
 test "a diagonal or a stamp is clear, and a leap straight sideways isn't" {
-  expect judge(start, each(Pole { x: 160, depth: 70 }, start.head), 600, 600) == :steady
-  expect judge(start, Pole { x: each(0, 80), depth: 70 }, 600, 600) == :swerved
+  expect steadiness_of(start, each(Pole { x: 160, depth: 70 }, start.head), 600, 600) == :steady
+  expect steadiness_of(start, Pole { x: each(0, 80), depth: 70 }, 600, 600) == :swerved
 }
 
 test "steady steps earn a stride, then a lift, then a great leap" {

@@ -6,7 +6,7 @@ import ./history { adds_move, grows_into }
 import ./leap { Plan }
 import ./move { Kind, Move, Pair, Share, whole }
 import ./pole { Pole, Stance }
-import ./rapport { Rapport, Verdict, nearest_beat }
+import ./rapport { Rapport, Steadiness, nearest_beat }
 import ./terms { are_different, is_footing, is_near, is_on, is_open_to_head, is_within_costume }
 
 // Every time here is in milliseconds from the first drumbeat.
@@ -29,7 +29,7 @@ pub data Act {
   start: Start,
   move: Move,
   drumbeat: Int = 0,
-  verdict: Verdict? = none,
+  steadiness: Steadiness? = none,
   rapport: Rapport = Rapport {},
 }
 
@@ -68,12 +68,12 @@ pub type Show {
   claim every i in 1..@acts.size { is_earned(@acts[i].move, @acts[i - 1].rapport.trust) }
   claim every i in 1..@acts.size {
     @acts[i].rapport.trust
-      == terms.trust_after(@acts[i - 1].rapport.trust, @acts[i].move.kind, @acts[i].verdict)
+      == terms.trust_after(@acts[i - 1].rapport.trust, @acts[i].move.kind, @acts[i].steadiness)
   }
   claim 0 <= @now <= @length()
   // Steady leaps can't pile up. Only a great leap outlasts a beat, by 120 ms at most, and it costs
   // 2 of the trust.
-  claim if @last_act().verdict == :steady {
+  claim if @last_act().steadiness == :steady {
     @last_act().end() - @last_act().drumbeat + 60 * @last_act().rapport.trust <= 1410
   }
   // The replay is drawn from the finished show, so nothing may rewrite what's been seen.
@@ -196,7 +196,7 @@ pub fn Show.is_ready(self) -> Bool {
 pub fn Show.is_ready_to_leap(self) -> Bool {
   spec previous = @acts[@acts.size - 1]
   spec nearest = nearest_beat(@now, @course.beat())
-  spec keeps_rhythm = previous.verdict == :steady
+  spec keeps_rhythm = previous.steadiness == :steady
     and nearest >= previous.drumbeat + @course.beat()
     and terms.is_on_beat(@now, nearest, @course.beat())
   claim result == (@is_ready() or (not @crowd.has_seen_lettuce and @now < 90_000 and keeps_rhythm))
@@ -205,7 +205,7 @@ pub fn Show.is_ready_to_leap(self) -> Bool {
   claim if result { previous.end() - @now < 1000 }
 
   if @is_ready() { return true }
-  if @has_lettuce() or @now >= music_length or @last_act().verdict != :steady { return false }
+  if @has_lettuce() or @now >= music_length or @last_act().steadiness != :steady { return false }
   drumbeat = nearest_beat(@now, @course.beat())
   drumbeat >= @last_act().drumbeat + @course.beat()
     and 5 * (@now - drumbeat).abs() <= @course.beat()
@@ -240,8 +240,8 @@ pub fn Show.is_signaling(self, time: Int, aim: Pole?) -> Bool {
 // If the partner has no footing, they hold the head back and the lion balks.
 pub fn Show.leap_to(edit self, target: Pole) {
   spec planned = if old @is_ready_to_leap() { old @plan(target) } else { Plan.out_of_reach }
-  spec judged = rapport.judge(old @stance(), target, old @now, (old @course).beat())
-  claim if planned is :ready(leap) { adds_move(old self, self, leap, judged) }
+  spec felt = rapport.steadiness_of(old @stance(), target, old @now, (old @course).beat())
+  claim if planned is :ready(leap) { adds_move(old self, self, leap, felt) }
   claim if planned is :no_footing {
     adds_move(old self, self, Move.in_place(:balk, old @stance()), none)
   }
@@ -304,15 +304,15 @@ fn Show.take_off(edit self, leap: Move) {
   target = leap.to.head
   is_new_ground = @acts.all(it => it.move.to.head.x < target.x)
   has_envelope = @layout.envelopes.has(target) and not @has_visited(target, @last_act().end())
-  verdict = rapport.judge(leap.from, target, @now, @course.beat())
-  act = @begin(leap, verdict)
+  steadiness = rapport.steadiness_of(leap.from, target, @now, @course.beat())
+  act = @begin(leap, steadiness)
 
-  if verdict is :early | :late { @crowd.see_stumble() }
+  if steadiness is :early | :late { @crowd.see_stumble() }
   if has_envelope { @crowd.see_envelope(act.end()) }
 
   // Only new ground is cheered, or the best dance would be to go round in circles.
   if not is_new_ground { return }
-  if verdict == :steady { @crowd.see_footwork(act.rapport.streak, act.end()) }
+  if steadiness == :steady { @crowd.see_footwork(act.rapport.streak, act.end()) }
   if leap.kind == :stride { @crowd.see_daring(:stride, act.end()) }
   if leap.kind == :great_leap { @crowd.see_daring(:great_leap, act.end()) }
 }
@@ -323,9 +323,9 @@ fn Show.begin_in_place(edit self, kind: Kind) -> Act {
   @begin(Move.in_place(kind, @stance()), none)
 }
 
-fn Show.begin(edit self, next: Move, verdict: Verdict?) -> Act {
+fn Show.begin(edit self, next: Move, steadiness: Steadiness?) -> Act {
   proved require @may_begin(next)
-  proved require if verdict == :steady {
+  proved require if steadiness == :steady {
     next.kind.hop > 0
       and @rapport().allows(next.kind)
       and terms.is_on_beat(@now, nearest_beat(@now, @course.beat()), @course.beat())
@@ -333,7 +333,14 @@ fn Show.begin(edit self, next: Move, verdict: Verdict?) -> Act {
 
   start = max(@now, @last_act().end())
   drumbeat = nearest_beat(@now, @course.beat())
-  act = Act { start, move: next, drumbeat, verdict, rapport: @rapport().after(next.kind, verdict) }
+  act = Act {
+    start,
+    move: next,
+    drumbeat,
+    steadiness,
+    rapport: @rapport().after(next.kind, steadiness),
+  }
+
   @acts.push(act)
   act
 }

@@ -53,13 +53,13 @@ fn in_late_great_leap() -> Show {
 test "after a steady great leap that was a little late, a leap on the next beat waits for it" {
   var show = in_late_great_leap()
   flight = show.last_act()
-  expect flight.move.kind == :great_leap and flight.verdict == :steady
+  expect flight.move.kind == :great_leap and flight.steadiness == :steady
   expect flight.end() == 4420 and flight.rapport.trust == 4
 
   show.advance(each(4200, 4080) - show.now)
   show.leap_to(pole_at(show, 7))
   next = show.last_act()
-  expect next.move.kind == :stride and next.verdict == :steady
+  expect next.move.kind == :stride and next.steadiness == :steady
   expect next.start == 4420 and next.rapport.trust == 5
 }
 
@@ -113,11 +113,11 @@ test "going round in a circle keeps the suspense, but only new ground is cheered
   show.make_gesture(:blink)
   dance(edit show, [2])
   dance(edit show, [1], lane: 1)
-  expect show.last_act().verdict == :swerved
+  expect show.last_act().steadiness == :swerved
   dance(edit show, [0])
   dance(edit show, [1, 1], lane: -1)
   dance(edit show, [1, 2])
-  expect show.last_act().verdict == :steady and show.stance().head.x == 160
+  expect show.last_act().steadiness == :steady and show.stance().head.x == 160
   expect show.points_for(:footwork) == [10] and show.crowd.suspense == 1
 }
 
@@ -274,6 +274,6 @@ test "a player who leaps steadily never has a leap on the next beat ignored" (
     landing = show.last_act().end()
     show.leap_to(target)
     expect show.acts.size == count + 2 and show.stance().head == target
-    expect show.last_act().verdict == :steady and show.last_act().start == max(time, landing)
+    expect show.last_act().steadiness == :steady and show.last_act().start == max(time, landing)
   }
 }

@@ -3,7 +3,7 @@
 // one of those breaks a proof, and doesn't quietly change the rule.
 import ./move { Feet, Kind }
 import ./pole { Pole, Stance }
-import ./rapport { Verdict }
+import ./rapport { Steadiness }
 
 pub spec fn are_different(a: Pole, b: Pole) -> Bool { a.x != b.x or a.depth != b.depth }
 
@@ -30,8 +30,8 @@ spec fn gap_squared(a: Pole, b: Pole) -> Int {
   (a.x - b.x) * (a.x - b.x) + (a.depth - b.depth) * (a.depth - b.depth)
 }
 
-pub spec fn trust_after(trust: Int, kind: Kind, verdict: Verdict?) -> Int {
-  gain = match verdict {
+pub spec fn trust_after(trust: Int, kind: Kind, steadiness: Steadiness?) -> Int {
+  gain = match steadiness {
     some(:steady) => 1
     some(:early | :late) => -1
     else => 0

@@ -82,7 +82,7 @@ fn check_ready(found: Ready) {
   expect found.charted.course.marks[0] < found.charted.course.marks[1]
     and review.stars(found.showpiece) == 3
   expect found.showpiece.acts.all(
-    it => it.start < 90_000 and it.verdict is not some(:early | :late)
+    it => it.start < 90_000 and it.steadiness is not some(:early | :late)
   )
 }
 
