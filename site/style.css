@@ -28,9 +28,9 @@ canvas { position: absolute; inset: 0; width: 100%; height: 100%; }
 .gauges, .controls { position: absolute; inset-inline: 0; padding: 0.75rem; pointer-events: none; }
 .gauges { top: 0; display: flex; gap: 0.5rem; }
 .controls { bottom: 0; }
-.controls, .counsel { display: grid; gap: 0.6rem; justify-items: center; }
+.controls, .advice-bar { display: grid; gap: 0.6rem; justify-items: center; }
 .controls button { pointer-events: auto; }
-.counsel button { min-height: 2.6rem; }
+.advice-bar button { min-height: 2.6rem; }
 .corner { position: absolute; top: 5.4rem; right: 0.75rem; display: flex; gap: 0.4rem; }
 .corner button { width: 2.4rem; height: 2.4rem; border-color: var(--edge); background: var(--glass); }
 
@@ -91,8 +91,8 @@ canvas { position: absolute; inset: 0; width: 100%; height: 100%; }
    and neither it nor the lettuce reaches more than 13vh beyond that. */
 @media (max-height: 720px) and (min-aspect-ratio: 3/2) {
   .controls { top: 0; align-content: end; }
-  .counsel { position: absolute; inset: 5.4rem 6.3rem auto calc(38vw + 13vh); display: flex; gap: 0.3rem; align-items: start; justify-content: center; }
-  .counsel button { flex: none; padding-inline: 0.5rem; }
+  .advice-bar { position: absolute; inset: 5.4rem 6.3rem auto calc(38vw + 13vh); display: flex; gap: 0.3rem; align-items: start; justify-content: center; }
+  .advice-bar button { flex: none; padding-inline: 0.5rem; }
 }
 
 /* On a sideways phone the lettuce hangs among the gauges, and a low pole's label is just over the moves. */
@@ -246,7 +246,7 @@ body:has(> main:not(.is-title)) { padding-bottom: 0; }
 
 .ruling { display: flex; flex: 1 1 18rem; flex-wrap: wrap; gap: 0 0.8rem; align-items: center; min-height: 2.75rem; font-size: 1rem; }
 .is-ready { color: var(--jade); font-size: 1.3rem; }
-.marks { color: #d3c2c9; }
+.thresholds { color: #d3c2c9; }
 .is-faulty { color: #ffb3bb; }
 
 .workshop .refusal { position: sticky; inset-block: 0 var(--notice-room, 0rem); z-index: 2; flex: none; margin: 0; padding: 0.4rem 0.8rem; border-radius: var(--radius); background: #a8142b; color: var(--cream); pointer-events: none; }

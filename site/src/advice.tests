@@ -1,7 +1,7 @@
 // The advice on built courses. rules/coach.tests has the old courses'.
 import test_tabs { css, wait }
 import ./building { back_to_builder, build_design, dance_it, follow_advice, ruling, spot, steer_to }
-import ./draw/marks { violet }
+import ./draw/overlay { violet }
 import ./playing { advice, applause, beat, color_at, play, press_at, trust, whereabouts }
 import ./rules/design { Design }
 import ./rules/sample_courses { dead_end, roundabout }

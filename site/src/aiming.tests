@@ -98,19 +98,19 @@ test "a mouse that rests on a pole after pressing it still aims at it" {
   expect is_aiming_at(tab, "middle 1")
 }
 
-test "wherever the mouse rests, each press leaps to the marked pole, or the advice says why not" {
+test "wherever the mouse rests, each press leaps to the aimed pole, or the advice says why not" {
   set_time_limit(2m)
   tab = begin_dance()
   point_at(tab, (each(60.0, 180.0, 340.0), each(65.0, 140.0)), start)
   for _ in 0..3 {
-    marked = whereabouts(tab).cut_text("aiming at ").1 else panic("there's always an aim")
+    aimed = whereabouts(tab).cut_text("aiming at ").1 else panic("there's always an aim")
     before = whereabouts(tab)
     tab.pointer_down()
     tab.pointer_up()
     if ["That pole is too far.", "That's your partner's"].any(it => advice(tab).starts_with(it)) {
       expect whereabouts(tab) == before
     } else {
-      expect whereabouts(tab).starts_with("Head on {marked},")
+      expect whereabouts(tab).starts_with("Head on {aimed},")
     }
 
     wait(beat)

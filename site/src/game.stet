@@ -49,24 +49,24 @@ pub var waiting_time = 0
 
 var watch = Stopwatch(Clock.monotonic())
 
-pub live advice = if @counsel == :stuck { @counsel } else { aiming.refusal else @counsel }
+pub live advice = if @coaching == :stuck { @coaching } else { aiming.refusal else @coaching }
 
-live counsel = match @on_stage {
+live coaching = match @on_stage {
   :classic => coach.advise(@show, aiming.aim)
   :built(_, charted) | :trial(charted) | :showpiece(_, charted) => charted.advise(@show, aiming.aim)
 }
 
 // A show in which the lion only looks about.
 fn warm_up(course: Course) -> Show {
-  var rehearsal = Show(course)
-  while not rehearsal.is_over() {
+  var idling = Show(course)
+  while not idling.is_over() {
     for gesture in Gesture.all {
-      rehearsal.advance(2600)
-      rehearsal.make_gesture(gesture)
+      idling.advance(2600)
+      idling.make_gesture(gesture)
     }
   }
 
-  rehearsal
+  idling
 }
 
 pub fn wait_at(chosen: Classic) {

@@ -47,7 +47,7 @@ test "a trial's card gives the applause and no stars, and nothing is saved" {
   expect tab.stored(:local, "records") is none
 }
 
-test "a trial that beats the best leaves it, the marks and the link as they were" {
+test "a trial that beats the best leaves it, the thresholds and the link as they were" {
   set_time_limit(2m)
   tab = build("0000")
   tab.resize(390, 500)
@@ -62,7 +62,8 @@ test "a trial that beats the best leaves it, the marks and the link as they were
   play(tab, "a {four_and_a_lift} {to_the_card}")
   expect tab.texts(css(".total")) == ["690 applause"]
   tab.click("Back to the builder")
-  expect tab.texts(css(".marks, .best")) == ["Two stars take 720, and three take 860.", "Best 580"]
+  expect tab.texts(css(".thresholds, .best"))
+    == ["Two stars take 720, and three take 860.", "Best 580"]
   tab.click("Share")
   expect tab.value("Link") == link
 }

@@ -1,7 +1,7 @@
 // What can be seen and pressed, in windows of different sizes.
 import test_tabs { BoundingBox, BrowserTab, css, wait }
 import ./building { build_on_touch_screen, dance_it, ruling, spot, stuck_on_phone }
-import ./draw/marks { violet }
+import ./draw/overlay { violet }
 import ./playing {
   advice, beat, begin_dance, begin_on_phone, crowded_sizes, fail_to_save, held_back_on_phone,
   middle_of, on_to_the_lettuce, open_game, pixel_color, play, press_pixel, to_the_card, to_the_gap,
@@ -94,7 +94,7 @@ const sideways_phones = [(667, 375), (844, 390)]
 // The plate, ring and label of a pole at that depth, which is that many centimeters ahead of the
 // head's and higher. A label keeps its size in pixels, so these are for the smaller phone, and for
 // "near 59" or "middle 59".
-fn marks_of(ahead: Int, depth: Int, higher: Int) -> [Part; 3] {
+fn parts_of_pole(ahead: Int, depth: Int, higher: Int) -> [Part; 3] {
   (x, y) = (F64(ahead) + 0.3 * F64(depth), F64(higher) + 0.45 * F64(depth))
   half = if depth == 0 { 70.0 } else { 58.0 }
   [
@@ -113,8 +113,8 @@ test "on a sideways phone, a low pole that the advice names can be seen and pres
   dance_it(tab)
   play(tab, ". space space .")
   expect advice(tab).starts_with("Steer to near 5") and whereabouts(tab).ends_with("at far 4")
-  [plate, ring, label] = marks_of(160, -70, -78)
-  aimed = marks_of(80, 70, 39)[0]
+  [plate, ring, label] = parts_of_pole(160, -70, -78)
+  aimed = parts_of_pole(80, 70, 39)[0]
   expect hidden(tab, [plate, ring, label, aimed], size, 178.0) == []
 
   // The label really is drawn there, and goes no lower.
@@ -134,12 +134,12 @@ test "on a sideways phone, the white aim can be seen on a low pole" {
   expect ruling(tab) == "Ready"
   tab.press_in(spot("middle 3"), "t")
   expect whereabouts(tab).ends_with("aiming at near 4")
-  expect hidden(tab, [marks_of(80, -70, -78)[0]], size, 178.0) == []
+  expect hidden(tab, [parts_of_pole(80, -70, -78)[0]], size, 178.0) == []
 }
 
-// The marks of every pole that could be within a great leap, from any lane, of a head at that
+// The parts of every pole that could be within a great leap, from any lane, of a head at that
 // level.
-fn marks_in_reach(head_level: Int) -> List<Part> {
+fn parts_in_reach(head_level: Int) -> List<Part> {
   var found = List<Part>()
   for head_depth in [-70, 0, 70] {
     for depth in [-70, 0, 70] {
@@ -147,7 +147,7 @@ fn marks_in_reach(head_level: Int) -> List<Part> {
         further = depth - head_depth
         if ahead * ahead + further * further > 330 * 330 { continue }
         for level in max(head_level - 6, 0)..=min(head_level + 6, 9) {
-          found.extend(marks_of(ahead, depth, 13 * (level - head_level)))
+          found.extend(parts_of_pole(ahead, depth, 13 * (level - head_level)))
         }
       }
     }
@@ -163,7 +163,7 @@ test "in a low window, every pole in reach can be seen, with the longest advice 
   var found = Set<Text>()
   for size in sideways_phones[..] + [(1024, 576), (1280, 650)] {
     for level in 0..=9 {
-      for part in hidden(tab, marks_in_reach(level), size, F64(100 + 13 * level)) {
+      for part in hidden(tab, parts_in_reach(level), size, F64(100 + 13 * level)) {
         found.add(part)
       }
     }

@@ -8,7 +8,7 @@ import ./backdrop
 import ./camera { Camera }
 import ./costume
 import ./ink
-import ./marks
+import ./overlay
 import ./pose { Pose }
 import ./props
 import ./scene
@@ -36,7 +36,7 @@ pub fn paint(canvas: HTMLCanvasElement, design: Design, marked: [Spot], framing:
   for pole in design.poles() {
     props.draw_pole(pen, pole)
     if marked.has(Spot.of(pole)) {
-      ink.ring(pen, top_of(pole).point(), 24.0, 10.0, 7.0, marks.alarm)
+      ink.ring(pen, top_of(pole).point(), 24.0, 10.0, 7.0, overlay.alarm)
     }
 
     if envelopes.has(pole) { props.draw_envelope(pen, pole, 0.0) }
@@ -44,7 +44,7 @@ pub fn paint(canvas: HTMLCanvasElement, design: Design, marked: [Spot], framing:
 
   if design.middle_poles() is [_, _, .., last] { props.draw_hanging_lettuce(pen, last, false, 0.0) }
   if not verdict.has_room_for_lion(design) { return }
-  pose = Pose.at_time(Show(Course.unmarked(design)), 0)
+  pose = Pose.at_time(Show(Course.unrated(design)), 0)
   costume.draw_legs(pen, pose, theme.coat_of(design.drum))
   costume.draw_cover(pen, pose, theme.coat_of(design.drum), 0.0)
 }

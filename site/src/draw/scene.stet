@@ -9,13 +9,13 @@ import ./costume
 import ./dancers
 import ./effects
 import ./ink { Pen }
-import ./marks
+import ./overlay
 import ./pose { Pose }
 import ./props
 import ./space { at }
 import ./theme { Coat }
 
-// `quiet` leaves out the cheers, `aiming` adds the player's marks and the pole that the advice
+// `quiet` leaves out the cheers, `aiming` adds the aim's rings and the pole that the advice
 // names, and `inside` sees through the costume and labels the dancers.
 pub type Lens = quiet | plain | aiming(Pole, named: Pole?) | inside(head_name: Text)
 
@@ -40,7 +40,7 @@ pub fn paint(
   backdrop.draw(pen, camera, theme.sky_of(show.course.design.drum), seconds)
   audience.draw_far_side(pen, camera, excited, beats)
   draw_poles(pen, camera, show, time)
-  if lens is :aiming(aim, _) { marks.draw_on_poles(pen, show, aim) }
+  if lens is :aiming(aim, _) { overlay.draw_on_poles(pen, show, aim) }
 
   pose = Pose.at_time(show, time)
   draw_lion(pen, spare, pose, theme.coat_of(show.course.design.drum), lens, seconds)
@@ -50,19 +50,19 @@ pub fn paint(
   audience.draw_drummer(pen, camera, beats)
 
   if lens is :aiming(aim, named) {
-    if named is some(pole) { marks.draw_named(pen, camera, pole) }
-    marks.draw_beat(pen, show, aim)
+    if named is some(pole) { overlay.draw_named(pen, camera, pole) }
+    overlay.draw_beat(pen, show, aim)
     props.draw_signpost(pen, camera, show.layout.lettuce, show.stance().head)
   }
 
-  if lens is :inside(head_name) { marks.draw_names(pen, camera, pose, head_name) }
+  if lens is :inside(head_name) { overlay.draw_names(pen, camera, pose, head_name) }
   if lens is not :quiet { effects.draw(pen, camera, show, time, pose) }
-  if show.is_signaling(time, lens.aim()) { marks.draw_signal(pen, camera, pose, seconds) }
+  if show.is_signaling(time, lens.aim()) { overlay.draw_signal(pen, camera, pose, seconds) }
 }
 
 fn draw_lion(pen: Pen, spare: HTMLCanvasElement, pose: Pose, coat: Coat, lens: Lens, seconds: F64) {
   if lens is :inside(_) {
-    marks.draw_footing(pen, pose)
+    overlay.draw_footing(pen, pose)
     ink.ghosted(pen, spare, 0.42, layer => costume.draw_cover(layer, pose, coat, seconds))
     costume.draw_legs(pen, pose, coat)
     dancers.draw(pen, pose)

@@ -34,7 +34,7 @@ fn follow(edit show: Show, way: Way) {
 // Returns what the quickest ways begin with, where none stands for being stuck.
 fn compare_with_dancing(design: Design) -> Set<Action?> {
   chart = Chart(Layout.of(design), design.drum.beat)
-  danced = dance_everywhere(Course.unmarked(design))
+  danced = dance_everywhere(Course.unrated(design))
   expect chart.landings().size == Set.of(danced.map(it => it.0.stance().head)).size
   expect danced.all(it => chart.landings().has(it.0.stance().head))
 

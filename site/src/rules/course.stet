@@ -5,13 +5,13 @@ import ./pole { Pole, Stance }
 // The drummer plays for this many milliseconds, and the lettuce has to be taken before they stop.
 pub const music_length = 90_000
 
-// `marks` is the applause that the second and third stars take. The first only takes the lettuce.
-// A trial has a start of its own, in place of the first two middle poles.
-pub data Course { design: Design, marks: [Int; 2], trial_start: Stance? = none }
-  where marks[0] < marks[1]
+// `thresholds` has the applause that the second and third stars take. The first only takes the
+// lettuce. A trial has a start of its own, in place of the first two middle poles.
+pub data Course { design: Design, thresholds: [Int; 2], trial_start: Stance? = none }
+  where thresholds[0] < thresholds[1]
 
 // For a show whose stars don't matter.
-pub fn Course.unmarked(design: Design) -> Course { Course { design, marks: [0, 1] } }
+pub fn Course.unrated(design: Design) -> Course { Course { design, thresholds: [0, 1] } }
 
 pub fn Course.beat(self) -> Int { @design.drum.beat }
 
@@ -34,7 +34,7 @@ pub const temple = Course {
     middle: "000011.1222333..3344..556.6677",
     near: ".0..1....2c3........4",
   },
-  marks: [1800, 2700],
+  thresholds: [1800, 2700],
 }
 
 pub const harbor = Course {
@@ -44,7 +44,7 @@ pub const harbor = Course {
     middle: "11112...33..334.4.4.33....112..2334..5.667",
     near: ".1..2.2........4.e.4...2.1.........e4",
   },
-  marks: [2300, 3300],
+  thresholds: [2300, 3300],
 }
 
 pub const moon = Course {
@@ -54,7 +54,7 @@ pub const moon = Course {
     middle: "0001.2.3......4.55..55...54.3..222..3.4..6..77..8899",
     near: ".0..1.c........4e.....6.5..3......2.3.e",
   },
-  marks: [2800, 4100],
+  thresholds: [2800, 4100],
 }
 
 // The lettuce hangs over the pole that's named for it.

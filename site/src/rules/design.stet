@@ -32,10 +32,10 @@ pub data Post { level: Level, has_envelope: Bool = false }
 // there's only one way to write it.
 pub type Row = Text where is_row(it), "isn't a lane of up to 60 spots"
 
-fn is_row(marks: Str) -> Bool {
-  marks.size <= column_count
-    and marks.bytes.all(it => it is '.' | '0'..='9' | 'a'..='j')
-    and not marks.ends_with(".")
+fn is_row(symbols: Str) -> Bool {
+  symbols.size <= column_count
+    and symbols.bytes.all(it => it is '.' | '0'..='9' | 'a'..='j')
+    and not symbols.ends_with(".")
 }
 
 pub data Design { drum: Drum = :slow, far: Row = "", middle: Row = "", near: Row = "" }
@@ -59,18 +59,18 @@ fn Design.row(self, lane: Lane) -> Str {
 pub fn Design.at(self, spot: Spot) -> Post? {
   match try @row(spot.lane).bytes.get(spot.column) {
     '.' => none
-    mark if mark.is_digit() => Post { level: Int(mark - '0') }
-    mark => Post { level: Int(mark - 'a'), has_envelope: true }
+    symbol if symbol.is_digit() => Post { level: Int(symbol - '0') }
+    symbol => Post { level: Int(symbol - 'a'), has_envelope: true }
   }
 }
 
 pub fn Design.put(edit self, spot: Spot, post: Post?) {
-  var marks = @row(spot.lane).pad_end(column_count, '.').into_bytes()
-  marks[spot.column] =
+  var symbols = @row(spot.lane).pad_end(column_count, '.').into_bytes()
+  symbols[spot.column] =
     post.map(it => u8(it.level) + (if it.has_envelope { 'a' } else { '0' })) else '.'
-  while marks.ends_with(".") { _ = marks.pop() }
+  while symbols.ends_with(".") { _ = symbols.pop() }
 
-  row = marks.utf8_lossy()
+  row = symbols.utf8_lossy()
   match spot.lane {
     :far => @far = row
     :middle => @middle = row

@@ -5,7 +5,7 @@ import ./sample_courses { dead_end, roundabout, strewn, takes_a_lift, takes_a_re
 import ./slow_model { dance_everywhere }
 
 fn chart_of(design: Design) -> Chart { Chart(Layout.of(design), design.drum.beat) }
-fn show_on(design: Design) -> Show { Show(Course.unmarked(design)) }
+fn show_on(design: Design) -> Show { Show(Course.unrated(design)) }
 
 fn words(chart: Chart, show: Show, pace: Pace = :leisurely) -> Text {
   advise(chart, pace, show, steering.aim(show, none)).text()
@@ -50,7 +50,7 @@ test "a way that begins off the beat is described" {
 
 fn check_from_everywhere(design: Design, pace: Pace) {
   chart = chart_of(design)
-  for (reached, can_win) in dance_everywhere(Course.unmarked(design)) {
+  for (reached, can_win) in dance_everywhere(Course.unrated(design)) {
     var show = copy reached
     expect words(chart, show, pace).contains("stuck") == not can_win
     while can_win and not show.is_over() {

@@ -81,11 +81,11 @@ fn flourishes(show: Show) -> List<Advice> {
 }
 
 fn has_time_for(show: Show, chart: Chart, advice: Advice) -> Bool {
-  var trial = copy show
-  obey(edit trial, advice)
-  if trial.has_lettuce() { return true }
-  way = chart.way(trial.stance(), trial.rapport()) else return false
-  way.is_on_beat and trial.now + way.beats * trial.course.beat() < music_length
+  var supposed = copy show
+  obey(edit supposed, advice)
+  if supposed.has_lettuce() { return true }
+  way = chart.way(supposed.stance(), supposed.rapport()) else return false
+  way.is_on_beat and supposed.now + way.beats * supposed.course.beat() < music_length
 }
 
 // Does as the advice says, if that can be done on the beat, and waits for the next free beat.

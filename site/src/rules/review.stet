@@ -23,14 +23,14 @@ pub fn lines(crowd: Crowd) -> List<Line> {
 
 pub fn stars(show: Show) -> Stars {
   spec earned = show.crowd.applause(show.length())
-  spec marks = show.course.marks
+  spec thresholds = show.course.thresholds
   claim (result >= 1) == show.crowd.has_seen_lettuce
-  claim (result >= 2) == (show.crowd.has_seen_lettuce and earned >= marks[0])
-  claim (result == 3) == (show.crowd.has_seen_lettuce and earned >= marks[1])
+  claim (result >= 2) == (show.crowd.has_seen_lettuce and earned >= thresholds[0])
+  claim (result == 3) == (show.crowd.has_seen_lettuce and earned >= thresholds[1])
 
   if not show.has_lettuce() { return 0 }
   applause = show.crowd.applause(show.length())
-  1 + show.course.marks.count(mark => applause >= mark)
+  1 + show.course.thresholds.count(it => applause >= it)
 }
 
 pub data Best { applause: Int, stars: Stars }

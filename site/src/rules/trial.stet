@@ -55,7 +55,7 @@ fn course_from(design: Design, spot: Spot) -> Course {
   head = poles.first_where(
     it => it.x == spot.column * column_spacing and it.depth == spot.lane.depth
   ) else fail Refusal.empty_spot
-  Course { ..Course.unmarked(design), trial_start: opening(poles, head) }
+  Course { ..Course.unrated(design), trial_start: opening(poles, head) }
 }
 
 spec fn stands_on(pole: Pole, spot: Spot) -> Bool {

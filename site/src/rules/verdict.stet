@@ -35,21 +35,21 @@ pub fn judge(design: Design) -> Verdict {
 
   if plain_fault(design) is some((fault, marked)) { return :faulty(fault, marked) }
 
-  // The marks come from the dances, and make no difference to them.
-  unmarked = Course.unmarked(design)
-  entrance = Show(unmarked)
+  // The thresholds come from the dances, and make no difference to them.
+  unrated = Course.unrated(design)
+  entrance = Show(unrated)
   chart = Chart(entrance.layout, design.drum.beat)
   if chart.way(entrance.stance(), entrance.rapport()) is none {
     return :faulty(:no_way, furthest(chart.landings()))
   }
 
-  pace = rehearsal.winning_pace(unmarked, chart) else return :faulty(:too_slow, [
-    rehearsal.follow_advice(unmarked, chart, :hurried).stance().head,
+  pace = rehearsal.winning_pace(unrated, chart) else return :faulty(:too_slow, [
+    rehearsal.follow_advice(unrated, chart, :hurried).stance().head,
   ])
 
-  advised = rehearsal.follow_advice(unmarked, chart, pace).applause()
-  best = rehearsal.best_dance(unmarked, chart, pace).applause()
-  course = Course { design, marks: star_marks(advised, best) }
+  advised = rehearsal.follow_advice(unrated, chart, pace).applause()
+  best = rehearsal.best_dance(unrated, chart, pace).applause()
+  course = Course { design, thresholds: star_thresholds(advised, best) }
   showpiece = rehearsal.best_dance(course, chart, pace)
   if review.stars(showpiece) < 3 { panic("the same dance earns the same applause") }
   :ready(Frozen.of(Ready { charted: Frozen.of(Charted { course, chart, pace }), showpiece }))
@@ -79,9 +79,9 @@ fn furthest(poles: [Pole]) -> List<Pole> {
   poles.filter(it => it.x == x)
 }
 
-// Applause comes in tens. The second mark leaves a tenth of the advised dance's to spare, and the
-// third is three quarters of the way from that dance to the best.
-fn star_marks(advised: Int, best: Int) -> [Int; 2] {
+// Applause comes in tens. The second star's threshold leaves a tenth of the advised dance's to
+// spare, and the third's is three quarters of the way from that dance to the best.
+fn star_thresholds(advised: Int, best: Int) -> [Int; 2] {
   require 0 < advised <= best
   claim result[0] <= advised and result[0] < result[1] <= best
   claim (result[1] > advised) == (best > advised)

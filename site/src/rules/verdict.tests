@@ -79,7 +79,7 @@ fn check_ready(found: Ready) {
   shows = Player.all.map(it => follow(found, it))
   expect shows.all(it => it.has_lettuce() and review.stars(it) >= 2)
   expect shows.all(it => it.applause() == shows[0].applause())
-  expect found.charted.course.marks[0] < found.charted.course.marks[1]
+  expect found.charted.course.thresholds[0] < found.charted.course.thresholds[1]
     and review.stars(found.showpiece) == 3
   expect found.showpiece.acts.all(
     it => it.start < 90_000 and it.steadiness is not some(:early | :late)
@@ -90,7 +90,7 @@ test "a course is ready if it can be won, and otherwise the furthest landings ar
   seed: u64,
 ) {
   design = strewn(seed, 12)
-  danced = dance_everywhere(Course.unmarked(design))
+  danced = dance_everywhere(Course.unrated(design))
   match judge(design) {
     :ready(found) => {
       expect danced[0].1
@@ -131,17 +131,17 @@ test "on a copy of an old course, following the advice earns two stars and not t
 
 test "the fullest course is ready, even with an envelope on every pole that can have one" {
   set_time_limit(2m)
-  mark = each("0", "a")
-  row = mark.repeat(59)
-  check_ready(ready(Design { far: row, middle: "00" + mark.repeat(58), near: row }))
+  pole = each("0", "a")
+  row = pole.repeat(59)
+  check_ready(ready(Design { far: row, middle: "00" + pole.repeat(58), near: row }))
 }
 
-test "the marks for four poles are a tenth under the advice's applause, and over it" {
+test "the thresholds for four poles are a tenth under the advice's applause, and over it" {
   // That's a blink and a peer for 60 each, 30 for two steps, a triple lift and the lettuce. The
   // game also hesitates, for 20 and a fourfold lift.
   found = ready(Design { middle: "0000" })
   expect follow(found, :patient).applause() == 800 and found.showpiece.applause() == 870
-  expect found.charted.course.marks == [720, 860]
+  expect found.charted.course.thresholds == [720, 860]
 }
 
 test "the third star takes more than the advice earns, even where showing off all the way is worse" {

@@ -43,7 +43,7 @@ pub view Controls() {
     </button>
   </div>
   <footer class="controls">
-    <div class="counsel">
+    <div class="advice-bar">
       <p role="status" class="advice" class.urgent={game.advice is :leave_room | :stuck}>
         {game.advice.text()}
       </p>

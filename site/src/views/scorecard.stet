@@ -24,8 +24,8 @@ fn next_goal(course: Course, stars: Stars) -> Text {
     return "To take the lettuce, stand on the last pole and ask for a lift."
   }
 
-  mark = course.marks.get(stars - 1) else return "The two of you danced as one."
-  "The next star takes {mark.with_commas()}. Blink, peer and hesitate before a long leap or a lift."
+  needed = course.thresholds.get(stars - 1) else return "The two of you danced as one."
+  "The next star takes {needed.with_commas()}. Blink, peer and hesitate before a long leap or a lift."
 }
 
 pub view StarRow(stars: Stars) {

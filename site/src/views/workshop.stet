@@ -137,8 +137,8 @@ view Ruling() {
         some(:faulty(fault, _)) => <span class="is-faulty">{fault.text}</span>
       }
     </p>
-    if builder.ready?.charted.course.marks is some([second, third]) {
-      <small class="marks">
+    if builder.ready?.charted.course.thresholds is some([second, third]) {
+      <small class="thresholds">
         "Two stars take {second.with_commas()}, and three take {third.with_commas()}."
       </small>
     }

@@ -1,4 +1,5 @@
-// The marks that show where the head is aiming, and what the partner makes of it.
+// The rings, paths and labels that show where the head is aiming, what the partner makes of it, and
+// who stands where.
 import browser
 import ../rules/design { Spot }
 import ../rules/pole { Pole }
