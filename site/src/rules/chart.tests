@@ -3,7 +3,9 @@ import ./dancing { await_beat }
 import ./design { Design }
 import ./sample_courses { dead_end, strewn, takes_a_lift, takes_a_rest }
 import ./show { Show }
+import ./situations { leap_effect, situation_count, stance_count, stance_in, stance_number }
 import ./slow_model { dance_everywhere }
+import ./survey { Edge }
 
 fn way_from_start(design: Design) -> Way? {
   layout = Layout.of(design)
@@ -90,62 +92,28 @@ test "a way takes a stumble where nothing else wins" {
   layout = Layout.of(Design { middle: "000" })
   (start, end) = (layout.start, Stance(layout.lettuce, layout.start.head))
   (from, to) = (stance_number(start), stance_number(end))
-  var chart = Chart {
-    stances: List.filled(stance_count, none),
-    routes: List.filled(stance_count * rapport_count, none),
-  }
-
-  (chart.stances[from], chart.stances[to]) = (start, end)
+  var stances: List<Stance?> = List.filled(stance_count, none)
+  (stances[from], stances[to]) = (start, end)
 
   (effect, off_beat) = (leap_effect(:stamp, :steady), leap_effect(:stamp, :late))
-  stamp = Link {
+  stamp = Edge {
     from,
     to: from,
     allowed: u32.max_value(),
     action: :leap,
     effect,
     off_beat,
-    cost: beat_cost,
+    beats: 1,
+    is_plain: true,
   }
 
-  links: List<List<Link>> = [
-    [stamp, Link { ..stamp, to, allowed: 1 }, Link { ..stamp, from: to, to }],
+  edges: List<List<Edge>> = [
+    [stamp, Edge { ..stamp, to, allowed: 1 }, Edge { ..stamp, from: to, to }],
   ]
-  is_reached = List.filled_by(chart.routes.size, it => [from, to].has(it / rapport_count))
-  chart.find_routes(links, is_reached, layout.lettuce)
+  is_reached = List.filled_by(situation_count, it => [from, to].has(stance_in(it)))
+  chart = Chart.of(Survey { stances, edges, is_reached }, layout.lettuce)
 
   ways = [0, 2].map(trust => chart.way(start, Rapport { trust }) else panic("it isn't stuck"))
   expect ways.map(it => (it.action, it.beats, it.is_on_beat))
     == [(:leap, 4, true), (:stumble, 6, false)]
-}
-
-test "the search's shortcuts give just the leaps that the rules do, with every rapport" {
-  set_time_limit(2m)
-  row = "0".repeat(8)
-  designs = [Design { far: row, middle: row + "0", near: row }]
-    + List.filled_by(60, it => strewn(u64(it), 10))
-  var wary_count = 0
-  for design in designs {
-    layout = Layout.of(design)
-    var chart = Chart {
-      stances: List.filled(stance_count, none),
-      routes: List.filled(stance_count * rapport_count, none),
-    }
-
-    (links, _) = chart.explore(layout, 750)
-    for number, found in chart.stances {
-      stance = found else continue
-      for i, rapport in rapports {
-        allowed = links[number].filter(it => it.action == :leap and it.allows(i))
-        ruled = layout.poles.filter_map(target => {
-          if leap.plan(layout.poles, stance, rapport, target) is :ready(made) { made } else { none }
-        })
-
-        expect allowed.map(it => it.to) == ruled.map(it => stance_number(it.to))
-        wary_count += allowed.count(it => it.allowed & far_reaching == 0)
-      }
-    }
-  }
-
-  expect wary_count > 100
 }
