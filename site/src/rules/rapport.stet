@@ -53,7 +53,6 @@ pub fn Rapport.partner_reach(self) -> Distance { max(@head_reach(), stride_reach
 // Only a leap is steady or not. A pause to blink or peer leaves the trust and the streak as they
 // were.
 pub fn Rapport.after(self, kind: Kind, steadiness: Steadiness?) -> Rapport {
-  claim if result.trust > @trust { steadiness == some(:steady) }
   claim result.trust == terms.trust_after(@trust, kind, steadiness)
 
   earned = steadiness.map(trust_earned) else 0

@@ -29,7 +29,7 @@ pub fn stars(show: Show) -> Stars {
   claim (result == 3) == (show.crowd.has_seen_lettuce and earned >= thresholds[1])
 
   if not show.has_lettuce() { return 0 }
-  applause = show.crowd.applause(show.length())
+  applause = show.applause()
   1 + show.course.thresholds.count(it => applause >= it)
 }
 
