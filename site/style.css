@@ -21,18 +21,51 @@ button.primary { background: var(--gold); color: #2b1405; font-weight: 700; }
 
 /* The stage */
 
+/* What lies over the stage is placed by these, so that no part covers another. */
+:root {
+  --stage-margin: 0.75rem;
+  --corner-button: 2.4rem;
+  --corner-gap: 0.4rem;
+  --move-height: 2.9rem;
+
+  /* From the top, clear of the gauges. */
+  --below-gauges: 5.4rem;
+
+  /* From the top, clear of the corner's buttons, and of two lines of advice beside them. */
+  --below-corner: calc(var(--below-gauges) + 4.1rem);
+
+  /* From the right, clear of the corner's two buttons. */
+  --beside-corner: calc(var(--stage-margin) + 2 * var(--corner-button) + var(--corner-gap) + 0.35rem);
+
+  /* From the right, clear of the music's gauge. */
+  --beside-music: 6.5rem;
+}
+
+/* Where the picture has the lion, in a window that's wider than it's high. The first two repeat
+   head_share and least_height in src/draw/camera.stet, and have to change with them. */
+:root {
+  --head-x: 38vw;
+  --centimeter: calc(100vh / 600);
+
+  /* From the left, clear of the lion's face and of the lettuce over it. */
+  --past-lion: calc(var(--head-x) + 78 * var(--centimeter));
+
+  /* From the left, clear of a pole that's a great leap ahead, and then of its label. */
+  --past-reach: calc(var(--head-x) + 324 * var(--centimeter) + 3.25rem);
+}
+
 .stage { position: relative; height: 100%; overflow: hidden; user-select: none; }
 canvas { position: absolute; inset: 0; width: 100%; height: 100%; }
 .is-dancing canvas { cursor: pointer; touch-action: none; }
 
-.gauges, .controls { position: absolute; inset-inline: 0; padding: 0.75rem; pointer-events: none; }
+.gauges, .controls { position: absolute; inset-inline: 0; padding: var(--stage-margin); pointer-events: none; }
 .gauges { top: 0; display: flex; gap: 0.5rem; }
 .controls { bottom: 0; }
 .controls, .advice-bar { display: grid; gap: 0.6rem; justify-items: center; }
 .controls button { pointer-events: auto; }
 .advice-bar button { min-height: 2.6rem; }
-.corner { position: absolute; top: 5.4rem; right: 0.75rem; display: flex; gap: 0.4rem; }
-.corner button { width: 2.4rem; height: 2.4rem; border-color: var(--edge); background: var(--glass); }
+.corner { position: absolute; top: var(--below-gauges); right: var(--stage-margin); display: flex; gap: var(--corner-gap); }
+.corner button { width: var(--corner-button); height: var(--corner-button); border-color: var(--edge); background: var(--glass); }
 
 .gauge {
   position: relative;
@@ -66,10 +99,12 @@ canvas { position: absolute; inset: 0; width: 100%; height: 100%; }
 .beads .lit b { color: var(--jade); }
 
 .advice { margin: 0; padding: 0.4rem 1.1rem; border-radius: 1.1rem; background: var(--glass); font-size: 1rem; text-align: center; }
+
+/* This has to come after .gauge and .advice, whose background it replaces. */
 .urgent { background: #a8142b; }
 
 .moves { display: flex; gap: 0.5rem; }
-.moves button { min-height: 2.9rem; padding-inline: 1rem; font-size: 1rem; touch-action: none; }
+.moves button { min-height: var(--move-height); padding-inline: 1rem; font-size: 1rem; touch-action: none; }
 .moves button:not(.primary) { border-color: var(--edge); background: var(--glass); color: var(--cream); }
 .moves button[aria-disabled="true"] { opacity: 0.5; }
 .moves button.wanted { border-color: var(--gold); background: #7a3410; box-shadow: 0 0 16px 2px #ffc94db0; }
@@ -87,17 +122,16 @@ canvas { position: absolute; inset: 0; width: 100%; height: 100%; }
 }
 
 /* In a low, wide window, the poles in reach take all the room from 39vh down to the moves. So the
-   advice goes above them, between the lion and the corner's buttons. The head is 38vw from the left,
-   and neither it nor the lettuce reaches more than 13vh beyond that. */
+   advice goes above them, between the lion and the corner's buttons. */
 @media (max-height: 720px) and (min-aspect-ratio: 3/2) {
   .controls { top: 0; align-content: end; }
-  .advice-bar { position: absolute; inset: 5.4rem 6.3rem auto calc(38vw + 13vh); display: flex; gap: 0.3rem; align-items: start; justify-content: center; }
+  .advice-bar { position: absolute; inset: var(--below-gauges) var(--beside-corner) auto var(--past-lion); display: flex; gap: 0.3rem; align-items: start; justify-content: center; }
   .advice-bar button { flex: none; padding-inline: 0.5rem; }
 }
 
 /* On a sideways phone the lettuce hangs among the gauges, and a low pole's label is just over the moves. */
 @media (max-height: 560px) and (min-aspect-ratio: 3/2) {
-  .trust { max-width: min(21rem, 62vw - 13vh - 6.5rem); margin-right: 0; }
+  .trust { max-width: min(21rem, 100vw - var(--past-lion) - var(--beside-music)); margin-right: 0; }
   .controls { padding-bottom: 0.3rem; }
   .advice { padding: 0.25rem 0.5rem; border-radius: var(--radius); font-size: 0.875rem; line-height: 1.15; }
 }
@@ -108,28 +142,7 @@ canvas { position: absolute; inset: 0; width: 100%; height: 100%; }
   .moves .primary { grid-column: 1 / -1; min-height: 3.6rem; }
 }
 
-.player {
-  display: flex;
-  flex-wrap: wrap;
-  gap: 0.4rem 1.1rem;
-  align-items: center;
-  padding: 0.5rem 1rem 0.5rem 0.5rem;
-  border: 1px solid var(--edge);
-  border-radius: var(--radius);
-  background: var(--glass);
-}
-.player input[type="range"] { flex: 1 1 16rem; width: auto; }
-.card-button { min-width: 11.5rem; }
-
-/* A slider follows a finger without waiting for a click, so dropping that isn't enough. */
-.is-settling input { pointer-events: none; }
-
-@media (max-width: 900px) {
-  .card-button { min-width: 0; padding-inline: 0.5rem; }
-  .card-button span { display: none; }
-}
-
-/* The panel beside the stage */
+/* The panel beside the stage, and the dialogs */
 
 .panel {
   position: absolute;
@@ -193,6 +206,35 @@ dialog { border-color: var(--edge); background: var(--night); overflow-wrap: any
 .stars svg { width: 1.1em; height: 1.1em; }
 .stars .lit svg { color: var(--gold); fill: currentColor; }
 
+@media (orientation: portrait) {
+  main:has(.panel) { height: auto; }
+  main:has(.panel) .stage { height: 50dvh; }
+  .panel { position: static; translate: none; width: auto; max-height: none; overflow: visible; padding: 1.2rem; border: 0; }
+}
+
+/* The replay. Its card is a panel, so these rules have to come after the panel's. */
+
+.player {
+  display: flex;
+  flex-wrap: wrap;
+  gap: 0.4rem 1.1rem;
+  align-items: center;
+  padding: 0.5rem 1rem 0.5rem 0.5rem;
+  border: 1px solid var(--edge);
+  border-radius: var(--radius);
+  background: var(--glass);
+}
+.player input[type="range"] { flex: 1 1 16rem; width: auto; }
+.card-button { min-width: 11.5rem; }
+
+/* A slider follows a finger without waiting for a click, so dropping that isn't enough. */
+.is-settling input { pointer-events: none; }
+
+@media (max-width: 900px) {
+  .card-button { min-width: 0; padding-inline: 0.5rem; }
+  .card-button span { display: none; }
+}
+
 .scorecard { gap: 0.7rem; padding-block: 1.2rem; }
 .scorecard.away { visibility: hidden; }
 .scorecard h1 { font-size: 1.8rem; outline: none; }
@@ -201,20 +243,45 @@ dialog { border-color: var(--edge); background: var(--night); overflow-wrap: any
 .total { display: flex; gap: 0.6rem; align-items: center; font-size: 1.25rem; }
 .total .stars { margin-left: auto; }
 
-/* Stet's notice, such as of a failed save, is outside <main>, or else in the open dialog. Its usual
+/* The gauges, the card and the player each have a row, so that none can cover another. */
+@media (orientation: landscape) {
+  .is-replay { display: grid; grid-template: auto minmax(0, 1fr) auto / 100%; }
+  .is-replay .stage { position: absolute; inset: 0; }
+  .is-replay .gauges { position: relative; }
+  .scorecard { position: relative; top: 0; translate: none; grid-row: 2; place-self: center end; max-height: 100%; }
+  .player { position: relative; grid-row: 3; margin: var(--stage-margin); }
+  .player input[type="range"] { flex-basis: 4rem; min-width: 0; }
+}
+
+/* The card is under the stage, which takes its room when it's put away. */
+@media (orientation: portrait) {
+  .player { border: 0; padding: 0.75rem 1.2rem 0; }
+  main:has(.away) { display: grid; grid-template: minmax(0, 1fr) auto / 100%; height: 100dvh; }
+  main:has(.away) .stage { height: auto; }
+  main:has(.away) .player { padding-bottom: 0.75rem; }
+  .scorecard.away { display: none; }
+}
+
+/* Stet's notice, such as of a failed save. It's outside <main>, or else in the open dialog. Its usual
    place is the foot of the window, where the stage has its controls, so there it goes in the sky. */
 
 #notices { border: 1px solid var(--gold); background: var(--night); color: var(--cream); }
 #notices button { min-height: 2.4rem; padding-inline: 0.6rem; color: var(--cream); text-decoration: none; }
-:is(.is-dancing, .is-replay) ~ #notices { position: absolute; inset: 9.5rem 0.75rem auto auto; max-width: calc(100vw - 1.5rem); }
+:is(.is-dancing, .is-replay) ~ #notices { position: absolute; inset: var(--below-corner) var(--stage-margin) auto auto; max-width: calc(100vw - 2 * var(--stage-margin)); }
 
 @media (orientation: landscape) {
-  .is-replay ~ #notices { inset: 5.4rem auto auto 0.75rem; max-width: 45vw; }
+  .is-replay ~ #notices { inset: var(--below-gauges) auto auto var(--stage-margin); max-width: 45vw; }
 }
 
-/* A sideways phone has no sky to spare, so it goes to the right of the poles in reach. */
+/* A sideways phone has no sky to spare, so it goes to the right of the poles in reach, just over the moves. */
 @media (max-height: 560px) and (min-aspect-ratio: 3/2) {
-  .is-dancing ~ #notices { inset: auto 0.75rem 3.6rem auto; max-width: calc(62vw - 54vh - 4rem); padding-inline: 0.4rem; font-size: 0.8rem; line-height: 1.15; }
+  .is-dancing ~ #notices {
+    inset: auto var(--stage-margin) calc(var(--move-height) + 0.7rem) auto;
+    max-width: calc(100vw - var(--past-reach) - var(--stage-margin));
+    padding-inline: 0.4rem;
+    font-size: 0.8rem;
+    line-height: 1.15;
+  }
   .is-dancing ~ #notices p { flex-wrap: wrap; gap: 0.3rem; justify-content: center; margin-block: 0.4rem; text-align: center; }
 }
 
@@ -227,9 +294,6 @@ body:has(> main:not(.is-title)) { padding-bottom: 0; }
 
 .is-building { height: auto; min-height: 100dvh; }
 
-/* The browser mustn't move the plan either, to follow something under it or to fit a scroll bar. */
-:root:has(.is-building) { overflow-anchor: none; scrollbar-gutter: stable; }
-
 .workshop, .invitation { --spot: 3.5rem; }
 .workshop { display: flex; flex-direction: column; gap: 0.6rem; min-height: 100dvh; padding: 0.75rem 0.75rem calc(0.75rem + var(--notice-room, 0rem)); }
 .workshop header, .workshop footer, .tools { display: flex; flex-wrap: wrap; gap: 0.4rem 1rem; align-items: center; }
@@ -237,8 +301,6 @@ body:has(> main:not(.is-title)) { padding-bottom: 0; }
 .workshop h1 { margin: 0 auto 0 0; color: var(--gold); font-size: 1.6rem; outline: none; }
 .workshop :is(header, footer) p { margin: 0; }
 .workshop [role="alert"] { flex-basis: 100%; color: #ff9aa5; }
-.workshop header { position: relative; }
-.workshop header [role="alert"] { position: absolute; inset: 100% 0 auto; z-index: 1; padding-block: 0.4rem; background: var(--night); }
 .workshop [aria-pressed="true"] { background: var(--gold); color: #2b1405; }
 .name, .drum { display: flex; gap: 0.5rem; align-items: center; }
 .name { flex: 0 1 20rem; }
@@ -256,8 +318,17 @@ body:has(> main:not(.is-title)) { padding-bottom: 0; }
 .tools button { min-width: 2.75rem; font-size: 1rem; }
 .tools small { flex-basis: 100%; color: #d3c2c9; }
 
-/* Its height doesn't depend on the verdict's, so the plan never moves under a finger. */
-.preview { position: relative; flex: none; height: max(8rem, 100dvh - 25.5rem); overflow: hidden; border-radius: var(--radius); }
+.preview { position: relative; flex: none; overflow: hidden; border-radius: var(--radius); }
+
+/* The plan mustn't move under a finger, which takes all of these. src/views/steady_page.stet keeps
+   the page from scrolling when what's under the plan gets shorter, and --notice-room, above, leaves
+   that to it when a notice goes. Nothing over the plan changes height: the picture goes by the
+   window's, and a refused name's reason lies over the picture. Nor may the browser move the plan, to
+   follow something under it or to fit a scroll bar. */
+.preview { height: max(8rem, 100dvh - 25.5rem); }
+.workshop header { position: relative; }
+.workshop header [role="alert"] { position: absolute; inset: 100% 0 auto; z-index: 1; padding-block: 0.4rem; background: var(--night); }
+:root:has(.is-building) { overflow-anchor: none; scrollbar-gutter: stable; }
 
 .invitation:has(.plan) { width: min(62rem, 96vw); max-width: none; }
 .invitation .preview { height: clamp(6rem, 100dvh - 32rem, 22rem); }
@@ -285,25 +356,4 @@ body:has(> main:not(.is-title)) { padding-bottom: 0; }
 
 @media (pointer: coarse) {
   .key-hint { display: none; }
-}
-
-/* The gauges, the card and the player each have a row, so that none can cover another. */
-@media (orientation: landscape) {
-  .is-replay { display: grid; grid-template: auto minmax(0, 1fr) auto / 100%; }
-  .is-replay .stage { position: absolute; inset: 0; }
-  .is-replay .gauges { position: relative; }
-  .scorecard { position: relative; top: 0; translate: none; grid-row: 2; place-self: center end; max-height: 100%; }
-  .player { position: relative; grid-row: 3; margin: 0.75rem; }
-  .player input[type="range"] { flex-basis: 4rem; min-width: 0; }
-}
-
-@media (orientation: portrait) {
-  .player { border: 0; padding: 0.75rem 1.2rem 0; }
-  main:has(.panel) { height: auto; }
-  main:has(.panel) .stage { height: 50dvh; }
-  .panel { position: static; translate: none; width: auto; max-height: none; overflow: visible; padding: 1.2rem; border: 0; }
-  main:has(.away) { display: grid; grid-template: minmax(0, 1fr) auto / 100%; height: 100dvh; }
-  main:has(.away) .stage { height: auto; }
-  main:has(.away) .player { padding-bottom: 0.75rem; }
-  .scorecard.away { display: none; }
 }

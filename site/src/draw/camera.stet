@@ -6,12 +6,19 @@ import ./space { Place, Point, at, place_of }
 // number of CSS pixels in one.
 pub data Camera { corner: Point, width: F64, height: F64, scale: F64 }
 
+// The least that the stage shows, in centimeters, and the share of its width that's left of the
+// head. style.css repeats the last two as --centimeter and --head-x, to keep the advice, the gauges
+// and the notice off the lion and its poles. So change them there too.
+const least_width = 620.0
+const least_height = 600.0
+const head_share = 0.38
+
 // Frames the lion on a canvas of that many CSS pixels, with room ahead of it for a great leap.
 pub fn Camera.following(show: Show, time: Int, size: Point) -> Camera {
-  scale = max(min(size.x / 620.0, size.y / 600.0), 0.01)
+  scale = max(min(size.x / least_width, size.y / least_height), 0.01)
   (width, height) = (size.x / scale, size.y / scale)
   head = recent_place(show, time)
-  corner = at(head.x - 0.38 * width, -175.0 - 0.65 * (head.height - 100.0) - height / 2.0)
+  corner = at(head.x - head_share * width, -175.0 - 0.65 * (head.height - 100.0) - height / 2.0)
   Camera { corner, width, height, scale }
 }
 
