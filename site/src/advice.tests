@@ -1,4 +1,4 @@
-// The advice on built courses. rules/coach.tests has the old courses'.
+// The advice on built courses. rules/coach.tests has the classic courses'.
 import test_tabs { css, wait }
 import ./building { back_to_builder, build_design, dance_it, follow_advice, ruling, spot, steer_to }
 import ./draw/overlay { violet }

@@ -18,11 +18,11 @@ pub type Phase = title | building | dancing | replay
 pub var phase = Phase.title
 pub var is_paused = false
 
-// The old course that was last chosen. It stays chosen while a built course has the stage.
+// The classic course that was last chosen. It stays chosen while a built course has the stage.
 pub var classic = Classic.temple
 
-// That old course, a built one, a trial of one, or the game's own dance of one for "Watch it". An
-// `id` is a course's place on the shelf.
+// That classic course, a built one, a trial of one, or the game's own dance of one for "Watch it".
+// An `id` is a course's place on the shelf.
 pub type OnStage =
   | classic
   | built(id: Int, charted: Frozen<Charted>)

@@ -43,7 +43,7 @@ pub fn under_the_lettuce() -> Show {
   show
 }
 
-// Does as the coach says on an old course.
+// Does as the coach says on a classic course.
 pub fn follow_coach(edit show: Show) {
   aim = steering.aim(show, none)
   head = show.stance().head

@@ -7,7 +7,7 @@ import ./verdict { Ready }
 pub const dead_end = Design { far: "..4.9.9.9", middle: "0000000..99" }
 pub const dead_end_with_envelope = Design { ..dead_end, far: "..4.j.9.9" }
 
-// The coach, who advises on the old courses and has no chart, would go round in a circle here.
+// The coach, who advises on the classic courses and has no chart, would go round in a circle here.
 pub const roundabout = Design { far: "..4.3", middle: "344.d...34", near: "........3" }
 
 // From somewhere on each of these, the quickest way begins with a rest, or with a lift.

@@ -123,7 +123,7 @@ test "the advice wins past a dead end, and where the coach would go round in a c
   check_ready(ready(each(dead_end, roundabout)))
 }
 
-test "on a copy of an old course, following the advice earns two stars and not three" {
+test "on a copy of a classic course, following the advice earns two stars and not three" {
   found = ready(each(Classic.all).course().design)
   check_ready(found)
   expect found.charted.pace == :leisurely and review.stars(follow(found, :eager)) == 2

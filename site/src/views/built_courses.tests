@@ -37,7 +37,7 @@ test "a copy has its course's drum, and is ready" {
   expect tab.attribute(drum, "aria-pressed") == "true" and ruling(tab) == "Ready"
 }
 
-test "deleting asks first, and the old courses can't be deleted" {
+test "deleting asks first, and the classic courses can't be deleted" {
   tab = open_game()
   fill_shelf(tab, 3)
   tab.click("Delete Course 2")
