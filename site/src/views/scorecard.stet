@@ -39,6 +39,7 @@ pub view StarRow(stars: Stars) {
 pub view Scorecard() {
   live course = game.classic
   live is_trial = game.on_stage is :trial(_)
+  live first_spot = Spot.of(game.show.layout.start.head)
   live stars = review.stars(game.show)
   live lines = review.lines(game.show.crowd)
 
@@ -55,9 +56,7 @@ pub view Scorecard() {
     <p class="goal">
       match game.on_stage {
         :showpiece(_, _) => "This is the game's own dance, and sets no record."
-        :trial(
-          _
-        ) => "This was a trial from {Spot.of(game.show.layout.start.head).name()}, and sets no record."
+        :trial(_) => "This was a trial from {@first_spot.name()}, and sets no record."
         :classic | :built(_, _) => "{next_goal(game.show.course, @stars)}"
       }
     </p>
